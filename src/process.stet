@@ -1,0 +1,54 @@
+// One finished process, and how its usage is spread over the time that it ran.
+import ./span { Span, day }
+
+// These limits are far beyond any real record. They keep the arithmetic exact.
+const century = 36_525 * day
+pub type ExitTime = Int where 0 <= it <= 70 * century
+pub type Lifetime = Int where 1 <= it <= century
+pub type CpuTime = Int where 0 <= it <= century
+pub type Kibibytes = Int where 0 <= it <= 1 << 40
+
+pub type Resource = cpu | memory | processes
+
+pub data Process {
+  exit: ExitTime,
+  duration: Lifetime,
+  cpu: CpuTime,
+  memory: Kibibytes,
+  command: Size = 0,  // The position of its name in the log's list of commands.
+}
+
+pub fn Process.start(self) -> Int { @exit - @duration }
+
+pub fn Process.span(self) -> Span { Span { from: @start(), to: @exit } }
+
+// All that the process used: its CPU time, its memory times its duration, or just its duration.
+pub spec fn Process.total(self, resource: Resource) -> Int {
+  match resource {
+    :cpu => @cpu
+    :memory => @memory * @duration
+    :processes => @duration
+  }
+}
+
+// How much the process had used by this moment, if it ran at an even pace.
+pub fn Process.used_by(self, resource: Resource, moment: Int) -> i128 {
+  claim if moment <= @start() { result == 0 }
+  claim if moment >= @exit { result == @total(resource) }
+
+  elapsed = i128(moment.clamp(@start(), @exit) - @start())
+  match resource {
+    :cpu => elapsed * @cpu / @duration
+    :memory => elapsed * @memory
+    :processes => elapsed
+  }
+}
+
+// How much the process used within a span. Only the running total is rounded, so what one span
+// loses to rounding, the next one gains.
+pub fn Process.usage(self, resource: Resource, span: Span) -> i128 {
+  claim if span.from <= span.to { result >= 0 }
+  claim if span.from <= span.to and not span.overlaps(@span()) { result == 0 }
+
+  @used_by(resource, span.to) - @used_by(resource, span.from)
+}
