@@ -1,0 +1,38 @@
+// An account's processes, which can be looked up by when they started or when they were running.
+import ./process { Process }
+import ./span { Span, hour }
+
+// Processes that last longer than this are listed apart, so that finding what was running at some
+// moment only has to look this far back among the rest.
+const long_lived = hour
+
+pub type Account {
+  pub readonly name: Text,
+  pub readonly processes: List<Process>,  // In order of launch.
+  long_processes: List<Process>,
+}
+
+pub fn Account.new(name: Str, take processes: List<Process>) -> Account {
+  processes.sort_by(process => { (process.start(), process.exit, process.cpu, process.memory) })
+  long_processes = processes.filter(process => process.duration > long_lived)
+  Account { name, processes, long_processes }
+}
+
+pub fn Account.launched_in(self, span: Span) -> [Process] {
+  rest = @processes[@processes.partition_point(process => process.start() < span.from)..]
+  rest[..rest.partition_point(process => process.start() < span.to)]
+}
+
+// The processes that ran for any part of the span, in order of launch.
+pub fn Account.running_in(self, span: Span) -> List<Process> {
+  recent = Span { from: span.from - long_lived, to: span.to }
+  var running = @long_processes.filter(process => {
+    process.start() < recent.from and process.exit > span.from
+  })
+
+  for process in @launched_in(recent) {
+    if process.exit > span.from { running.push(process) }
+  }
+
+  running
+}

@@ -1,0 +1,106 @@
+// Reads the records of finished processes from CSV.
+import csv
+import time
+import ./account { Account }
+import ./process { CpuTime, ExitTime, Kibibytes, Lifetime, Process }
+
+pub data Log {
+  accounts: List<Account>,  // In order of name. Each has at least one process.
+  commands: List<Text>,
+}
+
+pub data BadLine { line: Int, problem: Text }
+
+const required_columns: [Str; 5] = ["account", "exit", "duration", "cpu", "memory_kb"]
+
+// Collects the records of any number of files.
+pub type Builder { processes: Map<Text, List<Process>>, commands: Map<Text, Size> }
+
+pub fn Builder.new() -> Builder { Builder { processes: Map(), commands: Map() } }
+
+// Adds one file. `each_line` passes the file's lines to the function that it's given.
+pub fn Builder.add_file<E>(edit self, each_line: fn(fn([u8]) fails BadLine) fails E) {
+  var rows = csv.named_line_reader(',')
+  each_line(line => @add_result(rows.add_line(line), rows))
+  @add_result(rows.end(), rows)
+  if not rows.names.is_empty() { check_header(rows) }
+}
+
+pub fn Builder.finish(take self) -> Log {
+  var accounts = List<Account>()
+  for name, edit processes in @processes {
+    accounts.push(Account.new(name, replace(edit processes, [])))
+  }
+
+  accounts.sort_by(account => account.name[..])
+  Log { accounts, commands: @commands.keys() }
+}
+
+fn Builder.add_result(edit self, outcome: csv.LineResult, rows: csv.LineReader) {
+  match outcome {
+    :row => @add_row(rows)
+    :need_input => {}
+    :invalid(kind) => fail BadLine { line: rows.error_line(), problem: "{kind.message()}" }
+  }
+}
+
+fn Builder.add_row(edit self, rows: csv.LineReader) {
+  account = cell(rows, "account")
+  if account.is_empty() {
+    fail BadLine { line: rows.line, problem: "account is empty" }
+  }
+
+  exit = parse_exit(cell(rows, "exit"))
+    else fail bad_cell(rows, "exit", "a time from 1970 on, in RFC 3339 or Unix seconds")
+  duration = parse_lifetime(cell(rows, "duration"))
+    else fail bad_cell(rows, "duration", "a number of seconds, from 0 to 100 years")
+  cpu = parse_cpu(cell(rows, "cpu"))
+    else fail bad_cell(rows, "cpu", "a number of seconds, from 0 to 100 years")
+  memory = parse_memory(cell(rows, "memory_kb"))
+    else fail bad_cell(rows, "memory_kb", "a whole number of KiB, from 0 to 1 PiB")
+
+  next_command = @commands.size
+  command = @commands.get_or_insert((rows.get("command") else "").trim(), next_command)
+  @processes.get_or_insert(account, []).push(Process { exit, duration, cpu, memory, command })
+}
+
+fn check_header(rows: csv.LineReader) {
+  for column in required_columns {
+    if not rows.names.any(name => name == column) { fail missing_column(column) }
+  }
+}
+
+fn missing_column(column: Str) -> BadLine {
+  BadLine { line: 1, problem: "the header has no column named {column}" }
+}
+
+fn cell(rows: csv.LineReader, column: Str) -> Str {
+  (rows.get(column) else fail missing_column(column)).trim()
+}
+
+fn bad_cell(rows: csv.LineReader, column: Str, expected: Str) -> BadLine {
+  BadLine { line: rows.line, problem: "{column} must be {expected}" }
+}
+
+pub fn parse_exit(text: Str) -> ExitTime? {
+  if time.parse(text) is some(moment) { return ExitTime.of(moment.micros()) }
+  ExitTime.of(try parse_seconds(text))
+}
+
+// A process that was too quick to time still needs a moment to hold its usage.
+fn parse_lifetime(text: Str) -> Lifetime? { Lifetime.of(max(try parse_seconds(text), 1)) }
+
+fn parse_cpu(text: Str) -> CpuTime? { CpuTime.of(try parse_seconds(text)) }
+
+fn parse_memory(text: Str) -> Kibibytes? { Kibibytes.of(try text.parse_digits(10)) }
+
+// Reads seconds such as "12" or "0.25" as microseconds, and drops anything finer.
+fn parse_seconds(text: Str) -> Int? {
+  (whole, fraction) = text.cut('.')
+  micros = try (try Int.of(try whole.parse_digits(10))).checked_mul(1_000_000)
+  digits = fraction else return micros
+  if not digits.bytes.all(byte => byte.is_digit()) { return none }
+
+  kept = digits.first_bytes(6)
+  micros.checked_add(Int(try kept.parse_digits(10)) * 10.pow(6 - kept.size))
+}

@@ -1,0 +1,69 @@
+import tasks
+
+const header = "account,exit,duration,cpu,memory_kb\n"
+
+fn read(text: [u8]) -> Log {
+  var builder = Builder.new()
+  builder.add_file(add => for line in text.split('\n') { add(line) })
+  builder.finish()
+}
+
+test "columns are found by name, and extra ones are ignored" {
+  log = read(
+    "cpu,pid,command,exit,memory_kb,account,duration\n0.25,7,\"a,b\",1970-01-01T01:01:00+01:00,9,bo,1.5"
+  )
+  expect log.commands == ["a,b"]
+  expect log.accounts.map(account => account.name) == ["bo"]
+  expect log.accounts[0].processes
+    == [Process { exit: 60_000_000, duration: 1_500_000, cpu: 250_000, memory: 9 }]
+}
+
+test "accounts come in order of name, and processes in order of launch" {
+  log = read("{header}bo,50,1,0,0\nann,60,1,0,0\nbo,70,30,0,0\n")
+  expect log.accounts.map(account => account.name) == ["ann", "bo"]
+  expect log.accounts[1].processes.map(process => process.start()) == [40_000_000, 49_000_000]
+}
+
+test "a process with no duration keeps its CPU time" {
+  process = read("{header}ann,60,0,0.01,0").accounts[0].processes[0]
+  expect process.usage(:cpu, process.span()) == 10_000
+}
+
+test "seconds are read to the microsecond" {
+  expect parse_seconds("0.30000000000000004") == 300_000
+  expect parse_seconds("12.000001") == 12_000_001
+  expect parse_seconds(each("", "-1", "+1", "1.", ".5", "1e3", "1.0000000x", "9223372036855"))
+    is none
+}
+
+test "a bad record is refused with its line" {
+  bad = each(
+    ",60,1,1,1",
+    "ann,noon,1,1,1",
+    "ann,1799280000000,1,1,1",
+    "ann,1969-12-31T00:00:00Z,1,1,1",
+    "ann,60,-1,1,1",
+    "ann,60,4000000000,1,1",
+    "ann,60,1,,1",
+    "ann,60,1,1,1.5",
+    "ann,60,1,1",
+    "\"ann,60,1,1,1",
+  )
+  expect read("{header}ann,60,1,1,1\n{bad}") fails BadLine { line: 3, .. }
+}
+
+test "a missing column is refused, even with no records" {
+  expect read(
+    each("account,exit,duration,cpu", "account,exit,duration,cpu\nann,1,1,1")
+  ) fails BadLine { line: 1, problem: "the header has no column named memory_kb" }
+}
+
+test "damaged input is read or refused, and never panics" (position: u16, new_byte: u8?) {
+  var input = copy "{header}\"ann\",2027-01-05T10:00:00Z,1.5,0.25,900\nbo,60,0,0,0\n".bytes
+  index = Int(position) % input.size
+  if new_byte is some(byte) { input[index] = byte } else { input.truncate(index) }
+  _ = tasks.isolated(
+    limits: tasks.Limits { cpu: :total(1s), memory: 1 << 28 },
+    () => read(input).accounts.size catch _ { 0 },
+  )
+}
