@@ -1,0 +1,59 @@
+// Which part of the past the log can vouch for. A process is only recorded when it exits, so those
+// that were still running at the log's end are missing, as are those that exited before it began.
+import ./account { Account }
+import ./process { Process }
+import ./ranks
+import ./span { Span, minute }
+
+const shortest_tail = 5 * minute
+
+pub type Tail = Int where it > 0
+
+pub data Coverage {
+  first_exit: Int,
+  last_exit: Int,
+  tail: Tail,  // How long before the last exit a missing process may have started.
+}
+
+// Returns none if there are no processes. Without a `tail`, one is worked out from the log.
+pub fn measure(accounts: [Account], tail: Tail?) -> Coverage? {
+  exits = accounts.flat_map(account => account.processes.map(process => Int(process.exit)))
+  first_exit = try exits.min()
+  last_exit = try exits.max()
+  Coverage { first_exit, last_exit, tail: tail else likely_tail(accounts, first_exit) }
+}
+
+// A missing process is assumed to last no longer than those that the log has. Daemons from before
+// the log and rare idle sessions are left out, or one of them would put the whole log in doubt.
+fn likely_tail(accounts: [Account], first_exit: Int) -> Tail {
+  claim result >= 5 * minute
+
+  var durations = List<Int>(), longest_busy = 0
+  for account in accounts {
+    for process in account.processes {
+      if process.start() < first_exit { continue }
+      durations.push(process.duration)
+      if not is_idle(process) { longest_busy = max(longest_busy, process.duration) }
+    }
+  }
+
+  max(shortest_tail, max(longest_busy, ranks.percentile(durations, 99) else 0))
+}
+
+fn is_idle(process: Process) -> Bool { process.cpu * 100 < process.duration }
+
+pub fn Coverage.tail_start(self) -> Int { @last_exit - @tail }
+
+pub fn Coverage.is_incomplete(self, span: Span) -> Bool {
+  claim result == (span.from < @first_exit or span.to > @last_exit - @tail)
+
+  // A process that outlasts the log, and lasts no longer than the tail, is missing only from
+  // periods that are marked.
+  claim every missing: Process {
+    if missing.exit > @last_exit and missing.duration <= @tail and missing.start() < span.to {
+      result
+    }
+  }
+
+  span.from < @first_exit or span.to > @tail_start()
+}

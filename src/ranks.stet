@@ -1,0 +1,17 @@
+// Medians and other percentiles.
+
+// The least of the values that at least `percent` percent of them don't exceed.
+pub fn percentile<T: Ordered + Copy>(take values: List<T>, percent: Int) -> T? {
+  require 1 <= percent <= 100
+
+  if values.is_empty() { return none }
+  values.sort()
+  values[(values.size * percent).ceil_div(100) - 1]
+}
+
+pub fn median<T: Ordered + Copy>(take values: List<T>) -> T? { percentile(values, 50) }
+
+expect median([9, 1, 5]) == 5
+expect percentile([4, 3, 2, 1], 75) == 3
+expect percentile([1, 2], 75) == 2
+expect median(List<Int>()) is none
