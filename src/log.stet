@@ -4,7 +4,7 @@ import time
 import ./account { Account }
 import ./process { CpuTime, ExitTime, Kibibytes, Lifetime, Process }
 
-pub data Log {
+pub data ProcessLog {
   accounts: List<Account>,  // In order of name. Each has at least one process.
   commands: List<Text>,
 }
@@ -19,21 +19,21 @@ pub type Builder { processes: Map<Text, List<Process>>, commands: Map<Text, Size
 pub fn Builder.new() -> Builder { Builder { processes: Map(), commands: Map() } }
 
 // Adds one file. `each_line` passes the file's lines to the function that it's given.
-pub fn Builder.add_file<E>(edit self, each_line: fn(fn([u8]) fails BadLine) fails E) {
+pub fn Builder.add_file<E>(edit self, each_line: fn(fn([u8]) fails BadLine) fails E | BadLine) {
   var rows = csv.named_line_reader(',')
   each_line(line => @add_result(rows.add_line(line), rows))
   @add_result(rows.end(), rows)
   if not rows.names.is_empty() { check_header(rows) }
 }
 
-pub fn Builder.finish(take self) -> Log {
+pub fn Builder.finish(take self) -> ProcessLog {
   var accounts = List<Account>()
   for name, edit processes in @processes {
     accounts.push(Account.new(name, replace(edit processes, [])))
   }
 
   accounts.sort_by(account => account.name[..])
-  Log { accounts, commands: @commands.keys() }
+  ProcessLog { accounts, commands: @commands.keys() }
 }
 
 fn Builder.add_result(edit self, outcome: csv.LineResult, rows: csv.LineReader) {

@@ -2,7 +2,7 @@ import tasks
 
 const header = "account,exit,duration,cpu,memory_kb\n"
 
-fn read(text: [u8]) -> Log {
+fn read(text: [u8]) -> ProcessLog {
   var builder = Builder.new()
   builder.add_file(add => for line in text.split('\n') { add(line) })
   builder.finish()
