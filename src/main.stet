@@ -2,18 +2,28 @@
 import cli
 import io
 import system
+import ./account { Account }
 import ./coverage { Coverage }
+import ./export
 import ./log { ProcessLog }
+import ./show
 import ./snapshot
+import ./timeline { Timeline }
 
 // Finds out who swamped a shared server, from CSV records of its finished processes.
 data Options {
   tail: PositiveDuration?,  // how much of the log's end is incomplete, if not judged from the log
+  step: StepDuration = 1m,  // how finely the load is rebuilt
   command: Command,
 }
 
 type Command =
+  | timeline(files: List<cli.File>, Export)  // print the rebuilt load as CSV
   | running(files: List<cli.File>, Running)  // list the processes that were running at a moment
+
+data Export {
+  account: Text?,  // count only this account's processes
+}
 
 data Running {
   at: Text,  // the moment, in RFC 3339 or Unix seconds
@@ -21,7 +31,11 @@ data Running {
 
 type PositiveDuration = Duration where it > 0s, "must be more than 0s"
 
+type StepDuration = Duration
+  where 1s <= it <= 1h and it.micros() % 1_000_000 == 0, "must be whole seconds, from 1s to 1h"
+
 Options is cli.Cli { command as "COMMAND" }
+Export is cli.Cli { account as "--account NAME" }
 Running is cli.Cli { at as "--at TIME" }
 
 // Why the command stopped, with the message for the user.
@@ -52,27 +66,51 @@ fn read_log(files: [cli.File], tail: PositiveDuration?) -> (ProcessLog, Coverage
   (records, covered)
 }
 
-fn print(text: Str) {
-  io.with_stdout(add => add(text)) catch e {
-    fail Stop { exit_code: 3, message: "the output is incomplete: {e}" }
+fn rebuild(accounts: [Account], step: StepDuration) -> Timeline {
+  timeline.rebuild(accounts, step.micros()) catch too_long {
+    from = show.date_and_clock(too_long.span.from)
+    to = show.date_and_clock(too_long.span.to)
+    fail bad_log("the records span {from} to {to}: check their times, or use a longer --step")
   }
+}
+
+fn print_timeline(options: Options, files: [cli.File], wanted: Export) {
+  (records, covered) = read_log(files, options.tail)
+  load = if wanted.account is some(name) {
+    at = records.accounts.find_where(account => account.name == name)
+      else fail bad_request("the log has no account named {name}")
+    rebuild(records.accounts[at..at + 1], options.step)
+  } else {
+    rebuild(records.accounts, options.step)
+  }
+
+  io.with_stdout(add => {
+    add(export.header)
+    for slot in 0..load.grid.size { add(export.row(load, covered, slot)) }
+  })
+}
+
+fn print_running(options: Options, files: [cli.File], running: Running) {
+  moment = log.parse_exit(running.at)
+    else fail bad_request("--at must be a time from 1970 on, in RFC 3339 or Unix seconds")
+  (records, covered) = read_log(files, options.tail)
+  io.with_stdout(add => add(snapshot.describe(records, covered, moment)))
 }
 
 fn run(options: Options) {
   match options.command {
-    :running(files, running) => {
-      moment = log.parse_exit(running.at)
-        else fail bad_request("--at must be a time from 1970 on, in RFC 3339 or Unix seconds")
-      (records, covered) = read_log(files, options.tail)
-      print(snapshot.describe(records, covered, moment))
-    }
+    :timeline(files, wanted) => print_timeline(options, files, wanted)
+    :running(files, running) => print_running(options, files, running)
   }
 }
 
 fn main() -> u8 {
   options = cli.read<Options>("swamped") catch e { return cli.report(e) }
-  run(options) catch stop {
-    return io.report(stop.exit_code, "swamped: {system.unquoted_line(stop.message)}")
+  run(options) catch e {
+    return match e {
+      Stop(stop) => io.report(stop.exit_code, "swamped: {system.unquoted_line(stop.message)}")
+      io.Error(reason) => io.report(3, "swamped: the output is incomplete: {reason}")
+    }
   }
 
   0

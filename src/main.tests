@@ -39,6 +39,36 @@ test "a moment near the log's end is marked" with scenarios {
   })
 }
 
+test "timeline prints each slot, and marks both ends" with scenarios {
+  with_tool(() => {
+    expect run_command("timeline a.csv b.csv --step 2m") == CommandResult {
+      stdout: """
+        time,processes,cpu_seconds,memory_kb,incomplete
+        2027-01-04T09:58:00Z,0.25,3.000000,256,yes
+        2027-01-04T10:00:00Z,0.50,27.000000,525312,no
+        2027-01-04T10:02:00Z,1.25,99.000000,2098176,yes
+        2027-01-04T10:04:00Z,0.00,0.000000,0,yes
+        2027-01-04T10:06:00Z,0.25,3.000000,256,yes
+
+        """,
+    }
+
+    expect run_command("timeline a.csv b.csv --step 1h --account bo").stdout.lines()[1..]
+      == ["2027-01-04T10:00:00Z,0.04,120.000000,87381,yes"]
+    expect run_command("timeline a.csv --account cy")
+      == CommandResult { exit_code: 2, stderr: "swamped: the log has no account named cy\n" }
+    expect run_command("timeline a.csv --step {each("0s", "1.5s", "2h")}").exit_code == 2
+  })
+}
+
+test "a corrupt duration is refused, and doesn't use up the memory" with scenarios {
+  with_tool(() => {
+    outcome = run_command("timeline", input: "{header}ann,1799000000,1799000000,1,1,php\n")
+    expect outcome.exit_code == 1
+    expect outcome.stderr.starts_with("swamped: the records span 1970-01-01 00:00:00 to 2027-")
+  })
+}
+
 test "a bad log exits with 1, and a bad request with 2" with scenarios {
   with_tool(() => {
     expect run_command("running --at 0", input: "{header}ann,60,1,x,1,php\n") == CommandResult {

@@ -8,7 +8,7 @@ fn moment(micros: Int) -> Moment {
   Moment.checked_from_micros(micros) else panic("the log's times are within a Moment's range")
 }
 
-pub fn timestamp(micros: Int) -> Text { time.format(moment(micros)) }
+pub fn timestamp(micros: Int) -> Text { "{time.date(moment(micros))}T{clock(micros)}Z" }
 
 pub fn clock(micros: Int) -> Text {
   at = time.time_of_day(moment(micros))
