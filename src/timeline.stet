@@ -25,6 +25,7 @@ spec fn Grid.covers(self, process: Process) -> Bool {
 
 // Each list has what all processes used of one resource, in each slot.
 pub data Timeline { grid: Grid, cpu: List<i128>, memory: List<i128>, processes: List<i128> }
+  where cpu.size == grid.size, memory.size == grid.size, processes.size == grid.size
 
 pub fn Timeline.usage(self, resource: Resource) -> [i128] {
   match resource {
