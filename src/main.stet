@@ -1,11 +1,15 @@
 // The command line. Only this module reads files or prints.
 import cli
 import io
+import settings
 import system
 import ./account { Account }
 import ./coverage { Coverage }
+import ./episode
 import ./export
 import ./log { ProcessLog }
+import ./report
+import ./server { Capacity, Percent, Server }
 import ./show
 import ./snapshot
 import ./timeline { Timeline }
@@ -18,8 +22,16 @@ data Options {
 }
 
 type Command =
+  | report(files: List<cli.File>, Report)    // find the overloads, who caused them and who suffered
   | timeline(files: List<cli.File>, Export)  // print the rebuilt load as CSV
   | running(files: List<cli.File>, Running)  // list the processes that were running at a moment
+
+data Report {
+  cores: Capacity,          // how many cores the server has
+  memory: Text?,            // how much memory it has, such as 16G
+  processes: Capacity?,     // how many processes it can run at once
+  threshold: Percent = 90,  // the percentage of any of those that counts as overload
+}
 
 data Export {
   account: Text?,  // count only this account's processes
@@ -35,6 +47,7 @@ type StepDuration = Duration
   where 1s <= it <= 1h and it.micros() % 1_000_000 == 0, "must be whole seconds, from 1s to 1h"
 
 Options is cli.Cli { command as "COMMAND" }
+Report is cli.Cli { memory as "--memory SIZE" }
 Export is cli.Cli { account as "--account NAME" }
 Running is cli.Cli { at as "--at TIME" }
 
@@ -74,6 +87,39 @@ fn rebuild(accounts: [Account], step: StepDuration) -> Timeline {
   }
 }
 
+// A bare number is refused, since it could as well mean bytes, KiB or GiB.
+fn parse_memory(text: Str) -> Capacity? {
+  if (try text.bytes.last()).is_digit() { return none }
+  Capacity.of((try settings.SizeBase.binary.parse_size(text)) / 1024)
+}
+
+fn server_for(wanted: Report) -> Server {
+  var machine = Server {
+    cores: wanted.cores,
+    processes: wanted.processes,
+    threshold: wanted.threshold,
+  }
+
+  if wanted.memory is some(size) {
+    kibibytes = parse_memory(size)
+      else fail bad_request("--memory must be a size with a unit, such as 512M or 16G")
+    machine.memory = kibibytes
+  }
+
+  machine
+}
+
+fn print_report(options: Options, files: [cli.File], wanted: Report) {
+  machine = server_for(wanted)
+  (records, covered) = read_log(files, options.tail)
+  load = rebuild(records.accounts, options.step)
+  episodes = episode.find_all(load, covered, machine)
+  io.with_stdout(add => {
+    add(report.summary(records, covered, machine, episodes.size))
+    for at, found in episodes { add(report.describe(found, at + 1)) }
+  })
+}
+
 fn print_timeline(options: Options, files: [cli.File], wanted: Export) {
   (records, covered) = read_log(files, options.tail)
   load = if wanted.account is some(name) {
@@ -99,6 +145,7 @@ fn print_running(options: Options, files: [cli.File], running: Running) {
 
 fn run(options: Options) {
   match options.command {
+    :report(files, wanted) => print_report(options, files, wanted)
     :timeline(files, wanted) => print_timeline(options, files, wanted)
     :running(files, running) => print_running(options, files, running)
   }

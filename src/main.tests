@@ -61,6 +61,43 @@ test "timeline prints each slot, and marks both ends" with scenarios {
   })
 }
 
+test "report says so if there's no overload" with scenarios {
+  with_tool(() => {
+    expect run_command("report a.csv b.csv --cores 2") == CommandResult {
+      stdout: """
+        Log:        4 processes of 2 accounts, exiting from 2027-01-04 10:00:00 to 2027-01-04 10:08:00 UTC
+        Server:     2 cores, memory not watched; overloaded at 90%
+        Incomplete: after 2027-01-04 10:03:00 (the last 5m), as running processes aren't recorded yet
+        Episodes:   none
+
+        """,
+    }
+  })
+}
+
+test "an episode is marked only if it's near the log's end" with scenarios {
+  with_tool(() => {
+    title = "Episode 1: 2027-01-04 10:02:00 to 2027-01-04 10:04:00 (2m)"
+    peak = "  Peak: 43% of CPU, 100% of memory\n"
+    command = "report a.csv b.csv --cores 2 --memory 2G"
+    expect run_command(command).stdout.contains("{title} [INCOMPLETE]\n{peak}")
+    expect run_command("{command} --tail 4m").stdout.contains("{title}\n{peak}")
+  })
+}
+
+test "the server's size has to make sense" with scenarios {
+  with_tool(() => {
+    size = each(
+      "",
+      "--cores 0",
+      "--cores 1 --memory 16",
+      "--cores 1 --memory 0G",
+      "--cores 1 --threshold 101",
+    )
+    expect run_command("report a.csv {size}").exit_code == 2
+  })
+}
+
 test "a corrupt duration is refused, and doesn't use up the memory" with scenarios {
   with_tool(() => {
     outcome = run_command("timeline", input: "{header}ann,1799000000,1799000000,1,1,php\n")

@@ -1,0 +1,58 @@
+// Writes the report for people to read.
+import ./coverage { Coverage }
+import ./episode { Episode }
+import ./log { ProcessLog }
+import ./process { Resource }
+import ./server { Server }
+import ./show
+
+pub fn summary(log: ProcessLog, coverage: Coverage, server: Server, episode_count: Int) -> Text {
+  processes = log.accounts.sum(account => Int(account.processes.size))
+  records =
+    "{processes.with_noun("process", "processes")} of {log.accounts.size.with_noun("account")}"
+  exits = "{show.date_and_clock(coverage.first_exit)} to {show.date_and_clock(coverage.last_exit)}"
+  tail = "{show.date_and_clock(coverage.tail_start())} (the last {show.duration(coverage.tail)})"
+  """
+    Log:        {records}, exiting from {exits} UTC
+    Server:     {capacities(server)}; overloaded at {server.threshold}%
+    Incomplete: after {tail}, as running processes aren't recorded yet
+    Episodes:   {if episode_count == 0 { "none" } else { "{episode_count}" }}
+
+    """
+}
+
+fn capacities(server: Server) -> Text {
+  var parts: List<Text> = [server.cores.with_noun("core")]
+  parts.push(match server.memory {
+    some(memory) => "{show.memory(memory)} of memory"
+    none => "memory not watched"
+  })
+
+  if server.processes is some(most) { parts.push(most.with_noun("process", "processes")) }
+  parts.join(", ")
+}
+
+pub fn describe(episode: Episode, number: Int) -> Text {
+  span = episode.overload.span
+  period = "{show.date_and_clock(span.from)} to {show.date_and_clock(span.to)}"
+  mark = if episode.is_incomplete { " [INCOMPLETE]" } else { "" }
+  peaks = episode.overload.peaks.map(peak => "{percent(peak.share)} of {noun(peak.resource)}")
+
+  var text = "\nEpisode {number}: {period} ({show.duration(span.length())}){mark}\n"
+  text.add("  Peak: {peaks.join(", ")}\n")
+  if episode.is_incomplete {
+    text.add(
+      "  It's near an end of the log, so processes may be missing, even those of its cause.\n"
+    )
+  }
+
+  text
+}
+
+table noun(resource: Resource) -> Str {
+  :cpu       => "CPU"
+  :memory    => "memory"
+  :processes => "the process limit"
+}
+
+fn percent(share: F64) -> Text { "{(share * 100.0).to_fixed(0)}%" }
