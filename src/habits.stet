@@ -1,0 +1,67 @@
+// How an account usually behaves, going by the calm windows.
+import ./account { Account }
+import ./calm { Calm, window_at }
+import ./process { Process, Resource }
+import ./ranks
+
+// What some processes asked of the server. How long they lasted plays no part in it.
+pub data Demand { launches: i128 = 0, cpu: i128 = 0, memory: i128 = 0 }
+
+pub fn Demand.of(processes: [Process]) -> Demand {
+  claim result.launches == processes.size
+  claim result.cpu == processes.sum(process => process.cpu)
+  claim result.memory == processes.sum(process => process.memory)
+
+  Demand {
+    launches: processes.size,
+    cpu: processes.sum(process => i128(process.cpu)),
+    memory: processes.sum(process => i128(process.memory)),
+  }
+}
+
+pub fn Demand.on(self, resource: Resource) -> i128 {
+  match resource {
+    :cpu => @cpu
+    :memory => @memory
+    :processes => @launches
+  }
+}
+
+// Takes the same percentile of each measure separately.
+fn percentile(demands: [Demand], percent: Int) -> Demand? {
+  Demand {
+    launches: try ranks.percentile(demands.map(demand => demand.launches), percent),
+    cpu: try ranks.percentile(demands.map(demand => demand.cpu), percent),
+    memory: try ranks.percentile(demands.map(demand => demand.memory), percent),
+  }
+}
+
+pub type Habits {
+  launched: Map<Int, Demand>,  // By calm window, leaving out those in which it launched nothing.
+  pub readonly typical_process: Demand,  // Nothing, if no process ran in calm times.
+}
+
+pub fn Habits.learn(account: Account, calm: Calm) -> Habits {
+  var launched = Map<Int, Demand>(), untroubled = List<Process>()
+  for batch in account.processes.chunks_by(process => window_at(process.start())) {
+    window = window_at(batch[0].start())
+    if not calm.has(window) { continue }
+    launched[window] = Demand.of(batch)
+    untroubled.append(batch.filter(process => calm.is_untroubled(process.span())))
+  }
+
+  Habits {
+    launched,
+    typical_process: percentile(untroubled.map(process => Demand.of([process])), 50) else Demand {},
+  }
+}
+
+// What the account usually launches in a window like this one, or none if there's no calm window
+// to go by. Each rhythm gives its upper quartile, and the account gets the benefit of the highest.
+pub fn Habits.usual(self, calm: Calm, window: Int) -> Demand? {
+  by_rhythm = calm.comparable(window).filter_map(group => {
+    percentile(group.map(other => @launched.get(other) else Demand {}), 75)
+  })
+
+  percentile(by_rhythm, 100)
+}
