@@ -62,6 +62,22 @@ pub fn Calm.has(self, window: Int) -> Bool { @windows.has(window) }
 
 pub fn Calm.is_untroubled(self, span: Span) -> Bool { not overlaps_any(@troubles, span) }
 
+// The unbroken stretches of calm windows that touch this span.
+pub fn Calm.stretches_in(self, span: Span) -> List<Span> {
+  var stretches = List<Span>()
+  for window in window_at(span.from)..=window_at(span.to - 1) {
+    if not @has(window) { continue }
+    next = window_span(window)
+    if edit stretches.last() is some(last) and last.to == next.from {
+      last.to = next.to
+    } else {
+      stretches.push(next)
+    }
+  }
+
+  stretches
+}
+
 // For each rhythm that has any, the other calm windows that are in step with this one.
 pub fn Calm.comparable(self, window: Int) -> List<List<Int>> {
   var groups = List<List<Int>>()

@@ -5,7 +5,8 @@ import ./process { Process, Resource }
 import ./ranks
 
 // What some processes asked of the server. How long they lasted plays no part in it.
-pub data Demand { launches: i128 = 0, cpu: i128 = 0, memory: i128 = 0 }
+pub data Demand { launches: Amount = 0, cpu: Amount = 0, memory: Amount = 0 }
+pub type Amount = i128 where it >= 0
 
 pub fn Demand.of(processes: [Process]) -> Demand {
   claim result.launches == processes.size
@@ -19,7 +20,7 @@ pub fn Demand.of(processes: [Process]) -> Demand {
   }
 }
 
-pub fn Demand.on(self, resource: Resource) -> i128 {
+pub fn Demand.on(self, resource: Resource) -> Amount {
   match resource {
     :cpu => @cpu
     :memory => @memory

@@ -21,6 +21,12 @@ pub data Overload {
 
 pub fn Overload.with_buildup(self) -> Span { Span { from: @buildup_start, to: @span.to } }
 
+// The resources that came within a quarter of the threshold. Spreading usage evenly flattens peaks,
+// so the one that ran out first may not be the one that's seen to run out.
+pub fn Overload.strained(self, server: Server) -> List<Resource> {
+  @peaks.filter(peak => peak.share >= 0.75 * server.threshold_share()).map(peak => peak.resource)
+}
+
 // Returns the overloads in order. They don't overlap, even with their buildups.
 pub fn find(timeline: Timeline, server: Server) -> List<Overload> {
   // No overloaded slot is left out.
@@ -42,7 +48,7 @@ pub fn find(timeline: Timeline, server: Server) -> List<Overload> {
     Overload {
       span: grid.span(slots.first, slots.end),
       buildup_start: grid.edge(buildup_start(timeline, server, earliest, slots.first)),
-      peaks: Resource.all.filter_map(resource => peak(timeline, server, resource, slots)),
+      peaks: server.watched().map(resource => peak(timeline, server, resource, slots)),
     }
   })
 }
@@ -84,7 +90,7 @@ fn buildup_start(timeline: Timeline, server: Server, earliest: Int, first: Int) 
   start
 }
 
-fn peak(timeline: Timeline, server: Server, resource: Resource, slots: Slots) -> Peak? {
+fn peak(timeline: Timeline, server: Server, resource: Resource, slots: Slots) -> Peak {
   most = timeline.usage(resource)[slots.first..slots.end].max() else panic("it has a slot")
-  Peak { resource, share: try server.share(resource, F64(most), timeline.grid.step) }
+  Peak { resource, share: server.share(resource, F64(most), timeline.grid.step) }
 }

@@ -21,9 +21,14 @@ pub fn Server.capacity(self, resource: Resource) -> Capacity? {
   }
 }
 
-// The fraction of a resource that this usage takes up, over this length of time.
-pub fn Server.share(self, resource: Resource, usage: F64, length: Int) -> F64? {
-  usage / F64(try @capacity(resource)) / F64(length)
+pub fn Server.watched(self) -> List<Resource> {
+  Resource.all.filter(resource => @capacity(resource) is not none)
+}
+
+// The fraction of a watched resource that this usage takes up, over this length of time.
+pub fn Server.share(self, resource: Resource, usage: F64, length: Int) -> F64 {
+  capacity = @capacity(resource) else panic("only watched resources are measured")
+  usage / F64(capacity) / F64(length)
 }
 
 pub fn Server.threshold_share(self) -> F64 { F64(@threshold) / 100.0 }

@@ -1,0 +1,159 @@
+// Decides whether an account helped to cause an overload.
+//
+// An overload makes everyone's processes last longer, so everyone has more of them running, holds
+// more memory, and has CPU time spill into it. None of that is evidence. The evidence is what an
+// account launched, counted at the time of launch, set against what it usually launches then.
+import ./account { Account }
+import ./calm { Calm, window_at, window_span }
+import ./habits { Demand, Habits }
+import ./overloads { Overload }
+import ./process { Process, Resource }
+import ./server { Server }
+import ./span { Span, day }
+
+// The share of the server that an account's extra load has to take up.
+const least_share = 0.05
+
+// A window in which an account launched more than it usually does.
+pub data Surge {
+  window: Int,
+  processes: List<Process>,  // Those launched in it that ran during the overload.
+  usual: Demand,
+  extra_fraction: F64,  // How much of their demand is beyond what's allowed.
+}
+
+pub data Contribution {
+  resource: Resource,
+  share: F64,  // How much of the server its extra load took up, on average over the overload.
+  surges: List<Surge>,  // In order.
+}
+
+// Whether the account launched more processes than usual in a window, or ones with more CPU time or
+// memory in all. This doesn't depend on how long they lasted.
+pub spec fn launched_extra(account: Account, habits: Habits, calm: Calm, window: Int) -> Bool {
+  usual = habits.usual(calm, window) else return false
+  launched = account.launched_in(window_span(window))
+  launched.size > usual.launches
+    or launched.sum(process => process.cpu) > usual.cpu
+    or launched.sum(process => process.memory) > usual.memory
+}
+
+// Returns the account's contribution to whichever strained resource it added most to, if any.
+pub fn judge(
+  account: Account,
+  habits: Habits,
+  calm: Calm,
+  server: Server,
+  overload: Overload,
+) -> Contribution? {
+  claim if result is some(found) {
+    found.surges.size > 0
+      and every surge in found.surges { launched_extra(account, habits, calm, surge.window) }
+  }
+
+  span = overload.span
+  running = account.running_in(span)
+  var largest: Contribution? = none
+  for resource in overload.strained(server) {
+    load = load_of(running, resource, span)
+    if server.share(resource, load, span.length()) < least_share { continue }
+
+    surges = find_surges(account, habits, calm, resource, span, running)
+    if surges.is_empty() { continue }
+
+    surge_load =
+      surges.sum(surge => surge.extra_fraction * load_of(surge.processes, resource, span))
+    extra = min(surge_load, load - standing_load(account, calm, resource, span))
+    share = server.share(resource, extra, span.length())
+    if share >= (largest?.share else least_share) {
+      largest = Contribution { resource, share, surges }
+    }
+  }
+
+  largest
+}
+
+fn find_surges(
+  account: Account,
+  habits: Habits,
+  calm: Calm,
+  resource: Resource,
+  span: Span,
+  running: [Process],
+) -> List<Surge> {
+  claim every surge in result { launched_extra(account, habits, calm, surge.window) }
+
+  var windows = running.map(process => window_at(process.start()))
+  windows.dedup()
+  var surges = List<Surge>()
+  for window in windows {
+    if surge_in(account, habits, calm, resource, span, window) is some(surge) { surges.push(surge) }
+  }
+
+  surges
+}
+
+fn surge_in(
+  account: Account,
+  habits: Habits,
+  calm: Calm,
+  resource: Resource,
+  span: Span,
+  window: Int,
+) -> Surge? {
+  claim if result is some(surge) {
+    surge.window == window and launched_extra(account, habits, calm, window)
+  }
+
+  usual = try habits.usual(calm, window)
+
+  // Extra launches that were over before the overload began did it no harm.
+  processes = running_among(account.launched_in(window_span(window)), span)
+  demand = Demand.of(processes)
+  allowed = allowance(usual, habits.typical_process, demand.launches, resource)
+  if demand.on(resource) <= allowed { return none }
+
+  extra_fraction = 1.0 - F64(allowed) / F64(demand.on(resource))
+  Surge { window, processes, usual, extra_fraction }
+}
+
+fn running_among(launched: [Process], span: Span) -> List<Process> {
+  claim result.size <= launched.size
+  claim result.sum(process => process.cpu) <= launched.sum(process => process.cpu)
+  claim result.sum(process => process.memory) <= launched.sum(process => process.memory)
+
+  var running = List<Process>()
+  for process in launched {
+    if process.span().overlaps(span) { running.push(process) }
+  }
+
+  running
+}
+
+// How much demand still passes as usual. There's room for one more ordinary process, since a job
+// whose period doesn't divide the window falls into some windows once more than into others.
+fn allowance(usual: Demand, typical: Demand, launches: i128, resource: Resource) -> i128 {
+  claim result >= usual.on(resource)
+
+  one_more = if launches > usual.launches { typical.on(resource) } else { 0 }
+  (usual.on(resource) + one_more) * 6 / 5
+}
+
+pub fn load_of(processes: [Process], resource: Resource, span: Span) -> F64 {
+  F64(processes.sum(process => process.usage(resource, span)))
+}
+
+// The load that the account would have had in this span anyway, at its average over the calm of the
+// day before, or else of the day after. This clears a daemon that has been busy all along.
+fn standing_load(account: Account, calm: Calm, resource: Resource, span: Span) -> F64 {
+  before = Span { from: span.from - day, to: span.from }
+  after = Span { from: span.to, to: span.to + day }
+  for nearby in [before, after] {
+    stretches = calm.stretches_in(nearby)
+    if stretches.is_empty() { continue }
+    load = stretches.sum(stretch => load_of(account.running_in(stretch), resource, stretch))
+    return load * F64(span.length()) / F64(stretches.sum(stretch => stretch.length()))
+  }
+
+  0.0
+}
