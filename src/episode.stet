@@ -1,18 +1,80 @@
 // Puts together all that's known about each overload.
+import ./account { Account }
+import ./blame { Contribution, launched_extra }
+import ./calm { Calm, window_at }
 import ./coverage { Coverage }
+import ./habits { Habits }
 import ./overloads { Overload }
 import ./server { Server }
 import ./timeline { Timeline }
 
-pub data Episode { overload: Overload, is_incomplete: Bool }
+// An account is given by its position in the log.
+pub data Contributor { account: Size, contribution: Contribution }
 
-pub fn find_all(timeline: Timeline, coverage: Coverage, server: Server) -> List<Episode> {
-  overloads.find(timeline, server).map(overload => explain(overload, coverage))
+pub data Episode {
+  overload: Overload,
+  is_incomplete: Bool,
+  has_baseline: Bool,               // Whether there's any calm to compare its start with.
+  contributors: List<Contributor>,  // The largest comes first.
 }
 
-fn explain(overload: Overload, coverage: Coverage) -> Episode {
-  claim result.overload.span == overload.span
-  claim if overload.span.to > coverage.last_exit - coverage.tail { result.is_incomplete }
+// What every episode is judged against. `habits` has an item for each account.
+data Background { coverage: Coverage, server: Server, calm: Calm, habits: List<Habits> }
 
-  Episode { overload, is_incomplete: coverage.is_incomplete(overload.span) }
+pub fn find_all(
+  accounts: [Account],
+  timeline: Timeline,
+  coverage: Coverage,
+  server: Server,
+) -> List<Episode> {
+  found = overloads.find(timeline, server)
+  calm = Calm.new(accounts, coverage, found.map(overload => overload.with_buildup()))
+  habits = accounts.map(account => Habits.learn(account, calm))
+  background = Background { coverage, server, calm, habits }
+  found.map(overload => explain(accounts, background, overload))
+}
+
+fn explain(accounts: [Account], background: Background, overload: Overload) -> Episode {
+  require background.habits.size == accounts.size
+  claim result.overload.span == overload.span
+  claim if overload.span.to > background.coverage.last_exit - background.coverage.tail {
+    result.is_incomplete
+  }
+
+  claim every named in result.contributors { has_evidence(accounts, background, named) }
+
+  Episode {
+    overload,
+    is_incomplete: background.coverage.is_incomplete(overload.span),
+    has_baseline: not background.calm.comparable(window_at(overload.span.from)).is_empty(),
+    contributors: find_contributors(accounts, background, overload),
+  }
+}
+
+spec fn has_evidence(accounts: [Account], background: Background, named: Contributor) -> Bool {
+  at = named.account
+  surges = named.contribution.surges
+  at < accounts.size and at < background.habits.size and surges.size > 0 and every surge in surges {
+    launched_extra(accounts[at], background.habits[at], background.calm, surge.window)
+  }
+}
+
+fn find_contributors(
+  accounts: [Account],
+  background: Background,
+  overload: Overload,
+) -> List<Contributor> {
+  require background.habits.size == accounts.size
+  claim every named in result { has_evidence(accounts, background, named) }
+
+  var contributors = List<Contributor>()
+  for at, account in accounts {
+    habits = background.habits[at]
+    contribution =
+      blame.judge(account, habits, background.calm, background.server, overload) else continue
+    contributors.push(Contributor { account: at, contribution })
+  }
+
+  contributors.sort_by(named => -named.contribution.share)
+  contributors
 }

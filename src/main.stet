@@ -113,10 +113,10 @@ fn print_report(options: Options, files: [cli.File], wanted: Report) {
   machine = server_for(wanted)
   (records, covered) = read_log(files, options.tail)
   load = rebuild(records.accounts, options.step)
-  episodes = episode.find_all(load, covered, machine)
+  episodes = episode.find_all(records.accounts, load, covered, machine)
   io.with_stdout(add => {
     add(report.summary(records, covered, machine, episodes.size))
-    for at, found in episodes { add(report.describe(found, at + 1)) }
+    for at, found in episodes { add(report.describe(records, found, at + 1)) }
   })
 }
 

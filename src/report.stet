@@ -1,6 +1,7 @@
 // Writes the report for people to read.
 import ./coverage { Coverage }
-import ./episode { Episode }
+import ./episode { Contributor, Episode }
+import ./habits { Demand }
 import ./log { ProcessLog }
 import ./process { Resource }
 import ./server { Server }
@@ -32,7 +33,7 @@ fn capacities(server: Server) -> Text {
   parts.join(", ")
 }
 
-pub fn describe(episode: Episode, number: Int) -> Text {
+pub fn describe(log: ProcessLog, episode: Episode, number: Int) -> Text {
   span = episode.overload.span
   period = "{show.date_and_clock(span.from)} to {show.date_and_clock(span.to)}"
   mark = if episode.is_incomplete { " [INCOMPLETE]" } else { "" }
@@ -46,7 +47,49 @@ pub fn describe(episode: Episode, number: Int) -> Text {
     )
   }
 
-  text
+  text + section("Likely contributors", contributors(log, episode))
+}
+
+fn section(title: Str, body: Str) -> Text {
+  "\n  {title}\n" + body.lines().map(line => "    {line}\n").join("")
+}
+
+fn contributors(log: ProcessLog, episode: Episode) -> Text {
+  if not episode.contributors.is_empty() {
+    return episode.contributors.map(named => contributor(log, named)).join("")
+  }
+
+  if not episode.has_baseline {
+    return "Unknown. The log has no calm period to compare with."
+  }
+
+  "None. No account launched enough beyond its usual to explain it."
+}
+
+fn contributor(log: ProcessLog, named: Contributor) -> Text {
+  found = named.contribution
+  launched = found.surges.flat_map(surge => surge.processes)
+  usual = Demand {
+    launches: found.surges.sum(surge => surge.usual.launches),
+    cpu: found.surges.sum(surge => surge.usual.cpu),
+    memory: found.surges.sum(surge => surge.usual.memory),
+  }
+
+  name = show.name(log.accounts[named.account].name)
+  first = show.date_and_clock(launched[0].start())
+  last = show.date_and_clock(launched[launched.size - 1].start())
+  period = if first == last { "at {first}" } else { "from {first} to {last}" }
+  """
+    {name}: its extra load took {percent(found.share)} of {noun(found.resource)}
+      launched  {demand(Demand.of(launched))}, {period}
+      usually   {demand(usual)}
+
+    """
+}
+
+fn demand(amounts: Demand) -> Text {
+  launches = Int(amounts.launches).with_noun("process", "processes")
+  "{launches}, {show.duration(amounts.cpu)} of CPU, {show.memory(amounts.memory)}"
 }
 
 table noun(resource: Resource) -> Str {

@@ -1,0 +1,94 @@
+// These tests put whole simulated days through the analysis.
+import random
+import ./log { Builder, ProcessLog }
+import ./report
+import ./simulation { Launch, cores, job, log_of, traffic }
+import ./span { Span, day, hour, minute, second }
+
+const machine = Server { cores, memory: 4_000_000 }
+const half_day = Span { from: 0, to: 12 * hour }
+
+data Findings { log: ProcessLog, episodes: List<Episode> }
+
+fn analyze(text: Str) -> Findings {
+  var builder = Builder.new()
+  builder.add_file(add => for line in text.lines() { add(line) })
+  records = builder.finish()
+  covered = coverage.measure(records.accounts, none) else panic("it has records")
+  load = timeline.rebuild(records.accounts, minute)
+  Findings { episodes: find_all(records.accounts, load, covered, machine), log: records }
+}
+
+fn Findings.blamed(self) -> List<List<Text>> {
+  @episodes.map(episode => episode.contributors.map(named => @log.accounts[named.account].name))
+}
+
+fn Findings.text(self) -> Text {
+  @episodes.map(episode => report.describe(@log, episode, 1)).join("")
+}
+
+// Together these use about a quarter of the server. The shop is by far the busiest.
+fn everyday(span: Span, seed: Int = 1) -> List<Launch> {
+  traffic("shop", span, 1200, 2 * second, seed)
+    + traffic("blog", span, 60, 3 * second, seed + 1)
+    + traffic("wiki", span, 30, second, seed + 2)
+    + job("stats", span, hour, 3 * minute)
+    + job("feeds", span, 7 * minute, 40 * second)
+}
+
+// Twice as much work as the server can do, for ten minutes.
+fn flood(account: Str, start: Int, seed: Int = 1) -> List<Launch> {
+  traffic(account, Span { from: start, to: start + 10 * minute }, 1440, 20 * second, seed + 3)
+}
+
+test "the account that floods the server is named, and none of those that it slows" (seed: u16) {
+  start = 4 * hour + Int(seed) % 180 * minute
+  found = analyze(log_of(everyday(half_day, seed) + flood("wiki", start, seed), half_day.to))
+  expect found.blamed() == [["wiki"]]
+  expect found.episodes[0].overload.span.has(start + 5 * minute)
+  expect not found.episodes[0].is_incomplete
+}
+
+test "an ordinary day has no episodes" {
+  expect analyze(log_of(everyday(half_day), half_day.to)).episodes.is_empty()
+}
+
+test "two floods at once are both named, the larger first" {
+  floods = flood("wiki", 6 * hour) + flood("new", 6 * hour, seed: 9).first_items(80)
+  expect analyze(log_of(everyday(half_day) + floods, half_day.to)).blamed() == [["wiki", "new"]]
+}
+
+test "a heavy nightly job isn't blamed on the night that another account slows it" {
+  days = Span { from: 0, to: 3 * day }
+  backup = job("backup", Span { from: 2 * hour, to: days.to }, day, 20 * minute)
+  launches = traffic("blog", days, 60, second, 1) + backup + flood("blog", day + 2 * hour)
+  expect analyze(log_of(launches, days.to)).blamed() == [["blog"]]
+}
+
+test "an account that swamps the server every night is named every night" {
+  days = Span { from: 0, to: 3 * day }
+  floods = [0, 1, 2].flat_map(night => flood("wiki", night * day + 2 * hour))
+  expect analyze(log_of(traffic("blog", days, 60, second, 1) + floods, days.to)).blamed()
+    == [["wiki"], ["wiki"], ["wiki"]]
+}
+
+test "an overload that runs into the log's end is marked" {
+  launches = everyday(half_day)
+    + traffic("wiki", Span { from: 11 * hour, to: 12 * hour }, 540, 25 * second, 5)
+  found = analyze(log_of(launches, half_day.to))
+  expect found.episodes.last()?.is_incomplete == true
+  expect found.text().contains("[INCOMPLETE]")
+}
+
+test "with no calm to compare with, nobody is named" {
+  found = analyze(log_of(flood("wiki", 0), hour))
+  expect found.blamed() == [[]]
+  expect found.text().contains("Unknown. The log has no calm period")
+}
+
+test "the order of the records doesn't matter" {
+  text = log_of(everyday(half_day) + flood("wiki", 6 * hour), half_day.to)
+  var lines = text.lines(), rng = random.new(1)
+  rng.shuffle(edit lines[1..])
+  expect analyze(lines.join("\n")).text() == analyze(text).text()
+}
