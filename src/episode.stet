@@ -5,17 +5,25 @@ import ./calm { Calm, window_at }
 import ./coverage { Coverage }
 import ./habits { Habits }
 import ./overloads { Overload }
+import ./pace { Pace }
 import ./server { Server }
+import ./span { Span }
 import ./timeline { Timeline }
 
 // An account is given by its position in the log.
 pub data Contributor { account: Size, contribution: Contribution }
+
+// How long its processes typically took during the overload, and in calm times.
+pub data Victim { account: Size, processes: Size, duration: Int, usual_duration: Int }
+
+pub fn Victim.slowdown(self) -> F64 { F64(@duration) / F64(@usual_duration) }
 
 pub data Episode {
   overload: Overload,
   is_incomplete: Bool,
   has_baseline: Bool,               // Whether there's any calm to compare its start with.
   contributors: List<Contributor>,  // The largest comes first.
+  victims: List<Victim>,            // The most slowed comes first.
 }
 
 // What every episode is judged against. `habits` has an item for each account.
@@ -42,12 +50,17 @@ fn explain(accounts: [Account], background: Background, overload: Overload) -> E
   }
 
   claim every named in result.contributors { has_evidence(accounts, background, named) }
+  claim every victim in result.victims {
+    every named in result.contributors { named.account != victim.account }
+  }
 
+  contributors = find_contributors(accounts, background, overload)
   Episode {
     overload,
     is_incomplete: background.coverage.is_incomplete(overload.span),
     has_baseline: not background.calm.comparable(window_at(overload.span.from)).is_empty(),
-    contributors: find_contributors(accounts, background, overload),
+    victims: find_victims(accounts, background.habits, contributors, overload.span),
+    contributors,
   }
 }
 
@@ -77,4 +90,33 @@ fn find_contributors(
 
   contributors.sort_by(named => -named.contribution.share)
   contributors
+}
+
+fn find_victims(
+  accounts: [Account],
+  habits: [Habits],
+  contributors: [Contributor],
+  span: Span,
+) -> List<Victim> {
+  claim every victim in result {
+    every named in contributors { named.account != victim.account }
+  }
+
+  var victims = List<Victim>()
+  for at, account in accounts {
+    if contributors.any(named => named.account == at) { continue }
+    usual = habits[at].pace else continue
+    running = account.running_in(span)
+    now = Pace.of(running) else continue
+    if not now.is_slower_than(usual) { continue }
+    victims.push(Victim {
+      account: at,
+      processes: running.size,
+      duration: now.duration,
+      usual_duration: usual.duration,
+    })
+  }
+
+  victims.sort_by(victim => -victim.slowdown())
+  victims
 }

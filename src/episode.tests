@@ -23,6 +23,12 @@ fn Findings.blamed(self) -> List<List<Text>> {
   @episodes.map(episode => episode.contributors.map(named => @log.accounts[named.account].name))
 }
 
+fn Findings.slowed(self) -> List<List<Text>> {
+  @episodes.map(
+    episode => episode.victims.map(victim => @log.accounts[victim.account].name).sorted()
+  )
+}
+
 fn Findings.text(self) -> Text {
   @episodes.map(episode => report.describe(@log, episode, 1)).join("")
 }
@@ -47,6 +53,7 @@ test "the account that floods the server is named, and none of those that it slo
   expect found.blamed() == [["wiki"]]
   expect found.episodes[0].overload.span.has(start + 5 * minute)
   expect not found.episodes[0].is_incomplete
+  expect ["blog", "feeds", "shop"].all(name => found.slowed()[0].has(name))
 }
 
 test "an ordinary day has no episodes" {
@@ -62,7 +69,9 @@ test "a heavy nightly job isn't blamed on the night that another account slows i
   days = Span { from: 0, to: 3 * day }
   backup = job("backup", Span { from: 2 * hour, to: days.to }, day, 20 * minute)
   launches = traffic("blog", days, 60, second, 1) + backup + flood("blog", day + 2 * hour)
-  expect analyze(log_of(launches, days.to)).blamed() == [["blog"]]
+  found = analyze(log_of(launches, days.to))
+  expect found.blamed() == [["blog"]]
+  expect found.slowed() == [["backup"]]
 }
 
 test "an account that swamps the server every night is named every night" {

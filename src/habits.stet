@@ -1,6 +1,7 @@
 // How an account usually behaves, going by the calm windows.
 import ./account { Account }
 import ./calm { Calm, window_at }
+import ./pace { Pace }
 import ./process { Process, Resource }
 import ./ranks
 
@@ -40,6 +41,7 @@ fn percentile(demands: [Demand], percent: Int) -> Demand? {
 pub type Habits {
   launched: Map<Int, Demand>,  // By calm window, leaving out those in which it launched nothing.
   pub readonly typical_process: Demand,  // Nothing, if no process ran in calm times.
+  pub readonly pace: Pace?,
 }
 
 pub fn Habits.learn(account: Account, calm: Calm) -> Habits {
@@ -54,6 +56,7 @@ pub fn Habits.learn(account: Account, calm: Calm) -> Habits {
   Habits {
     launched,
     typical_process: percentile(untroubled.map(process => Demand.of([process])), 50) else Demand {},
+    pace: Pace.of(untroubled),
   }
 }
 

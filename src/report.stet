@@ -47,7 +47,9 @@ pub fn describe(log: ProcessLog, episode: Episode, number: Int) -> Text {
     )
   }
 
-  text + section("Likely contributors", contributors(log, episode))
+  text.add(section("Likely contributors", contributors(log, episode)))
+  text.add(section("Accounts that suffered", victims(log, episode)))
+  text
 }
 
 fn section(title: Str, body: Str) -> Text {
@@ -90,6 +92,23 @@ fn contributor(log: ProcessLog, named: Contributor) -> Text {
 fn demand(amounts: Demand) -> Text {
   launches = Int(amounts.launches).with_noun("process", "processes")
   "{launches}, {show.duration(amounts.cpu)} of CPU, {show.memory(amounts.memory)}"
+}
+
+fn victims(log: ProcessLog, episode: Episode) -> Text {
+  if episode.victims.is_empty() { return "None found." }
+
+  var rows: List<List<Text>> = [["account", "processes", "median time", "usually", "slower"]]
+  for victim in episode.victims {
+    rows.push([
+      log.accounts[victim.account].name,
+      victim.processes.with_commas(),
+      show.duration(victim.duration),
+      show.duration(victim.usual_duration),
+      "{victim.slowdown().to_fixed(1)}x",
+    ])
+  }
+
+  show.columns(rows, "lrrrr")
 }
 
 table noun(resource: Resource) -> Str {
