@@ -6,6 +6,7 @@ import ./coverage { Coverage }
 import ./habits { Habits }
 import ./overloads { Overload }
 import ./pace { Pace }
+import ./pileups { Pileup }
 import ./server { Server }
 import ./span { Span }
 import ./timeline { Timeline }
@@ -18,12 +19,15 @@ pub data Victim { account: Size, processes: Size, duration: Int, usual_duration:
 
 pub fn Victim.slowdown(self) -> F64 { F64(@duration) / F64(@usual_duration) }
 
+pub data PiledJob { account: Size, pileup: Pileup }
+
 pub data Episode {
   overload: Overload,
   is_incomplete: Bool,
   has_baseline: Bool,               // Whether there's any calm to compare its start with.
   contributors: List<Contributor>,  // The largest comes first.
   victims: List<Victim>,            // The most slowed comes first.
+  piled_jobs: List<PiledJob>,       // The deepest pile comes first.
 }
 
 // What every episode is judged against. `habits` has an item for each account.
@@ -61,6 +65,7 @@ fn explain(accounts: [Account], background: Background, overload: Overload) -> E
     has_baseline: not background.calm.comparable(window_at(overload.span.from)).is_empty(),
     victims: find_victims(accounts, background.habits, contributors, overload.span),
     contributors,
+    piled_jobs: find_piled_jobs(accounts, overload.with_buildup()),
   }
 }
 
@@ -119,4 +124,16 @@ fn find_victims(
 
   victims.sort_by(victim => -victim.slowdown())
   victims
+}
+
+fn find_piled_jobs(accounts: [Account], span: Span) -> List<PiledJob> {
+  var jobs = List<PiledJob>()
+  for at, account in accounts {
+    for pileup in pileups.find(account.running_in(span)) {
+      jobs.push(PiledJob { account: at, pileup })
+    }
+  }
+
+  jobs.sort_by(job => -job.pileup.most_at_once)
+  jobs
 }

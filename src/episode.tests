@@ -81,6 +81,34 @@ test "an account that swamps the server every night is named every night" {
     == [["wiki"], ["wiki"], ["wiki"]]
 }
 
+fn Findings.piled(self) -> List<List<(Text, Int)>> {
+  @episodes.map(episode => {
+    episode.piled_jobs.map(job => (@log.accounts[job.account].name, job.pileup.period))
+  })
+}
+
+test "a job that piles up because its work grew is named" {
+  grown = Span { from: 6 * hour, to: 6 * hour + 30 * minute }
+  sync = job("sync", half_day, minute, 10 * second).map(launch => {
+    if grown.has(launch.start) { Launch { ..launch, cpu: 5 * minute } } else { launch }
+  })
+
+  found = analyze(log_of(everyday(half_day) + sync, half_day.to))
+  expect found.blamed() == [["sync"]]
+  expect found.piled() == [[("sync", minute)]]
+  expect found.text().contains("sync: cron.sh every 1m, up to ")
+}
+
+test "a job that piles up because another account slowed it is a victim" {
+  sync =
+    job("sync", half_day, minute, 30 * second).map(launch => Launch { ..launch, memory: 300_000 })
+  found = analyze(log_of(everyday(half_day) + sync + flood("wiki", 6 * hour), half_day.to))
+  expect found.blamed() == [["wiki"]]
+  expect found.piled()[0].has(("sync", minute))
+  expect found.slowed()[0].has("sync")
+  expect found.text().contains("at once (not named as a cause)")
+}
+
 test "an overload that runs into the log's end is marked" {
   launches = everyday(half_day)
     + traffic("wiki", Span { from: 11 * hour, to: 12 * hour }, 540, 25 * second, 5)

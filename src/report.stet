@@ -1,6 +1,6 @@
 // Writes the report for people to read.
 import ./coverage { Coverage }
-import ./episode { Contributor, Episode }
+import ./episode { Contributor, Episode, PiledJob }
 import ./habits { Demand }
 import ./log { ProcessLog }
 import ./process { Resource }
@@ -48,6 +48,11 @@ pub fn describe(log: ProcessLog, episode: Episode, number: Int) -> Text {
   }
 
   text.add(section("Likely contributors", contributors(log, episode)))
+  if not episode.piled_jobs.is_empty() {
+    jobs = episode.piled_jobs.map(job => piled_job(log, episode, job))
+    text.add(section("Scheduled jobs that piled up", jobs.join("")))
+  }
+
   text.add(section("Accounts that suffered", victims(log, episode)))
   text
 }
@@ -92,6 +97,21 @@ fn contributor(log: ProcessLog, named: Contributor) -> Text {
 fn demand(amounts: Demand) -> Text {
   launches = Int(amounts.launches).with_noun("process", "processes")
   "{launches}, {show.duration(amounts.cpu)} of CPU, {show.memory(amounts.memory)}"
+}
+
+fn piled_job(log: ProcessLog, episode: Episode, job: PiledJob) -> Text {
+  pileup = job.pileup
+  command = log.commands[pileup.command]
+  name = show.name(log.accounts[job.account].name)
+  what = if command.is_empty() { "a job" } else { show.name(command) }
+  is_blamed = episode.contributors.any(named => named.account == job.account)
+  role = if is_blamed { "" } else { " (not named as a cause)" }
+  since = show.date_and_clock(pileup.first_start)
+  """
+    {name}: {what} every {show.duration(pileup.period)}, up to {pileup.most_at_once} at once{role}
+      {pileup.runs} runs in a row overran from {since}, taking up to {show.duration(pileup.longest_run)}
+
+    """
 }
 
 fn victims(log: ProcessLog, episode: Episode) -> Text {

@@ -1,0 +1,68 @@
+import random
+
+fn launch(start: Int, duration: Int, command: Size = 0) -> Process {
+  Process { exit: start + duration, duration, cpu: 0, memory: 0, command }
+}
+
+// Every other run is a second late.
+fn job(
+  count: Size,
+  period: Int,
+  duration: Int,
+  offset: Int = 0,
+  command: Size = 0,
+) -> List<Process> {
+  List.filled_by(count, i => launch(offset + i * period + i % 2 * second, duration, command))
+}
+
+fn requests(count: Size, longest: Int, seed: Int) -> List<Process> {
+  var rng = random.new(seed)
+  List.filled_by(count, _ => launch(rng.below(hour), 1 + rng.below(longest)))
+}
+
+fn pileups_in(processes: [Process]) -> List<Pileup> { find(processes.sorted_by(p => p.start())) }
+
+test "a job that outlasts its period piles up" {
+  period = each(30 * second, minute, 7 * minute, 2 * hour)
+  expect pileups_in(job(12, period, period * 7 / 2)) == [
+    Pileup {
+      command: 0,
+      period,
+      first_start: 0,
+      runs: 12,
+      most_at_once: 4,
+      longest_run: period * 7 / 2,
+    },
+  ]
+}
+
+test "a job that finishes in time doesn't" {
+  expect pileups_in(job(12, 5 * minute, 5 * minute - 2 * second)).is_empty()
+}
+
+test "a script and its child are one run" {
+  both = job(8, 5 * minute, 12 * minute) + job(8, 5 * minute, 11 * minute, offset: second / 2)
+  expect pileups_in(both).map(pileup => (pileup.runs, pileup.most_at_once)) == [(8, 3)]
+}
+
+test "two jobs of one account are told apart without their commands" {
+  both = job(8, 5 * minute, 12 * minute) + job(8, 3 * minute, 4 * minute, offset: 20 * second)
+  expect pileups_in(both).map(pileup => pileup.period) == [3 * minute, 5 * minute]
+}
+
+test "a job is found among quicker requests" (seed: u16) {
+  found = pileups_in(job(12, 5 * minute, 12 * minute) + requests(3000, 4 * minute, seed))
+  expect found.map(pileup => (pileup.period, pileup.runs)) == [(5 * minute, 12)]
+}
+
+test "a job's command sets it apart from requests that are just as slow" {
+  found = pileups_in(job(12, minute, 3 * minute, command: 1) + requests(3000, 9 * minute, 1))
+  expect found.map(pileup => pileup.command) == [1]
+}
+
+// The test for chance can't be certain, so this counts its mistakes over fixed seeds.
+test "slow requests are seldom taken for a job" {
+  count = each(10, 60, 300, 2000)
+  mistakes = List.filled_by(300, seed => pileups_in(requests(count, 20 * minute, seed)).size)
+  expect mistakes.sum() <= 1
+}
