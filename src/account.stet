@@ -1,5 +1,5 @@
 // An account's processes, which can be looked up by when they started or when they were running.
-import ./process { Process }
+import ./process { Process, Resource }
 import ./span { Span, hour }
 
 // Processes that last longer than this are listed apart, so that finding what was running at some
@@ -35,4 +35,8 @@ pub fn Account.running_in(self, span: Span) -> List<Process> {
   }
 
   running
+}
+
+pub fn Account.usage(self, resource: Resource, span: Span) -> i128 {
+  @running_in(span).sum(process => process.usage(resource, span))
 }

@@ -139,7 +139,7 @@ fn allowance(usual: Demand, typical: Demand, launches: i128, resource: Resource)
   (usual.on(resource) + one_more) * 6 / 5
 }
 
-pub fn load_of(processes: [Process], resource: Resource, span: Span) -> F64 {
+fn load_of(processes: [Process], resource: Resource, span: Span) -> F64 {
   F64(processes.sum(process => process.usage(resource, span)))
 }
 
@@ -151,7 +151,7 @@ fn standing_load(account: Account, calm: Calm, resource: Resource, span: Span) -
   for nearby in [before, after] {
     stretches = calm.stretches_in(nearby)
     if stretches.is_empty() { continue }
-    load = stretches.sum(stretch => load_of(account.running_in(stretch), resource, stretch))
+    load = stretches.sum(stretch => F64(account.usage(resource, stretch)))
     return load * F64(span.length()) / F64(stretches.sum(stretch => stretch.length()))
   }
 

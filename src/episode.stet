@@ -1,6 +1,7 @@
 // Puts together all that's known about each overload.
 import ./account { Account }
 import ./blame { Contribution, launched_extra }
+import ./buildup { Stage }
 import ./calm { Calm, window_at }
 import ./coverage { Coverage }
 import ./habits { Habits }
@@ -28,6 +29,7 @@ pub data Episode {
   contributors: List<Contributor>,  // The largest comes first.
   victims: List<Victim>,            // The most slowed comes first.
   piled_jobs: List<PiledJob>,       // The deepest pile comes first.
+  stages: List<Stage>,
 }
 
 // What every episode is judged against. `habits` has an item for each account.
@@ -43,10 +45,15 @@ pub fn find_all(
   calm = Calm.new(accounts, coverage, found.map(overload => overload.with_buildup()))
   habits = accounts.map(account => Habits.learn(account, calm))
   background = Background { coverage, server, calm, habits }
-  found.map(overload => explain(accounts, background, overload))
+  found.map(overload => explain(accounts, timeline, background, overload))
 }
 
-fn explain(accounts: [Account], background: Background, overload: Overload) -> Episode {
+fn explain(
+  accounts: [Account],
+  timeline: Timeline,
+  background: Background,
+  overload: Overload,
+) -> Episode {
   require background.habits.size == accounts.size
   claim result.overload.span == overload.span
   claim if overload.span.to > background.coverage.last_exit - background.coverage.tail {
@@ -59,6 +66,7 @@ fn explain(accounts: [Account], background: Background, overload: Overload) -> E
   }
 
   contributors = find_contributors(accounts, background, overload)
+  blamed = contributors.map(named => named.account)
   Episode {
     overload,
     is_incomplete: background.coverage.is_incomplete(overload.span),
@@ -66,6 +74,7 @@ fn explain(accounts: [Account], background: Background, overload: Overload) -> E
     victims: find_victims(accounts, background.habits, contributors, overload.span),
     contributors,
     piled_jobs: find_piled_jobs(accounts, overload.with_buildup()),
+    stages: buildup.stages(accounts, timeline, background.server, overload, blamed),
   }
 }
 

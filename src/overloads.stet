@@ -21,6 +21,10 @@ pub data Overload {
 
 pub fn Overload.with_buildup(self) -> Span { Span { from: @buildup_start, to: @span.to } }
 
+pub fn Overload.scarcest(self) -> Peak {
+  @peaks.max_by(peak => peak.share) else panic("CPU is always watched")
+}
+
 // The resources that came within a quarter of the threshold. Spreading usage evenly flattens peaks,
 // so the one that ran out first may not be the one that's seen to run out.
 pub fn Overload.strained(self, server: Server) -> List<Resource> {

@@ -1,4 +1,5 @@
 // Writes the report for people to read.
+import ./buildup { Stage }
 import ./coverage { Coverage }
 import ./episode { Contributor, Episode, PiledJob }
 import ./habits { Demand }
@@ -47,6 +48,7 @@ pub fn describe(log: ProcessLog, episode: Episode, number: Int) -> Text {
     )
   }
 
+  text.add(section("Timeline", timeline(episode)))
   text.add(section("Likely contributors", contributors(log, episode)))
   if not episode.piled_jobs.is_empty() {
     jobs = episode.piled_jobs.map(job => piled_job(log, episode, job))
@@ -57,8 +59,42 @@ pub fn describe(log: ProcessLog, episode: Episode, number: Int) -> Text {
   text
 }
 
-fn section(title: Str, body: Str) -> Text {
-  "\n  {title}\n" + body.lines().map(line => "    {line}\n").join("")
+fn section(heading: Str, body: Str) -> Text {
+  "\n  {heading}\n" + body.lines().map(line => "    {line}\n").join("")
+}
+
+fn timeline(episode: Episode) -> Text {
+  peaks = episode.overload.peaks
+  scarcest = episode.overload.scarcest()
+  bar_column = peaks.find(scarcest) else panic("it's one of the peaks")
+  legend = if episode.contributors.is_empty() { "" } else { " (# is the contributors')" }
+
+  var titles: List<Text> = ["", "from"]
+  for peak in peaks { titles.push(title(peak.resource)) }
+  titles.extend(["running", "launches/min", "{title(scarcest.resource)}{legend}"])
+
+  var rows = List.filled(1, titles)
+  for at, stage in episode.stages {
+    is_new_phase = at == 0 or episode.stages[at - 1].phase != stage.phase
+    var row: List<Text> = [
+      if is_new_phase { stage.phase.name } else { "" },
+      show.clock(stage.span.from),
+    ]
+    row.append(stage.shares.map(percent))
+    row.push(stage.running.to_fixed(1))
+    row.push(stage.launches_per_minute.to_fixed(1))
+    row.push(bar(stage, stage.shares[bar_column], full: max(scarcest.share, 1.0)))
+    rows.push(row)
+  }
+
+  show.columns(rows, "ll{"r".repeat(peaks.size + 2)}l")
+}
+
+fn bar(stage: Stage, share: F64, full: F64) -> Text {
+  width = 30
+  used = (share / full * F64(width)).round().to_int_clamped(0, width)
+  blamed = (stage.blamed_share / full * F64(width)).round().to_int_clamped(0, used)
+  "#".repeat(blamed) + "=".repeat(used - blamed)
 }
 
 fn contributors(log: ProcessLog, episode: Episode) -> Text {
@@ -129,6 +165,12 @@ fn victims(log: ProcessLog, episode: Episode) -> Text {
   }
 
   show.columns(rows, "lrrrr")
+}
+
+table title(resource: Resource) -> Str {
+  :cpu       => "CPU"
+  :memory    => "memory"
+  :processes => "limit"
 }
 
 table noun(resource: Resource) -> Str {
