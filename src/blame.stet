@@ -20,6 +20,7 @@ pub data Surge {
   processes: List<Process>,  // Those launched in it that ran during the overload.
   usual: Demand,
   extra_fraction: F64,  // How much of their demand is beyond what's allowed.
+  is_routine: Bool,     // Whether it does as much at this time on most days, overloads and all.
 }
 
 pub data Contribution {
@@ -27,6 +28,8 @@ pub data Contribution {
   share: F64,  // How much of the server its extra load took up, on average over the overload.
   surges: List<Surge>,  // In order.
 }
+
+pub fn Contribution.is_routine(self) -> Bool { @surges.all(surge => surge.is_routine) }
 
 // Whether the account launched more processes than usual in a window, or ones with more CPU time or
 // memory in all. This doesn't depend on how long they lasted.
@@ -114,7 +117,9 @@ fn surge_in(
   if demand.on(resource) <= allowed { return none }
 
   extra_fraction = 1.0 - F64(allowed) / F64(demand.on(resource))
-  Surge { window, processes, usual, extra_fraction }
+  is_routine = habits.routine(calm, window) is some(routine)
+    and demand.on(resource) <= allowance(routine, habits.typical_process, demand.launches, resource)
+  Surge { window, processes, usual, extra_fraction, is_routine }
 }
 
 fn running_among(launched: [Process], span: Span) -> List<Process> {

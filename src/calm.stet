@@ -19,6 +19,18 @@ pub fn window_span(window: Int) -> Span {
 // A way that work may repeat: once each `period`. It's followed for `reach` in both directions.
 data Rhythm { period: Int, reach: Int }
 
+fn Rhythm.around(self, window: Int) -> List<Int> {
+  var windows = List<Int>()
+  for beats in 1..=@reach / @period {
+    distance = beats * @period / window_length
+    windows.extend([window - distance, window + distance])
+  }
+
+  windows
+}
+
+const daily = Rhythm { period: day, reach: 7 * day }
+
 const rhythms = [
   Rhythm { period: window_length, reach: day },
   Rhythm { period: hour, reach: day },
@@ -28,29 +40,28 @@ const rhythms = [
   Rhythm { period: 6 * hour, reach: 2 * day },
   Rhythm { period: 8 * hour, reach: 2 * day },
   Rhythm { period: 12 * hour, reach: 3 * day },
-  Rhythm { period: day, reach: 7 * day },
+  daily,
   Rhythm { period: 7 * day, reach: 35 * day },
 ]
 
 pub type Calm {
-  windows: Set<Int>,
+  observed: Set<Int>,
+  windows: Set<Int>,     // Those of the observed that are calm.
   troubles: List<Span>,  // The overloads with their buildups, in order.
 }
 
-// A window is calm if it's complete and free of trouble. One in which nobody launched anything is
-// left out too, since the server may have been down or its log lost.
+// A window is observed if it's complete and somebody launched something in it, since otherwise the
+// server may have been down or its log lost. It's calm if it's free of trouble too.
 pub fn Calm.new(accounts: [Account], coverage: Coverage, take troubles: List<Span>) -> Calm {
-  var windows = Set<Int>()
+  var observed = Set<Int>()
   for account in accounts {
-    for process in account.processes { windows.add(window_at(process.start())) }
+    for process in account.processes { observed.add(window_at(process.start())) }
   }
 
-  windows.retain(window => {
-    span = window_span(window)
-    not coverage.is_incomplete(span) and not overlaps_any(troubles, span)
-  })
-
-  Calm { windows, troubles }
+  observed.retain(window => not coverage.is_incomplete(window_span(window)))
+  windows =
+    Set.of(observed.keys().filter(window => not overlaps_any(troubles, window_span(window))))
+  Calm { observed, windows, troubles }
 }
 
 fn overlaps_any(in_order: [Span], span: Span) -> Bool {
@@ -80,18 +91,11 @@ pub fn Calm.stretches_in(self, span: Span) -> List<Span> {
 
 // For each rhythm that has any, the other calm windows that are in step with this one.
 pub fn Calm.comparable(self, window: Int) -> List<List<Int>> {
-  var groups = List<List<Int>>()
-  for rhythm in rhythms {
-    var group = List<Int>()
-    for beats in 1..=rhythm.reach / rhythm.period {
-      distance = beats * rhythm.period / window_length
-      for other in [window - distance, window + distance] {
-        if @has(other) { group.push(other) }
-      }
-    }
+  groups = rhythms.map(rhythm => rhythm.around(window).filter(other => @has(other)))
+  groups.filter(group => not group.is_empty())
+}
 
-    if not group.is_empty() { groups.push(group) }
-  }
-
-  groups
+// The same window on the other days that were observed, whether or not they were calm.
+pub fn Calm.on_other_days(self, window: Int) -> List<Int> {
+  daily.around(window).filter(other => @observed.has(other))
 }

@@ -102,6 +102,16 @@ fn find_contributors(
     contributors.push(Contributor { account: at, contribution })
   }
 
+  // A job that overloads the server every day never runs in calm times, so it always looks extra.
+  // On a day when something new outweighs it, it has only done what it always does.
+  unusual_share = contributors.sum(named => {
+    if named.contribution.is_routine() { 0.0 } else { named.contribution.share }
+  })
+
+  contributors.retain(named => {
+    not named.contribution.is_routine() or named.contribution.share > unusual_share
+  })
+
   contributors.sort_by(named => -named.contribution.share)
   contributors
 }

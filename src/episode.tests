@@ -129,3 +129,14 @@ test "the order of the records doesn't matter" {
   rng.shuffle(edit lines[1..])
   expect analyze(lines.join("\n")).text() == analyze(text).text()
 }
+
+test "a nightly job that always strains the server is spared on the night that another swamps it" {
+  days = Span { from: 0, to: 4 * day }
+  backup = job("backup", Span { from: 2 * hour, to: days.to }, day, 3 * minute)
+  backups = backup + backup + backup + backup
+  launches = traffic("blog", days, 60, second, 1) + backups + flood("wiki", day + 2 * hour)
+  found = analyze(log_of(launches, days.to))
+  expect found.blamed() == [["backup"], ["wiki"], ["backup"], ["backup"]]
+  expect found.slowed()[1].has("blog")
+  expect found.text().contains("It does as much at this time on most days")
+}

@@ -39,7 +39,7 @@ fn percentile(demands: [Demand], percent: Int) -> Demand? {
 }
 
 pub type Habits {
-  launched: Map<Int, Demand>,  // By calm window, leaving out those in which it launched nothing.
+  launched: Map<Int, Demand>,  // By window, leaving out those in which it launched nothing.
   pub readonly typical_process: Demand,  // Nothing, if no process ran in calm times.
   pub readonly pace: Pace?,
 }
@@ -48,8 +48,8 @@ pub fn Habits.learn(account: Account, calm: Calm) -> Habits {
   var launched = Map<Int, Demand>(), untroubled = List<Process>()
   for batch in account.processes.chunks_by(process => window_at(process.start())) {
     window = window_at(batch[0].start())
-    if not calm.has(window) { continue }
     launched[window] = Demand.of(batch)
+    if not calm.has(window) { continue }
     untroubled.append(batch.filter(process => calm.is_untroubled(process.span())))
   }
 
@@ -63,9 +63,16 @@ pub fn Habits.learn(account: Account, calm: Calm) -> Habits {
 // What the account usually launches in a window like this one, or none if there's no calm window
 // to go by. Each rhythm gives its upper quartile, and the account gets the benefit of the highest.
 pub fn Habits.usual(self, calm: Calm, window: Int) -> Demand? {
-  by_rhythm = calm.comparable(window).filter_map(group => {
-    percentile(group.map(other => @launched.get(other) else Demand {}), 75)
-  })
+  by_rhythm = calm.comparable(window).filter_map(group => { percentile(@launched_in(group), 75) })
 
   percentile(by_rhythm, 100)
+}
+
+// What the account launches at this time on most other days, calm or not.
+pub fn Habits.routine(self, calm: Calm, window: Int) -> Demand? {
+  percentile(@launched_in(calm.on_other_days(window)), 50)
+}
+
+fn Habits.launched_in(self, windows: [Int]) -> List<Demand> {
+  windows.map(window => @launched.get(window) else Demand {})
 }

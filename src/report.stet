@@ -122,11 +122,12 @@ fn contributor(log: ProcessLog, named: Contributor) -> Text {
   first = show.date_and_clock(launched[0].start())
   last = show.date_and_clock(launched[launched.size - 1].start())
   period = if first == last { "at {first}" } else { "from {first} to {last}" }
+  routine = if found.is_routine() { "  It does as much at this time on most days.\n" } else { "" }
   """
     {name}: its extra load took {percent(found.share)} of {noun(found.resource)}
       launched  {demand(Demand.of(launched))}, {period}
       usually   {demand(usual)}
-
+    {routine}
     """
 }
 
