@@ -13,7 +13,10 @@ pub type Account {
 }
 
 pub fn Account.new(name: Str, take processes: List<Process>) -> Account {
-  processes.sort_by(process => { (process.start(), process.exit, process.cpu, process.memory) })
+  processes.sort_by(process => {
+    (process.start(), process.exit, process.cpu, process.memory, process.command)
+  })
+
   long_processes = processes.filter(process => process.duration > long_lived)
   Account { name, processes, long_processes }
 }

@@ -26,14 +26,22 @@ pub fn Builder.add_file<E>(edit self, each_line: fn(fn([u8]) fails BadLine) fail
   if not rows.names.is_empty() { check_header(rows) }
 }
 
+// Sorts everything, so that the order of the records leaves no trace.
 pub fn Builder.finish(take self) -> ProcessLog {
+  commands = @commands.keys().sorted()
+  var position_of = List<Size>.filled(commands.size, 0)
+  for position, command in commands {
+    position_of[@commands.get(command) else panic("it's one of the keys")] = position
+  }
+
   var accounts = List<Account>()
   for name, edit processes in @processes {
+    for edit process in processes { process.command = position_of[process.command] }
     accounts.push(Account.new(name, replace(edit processes, [])))
   }
 
   accounts.sort_by(account => account.name[..])
-  ProcessLog { accounts, commands: @commands.keys() }
+  ProcessLog { accounts, commands }
 }
 
 fn Builder.add_result(edit self, outcome: csv.LineResult, rows: csv.LineReader) {

@@ -24,6 +24,12 @@ test "accounts come in order of name, and processes in order of launch" {
   expect log.accounts[1].processes.map(process => process.start()) == [40_000_000, 49_000_000]
 }
 
+test "records that differ only in their commands may come in either order" {
+  with_commands = "command,{header}"
+  expect read("{with_commands}sh,ann,60,1,1,1\nawk,ann,60,1,1,1")
+    == read("{with_commands}awk,ann,60,1,1,1\nsh,ann,60,1,1,1")
+}
+
 test "a process with no duration keeps its CPU time" {
   process = read("{header}ann,60,0,0.01,0").accounts[0].processes[0]
   expect process.usage(:cpu, process.span()) == 10_000
