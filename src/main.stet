@@ -27,10 +27,11 @@ type Command =
   | running(files: List<cli.File>, Running)  // list the processes that were running at a moment
 
 data Report {
-  cores: Capacity,          // how many cores the server has
-  memory: Text?,            // how much memory it has, such as 16G
-  processes: Capacity?,     // how many processes it can run at once
-  threshold: Percent = 90,  // the percentage of any of those that counts as overload
+  cores: Capacity,              // how many cores the server has
+  memory: Text?,                // how much memory it has, such as 16G
+  processes: Capacity?,         // how many processes it can run at once
+  threshold: Percent = 90,      // the percentage of any of those that counts as overload
+  shortest: PositiveDuration?,  // describe only the episodes that last this long
 }
 
 data Export {
@@ -114,9 +115,13 @@ fn print_report(options: Options, files: [cli.File], wanted: Report) {
   (records, covered) = read_log(files, options.tail)
   load = rebuild(records.accounts, options.step)
   episodes = episode.find_all(records.accounts, load, covered, machine)
+  shortest = (wanted.shortest else 0s).micros()
+  brief = episodes.count(found => found.overload.span.length() < shortest)
   io.with_stdout(add => {
-    add(report.summary(records, covered, machine, episodes.size))
-    for at, found in episodes { add(report.describe(records, found, at + 1)) }
+    add(report.summary(records, covered, machine, episodes.size, brief))
+    for at, found in episodes {
+      if found.overload.span.length() >= shortest { add(report.describe(records, found, at + 1)) }
+    }
   })
 }
 

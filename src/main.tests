@@ -85,6 +85,14 @@ test "an episode is marked only if it's near the log's end" with scenarios {
   })
 }
 
+test "brief episodes can be left out, and are still counted" with scenarios {
+  with_tool(() => {
+    command = "report a.csv b.csv --cores 2 --memory 2G"
+    expect run_command("{command} --shortest 2m") == run_command(command)
+    expect run_command("{command} --shortest 3m").stdout.ends_with("1 (1 too brief to show)\n")
+  })
+}
+
 test "the server's size has to make sense" with scenarios {
   with_tool(() => {
     size = each(

@@ -8,17 +8,24 @@ import ./process { Resource }
 import ./server { Server }
 import ./show
 
-pub fn summary(log: ProcessLog, coverage: Coverage, server: Server, episode_count: Int) -> Text {
+pub fn summary(
+  log: ProcessLog,
+  coverage: Coverage,
+  server: Server,
+  episode_count: Int,
+  brief_count: Int,
+) -> Text {
   processes = log.accounts.sum(account => Int(account.processes.size))
   records =
     "{processes.with_noun("process", "processes")} of {log.accounts.size.with_noun("account")}"
   exits = "{show.date_and_clock(coverage.first_exit)} to {show.date_and_clock(coverage.last_exit)}"
   tail = "{show.date_and_clock(coverage.tail_start())} (the last {show.duration(coverage.tail)})"
+  brief = if brief_count == 0 { "" } else { " ({brief_count} too brief to show)" }
   """
     Log:        {records}, exiting from {exits} UTC
     Server:     {capacities(server)}; overloaded at {server.threshold}%
     Incomplete: after {tail}, as running processes aren't recorded yet
-    Episodes:   {if episode_count == 0 { "none" } else { "{episode_count}" }}
+    Episodes:   {if episode_count == 0 { "none" } else { "{episode_count}" }}{brief}
 
     """
 }
