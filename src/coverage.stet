@@ -17,6 +17,8 @@ pub data Coverage {
 
 // Returns none if there are no processes. Without a `tail`, one is worked out from the log.
 pub fn measure(accounts: [Account], tail: Tail?) -> Coverage? {
+  claim if result is some(found) and tail is none { found.tail >= 5 * minute }
+
   exits = accounts.flat_map(account => account.processes.map(process => Int(process.exit)))
   first_exit = try exits.min()
   last_exit = try exits.max()

@@ -41,6 +41,23 @@ pub fn find_all(
   coverage: Coverage,
   server: Server,
 ) -> List<Episode> {
+  // Every overloaded slot is in an episode.
+  claim every slot in 0..timeline.grid.size {
+    if server.is_overloaded(timeline, slot) {
+      any episode in result {
+        episode.overload.span.from <= timeline.grid.edge(slot)
+          and timeline.grid.edge(slot + 1) <= episode.overload.span.to
+      }
+    }
+  }
+
+  // An episode is marked just when it's near an end of the log.
+  claim every episode in result {
+    episode.is_incomplete
+      == (episode.overload.span.from < coverage.first_exit
+        or episode.overload.span.to > coverage.last_exit - coverage.tail)
+  }
+
   found = overloads.find(timeline, server)
   calm = Calm.new(accounts, coverage, found.map(overload => overload.with_buildup()))
   habits = accounts.map(account => Habits.learn(account, calm))
@@ -56,9 +73,7 @@ fn explain(
 ) -> Episode {
   require background.habits.size == accounts.size
   claim result.overload.span == overload.span
-  claim if overload.span.to > background.coverage.last_exit - background.coverage.tail {
-    result.is_incomplete
-  }
+  claim result.is_incomplete == background.coverage.is_incomplete(overload.span)
 
   claim every named in result.contributors { has_evidence(accounts, background, named) }
   claim every victim in result.victims {
