@@ -50,15 +50,15 @@ pub type Calm {
   troubles: List<Span>,  // The overloads with their buildups, in order.
 }
 
-// A window is observed if it's complete and somebody launched something in it, since otherwise the
-// server may have been down or its log lost. It's calm if it's free of trouble too.
+// A window is observed if the log covers it and somebody launched something in it, since otherwise
+// the server may have been down or its log lost. It's calm if it's free of trouble too.
 pub fn Calm.new(accounts: [Account], coverage: Coverage, take troubles: List<Span>) -> Calm {
   var observed = Set<Int>()
   for account in accounts {
     for process in account.processes { observed.add(window_at(process.start())) }
   }
 
-  observed.retain(window => not coverage.is_incomplete(window_span(window)))
+  observed.retain(window => coverage.is_representative(window_span(window)))
   windows =
     Set.of(observed.keys().filter(window => not overlaps_any(troubles, window_span(window))))
   Calm { observed, windows, troubles }

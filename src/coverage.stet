@@ -59,3 +59,10 @@ pub fn Coverage.is_incomplete(self, span: Span) -> Bool {
 
   span.from < @first_exit or span.to > @tail_start()
 }
+
+// Whether a span has enough of its launches to show what's usual. A tail that's much of the log
+// comes from a rare long process, and mustn't leave nothing to compare with.
+pub fn Coverage.is_representative(self, span: Span) -> Bool {
+  withheld = min(@tail, max((@last_exit - @first_exit) / 4, shortest_tail))
+  @first_exit <= span.from and span.to <= @last_exit - withheld
+}

@@ -140,3 +140,10 @@ test "a nightly job that always strains the server is spared on the night that a
   expect found.slowed()[1].has("blog")
   expect found.text().contains("It does as much at this time on most days")
 }
+
+test "a busy daemon that spans most of the log leaves a baseline to judge by" {
+  daemon = "db,43000,42000,4200,1000,mysqld\n"
+  found = analyze(log_of(everyday(half_day) + flood("wiki", 6 * hour), half_day.to) + daemon)
+  expect found.blamed() == [["wiki"]]
+  expect found.episodes[0].is_incomplete
+}
