@@ -147,3 +147,16 @@ test "a busy daemon that spans most of the log leaves a baseline to judge by" {
   expect found.blamed() == [["wiki"]]
   expect found.episodes[0].is_incomplete
 }
+
+test "a job that hangs until memory runs out is reported, and not blamed" {
+  var text = log_of(everyday(half_day), half_day.to)
+  for start in 0..12 * 3600 by 300 {
+    duration = if 5 * 3600 <= start < 7 * 3600 { 7 * 3600 - start } else { 10 }
+    text.add("mail,{start + duration},{duration},2,300000,fetch.sh\n")
+  }
+
+  found = analyze(text)
+  expect found.blamed() == [[]]
+  expect found.piled() == [[("mail", 5 * minute)]]
+  expect found.slowed() == [["mail"]]
+}

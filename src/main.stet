@@ -42,7 +42,8 @@ data Running {
   at: Text,  // the moment, in RFC 3339 or Unix seconds
 }
 
-type PositiveDuration = Duration where it > 0s, "must be more than 0s"
+type PositiveDuration = Duration
+  where 0s < it <= 24h * 36_525, "must be more than 0s, and at most 100 years"
 
 type StepDuration = Duration
   where 1s <= it <= 1h and it.micros() % 1_000_000 == 0, "must be whole seconds, from 1s to 1h"

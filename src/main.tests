@@ -137,3 +137,49 @@ test "a reader that goes away ends the tool with 141" with scenarios {
     expect process.wait_for_exit(1m) == 141
   })
 }
+
+// The values are few, so that records often tie, and include the largest that are allowed.
+table Name | text: Str {
+  ann      | "ann"
+  bo       | "bo"
+  escape   | "\u{1b}[2J"
+}
+
+table Amount | seconds: Str | kibibytes: Str {
+  nothing    | "0"          | "0"
+  tiny       | "0.000001"   | "1"
+  some_of    | "700"        | "500000"
+  lots       | "9000"       | "1099511627776"
+}
+
+type Minutes = Int where 0 <= it <= 600
+data Record { name: Name, exit: Minutes, duration: Amount, cpu: Amount?, memory: Amount }
+
+test "any valid log gets a report that's safe to show" (first: Record, rest: List<Record>)
+    with scenarios {
+  var input = copy header
+  for record in [first] + rest {
+    usage =
+      "{record.duration.seconds},{record.cpu?.seconds else "3155760000"},{record.memory.kibibytes}"
+    input.add("{record.name.text},{record.exit * 60},{usage},{record.name.text}\n")
+  }
+
+  with_tool(() => {
+    for command in [
+      "report --cores 1 --memory 1G --processes 3",
+      "report --cores 9223372036854775807 --memory 1K --step 1h --threshold 1",
+      "running --at 3000",
+    ] {
+      outcome = run_command(command, input: input)
+      expect (outcome.exit_code, outcome.stderr) == (0, "")
+      expect not outcome.stdout.contains("\u{1b}")
+    }
+  })
+}
+
+test "a tail longer than any process is refused" with scenarios {
+  with_tool(() => {
+    expect run_command("report a.csv --cores 1 --tail 100y").exit_code == 0
+    expect run_command("report a.csv --cores 1 --tail 30000y").exit_code == 2
+  })
+}
