@@ -7,6 +7,8 @@ const periods: List<Int> = [10, 15, 20, 30, 45].map(n => n * second)
   + List.filled_by(59, n => (n + 1) * minute)
   + List.filled_by(24, n => (n + 1) * hour)
 
+const fewest_runs = 3
+
 // How likely it may be that launches with no schedule made the same pattern.
 const greatest_chance = 0.0001
 
@@ -30,7 +32,7 @@ pub fn find(processes: [Process]) -> List<Pileup> {
     // Short periods go first, since a job that runs each minute also runs every two.
     for period in periods {
       unexplained.retain(process => process.duration > period)
-      if unexplained.is_empty() { break }
+      if unexplained.size < fewest_runs { break }
       for job in take_jobs(edit unexplained, period) {
         pileup = measure(job, command, period)
         if pileup.most_at_once > 1 { pileups.push(pileup) }
@@ -97,7 +99,7 @@ fn follow_beat(runs: [Run], first: Int, period: Int, edit is_followed: [Bool]) -
 // a chain, the longer it has to be, and in a real crowd no chain counts.
 fn could_be_chance(runs: [Run], chain: [Int], period: Int) -> Bool {
   beats = chain.size - 1
-  if beats < 2 { return true }
+  if chain.size < fewest_runs { return true }
 
   runs_per_beat = F64(chain[beats] - chain[0]) / F64(beats)
   lucky_beat = runs_per_beat * F64(2 * tolerance(period)) / F64(period)
