@@ -1,0 +1,29 @@
+#!/bin/sh
+# Puts two weeks of a busy server, over a million records, through each command of $PROGRAM.
+set -eu
+
+# Each second, one of 500 accounts finishes a process. For half an hour on day 10, u7 floods the
+# server, and everyone's processes take ten times as long.
+awk 'BEGIN {
+  print "account,exit,duration,cpu,memory_kb"
+  origin = 1799020800; flood = 9 * 86400 + 50400
+  for (t = 0; t < 14 * 86400; t++) {
+    is_flooded = t >= flood && t < flood + 1800
+    duration = is_flooded ? 30 : 3
+    printf "u%d,%d,%d,1.000001,50000\n", t % 500, origin + t + duration, duration
+    if (is_flooded) printf "u7,%d,70,7,50000\n", origin + t + 70
+  }
+}' > log.csv
+
+"$PROGRAM" report log.csv --cores 8 --memory 16G > report
+grep -qx 'Episodes:   1' report
+test "$(grep 'its extra load' report | awk '{ print $1 }')" = 'u7:'
+test "$(grep -c ' 30s  *3s  *10.0x$' report)" = 499
+
+# In microseconds, the CPU time is 1,209,600 × 1,000,001 + 1,800 × 7,000,000.
+"$PROGRAM" timeline log.csv --step 7s > timeline.csv
+total=$(awk -F, 'NR > 1 { sub(/\./, "", $3); sum += $3 } END { printf "%.0f", sum }' timeline.csv)
+test "$total" = 1222201209600
+
+"$PROGRAM" running --at 2027-01-13T14:15:00Z < log.csv > running
+grep -q '^100 processes running' running
