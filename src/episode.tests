@@ -160,3 +160,21 @@ test "a job that hangs until memory runs out is reported, and not blamed" {
   expect found.piled() == [[("mail", 5 * minute)]]
   expect found.slowed() == [["mail"]]
 }
+
+test "a job that doesn't keep to the clock isn't blamed when a flood slows it" (seed: u16) {
+  days = Span { from: 0, to: 5 * day }
+  start = 2 * day + 2 * hour
+  var rng = random.new(seed)
+  nightly = List.filled_by(5, night => night * day + 2 * hour + rng.below(30 * minute))
+  five_hourly = List.filled_by(24, i => i * 5 * hour)
+  jobs = nightly.map(at => Launch { account: "backup", start: at, cpu: 20 * minute })
+    + five_hourly.map(at => Launch { account: "sync", start: at, cpu: 20 * minute })
+  requests = ["backup", "sync", "blog"].flat_map(name => {
+    traffic(name, days, 30, second, rng.below(1000))
+  })
+
+  encoders = List.filled(5, Launch { account: "video", start, cpu: 30 * minute })
+  found = analyze(log_of(jobs + requests + encoders, days.to))
+  expect found.blamed() == [["video"]]
+  expect ["backup", "sync"].all(name => found.slowed()[0].has(name))
+}
