@@ -2,17 +2,23 @@
 //
 // An overload makes everyone's processes last longer, so everyone has more of them running, holds
 // more memory, and has CPU time spill into it. None of that is evidence. The evidence is what an
-// account launched, counted at the time of launch, set against what it usually launches then.
+// account launched, counted at the time of launch, set against what it usually launches then, or
+// within three hours of then: an overload also delays the processes that wait for slowed ones.
 import ./account { Account }
-import ./calm { Calm, window_at, window_span }
-import ./habits { Demand, Habits }
+import ./calm { Calm, day_offsets, week_offsets, window_at, window_span }
+import ./habits { Demand, Habits, with_leeway }
+import ./moves { OtherDay, Today }
 import ./overloads { Overload }
 import ./process { Process, Resource }
+import ./ranks
 import ./server { Server }
 import ./span { Span, day }
 
 // The share of the server that an account's extra load has to take up.
 const least_share = 0.05
+
+// The part of its extra load that moved work has to explain. Less can be found by chance.
+const least_excuse = 0.05
 
 // A window in which an account launched more than it usually does.
 pub data Surge {
@@ -61,11 +67,15 @@ pub fn judge(
     load = load_of(running, resource, span)
     if server.share(resource, load, span.length()) < least_share { continue }
 
-    surges = find_surges(account, habits, calm, resource, span, running)
+    suspected = find_surges(account, habits, calm, resource, span, running)
+    if server.share(resource, extra_load(suspected, resource, span), span.length()) < least_share {
+      continue
+    }
+
+    surges = excuse_moves(account, calm, resource, span, suspected)
     if surges.is_empty() { continue }
 
-    surge_load =
-      surges.sum(surge => surge.extra_fraction * load_of(surge.processes, resource, span))
+    surge_load = extra_load(surges, resource, span)
     extra = min(surge_load, load - standing_load(account, calm, resource, span))
     share = server.share(resource, extra, span.length())
     if share >= (largest?.share else least_share) {
@@ -122,6 +132,66 @@ fn surge_in(
   Surge { window, processes, usual, extra_fraction, is_routine }
 }
 
+// Judges the surges again, allowing for the usual work that moved into their windows.
+fn excuse_moves(
+  account: Account,
+  calm: Calm,
+  resource: Resource,
+  span: Span,
+  surges: [Surge],
+) -> List<Surge> {
+  today = Today(account, span, surges.map(surge => surge.window))
+  days = day_offsets.filter_map(offset => today.compare(account, calm, resource, offset))
+  weeks = week_offsets.filter_map(offset => today.compare(account, calm, resource, offset))
+
+  // All the surges are set against the same day, or one usual run could excuse a different run on
+  // each. As for what's usual, it's the upper quartile, in whichever rhythm helps the account most.
+  var left = copy surges
+  var load_to_beat = extra_load(surges, resource, span) * (1.0 - least_excuse)
+  for rhythm in [days, weeks] {
+    outcomes = rhythm.filter(other => other.is_untroubled).map(other => {
+      surges.filter_map(surge => surge.after_moves(other, resource))
+    })
+
+    by_relief = outcomes.sorted_by(outcome => -extra_load(outcome, resource, span))
+    quartile = ranks.at_percentile(by_relief, 75) else continue
+    load = extra_load(quartile, resource, span)
+    if load < load_to_beat {
+      left = quartile
+      load_to_beat = load
+    }
+  }
+
+  routine_days = days.count(other => left.all(surge => surge.is_routine_on(other, resource)))
+  if routine_days * 2 > days.size {
+    for edit surge in left { surge.is_routine = true }
+  }
+
+  left
+}
+
+// What's left of the surge if the other day's moved work is usual. There's no room for one more
+// process on top of that, since for an account that runs little else it would be a second run.
+fn Surge.after_moves(self, other: OtherDay, resource: Resource) -> Surge? {
+  claim if result is some(surge) { surge.window == @window }
+
+  moved = other.usual[@window]
+  demand = Demand.of(@processes).on(resource)
+  allowed = with_leeway(moved.on(resource))
+  if demand <= allowed { return none }
+
+  // Some days are a little busier than usual, with nothing having moved.
+  if moved.on(resource) <= with_leeway(@usual.on(resource)) { return self }
+
+  extra_fraction = min(@extra_fraction, 1.0 - F64(allowed) / F64(demand))
+  Surge { ..self, usual: @usual.at_least(moved), extra_fraction }
+}
+
+fn Surge.is_routine_on(self, other: OtherDay, resource: Resource) -> Bool {
+  moved = other.routine[@window]
+  @is_routine or Demand.of(@processes).on(resource) <= with_leeway(moved.on(resource))
+}
+
 fn running_among(launched: [Process], span: Span) -> List<Process> {
   claim result.size <= launched.size
   claim result.sum(process => process.cpu) <= launched.sum(process => process.cpu)
@@ -141,7 +211,11 @@ fn allowance(usual: Demand, typical: Demand, launches: i128, resource: Resource)
   claim result >= usual.on(resource)
 
   one_more = if launches > usual.launches { typical.on(resource) } else { 0 }
-  (usual.on(resource) + one_more) * 6 / 5
+  with_leeway(usual.on(resource) + one_more)
+}
+
+fn extra_load(surges: [Surge], resource: Resource, span: Span) -> F64 {
+  surges.sum(surge => surge.extra_fraction * load_of(surge.processes, resource, span))
 }
 
 fn load_of(processes: [Process], resource: Resource, span: Span) -> F64 {

@@ -121,6 +121,14 @@ fn Job.runs(self, noon: Int) -> List<Process> {
   List.filled(@copies, job_at(noon + @at * tick, @bulk.size))
 }
 
+fn judge_moved(jobs: [Job], resource: Resource, span: Span) -> Contribution? {
+  runs = jobs.flat_map(job => {
+    job.runs(today + job.moved_by * tick) + other_days.flat_map(noon => job.runs(noon))
+  })
+
+  judge_jobs(runs, resource, span)
+}
+
 test "usual work is never blamed, however it moves within three hours" (
   first: Job,
   rest: List<Job>,
@@ -128,13 +136,8 @@ test "usual work is never blamed, however it moves within three hours" (
   from: Ticks,
   length: Copies,
 ) {
-  jobs = [first] + rest.first_items(7)
-  runs = jobs.flat_map(job => {
-    job.runs(today + job.moved_by * tick) + other_days.flat_map(noon => job.runs(noon))
-  })
-
   span = Span { from: today + from * tick, to: today + from * tick + length * hour }
-  expect judge_jobs(runs, resource, span) is none
+  expect judge_moved([first] + rest.first_items(7), resource, span) is none
 }
 
 type Delay = Int where 0 <= it <= 36
@@ -165,9 +168,8 @@ test "a job with any period is spared near its usual time, and a run on top of i
   second_at: Ticks,
 ) {
   period = hours * hour + fives % 12 * tick
-  runs = List.filled_by(2 * (2 * day / period) + 1, i => {
-    job_at(today + (i - 2 * day / period) * period, 200)
-  })
+  beats = (today - 10 * minute) / period
+  runs = List.filled_by(2 * beats + 1, i => job_at(today + (i - beats) * period, 200))
 
   days_near = other_days.count(noon => runs.any(job => (job.start() - noon).abs() <= 3 * hour))
   expect (judge_jobs(runs, :cpu) is none) == (days_near >= 2)
@@ -175,16 +177,21 @@ test "a job with any period is spared near its usual time, and a run on top of i
   // A run that starts when the job often does has always passed as usual.
   start = today + second_at * tick
   if runs.count(job => window_at(job.start() % hour) == window_at(start % hour)) > 1 { return }
-  expect judge_jobs(runs + [job_at(start, 200)], :cpu) is not none
+  both = Span { from: min(start, today), to: max(start, today) + 10 * minute }
+  expect judge_jobs(runs + [job_at(start, 200)], :cpu, both) is not none
 }
 
 type Growth = Int where 200 <= it <= 1500
 
+fn judge_grown(start: Int, size: Int, resource: Resource) -> Contribution? {
+  span = Span { from: start - 10 * minute, to: start + hour }
+  judge_jobs(other_days.map(noon => job_at(noon)) + [job_at(start, size)], resource, span)
+}
+
 test "a moved run's growth counts as much as it would on time" (moved_by: Ticks, size: Growth) {
   resource = each(Resource.cpu, Resource.memory)
-  usual = other_days.map(noon => job_at(noon))
-  on_time = judge_jobs(usual + [job_at(today, size)], resource) else panic("it grew")
-  moved = judge_jobs(usual + [job_at(today + moved_by * tick, size)], resource)
+  on_time = judge_grown(today, size, resource) else panic("it grew")
+  moved = judge_grown(today + moved_by * tick, size, resource)
   expect moved.map(found => found.surges.map(surge => (surge.usual, surge.extra_fraction)))
     == on_time.surges.map(surge => (surge.usual, surge.extra_fraction))
 }
@@ -194,4 +201,69 @@ test "work that moves by more than three hours is all extra" (seconds: Growth, i
   moved = job_at(if is_late { today + distance } else { today - distance }, 600)
   found = judge_jobs(other_days.map(noon => job_at(noon, 600)) + [moved], :cpu)
   expect found?.surges.map(surge => surge.usual.cpu) == [1000]
+}
+
+fn hour_from(start: Int) -> Span { Span { from: start, to: start + hour } }
+
+test "runs of nearly the same size may take each other's partners" {
+  jobs = [
+    Job { at: 8, bulk: :small, copies: 2, moved_by: 21 },
+    Job { at: 26, bulk: :similar, copies: 2, moved_by: 2 },
+    Job { at: 28, bulk: :medium, copies: 1, moved_by: 1 },
+  ]
+
+  expect judge_moved(jobs, :cpu, Span { from: today + 5 * tick, to: today + 29 * tick }) is none
+}
+
+test "equal runs that are all late are spared, however far apart the first and last are" {
+  late = each(20, 33, 36)
+  jobs = [-33, 0, 5].map(at => Job { at, bulk: :medium, copies: 1, moved_by: late })
+  expect judge_moved(jobs, each(Resource.all), hour_from(today + (5 + late) * tick)) is none
+}
+
+test "runs that were held up and then start together are spared, and one more isn't" {
+  starts = List.filled_by(5 * 48, i => i * 30 * minute)
+  held_up = starts.map(at => job_at(if today - 2 * hour <= at < today { today } else { at }))
+  expect judge_jobs(held_up, :cpu, hour_from(today)) is none
+  expect judge_jobs(held_up + List.filled(3, job_at(today)), :cpu, hour_from(today)) is not none
+}
+
+test "an hourly run that was skipped five hours ago excuses nothing" {
+  starts = List.filled_by(5 * 24, i => i * hour).filter(at => at != today - 5 * hour)
+  runs = (starts + [today + 30 * minute]).map(at => job_at(at, 50))
+  expect judge_jobs(runs, :cpu, hour_from(today)) is not none
+}
+
+test "a weekly job may move too" {
+  runs = [today + 2 * hour, today + 7 * day, today + 14 * day].map(at => job_at(at))
+  expect judge_jobs(runs, each(Resource.all)) is none
+}
+
+test "a run on one other day in four isn't usual work" {
+  expect judge_jobs([job_at(today + hour), job_at(today + 2 * day)], :cpu) is not none
+}
+
+test "a skipped run doesn't excuse a burst of small ones" {
+  burst = List.filled(100, job_at(today + hour, 1))
+  found = judge_jobs(other_days.map(noon => job_at(noon)) + burst, :cpu) else panic("it's named")
+  expect found.surges.map(surge => surge.usual.cpu) == [1000]
+}
+
+test "a usual run doesn't excuse both its late run and new work in its place" {
+  in_its_place = List.filled(100, job_at(today, 1))
+  runs = other_days.map(noon => job_at(noon)) + in_its_place + [job_at(today + hour)]
+  expect judge_jobs(runs, :cpu) is not none
+}
+
+test "a second run is named though the usual one is bigger or smaller than usual" {
+  first = job_at(today - 2 * hour, each(70, 100, 130, 300))
+  runs = other_days.map(noon => job_at(noon - 2 * hour)) + [first, job_at(today)]
+  expect judge_jobs(runs, :cpu, hour_from(today))?.surges.map(surge => surge.usual.cpu) == [1000]
+}
+
+test "a run that would have come after the log's end isn't taken to have moved" {
+  midnight = 5 * day
+  usual = List.filled_by(4, i => job_at((i + 1) * day + hour))
+  early = midnight - 90 * minute
+  expect judge_jobs(usual + [job_at(early)], :cpu, hour_from(early)) is not none
 }

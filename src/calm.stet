@@ -3,7 +3,7 @@ import ./account { Account }
 import ./coverage { Coverage }
 import ./span { Span, day, hour, minute, second }
 
-const window_length = 10 * minute
+pub const window_length = 10 * minute
 
 // Scheduled jobs start on the minute. Windows start on the half minute, so that a job that's a
 // little early or late stays in the same one.
@@ -30,6 +30,11 @@ fn Rhythm.around(self, window: Int) -> List<Int> {
 }
 
 const daily = Rhythm { period: day, reach: 7 * day }
+const weekly = Rhythm { period: 7 * day, reach: 35 * day }
+
+// How many windows away the same time is on other days, and in other weeks.
+pub const day_offsets = daily.around(0)
+pub const week_offsets = weekly.around(0)
 
 const rhythms = [
   Rhythm { period: window_length, reach: day },
@@ -41,10 +46,11 @@ const rhythms = [
   Rhythm { period: 8 * hour, reach: 2 * day },
   Rhythm { period: 12 * hour, reach: 3 * day },
   daily,
-  Rhythm { period: 7 * day, reach: 35 * day },
+  weekly,
 ]
 
 pub type Calm {
+  coverage: Coverage,
   observed: Set<Int>,
   windows: Set<Int>,     // Those of the observed that are calm.
   troubles: List<Span>,  // The overloads with their buildups, in order.
@@ -61,7 +67,7 @@ pub fn Calm.new(accounts: [Account], coverage: Coverage, take troubles: List<Spa
   observed.retain(window => coverage.is_representative(window_span(window)))
   windows =
     Set.of(observed.keys().filter(window => not overlaps_any(troubles, window_span(window))))
-  Calm { observed, windows, troubles }
+  Calm { coverage, observed, windows, troubles }
 }
 
 fn overlaps_any(in_order: [Span], span: Span) -> Bool {
@@ -72,6 +78,19 @@ fn overlaps_any(in_order: [Span], span: Span) -> Bool {
 pub fn Calm.has(self, window: Int) -> Bool { @windows.has(window) }
 
 pub fn Calm.is_untroubled(self, span: Span) -> Bool { not overlaps_any(@troubles, span) }
+
+pub fn Calm.observes_any_of(self, span: Span) -> Bool {
+  for window in window_at(span.from)..=window_at(span.to - 1) {
+    if @observed.has(window) { return true }
+  }
+
+  false
+}
+
+// Whether the log would have a process that exited at this moment.
+pub fn Calm.would_record(self, exit: Int) -> Bool {
+  @coverage.first_exit <= exit <= @coverage.last_exit
+}
 
 // The unbroken stretches of calm windows that touch this span.
 pub fn Calm.stretches_in(self, span: Span) -> List<Span> {

@@ -173,8 +173,52 @@ test "a job that doesn't keep to the clock isn't blamed when a flood slows it" (
     traffic(name, days, 30, second, rng.below(1000))
   })
 
-  encoders = List.filled(5, Launch { account: "video", start, cpu: 30 * minute })
+  encoders = List.filled(8, Launch { account: "video", start, cpu: 30 * minute })
   found = analyze(log_of(jobs + requests + encoders, days.to))
   expect found.blamed() == [["video"]]
   expect ["backup", "sync"].all(name => found.slowed()[0].has(name))
+}
+
+fn is_midday(launch: Launch) -> Bool { (launch.start - day - 12 * hour).abs() < 3 * hour }
+
+test "the busiest site's burst keeps its figures, even on a day when it's a little quiet" {
+  days = Span { from: 0, to: 3 * day }
+  seed = each(1..=4)
+  burst = Span { from: day + 12 * hour, to: day + 12 * hour + 9 * minute }
+  requests = traffic("shop", days, 600, 2 * second, seed)
+    .filter(launch => { not is_midday(launch) or launch.cpu % 10 > 0 })
+
+  found = analyze(log_of(requests + traffic("shop", burst, 9000, 2 * second, 9), days.to))
+  expect found.blamed() == [["shop"]]
+
+  // It usually launches 100 in a window. Some 360 are missing from the hours around the burst.
+  expect found.episodes[0].contributors[0].contribution.surges.all(surge => {
+    surge.usual.launches < 125
+  })
+}
+
+test "a job that strains the server every night is spared when it's late on a swamped night" {
+  days = Span { from: 0, to: 4 * day }
+  starts = [0, 1, 2, 3].map(night => night * day + 2 * hour + if night == 1 { hour } else { 0 })
+  backups = starts.flat_map(start => {
+    List.filled(4, Launch { account: "backup", start, cpu: 3 * minute })
+  })
+
+  launches = traffic("blog", days, 60, second, 1) + backups
+  expect analyze(log_of(launches + flood("wiki", starts[1]), days.to)).blamed()
+    == [["backup"], ["wiki"], ["backup"], ["backup"]]
+  expect analyze(log_of(launches, days.to)).blamed() == List.filled(4, ["backup"])
+}
+
+test "a usual run excuses one run, though two episodes have one" {
+  days = Span { from: 0, to: 5 * day }
+  swamped = [3, 5].map(hours => 2 * day + hours * hour)
+  starts = [0, 1, 3, 4].map(night => night * day + 150 * minute) + swamped
+  backups = starts.map(start => Launch { account: "blog", start, cpu: 10 * minute })
+  encoders = swamped.flat_map(start => {
+    List.filled(5, Launch { account: "video", start, cpu: 10 * minute })
+  })
+
+  found = analyze(log_of(traffic("blog", days, 60, second, 1) + backups + encoders, days.to))
+  expect found.blamed() == [["video"], ["video", "blog"]]
 }

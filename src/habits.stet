@@ -9,6 +9,9 @@ import ./ranks
 pub data Demand { launches: Amount = 0, cpu: Amount = 0, memory: Amount = 0 }
 pub type Amount = i128 where it >= 0
 
+// A fifth more than usual isn't yet extra.
+pub fn with_leeway(amount: Amount) -> Amount { amount * 6 / 5 }
+
 pub fn Demand.of(processes: [Process]) -> Demand {
   claim result.launches == processes.size
   claim result.cpu == processes.sum(process => process.cpu)
@@ -21,6 +24,14 @@ pub fn Demand.of(processes: [Process]) -> Demand {
   }
 }
 
+pub fn Demand.only(resource: Resource, amount: Amount) -> Demand {
+  match resource {
+    :cpu => Demand { cpu: amount }
+    :memory => Demand { memory: amount }
+    :processes => Demand { launches: amount }
+  }
+}
+
 pub fn Demand.on(self, resource: Resource) -> Amount {
   match resource {
     :cpu => @cpu
@@ -29,8 +40,27 @@ pub fn Demand.on(self, resource: Resource) -> Amount {
   }
 }
 
+// These work on each measure separately.
+pub fn Demand.plus(self, other: Demand) -> Demand { @combined(other, (a, b) => a + b) }
+
+pub fn Demand.beyond(self, other: Demand) -> Demand { @combined(other, (a, b) => a - min(a, b)) }
+
+pub fn Demand.distance(self, other: Demand) -> Demand { @beyond(other).plus(other.beyond(self)) }
+
+pub fn Demand.at_least(self, other: Demand) -> Demand { @combined(other, (a, b) => max(a, b)) }
+
+pub fn Demand.at_most(self, other: Demand) -> Demand { @combined(other, (a, b) => min(a, b)) }
+
+fn Demand.combined(self, other: Demand, combine: fn(Amount, Amount) -> Amount) -> Demand {
+  Demand {
+    launches: combine(@launches, other.launches),
+    cpu: combine(@cpu, other.cpu),
+    memory: combine(@memory, other.memory),
+  }
+}
+
 // Takes the same percentile of each measure separately.
-fn percentile(demands: [Demand], percent: Int) -> Demand? {
+pub fn percentile(demands: [Demand], percent: Int) -> Demand? {
   Demand {
     launches: try ranks.percentile(demands.map(demand => demand.launches), percent),
     cpu: try ranks.percentile(demands.map(demand => demand.cpu), percent),

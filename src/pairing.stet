@@ -1,5 +1,6 @@
 // Pairs an account's runs with those that it had on another day, one for one, by size and by time.
 import ./calm { window_at, window_span }
+import ./habits { Demand }
 import ./span { Span, hour, minute }
 
 // How much earlier or later than on other days usual work may start.
@@ -14,6 +15,8 @@ pub type Role =
 // A usual run's start is moved by whole days, to compare with today's.
 pub data Run { role: Role, start: Int, cpu: Int, memory: Int }
 
+pub fn Run.size(self) -> Demand { Demand { launches: 1, cpu: @cpu, memory: @memory } }
+
 // How much bigger than another a run may be, in percent, and still be tried as its partner.
 // Runs that are alike are paired first, so that a job finds itself and not its neighbor.
 const alike = [120, 200]
@@ -22,8 +25,8 @@ const unalike = [400, 1600]
 const reach_step = 10 * minute
 
 pub type Pairing {
-  pub readonly runs: List<Run>,        // In order of launch.
-  pub readonly partners: List<Size?>,  // For each run, its partner's position.
+  pub readonly runs: List<Run>,  // In order of launch.
+  partners: List<Size?>,         // For each run, its partner's position.
 }
   claim @partners.size == @runs.size
 
@@ -42,7 +45,10 @@ pub fn Pairing.new(take runs: List<Run>, period: Span) -> Pairing {
   runs.sort_by_int(run => run.start)
   var pairing = Pairing { partners: List.filled(runs.size, none), runs }
   inner = Span { from: period.from + longest_move, to: period.to - longest_move }
-  for kind in pairing.kinds(alike[0]) { pairing.pair_in_place(kind, role => role is not :usual) }
+  for kind in pairing.kinds(alike[0]) {
+    pairing.pair_within(kind, :bystander, same_window)
+    pairing.pair_within(kind, :judged_later, same_window)
+  }
 
   for role in [Role.bystander, Role.suspect] {
     for spread in alike {
@@ -61,6 +67,8 @@ pub fn Pairing.new(take runs: List<Run>, period: Span) -> Pairing {
   pairing.pair(List.filled_by(pairing.runs.size, at => at), :suspect)
   pairing
 }
+
+pub fn Pairing.partner(self, at: Size) -> Run? { @runs[try @partners[at]] }
 
 // Groups the runs that are within `spread` percent of each other's size. Each group is in order.
 fn Pairing.kinds(self, spread: Int) -> List<List<Size>> {
@@ -82,28 +90,30 @@ fn split(take positions: List<Size>, spread: Int, size_of: fn(Size) -> Int) -> L
   groups
 }
 
-fn Pairing.pair_in_place(edit self, kind: [Size], has_turn: fn(Role) -> Bool) {
-  waiting = @unpaired(kind, has_turn)
-  @link_all(@sweep(waiting, @spare(kind), start => window_span(window_at(start))))
+fn Pairing.pair(edit self, kind: [Size], role: Role) {
+  @pair_within(kind, role, same_window)
+
+  // A bystander takes the nearest usual run, and the earlier in a near tie. Otherwise a job that
+  // runs every few hours could skip a beat in the pairing, and leave a run spare or one short.
+  if role is :bystander {
+    for reach in reach_step..=longest_move by reach_step {
+      @pair_within(kind, role, start => Span { from: start - reach, to: start })
+      @pair_within(kind, role, start => around(start, reach))
+    }
+  } else {
+    @pair_within(kind, role, start => around(start, longest_move))
+  }
 }
 
-// A bystander takes the nearest usual run. If it took any within reach, a job that runs every few
-// hours could be paired a beat late from some point on, which would leave room for an extra run.
-fn Pairing.pair(edit self, kind: [Size], role: Role) {
-  @pair_in_place(kind, other => other == role)
-  least_reach = if role is :bystander { reach_step } else { longest_move }
-  for reach in least_reach..=longest_move by reach_step {
-    waiting = @unpaired(kind, other => other == role)
-    if waiting.is_empty() { return }
-    @link_all(@sweep(waiting, @spare(kind), start => around(start, reach)))
-  }
+fn Pairing.pair_within(edit self, kind: [Size], role: Role, reach: fn(Int) -> Span) {
+  @link_all(@sweep(@unpaired(kind, role), @unpaired(kind, :usual), reach))
 }
 
 // When equal runs are all late, each is nearest to the next one's usual time, and the last is left
 // without a partner. This pairs them in order instead, if that leaves none of them out.
 fn Pairing.make_room(edit self, kind: [Size], role: Role, inner: Span) {
-  left_out = @unpaired(kind, other => other == role).filter(at => inner.has(@runs[at].start))
-  spare = @spare(kind).filter(at => inner.has(@runs[at].start))
+  left_out = @unpaired(kind, role).filter(at => inner.has(@runs[at].start))
+  spare = @unpaired(kind, :usual).filter(at => inner.has(@runs[at].start))
   if left_out.is_empty() or spare.size < left_out.size { return }
 
   paired = kind.filter(at => @runs[at].role is not :usual and @partners[at] is not none)
@@ -113,13 +123,13 @@ fn Pairing.make_room(edit self, kind: [Size], role: Role, inner: Span) {
   if pairs.size == waiting.size { @link_all(pairs) }
 }
 
+fn same_window(moment: Int) -> Span { window_span(window_at(moment)) }
+
 fn around(moment: Int, reach: Int) -> Span { Span { from: moment - reach, to: moment + reach + 1 } }
 
-fn Pairing.unpaired(self, kind: [Size], has_role: fn(Role) -> Bool) -> List<Size> {
-  kind.filter(at => @partners[at] is none and has_role(@runs[at].role))
+fn Pairing.unpaired(self, kind: [Size], role: Role) -> List<Size> {
+  kind.filter(at => @partners[at] is none and @runs[at].role == role)
 }
-
-fn Pairing.spare(self, kind: [Size]) -> List<Size> { @unpaired(kind, role => role is :usual) }
 
 // Gives each waiting run in turn the first usual run in its reach, which makes the most pairs.
 fn Pairing.sweep(

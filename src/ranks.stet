@@ -4,8 +4,15 @@
 pub fn percentile<T: Ordered + Copy>(take values: List<T>, percent: Int) -> T? {
   require 1 <= percent <= 100
 
-  if values.is_empty() { return none }
   values.sort()
+  at_percentile(values, percent)
+}
+
+// The same for values that are already in order, by whatever measure.
+pub fn at_percentile<T: Copy>(values: [T], percent: Int) -> T? {
+  require 1 <= percent <= 100
+
+  if values.is_empty() { return none }
   values[(values.size * percent).ceil_div(100) - 1]
 }
 

@@ -1,0 +1,121 @@
+// Adds up an account's launches by window and by rough size, to see where two days really differ.
+//
+// Traffic comes at random, so some of it always seems to be missing from one window and extra in
+// another. On a busy site that would add up to an excuse for a real burst.
+import ./account { Account }
+import ./calm { Calm, window_at, window_span }
+import ./habits { Demand }
+import ./pairing { longest_move }
+import ./process { Process, Resource }
+import ./span { Span }
+
+// Chance makes about one window in 20,000 differ by this many times the median difference.
+const beyond_chance = 6
+
+// It takes most of this many windows to show that launches are random, and not just delayed.
+const least_sample = 36
+
+// Processes whose CPU time and memory are each within about a factor of four.
+type Class = Int
+
+fn class_of(process: Process) -> Class {
+  Int(process.cpu).bit_width() / 2 * 64 + Int(process.memory).bit_width() / 2
+}
+
+// One class's launches by window, leaving out the windows that have none.
+type Launches = Map<Int, Demand>
+
+// The launches of the day that's `offset` windows from today. Its windows are numbered as today's.
+pub type Tally { period: Span, offset: Int, classes: Map<Class, Launches> }
+
+pub fn Tally.new(account: Account, period: Span, offset: Int) -> Tally {
+  var classes = Map<Class, Launches>()
+  for window in window_at(period.from)..window_at(period.to) {
+    var totals = Map<Class, Demand>()
+    for process in account.launched_in(window_span(window + offset)) {
+      edit total = totals.get_or_insert(class_of(process), Demand {})
+      total = total.plus(Demand.of([process]))
+    }
+
+    for class, total in totals { classes.get_or_insert(class, Map()).put(window, total) }
+  }
+
+  Tally { period, offset, classes }
+}
+
+// For each window, the classes whose runs may have moved to it or from it.
+pub type Changes { classes: Map<Int, Set<Class>> }
+
+pub fn Tally.changes_from(self, other: Tally, calm: Calm) -> Changes {
+  classes = Set.of(@classes.keys() + other.classes.keys()).keys()
+  by_class = classes.map(class => @beside(other, class))
+  noises = by_class.map(windows => noise_in(windows, calm))
+
+  // Traffic's rarest sizes have too few launches to show their own noise.
+  var all_noise = Demand {}
+  for noise in noises { all_noise = all_noise.plus(noise) }
+
+  var changes = Map<Int, Set<Class>>()
+  for at, windows in by_class {
+    changed = windows.filter(both => both.differs(noises[at], all_noise))
+    if changed.is_empty() { continue }
+
+    // A job's runs are all kept, since each may have moved into the place that the next one left.
+    is_job = noises[at].launches == 0 and not is_round_the_clock(windows, @period)
+    for kept in if is_job { windows } else { changed } {
+      changes.get_or_insert(kept.window, Set()).add(classes[at])
+    }
+  }
+
+  Changes { classes: changes }
+}
+
+// One class's launches in a window, on each of two days.
+data BothDays { window: Int, now: Demand, then: Demand }
+
+fn Tally.beside(self, other: Tally, class: Class) -> List<BothDays> {
+  nothing = Map<Int, Demand>()
+  now = @classes.get(class) else nothing
+  then = other.classes.get(class) else nothing
+  Set.of(now.keys() + then.keys()).map(window => {
+    BothDays { window, now: now.get(window) else Demand {}, then: then.get(window) else Demand {} }
+  })
+}
+
+// The day's processes that are among the changes.
+pub fn Tally.changed(self, account: Account, changes: Changes) -> List<Process> {
+  var changed = List<Process>()
+  for window, classes in changes.classes {
+    for process in account.launched_in(window_span(window + @offset)) {
+      if classes.has(class_of(process)) { changed.push(process) }
+    }
+  }
+
+  changed
+}
+
+fn is_round_the_clock(windows: [BothDays], period: Span) -> Bool {
+  windows.any(both => both.window < window_at(period.from + longest_move))
+    and windows.any(both => both.window >= window_at(period.to - longest_move))
+}
+
+// The median difference between the days, over the untroubled windows that both have launches in.
+fn noise_in(windows: [BothDays], calm: Calm) -> Demand {
+  sample = windows.filter(both => {
+    both.now.launches > 0
+      and both.then.launches > 0
+      and calm.is_untroubled(window_span(both.window))
+  })
+
+  var differences = sample.map(both => both.now.distance(both.then))
+  differences.grow_to(least_sample, Demand {})
+  habits.percentile(differences, 50) else panic("it has been filled up")
+}
+
+fn BothDays.differs(self, noise: Demand, all_noise: Demand) -> Bool {
+  Resource.all.any(resource => {
+    fifth = @now.at_least(@then).on(resource) / 5
+    by_chance = max(beyond_chance * noise.on(resource), all_noise.on(resource))
+    @now.distance(@then).on(resource) > max(fifth, by_chance)
+  })
+}
