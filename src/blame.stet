@@ -72,7 +72,7 @@ pub fn judge(
       continue
     }
 
-    surges = excuse_moves(account, calm, resource, span, suspected)
+    surges = excuse_moves(account, habits, calm, resource, span, suspected)
     if surges.is_empty() { continue }
 
     surge_load = extra_load(surges, resource, span)
@@ -135,14 +135,15 @@ fn surge_in(
 // Judges the surges again, allowing for the usual work that moved into their windows.
 fn excuse_moves(
   account: Account,
+  habits: Habits,
   calm: Calm,
   resource: Resource,
   span: Span,
   surges: [Surge],
 ) -> List<Surge> {
-  today = Today(account, span, surges.map(surge => surge.window))
-  days = day_offsets.filter_map(offset => today.compare(account, calm, resource, offset))
-  weeks = week_offsets.filter_map(offset => today.compare(account, calm, resource, offset))
+  today = Today(account, habits, span, surges.map(surge => surge.window))
+  days = day_offsets.filter_map(offset => today.compare(account, habits, calm, resource, offset))
+  weeks = week_offsets.filter_map(offset => today.compare(account, habits, calm, resource, offset))
 
   // All the surges are set against the same day, or one usual run could excuse a different run on
   // each. As for what's usual, it's the upper quartile, in whichever rhythm helps the account most.

@@ -4,6 +4,7 @@ import ./calm { Calm, window_at }
 import ./pace { Pace }
 import ./process { Process, Resource }
 import ./ranks
+import ./tally { BusyWindows }
 
 // What some processes asked of the server. How long they lasted plays no part in it.
 pub data Demand { launches: Amount = 0, cpu: Amount = 0, memory: Amount = 0 }
@@ -72,6 +73,7 @@ pub type Habits {
   launched: Map<Int, Demand>,  // By window, leaving out those in which it launched nothing.
   pub readonly typical_process: Demand,  // Nothing, if no process ran in calm times.
   pub readonly pace: Pace?,
+  pub readonly busy_windows: BusyWindows,
 }
 
 pub fn Habits.learn(account: Account, calm: Calm) -> Habits {
@@ -87,6 +89,7 @@ pub fn Habits.learn(account: Account, calm: Calm) -> Habits {
     launched,
     typical_process: percentile(untroubled.map(process => Demand.of([process])), 50) else Demand {},
     pace: Pace.of(untroubled),
+    busy_windows: BusyWindows(account),
   }
 }
 

@@ -1,7 +1,7 @@
 // Finds the work that an account also does on another day, at a somewhat different time.
 import ./account { Account }
 import ./calm { Calm, window_at, window_length, window_span }
-import ./habits { Demand, with_leeway }
+import ./habits { Demand, Habits, with_leeway }
 import ./pairing { Pairing, Role, Run, longest_move }
 import ./process { Process, Resource }
 import ./span { Span }
@@ -24,7 +24,7 @@ pub type Today { overload: Span, suspect_windows: Set<Int>, period: Span, tally:
 
 // The suspects are the runs that started in these windows, which are in order, and ran during the
 // overload.
-pub fn Today.new(account: Account, overload: Span, windows: [Int]) -> Today {
+pub fn Today.new(account: Account, habits: Habits, overload: Span, windows: [Int]) -> Today {
   require windows.size > 0
 
   period = Span {
@@ -32,7 +32,7 @@ pub fn Today.new(account: Account, overload: Span, windows: [Int]) -> Today {
     to: window_span(windows[windows.size - 1]).to + margin,
   }
 
-  tally = Tally(account, period, 0)
+  tally = Tally(account, habits.busy_windows, period, 0)
   Today { overload, suspect_windows: Set.of(windows), period, tally }
 }
 
@@ -40,6 +40,7 @@ pub fn Today.new(account: Account, overload: Span, windows: [Int]) -> Today {
 pub fn Today.compare(
   self,
   account: Account,
+  habits: Habits,
   calm: Calm,
   resource: Resource,
   offset: Int,
@@ -48,7 +49,7 @@ pub fn Today.compare(
   spans = @suspect_windows.map(window => window_span(window + offset))
   if not spans.any(span => calm.observes_any_of(span.widened(longest_move))) { return none }
 
-  other = Tally(account, @period, offset)
+  other = Tally(account, habits.busy_windows, @period, offset)
   changes = @tally.changes_from(other, calm)
   var runs =
     @tally.changed(account, changes).map(process => { run_of(process, @role(calm, process), 0) })

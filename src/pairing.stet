@@ -45,14 +45,14 @@ pub fn Pairing.new(take runs: List<Run>, period: Span) -> Pairing {
   runs.sort_by_int(run => run.start)
   var pairing = Pairing { partners: List.filled(runs.size, none), runs }
   inner = Span { from: period.from + longest_move, to: period.to - longest_move }
-  for kind in pairing.kinds(alike[0]) {
+  for kind in pairing.kinds(alike[0], :judged_later) {
     pairing.pair_within(kind, :bystander, same_window)
     pairing.pair_within(kind, :judged_later, same_window)
   }
 
   for role in [Role.bystander, Role.suspect] {
     for spread in alike {
-      for kind in pairing.kinds(spread) {
+      for kind in pairing.kinds(spread, role) {
         pairing.pair(kind, role)
         pairing.make_room(kind, role, inner)
       }
@@ -61,19 +61,30 @@ pub fn Pairing.new(take runs: List<Run>, period: Span) -> Pairing {
 
   // What's left may have grown or shrunk.
   for spread in unalike {
-    for kind in pairing.kinds(spread) { pairing.pair(kind, :suspect) }
+    for kind in pairing.kinds(spread, :suspect) { pairing.pair(kind, :suspect) }
   }
 
-  pairing.pair(List.filled_by(pairing.runs.size, at => at), :suspect)
+  pairing.pair(pairing.positions(), :suspect)
   pairing
 }
 
 pub fn Pairing.partner(self, at: Size) -> Run? { @runs[try @partners[at]] }
 
-// Groups the runs that are within `spread` percent of each other's size. Each group is in order.
-fn Pairing.kinds(self, spread: Int) -> List<List<Size>> {
-  by_cpu = split(List.filled_by(@runs.size, at => at), spread, at => @runs[at].cpu)
-  by_cpu.flat_map(group => split(group, spread, at => @runs[at].memory)).map(kind => kind.sorted())
+fn Pairing.positions(self) -> List<Size> { List.filled_by(@runs.size, at => at) }
+
+// Groups the runs that are within `spread` percent of each other's size, with each group in order.
+// It leaves out those in which no run of this role is left to pair.
+fn Pairing.kinds(self, spread: Int, role: Role) -> List<List<Size>> {
+  positions = @positions()
+  if not @can_pair(positions, role) { return [] }
+
+  by_cpu = split(positions, spread, at => @runs[at].cpu).filter(group => @can_pair(group, role))
+  by_memory = by_cpu.flat_map(group => split(group, spread, at => @runs[at].memory))
+  by_memory.filter(kind => @can_pair(kind, role)).map(kind => kind.sorted())
+}
+
+fn Pairing.can_pair(self, kind: [Size], role: Role) -> Bool {
+  [role, :usual].all(side => kind.any(at => @partners[at] is none and @runs[at].role == side))
 }
 
 fn split(take positions: List<Size>, spread: Int, size_of: fn(Size) -> Int) -> List<List<Size>> {
@@ -97,6 +108,7 @@ fn Pairing.pair(edit self, kind: [Size], role: Role) {
   // runs every few hours could skip a beat in the pairing, and leave a run spare or one short.
   if role is :bystander {
     for reach in reach_step..=longest_move by reach_step {
+      if not @can_pair(kind, role) { return }
       @pair_within(kind, role, start => Span { from: start - reach, to: start })
       @pair_within(kind, role, start => around(start, reach))
     }

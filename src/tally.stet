@@ -22,22 +22,46 @@ fn class_of(process: Process) -> Class {
   Int(process.cpu).bit_width() / 2 * 64 + Int(process.memory).bit_width() / 2
 }
 
+fn by_class(processes: [Process]) -> List<(Class, Demand)> {
+  var totals = List<(Class, Demand)>()
+  for process in processes {
+    class = class_of(process)
+    if edit totals.first_where(total => total.0 == class) is some(total) {
+      total.1 = total.1.plus(Demand.of([process]))
+    } else {
+      totals.push((class, Demand.of([process])))
+    }
+  }
+
+  totals
+}
+
+// Each episode tallies some twenty days, so an account's busy windows are added up just once.
+pub type BusyWindows { totals: Map<Int, List<(Class, Demand)>> }
+
+const least_busy = 32
+
+pub fn BusyWindows.new(account: Account) -> BusyWindows {
+  var totals = Map<Int, List<(Class, Demand)>>()
+  for batch in account.processes.chunks_by(process => window_at(process.start())) {
+    if batch.size >= least_busy { totals[window_at(batch[0].start())] = by_class(batch) }
+  }
+
+  BusyWindows { totals }
+}
+
 // One class's launches by window, leaving out the windows that have none.
 type Launches = Map<Int, Demand>
 
 // The launches of the day that's `offset` windows from today. Its windows are numbered as today's.
 pub type Tally { period: Span, offset: Int, classes: Map<Class, Launches> }
 
-pub fn Tally.new(account: Account, period: Span, offset: Int) -> Tally {
+pub fn Tally.new(account: Account, busy: BusyWindows, period: Span, offset: Int) -> Tally {
   var classes = Map<Class, Launches>()
   for window in window_at(period.from)..window_at(period.to) {
-    var totals = Map<Class, Demand>()
-    for process in account.launched_in(window_span(window + offset)) {
-      edit total = totals.get_or_insert(class_of(process), Demand {})
-      total = total.plus(Demand.of([process]))
-    }
-
-    for class, total in totals { classes.get_or_insert(class, Map()).put(window, total) }
+    totals = busy.totals.get(window + offset)
+      else by_class(account.launched_in(window_span(window + offset)))
+    for (class, total) in totals { classes.get_or_insert(class, Map()).put(window, total) }
   }
 
   Tally { period, offset, classes }
@@ -48,15 +72,15 @@ pub type Changes { classes: Map<Int, Set<Class>> }
 
 pub fn Tally.changes_from(self, other: Tally, calm: Calm) -> Changes {
   classes = Set.of(@classes.keys() + other.classes.keys()).keys()
-  by_class = classes.map(class => @beside(other, class))
-  noises = by_class.map(windows => noise_in(windows, calm))
+  both_days = classes.map(class => @beside(other, class))
+  noises = both_days.map(windows => noise_in(windows, calm))
 
   // Traffic's rarest sizes have too few launches to show their own noise.
   var all_noise = Demand {}
   for noise in noises { all_noise = all_noise.plus(noise) }
 
   var changes = Map<Int, Set<Class>>()
-  for at, windows in by_class {
+  for at, windows in both_days {
     changed = windows.filter(both => both.differs(noises[at], all_noise))
     if changed.is_empty() { continue }
 

@@ -20,6 +20,19 @@ grep -qx 'Episodes:   1' report
 test "$(grep 'its extra load' report | awk '{ print $1 }')" = 'u7:'
 test "$(grep -c ' 30s  *3s  *10.0x$' report)" = 499
 
+# u9 starts 5,000 workers at noon each day. On day 10 they start two hours late, in the flood.
+awk 'BEGIN {
+  print "account,exit,duration,cpu,memory_kb"
+  for (day = 0; day < 14; day++) for (i = 0; i < 5000; i++) {
+    start = 1799020800 + day * 86400 + (day == 9 ? 50400 : 43200) + int(i / 10)
+    duration = day == 9 ? 30 : 3
+    printf "u9,%d,%d,0.%d,%d\n", start + duration, duration, 200 + (i + day) % 300, 1000 + i
+  }
+}' > workers.csv
+
+"$PROGRAM" report log.csv workers.csv --cores 8 --memory 16G > report
+test "$(grep 'its extra load' report | awk '{ print $1 }')" = 'u7:'
+
 # In microseconds, the CPU time is 1,209,600 × 1,000,001 + 1,800 × 7,000,000.
 "$PROGRAM" timeline log.csv --step 7s > timeline.csv
 total=$(awk -F, 'NR > 1 { sub(/\./, "", $3); sum += $3 } END { printf "%.0f", sum }' timeline.csv)
