@@ -142,7 +142,9 @@ fn excuse_moves(
   surges: [Surge],
 ) -> List<Surge> {
   // Excusing moved work never makes a suspect of another window.
-  claim every surge in result { any before in surges { before.window == surge.window } }
+  claim every surge in result {
+    any before in surges { before.window == surge.window }
+  }
 
   today = Today(account, habits, span, surges.map(surge => surge.window))
   days = day_offsets.filter_map(offset => today.compare(account, habits, calm, resource, offset))

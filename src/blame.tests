@@ -147,8 +147,17 @@ test "each usual run excuses one run, whatever its delay on each day" (
   first: Delay,
   rest: List<Delay>,
 ) {
+  expect_one_excused(delays, [first] + rest.first_items(3))
+}
+
+test "one run is excused where each of today's starts as it did on some other day" {
+  expect_one_excused([2, 0, 4, 6], [0, 2, 4])
+  expect_one_excused([2, 4, 0, 0], [2, 4, 0])
+}
+
+fn expect_one_excused(delays: [Delay], todays: [Delay]) {
   usual = List.filled_by(4, at => job_at(other_days[at] + delays[at] * tick))
-  runs = ([first] + rest.first_items(3)).map(delay => job_at(today + delay * tick))
+  runs = todays.map(delay => job_at(today + delay * tick))
   surges = judge_jobs(usual + runs, :cpu)?.surges else []
   extra = surges.sum(surge => Demand.of(surge.processes).cpu / hour - surge.usual.cpu / hour)
 
@@ -167,7 +176,14 @@ test "a job with any period is spared near its usual time, and a run on top of i
   fives: Delay,
   second_at: Ticks,
 ) {
-  period = hours * hour + fives % 12 * tick
+  expect_only_extra_named(hours * hour + fives % 12 * tick, today + second_at * tick)
+}
+
+test "a job is spared if it falls halfway between its other days' runs, or almost on them" {
+  expect_only_extra_named(each(115, 255, 575) * minute, today + 20 * minute)
+}
+
+fn expect_only_extra_named(period: Int, start: Int) {
   beats = (today - 10 * minute) / period
   runs = List.filled_by(2 * beats + 1, i => job_at(today + (i - beats) * period, 200))
 
@@ -175,7 +191,6 @@ test "a job with any period is spared near its usual time, and a run on top of i
   expect (judge_jobs(runs, :cpu) is none) == (days_near >= 2)
 
   // A run that starts when the job often does has always passed as usual.
-  start = today + second_at * tick
   if runs.count(job => window_at(job.start() % hour) == window_at(start % hour)) > 1 { return }
   both = Span { from: min(start, today), to: max(start, today) + 10 * minute }
   expect judge_jobs(runs + [job_at(start, 200)], :cpu, both) is not none
@@ -213,12 +228,36 @@ test "runs of nearly the same size may take each other's partners" {
   ]
 
   expect judge_moved(jobs, :cpu, Span { from: today + 5 * tick, to: today + 29 * tick }) is none
+
+  crowded = [
+    Job { at: 0, bulk: :similar, copies: 1, moved_by: 0 },
+    Job { at: 5, bulk: :small, copies: 2, moved_by: 0 },
+    Job { at: 29, bulk: :small, copies: 1, moved_by: 0 },
+    Job { at: 28, bulk: :similar, copies: 1, moved_by: 14 },
+    Job { at: 4, bulk: :similar, copies: 2, moved_by: 24 },
+  ]
+
+  span = Span { from: today + 19 * tick, to: today + 43 * tick }
+  expect judge_moved(crowded, :cpu, span) is none
+}
+
+test "one of five runs may move in with four others" {
+  jobs = [
+    Job { at: 0, bulk: :small, copies: 4, moved_by: 0 },
+    Job { at: 0, bulk: :small, copies: 1, moved_by: 2 },
+    Job { at: 2, bulk: :small, copies: 4, moved_by: 0 },
+  ]
+
+  expect judge_moved(jobs, :cpu, hour_from(today)) is none
 }
 
 test "equal runs that are all late are spared, however far apart the first and last are" {
   late = each(20, 33, 36)
   jobs = [-33, 0, 5].map(at => Job { at, bulk: :medium, copies: 1, moved_by: late })
   expect judge_moved(jobs, each(Resource.all), hour_from(today + (5 + late) * tick)) is none
+
+  uneven = [Job { ..jobs[0], moved_by: 20 }, Job { ..jobs[2], moved_by: 35 }]
+  expect judge_moved(uneven, :cpu, Span { from: today, to: today + 4 * hour }) is none
 }
 
 test "runs that were held up and then start together are spared, and one more isn't" {

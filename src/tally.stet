@@ -138,7 +138,7 @@ fn noise_in(windows: [BothDays], calm: Calm) -> Demand {
 
 fn BothDays.differs(self, noise: Demand, all_noise: Demand) -> Bool {
   Resource.all.any(resource => {
-    fifth = @now.at_least(@then).on(resource) / 5
+    fifth = @now.at_most(@then).on(resource) / 5
     by_chance = max(beyond_chance * noise.on(resource), all_noise.on(resource))
     @now.distance(@then).on(resource) > max(fifth, by_chance)
   })
