@@ -1,27 +1,27 @@
 # Notes
 
 ## Open questions
-- **Can a scheduled job that piles onto itself be the cause, if it does no more work than usual?**
-  SPEC.md asks for such jobs to be recognized, and also says that an account whose processes merely
-  lasted longer is never the cause. The second rule wins: the pileup is reported, but its account is
-  only named as a contributor if it also launched more or did more work.
-- **Is memory "work"?** It's taken to be. Launching bigger processes than usual can make an account
-  a contributor. Holding the usual memory for longer can't.
-- **Is a job that overloads the server at the same time every day "usual"?** It's named, with a
-  remark that it does this on most days. It's spared on a day when accounts that did something new
-  outweigh it.
-- **What does the log look like?** SPEC.md gives no format, so it's CSV, as README.md describes. The
-  log doesn't say how big the server is, so the command line does.
+- **Should a different command count as different work?** It doesn't: runs are recognized by their
+  CPU time and memory alone, so that the answer is the same with or without the column. If a job is
+  skipped and a new one of its size starts within three hours, that passes as the usual run.
+- **Which of two like runs is the extra one?** The log can't say. A run outside the overload is taken
+  to be the usual one. If both are in overloads, it's the one that's on time, or else the earlier.
+- **Is an added run extra, if a job's runs could all have moved up to make room for it?** It's meant
+  to be, so each run is paired with the nearest of its size. But if a job runs every few hours at
+  drifting times, and its size varies by over a fifth, an added run occasionally passes as moved.
+- **Can work move in a log of one day?** No. The rule compares with other days, so without any, a
+  delayed run is judged by its ten minutes alone.
 
 ## Rules that must always hold
 1. Spreading a process's usage over time neither loses nor invents any of it.
 2. An account whose processes merely lasted longer, with no extra launches or work, is never named
-   as the cause.
+   as the cause, even when that delays its next ones by up to three hours.
 3. A period near the log's end is always marked incomplete.
 4. Every period in which the rebuilt load overloads the server is part of an episode.
 5. An account is never both blamed for an episode and listed as having suffered from it.
 6. A record that can't be read is never skipped or guessed at, and the order of the records doesn't
    change the answer.
+7. Excusing moved work never hides extra work: one usual run excuses one run, up to its usual size.
 
 ## Other rules
 Reading
@@ -53,6 +53,22 @@ Contributors
 - A fifth more than usual, and one more of the account's ordinary processes, aren't yet extra.
 - Load that the account also had in the calm of the day before, as a daemon does, isn't extra.
 - A resource was short if its peak reached three quarters of the threshold.
+- Launching bigger processes than usual is extra work. Holding the usual memory for longer isn't.
+- A job that piles onto itself with no extra work is reported as a pileup, and isn't named.
+- A job that overloads the server on most days, within three hours of the same time, is named with a
+  remark that says so. It's spared on a day when accounts that did something new outweigh it.
+
+Moved work
+- A run is usual if it started in a calm window on over a quarter of the days within a week, or of
+  the same weekdays within five weeks. Days with an overload at the time in question don't count.
+- A moved run gets the fifth more than usual, but not the one more process. The report's "usually"
+  includes it.
+- New work in the ten minutes that a run left is taken off what that run excuses.
+- A usual run that would have exited outside the log isn't taken to be missing, and excuses nothing.
+- Steady traffic has moved only where ten minutes of it differ from the other day's by over a fifth,
+  and by more than chance explains. A site that's a little quiet earns no excuse for a burst.
+- Moves that explain less than a twentieth of an account's extra load leave its figures as they are.
+- Runs more than twelve hours from those that look extra play no part in the pairing.
 
 Accounts that suffered
 - Their median process took half as long again as in calm times, and at least 0.1 s longer, and also

@@ -92,6 +92,12 @@ In an overload everyone has more processes running, so that isn't evidence. Inst
 launches, with their CPU time and memory, are counted in the ten minutes in which they *started*.
 They're compared with the account's calm periods nearby, and at the same time in other hours, days
 and weeks. An account is named if its excess took up at least 5% of a resource that was short.
+
+An overload also delays whatever waits for a slowed process, and some jobs don't keep to the clock.
+So **an account's usual work isn't extra just because it starts up to three hours earlier or later
+than on other days.** That goes for CPU, memory and the process limit, with or without the `command`
+column. One usual run excuses one run: a second run on top of it is extra, and so is a late run's
+growth beyond its usual size. Work that moves by more than three hours gets no such excuse.
 NOTES.md has the details.
 
 ## What's proved, and what's tested
@@ -103,6 +109,10 @@ Proved, for every run that finishes:
 - An account is named as a contributor only if, in some ten minutes, it launched more processes, CPU
   time or memory than is usual for it, however long they lasted. Working out what's usual, finding
   the launches in those minutes, and that they ran during the overload are only tested.
+- Allowing for moved work never puts another ten minutes under suspicion. When a day's runs are paired
+  with another day's, each has at most one partner. That the partner is from the other day, and starts
+  within three hours, is checked on every call. That moved work is found, and that no more is excused
+  than moved, are only tested.
 - No account is listed as both a contributor to an episode and one that suffered from it.
 - Every slot whose rebuilt load reaches the threshold is in an episode.
 - An episode is marked incomplete just when it reaches into the log's tail or starts before the
@@ -111,4 +121,5 @@ Proved, for every run that finishes:
 
 Everything else is only tested: that the real culprit does get named (on a simulated server),
 finding who suffered, recognizing scheduled jobs, the buildup, reading the log, and all printing.
-Overflow is checked at run time. Ten million records took about 6 seconds and 700 MB.
+Overflow is checked at run time. Ten million records took about 6 seconds and 700 MB. Looking for
+moved work adds some 15 ms for each episode that names an account with 100,000 launches a day.
