@@ -60,7 +60,7 @@ Contributors
 
 Moved work
 - A run is usual if it started in a calm window on over a quarter of the days within a week, or of
-  the same weekdays within five weeks. Days with an overload at the time in question don't count.
+  the same weekdays within five weeks. Days on which it started in an overload don't count.
 - A moved run gets the fifth more than usual, but not the one more process. The report's "usually"
   includes it.
 - New work in the ten minutes that a run left is taken off what that run excuses.

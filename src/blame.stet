@@ -155,7 +155,7 @@ fn excuse_moves(
   var left = copy surges
   var load_to_beat = extra_load(surges, resource, span) * (1.0 - least_excuse)
   for rhythm in [days, weeks] {
-    outcomes = rhythm.filter(other => other.is_untroubled).map(other => {
+    outcomes = rhythm.filter(other => other.is_calm(resource)).map(other => {
       surges.filter_map(surge => surge.after_moves(other, resource))
     })
 

@@ -222,3 +222,15 @@ test "a usual run excuses one run, though two episodes have one" {
   found = analyze(log_of(traffic("blog", days, 60, second, 1) + backups + encoders, days.to))
   expect found.blamed() == [["video"], ["video", "blog"]]
 }
+
+test "nights on which others swamped a job's usual time don't count against its late run" {
+  days = Span { from: 0, to: 6 * day }
+  starts = List.filled_by(6, night => night * day + if night == 3 { 4 * hour } else { 2 * hour })
+  backups = starts.map(start => Launch { account: "blog", start, cpu: 10 * minute })
+  encoders = starts[1..].flat_map(start => {
+    List.filled(5, Launch { account: "video", start, cpu: 10 * minute })
+  })
+
+  found = analyze(log_of(traffic("blog", days, 60, second, 1) + backups + encoders, days.to))
+  expect found.blamed() == List.filled(5, ["video"])
+}

@@ -14,9 +14,14 @@ const margin = 4 * longest_move
 // What another day would have launched in each suspect window, had its runs started when today's
 // did.
 pub data OtherDay {
-  is_untroubled: Bool,        // Whether it was free of overloads when any suspect started.
   usual: Map<Int, Demand>,    // Counting only what it launched in calm windows.
   routine: Map<Int, Demand>,  // Counting everything.
+}
+
+// Whether most of that was launched in calm windows. If not, the day doesn't show what's usual.
+pub fn OtherDay.is_calm(self, resource: Resource) -> Bool {
+  in_calm = @usual.values().sum(demand => demand.on(resource))
+  @routine.values().sum(demand => demand.on(resource)) <= 2 * in_calm
 }
 
 // An account's launches around an overload.
@@ -65,7 +70,6 @@ pub fn Today.compare(
   })
 
   OtherDay {
-    is_untroubled: spans.any(span => calm.is_untroubled(span)),
     usual: rearranged(launched, pairing, resource, window => calm.has(window + offset)),
     routine: rearranged(launched, pairing, resource, _ => true),
   }
