@@ -31,6 +31,33 @@ pub spec fn Process.total(self, resource: Resource) -> Int {
   }
 }
 
+// How long the process ran between two moments.
+pub spec fn Process.time_between(self, from: Int, to: Int) -> Int {
+  max(min(@exit, to) - max(@exit - @duration, from), 0)
+}
+
+// The part of its total that belongs between two moments.
+pub spec fn Process.part(self, resource: Resource, from: Int, to: Int) -> Int {
+  match resource {
+    :cpu => @cpu_by(to) - @cpu_by(from)
+    :memory => @memory * @time_between(from, to)
+    :processes => @time_between(from, to)
+  }
+}
+
+spec fn Process.cpu_by(self, moment: Int) -> Int {
+  @time_between(@exit - @duration, moment) * @cpu / @duration
+}
+
+// Rounding never puts a whole microsecond of CPU time in the wrong place.
+pub proof fn cpu_is_spread_evenly(process: Process, span: Span) {
+  require span.from <= span.to
+  claim -process.duration
+    < process.part(:cpu, span.from, span.to) * process.duration
+      - process.cpu * process.time_between(span.from, span.to)
+    < process.duration
+}
+
 // How much the process had used by this moment, if it ran at an even pace.
 pub fn Process.used_by(self, resource: Resource, moment: Int) -> i128 {
   claim if moment <= @start() { result == 0 }
@@ -47,6 +74,7 @@ pub fn Process.used_by(self, resource: Resource, moment: Int) -> i128 {
 // How much the process used within a span. Only the running total is rounded, so what one span
 // loses to rounding, the next one gains.
 pub fn Process.usage(self, resource: Resource, span: Span) -> i128 {
+  claim if span.from <= span.to { result == @part(resource, span.from, span.to) }
   claim if span.from <= span.to { result >= 0 }
   claim if span.from <= span.to and not span.overlaps(@span()) { result == 0 }
 

@@ -41,6 +41,23 @@ pub fn rebuild(accounts: [Account], step: Step) -> Timeline {
     every resource: Resource { result.usage(resource).sum() == total(accounts, resource) }
   }
 
+  // Each slot has just what they used during it.
+  claim if succeeds {
+    every resource: Resource {
+      every slot in 0..result.grid.size {
+        result.usage(resource)[slot] == total_in(accounts, resource, result.grid, slot)
+      }
+    }
+  }
+
+  // The slots have the length that was asked for, keep to the clock, and reach every process.
+  claim if succeeds { result.grid.step == step and result.grid.origin % step == 0 }
+  claim if succeeds {
+    every account in accounts {
+      every process in account.processes { result.grid.covers(process) }
+    }
+  }
+
   grid = grid_for(accounts, step)
   Timeline {
     grid,
@@ -54,8 +71,17 @@ spec fn total(accounts: [Account], resource: Resource) -> Int {
   accounts.sum(account => account.processes.sum(process => process.total(resource)))
 }
 
+spec fn total_in(accounts: [Account], resource: Resource, grid: Grid, slot: Int) -> Int {
+  accounts.sum(account => account.processes.sum(process => grid.part_of(process, resource, slot)))
+}
+
+spec fn Grid.part_of(self, process: Process, resource: Resource, slot: Int) -> Int {
+  process.part(resource, @origin + slot * @step, @origin + (slot + 1) * @step)
+}
+
 // Slots start at multiples of the step, and reach from the first launch to the last exit.
 fn grid_for(accounts: [Account], step: Step) -> Grid {
+  claim if succeeds { result.step == step and result.origin % step == 0 }
   claim if succeeds {
     every account in accounts {
       every process in account.processes { result.covers(process) }
@@ -92,7 +118,9 @@ fn spread_all(accounts: [Account], resource: Resource, grid: Grid) -> List<i128>
     every process in account.processes { grid.covers(process) }
   }
 
+  claim result.size == grid.size
   claim result.sum() == total(accounts, resource)
+  claim every slot in 0..grid.size { result[slot] == total_in(accounts, resource, grid, slot) }
 
   var slots = List.filled(grid.size, i128(0))
   for account in accounts {
@@ -105,11 +133,19 @@ fn spread_all(accounts: [Account], resource: Resource, grid: Grid) -> List<i128>
 fn spread(process: Process, resource: Resource, grid: Grid, edit slots: [i128]) {
   proved require slots.size == grid.size and grid.covers(process)
   claim slots.sum() == (old slots).sum() + process.total(resource)
+  claim every slot in 0..grid.size {
+    slots[slot] == (old slots)[slot] + grid.part_of(process, resource, slot)
+  }
 
   first = grid.slot_at(process.start())
   end = grid.slot_at(process.exit - 1) + 1
   for slot in first..end {
     invariant slots.sum() == (old slots).sum() + process.used_by(resource, grid.edge(slot))
+    invariant every other in 0..grid.size {
+      slots[other]
+        == (old slots)[other]
+          + if other < slot { grid.part_of(process, resource, other) } else { 0 }
+    }
 
     slots[slot] += process.usage(resource, grid.span(slot, slot + 1))
   }
