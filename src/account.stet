@@ -11,8 +11,18 @@ pub type Account {
   pub readonly processes: List<Process>,  // In order of launch.
   long_processes: List<Process>,
 }
+  claim is_in_order(@processes)
+  claim @long_processes == @processes.filter(process => process.duration > long_lived)
+
+spec fn is_in_order(processes: [Process]) -> Bool {
+  every later in 0..processes.size {
+    every earlier in 0..later { processes[earlier].start() <= processes[later].start() }
+  }
+}
 
 pub fn Account.new(name: Str, take processes: List<Process>) -> Account {
+  claim is_permutation(result.processes, old processes)
+
   processes.sort_by(process => {
     (process.start(), process.exit, process.cpu, process.memory, process.command)
   })
@@ -22,12 +32,21 @@ pub fn Account.new(name: Str, take processes: List<Process>) -> Account {
 }
 
 pub fn Account.launched_in(self, span: Span) -> [Process] {
-  rest = @processes[@processes.partition_point(process => process.start() < span.from)..]
-  rest[..rest.partition_point(process => process.start() < span.to)]
+  claim result == @processes.filter(process => span.from <= process.start() < span.to)
+
+  first = @processes.partition_point(process => process.start() < span.from)
+  rest = @processes[first..]
+  count = rest.partition_point(process => process.start() < span.to)
+  proof only_stretch(@processes, first, first + count, process => span.has(process.start()))
+  rest[..count]
 }
 
 // The processes that ran for any part of the span, in order of launch.
 pub fn Account.running_in(self, span: Span) -> List<Process> {
+  claim if span.from <= span.to {
+    result == @processes.filter(process => process.start() < span.to and process.exit > span.from)
+  }
+
   recent = Span { from: span.from - long_lived, to: span.to }
   var running = @long_processes.filter(process => {
     process.start() < recent.from and process.exit > span.from
@@ -37,9 +56,42 @@ pub fn Account.running_in(self, span: Span) -> List<Process> {
     if process.exit > span.from { running.push(process) }
   }
 
+  proof older_then_recent(@processes, span)
   running
 }
 
 pub fn Account.usage(self, resource: Resource, span: Span) -> i128 {
   @running_in(span).sum(process => process.usage(resource, span))
+}
+
+proof fn only_stretch(processes: [Process], first: Int, end: Int, keep: fn(Process) -> Bool) {
+  require 0 <= first <= end <= processes.size
+  require every at, process in processes { keep(process) == (first <= at < end) }
+  claim processes.filter(keep) == processes[first..end]
+
+  filter_none(processes[..first], keep)
+  filter_all(processes[first..end], keep)
+  filter_none(processes[end..], keep)
+  filter_join(processes[..first], processes[first..end], keep)
+  filter_join(processes[..first] + processes[first..end], processes[end..], keep)
+  prove processes == processes[..first] + processes[first..end] + processes[end..]
+}
+
+proof fn older_then_recent(processes: [Process], span: Span) {
+  require is_in_order(processes)
+
+  spec since = span.from - long_lived
+  claim if span.from <= span.to {
+    processes.filter(p => p.start() < span.to and p.exit > span.from)
+      == processes
+          .filter(p => p.duration > long_lived)
+          .filter(p => p.start() < since and p.exit > span.from)
+        + processes.filter(p => since <= p.start() < span.to).filter(p => p.exit > span.from)
+  }
+
+  if processes.last() is some(last) {
+    earlier = processes[..processes.size - 1]
+    older_then_recent(earlier, span)
+    if last.start() < since { filter_none(earlier, p => since <= p.start() < span.to) }
+  }
 }
