@@ -15,9 +15,46 @@ pub data Coverage {
   tail: Tail,  // How long before the last exit a missing process may have started.
 }
 
+// Whether its ends are the earliest and the latest exit of these accounts' processes.
+pub spec fn Coverage.has_ends_of(self, accounts: [Account]) -> Bool {
+  has_exit_at(accounts, @first_exit)
+    and has_exit_at(accounts, @last_exit)
+    and every account in accounts {
+      every process in account.processes { @first_exit <= process.exit <= @last_exit }
+    }
+}
+
+spec fn has_exit_at(accounts: [Account], moment: Int) -> Bool {
+  any account in accounts {
+    any process in account.processes { process.exit == moment }
+  }
+}
+
+// Whether a tail is five minutes or more, and as long as every process that started within the log
+// and used 1% of a core.
+spec fn is_long_enough(tail: Int, accounts: [Account], first_exit: Int) -> Bool {
+  tail >= 5 * minute and every account in accounts {
+    every process in account.processes {
+      if process.exit - process.duration >= first_exit and 100 * process.cpu >= process.duration {
+        process.duration <= tail
+      }
+    }
+  }
+}
+
+// Whether it has the log's ends, and the tail that was asked for or else one that's long enough.
+pub spec fn Coverage.describes(self, accounts: [Account], tail: Int?) -> Bool {
+  @has_ends_of(accounts) and match tail {
+    some(given) => @tail == given
+    none => is_long_enough(@tail, accounts, @first_exit)
+  }
+}
+
 // Returns none if there are no processes. Without a `tail`, one is worked out from the log.
 pub fn measure(accounts: [Account], tail: Tail?) -> Coverage? {
   claim if result is some(found) and tail is none { found.tail >= 5 * minute }
+  claim if result is some(found) { found.describes(accounts, tail) }
+  claim (result is none) == every account in accounts { account.processes.is_empty() }
 
   exits = accounts.flat_map(account => account.processes.map(process => Int(process.exit)))
   first_exit = try exits.min()
@@ -28,7 +65,7 @@ pub fn measure(accounts: [Account], tail: Tail?) -> Coverage? {
 // A missing process is assumed to last no longer than those that the log has. Daemons from before
 // the log and rare idle sessions are left out, or one of them would put the whole log in doubt.
 fn likely_tail(accounts: [Account], first_exit: Int) -> Tail {
-  claim result >= 5 * minute
+  claim is_long_enough(result, accounts, first_exit)
 
   var durations = List<Int>(), longest_busy = 0
   for account in accounts {
