@@ -83,8 +83,13 @@ fn is_idle(process: Process) -> Bool { process.cpu * 100 < process.duration }
 
 pub fn Coverage.tail_start(self) -> Int { @last_exit - @tail }
 
+// Whether the time between two moments starts before the first record, or reaches into the tail.
+pub spec fn Coverage.is_near_an_end(self, from: Int, to: Int) -> Bool {
+  from < @first_exit or to > @last_exit - @tail
+}
+
 pub fn Coverage.is_incomplete(self, span: Span) -> Bool {
-  claim result == (span.from < @first_exit or span.to > @last_exit - @tail)
+  claim result == @is_near_an_end(span.from, span.to)
 
   // A process that outlasts the log, and lasts no longer than the tail, is missing only from
   // periods that are marked.

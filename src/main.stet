@@ -71,6 +71,10 @@ fn read_into(edit builder: log.Builder, path: Path?, name: Str) {
 
 // Reads standard input if there are no files.
 fn read_log(files: [cli.File], tail: PositiveDuration?) -> (ProcessLog, Coverage) {
+  claim if succeeds {
+    result.1.describes(result.0.accounts, tail.map(length => length.micros()))
+  }
+
   var builder = log.Builder.new()
   if files.is_empty() { read_into(edit builder, none, "standard input") }
   for file in files { read_into(edit builder, file.path(), file.text()) }
@@ -150,6 +154,18 @@ fn print_running(options: Options, files: [cli.File], running: Running) {
 }
 
 fn run(options: Options) {
+  // Each command marks by the ends of the whole log, even if it shows one account, and by the tail
+  // that was asked for.
+  claim before read_log(_, tail) { tail == options.tail }
+  claim before export.row(_, covered, _) { last read_log returned found and covered == found.1 }
+  claim before snapshot.describe(records, covered, _) {
+    last read_log returned found and records == found.0 and covered == found.1
+  }
+
+  claim before episode.find_all(accounts, _, covered, _) {
+    last read_log returned found and accounts == found.0.accounts and covered == found.1
+  }
+
   match options.command {
     :report(files, wanted) => print_report(options, files, wanted)
     :timeline(files, wanted) => print_timeline(options, files, wanted)

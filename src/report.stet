@@ -42,12 +42,11 @@ fn capacities(server: Server) -> Text {
 }
 
 pub fn describe(log: ProcessLog, episode: Episode, number: Int) -> Text {
-  span = episode.overload.span
-  period = "{show.date_and_clock(span.from)} to {show.date_and_clock(span.to)}"
-  mark = if episode.is_incomplete { " [INCOMPLETE]" } else { "" }
+  claim result.starts_with(heading(episode, number))
+
   peaks = episode.overload.peaks.map(peak => "{percent(peak.share)} of {noun(peak.resource)}")
 
-  var text = "\nEpisode {number}: {period} ({show.duration(span.length())}){mark}\n"
+  var text = heading(episode, number)
   text.add("  Peak: {peaks.join(", ")}\n")
   if episode.is_incomplete {
     text.add(
@@ -66,8 +65,17 @@ pub fn describe(log: ProcessLog, episode: Episode, number: Int) -> Text {
   text
 }
 
-fn section(heading: Str, body: Str) -> Text {
-  "\n  {heading}\n" + body.lines().map(line => "    {line}\n").join("")
+fn heading(episode: Episode, number: Int) -> Text {
+  claim result.ends_with(if episode.is_incomplete { ") [INCOMPLETE]\n" } else { ")\n" })
+
+  span = episode.overload.span
+  period = "{show.date_and_clock(span.from)} to {show.date_and_clock(span.to)}"
+  mark = if episode.is_incomplete { " [INCOMPLETE]" } else { "" }
+  "\nEpisode {number}: {period} ({show.duration(span.length())}){mark}\n"
+}
+
+fn section(name: Str, body: Str) -> Text {
+  "\n  {name}\n" + body.lines().map(line => "    {line}\n").join("")
 }
 
 fn timeline(episode: Episode) -> Text {

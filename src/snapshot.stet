@@ -1,13 +1,25 @@
 // Lists what was running at one moment.
+import ./account { Account }
 import ./coverage { Coverage }
 import ./log { ProcessLog }
 import ./show
 import ./span { Span }
 
 pub fn describe(log: ProcessLog, coverage: Coverage, moment: Int) -> Text {
+  // It starts with a title that counts all that were running, and is marked near an end of the log.
+  spec is_near = coverage.is_near_an_end(moment, moment + 1)
+  claim result.starts_with(title(count_running(log.accounts, moment), moment, is_near))
+
   instant = Span { from: moment, to: moment + 1 }
   var rows = List<List<Text>>()
-  for account in log.accounts {
+  for at, account in log.accounts {
+    invariant rows.size == count_running(log.accounts[..at], moment)
+
+    proof filter_same(
+      account.processes,
+      process => process.start() < instant.to and process.exit > instant.from,
+      process => process.start() <= moment < process.exit,
+    )
     for process in account.running_in(instant) {
       rows.push([
         account.name,
@@ -20,11 +32,22 @@ pub fn describe(log: ProcessLog, coverage: Coverage, moment: Int) -> Text {
     }
   }
 
-  mark = if coverage.is_incomplete(instant) { " [INCOMPLETE]" } else { "" }
-  count = rows.size.with_noun("process", "processes")
-  title = "{count} running at {show.date_and_clock(moment)} UTC{mark}\n"
-  if rows.is_empty() { return title }
+  heading = title(rows.size, moment, coverage.is_incomplete(instant))
+  if rows.is_empty() { return heading }
 
   rows.insert(0, ["account", "started", "lasted", "cores", "memory", "command"])
-  title + show.columns(rows, "llrrrl")
+  heading + show.columns(rows, "llrrrl")
+}
+
+spec fn count_running(accounts: [Account], moment: Int) -> Int {
+  accounts.sum(account => {
+    account.processes.count(process => process.start() <= moment < process.exit)
+  })
+}
+
+fn title(count: Size, moment: Int, is_incomplete: Bool) -> Text {
+  claim result.ends_with(if is_incomplete { " UTC [INCOMPLETE]\n" } else { " UTC\n" })
+
+  mark = if is_incomplete { " [INCOMPLETE]" } else { "" }
+  "{count.with_noun("process", "processes")} running at {show.date_and_clock(moment)} UTC{mark}\n"
 }
