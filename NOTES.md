@@ -50,7 +50,11 @@ Usual behavior
 
 Contributors
 - Only processes that ran during the overload count, however long before it they were launched.
-- A fifth more than usual, and one more of the account's ordinary processes, aren't yet extra.
+- A fifth more than usual, and one more of the account's ordinary processes, aren't yet extra. A
+  lone ordinary process never is.
+- An ordinary process is the median of those that ran wholly in calm times. Those that were launched
+  in calm windows and ran into trouble count too, if that makes it bigger, but only up to a size that
+  the account launched in each third of the calm windows.
 - Load that the account also had in the calm of the day before, as a daemon does, isn't extra.
 - A resource was short if its peak reached three quarters of the threshold.
 - Launching bigger processes than usual is extra work. Holding the usual memory for longer isn't.

@@ -213,11 +213,12 @@ fn running_among(launched: [Process], span: Span) -> List<Process> {
 
 // How much demand still passes as usual. There's room for one more ordinary process, since a job
 // whose period doesn't divide the window falls into some windows once more than into others.
+// So a lone ordinary process always passes, even in a window that usually has a smaller one.
 fn allowance(usual: Demand, typical: Demand, launches: i128, resource: Resource) -> i128 {
   claim result >= usual.on(resource)
 
   one_more = if launches > usual.launches { typical.on(resource) } else { 0 }
-  with_leeway(usual.on(resource) + one_more)
+  with_leeway(max(usual.on(resource) + one_more, typical.on(resource)))
 }
 
 fn extra_load(surges: [Surge], resource: Resource, span: Span) -> F64 {

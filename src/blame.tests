@@ -16,10 +16,10 @@ fn steady(period: Int, cpu: Int, during: fn(Int) -> List<Process>) -> List<Proce
   })
 }
 
-fn verdict(processes: [Process], memory_peak: F64 = 1.0) -> Contribution? {
+fn verdict(processes: [Process], memory_peak: F64 = 1.0, end: Int = 10 * hour) -> Contribution? {
   account = Account.new("ann", processes)
   other = Account.new("bo", steady(minute, second, _ => []))
-  coverage = Coverage { first_exit: 0, last_exit: 10 * hour, tail: 5 * minute }
+  coverage = Coverage { first_exit: 0, last_exit: end, tail: 5 * minute }
   calm = Calm.new([account, other], coverage, [trouble])
   peaks = [Peak { resource: :cpu, share: 1.0 }, Peak { resource: :memory, share: memory_peak }]
   overload = Overload { span: trouble, buildup_start: trouble.from, peaks }
@@ -33,6 +33,33 @@ test "lasting longer is never blamed, on any schedule" (minutes: Period, slowdow
   cpu = minutes * minute / 2
   expect verdict(steady(minutes * minute, cpu, start => [run(start, cpu * slowdown, cpu, 50)]))
     is none
+}
+
+// A job whose runs hang until the trouble's end, from the one numbered `first_hung` on.
+fn hanging(minutes: Int, first_hung: Int) -> List<Process> {
+  List.filled_by((trouble.to - minute).ceil_div(minutes * minute), i => {
+    start = i * minutes * minute
+    run(start, if i < first_hung { second } else { trouble.to - start }, second, 300)
+  })
+}
+
+test "a job that hangs is never blamed, even if none of its runs ever finished in time" {
+  expect verdict(hanging(each(1..=120), first_hung: each(0, 1, 2)), end: trouble.to) is none
+}
+
+test "a job that hangs isn't taken for new when the processes that finish are smaller" {
+  small = List.filled_by(7, i => run(25 * minute + i * 90 * minute, second, 1000))
+  expect verdict(hanging(37, first_hung: each(0..10)) + small, end: trouble.to) is none
+}
+
+test "a job that hangs is still ordinary if it's only just most of the account's processes" {
+  small = List.filled_by(8, i => run(12 * minute + i * 49 * minute, second, 1000))
+  expect verdict(hanging(37, first_hung: each(0..10)) + small, end: trouble.to) is none
+}
+
+test "runs that began only partway through the log don't excuse each other by hanging" {
+  recent = hanging(50, first_hung: 0).filter(job => job.start() > 2 * hour)
+  expect verdict(recent, end: trouble.to)?.resource == :memory
 }
 
 test "more launches are blamed" {

@@ -52,8 +52,9 @@ const rhythms = [
 pub type Calm {
   coverage: Coverage,
   observed: Set<Int>,
-  windows: Set<Int>,     // Those of the observed that are calm.
-  troubles: List<Span>,  // The overloads with their buildups, in order.
+  windows: Set<Int>,                // Those of the observed that are calm.
+  troubles: List<Span>,             // The overloads with their buildups, in order.
+  pub readonly thirds: List<Span>,  // Each has a third of the calm windows.
 }
 
 // A window is observed if the log covers it and somebody launched something in it, since otherwise
@@ -67,7 +68,15 @@ pub fn Calm.new(accounts: [Account], coverage: Coverage, take troubles: List<Spa
   observed.retain(window => coverage.is_representative(window_span(window)))
   windows =
     Set.of(observed.keys().filter(window => not overlaps_any(troubles, window_span(window))))
-  Calm { coverage, observed, windows, troubles }
+  Calm { coverage, observed, thirds: thirds_of(windows.keys().sorted()), windows, troubles }
+}
+
+fn thirds_of(in_order: [Int]) -> List<Span> {
+  if in_order.size < 3 { return [] }
+  List.filled_by(3, third => Span {
+    from: window_span(in_order[in_order.size * third / 3]).from,
+    to: window_span(in_order[in_order.size * (third + 1) / 3 - 1]).to,
+  })
 }
 
 fn overlaps_any(in_order: [Span], span: Span) -> Bool {

@@ -161,6 +161,18 @@ test "a job that hangs until memory runs out is reported, and not blamed" {
   expect found.slowed() == [["mail"]]
 }
 
+test "a job that hangs from the log's start isn't blamed either" {
+  var text = log_of(everyday(half_day), half_day.to)
+  killed = 11 * 3600 + 2400
+  for start in 300..killed by 50 * 60 {
+    text.add("mail,{killed},{killed - start},2,280000,fetch.sh\n")
+  }
+
+  found = analyze(text)
+  expect found.blamed() == [[]]
+  expect found.piled() == [[("mail", 50 * minute)]]
+}
+
 test "a job that doesn't keep to the clock isn't blamed when a flood slows it" (seed: u16) {
   days = Span { from: 0, to: 5 * day }
   start = 2 * day + 2 * hour

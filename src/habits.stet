@@ -71,26 +71,50 @@ pub fn percentile(demands: [Demand], percent: Int) -> Demand? {
 
 pub type Habits {
   launched: Map<Int, Demand>,  // By window, leaving out those in which it launched nothing.
-  pub readonly typical_process: Demand,  // Nothing, if no process ran in calm times.
+  pub readonly typical_process: Demand,  // Nothing, if calm times don't show one.
   pub readonly pace: Pace?,
   pub readonly busy_windows: BusyWindows,
 }
 
 pub fn Habits.learn(account: Account, calm: Calm) -> Habits {
-  var launched = Map<Int, Demand>(), untroubled = List<Process>()
+  var launched = Map<Int, Demand>(), untroubled = List<Process>(), launched_in_calm = 0
   for batch in account.processes.chunks_by(process => window_at(process.start())) {
     window = window_at(batch[0].start())
     launched[window] = Demand.of(batch)
     if not calm.has(window) { continue }
+    launched_in_calm += batch.size
     untroubled.append(batch.filter(process => calm.is_untroubled(process.span())))
+  }
+
+  // A process that ran into trouble may have caused it, so it can't vouch for itself. But a job
+  // mustn't look new just because its runs hung.
+  var typical_process = size_at(untroubled, 50)
+  if untroubled.size < launched_in_calm {
+    typical_process = typical_process.at_least(steady_process(account, calm))
   }
 
   Habits {
     launched,
-    typical_process: percentile(untroubled.map(process => Demand.of([process])), 50) else Demand {},
+    typical_process,
     pace: Pace.of(untroubled),
     busy_windows: BusyWindows(account),
   }
+}
+
+// The median of all that the account launched in calm windows, however long it lasted. A newcomer
+// mustn't pass for a habit, so this counts only up to a size that it launched in each third of
+// them.
+fn steady_process(account: Account, calm: Calm) -> Demand {
+  thirds = calm.thirds.map(third => {
+    account.launched_in(third).filter(process => calm.has(window_at(process.start())))
+  })
+
+  largest = thirds.map(third => size_at(third, 100))
+  size_at(thirds.join([]), 50).at_most(percentile(largest, 1) else Demand {})
+}
+
+fn size_at(processes: [Process], percent: Int) -> Demand {
+  percentile(processes.map(process => Demand.of([process])), percent) else Demand {}
 }
 
 // What the account usually launches in a window like this one, or none if there's no calm window
