@@ -9,19 +9,39 @@ pub const window_length = 10 * minute
 // little early or late stays in the same one.
 const window_lead = 30 * second
 
-pub fn window_at(moment: Int) -> Int { (moment + window_lead).floor_div(window_length) }
+pub spec fn window_of(moment: Int) -> Int { (moment + 30 * second).floor_div(10 * minute) }
+
+pub fn window_at(moment: Int) -> Int {
+  claim result == window_of(moment)
+
+  (moment + window_lead).floor_div(window_length)
+}
 
 pub fn window_span(window: Int) -> Span {
+  claim every moment: Int { result.has(moment) == (window_of(moment) == window) }
+
   from = window * window_length - window_lead
   Span { from, to: from + window_length }
 }
 
 // A way that work may repeat: once each `period`. It's followed for `reach` in both directions.
-data Rhythm { period: Int, reach: Int }
+pub data Rhythm { period: Length, reach: Length }
+pub type Length = Int where it > 0
+
+// The windows that are in step with this one, up to so many beats before and after it.
+spec fn in_step(window: Int, period: Int, beats: Int) -> [Int] {
+  if beats <= 0 { return [] }
+  distance = beats * period / (10 * minute)
+  in_step(window, period, beats - 1) + [window - distance, window + distance]
+}
 
 fn Rhythm.around(self, window: Int) -> List<Int> {
+  claim result == in_step(window, @period, @reach / @period)
+
   var windows = List<Int>()
   for beats in 1..=@reach / @period {
+    invariant windows == in_step(window, @period, beats - 1)
+
     distance = beats * @period / window_length
     windows.extend([window - distance, window + distance])
   }
@@ -36,7 +56,7 @@ const weekly = Rhythm { period: 7 * day, reach: 35 * day }
 pub const day_offsets = daily.around(0)
 pub const week_offsets = weekly.around(0)
 
-const rhythms = [
+pub const rhythms = [
   Rhythm { period: window_length, reach: day },
   Rhythm { period: hour, reach: day },
   Rhythm { period: 2 * hour, reach: day },
@@ -117,10 +137,20 @@ pub fn Calm.stretches_in(self, span: Span) -> List<Span> {
   stretches
 }
 
-// For each rhythm that has any, the other calm windows that are in step with this one.
-pub fn Calm.comparable(self, window: Int) -> List<List<Int>> {
-  groups = rhythms.map(rhythm => rhythm.around(window).filter(other => @has(other)))
-  groups.filter(group => not group.is_empty())
+// The other calm windows that are in step with this one.
+pub spec fn Calm.peers(self, rhythm: Rhythm, window: Int) -> [Int] {
+  in_step(window, rhythm.period, rhythm.reach / rhythm.period)
+    .filter(other => { Int.min_value() <= other <= Int.max_value() and @has(other) })
+}
+
+pub fn Calm.comparable(self, rhythm: Rhythm, window: Int) -> List<Int> {
+  claim result == @peers(rhythm, window)
+
+  rhythm.around(window).filter(other => @has(other))
+}
+
+pub fn Calm.has_baseline(self, window: Int) -> Bool {
+  rhythms.any(rhythm => not @comparable(rhythm, window).is_empty())
 }
 
 // The same window on the other days that were observed, whether or not they were calm.

@@ -85,7 +85,7 @@ fn explain(
   Episode {
     overload,
     is_incomplete: background.coverage.is_incomplete(overload.span),
-    has_baseline: not background.calm.comparable(window_at(overload.span.from)).is_empty(),
+    has_baseline: background.calm.has_baseline(window_at(overload.span.from)),
     victims: find_victims(accounts, background.habits, contributors, overload.span),
     contributors,
     piled_jobs: find_piled_jobs(accounts, overload.with_buildup()),

@@ -1,6 +1,6 @@
 // How an account usually behaves, going by the calm windows.
 import ./account { Account }
-import ./calm { Calm, window_at }
+import ./calm { Calm, rhythms, window_at, window_of }
 import ./pace { Pace }
 import ./process { Process, Resource }
 import ./ranks
@@ -17,6 +17,9 @@ pub fn Demand.of(processes: [Process]) -> Demand {
   claim result.launches == processes.size
   claim result.cpu == processes.sum(process => process.cpu)
   claim result.memory == processes.sum(process => process.memory)
+  claim every resource: Resource {
+    result.on(resource) == processes.sum(process => process.request(resource))
+  }
 
   Demand {
     launches: processes.size,
@@ -62,11 +65,31 @@ fn Demand.combined(self, other: Demand, combine: fn(Amount, Amount) -> Amount) -
 
 // Takes the same percentile of each measure separately.
 pub fn percentile(demands: [Demand], percent: Int) -> Demand? {
-  Demand {
-    launches: try ranks.percentile(demands.map(demand => demand.launches), percent),
-    cpu: try ranks.percentile(demands.map(demand => demand.cpu), percent),
-    memory: try ranks.percentile(demands.map(demand => demand.memory), percent),
+  claim (result is none) == demands.is_empty()
+  claim if result is some(found) {
+    every resource: Resource {
+      is_percentile(found.on(resource), demands, resource, percent)
+    }
   }
+
+  Demand {
+    launches: try percentile_of(demands, :processes, percent),
+    cpu: try percentile_of(demands, :cpu, percent),
+    memory: try percentile_of(demands, :memory, percent),
+  }
+}
+
+fn percentile_of(demands: [Demand], resource: Resource, percent: Int) -> Amount? {
+  claim (result is none) == demands.is_empty()
+  claim if result is some(found) { is_percentile(found, demands, resource, percent) }
+
+  ranks.percentile(demands.map(demand => demand.on(resource)), percent)
+}
+
+spec fn is_percentile(found: Int, demands: [Demand], resource: Resource, percent: Int) -> Bool {
+  demands.any(demand => demand.on(resource) == found)
+    and 100 * demands.count(demand => demand.on(resource) <= found) >= percent * demands.size
+    and 100 * demands.count(demand => demand.on(resource) < found) < percent * demands.size
 }
 
 pub type Habits {
@@ -76,12 +99,57 @@ pub type Habits {
   pub readonly busy_windows: BusyWindows,
 }
 
+// All that these processes asked of one resource by starting in a window.
+pub spec fn requested(processes: [Process], resource: Resource, window: Int) -> Int {
+  processes.sum(process => {
+    if window_of(process.exit - process.duration) == window { process.request(resource) } else { 0 }
+  })
+}
+
+pub spec fn Habits.recorded(self, resource: Resource, window: Int) -> Int {
+  amount_in(@launched, resource, window)
+}
+
+pub spec fn Habits.is_of(self, account: Account) -> Bool {
+  every window: Int {
+    every resource: Resource {
+      @recorded(resource, window) == requested(account.processes, resource, window)
+    }
+  }
+}
+
+fn by_window(processes: [Process]) -> Map<Int, Demand> {
+  claim every window: Int {
+    every resource: Resource {
+      amount_in(result, resource, window) == requested(processes, resource, window)
+    }
+  }
+
+  var launched = Map<Int, Demand>()
+  for at, process in processes {
+    invariant every window: Int {
+      every resource: Resource {
+        amount_in(launched, resource, window) == requested(processes[..at], resource, window)
+      }
+    }
+
+    edit total = launched.get_or_insert(window_at(process.start()), Demand {})
+    total = total.plus(Demand { launches: 1, cpu: process.cpu, memory: process.memory })
+  }
+
+  launched
+}
+
+pub spec fn amount_in(demands: Map<Int, Demand>, resource: Resource, window: Int) -> Int {
+  if demands.get(window) is some(demand) { demand.on(resource) } else { 0 }
+}
+
 pub fn Habits.learn(account: Account, calm: Calm) -> Habits {
-  var launched = Map<Int, Demand>(), untroubled = List<Process>(), launched_in_calm = 0
+  claim result.is_of(account)
+
+  var untroubled = List<Process>(), launched_in_calm = 0
   for batch in account.processes.chunks_by(process => window_at(process.start())) {
-    window = window_at(batch[0].start())
-    launched[window] = Demand.of(batch)
-    if not calm.has(window) { continue }
+    if not calm.has(window_at(batch[0].start())) { continue }
     launched_in_calm += batch.size
     untroubled.append(batch.filter(process => calm.is_untroubled(process.span())))
   }
@@ -94,7 +162,7 @@ pub fn Habits.learn(account: Account, calm: Calm) -> Habits {
   }
 
   Habits {
-    launched,
+    launched: by_window(account.processes),
     typical_process,
     pace: Pace.of(untroubled),
     busy_windows: BusyWindows(account),
@@ -120,14 +188,95 @@ fn size_at(processes: [Process], percent: Int) -> Demand {
 // What the account usually launches in a window like this one, or none if there's no calm window
 // to go by. Each rhythm gives its upper quartile, and the account gets the benefit of the highest.
 pub fn Habits.usual(self, calm: Calm, window: Int) -> Demand? {
-  by_rhythm = calm.comparable(window).filter_map(group => { percentile(@launched_in(group), 75) })
+  claim (result is none) == every rhythm in rhythms { calm.peers(rhythm, window).size == 0 }
 
-  percentile(by_rhythm, 100)
+  // It's the least amount that covers three quarters of the calm windows in every rhythm.
+  claim if result is some(usual) {
+    every resource: Resource {
+      every amount: Amount {
+        (amount >= usual.on(resource))
+          == every rhythm in rhythms { @covers(amount, resource, calm.peers(rhythm, window)) }
+      }
+    }
+  }
+
+  var highest: Demand? = none
+  for at, rhythm in rhythms {
+    invariant (highest is none)
+      == every earlier in rhythms[..at] { calm.peers(earlier, window).size == 0 }
+    invariant every resource: Resource {
+      every amount: Amount {
+        (amount >= (highest else Demand {}).on(resource)) == every earlier in rhythms[..at] {
+          @covers(amount, resource, calm.peers(earlier, window))
+        }
+      }
+    }
+
+    quartile = @upper_quartile(calm.comparable(rhythm, window)) else continue
+    highest = quartile.at_least(highest else Demand {})
+  }
+
+  highest
+}
+
+pub spec fn Habits.covers(self, amount: Int, resource: Resource, windows: [Int]) -> Bool {
+  4 * windows.count(window => @recorded(resource, window) <= amount) >= 3 * windows.size
 }
 
 // What the account launches at this time on most other days, calm or not.
 pub fn Habits.routine(self, calm: Calm, window: Int) -> Demand? {
   percentile(@launched_in(calm.on_other_days(window)), 50)
+}
+
+fn Habits.upper_quartile(self, windows: [Int]) -> Demand? {
+  claim (result is none) == windows.is_empty()
+  claim if result is some(found) {
+    every resource: Resource {
+      every amount: Amount {
+        (amount >= found.on(resource)) == @covers(amount, resource, windows)
+      }
+    }
+  }
+
+  demands = @launched_in(windows)
+  found = try percentile(demands, 75)
+  prove every resource: Resource {
+    every amount: Amount {
+      (amount >= found.on(resource)) == @covers(amount, resource, windows)
+    }
+  } by {
+    compare_counts(self, windows, demands, resource, found.on(resource), amount)
+  }
+
+  found
+}
+
+proof fn compare_counts(
+  habits: Habits,
+  windows: [Int],
+  demands: [Demand],
+  resource: Resource,
+  found: Int,
+  amount: Int,
+) {
+  require demands.size == windows.size
+  require every at, window in windows {
+    demands[at].on(resource) == habits.recorded(resource, window)
+  }
+
+  spec covered = windows.count(window => habits.recorded(resource, window) <= amount)
+  claim if amount >= found {
+    covered >= demands.count(demand => demand.on(resource) <= found)
+  }
+
+  claim if amount < found {
+    covered <= demands.count(demand => demand.on(resource) < found)
+  }
+
+  if windows.size > 0 {
+    last = windows.size - 1
+    compare_counts(habits, windows[..last], demands[..last], resource, found, amount)
+  }
 }
 
 fn Habits.launched_in(self, windows: [Int]) -> List<Demand> {

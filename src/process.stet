@@ -31,6 +31,15 @@ pub spec fn Process.total(self, resource: Resource) -> Int {
   }
 }
 
+// What the process asked of the server when it was launched. Its duration plays no part in this.
+pub spec fn Process.request(self, resource: Resource) -> Int {
+  match resource {
+    :cpu => @cpu
+    :memory => @memory
+    :processes => 1
+  }
+}
+
 // How long the process ran between two moments.
 pub spec fn Process.time_between(self, from: Int, to: Int) -> Int {
   max(min(@exit, to) - max(@exit - @duration, from), 0)

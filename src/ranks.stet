@@ -3,6 +3,12 @@
 // The least of the values that at least `percent` percent of them don't exceed.
 pub fn percentile<T: Ordered + Copy>(take values: List<T>, percent: Int) -> T? {
   require 1 <= percent <= 100
+  claim (result is none) == (old values).is_empty()
+  claim if result is some(found) {
+    (old values).has(found)
+      and 100 * (old values).count(value => value <= found) >= percent * (old values).size
+      and 100 * (old values).count(value => value < found) < percent * (old values).size
+  }
 
   values.sort()
   at_percentile(values, percent)
