@@ -5,8 +5,9 @@
 // account launched, counted at the time of launch, set against what it usually launches then, or
 // within three hours of then: an overload also delays the processes that wait for slowed ones.
 import ./account { Account }
-import ./calm { Calm, day_offsets, week_offsets, window_at, window_span }
-import ./habits { Demand, Habits, with_leeway }
+import ./calm { Calm, day_offsets, rhythms, week_offsets, window_at, window_of, window_span }
+import ./extra { has_same_launches, is_extra, stands_out }
+import ./habits { Demand, Habits, requested, with_leeway }
 import ./moves { OtherDay, Today }
 import ./overloads { Overload }
 import ./process { Process, Resource }
@@ -37,14 +38,46 @@ pub data Contribution {
 
 pub fn Contribution.is_routine(self) -> Bool { @surges.all(surge => surge.is_routine) }
 
-// Whether the account launched more processes than usual in a window, or ones with more CPU time or
-// memory in all. This doesn't depend on how long they lasted.
-pub spec fn launched_extra(account: Account, habits: Habits, calm: Calm, window: Int) -> Bool {
-  usual = habits.usual(calm, window) else return false
-  launched = account.launched_in(window_span(window))
-  launched.size > usual.launches
-    or launched.sum(process => process.cpu) > usual.cpu
-    or launched.sum(process => process.memory) > usual.memory
+// Whether the account launched something extra in the surge's window, and the surge has just the
+// processes from that window that ran during the overload.
+pub spec fn Surge.is_evidence(
+  self,
+  account: Account,
+  calm: Calm,
+  resource: Resource,
+  span: Span,
+) -> Bool {
+  is_extra(account.processes, calm, resource, @window)
+    and @processes.size > 0
+    and @processes == account.processes.filter(process => {
+      window_of(process.start()) == @window and process.span().overlaps(span)
+    })
+}
+
+// However long an account's processes are made to last, and whatever overload they run into, it's
+// named only for windows that were extra before the change. The calm windows are the same for both.
+pub proof fn lasting_longer_is_not_blamed(
+  quick: Account,
+  slow: Account,
+  calm: Calm,
+  server: Server,
+  overload: Overload,
+) {
+  require has_same_launches(quick.processes, slow.processes)
+  claim if judge(slow, Habits.learn(slow, calm), calm, server, overload) is some(found) {
+    found.surges.size > 0 and every surge in found.surges {
+      is_extra(quick.processes, calm, found.resource, surge.window)
+    }
+  }
+
+  prove every resource: Resource {
+    every window: Int {
+      is_extra(slow.processes, calm, resource, window)
+        == is_extra(quick.processes, calm, resource, window)
+    }
+  } by {
+    extra.durations_are_ignored(quick.processes, slow.processes, calm, resource, window)
+  }
 }
 
 // Returns the account's contribution to whichever strained resource it added most to, if any.
@@ -55,9 +88,10 @@ pub fn judge(
   server: Server,
   overload: Overload,
 ) -> Contribution? {
-  claim if result is some(found) {
-    found.surges.size > 0
-      and every surge in found.surges { launched_extra(account, habits, calm, surge.window) }
+  claim if habits.is_of(account) and result is some(found) {
+    found.surges.size > 0 and every surge in found.surges {
+      surge.is_evidence(account, calm, found.resource, overload.span)
+    }
   }
 
   span = overload.span
@@ -94,7 +128,9 @@ fn find_surges(
   span: Span,
   running: [Process],
 ) -> List<Surge> {
-  claim every surge in result { launched_extra(account, habits, calm, surge.window) }
+  claim if habits.is_of(account) {
+    every surge in result { surge.is_evidence(account, calm, resource, span) }
+  }
 
   var windows = running.map(process => window_at(process.start()))
   windows.dedup()
@@ -114,17 +150,27 @@ fn surge_in(
   span: Span,
   window: Int,
 ) -> Surge? {
-  claim if result is some(surge) {
-    surge.window == window and launched_extra(account, habits, calm, window)
+  claim if habits.is_of(account) and result is some(surge) {
+    surge.window == window and surge.is_evidence(account, calm, resource, span)
   }
 
   usual = try habits.usual(calm, window)
 
   // Extra launches that were over before the overload began did it no harm.
   processes = running_among(account.launched_in(window_span(window)), span)
+  proof both_filters(account.processes, window_span(window), window, span)
   demand = Demand.of(processes)
   allowed = allowance(usual, habits.typical_process, demand.launches, resource)
   if demand.on(resource) <= allowed { return none }
+
+  proof part_of_window(account.processes, processes, resource, window, span)
+  prove every rhythm in rhythms {
+    if habits.is_of(account) {
+      stands_out(account.processes, resource, window, calm.peers(rhythm, window))
+    }
+  } by {
+    above_usual(account, habits, resource, window, calm.peers(rhythm, window), usual.on(resource))
+  }
 
   extra_fraction = 1.0 - F64(allowed) / F64(demand.on(resource))
   is_routine = habits.routine(calm, window) is some(routine)
@@ -143,7 +189,9 @@ fn excuse_moves(
 ) -> List<Surge> {
   // Excusing moved work never makes a suspect of another window.
   claim every surge in result {
-    any before in surges { before.window == surge.window }
+    any before in surges {
+      before.window == surge.window and before.processes == surge.processes
+    }
   }
 
   today = Today(account, habits, span, surges.map(surge => surge.window))
@@ -179,7 +227,7 @@ fn excuse_moves(
 // What's left of the surge if the other day's moved work is usual. There's no room for one more
 // process on top of that, since for an account that runs little else it would be a second run.
 fn Surge.after_moves(self, other: OtherDay, resource: Resource) -> Surge? {
-  claim if result is some(surge) { surge.window == @window }
+  claim if result is some(surge) { surge.window == @window and surge.processes == @processes }
 
   moved = other.usual[@window]
   demand = Demand.of(@processes).on(resource)
@@ -199,9 +247,7 @@ fn Surge.is_routine_on(self, other: OtherDay, resource: Resource) -> Bool {
 }
 
 fn running_among(launched: [Process], span: Span) -> List<Process> {
-  claim result.size <= launched.size
-  claim result.sum(process => process.cpu) <= launched.sum(process => process.cpu)
-  claim result.sum(process => process.memory) <= launched.sum(process => process.memory)
+  claim result == launched.filter(process => process.span().overlaps(span))
 
   var running = List<Process>()
   for process in launched {
@@ -215,7 +261,7 @@ fn running_among(launched: [Process], span: Span) -> List<Process> {
 // whose period doesn't divide the window falls into some windows once more than into others.
 // So a lone ordinary process always passes, even in a window that usually has a smaller one.
 fn allowance(usual: Demand, typical: Demand, launches: i128, resource: Resource) -> i128 {
-  claim result >= usual.on(resource)
+  claim result >= usual.on(resource) * 6 / 5
 
   one_more = if launches > usual.launches { typical.on(resource) } else { 0 }
   with_leeway(max(usual.on(resource) + one_more, typical.on(resource)))
@@ -242,4 +288,37 @@ fn standing_load(account: Account, calm: Calm, resource: Resource, span: Span) -
   }
 
   0.0
+}
+
+proof fn part_of_window(
+  all: [Process],
+  running: [Process],
+  resource: Resource,
+  window: Int,
+  span: Span,
+) {
+  require running
+    == all.filter(process => window_of(process.start()) == window and process.span().overlaps(span))
+  claim running.sum(process => process.request(resource)) <= requested(all, resource, window)
+}
+
+proof fn above_usual(
+  account: Account,
+  habits: Habits,
+  resource: Resource,
+  window: Int,
+  peers: [Int],
+  usual: Int,
+) {
+  require habits.is_of(account) and habits.covers(usual, resource, peers)
+  require 5 * requested(account.processes, resource, window) > 6 * usual
+  claim stands_out(account.processes, resource, window, peers)
+}
+
+proof fn both_filters(all: [Process], launch: Span, window: Int, span: Span) {
+  require every moment: Int { launch.has(moment) == (window_of(moment) == window) }
+  claim all
+      .filter(process => launch.from <= process.start() < launch.to)
+      .filter(process => process.span().overlaps(span))
+    == all.filter(process => window_of(process.start()) == window and process.span().overlaps(span))
 }

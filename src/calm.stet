@@ -1,7 +1,7 @@
 // Divides time into windows, and knows which of them show how accounts usually behave.
 import ./account { Account }
 import ./coverage { Coverage }
-import ./span { Span, day, hour, minute, second }
+import ./span { Span, are_in_order, day, hour, minute, second }
 
 pub const window_length = 10 * minute
 
@@ -18,6 +18,7 @@ pub fn window_at(moment: Int) -> Int {
 }
 
 pub fn window_span(window: Int) -> Span {
+  claim result.from == start_of(window) and result.to == start_of(window + 1)
   claim every moment: Int { result.has(moment) == (window_of(moment) == window) }
 
   from = window * window_length - window_lead
@@ -29,7 +30,7 @@ pub data Rhythm { period: Length, reach: Length }
 pub type Length = Int where it > 0
 
 // The windows that are in step with this one, up to so many beats before and after it.
-spec fn in_step(window: Int, period: Int, beats: Int) -> [Int] {
+pub spec fn in_step(window: Int, period: Int, beats: Int) -> [Int] {
   if beats <= 0 { return [] }
   distance = beats * period / (10 * minute)
   in_step(window, period, beats - 1) + [window - distance, window + distance]
@@ -80,15 +81,39 @@ pub type Calm {
 // A window is observed if the log covers it and somebody launched something in it, since otherwise
 // the server may have been down or its log lost. It's calm if it's free of trouble too.
 pub fn Calm.new(accounts: [Account], coverage: Coverage, take troubles: List<Span>) -> Calm {
-  var observed = Set<Int>()
-  for account in accounts {
-    for process in account.processes { observed.add(window_at(process.start())) }
+  claim if are_in_order(old troubles) { result.is_of(accounts, coverage, old troubles) }
+
+  var observed = Set<Int>(), windows = Set<Int>()
+  launched_in = launch_windows(accounts)
+  for window in launched_in {
+    invariant every other: Int {
+      if are_in_order(troubles) {
+        windows.has(other)
+          == (launched_in.has(other)
+            and not _rest.has(other)
+            and is_covered(coverage, other)
+            and not is_troubled(troubles, other))
+      }
+    }
+
+    span = window_span(window)
+    if not coverage.is_representative(span) { continue }
+    observed.add(window)
+    if not overlaps_any(troubles, span) { windows.add(window) }
   }
 
-  observed.retain(window => coverage.is_representative(window_span(window)))
-  windows =
-    Set.of(observed.keys().filter(window => not overlaps_any(troubles, window_span(window))))
   Calm { coverage, observed, thirds: thirds_of(windows.keys().sorted()), windows, troubles }
+}
+
+fn launch_windows(accounts: [Account]) -> Set<Int> {
+  claim every window: Int { result.has(window) == has_launch_in(accounts, window) }
+
+  var windows = Set<Int>()
+  for account in accounts {
+    for process in account.processes { windows.add(window_at(process.start())) }
+  }
+
+  windows
 }
 
 fn thirds_of(in_order: [Int]) -> List<Span> {
@@ -99,7 +124,40 @@ fn thirds_of(in_order: [Int]) -> List<Span> {
   })
 }
 
+// Whether the calm windows are just those that have a launch, are representative, and have no
+// trouble.
+pub spec fn Calm.is_of(self, accounts: [Account], coverage: Coverage, troubles: [Span]) -> Bool {
+  every window: Int {
+    @has(window)
+      == (has_launch_in(accounts, window)
+        and is_covered(coverage, window)
+        and not is_troubled(troubles, window))
+  }
+}
+
+spec fn start_of(window: Int) -> Int { window * 10 * minute - 30 * second }
+
+spec fn is_covered(coverage: Coverage, window: Int) -> Bool {
+  coverage.represents(start_of(window), start_of(window + 1))
+}
+
+spec fn is_troubled(troubles: [Span], window: Int) -> Bool {
+  any trouble in troubles {
+    trouble.from < start_of(window + 1) and start_of(window) < trouble.to
+  }
+}
+
+spec fn has_launch_in(accounts: [Account], window: Int) -> Bool {
+  any account in accounts {
+    any process in account.processes { window_of(process.start()) == window }
+  }
+}
+
 fn overlaps_any(in_order: [Span], span: Span) -> Bool {
+  claim if are_in_order(in_order) {
+    result == any other in in_order { other.overlaps(span) }
+  }
+
   next = in_order.get(in_order.partition_point(other => other.to <= span.from)) else return false
   next.overlaps(span)
 }

@@ -105,6 +105,14 @@ pub fn Coverage.is_incomplete(self, span: Span) -> Bool {
 // Whether a span has enough of its launches to show what's usual. A tail that's much of the log
 // comes from a rare long process, and mustn't leave nothing to compare with.
 pub fn Coverage.is_representative(self, span: Span) -> Bool {
+  claim result == @represents(span.from, span.to)
+
   withheld = min(@tail, max((@last_exit - @first_exit) / 4, shortest_tail))
   @first_exit <= span.from and span.to <= @last_exit - withheld
+}
+
+pub spec fn Coverage.represents(self, from: Int, to: Int) -> Bool {
+  left = @last_exit - to
+  from >= @first_exit
+    and (left >= @tail or (left >= (@last_exit - @first_exit) / 4 and left >= 5 * minute))
 }

@@ -1,6 +1,6 @@
 // Puts together all that's known about each overload.
 import ./account { Account }
-import ./blame { Contribution, launched_extra }
+import ./blame { Contribution }
 import ./buildup { Stage }
 import ./calm { Calm, window_at }
 import ./coverage { Coverage }
@@ -58,6 +58,23 @@ pub fn find_all(
         or episode.overload.span.to > coverage.last_exit - coverage.tail)
   }
 
+  // An account is named only for launching extra, by the standard of the log's calm windows.
+  claim any calm: Calm {
+    calm.is_of(accounts, coverage, result.map(episode => episode.overload.with_buildup()))
+      and every episode in result {
+        every named in episode.contributors {
+          named.has_evidence(accounts, calm, episode.overload.span)
+        }
+      }
+  }
+
+  // No account is both blamed for an episode and listed as having suffered from it.
+  claim every episode in result {
+    every victim in episode.victims {
+      every named in episode.contributors { named.account != victim.account }
+    }
+  }
+
   found = overloads.find(timeline, server)
   calm = Calm.new(accounts, coverage, found.map(overload => overload.with_buildup()))
   habits = accounts.map(account => Habits.learn(account, calm))
@@ -72,10 +89,15 @@ fn explain(
   overload: Overload,
 ) -> Episode {
   require background.habits.size == accounts.size
+  proved require every at, account in accounts { background.habits[at].is_of(account) }
   claim result.overload.span == overload.span
+    and result.overload.buildup_start == overload.buildup_start
   claim result.is_incomplete == background.coverage.is_incomplete(overload.span)
 
-  claim every named in result.contributors { has_evidence(accounts, background, named) }
+  claim every named in result.contributors {
+    named.has_evidence(accounts, background.calm, overload.span)
+  }
+
   claim every victim in result.victims {
     every named in result.contributors { named.account != victim.account }
   }
@@ -93,11 +115,10 @@ fn explain(
   }
 }
 
-spec fn has_evidence(accounts: [Account], background: Background, named: Contributor) -> Bool {
-  at = named.account
-  surges = named.contribution.surges
-  at < accounts.size and at < background.habits.size and surges.size > 0 and every surge in surges {
-    launched_extra(accounts[at], background.habits[at], background.calm, surge.window)
+spec fn Contributor.has_evidence(self, accounts: [Account], calm: Calm, span: Span) -> Bool {
+  found = @contribution
+  @account < accounts.size and found.surges.size > 0 and every surge in found.surges {
+    surge.is_evidence(accounts[@account], calm, found.resource, span)
   }
 }
 
@@ -107,7 +128,8 @@ fn find_contributors(
   overload: Overload,
 ) -> List<Contributor> {
   require background.habits.size == accounts.size
-  claim every named in result { has_evidence(accounts, background, named) }
+  proved require every at, account in accounts { background.habits[at].is_of(account) }
+  claim every named in result { named.has_evidence(accounts, background.calm, overload.span) }
 
   var contributors = List<Contributor>()
   for at, account in accounts {

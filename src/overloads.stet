@@ -1,7 +1,7 @@
 // Finds the periods of overload, and the rise in load that led to each.
 import ./process { Resource }
 import ./server { Server }
-import ./span { Span, hour, minute }
+import ./span { Span, are_in_order, hour, minute }
 import ./timeline { Timeline }
 
 // An overload that eases for no longer than this is still the same one.
@@ -43,6 +43,8 @@ pub fn find(timeline: Timeline, server: Server) -> List<Overload> {
     }
   }
 
+  claim are_in_order(result.map(overload => overload.with_buildup()))
+
   grid = timeline.grid
   found = overloaded_slots(timeline, server)
   List.filled_by(found.size, at => {
@@ -64,6 +66,11 @@ fn overloaded_slots(timeline: Timeline, server: Server) -> List<Slots> {
     }
   }
 
+  claim every later, slots in result {
+    0 <= slots.first < slots.end
+      and every earlier in 0..later { result[earlier].end <= slots.first }
+  }
+
   var found = List<Slots>()
   for slot in 0..timeline.grid.size {
     if not server.is_overloaded(timeline, slot) { continue }
@@ -80,6 +87,8 @@ fn overloaded_slots(timeline: Timeline, server: Server) -> List<Slots> {
 // The buildup starts when a resource that ran out last left the lowest fifth of the way from its
 // recent low to its level when the overload began.
 fn buildup_start(timeline: Timeline, server: Server, earliest: Int, first: Int) -> Int {
+  claim if earliest <= first { earliest <= result <= first }
+
   var start = first
   for resource in Resource.all {
     if not server.is_exhausted(timeline, resource, first) { continue }

@@ -16,6 +16,14 @@ pub fn Span.has(self, moment: Int) -> Bool { @from <= moment < @to }
 
 pub fn Span.overlaps(self, other: Span) -> Bool { @from < other.to and other.from < @to }
 
+// Whether none is empty, and each is over before the next begins.
+pub spec fn are_in_order(spans: [Span]) -> Bool {
+  every later in 0..spans.size {
+    spans[later].from < spans[later].to
+      and every earlier in 0..later { spans[earlier].to <= spans[later].from }
+  }
+}
+
 test "spans that only touch don't overlap" {
   expect not Span { from: 0, to: 5 }.overlaps(Span { from: 5, to: 9 })
   expect Span { from: 0, to: 6 }.overlaps(Span { from: 5, to: 9 })

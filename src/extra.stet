@@ -1,0 +1,132 @@
+// What the brief means by "extra launches or work", for the claims on blame. It's worded from the
+// records, and shares no code with the search for contributors.
+import ./calm { Calm, Rhythm, in_step, rhythms, window_of }
+import ./habits { requested }
+import ./process { Process, Resource }
+import ./span { day }
+
+// Whether these processes asked for over a fifth more in a window than in three quarters of the
+// calm windows in step with it, in every rhythm.
+pub spec fn is_extra(processes: [Process], calm: Calm, resource: Resource, window: Int) -> Bool {
+  (any rhythm in rhythms { calm.peers(rhythm, window).size > 0 }) and every rhythm in rhythms {
+    stands_out(processes, resource, window, calm.peers(rhythm, window))
+  }
+}
+
+pub spec fn stands_out(
+  processes: [Process],
+  resource: Resource,
+  window: Int,
+  peers: [Int],
+) -> Bool {
+  now = requested(processes, resource, window)
+  4 * peers.count(peer => 5 * now > 6 * requested(processes, resource, peer)) >= 3 * peers.size
+}
+
+// Whether two lists have the same launches, in any order and with any durations.
+pub spec fn has_same_launches(a: [Process], b: [Process]) -> Bool {
+  is_permutation(a.map(launch_of), b.map(launch_of))
+}
+
+spec data Launch { start: Int, cpu: Int, memory: Int }
+
+spec fn launch_of(process: Process) -> Launch {
+  Launch { start: process.exit - process.duration, cpu: process.cpu, memory: process.memory }
+}
+
+// No change in how long processes last makes a window extra.
+pub proof fn durations_are_ignored(
+  quick: [Process],
+  slow: [Process],
+  calm: Calm,
+  resource: Resource,
+  window: Int,
+) {
+  require has_same_launches(quick, slow)
+  claim is_extra(slow, calm, resource, window) == is_extra(quick, calm, resource, window)
+
+  prove every other: Int {
+    requested(slow, resource, other) == requested(quick, resource, other)
+  } by {
+    same_requests(quick, slow, resource, other)
+  }
+
+  prove every rhythm in rhythms {
+    stands_out(slow, resource, window, calm.peers(rhythm, window))
+      == stands_out(quick, resource, window, calm.peers(rhythm, window))
+  } by {
+    same_requests(quick, slow, resource, window)
+    count_same(
+      calm.peers(rhythm, window),
+      peer => 5 * requested(slow, resource, window) > 6 * requested(slow, resource, peer),
+      peer => 5 * requested(quick, resource, window) > 6 * requested(quick, resource, peer),
+    )
+  }
+}
+
+proof fn same_requests(a: [Process], b: [Process], resource: Resource, window: Int) {
+  require has_same_launches(a, b)
+  claim requested(a, resource, window) == requested(b, resource, window)
+
+  permutation_sum(a.map(launch_of), b.map(launch_of), launch => launch.request_in(resource, window))
+  by_launches(a, resource, window)
+  by_launches(b, resource, window)
+}
+
+proof fn by_launches(processes: [Process], resource: Resource, window: Int) {
+  claim requested(processes, resource, window)
+    == processes.map(launch_of).sum(launch => launch.request_in(resource, window))
+}
+
+spec fn Launch.request_in(self, resource: Resource, window: Int) -> Int {
+  if window_of(@start) != window { return 0 }
+  match resource {
+    :cpu => @cpu
+    :memory => @memory
+    :processes => 1
+  }
+}
+
+// An account that does what it does at this time on other days hasn't done anything extra, as long
+// as one such time within a week was calm. A day has 144 windows.
+pub proof fn daily_work_is_not_extra(
+  processes: [Process],
+  calm: Calm,
+  resource: Resource,
+  window: i32,
+  calm_day: Int,
+) {
+  require 1 <= calm_day.abs() <= 7 and calm.has(window + 144 * calm_day)
+  require every days in -7..=7 {
+    if calm.has(window + 144 * days) {
+      requested(processes, resource, window) <= requested(processes, resource, window + 144 * days)
+    }
+  }
+
+  claim not is_extra(processes, calm, resource, window)
+
+  daily = Rhythm { period: day, reach: 7 * day }
+  peers = calm.peers(daily, window)
+  days_in_step(window, 7)
+  prove rhythms[8] == daily
+  prove peers.has(window + 144 * calm_day)
+  prove every peer in peers {
+    requested(processes, resource, window) <= requested(processes, resource, peer)
+  }
+
+  prove requested(processes, resource, window) >= 0
+  prove not stands_out(processes, resource, window, peers)
+}
+
+proof fn days_in_step(window: Int, count: Int) {
+  claim every other in in_step(window, day, count) {
+    (other - window) % 144 == 0 and -144 * count <= other - window <= 144 * count
+  }
+
+  claim every days in 1..=count {
+    in_step(window, day, count).has(window + 144 * days)
+      and in_step(window, day, count).has(window - 144 * days)
+  }
+
+  if count > 0 { days_in_step(window, count - 1) }
+}
