@@ -164,6 +164,11 @@ fn overlaps_any(in_order: [Span], span: Span) -> Bool {
 
 pub fn Calm.has(self, window: Int) -> Bool { @windows.has(window) }
 
+// The same for a proof's numbers, which have no limit.
+pub spec fn Calm.includes(self, window: Int) -> Bool {
+  Int.min_value() <= window <= Int.max_value() and @has(window)
+}
+
 pub fn Calm.is_untroubled(self, span: Span) -> Bool { not overlaps_any(@troubles, span) }
 
 pub fn Calm.observes_any_of(self, span: Span) -> Bool {
@@ -197,8 +202,7 @@ pub fn Calm.stretches_in(self, span: Span) -> List<Span> {
 
 // The other calm windows that are in step with this one.
 pub spec fn Calm.peers(self, rhythm: Rhythm, window: Int) -> [Int] {
-  in_step(window, rhythm.period, rhythm.reach / rhythm.period)
-    .filter(other => { Int.min_value() <= other <= Int.max_value() and @has(other) })
+  in_step(window, rhythm.period, rhythm.reach / rhythm.period).filter(other => @includes(other))
 }
 
 pub fn Calm.comparable(self, rhythm: Rhythm, window: Int) -> List<Int> {

@@ -1,6 +1,6 @@
 // How an account usually behaves, going by the calm windows.
 import ./account { Account }
-import ./calm { Calm, rhythms, window_at, window_of }
+import ./calm { Calm, rhythms, window_at, window_of, window_span }
 import ./pace { Pace }
 import ./process { Process, Resource }
 import ./ranks
@@ -140,7 +140,17 @@ fn by_window(processes: [Process]) -> Map<Int, Demand> {
   launched
 }
 
+// What the account launched in one window.
+pub fn demand_in(account: Account, window: Int) -> Demand {
+  claim every resource: Resource {
+    result.on(resource) == requested(account.processes, resource, window)
+  }
+
+  Demand.of(account.launched_in(window_span(window)))
+}
+
 pub spec fn amount_in(demands: Map<Int, Demand>, resource: Resource, window: Int) -> Int {
+  if not (Int.min_value() <= window <= Int.max_value()) { return 0 }
   if demands.get(window) is some(demand) { demand.on(resource) } else { 0 }
 }
 

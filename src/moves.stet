@@ -1,7 +1,9 @@
 // Finds the work that an account also does on another day, at a somewhat different time.
+part proofs/moves
+
 import ./account { Account }
-import ./calm { Calm, window_at, window_length, window_span }
-import ./habits { Demand, Habits, with_leeway }
+import ./calm { Calm, window_at, window_length, window_of, window_span }
+import ./habits { Demand, Habits, amount_in, requested, with_leeway }
 import ./pairing { Pairing, Role, Run, longest_move }
 import ./process { Process, Resource }
 import ./span { Span }
@@ -14,6 +16,7 @@ const margin = 4 * longest_move
 // What another day would have launched in each suspect window, had its runs started when today's
 // did.
 pub data OtherDay {
+  offset: Int,                // How many windows from today it is.
   usual: Map<Int, Demand>,    // Counting only what it launched in calm windows.
   routine: Map<Int, Demand>,  // Counting everything.
 }
@@ -22,6 +25,34 @@ pub data OtherDay {
 pub fn OtherDay.is_calm(self, resource: Resource) -> Bool {
   in_calm = @usual.values().sum(demand => demand.on(resource))
   @routine.values().sum(demand => demand.on(resource)) <= 2 * in_calm
+}
+
+// Whether no run of windows is given more than the account really launched on that day, in calm
+// windows within three hours of it. So no run is counted twice, or for more than its size.
+pub spec fn OtherDay.is_backed_by(self, account: Account, calm: Calm, resource: Resource) -> Bool {
+  every first: i32 {
+    every end: i32 {
+      if first < end {
+        given(@usual, resource, first, end)
+          <= in_calm(account, calm, resource, first - 18 + @offset, end + 18 + @offset)
+      }
+    }
+  }
+}
+
+spec fn given(demands: Map<Int, Demand>, resource: Resource, first: Int, end: Int) -> Int {
+  decreases end - first
+
+  if end <= first { return 0 }
+  given(demands, resource, first, end - 1) + amount_in(demands, resource, end - 1)
+}
+
+// What the account launched in the calm windows from `first` up to `end`.
+spec fn in_calm(account: Account, calm: Calm, resource: Resource, first: Int, end: Int) -> Int {
+  account.processes.sum(process => {
+    window = window_of(process.start())
+    if first <= window < end and calm.has(window) { process.request(resource) } else { 0 }
+  })
 }
 
 // An account's launches around an overload.
@@ -50,32 +81,97 @@ pub fn Today.compare(
   resource: Resource,
   offset: Int,
 ) -> OtherDay? {
-  shift = offset * window_length
+  claim if result is some(other) {
+    other.offset == offset and other.is_backed_by(account, calm, resource)
+  }
+
   spans = @suspect_windows.map(window => window_span(window + offset))
   if not spans.any(span => calm.observes_any_of(span.widened(longest_move))) { return none }
 
+  pairing = Pairing(@changed_runs(account, habits, calm, offset), @period)
+  proof same_usual_work(pairing.runs, @changed_runs(account, habits, calm, offset))
+  moves = moves_in(pairing)
+  unmatched = unmatched_work(pairing, resource)
+  launched = @launched_at(account, offset)
+  calm_moves = moves.filter(move => calm.has(move.from + offset))
+  usual = rearranged(only_calm(launched, calm, offset), calm_moves, copy unmatched, resource)
+  other = OtherDay { offset, usual, routine: rearranged(launched, moves, unmatched, resource) }
+  prove every window: Int {
+    is_accounted_for(other, calm_moves, account, calm, resource, window)
+  } by {
+    calm_left(moves, calm, offset, resource, window)
+    one_window(account, calm, resource, window + offset)
+  }
+
+  proof is_backed(other, calm_moves, account, calm, resource)
+  other
+}
+
+// The runs that are among the differences between today and the other day.
+fn Today.changed_runs(
+  self,
+  account: Account,
+  habits: Habits,
+  calm: Calm,
+  offset: Int,
+) -> List<Run> {
+  // The usual ones are real, and none is there twice.
+  claim every resource: Resource {
+    every window: Int {
+      usual_work(result, resource, window)
+        <= requested(account.processes, resource, window + offset)
+    }
+  }
+
+  shift = offset * window_length
   other = Tally(account, habits.busy_windows, @period, offset)
   changes = @tally.changes_from(other, calm)
   var runs =
     @tally.changed(account, changes).map(process => { run_of(process, @role(calm, process), 0) })
 
-  for process in other.changed(account, changes) {
+  changed = other.changed(account, changes)
+  for at, process in changed {
+    invariant every resource: Resource {
+      every window: Int {
+        usual_work(runs, resource, window) <= requested(changed[..at], resource, window + offset)
+      }
+    }
+
     // A run that would have exited outside the log isn't known to be missing from today.
     if calm.would_record(process.exit - shift) { runs.push(run_of(process, :usual, shift)) }
   }
 
-  pairing = Pairing(runs, @period)
-  launched = Map.of(@suspect_windows.keys(), window => {
-    (window, Demand.of(account.launched_in(window_span(window + offset))))
-  })
+  runs
+}
 
-  OtherDay {
-    usual: rearranged(launched, pairing, resource, window => calm.has(window + offset)),
-    routine: rearranged(launched, pairing, resource, _ => true),
+// What the other day launched in each suspect window.
+fn Today.launched_at(self, account: Account, offset: Int) -> Map<Int, Demand> {
+  claim every window, demand in result {
+    every resource: Resource {
+      demand.on(resource) == requested(account.processes, resource, window + offset)
+    }
   }
+
+  Map.of(@suspect_windows.keys(), window => (window, habits.demand_in(account, window + offset)))
+}
+
+fn only_calm(launched: Map<Int, Demand>, calm: Calm, offset: Int) -> Map<Int, Demand> {
+  claim every window, demand in result {
+    launched.has(window)
+      and demand == if calm.includes(window + offset) { launched[window] } else { Demand {} }
+  }
+
+  var demands = Map<Int, Demand>()
+  for window, demand in launched {
+    demands[window] = if calm.has(window + offset) { demand } else { Demand {} }
+  }
+
+  demands
 }
 
 fn Today.role(self, calm: Calm, process: Process) -> Role {
+  claim result is not :usual
+
   span = process.span()
   if span.overlaps(@overload) and @suspect_windows.has(window_at(span.from)) { return :suspect }
   if span.from >= @overload.to and not calm.is_untroubled(span) { return :judged_later }
@@ -86,30 +182,71 @@ fn run_of(process: Process, role: Role, shift: Int) -> Run {
   Run { role, start: process.start() - shift, cpu: process.cpu, memory: process.memory }
 }
 
-// Moves the other day's runs to their partners' windows, and returns the demand that this gives
-// each suspect window. The other day counts only in the windows that `counts` accepts.
-fn rearranged(
-  launched: Map<Int, Demand>,
-  pairing: Pairing,
-  resource: Resource,
-  counts: fn(Int) -> Bool,
-) -> Map<Int, Demand> {
-  var demands = Map<Int, Demand>(), unmatched = unmatched_work(pairing, resource)
-  for window, demand in launched {
-    demands[window] = if counts(window) { demand } else { Demand {} }
+// A usual run that has a partner, with the windows that the two start in.
+data Move {
+  from: Int,
+  to: Int,
+  usual: Demand,
+  suspect: Demand?,  // The partner's size, if it's a suspect.
+}
+
+fn moves_in(pairing: Pairing) -> List<Move> {
+  // Each usual run moves once at most, and by no more than the 18 windows in three hours.
+  claim every move in result { -18 <= move.to - move.from <= 18 }
+  claim every resource: Resource {
+    every window: Int {
+      left(result, resource, window, window + 1) <= usual_work(pairing.runs, resource, window)
+    }
   }
 
-  for at, usual in pairing.runs {
+  var moves = List<Move>()
+  for at, run in pairing.runs {
+    invariant every resource: Resource {
+      every window: Int {
+        left(moves, resource, window, window + 1)
+          <= usual_work(pairing.runs[..at], resource, window)
+      }
+    }
+
+    if run.role is not :usual { continue }
     partner = pairing.partner(at) else continue
-    from = window_at(usual.start)
-    to = window_at(partner.start)
-    if usual.role is not :usual or not counts(from) { continue }
-    if demands.has(from) { demands[from] = demands[from].beyond(usual.size()) }
-    if partner.role is not :suspect { continue }
+    moves.push(Move {
+      from: window_at(run.start),
+      to: window_at(partner.start),
+      usual: run.size(),
+      suspect: if partner.role is :suspect { partner.size() } else { none },
+    })
+  }
+
+  moves
+}
+
+// Makes the moves, and returns the demand that this gives each suspect window.
+fn rearranged(
+  launched: Map<Int, Demand>,
+  moves: [Move],
+  take unmatched: Map<Int, i128>,
+  resource: Resource,
+) -> Map<Int, Demand> {
+  // A window loses all of each run that left it. For each that arrived, it gains no more than the
+  // smaller of that run and its partner.
+  claim every window: Int {
+    amount_in(result, resource, window) <= most_after(launched, moves, resource, window)
+  }
+
+  var demands = copy launched
+  for at, move in moves {
+    invariant every window: Int {
+      amount_in(demands, resource, window) <= most_after(launched, moves[..at], resource, window)
+    }
+
+    Move { from, to, usual, .. } = move
+    if demands.has(from) { demands[from] = demands[from].beyond(usual) }
+    suspect = move.suspect else continue
 
     // A run is worth no more than its partner, so it can't cover for others. And any new work in
     // a window that it left may already pass as usual in its name, so it's worth that much less.
-    worth = usual.size().at_most(partner.size())
+    worth = usual.at_most(suspect)
     spent = if from == to { 0 } else { unmatched[from].clamp(0, worth.on(resource)) }
     unmatched[from] -= spent
     if spent > 0 and spent == worth.on(resource) { continue }
@@ -117,6 +254,40 @@ fn rearranged(
   }
 
   demands
+}
+
+spec fn most_after(
+  launched: Map<Int, Demand>,
+  moves: [Move],
+  resource: Resource,
+  window: Int,
+) -> Int {
+  max(amount_in(launched, resource, window) - left(moves, resource, window, window + 1), 0)
+    + arrived(moves, resource, window, window + 1)
+}
+
+// The size of the runs that left the windows from `first` up to `end`.
+spec fn left(moves: [Move], resource: Resource, first: Int, end: Int) -> Int {
+  moves.sum(move => if first <= move.from < end { move.usual.on(resource) } else { 0 })
+}
+
+// What the runs that arrived in those windows are worth.
+spec fn arrived(moves: [Move], resource: Resource, first: Int, end: Int) -> Int {
+  moves.sum(move => {
+    if first <= move.to < end and move.suspect is some(suspect) {
+      min(move.usual.on(resource), suspect.on(resource))
+    } else {
+      0
+    }
+  })
+}
+
+spec fn usual_work(runs: [Run], resource: Resource, window: Int) -> Int {
+  runs.sum(run => if run.role is :usual and window_of(run.start) == window {
+    run.size().on(resource)
+  } else {
+    0
+  })
 }
 
 // For each window, today's work that no partner covers, less the usual runs that have no partner.

@@ -1,6 +1,7 @@
 // Pairs an account's runs with those that it had on another day, one for one, by size and by time.
 import ./calm { window_at, window_span }
 import ./habits { Demand }
+import ./process { CpuTime, Kibibytes }
 import ./span { Span, hour, minute }
 
 // How much earlier or later than on other days usual work may start.
@@ -13,7 +14,7 @@ pub type Role =
   | judged_later  // It's part of a later overload, so it has only a call on one that's on time.
 
 // A usual run's start is moved by whole days, to compare with today's.
-pub data Run { role: Role, start: Int, cpu: Int, memory: Int }
+pub data Run { role: Role, start: Int, cpu: CpuTime, memory: Kibibytes }
 
 pub fn Run.size(self) -> Demand { Demand { launches: 1, cpu: @cpu, memory: @memory } }
 
@@ -42,6 +43,8 @@ pub type Pairing {
 
 // The runs are those that start in `period`. Near its ends, a run's real partner may be outside it.
 pub fn Pairing.new(take runs: List<Run>, period: Span) -> Pairing {
+  claim is_permutation(result.runs, old runs)
+
   runs.sort_by_int(run => run.start)
   var pairing = Pairing { partners: List.filled(runs.size, none), runs }
   inner = Span { from: period.from + longest_move, to: period.to - longest_move }

@@ -4,7 +4,7 @@
 // another. On a busy site that would add up to an excuse for a real burst.
 import ./account { Account }
 import ./calm { Calm, window_at, window_span }
-import ./habits { Demand }
+import ./habits { Demand, requested }
 import ./pairing { longest_move }
 import ./process { Process, Resource }
 import ./span { Span }
@@ -108,14 +108,41 @@ fn Tally.beside(self, other: Tally, class: Class) -> List<BothDays> {
 
 // The day's processes that are among the changes.
 pub fn Tally.changed(self, account: Account, changes: Changes) -> List<Process> {
-  var changed = List<Process>()
-  for window, classes in changes.classes {
-    for process in account.launched_in(window_span(window + @offset)) {
-      if classes.has(class_of(process)) { changed.push(process) }
+  // No window has more than the account launched in it.
+  claim every resource: Resource {
+    every window: Int {
+      requested(result, resource, window) <= requested(account.processes, resource, window)
     }
   }
 
+  var changed = List<Process>()
+  for window, classes in changes.classes {
+    invariant every resource: Resource {
+      every other: Int {
+        requested(changed, resource, other)
+          <= if _rest.keys().any(key => key + @offset == other) {
+            0
+          } else {
+            requested(account.processes, resource, other)
+          }
+      }
+    }
+
+    changed.append(in_classes(account, window + @offset, classes))
+  }
+
   changed
+}
+
+fn in_classes(account: Account, window: Int, classes: Set<Class>) -> List<Process> {
+  claim every resource: Resource {
+    every other: Int {
+      requested(result, resource, other)
+        <= if other == window { requested(account.processes, resource, other) } else { 0 }
+    }
+  }
+
+  account.launched_in(window_span(window)).filter(process => classes.has(class_of(process)))
 }
 
 fn is_round_the_clock(windows: [BothDays], period: Span) -> Bool {
