@@ -7,7 +7,7 @@
 import ./account { Account }
 import ./calm { Calm, day_offsets, rhythms, week_offsets, window_at, window_of, window_span }
 import ./extra { has_same_launches, is_extra, stands_out }
-import ./habits { Demand, Habits, requested, with_leeway }
+import ./habits { Amount, Demand, Habits, amount_in, requested, with_leeway }
 import ./moves { OtherDay, Today }
 import ./overloads { Overload }
 import ./process { Process, Resource }
@@ -26,9 +26,12 @@ pub data Surge {
   window: Int,
   processes: List<Process>,  // Those launched in it that ran during the overload.
   usual: Demand,
-  extra_fraction: F64,  // How much of their demand is beyond what's allowed.
-  is_routine: Bool,     // Whether it does as much at this time on most days, overloads and all.
+  demand: Amount,    // What they asked of the resource that's being judged.
+  allowed: Amount,   // How much of that isn't extra.
+  is_routine: Bool,  // Whether it does as much at this time on most days, overloads and all.
 }
+
+fn Surge.extra_fraction(self) -> F64 { 1.0 - F64(@allowed) / F64(@demand) }
 
 pub data Contribution {
   resource: Resource,
@@ -49,6 +52,7 @@ pub spec fn Surge.is_evidence(
 ) -> Bool {
   is_extra(account.processes, calm, resource, @window)
     and @processes.size > 0
+    and @demand == @processes.sum(process => process.request(resource))
     and @processes == account.processes.filter(process => {
       window_of(process.start()) == @window and process.span().overlaps(span)
     })
@@ -172,10 +176,9 @@ fn surge_in(
     above_usual(account, habits, resource, window, calm.peers(rhythm, window), usual.on(resource))
   }
 
-  extra_fraction = 1.0 - F64(allowed) / F64(demand.on(resource))
   is_routine = habits.routine(calm, window) is some(routine)
     and demand.on(resource) <= allowance(routine, habits.typical_process, demand.launches, resource)
-  Surge { window, processes, usual, extra_fraction, is_routine }
+  Surge { window, processes, usual, demand: demand.on(resource), allowed, is_routine }
 }
 
 // Judges the surges again, allowing for the usual work that moved into their windows.
@@ -189,9 +192,18 @@ fn excuse_moves(
 ) -> List<Surge> {
   // Excusing moved work never makes a suspect of another window.
   claim every surge in result {
-    any before in surges {
-      before.window == surge.window and before.processes == surge.processes
-    }
+    any before in surges { before.is_same_work(surge) }
+  }
+
+  // Nor does it hide extra work. One other day gives all of the excuses, from what it really
+  // launched, and whatever is over a fifth more than its excuse is still there.
+  claim (every surge in surges { surge.outlasts(0, result) }) or any other: OtherDay {
+    other.offset % 144 == 0
+      and 1 <= other.offset.abs() / 144 <= 35
+      and other.is_backed_by(account, calm, resource)
+      and every surge in surges {
+        surge.outlasts(amount_in(other.usual, resource, surge.window), result)
+      }
   }
 
   today = Today(account, habits, span, surges.map(surge => surge.window))
@@ -199,21 +211,10 @@ fn excuse_moves(
   weeks = week_offsets.filter_map(offset => today.compare(account, habits, calm, resource, offset))
 
   // All the surges are set against the same day, or one usual run could excuse a different run on
-  // each. As for what's usual, it's the upper quartile, in whichever rhythm helps the account most.
+  // each.
   var left = copy surges
-  var load_to_beat = extra_load(surges, resource, span) * (1.0 - least_excuse)
-  for rhythm in [days, weeks] {
-    outcomes = rhythm.filter(other => other.is_calm(resource)).map(other => {
-      surges.filter_map(surge => surge.after_moves(other, resource))
-    })
-
-    by_relief = outcomes.sorted_by(outcome => -extra_load(outcome, resource, span))
-    quartile = ranks.at_percentile(by_relief, 75) else continue
-    load = extra_load(quartile, resource, span)
-    if load < load_to_beat {
-      left = quartile
-      load_to_beat = load
-    }
+  if best_excuse(surges, days, weeks, resource, span) is some(other) {
+    left = after_moves(surges, other, resource)
   }
 
   routine_days = days.count(other => left.all(surge => surge.is_routine_on(other, resource)))
@@ -224,26 +225,98 @@ fn excuse_moves(
   left
 }
 
-// What's left of the surge if the other day's moved work is usual. There's no room for one more
-// process on top of that, since for an account that runs little else it would be a second run.
-fn Surge.after_moves(self, other: OtherDay, resource: Resource) -> Surge? {
-  claim if result is some(surge) { surge.window == @window and surge.processes == @processes }
+spec fn Surge.is_same_work(self, other: Surge) -> Bool {
+  @window == other.window and @processes == other.processes and @demand == other.demand
+}
 
-  moved = other.usual[@window]
-  demand = Demand.of(@processes).on(resource)
+// Whether all of its extra work beyond this excuse, and a fifth more, is among those that are left.
+spec fn Surge.outlasts(self, excuse: Int, left: [Surge]) -> Bool {
+  5 * @demand <= 6 * excuse or any after in left {
+    @is_same_work(after) and (after.allowed <= @allowed or 5 * after.allowed <= 6 * excuse)
+  }
+}
+
+// The day to excuse the surges by, if any helps enough. As for what's usual, it's the upper
+// quartile, in whichever rhythm helps the account most.
+fn best_excuse(
+  surges: [Surge],
+  days: [OtherDay],
+  weeks: [OtherDay],
+  resource: Resource,
+  span: Span,
+) -> OtherDay? {
+  claim if result is some(best) {
+    (any other in days { identical(other, best) }) or any other in weeks { identical(other, best) }
+  }
+
+  var best: OtherDay? = none
+  var load_to_beat = extra_load(surges, resource, span) * (1.0 - least_excuse)
+  for rhythm in [days, weeks] {
+    (other, load) = upper_quartile(surges, rhythm, resource, span) else continue
+    if load < load_to_beat {
+      best = other
+      load_to_beat = load
+    }
+  }
+
+  best
+}
+
+// Of the days that show what's usual, the one at the upper quartile of relief, and the load it
+// leaves.
+fn upper_quartile(
+  surges: [Surge],
+  days: [OtherDay],
+  resource: Resource,
+  span: Span,
+) -> (OtherDay, F64)? {
+  claim if result is some((found, _)) {
+    any other in days { identical(other, found) }
+  }
+
+  var outcomes = List<(Size, F64)>()
+  for at, other in days {
+    if not other.is_calm(resource) { continue }
+    outcomes.push((at, extra_load(after_moves(surges, other, resource), resource, span)))
+  }
+
+  outcomes.sort_by(outcome => -outcome.1)
+  (at, load) = try ranks.at_percentile(outcomes, 75)
+  (days[at], load)
+}
+
+fn after_moves(surges: [Surge], other: OtherDay, resource: Resource) -> List<Surge> {
+  claim every surge in result {
+    any before in surges { before.is_same_work(surge) }
+  }
+
+  claim every surge in surges {
+    surge.outlasts(amount_in(other.usual, resource, surge.window), result)
+  }
+
+  surges.filter_map(surge => surge.after_move(other.usual[surge.window], resource))
+}
+
+// What's left of the surge if this much moved work is usual. There's no room for one more process
+// on top of that, since for an account that runs little else it would be a second run.
+fn Surge.after_move(self, moved: Demand, resource: Resource) -> Surge? {
+  claim (result is none) == (5 * @demand <= 6 * moved.on(resource))
+  claim if result is some(after) {
+    @is_same_work(after)
+      and (after.allowed <= @allowed or 5 * after.allowed <= 6 * moved.on(resource))
+  }
+
   allowed = with_leeway(moved.on(resource))
-  if demand <= allowed { return none }
+  if @demand <= allowed { return none }
 
   // Some days are a little busier than usual, with nothing having moved.
   if moved.on(resource) <= with_leeway(@usual.on(resource)) { return self }
 
-  extra_fraction = min(@extra_fraction, 1.0 - F64(allowed) / F64(demand))
-  Surge { ..self, usual: @usual.at_least(moved), extra_fraction }
+  Surge { ..self, usual: @usual.at_least(moved), allowed: max(@allowed, allowed) }
 }
 
 fn Surge.is_routine_on(self, other: OtherDay, resource: Resource) -> Bool {
-  moved = other.routine[@window]
-  @is_routine or Demand.of(@processes).on(resource) <= with_leeway(moved.on(resource))
+  @is_routine or @demand <= with_leeway(other.routine[@window].on(resource))
 }
 
 fn running_among(launched: [Process], span: Span) -> List<Process> {
@@ -268,7 +341,7 @@ fn allowance(usual: Demand, typical: Demand, launches: i128, resource: Resource)
 }
 
 fn extra_load(surges: [Surge], resource: Resource, span: Span) -> F64 {
-  surges.sum(surge => surge.extra_fraction * load_of(surge.processes, resource, span))
+  surges.sum(surge => surge.extra_fraction() * load_of(surge.processes, resource, span))
 }
 
 fn load_of(processes: [Process], resource: Resource, span: Span) -> F64 {

@@ -234,8 +234,8 @@ test "a moved run's growth counts as much as it would on time" (moved_by: Ticks,
   resource = each(Resource.cpu, Resource.memory)
   on_time = judge_grown(today, size, resource) else panic("it grew")
   moved = judge_grown(today + moved_by * tick, size, resource)
-  expect moved.map(found => found.surges.map(surge => (surge.usual, surge.extra_fraction)))
-    == on_time.surges.map(surge => (surge.usual, surge.extra_fraction))
+  expect moved.map(found => found.surges.map(surge => (surge.usual, surge.extra_fraction())))
+    == on_time.surges.map(surge => (surge.usual, surge.extra_fraction()))
 }
 
 test "work that moves by more than three hours is all extra" (seconds: Growth, is_late: Bool) {
