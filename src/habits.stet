@@ -158,15 +158,17 @@ pub fn Habits.learn(account: Account, calm: Calm) -> Habits {
   claim result.is_of(account)
 
   var untroubled = List<Process>(), launched_in_calm = 0
-  for batch in account.processes.chunks_by(process => window_at(process.start())) {
-    if not calm.has(window_at(batch[0].start())) { continue }
+  for batch in calm_batches(account.processes, calm) {
     launched_in_calm += batch.size
     untroubled.append(batch.filter(process => calm.is_untroubled(process.span())))
   }
 
   // A process that ran into trouble may have caused it, so it can't vouch for itself. But a job
   // mustn't look new just because its runs hung.
-  var typical_process = size_at(untroubled, 50)
+  var typical_process = median_size(
+    untroubled.map(process => Int(process.cpu)),
+    untroubled.map(process => Int(process.memory)),
+  )
   if untroubled.size < launched_in_calm {
     typical_process = typical_process.at_least(steady_process(account, calm))
   }
@@ -180,19 +182,39 @@ pub fn Habits.learn(account: Account, calm: Calm) -> Habits {
 }
 
 // The median of all that the account launched in calm windows, however long it lasted. A newcomer
-// mustn't pass for a habit, so this counts only up to a size that it launched in each third of
-// them.
+// mustn't pass for a habit, so this counts only up to a size that it launched in each third of the
+// calm.
 fn steady_process(account: Account, calm: Calm) -> Demand {
-  thirds = calm.thirds.map(third => {
-    account.launched_in(third).filter(process => calm.has(window_at(process.start())))
-  })
+  var cpus = List<Int>(), memories = List<Int>(), largest = List<Demand>()
+  for third in calm.thirds {
+    first = cpus.size
+    for batch in calm_batches(account.launched_in(third), calm) {
+      for process in batch {
+        cpus.push(process.cpu)
+        memories.push(process.memory)
+      }
+    }
 
-  largest = thirds.map(third => size_at(third, 100))
-  size_at(thirds.join([]), 50).at_most(percentile(largest, 1) else Demand {})
+    cpu = cpus[first..].max() else return Demand {}
+    memory = memories[first..].max() else return Demand {}
+    largest.push(Demand { launches: 1, cpu, memory })
+  }
+
+  median_size(cpus, memories).at_most(percentile(largest, 1) else Demand {})
 }
 
-fn size_at(processes: [Process], percent: Int) -> Demand {
-  percentile(processes.map(process => Demand.of([process])), percent) else Demand {}
+// The launches of each calm window.
+fn calm_batches(in_order: [Process], calm: Calm) -> List<[Process]> {
+  from in_order
+
+  all = in_order.chunks_by(process => window_at(process.start()))
+  all.filter(batch => calm.has(window_at(batch[0].start())))
+}
+
+fn median_size(take cpus: List<Int>, take memories: List<Int>) -> Demand {
+  cpu = ranks.median(cpus) else return Demand {}
+  memory = ranks.median(memories) else return Demand {}
+  Demand { launches: 1, cpu, memory }
 }
 
 // What the account usually launches in a window like this one, or none if there's no calm window
