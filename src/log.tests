@@ -1,3 +1,4 @@
+import random
 import tasks
 
 const header = "account,exit,duration,cpu,memory_kb\n"
@@ -28,6 +29,58 @@ test "records that differ only in their commands may come in either order" {
   with_commands = "command,{header}"
   expect read("{with_commands}sh,ann,60,1,1,1\nawk,ann,60,1,1,1")
     == read("{with_commands}awk,ann,60,1,1,1\nsh,ann,60,1,1,1")
+}
+
+// The values are few, so that records often tie or repeat.
+type Few = Int where 1 <= it <= 2
+data Record { account: Few, exit: Few, duration: Few, cpu: Few, memory: Few, command: Few }
+
+fn Record.line(self) -> Text {
+  "c{@command},a{@account},{@exit},{@duration},{@cpu},{@memory}\n"
+}
+
+fn read_files(files: [List<Record>]) -> ProcessLog {
+  var builder = Builder.new()
+  for records in files {
+    text = "command,{header}" + records.map(record => record.line()).join("")
+    builder.add_file(add => for line in text.lines() { add(line) })
+  }
+
+  builder.finish()
+}
+
+test "each record becomes one process, in whatever order and files they come" (
+  files: List<List<Record>>,
+  seed: u16,
+) {
+  log = read_files(files)
+  found = log.accounts.flat_map(account => account.processes.map(process => {
+    seconds =
+      [Int(process.exit), process.duration, process.cpu].map(micros => "{micros / 1_000_000}")
+    "{log.commands[process.command]},{account.name},{seconds.join(",")},{process.memory}\n"
+  }))
+
+  var records = files.join([]), rng = random.new(seed)
+  expect found.sorted() == records.map(record => record.line()).sorted()
+
+  rng.shuffle(edit records)
+  expect read_files([records]) == log
+}
+
+test "records that differ in any one column may come in either order" {
+  first = Record { account: 1, exit: 2, duration: 1, cpu: 1, memory: 1, command: 1 }
+  other = each(
+    Record { ..first, exit: 1 },
+    Record { ..first, duration: 2 },
+    Record { ..first, cpu: 2 },
+    Record { ..first, memory: 2 },
+  )
+  expect read_files([[first], [other]]) == read_files([[other], [first]])
+}
+
+test "spaces around a cell are ignored" {
+  expect read("command,{header} sh , ann , 60 , 1 , 2 , 3 ")
+    == read("command,{header}sh,ann,60,1,2,3")
 }
 
 test "a process with no duration keeps its CPU time" {

@@ -85,6 +85,27 @@ test "an episode is marked only if it's near the log's end" with scenarios {
   })
 }
 
+test "the threshold and the process limit decide what's an overload" with scenarios {
+  with_tool(() => {
+    title = "Episode 1: 2027-01-04 10:02:00 to"
+    expect run_command("report a.csv --cores 2 --threshold 43").stdout.contains("Episodes:   none")
+    expect run_command("report a.csv --cores 2 --threshold 42").stdout
+      .contains("{title} 2027-01-04 10:03:00")
+    expect run_command("report a.csv --cores 2 --processes 2").stdout.contains("Episodes:   none")
+    expect run_command("report a.csv --cores 2 --processes 2 --threshold 75").stdout
+      .contains("  Peak: 43% of CPU, 75% of the process limit\n")
+  })
+}
+
+test "one account's timeline is marked by the ends of the whole log" with scenarios {
+  with_tool(() => {
+    rows = run_command("timeline a.csv b.csv --account bo").stdout
+      .lines()[1..]
+      .map(row => "{row.cut_last(',').1 else ""}")
+    expect rows == ["no", "no", "yes"]
+  })
+}
+
 test "brief episodes can be left out, and are still counted" with scenarios {
   with_tool(() => {
     command = "report a.csv b.csv --cores 2 --memory 2G"

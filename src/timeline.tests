@@ -42,6 +42,18 @@ test "a process may have started before 1970" {
   expect timeline.cpu == [1, 3, 3]
 }
 
+test "a log may span five million steps, and no more" {
+  ends = [1, 5_000_000, 5_000_001].map(at => Process {
+    exit: at * second,
+    duration: 1,
+    cpu: 0,
+    memory: 0,
+  })
+
+  expect grid_for([Account.new("ann", [ends[0], ends[1]])], second).size == 5_000_000
+  expect grid_for([Account.new("ann", [ends[0], ends[2]])], second) fails TooLong { .. }
+}
+
 test "a log that spans decades is refused" {
   process = Process { exit: 20_000 * day, duration: 20_000 * day, cpu: 0, memory: 0 }
   expect rebuild([Account.new("ann", [process])], minute) fails TooLong { .. }

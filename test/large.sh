@@ -38,5 +38,10 @@ test "$(grep 'its extra load' report | awk '{ print $1 }')" = 'u7:'
 total=$(awk -F, 'NR > 1 { sub(/\./, "", $3); sum += $3 } END { printf "%.0f", sum }' timeline.csv)
 test "$total" = 1222201209600
 
+# There's a row for every second, and just those before the first exit or in the tail are marked.
+"$PROGRAM" timeline log.csv --step 1s > timeline.csv
+marks=$(cut -d, -f5 timeline.csv | uniq -c | awk '{ printf "%s %s,", $1, $2 }')
+test "$marks" = '1 incomplete,3 yes,1209299 no,300 yes,'
+
 "$PROGRAM" running --at 2027-01-13T14:15:00Z < log.csv > running
 grep -q '^100 processes running' running

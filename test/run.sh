@@ -27,3 +27,9 @@ expect_text err 'no such file or folder'
 
 expect_exit 0 "$PROGRAM" --help
 expect_text out usage
+
+# Every write to /dev/full fails.
+if [ -w /dev/full ]; then
+  expect_exit 3 sh -c '"$PROGRAM" timeline one.csv > /dev/full'
+  expect_text err 'the output is incomplete'
+fi
