@@ -80,6 +80,16 @@ test "more work in the same launches is blamed, unless it's too little to matter
   expect verdict(steady(minute, second, start => [run(start, minute, 3 * second)])) is none
 }
 
+test "extra load counts from 5% of the server" {
+  expect verdict([run(trouble.from, 20 * minute, 60 * second)])?.share == 0.05
+  expect verdict([run(trouble.from, 20 * minute, 59 * second)]) is none
+}
+
+test "an account is named for the resource that it took most of" {
+  expect verdict([run(trouble.from, 20 * minute, 10 * minute, 100)])?.resource == :cpu
+  expect verdict([run(trouble.from, 20 * minute, 2 * minute, 500)])?.resource == :memory
+}
+
 test "bigger processes are blamed, if memory was short" {
   bloated = steady(minute, second, start => [run(start, minute, second, 800)])
   expect verdict(bloated)?.resource == :memory
@@ -319,6 +329,37 @@ test "a usual run doesn't excuse both its late run and new work in its place" {
   in_its_place = List.filled(100, job_at(today, 1))
   runs = other_days.map(noon => job_at(noon)) + in_its_place + [job_at(today + hour)]
   expect judge_jobs(runs, :cpu) is not none
+}
+
+test "new work in their place is taken off just one of two late runs" {
+  usual = other_days.flat_map(noon => [job_at(noon), job_at(noon)])
+  runs = usual + List.filled(100, job_at(today, 1)) + List.filled(2, job_at(today + hour))
+  expect judge_jobs(runs, :cpu)?.surges.map(surge => surge.usual.cpu) == [hour + 1000]
+}
+
+test "new work in place of a skipped run isn't taken off a late one" {
+  usual = other_days.flat_map(noon => [job_at(noon), job_at(noon)])
+  expect judge_jobs(usual + List.filled(100, job_at(today, 1)) + [job_at(today + hour)], :cpu)
+    is none
+}
+
+test "a run that grows into the room that a late one left is taken off that one" {
+  usual = other_days.flat_map(noon => [job_at(noon), job_at(noon)])
+  found = judge_jobs(usual + [job_at(today, 190), job_at(today + hour)], :cpu)
+
+  // It grew by 70% of a run beyond its fifth, which leaves 30% of the excuse.
+  expect found?.surges.map(surge => surge.usual.cpu) == [hour * 30 / 100 + 1000]
+}
+
+test "a day shows what's usual if at least half of that work was launched in calm windows" {
+  in_calm = each(49, 50)
+  other = OtherDay {
+    offset: 144,
+    usual: Map.of_pairs([(0, Demand { cpu: in_calm })]),
+    routine: Map.of_pairs([(0, Demand { cpu: 100 })]),
+  }
+
+  expect other.is_calm(:cpu) == (in_calm == 50)
 }
 
 test "a second run is named though the usual one is bigger or smaller than usual" {

@@ -81,6 +81,33 @@ test "an account that swamps the server every night is named every night" {
     == [["wiki"], ["wiki"], ["wiki"]]
 }
 
+// Whether each episode's contributors are said to do as much on most days, in a log of five.
+fn routine_marks(floods: [Launch]) -> List<List<Bool>> {
+  days = Span { from: 0, to: 5 * day }
+  found = analyze(log_of(traffic("blog", days, 60, second, 1) + floods, days.to))
+  found.episodes.map(episode => episode.contributors.map(named => named.contribution.is_routine()))
+}
+
+fn nightly_floods(nights: Size) -> List<Launch> {
+  List.filled_by(nights, night => flood("wiki", night * day + 2 * hour)).join([])
+}
+
+test "a flood is routine only if most of the other days have it" {
+  nights = each(2..=5)
+  expect routine_marks(nightly_floods(nights)).join([]) == List.filled(nights, nights >= 4)
+}
+
+test "a routine flood isn't routine on the night that it goes on for longer" {
+  expect routine_marks(nightly_floods(5) + flood("wiki", 2 * day + 2 * hour + 10 * minute))
+    == [[true], [true], [false], [true], [true]]
+}
+
+test "a routine flood is still named beside a newcomer that doesn't outweigh it" {
+  newcomer = flood("new", 2 * day + 2 * hour, seed: 9).first_items(80)
+  expect routine_marks(nightly_floods(5) + newcomer)
+    == [[true], [true], [true, false], [true], [true]]
+}
+
 fn Findings.piled(self) -> List<List<(Text, Int)>> {
   @episodes.map(episode => {
     episode.piled_jobs.map(job => (@log.accounts[job.account].name, job.pileup.period))

@@ -32,3 +32,12 @@ test "so does a crowd of processes like the traffic's own" {
   expect found[0].count(process => process == crowd[0]) == 200
   expect found[0].all(process => window_at(process.start()) == window_at(day + 9 * hour))
 }
+
+test "adding up the busy windows ahead of time doesn't change a tally" (seed: u16) {
+  account = Account.new("ann", requests(190, seed))
+  period = Span { from: day, to: 2 * day }
+  busy = BusyWindows(account)
+  expect not busy.totals.is_empty()
+  expect Tally(account, busy, period, 144)
+    == Tally(account, BusyWindows { totals: Map() }, period, 144)
+}
