@@ -29,6 +29,15 @@ test "idle processes lengthen it only if they're common" {
   expect coverage_with(List.filled(20, idle)).tail == 2 * hour
 }
 
+test "idle means under 1% of a core, and common means over 1% of the processes" {
+  idle = Process { exit: 5 * hour, duration: 2 * hour, cpu: 72 * second - 1, memory: 0 }
+  expect coverage_with([Process { ..idle, cpu: 72 * second }]).tail == 2 * hour
+
+  // 600 of the quick ones start within the log.
+  expect coverage_with(List.filled(6, idle)).tail == 5 * minute
+  expect coverage_with(List.filled(7, idle)).tail == 2 * hour
+}
+
 test "a daemon from before the log doesn't lengthen it" {
   daemon = Process { exit: 9 * hour, duration: 9 * hour, cpu: hour, memory: 0 }
   expect coverage_with([daemon]).tail == 5 * minute

@@ -200,6 +200,38 @@ test "a job that hangs from the log's start isn't blamed either" {
   expect found.piled() == [[("mail", 50 * minute)]]
 }
 
+test "jobs that pile up in the buildup are listed, the deepest first" {
+  var text = log_of(everyday(half_day), half_day.to)
+  for run in 0..6 {
+    exit = 6 * 3600 + run * 300
+    text.add("a,{exit + 400},400,1,1000,shallow.sh\nb,{exit + 700},700,1,1000,deep.sh\n")
+  }
+
+  // Memory is half taken from 06:00, and runs out at 07:00.
+  text.add("db,{7 * 3600 + 600},4200,1,2000000,sort\ndb,{7 * 3600 + 600},600,1,2000000,sort\n")
+  expect analyze(text).piled() == [[("b", 5 * minute), ("a", 5 * minute)]]
+}
+
+type Period = Int where 1 <= it <= 120
+type Tens = Int where 0 <= it <= 72
+
+// The hang is what overloads the server, so it also changes which windows are calm.
+test "a job is never blamed, whenever it hangs and for however long" (
+  minutes: Period,
+  from: Tens,
+  length: Tens,
+) {
+  var text = log_of(traffic("blog", half_day, 60, second, 1), half_day.to)
+  hang = Span { from: from * 600, to: min(from + length, 72) * 600 }
+  memory = 4_000_000 / max(hang.length() / (minutes * 60), 1)
+  for start in 0..12 * 3600 - 10 by minutes * 60 {
+    exit = if hang.has(start) { hang.to } else { start + 10 }
+    text.add("mail,{exit},{exit - start},2,{memory},fetch.sh\n")
+  }
+
+  expect analyze(text).blamed().join([]) == []
+}
+
 test "a job that doesn't keep to the clock isn't blamed when a flood slows it" (seed: u16) {
   days = Span { from: 0, to: 5 * day }
   start = 2 * day + 2 * hour

@@ -32,6 +32,18 @@ test "the buildup is the last rise" {
   expect minutes_of([10, 80, 12, 20, 40, 35, 70, 95, 99, 10]) == [(4, 7, 9)]
 }
 
+test "a buildup starts above a fifth of the rise, and is at most two hours long" {
+  expect minutes_of([0, 20, 21, 100]) == [(2, 3, 4)]
+  expect minutes_of([0] + List.filled(119, 50) + [100]) == [(1, 120, 121)]
+  expect minutes_of([0] + List.filled(120, 50) + [100]) == [(121, 121, 122)]
+}
+
+test "a resource was short if it reached three quarters of the threshold" {
+  server = Server { cores: 1, memory: 1, threshold: 80 }
+  expect overloads_of([59], server)[0].strained(server) == [:memory]
+  expect overloads_of([61], server)[0].strained(server) == [:cpu, :memory]
+}
+
 test "memory overloads a server only if it's watched" {
   expect overloads_of([10, 95], Server { cores: 4 }).is_empty()
   found = overloads_of([10, 100], Server { cores: 4, memory: 10 })

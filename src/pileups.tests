@@ -36,6 +36,24 @@ test "a job that outlasts its period piles up" {
   ]
 }
 
+test "each kind of period is recognized" {
+  period =
+    each(10 * second, 15 * second, 20 * second, 45 * second, 59 * minute, 13 * hour, 24 * hour)
+  expect pileups_in(job(12, period, period * 3 / 2)).map(pileup => pileup.period) == [period]
+}
+
+test "three runs in a row can be a pileup, and two can't" {
+  expect pileups_in(job(3, hour, 90 * minute)).map(pileup => pileup.runs) == [3]
+  expect pileups_in(job(2, hour, 90 * minute)).is_empty()
+}
+
+test "a run may be off the beat by three seconds, or by a tenth of a short period" {
+  (period, slack) = each((hour, 3 * second), (20 * second, 2 * second))
+  excess = each(0, 1)
+  runs = List.filled_by(12, i => launch(i * period + i % 2 * (slack + excess), period * 3 / 2))
+  expect pileups_in(runs).any(pileup => pileup.period == period) == (excess == 0)
+}
+
 test "a job that finishes in time doesn't" {
   expect pileups_in(job(12, 5 * minute, 5 * minute - 2 * second)).is_empty()
 }
