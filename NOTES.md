@@ -54,7 +54,7 @@ Contributors
   lone ordinary process never is.
 - An ordinary process is the median of those that ran wholly in calm times. Those that were launched
   in calm windows and ran into trouble count too, if that makes it bigger, but only up to a size that
-  the account launched in each third of the calm windows.
+  the account launched in each third of the log.
 - Load that the account also had in the calm of the day before, as a daemon does, isn't extra.
 - A resource was short if its peak reached three quarters of the threshold.
 - Launching bigger processes than usual is extra work. Holding the usual memory for longer isn't.

@@ -75,7 +75,7 @@ pub type Calm {
   observed: Set<Int>,
   windows: Set<Int>,                // Those of the observed that are calm.
   troubles: List<Span>,             // The overloads with their buildups, in order.
-  pub readonly thirds: List<Span>,  // Each has a third of the calm windows.
+  pub readonly thirds: List<Span>,  // Each has a third of the observed windows.
 }
 
 // A window is observed if the log covers it and somebody launched something in it, since otherwise
@@ -102,7 +102,7 @@ pub fn Calm.new(accounts: [Account], coverage: Coverage, take troubles: List<Spa
     if not overlaps_any(troubles, span) { windows.add(window) }
   }
 
-  Calm { coverage, observed, thirds: thirds_of(windows.keys().sorted()), windows, troubles }
+  Calm { coverage, observed, thirds: thirds_of(observed.keys().sorted()), windows, troubles }
 }
 
 fn launch_windows(accounts: [Account]) -> Set<Int> {

@@ -221,6 +221,15 @@ test "a job is never blamed, whenever it hangs and for however long" (
   from: Tens,
   length: Tens,
 ) {
+  expect_hang_spared(minutes, from, length)
+}
+
+test "a job that hangs isn't blamed though the hang leaves few of its launches in calm windows" {
+  (minutes, length) = each((93, 65), (119, 59), (119, 71))
+  expect_hang_spared(minutes, 0, length)
+}
+
+fn expect_hang_spared(minutes: Period, from: Tens, length: Tens) {
   var text = log_of(traffic("blog", half_day, 60, second, 1), half_day.to)
   hang = Span { from: from * 600, to: min(from + length, 72) * 600 }
   memory = 4_000_000 / max(hang.length() / (minutes * 60), 1)

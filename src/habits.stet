@@ -157,20 +157,19 @@ pub spec fn amount_in(demands: Map<Int, Demand>, resource: Resource, window: Int
 pub fn Habits.learn(account: Account, calm: Calm) -> Habits {
   claim result.is_of(account)
 
-  var untroubled = List<Process>(), launched_in_calm = 0
-  for batch in calm_batches(account.processes, calm) {
-    launched_in_calm += batch.size
-    untroubled.append(batch.filter(process => calm.is_untroubled(process.span())))
-  }
+  in_calm = account.processes
+    .chunks_by(process => window_at(process.start()))
+    .filter(batch => calm.has(window_at(batch[0].start())))
+  untroubled =
+    in_calm.flat_map(batch => batch.filter(process => calm.is_untroubled(process.span())))
 
   // A process that ran into trouble may have caused it, so it can't vouch for itself. But a job
-  // mustn't look new just because its runs hung.
-  var typical_process = median_size(
-    untroubled.map(process => Int(process.cpu)),
-    untroubled.map(process => Int(process.memory)),
-  )
-  if untroubled.size < launched_in_calm {
-    typical_process = typical_process.at_least(steady_process(account, calm))
+  // mustn't look new just because its runs hung, so they count if it has such runs all through the
+  // log.
+  var typical_process = median_size([untroubled])
+  if untroubled.size < in_calm.sum(batch => Int(batch.size)) {
+    typical_process =
+      typical_process.at_least(median_size(in_calm).at_most(steady_size(account, calm)))
   }
 
   Habits {
@@ -181,38 +180,21 @@ pub fn Habits.learn(account: Account, calm: Calm) -> Habits {
   }
 }
 
-// The median of all that the account launched in calm windows, however long it lasted. A newcomer
-// mustn't pass for a habit, so this counts only up to a size that it launched in each third of the
-// calm.
-fn steady_process(account: Account, calm: Calm) -> Demand {
-  var cpus = List<Int>(), memories = List<Int>(), largest = List<Demand>()
-  for third in calm.thirds {
-    first = cpus.size
-    for batch in calm_batches(account.launched_in(third), calm) {
-      for process in batch {
-        cpus.push(process.cpu)
-        memories.push(process.memory)
-      }
-    }
+// The largest size that the account launched in each third of the log, however long it lasted.
+fn steady_size(account: Account, calm: Calm) -> Demand {
+  largest = calm.thirds.map(third => {
+    var most = Demand {}
+    for process in account.launched_in(third) { most = most.at_least(Demand.of([process])) }
+    most
+  })
 
-    cpu = cpus[first..].max() else return Demand {}
-    memory = memories[first..].max() else return Demand {}
-    largest.push(Demand { launches: 1, cpu, memory })
-  }
-
-  median_size(cpus, memories).at_most(percentile(largest, 1) else Demand {})
+  percentile(largest, 1) else Demand {}
 }
 
-// The launches of each calm window.
-fn calm_batches(in_order: [Process], calm: Calm) -> List<[Process]> {
-  from in_order
-
-  all = in_order.chunks_by(process => window_at(process.start()))
-  all.filter(batch => calm.has(window_at(batch[0].start())))
-}
-
-fn median_size(take cpus: List<Int>, take memories: List<Int>) -> Demand {
+fn median_size(batches: [[Process]]) -> Demand {
+  cpus = batches.flat_map(batch => batch.map(process => Int(process.cpu)))
   cpu = ranks.median(cpus) else return Demand {}
+  memories = batches.flat_map(batch => batch.map(process => Int(process.memory)))
   memory = ranks.median(memories) else return Demand {}
   Demand { launches: 1, cpu, memory }
 }
