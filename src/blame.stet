@@ -4,6 +4,8 @@
 // more memory, and has CPU time spill into it. None of that is evidence. The evidence is what an
 // account launched, counted at the time of launch, set against what it usually launches then, or
 // within three hours of then: an overload also delays the processes that wait for slowed ones.
+part proofs/blame
+
 import ./account { Account }
 import ./calm { Calm, day_offsets, rhythms, week_offsets, window_at, window_of, window_span }
 import ./extra { has_same_launches, is_extra, stands_out }
@@ -361,37 +363,4 @@ fn standing_load(account: Account, calm: Calm, resource: Resource, span: Span) -
   }
 
   0.0
-}
-
-proof fn part_of_window(
-  all: [Process],
-  running: [Process],
-  resource: Resource,
-  window: Int,
-  span: Span,
-) {
-  require running
-    == all.filter(process => window_of(process.start()) == window and process.span().overlaps(span))
-  claim running.sum(process => process.request(resource)) <= requested(all, resource, window)
-}
-
-proof fn above_usual(
-  account: Account,
-  habits: Habits,
-  resource: Resource,
-  window: Int,
-  peers: [Int],
-  usual: Int,
-) {
-  require habits.is_of(account) and habits.covers(usual, resource, peers)
-  require 5 * requested(account.processes, resource, window) > 6 * usual
-  claim stands_out(account.processes, resource, window, peers)
-}
-
-proof fn both_filters(all: [Process], launch: Span, window: Int, span: Span) {
-  require every moment: Int { launch.has(moment) == (window_of(moment) == window) }
-  claim all
-      .filter(process => launch.from <= process.start() < launch.to)
-      .filter(process => process.span().overlaps(span))
-    == all.filter(process => window_of(process.start()) == window and process.span().overlaps(span))
 }

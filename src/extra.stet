@@ -1,5 +1,7 @@
 // What the brief means by "extra launches or work", for the claims on blame. It's worded from the
 // records, and shares no code with the search for contributors.
+part proofs/extra
+
 import ./calm { Calm, Rhythm, in_step, rhythms, window_of }
 import ./habits { requested }
 import ./process { Process, Resource }
@@ -64,20 +66,6 @@ pub proof fn durations_are_ignored(
   }
 }
 
-proof fn same_requests(a: [Process], b: [Process], resource: Resource, window: Int) {
-  require has_same_launches(a, b)
-  claim requested(a, resource, window) == requested(b, resource, window)
-
-  permutation_sum(a.map(launch_of), b.map(launch_of), launch => launch.request_in(resource, window))
-  by_launches(a, resource, window)
-  by_launches(b, resource, window)
-}
-
-proof fn by_launches(processes: [Process], resource: Resource, window: Int) {
-  claim requested(processes, resource, window)
-    == processes.map(launch_of).sum(launch => launch.request_in(resource, window))
-}
-
 spec fn Launch.request_in(self, resource: Resource, window: Int) -> Int {
   if window_of(@start) != window { return 0 }
   match resource {
@@ -116,17 +104,4 @@ pub proof fn daily_work_is_not_extra(
 
   prove requested(processes, resource, window) >= 0
   prove not stands_out(processes, resource, window, peers)
-}
-
-proof fn days_in_step(window: Int, count: Int) {
-  claim every other in in_step(window, day, count) {
-    (other - window) % 144 == 0 and -144 * count <= other - window <= 144 * count
-  }
-
-  claim every days in 1..=count {
-    in_step(window, day, count).has(window + 144 * days)
-      and in_step(window, day, count).has(window - 144 * days)
-  }
-
-  if count > 0 { days_in_step(window, count - 1) }
 }

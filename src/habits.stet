@@ -1,4 +1,6 @@
 // How an account usually behaves, going by the calm windows.
+part proofs/habits
+
 import ./account { Account }
 import ./calm { Calm, rhythms, window_at, window_of, window_span }
 import ./pace { Pace }
@@ -263,34 +265,6 @@ fn Habits.upper_quartile(self, windows: [Int]) -> Demand? {
   }
 
   found
-}
-
-proof fn compare_counts(
-  habits: Habits,
-  windows: [Int],
-  demands: [Demand],
-  resource: Resource,
-  found: Int,
-  amount: Int,
-) {
-  require demands.size == windows.size
-  require every at, window in windows {
-    demands[at].on(resource) == habits.recorded(resource, window)
-  }
-
-  spec covered = windows.count(window => habits.recorded(resource, window) <= amount)
-  claim if amount >= found {
-    covered >= demands.count(demand => demand.on(resource) <= found)
-  }
-
-  claim if amount < found {
-    covered <= demands.count(demand => demand.on(resource) < found)
-  }
-
-  if windows.size > 0 {
-    last = windows.size - 1
-    compare_counts(habits, windows[..last], demands[..last], resource, found, amount)
-  }
 }
 
 fn Habits.launched_in(self, windows: [Int]) -> List<Demand> {

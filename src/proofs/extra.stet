@@ -1,0 +1,29 @@
+// Why durations don't change what's requested, and which windows are whole days apart.
+part of extra
+
+proof fn same_requests(a: [Process], b: [Process], resource: Resource, window: Int) {
+  require has_same_launches(a, b)
+  claim requested(a, resource, window) == requested(b, resource, window)
+
+  permutation_sum(a.map(launch_of), b.map(launch_of), launch => launch.request_in(resource, window))
+  by_launches(a, resource, window)
+  by_launches(b, resource, window)
+}
+
+proof fn by_launches(processes: [Process], resource: Resource, window: Int) {
+  claim requested(processes, resource, window)
+    == processes.map(launch_of).sum(launch => launch.request_in(resource, window))
+}
+
+proof fn days_in_step(window: Int, count: Int) {
+  claim every other in in_step(window, day, count) {
+    (other - window) % 144 == 0 and -144 * count <= other - window <= 144 * count
+  }
+
+  claim every days in 1..=count {
+    in_step(window, day, count).has(window + 144 * days)
+      and in_step(window, day, count).has(window - 144 * days)
+  }
+
+  if count > 0 { days_in_step(window, count - 1) }
+}
