@@ -216,15 +216,26 @@ fn excuse_moves(
   // each.
   var left = copy surges
   if best_excuse(surges, days, weeks, resource, span) is some(other) {
+    // This is the day that the claim asks for.
+    prove other.offset % 144 == 0 and 1 <= other.offset.abs() / 144 <= 35
+    prove other.is_backed_by(account, calm, resource)
     left = after_moves(surges, other, resource)
   }
 
   routine_days = days.count(other => left.all(surge => surge.is_routine_on(other, resource)))
-  if routine_days * 2 > days.size {
-    for edit surge in left { surge.is_routine = true }
-  }
+  if routine_days * 2 > days.size { return as_routine(left) }
 
   left
+}
+
+fn as_routine(take surges: List<Surge>) -> List<Surge> {
+  claim result.size == (old surges).size
+  claim every at, surge in old surges {
+    surge.is_same_work(result[at]) and result[at].allowed == surge.allowed
+  }
+
+  for edit surge in surges { surge.is_routine = true }
+  surges
 }
 
 spec fn Surge.is_same_work(self, other: Surge) -> Bool {

@@ -41,8 +41,6 @@ fn Rhythm.around(self, window: Int) -> List<Int> {
 
   var windows = List<Int>()
   for beats in 1..=@reach / @period {
-    invariant windows == in_step(window, @period, beats - 1)
-
     distance = beats * @period / window_length
     windows.extend([window - distance, window + distance])
   }

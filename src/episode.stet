@@ -79,7 +79,17 @@ pub fn find_all(
   calm = Calm.new(accounts, coverage, found.map(overload => overload.with_buildup()))
   habits = accounts.map(account => Habits.learn(account, calm))
   background = Background { coverage, server, calm, habits }
-  found.map(overload => explain(accounts, timeline, background, overload))
+  episodes = found.map(overload => explain(accounts, timeline, background, overload))
+
+  // The calm that the claim asks for is this one.
+  prove episodes.map(episode => episode.overload.with_buildup())
+    == found.map(overload => overload.with_buildup())
+  prove background.calm.is_of(
+    accounts,
+    coverage,
+    episodes.map(episode => episode.overload.with_buildup()),
+  )
+  episodes
 }
 
 fn explain(

@@ -57,7 +57,6 @@ pub proof fn durations_are_ignored(
     stands_out(slow, resource, window, calm.peers(rhythm, window))
       == stands_out(quick, resource, window, calm.peers(rhythm, window))
   } by {
-    same_requests(quick, slow, resource, window)
     count_same(
       calm.peers(rhythm, window),
       peer => 5 * requested(slow, resource, window) > 6 * requested(slow, resource, peer),
@@ -96,12 +95,10 @@ pub proof fn daily_work_is_not_extra(
   daily = Rhythm { period: day, reach: 7 * day }
   peers = calm.peers(daily, window)
   days_in_step(window, 7)
-  prove rhythms[8] == daily
   prove peers.has(window + 144 * calm_day)
   prove every peer in peers {
     requested(processes, resource, window) <= requested(processes, resource, peer)
   }
 
   prove requested(processes, resource, window) >= 0
-  prove not stands_out(processes, resource, window, peers)
 }

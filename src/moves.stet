@@ -89,7 +89,6 @@ pub fn Today.compare(
   if not spans.any(span => calm.observes_any_of(span.widened(longest_move))) { return none }
 
   pairing = Pairing(@changed_runs(account, habits, calm, offset), @period)
-  proof same_usual_work(pairing.runs, @changed_runs(account, habits, calm, offset))
   moves = moves_in(pairing)
   unmatched = unmatched_work(pairing, resource)
   launched = @launched_at(account, offset)
@@ -99,7 +98,6 @@ pub fn Today.compare(
   prove every window: Int {
     is_accounted_for(other, calm_moves, account, calm, resource, window)
   } by {
-    calm_left(moves, calm, offset, resource, window)
     one_window(account, calm, resource, window + offset)
   }
 

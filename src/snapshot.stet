@@ -15,11 +15,6 @@ pub fn describe(log: ProcessLog, coverage: Coverage, moment: Int) -> Text {
   for at, account in log.accounts {
     invariant rows.size == count_running(log.accounts[..at], moment)
 
-    proof filter_same(
-      account.processes,
-      process => process.start() < instant.to and process.exit > instant.from,
-      process => process.start() <= moment < process.exit,
-    )
     for process in account.running_in(instant) {
       rows.push([
         account.name,

@@ -5,6 +5,7 @@ proof fn same_requests(a: [Process], b: [Process], resource: Resource, window: I
   require has_same_launches(a, b)
   claim requested(a, resource, window) == requested(b, resource, window)
 
+  // Both are sums over the launches alone, and a sum doesn't depend on their order.
   permutation_sum(a.map(launch_of), b.map(launch_of), launch => launch.request_in(resource, window))
   by_launches(a, resource, window)
   by_launches(b, resource, window)

@@ -1,21 +1,6 @@
 // Why the moves can't give a run of windows more than the other day launched near it.
 part of moves
 
-proof fn same_usual_work(a: [Run], b: [Run]) {
-  require is_permutation(a, b)
-  claim every resource: Resource {
-    every window: Int {
-      usual_work(a, resource, window) == usual_work(b, resource, window)
-    }
-  }
-}
-
-proof fn calm_left(moves: [Move], calm: Calm, offset: Int, resource: Resource, window: Int) {
-  spec kept = moves.filter(move => calm.includes(move.from + offset))
-  claim left(kept, resource, window, window + 1)
-    == if calm.includes(window + offset) { left(moves, resource, window, window + 1) } else { 0 }
-}
-
 proof fn one_window(account: Account, calm: Calm, resource: Resource, window: Int) {
   claim in_calm(account, calm, resource, window, window + 1)
     == if calm.includes(window) { requested(account.processes, resource, window) } else { 0 }
@@ -103,19 +88,8 @@ proof fn add_up(
   claim stayed >= 0
   claim given(other.usual, resource, first, end) <= stayed + arrived(moves, resource, first, end)
 
-  if first == end {
-    join_moves(moves, resource, first, first, first)
-    join_launches(
-      account,
-      calm,
-      resource,
-      first + other.offset,
-      first + other.offset,
-      first + other.offset,
-    )
-  } else {
+  if first < end {
     add_up(other, moves, account, calm, resource, first, end - 1)
-    prove is_accounted_for(other, moves, account, calm, resource, end - 1)
     join_moves(moves, resource, first, end - 1, end)
     join_launches(
       account,
