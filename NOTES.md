@@ -1,6 +1,15 @@
 # Notes
 
 ## Open questions
+- **May a run in the log's tail show what's usual?** It doesn't, since an overload there may be
+  unseen. But that can break rule 2. In a log of two days, if a job at 22:00 takes three hours on the
+  first night, the tail grows to cover its only other run, and it's named. A shorter `--tail` or a
+  longer log spares it.
+- **Is a job that fits no rhythm extra, in a log with no other days?** It's spared only as one more
+  ordinary process. So if most of its account's processes are smaller, a job that runs every 80
+  minutes can be named when it hangs, against rule 2.
+- **Does rule 2 cover an account that did launch extra, but harmlessly?** It doesn't. If those
+  launches last longer and so run into an overload, they can get it named.
 - **Should a different command count as different work?** It doesn't: runs are recognized by their
   CPU time and memory alone, so that the answer is the same with or without the column. If a job is
   skipped and a new one of its size starts within three hours, that passes as the usual run.

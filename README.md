@@ -102,24 +102,52 @@ NOTES.md has the details.
 
 ## What's proved, and what's tested
 
-Proved, for every run that finishes:
+These are proved for every run that finishes, starting from the processes that were read.
 
-- The rebuilt timeline adds up to exactly the CPU time, memory over time and running time of the
-  processes that were read. That each part lands in the right slot is only tested.
-- An account is named as a contributor only if, in some ten minutes, it launched more processes, CPU
-  time or memory than is usual for it, however long they lasted. Working out what's usual, finding
-  the launches in those minutes, and that they ran during the overload are only tested.
-- Allowing for moved work never puts another ten minutes under suspicion. When a day's runs are paired
-  with another day's, each has at most one partner. That the partner is from the other day, and starts
-  within three hours, is checked on every call. That moved work is found, and that no more is excused
-  than moved, are only tested.
+**The rebuilt load**
+- The timeline adds up to exactly the processes' CPU time, memory over time and running time.
+- Each slot has just what was used during it. Memory and running time are exact, and each process's
+  CPU time is within a microsecond of an even pace.
+- Every slot whose rebuilt load reaches the threshold is in an episode, and episodes don't overlap.
+  That they reach no further than they should is only tested.
+- `running` counts just the processes that were running at the moment.
+
+**Blame**
+- An account is named only for ten minutes in which it launched over a fifth more processes, CPU time
+  or memory than in three quarters of the calm windows that are in step with them, in every rhythm
+  that NOTES.md lists. Which windows are calm is proved too. The launches that are held against it are
+  just those from these minutes that ran during the overload.
+- That test ignores durations. However long an account's processes are made to last, it can be named
+  only for ten minutes that were extra before, **as long as the same windows are calm.** Longer
+  processes can change which are, and NOTES.md has a case in which that gets an account named.
+- Ten minutes aren't extra if the account launched at least as much at that time on each day within a
+  week on which that time was calm, and there's such a day.
 - No account is listed as both a contributor to an episode and one that suffered from it.
-- Every slot whose rebuilt load reaches the threshold is in an episode.
-- An episode is marked incomplete just when it reaches into the log's tail or starts before the
-  first record. Unless you set the tail, it's at least five minutes. Finding the log's ends and
-  judging a longer tail are only tested.
+- Only tested: the allowance for one more ordinary process, which is what spares a job whose period
+  doesn't fit a rhythm, even when its runs hang.
 
-Everything else is only tested: that the real culprit does get named (on a simulated server),
-finding who suffered, recognizing scheduled jobs, the buildup, reading the log, and all printing.
-Overflow is checked at run time. Ten million records took about 6 seconds and 700 MB. Looking for
-moved work adds some 15 ms for each episode that names an account with 100,000 launches a day.
+**Moved work**
+- Allowing for moved work never puts another ten minutes under suspicion.
+- For each account, resource and episode, one other day gives all the excuses. No stretch of time is
+  excused more than the account really launched on that day, in calm windows within three hours of
+  it. So a usual run can't count twice, or for more than its size. Whatever is over a fifth more than
+  its excuse stays extra.
+- When two days' runs are paired, each has at most one partner. That the partner is from the other
+  day and starts within three hours is checked on every call, and the limit above rests on that check.
+- Only tested: that moved work is found, and that the right runs are paired, so that a usual run which
+  also ran today excuses no second one. NOTES.md has a case in which it sometimes does.
+
+**Incomplete periods**
+- The log's ends are its first and last exits. The tail is the one that you set, or else at least five
+  minutes, and as long as any process that started within the log and used 1% of a core. Lengthening
+  it for common idle processes is only tested.
+- An episode's heading, a row of `timeline` and the title of `running` are marked just when they reach
+  into the tail or start before the first record. That goes by the whole log, even with `--account`.
+  That each of those lines is then printed is only tested.
+
+Everything else is only tested: that the real culprit does get named (on a simulated server), its
+share and the 5% floor, finding who suffered, recognizing scheduled jobs, the buildup, the rest of the
+printing, and that each record is read once, in any order. Overflow is checked at run time.
+
+Ten million records took about 6 seconds and 700 MB. Looking for moved work adds some 15 ms for each
+episode that names an account with 100,000 launches a day.
