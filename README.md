@@ -123,8 +123,8 @@ These are proved for every run that finishes, starting from the processes that w
 - Ten minutes aren't extra if the account launched at least as much at that time on each day within a
   week on which that time was calm, and there's such a day.
 - No account is listed as both a contributor to an episode and one that suffered from it.
-- Only tested: the allowance for one more ordinary process, which is what spares a job whose period
-  doesn't fit a rhythm, even when its runs hang.
+- Only tested: that the rhythms are those in NOTES.md, and the allowance for one more ordinary process,
+  which is what spares a job whose period doesn't fit a rhythm, even when its runs hang.
 
 **Moved work**
 - Allowing for moved work never puts another ten minutes under suspicion.

@@ -9,7 +9,7 @@ import ./overloads { Overload }
 import ./pace { Pace }
 import ./pileups { Pileup }
 import ./server { Server }
-import ./span { Span }
+import ./span { Span, are_in_order }
 import ./timeline { Timeline }
 
 // An account is given by its position in the log.
@@ -50,6 +50,9 @@ pub fn find_all(
       }
     }
   }
+
+  // They're in order and don't overlap, even with their buildups.
+  claim are_in_order(result.map(episode => episode.overload.with_buildup()))
 
   // An episode is marked just when it's near an end of the log.
   claim every episode in result {

@@ -1,5 +1,5 @@
 // What the brief means by "extra launches or work", for the claims on blame. It's worded from the
-// records, and shares no code with the search for contributors.
+// records, and shares only the rhythms and the calm windows with the search for contributors.
 part proofs/extra
 
 import ./calm { Calm, Rhythm, in_step, rhythms, window_of }
