@@ -314,3 +314,12 @@ test "nights on which others swamped a job's usual time don't count against its 
   found = analyze(log_of(traffic("blog", days, 60, second, 1) + backups + encoders, days.to))
   expect found.blamed() == List.filled(5, ["video"])
 }
+
+test "the busiest site is named for a burst of two minutes, and not listed as suffering from it" {
+  hours = Span { from: 0, to: 4 * hour }
+  burst = Span { from: 2 * hour + minute, to: 2 * hour + 3 * minute }
+  requests = traffic("shop", hours, 2400, 2 * second, 1) + traffic("blog", hours, 120, second, 2)
+  found = analyze(log_of(requests + traffic("shop", burst, 9600, 2 * second, 3), hours.to))
+  expect found.blamed() == [["shop"]]
+  expect found.slowed() == [["blog"]]
+}
