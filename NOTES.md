@@ -59,6 +59,8 @@ Usual behavior
 
 Contributors
 - Only processes that ran during the overload count, however long before it they were launched.
+- Where an episode covers just part of a window, they're set against the part of the usual work that
+  would have run then, going by the dozen nearest calm windows. That's the report's "usually".
 - A fifth more than usual, and one more of the account's ordinary processes, aren't yet extra. A
   lone ordinary process never is.
 - An ordinary process is the median of those that ran wholly in calm times. Those that were launched

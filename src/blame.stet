@@ -7,9 +7,11 @@
 part proofs/blame
 
 import ./account { Account }
-import ./calm { Calm, day_offsets, rhythms, week_offsets, window_at, window_of, window_span }
+import ./calm {
+  Calm, day_offsets, rhythms, week_offsets, window_at, window_length, window_of, window_span,
+}
 import ./extra { has_same_launches, is_extra, stands_out }
-import ./habits { Amount, Demand, Habits, amount_in, requested, with_leeway }
+import ./habits { Amount, Demand, Habits, amount_in, demand_in, requested, with_leeway }
 import ./moves { OtherDay, Today }
 import ./overloads { Overload }
 import ./process { Process, Resource }
@@ -27,9 +29,10 @@ const least_excuse = 0.05
 pub data Surge {
   window: Int,
   processes: List<Process>,  // Those launched in it that ran during the overload.
-  usual: Demand,
-  demand: Amount,    // What they asked of the resource that's being judged.
-  allowed: Amount,   // How much of that isn't extra.
+  usual: Demand,  // What it usually launches in their place.
+  rest: Demand,  // The window's other usual work, which didn't run during the overload.
+  demand: Amount,  // What they asked of the resource that's being judged.
+  allowed: Amount,  // How much of that isn't extra.
   is_routine: Bool,  // Whether it does as much at this time on most days, overloads and all.
 }
 
@@ -166,8 +169,13 @@ fn surge_in(
   processes = running_among(account.launched_in(window_span(window)), span)
   proof both_filters(account.processes, window_span(window), window, span)
   demand = Demand.of(processes)
-  allowed = allowance(usual, habits.typical_process, demand.launches, resource)
-  if demand.on(resource) <= allowed { return none }
+
+  // What's usual is for the whole window, so the usual work around a short overload uses some up.
+  others = demand_in(account, window).beyond(demand)
+  rest = usual_rest(account, calm, span, window).at_most(others).at_most(usual)
+  counted = demand.plus(rest)
+  allowed = allowance(usual, habits.typical_process, counted.launches, resource)
+  if counted.on(resource) <= allowed { return none }
 
   proof part_of_window(account.processes, processes, resource, window, span)
   prove every rhythm in rhythms {
@@ -179,8 +187,33 @@ fn surge_in(
   }
 
   is_routine = habits.routine(calm, window) is some(routine)
-    and demand.on(resource) <= allowance(routine, habits.typical_process, demand.launches, resource)
-  Surge { window, processes, usual, demand: demand.on(resource), allowed, is_routine }
+    and counted.on(resource)
+      <= allowance(routine, habits.typical_process, counted.launches, resource)
+  Surge {
+    window,
+    processes,
+    usual: usual.beyond(rest),
+    rest,
+    demand: demand.on(resource),
+    allowed: allowed - rest.on(resource),
+    is_routine,
+  }
+}
+
+// How much of a window's usual work would miss the overload, if the window is at an episode's edge.
+// It's the lower quartile of the nearest calm windows, each with the overload moved along with it.
+fn usual_rest(account: Account, calm: Calm, span: Span, window: Int) -> Demand {
+  launch = window_span(window)
+  is_inside = span.from <= launch.from and launch.to <= span.to
+  if is_inside or calm.is_untroubled(launch) { return Demand {} }
+
+  missed = calm.nearest(window).map(other => {
+    moved = span.shifted((other - window) * window_length)
+    launched = account.launched_in(window_span(other))
+    Demand.of(launched).beyond(Demand.of(running_among(launched, moved)))
+  })
+
+  habits.percentile(missed, 25) else Demand {}
 }
 
 // Judges the surges again, allowing for the usual work that moved into their windows.
@@ -313,23 +346,23 @@ fn after_moves(surges: [Surge], other: OtherDay, resource: Resource) -> List<Sur
 // What's left of the surge if this much moved work is usual. There's no room for one more process
 // on top of that, since for an account that runs little else it would be a second run.
 fn Surge.after_move(self, moved: Demand, resource: Resource) -> Surge? {
-  claim (result is none) == (5 * @demand <= 6 * moved.on(resource))
+  claim (result is none) == (5 * (@demand + @rest.on(resource)) <= 6 * moved.on(resource))
   claim if result is some(after) {
     @is_same_work(after)
       and (after.allowed <= @allowed or 5 * after.allowed <= 6 * moved.on(resource))
   }
 
-  allowed = with_leeway(moved.on(resource))
+  allowed = with_leeway(moved.on(resource)) - @rest.on(resource)
   if @demand <= allowed { return none }
 
   // Some days are a little busier than usual, with nothing having moved.
-  if moved.on(resource) <= with_leeway(@usual.on(resource)) { return self }
+  if moved.on(resource) <= with_leeway(@usual.plus(@rest).on(resource)) { return self }
 
-  Surge { ..self, usual: @usual.at_least(moved), allowed: max(@allowed, allowed) }
+  Surge { ..self, usual: @usual.at_least(moved.beyond(@rest)), allowed: max(@allowed, allowed) }
 }
 
 fn Surge.is_routine_on(self, other: OtherDay, resource: Resource) -> Bool {
-  @is_routine or @demand <= with_leeway(other.routine[@window].on(resource))
+  @is_routine or @demand + @rest.on(resource) <= with_leeway(other.routine[@window].on(resource))
 }
 
 fn running_among(launched: [Process], span: Span) -> List<Process> {

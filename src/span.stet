@@ -12,6 +12,8 @@ pub fn Span.length(self) -> Int { @to - @from }
 
 pub fn Span.widened(self, margin: Int) -> Span { Span { from: @from - margin, to: @to + margin } }
 
+pub fn Span.shifted(self, delay: Int) -> Span { Span { from: @from + delay, to: @to + delay } }
+
 pub fn Span.has(self, moment: Int) -> Bool { @from <= moment < @to }
 
 pub fn Span.overlaps(self, other: Span) -> Bool { @from < other.to and other.from < @to }
