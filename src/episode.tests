@@ -323,3 +323,14 @@ test "the busiest site is named for a burst of two minutes, and not listed as su
   expect found.blamed() == [["shop"]]
   expect found.slowed() == [["blog"]]
 }
+
+test "a nightly job that starts running every ten minutes is named for the pileup" {
+  var text = log_of(traffic("blog", Span { from: 0, to: 5 * day }, 60, second, 1), 5 * day)
+  starts = List.filled_by(3, night => night * 86_400 + 7200)
+    + List.filled_by(30, i => 3 * 86_400 + 7200 + i * 600)
+  for start in starts { text.add("video,{start + 3600},3600,3600,1000,encode\n") }
+
+  found = analyze(text)
+  expect found.piled() == [[("video", 10 * minute)]]
+  expect found.blamed() == [["video"]]
+}
