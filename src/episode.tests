@@ -1,6 +1,7 @@
 // These tests put whole simulated days through the analysis.
 import random
 import ./log { Builder, ProcessLog }
+import ./process { Resource }
 import ./report
 import ./simulation { Launch, cores, job, log_of, traffic }
 import ./span { Span, day, hour, minute, second }
@@ -10,13 +11,13 @@ const half_day = Span { from: 0, to: 12 * hour }
 
 data Findings { log: ProcessLog, episodes: List<Episode> }
 
-fn analyze(text: Str) -> Findings {
+fn analyze(text: Str, server: Server = machine) -> Findings {
   var builder = Builder.new()
   builder.add_file(add => for line in text.lines() { add(line) })
   records = builder.finish()
   covered = coverage.measure(records.accounts, none) else panic("it has records")
   load = timeline.rebuild(records.accounts, minute)
-  Findings { episodes: find_all(records.accounts, load, covered, machine), log: records }
+  Findings { episodes: find_all(records.accounts, load, covered, server), log: records }
 }
 
 fn Findings.blamed(self) -> List<List<Text>> {
@@ -333,4 +334,35 @@ test "a nightly job that starts running every ten minutes is named for the pileu
   found = analyze(text)
   expect found.piled() == [[("video", 10 * minute)]]
   expect found.blamed() == [["video"]]
+}
+
+type HoursApart = Int where 3 <= it <= 24
+type MinutesApart = Int where 2 <= it <= 45
+
+// From 06:00 to 12:00 on the third day the job runs more often, and its runs pile up until then.
+test "a job is named whenever it piles up by running several times as often as usual" (
+  usually: HoursApart,
+  now: MinutesApart,
+  resource: Resource,
+) {
+  rush = Span { from: 54 * 3600, to: 60 * 3600 }
+  added = List.filled_by(rush.length().ceil_div(now * 60), i => rush.from + i * now * 60)
+  cpu = if resource is :cpu { 10 * 3600 * cores / added.size } else { 1 }
+  memory = if resource is :memory { 8_000_000 / added.size } else { 1 }
+
+  var text = log_of(traffic("blog", Span { from: 0, to: 4 * day }, 12, second, 1), 4 * day)
+  for start in 0..90 * 3600 by usually * 3600 {
+    if not rush.has(start) { text.add("mail,{start + cpu},{cpu},{cpu},{memory},job\n") }
+  }
+
+  for start in added {
+    text.add("mail,{rush.to + 3600},{rush.to + 3600 - start},{cpu},{memory},job\n")
+  }
+
+  server = Server {
+    ..machine,
+    processes: if resource is :processes { added.size / 2 } else { none },
+  }
+
+  expect analyze(text, server).blamed() == [["mail"]]
 }
