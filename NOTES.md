@@ -61,8 +61,11 @@ Contributors
 - Only processes that ran during the overload count, however long before it they were launched.
 - Where an episode covers just part of a window, they're set against the part of the usual work that
   would have run then, going by the dozen nearest calm windows. That's the report's "usually".
-- A fifth more than usual, and one more of the account's ordinary processes, aren't yet extra. A
-  lone ordinary process never is.
+- A fifth more than usual, and one more of the account's ordinary processes, aren't yet extra. Nor
+  is a lone ordinary process.
+- There's no room for that process if, in the three hours around it, the account launched more into
+  the overload than twice its busiest three hours, and one process. Those are the busiest that ran
+  wholly in calm times, or that it matched in each third of the log.
 - An ordinary process is the median of those that ran wholly in calm times. Those that were launched
   in calm windows and ran into trouble count too, if that makes it bigger, but only up to a size that
   the account launched in each third of the log.

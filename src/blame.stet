@@ -145,7 +145,9 @@ fn find_surges(
   windows.dedup()
   var surges = List<Surge>()
   for window in windows {
-    if surge_in(account, habits, calm, resource, span, window) is some(surge) { surges.push(surge) }
+    one_more = habits.one_more(running, window, resource)
+    surge = surge_in(account, habits, calm, resource, span, window, one_more) else continue
+    surges.push(surge)
   }
 
   surges
@@ -158,6 +160,7 @@ fn surge_in(
   resource: Resource,
   span: Span,
   window: Int,
+  one_more: Demand,
 ) -> Surge? {
   claim if habits.is_of(account) and result is some(surge) {
     surge.window == window and surge.is_evidence(account, calm, resource, span)
@@ -174,7 +177,7 @@ fn surge_in(
   others = demand_in(account, window).beyond(demand)
   rest = usual_rest(account, calm, span, window).at_most(others).at_most(usual)
   counted = demand.plus(rest)
-  allowed = allowance(usual, habits.typical_process, counted.launches, resource)
+  allowed = allowance(usual, one_more, counted.launches, resource)
   if counted.on(resource) <= allowed { return none }
 
   proof part_of_window(account.processes, processes, resource, window, span)
@@ -187,8 +190,7 @@ fn surge_in(
   }
 
   is_routine = habits.routine(calm, window) is some(routine)
-    and counted.on(resource)
-      <= allowance(routine, habits.typical_process, counted.launches, resource)
+    and counted.on(resource) <= allowance(routine, one_more, counted.launches, resource)
   Surge {
     window,
     processes,

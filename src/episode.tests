@@ -364,5 +364,6 @@ test "a job is named whenever it piles up by running several times as often as u
     processes: if resource is :processes { added.size / 2 } else { none },
   }
 
-  expect analyze(text, server).blamed() == [["mail"]]
+  // The load may dip when a usual run ends, which makes two episodes.
+  expect Set.of(analyze(text, server).blamed()).keys() == [["mail"]]
 }

@@ -2,10 +2,11 @@
 part proofs/habits
 
 import ./account { Account }
-import ./calm { Calm, rhythms, window_at, window_of, window_span }
+import ./calm { Calm, rhythms, window_at, window_length, window_of, window_span }
 import ./pace { Pace }
 import ./process { Process, Resource }
 import ./ranks
+import ./span { hour }
 import ./tally { BusyWindows }
 
 // What some processes asked of the server. How long they lasted plays no part in it.
@@ -94,9 +95,13 @@ spec fn is_percentile(found: Int, demands: [Demand], resource: Resource, percent
     and 100 * demands.count(demand => demand.on(resource) < found) < percent * demands.size
 }
 
+// How often an account launches things is judged over this long.
+const spell = 3 * hour
+
 pub type Habits {
   launched: Map<Int, Demand>,  // By window, leaving out those in which it launched nothing.
   pub readonly typical_process: Demand,  // Nothing, if calm times don't show one.
+  busiest_spell: Demand,  // The most that it's known to launch in a spell.
   pub readonly pace: Pace?,
   pub readonly busy_windows: BusyWindows,
 }
@@ -177,6 +182,7 @@ pub fn Habits.learn(account: Account, calm: Calm) -> Habits {
   Habits {
     launched: by_window(account.processes),
     typical_process,
+    busiest_spell: busiest_spell(untroubled).at_least(steady_spell(account, calm)),
     pace: Pace.of(untroubled),
     busy_windows: BusyWindows(account),
   }
@@ -191,6 +197,40 @@ fn steady_size(account: Account, calm: Calm) -> Demand {
   })
 
   percentile(largest, 1) else Demand {}
+}
+
+// The most that the account launched in a spell in each third of the log, however long it lasted.
+fn steady_spell(account: Account, calm: Calm) -> Demand {
+  busiest = calm.thirds.map(third => busiest_spell(account.launched_in(third.widened(spell / 2))))
+  percentile(busiest, 1) else Demand {}
+}
+
+// The processes are in order of launch.
+fn busiest_spell(processes: [Process]) -> Demand {
+  var most = Demand {}, recent = Demand {}, oldest = 0
+  for process in processes {
+    recent = recent.plus(Demand.of([process]))
+    while processes[oldest].start() <= process.start() - spell {
+      recent = recent.beyond(Demand.of([processes[oldest]]))
+      oldest += 1
+    }
+
+    most = most.at_least(recent)
+  }
+
+  most
+}
+
+// The ordinary process that a window may have on top of what's usual, or nothing. One more in
+// window after window would add up, so there's none once the account has doubled its busiest spell.
+// A lower limit would catch launches that merely bunch up by chance.
+// `running` has the processes that ran during the overload, in order of launch.
+pub fn Habits.one_more(self, running: [Process], window: Int, resource: Resource) -> Demand {
+  middle = window_span(window).from + window_length / 2
+  first = running.partition_point(process => process.start() < middle - spell / 2)
+  end = running.partition_point(process => process.start() < middle + spell / 2)
+  allowed = 2 * @busiest_spell.on(resource) + with_leeway(@typical_process.on(resource))
+  if Demand.of(running[first..end]).on(resource) <= allowed { @typical_process } else { Demand {} }
 }
 
 fn median_size(batches: [[Process]]) -> Demand {
