@@ -367,3 +367,25 @@ test "a job is named whenever it piles up by running several times as often as u
   // The load may dip when a usual run ends, which makes two episodes.
   expect Set.of(analyze(text, server).blamed()).keys() == [["mail"]]
 }
+
+// The job's runs hang until `hang` ends, and then hold all of the memory. The account also serves
+// small requests, which are most of its processes.
+fn blamed_for_hang(starts: [Int], hang: Span, end: Int) -> List<Text> {
+  var text = log_of(traffic("mail", Span { from: 0, to: end }, 12, second, 1), end)
+  memory = 4_000_000 / max(starts.count(start => hang.has(start)), 2)
+  for start in starts {
+    exit = if hang.has(start) { hang.to } else { start + 10 * second }
+    text.add("mail,{exit / second},{(exit - start) / second},2,{memory},fetch.sh\n")
+  }
+
+  analyze(text).blamed().join([])
+}
+
+fn every_period(period: Int, span: Span) -> List<Int> {
+  List.filled_by(span.length().ceil_div(period), i => span.from + i * period)
+}
+
+test "a job that hangs isn't blamed though its account's other processes are smaller" {
+  starts = every_period(each(50, 70, 300) * minute, Span { from: 0, to: day })
+  expect blamed_for_hang(starts, Span { from: 8 * hour, to: 16 * hour }, day) == []
+}
