@@ -389,3 +389,32 @@ test "a job that hangs isn't blamed though its account's other processes are sma
   starts = every_period(each(50, 70, 300) * minute, Span { from: 0, to: day })
   expect blamed_for_hang(starts, Span { from: 8 * hour, to: 16 * hour }, day) == []
 }
+
+type AnyPeriod = Int where 1 <= it <= 360
+type Days = Int where 1 <= it <= 3
+type Hour = Int where 0 <= it <= 24
+
+test "a job with any period is never blamed for hanging, whatever else its account runs" (
+  minutes: AnyPeriod,
+  days: Days,
+  ends: (Hour, Hour),
+) {
+  end = days * day
+  hang = Span { from: min(ends.0, ends.1) * days * hour, to: max(ends.0, ends.1) * days * hour }
+  starts = every_period(minutes * minute, Span { from: 5 * minute, to: end - minute })
+  expect blamed_for_hang(starts, hang, end) == []
+}
+
+test "a job that has kept its beat for only three hours is spared, and a newer one isn't" {
+  hang = Span { from: 15 * hour, to: 21 * hour }
+  runs_before = each(0, 2, 5)
+  starts = every_period(50 * minute, Span { ..hang, from: hang.from - runs_before * 50 * minute })
+  expect blamed_for_hang(starts, hang, day) == if runs_before == 5 { [] } else { ["mail"] }
+}
+
+test "runs on top of a job's beat are blamed" (minutes: MinutesApart) {
+  hang = Span { from: 8 * hour, to: 16 * hour }
+  usual = every_period(70 * minute, Span { from: 0, to: day })
+  added = usual.filter(start => hang.has(start)).map(start => start + (minutes - 2) * minute)
+  expect blamed_for_hang(usual + added, hang, day) == ["mail"]
+}
