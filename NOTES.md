@@ -5,9 +5,6 @@
   unseen. But that can break rule 2. In a log of two days, if a job at 22:00 takes three hours on the
   first night, the tail grows to cover its only other run, and it's named. A shorter `--tail` or a
   longer log spares it.
-- **Is a job that fits no rhythm extra, in a log with no other days?** It's spared only as one more
-  ordinary process. So if most of its account's processes are smaller, a job that runs every 80
-  minutes can be named when it hangs, against rule 2.
 - **Does rule 2 cover an account that did launch extra, but harmlessly?** It doesn't. If those
   launches last longer and so run into an overload, they can get it named.
 - **Should a different command count as different work?** It doesn't: runs are recognized by their
@@ -55,6 +52,9 @@ Usual behavior
   it isn't incomplete. For this, a tail counts for at most a quarter of the log.
 - What's usual for a window is the highest upper quartile among the calm windows in step with it, by
   ten minutes, by 1, 2, 3, 4, 6, 8 or 12 hours, by the day or by the week.
+- A job with any other period, of whole minutes up to six hours, has a rhythm of its own if each run
+  starts within 3 seconds of it. It needs three runs in a row, and three hours' worth, clear of any
+  episode. Or else it has to keep the beat through the whole log, and not start an episode each time.
 - With no calm window to compare with, nobody is named, and the report says why.
 
 Contributors

@@ -7,6 +7,7 @@
 part proofs/blame
 
 import ./account { Account }
+import ./beat
 import ./calm {
   Calm, day_offsets, rhythms, week_offsets, window_at, window_length, window_of, window_span,
 }
@@ -147,7 +148,7 @@ fn find_surges(
   for window in windows {
     one_more = habits.one_more(running, window, resource)
     surge = surge_in(account, habits, calm, resource, span, window, one_more) else continue
-    surges.push(surge)
+    if after_beat(account, calm, resource, span, surge) is some(left) { surges.push(left) }
   }
 
   surges
@@ -216,6 +217,22 @@ fn usual_rest(account: Account, calm: Calm, span: Span, window: Int) -> Demand {
   })
 
   habits.percentile(missed, 25) else Demand {}
+}
+
+// Judges a surge again, in case its heaviest process is a job that keeps a beat of its own.
+fn after_beat(
+  account: Account,
+  calm: Calm,
+  resource: Resource,
+  span: Span,
+  surge: Surge,
+) -> Surge? {
+  claim if result is some(left) { surge.is_same_work(left) }
+
+  heaviest = surge.processes.max_by(process => process.usage(resource, span))
+    else panic("a surge has processes")
+  usual = beat.usual_with(account, calm, resource, heaviest) else return surge
+  surge.after_move(usual, resource)
 }
 
 // Judges the surges again, allowing for the usual work that moved into their windows.

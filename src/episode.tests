@@ -412,9 +412,19 @@ test "a job that has kept its beat for only three hours is spared, and a newer o
   expect blamed_for_hang(starts, hang, day) == if runs_before == 5 { [] } else { ["mail"] }
 }
 
-test "runs on top of a job's beat are blamed" (minutes: MinutesApart) {
+test "a second run is blamed though it starts with the one that's on the beat" {
   hang = Span { from: 8 * hour, to: 16 * hour }
   usual = every_period(70 * minute, Span { from: 0, to: day })
-  added = usual.filter(start => hang.has(start)).map(start => start + (minutes - 2) * minute)
-  expect blamed_for_hang(usual + added, hang, day) == ["mail"]
+  expect blamed_for_hang(usual + usual.filter(start => hang.has(start)), hang, day) == ["mail"]
+}
+
+test "a job that hangs from the log's start is spared, however few or many its runs are" {
+  starts = every_period(each(9, 359) * minute, Span { from: 5 * minute, to: day - minute })
+  expect blamed_for_hang(starts, Span { from: 0, to: 18 * hour }, day) == []
+}
+
+test "a job that swamps the server on each beat is still named" {
+  runs = job("sync", Span { from: 20 * minute, to: day - hour }, 70 * minute, 3 * minute)
+  launches = traffic("sync", Span { from: 0, to: day }, 60, second, 1) + runs + runs + runs + runs
+  expect analyze(log_of(launches, day)).blamed() == List.filled(runs.size, ["sync"])
 }

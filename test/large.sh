@@ -33,6 +33,15 @@ awk 'BEGIN {
 "$PROGRAM" report log.csv workers.csv --cores 8 --memory 16G > report
 test "$(grep 'its extra load' report | awk '{ print $1 }')" = 'u7:'
 
+# u3 starts a long process every ten seconds for ten days, so any period seems to be its beat.
+awk 'BEGIN {
+  print "account,exit,duration,cpu,memory_kb"
+  for (t = 2 * 86400; t < 12 * 86400; t += 10) printf "u3,%d,100,100,1000\n", 1799020800 + t + 100
+}' > endless.csv
+
+timeout 30 "$PROGRAM" report log.csv endless.csv --cores 8 > report
+test "$(grep 'its extra load' report | awk '{ print $1 }')" = 'u3:'
+
 # In microseconds, the CPU time is 1,209,600 × 1,000,001 + 1,800 × 7,000,000.
 "$PROGRAM" timeline log.csv --step 7s > timeline.csv
 total=$(awk -F, 'NR > 1 { sub(/\./, "", $3); sum += $3 } END { printf "%.0f", sum }' timeline.csv)

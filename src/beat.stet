@@ -1,0 +1,90 @@
+// Finds what's usual for a scheduled job whose period fits none of the fixed rhythms, by following
+// its own launches.
+import ./account { Account }
+import ./calm { Calm, window_at, window_length, window_span }
+import ./habits { Demand, demand_in }
+import ./process { Process, Resource }
+import ./span { Span, day, hour, minute, second }
+
+// A quicker job is in every window, and a slower one is left to the rules for moved work.
+const shortest_period = 6 * minute
+const longest_period = 6 * hour
+
+// How far from its beat a run may start, and how far the beat is followed in each direction.
+const tolerance = 3 * second
+const reach = 7 * day
+
+const fewest_runs = 3
+
+// In a long flood, every period finds runs to follow. The search ends after this many false ones.
+const most_false_runs = 2000
+
+// How long a job has to run without trouble before it's no longer new.
+const least_history = 3 * hour
+
+// What the account usually launches in the windows in which this run's job runs. It's none unless
+// the run keeps to an established beat.
+pub fn usual_with(account: Account, calm: Calm, resource: Resource, run: Process) -> Demand? {
+  var false_runs = 0
+  for period in shortest_period..=longest_period by minute {
+    runs = follow(account, resource, run, -period).reversed()
+      + [run]
+      + follow(account, resource, run, period)
+    witnesses = witnesses_among(runs, period, calm) else {
+      false_runs += runs.size
+      if false_runs > most_false_runs { break }
+      continue
+    }
+
+    // A job with a short period falls into some windows twice.
+    own = window_at(run.start())
+    count = runs.count(other => window_at(other.start()) == own)
+    peers = witnesses
+      .map(other => window_at(other.start()))
+      .chunks_by(window => window)
+      .filter(same => same.size >= count and same[0] != own)
+    return habits.percentile(peers.map(same => demand_in(account, same[0])), 75)
+  }
+
+  none
+}
+
+// The launches of at least half this run's size that follow it by one step after another.
+fn follow(account: Account, resource: Resource, run: Process, step: Int) -> List<Process> {
+  size = Demand.of([run]).on(resource)
+  var runs = List<Process>(), start = run.start()
+  while (start - run.start()).abs() < reach {
+    due = Span { from: start + step, to: start + step + 1 }.widened(tolerance)
+    next = account.launched_in(due)
+        .first_where(other => 2 * Demand.of([other]).on(resource) >= size)
+      else break
+    runs.push(next)
+    start = next.start()
+  }
+
+  runs
+}
+
+// The runs that show what's usual for the job, or none if it isn't established. They're in order.
+fn witnesses_among(runs: [Process], period: Int, calm: Calm) -> List<Process>? {
+  if runs.size < fewest_runs { return none }
+
+  // They have to be in a row, or runs that were added between a job's own would make a new beat.
+  stretches = runs.split_where(run => not calm.is_untroubled(run.span()))
+  history = stretches.filter(in_a_row => {
+    in_a_row.size >= fewest_runs and in_a_row.size * period >= least_history
+  })
+
+  if not history.is_empty() { return history.flat_map(in_a_row => copy in_a_row) }
+
+  // Runs that hung vouch for each other only if they keep the beat through the whole log, and if
+  // the job doesn't bring trouble each time that it starts.
+  kept =
+    Span { from: runs[0].start(), to: runs[runs.size - 1].start() }.widened(period + window_length)
+  is_throughout = not calm.would_record(kept.from) and not calm.would_record(kept.to)
+  can_be_harmless = runs.any(run => {
+    calm.is_untroubled(run.span()) or calm.is_untroubled(window_span(window_at(run.start())))
+  })
+
+  if is_throughout and can_be_harmless { copy runs } else { none }
+}
