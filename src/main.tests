@@ -356,3 +356,16 @@ test "a job that overloads the server every night is still named" with scenarios
     }
   })
 }
+
+test "a slowed job is spared though it stretches the tail over its other run" with scenarios {
+  with_tool(() => {
+    var text = copy header
+    for start in 0..2 * one_day by 600 { text.add(row("shop", start + 300, 2, 1, 40_000, "")) }
+    text.add(row("video", 22 * 3600, 3 * 3600, 4500, 102_400, "ffmpeg").repeat(4))
+    text.add(row("studio", 22 * 3600, 3 * 3600, 3600, 102_400, "backup"))
+    text.add(row("studio", one_day + 22 * 3600, 3600, 3600, 102_400, "backup"))
+    printed = run_command("report --cores 2", input: text).stdout
+    expect printed.lines().filter(line => line.contains("its extra load"))
+      == ["    video: its extra load took 83% of CPU"]
+  })
+}
