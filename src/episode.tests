@@ -428,3 +428,35 @@ test "a job that swamps the server on each beat is still named" {
   launches = traffic("sync", Span { from: 0, to: day }, 60, second, 1) + runs + runs + runs + runs
   expect analyze(log_of(launches, day)).blamed() == List.filled(runs.size, ["sync"])
 }
+
+type Shift = Int where -18 <= it <= 18
+type SlowHours = Int where 1 <= it <= 12
+
+// The job runs for an hour on two days, and one of its runs is slowed. The log only just has the
+// other one's exit.
+test "usual work is spared however near an end of the log its other run is" (
+  margin: Tens,
+  slowed_for: SlowHours,
+  moved_by: Shift,
+) {
+  usual = each(day, 3 * day)
+  around = Span { from: usual + hour, to: usual + hour }.widened((margin + 1) * 10 * minute)
+  logged = Span {
+    from: min(around.from, 2 * day - 12 * hour),
+    to: max(around.to, 2 * day + 16 * hour),
+  }
+
+  seconds = slowed_for * 3600
+  exit = (2 * day + moved_by * 10 * minute) / second + seconds
+  text = log_of(traffic("blog", logged, 60, second, 1), logged.to)
+    + "video,{exit},{seconds},{seconds * cores},1000,ffmpeg\n"
+    + "backup,{exit},{seconds},3600,1000,tar\n"
+    + "backup,{(usual + hour) / second},3600,3600,1000,tar\n"
+  expect analyze(text).blamed() == [["video"]]
+}
+
+test "a flood in the tail doesn't excuse the same flood on the day before" {
+  days = Span { from: 0, to: day + 2 * hour + each(5, 15, 25, 60) * minute }
+  found = analyze(log_of(traffic("blog", days, 60, second, 1) + nightly_floods(2), days.to))
+  expect found.blamed()[0] == ["wiki"]
+}
