@@ -1,10 +1,6 @@
 # Notes
 
 ## Open questions
-- **May a run in the log's tail show what's usual?** It doesn't, since an overload there may be
-  unseen. But that can break rule 2. In a log of two days, if a job at 22:00 takes three hours on the
-  first night, the tail grows to cover its only other run, and it's named. A shorter `--tail` or a
-  longer log spares it.
 - **Does rule 2 cover an account that did launch extra, but harmlessly?** It doesn't. If those
   launches last longer and so run into an overload, they can get it named.
 - **Should a different command count as different work?** It doesn't: runs are recognized by their
@@ -79,6 +75,8 @@ Contributors
 Moved work
 - A run is usual if it started in a calm window on over a quarter of the days within a week, or of
   the same weekdays within five weeks. Days on which it started in an overload don't count.
+- For this, a window near an end of the log is calm too, if no episode or buildup is seen in it. That
+  holds whether the run moved or is on time.
 - A moved run gets the fifth more than usual, but not the one more process. The report's "usually"
   includes it.
 - New work in the ten minutes that a run left is taken off what that run excuses.

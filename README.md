@@ -131,7 +131,7 @@ These are proved for every run that finishes, starting from the processes that w
 - For each account, resource and episode, one other day gives all the excuses. No stretch of time is
   excused more than the account really launched on that day, in calm windows within three hours of
   it. So a usual run can't count twice, or for more than its size. Whatever is over a fifth more than
-  its excuse stays extra.
+  its excuse stays extra. Near an end of the log, a window counts as calm if no overload is seen in it.
 - When two days' runs are paired, each has at most one partner. That the partner is from the other
   day and starts within three hours is checked on every call, and the limit above rests on that check.
 - Only tested: that moved work is found, and that the right runs are paired, so that a usual run which

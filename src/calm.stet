@@ -72,8 +72,9 @@ pub const rhythms = [
 pub type Calm {
   coverage: Coverage,
   observed: Set<Int>,
-  windows: Set<Int>,                // Those of the observed that are calm.
-  troubles: List<Span>,             // The overloads with their buildups, in order.
+  windows: Set<Int>,  // Those of the observed that are calm.
+  calm_looking: Set<Int>,  // Those too that would be calm, but for being near an end of the log.
+  troubles: List<Span>,  // The overloads with their buildups, in order.
   pub readonly thirds: List<Span>,  // Each has a third of the observed windows.
 }
 
@@ -82,7 +83,7 @@ pub type Calm {
 pub fn Calm.new(accounts: [Account], coverage: Coverage, take troubles: List<Span>) -> Calm {
   claim if are_in_order(old troubles) { result.is_of(accounts, coverage, old troubles) }
 
-  var observed = Set<Int>(), windows = Set<Int>()
+  var observed = Set<Int>(), windows = Set<Int>(), calm_looking = Set<Int>()
   launched_in = launch_windows(accounts)
   for window in launched_in {
     invariant every other: Int {
@@ -95,13 +96,29 @@ pub fn Calm.new(accounts: [Account], coverage: Coverage, take troubles: List<Spa
       }
     }
 
+    invariant every other: Int {
+      if are_in_order(troubles) {
+        calm_looking.has(other)
+          == (launched_in.has(other) and not _rest.has(other) and not is_troubled(troubles, other))
+      }
+    }
+
     span = window_span(window)
+    is_untroubled = not overlaps_any(troubles, span)
+    if is_untroubled { calm_looking.add(window) }
     if not coverage.is_representative(span) { continue }
     observed.add(window)
-    if not overlaps_any(troubles, span) { windows.add(window) }
+    if is_untroubled { windows.add(window) }
   }
 
-  Calm { coverage, observed, thirds: thirds_of(observed.keys().sorted()), windows, troubles }
+  Calm {
+    coverage,
+    observed,
+    thirds: thirds_of(observed.keys().sorted()),
+    windows,
+    calm_looking,
+    troubles,
+  }
 }
 
 fn launch_windows(accounts: [Account]) -> Set<Int> {
@@ -124,13 +141,11 @@ fn thirds_of(in_order: [Int]) -> List<Span> {
 }
 
 // Whether the calm windows are just those that have a launch, are representative, and have no
-// trouble.
+// trouble. To look calm, they needn't be representative.
 pub spec fn Calm.is_of(self, accounts: [Account], coverage: Coverage, troubles: [Span]) -> Bool {
   every window: Int {
-    @has(window)
-      == (has_launch_in(accounts, window)
-        and is_covered(coverage, window)
-        and not is_troubled(troubles, window))
+    is_quiet = has_launch_in(accounts, window) and not is_troubled(troubles, window)
+    @looks_calm(window) == is_quiet and @has(window) == (is_quiet and is_covered(coverage, window))
   }
 }
 
@@ -166,6 +181,12 @@ pub fn Calm.has(self, window: Int) -> Bool { @windows.has(window) }
 // The same for a proof's numbers, which have no limit.
 pub spec fn Calm.includes(self, window: Int) -> Bool {
   Int.min_value() <= window <= Int.max_value() and @has(window)
+}
+
+pub fn Calm.looks_calm(self, window: Int) -> Bool { @calm_looking.has(window) }
+
+pub spec fn Calm.includes_by_looks(self, window: Int) -> Bool {
+  Int.min_value() <= window <= Int.max_value() and @looks_calm(window)
 }
 
 pub fn Calm.is_untroubled(self, span: Span) -> Bool { not overlaps_any(@troubles, span) }

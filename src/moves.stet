@@ -1,4 +1,7 @@
 // Finds the work that an account also does on another day, at a somewhat different time.
+//
+// Here a window is calm if it looks calm. Near an end of the log some runs may be missing, but
+// those that were recorded still show what the account does.
 part proofs/moves
 
 import ./account { Account }
@@ -6,7 +9,7 @@ import ./calm { Calm, window_at, window_length, window_of, window_span }
 import ./habits { Demand, Habits, amount_in, requested, with_leeway }
 import ./pairing { Pairing, Role, Run, longest_move }
 import ./process { Process, Resource }
-import ./span { Span }
+import ./span { Span, day }
 import ./tally { Tally }
 
 // How far from the suspects runs are paired. One that's out of a suspect's reach still matters, as
@@ -51,7 +54,7 @@ spec fn given(demands: Map<Int, Demand>, resource: Resource, first: Int, end: In
 spec fn in_calm(account: Account, calm: Calm, resource: Resource, first: Int, end: Int) -> Int {
   account.processes.sum(process => {
     window = window_of(process.start())
-    if first <= window < end and calm.has(window) { process.request(resource) } else { 0 }
+    if first <= window < end and calm.looks_calm(window) { process.request(resource) } else { 0 }
   })
 }
 
@@ -86,13 +89,13 @@ pub fn Today.compare(
   }
 
   spans = @suspect_windows.map(window => window_span(window + offset))
-  if not spans.any(span => calm.observes_any_of(span.widened(longest_move))) { return none }
+  if not spans.any(span => is_logged(account, calm, span.widened(longest_move))) { return none }
 
   pairing = Pairing(@changed_runs(account, habits, calm, offset), @period)
   moves = moves_in(pairing)
   unmatched = unmatched_work(pairing, resource)
   launched = @launched_at(account, offset)
-  calm_moves = moves.filter(move => calm.has(move.from + offset))
+  calm_moves = moves.filter(move => calm.looks_calm(move.from + offset))
   usual = rearranged(only_calm(launched, calm, offset), calm_moves, copy unmatched, resource)
   other = OtherDay { offset, usual, routine: rearranged(launched, moves, unmatched, resource) }
   prove every window: Int {
@@ -103,6 +106,11 @@ pub fn Today.compare(
 
   proof is_backed(other, calm_moves, account, calm, resource)
   other
+}
+
+// Whether the log shows what the account did then. An old daemon's launch is no record of its day.
+fn is_logged(account: Account, calm: Calm, span: Span) -> Bool {
+  calm.observes_any_of(span) or account.launched_in(span).any(process => process.duration < day)
 }
 
 // The runs that are among the differences between today and the other day.
@@ -156,12 +164,13 @@ fn Today.launched_at(self, account: Account, offset: Int) -> Map<Int, Demand> {
 fn only_calm(launched: Map<Int, Demand>, calm: Calm, offset: Int) -> Map<Int, Demand> {
   claim every window, demand in result {
     launched.has(window)
-      and demand == if calm.includes(window + offset) { launched[window] } else { Demand {} }
+      and demand
+        == if calm.includes_by_looks(window + offset) { launched[window] } else { Demand {} }
   }
 
   var demands = Map<Int, Demand>()
   for window, demand in launched {
-    demands[window] = if calm.has(window + offset) { demand } else { Demand {} }
+    demands[window] = if calm.looks_calm(window + offset) { demand } else { Demand {} }
   }
 
   demands

@@ -3,7 +3,11 @@ part of moves
 
 proof fn one_window(account: Account, calm: Calm, resource: Resource, window: Int) {
   claim in_calm(account, calm, resource, window, window + 1)
-    == if calm.includes(window) { requested(account.processes, resource, window) } else { 0 }
+    == if calm.includes_by_looks(window) {
+      requested(account.processes, resource, window)
+    } else {
+      0
+    }
 }
 
 // No more left the window than was launched in it, and it has no more than what stayed or arrived.
