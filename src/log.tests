@@ -126,3 +126,12 @@ test "damaged input is read or refused, and never panics" (position: u16, new_by
     () => read(input).accounts.size catch _ { 0 },
   )
 }
+
+test "spaces are ignored in the header too, and around quotes" {
+  spaced = each(
+    "account,exit,duration,cpu,memory_kb,command \nann,60,1,2,3,sh",
+    "account, exit, duration, cpu, memory_kb, command\nann, 60, 1, 2, 3, sh",
+    "account,exit,duration,cpu,memory_kb,command\nann, 60, 1, 2, 3, \"sh\"",
+  )
+  expect read(spaced) == read("command,{header}sh,ann,60,1,2,3")
+}
