@@ -135,3 +135,41 @@ test "spaces are ignored in the header too, and around quotes" {
   )
   expect read(spaced) == read("command,{header}sh,ann,60,1,2,3")
 }
+
+data Dress { has_space_before: Bool, is_quoted: Bool, has_space_after: Bool }
+
+fn Dress.put_on(self, cell: Str) -> Text {
+  inner = if @is_quoted { "\"{cell}\"" } else { "{cell}" }
+  "{if @has_space_before { " " } else { "" }}{inner}{if @has_space_after { " " } else { "" }}"
+}
+
+const plain_columns = [
+  ("account", "ann"),
+  ("exit", "60"),
+  ("duration", "1"),
+  ("cpu", "2"),
+  ("memory_kb", "3"),
+  ("command", "sh"),
+]
+
+test "a log reads the same however its cells are written, and whatever other columns it has" (
+  dresses: [(Dress, Dress); 6],
+  others: List<Few>,
+  seed: u16,
+) {
+  var columns = List.filled_by(6, at => {
+    (dresses[at].0.put_on(plain_columns[at].0), dresses[at].1.put_on(plain_columns[at].1))
+  })
+
+  for other in others { columns.push(("other{other}", "7")) }
+
+  var rng = random.new(seed)
+  rng.shuffle(edit columns)
+  text = "{columns.map(column => column.0).join(",")}\n{columns.map(column => column.1).join(",")}"
+  expect read(text) == read("command,{header}sh,ann,60,1,2,3")
+}
+
+test "a column that's there twice is refused, and not guessed at" {
+  name = each("cpu", " cpu", "command", "command ")
+  expect read("{name},command,{header}5,sh,ann,60,1,2,3") fails BadLine { line: 1, .. }
+}
