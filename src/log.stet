@@ -11,7 +11,14 @@ pub data ProcessLog {
 
 pub data BadLine { line: Int, problem: Text }
 
-const required_columns: [Str; 5] = ["account", "exit", "duration", "cpu", "memory_kb"]
+// Other columns may share a name. `find_column` refuses that for those that are used.
+const format = csv.Options {
+  leniency: csv.Leniency { trim_around_quotes: true },
+  header_rules: csv.HeaderRules { duplicate_names: :first },
+}
+
+// Where each cell is in a file's rows.
+data Columns { account: Size, exit: Size, duration: Size, cpu: Size, memory: Size, command: Size? }
 
 // Collects the records of any number of files.
 pub type Builder { processes: Map<Text, List<Process>>, commands: Map<Text, Size> }
@@ -20,10 +27,10 @@ pub fn Builder.new() -> Builder { Builder { processes: Map(), commands: Map() } 
 
 // Adds one file. `each_line` passes the file's lines to the function that it's given.
 pub fn Builder.add_file<E>(edit self, each_line: fn(fn([u8]) fails BadLine) fails E | BadLine) {
-  var rows = csv.named_line_reader(',')
-  each_line(line => @add_result(rows.add_line(line), rows))
-  @add_result(rows.end(), rows)
-  if not rows.names.is_empty() { check_header(rows) }
+  var rows = csv.named_line_reader_with(format)
+  var columns: Columns? = none
+  each_line(line => @add_result(rows.add_line(line), rows, edit columns))
+  @add_result(rows.end(), rows, edit columns)
 }
 
 // Sorts everything, so that the order of the records leaves no trace.
@@ -44,46 +51,63 @@ pub fn Builder.finish(take self) -> ProcessLog {
   ProcessLog { accounts, commands }
 }
 
-fn Builder.add_result(edit self, outcome: csv.LineResult, rows: csv.LineReader) {
+fn Builder.add_result(
+  edit self,
+  outcome: csv.LineResult,
+  rows: csv.LineReader,
+  edit columns: Columns?,
+) {
+  if columns is none and not rows.names.is_empty() { columns = Columns.of(rows.names) }
   match outcome {
-    :row => @add_row(rows)
+    :row => @add_row(rows, columns else panic("the header comes first"))
     :need_input => {}
     :invalid(kind) => fail BadLine { line: rows.error_line(), problem: "{kind.message()}" }
   }
 }
 
-fn Builder.add_row(edit self, rows: csv.LineReader) {
-  account = cell(rows, "account")
+fn Builder.add_row(edit self, rows: csv.LineReader, columns: Columns) {
+  account = rows.row[columns.account].trim()
   if account.is_empty() {
     fail BadLine { line: rows.line, problem: "account is empty" }
   }
 
-  exit = parse_exit(cell(rows, "exit"))
+  exit = parse_exit(rows.row[columns.exit].trim())
     else fail bad_cell(rows, "exit", "a time from 1970 on, in RFC 3339 or Unix seconds")
-  duration = parse_lifetime(cell(rows, "duration"))
+  duration = parse_lifetime(rows.row[columns.duration].trim())
     else fail bad_cell(rows, "duration", "a number of seconds, from 0 to 100 years")
-  cpu = parse_cpu(cell(rows, "cpu"))
+  cpu = parse_cpu(rows.row[columns.cpu].trim())
     else fail bad_cell(rows, "cpu", "a number of seconds, from 0 to 100 years")
-  memory = parse_memory(cell(rows, "memory_kb"))
+  memory = parse_memory(rows.row[columns.memory].trim())
     else fail bad_cell(rows, "memory_kb", "a whole number of KiB, from 0 to 1 PiB")
 
   next_command = @commands.size
-  command = @commands.get_or_insert((rows.get("command") else "").trim(), next_command)
+  name = if columns.command is some(at) { rows.row[at].trim() } else { "" }
+  command = @commands.get_or_insert(name, next_command)
   @processes.get_or_insert(account, []).push(Process { exit, duration, cpu, memory, command })
 }
 
-fn check_header(rows: csv.LineReader) {
-  for column in required_columns {
-    if not rows.names.any(name => name == column) { fail missing_column(column) }
+fn Columns.of(header: [Text]) -> Columns {
+  Columns {
+    account: required_column(header, "account"),
+    exit: required_column(header, "exit"),
+    duration: required_column(header, "duration"),
+    cpu: required_column(header, "cpu"),
+    memory: required_column(header, "memory_kb"),
+    command: find_column(header, "command"),
   }
 }
 
-fn missing_column(column: Str) -> BadLine {
-  BadLine { line: 1, problem: "the header has no column named {column}" }
+fn required_column(header: [Text], column: Str) -> Size {
+  find_column(header, column)
+    else fail BadLine { line: 1, problem: "the header has no column named {column}" }
 }
 
-fn cell(rows: csv.LineReader, column: Str) -> Str {
-  (rows.get(column) else fail missing_column(column)).trim()
+fn find_column(header: [Text], column: Str) -> Size? {
+  if header.count(name => name.trim() == column) > 1 {
+    fail BadLine { line: 1, problem: "the header has two columns named {column}" }
+  }
+
+  header.find_where(name => name.trim() == column)
 }
 
 fn bad_cell(rows: csv.LineReader, column: Str, expected: Str) -> BadLine {
