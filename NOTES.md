@@ -28,7 +28,8 @@
 ## Other rules
 Reading
 - Times are kept to the microsecond, and finer digits are dropped. A duration of 0 counts as 1 µs.
-- Identical records are separate processes. Spaces around a cell are ignored, in the header too.
+- Identical records are separate processes. Spaces around a cell are ignored, in the header too,
+  but one outside a cell's quotes is refused.
 - A column that's used may appear only once. The whole log has to be UTF-8.
 - A duration or CPU time over 100 years, or memory over 1 PiB, is a bad record. A log that spans more
   than five million steps is refused, since one corrupt time could otherwise use up the memory.

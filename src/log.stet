@@ -12,10 +12,7 @@ pub data ProcessLog {
 pub data BadLine { line: Int, problem: Text }
 
 // Other columns may share a name. `find_column` refuses that for those that are used.
-const format = csv.Options {
-  leniency: csv.Leniency { trim_around_quotes: true },
-  header_rules: csv.HeaderRules { duplicate_names: :first },
-}
+const format = csv.Options { header_rules: csv.HeaderRules { duplicate_names: :first } }
 
 // Where each cell is in a file's rows.
 data Columns { account: Size, exit: Size, duration: Size, cpu: Size, memory: Size, command: Size? }

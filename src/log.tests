@@ -127,20 +127,24 @@ test "damaged input is read or refused, and never panics" (position: u16, new_by
   )
 }
 
-test "spaces are ignored in the header too, and around quotes" {
+test "spaces are ignored in the header too" {
   spaced = each(
     "account,exit,duration,cpu,memory_kb,command \nann,60,1,2,3,sh",
     "account, exit, duration, cpu, memory_kb, command\nann, 60, 1, 2, 3, sh",
-    "account,exit,duration,cpu,memory_kb,command\nann, 60, 1, 2, 3, \"sh\"",
   )
   expect read(spaced) == read("command,{header}sh,ann,60,1,2,3")
+}
+
+test "a space outside a cell's quotes is refused" {
+  expect read("{header}{each(" \"ann\"", "\"ann\" ")},60,1,2,3") fails BadLine { line: 2, .. }
 }
 
 data Dress { has_space_before: Bool, is_quoted: Bool, has_space_after: Bool }
 
 fn Dress.put_on(self, cell: Str) -> Text {
-  inner = if @is_quoted { "\"{cell}\"" } else { "{cell}" }
-  "{if @has_space_before { " " } else { "" }}{inner}{if @has_space_after { " " } else { "" }}"
+  spaced =
+    "{if @has_space_before { " " } else { "" }}{cell}{if @has_space_after { " " } else { "" }}"
+  if @is_quoted { "\"{spaced}\"" } else { spaced }
 }
 
 const plain_columns = [
