@@ -1,3 +1,4 @@
+import random
 import ./coverage { Coverage }
 
 const hang = Span { from: 8 * hour, to: 16 * hour }
@@ -40,4 +41,17 @@ test "a job's period may be up to six hours" {
   period = each(6 * hour, 6 * hour + minute)
   runs = List.filled_by(4, i => run_at(i * period))
   expect usual_launches(runs, runs[1]) == if period == 6 * hour { 1 } else { none }
+}
+
+// The test for chance can't be certain, so this counts its mistakes over fixed seeds.
+test "random traffic is seldom taken for a job, however busy it is" {
+  per_hour = each(3, 12, 60, 300, 2000)
+  mistakes = List.filled_by(40, seed => {
+    var rng = random.new(seed)
+    requests = List.filled_by(24 * per_hour, _ => run_at(rng.below(day)))
+    run = hung_at(15 * hour)
+    usual_launches(requests + [run], run)
+  })
+
+  expect mistakes.count(found => found is not none) <= 1
 }
