@@ -53,6 +53,7 @@ Usual behavior
 - A job with any other period, of whole minutes up to six hours, has a rhythm of its own if each run
   starts within 3 seconds of it. It needs three runs in a row, and three hours' worth, clear of any
   episode. Or else it has to keep the beat through the whole log, and not start an episode each time.
+  Among other launches of half its size or more, it needs more runs than chance could explain.
 - With no calm window to compare with, nobody is named, and the report says why.
 
 Contributors

@@ -16,6 +16,9 @@ const reach = 7 * day
 
 const fewest_runs = 3
 
+// How likely it may be that launches with no schedule kept to a period. Hundreds of them are tried.
+const greatest_chance = 0.000_001
+
 // In a long flood, every period finds runs to follow. The search ends after this many false ones.
 const most_false_runs = 2000
 
@@ -25,11 +28,16 @@ const least_history = 3 * hour
 // What the account usually launches in the windows in which this run's job runs. It's none unless
 // the run keeps to an established beat.
 pub fn usual_with(account: Account, calm: Calm, resource: Resource, run: Process) -> Demand? {
+  luck = chance_of_a_beat(account, resource, run)
+  if luck > 0.25 { return none }
+
   var false_runs = 0
   for period in shortest_period..=longest_period by minute {
     runs = follow(account, resource, run, -period).reversed()
       + [run]
       + follow(account, resource, run, period)
+    if luck.pow(F64(runs.size - 1)) > greatest_chance { continue }
+
     witnesses = witnesses_among(runs, period, calm) else {
       false_runs += runs.size
       if false_runs > most_false_runs { break }
@@ -49,14 +57,26 @@ pub fn usual_with(account: Account, calm: Calm, resource: Resource, run: Process
   none
 }
 
-// The launches of at least half this run's size that follow it by one step after another.
+fn could_be_same_job(run: Process, other: Process, resource: Resource) -> Bool {
+  2 * Demand.of([other]).on(resource) >= Demand.of([run]).on(resource)
+}
+
+// How often a launch would be on a beat by luck, going by the hour around the run.
+fn chance_of_a_beat(account: Account, resource: Resource, run: Process) -> F64 {
+  around = Span { from: run.start(), to: run.start() }.widened(hour / 2)
+  others = account.launched_in(around).count(other => {
+    (other.start() - run.start()).abs() > tolerance and could_be_same_job(run, other, resource)
+  })
+
+  F64(others) * F64(2 * tolerance) / F64(around.length())
+}
+
+// The launches that follow this run by one step after another.
 fn follow(account: Account, resource: Resource, run: Process, step: Int) -> List<Process> {
-  size = Demand.of([run]).on(resource)
   var runs = List<Process>(), start = run.start()
   while (start - run.start()).abs() < reach {
     due = Span { from: start + step, to: start + step + 1 }.widened(tolerance)
-    next = account.launched_in(due)
-        .first_where(other => 2 * Demand.of([other]).on(resource) >= size)
+    next = account.launched_in(due).first_where(other => could_be_same_job(run, other, resource))
       else break
     runs.push(next)
     start = next.start()

@@ -33,10 +33,10 @@ awk 'BEGIN {
 "$PROGRAM" report log.csv workers.csv --cores 8 --memory 16G > report
 test "$(grep 'its extra load' report | awk '{ print $1 }')" = 'u7:'
 
-# u3 starts a long process every ten seconds for ten days, so any period seems to be its beat.
+# u3 starts a long process every thirty seconds for ten days, so any period seems to be its beat.
 awk 'BEGIN {
   print "account,exit,duration,cpu,memory_kb"
-  for (t = 2 * 86400; t < 12 * 86400; t += 10) printf "u3,%d,100,100,1000\n", 1799020800 + t + 100
+  for (t = 2 * 86400; t < 12 * 86400; t += 30) printf "u3,%d,300,300,1000\n", 1799020800 + t + 300
 }' > endless.csv
 
 timeout 30 "$PROGRAM" report log.csv endless.csv --cores 8 > report
