@@ -1,6 +1,24 @@
 # Notes
 
 ## Open questions
+- **Is one huge process extra, on a busy site?** Not always. Memory is added up over ten minutes'
+  launches, so on a site with 2,400 requests of 40 MB an hour, a process of 3.7 GB is within the
+  fifth that's allowed. It can fill a 4 GB server with nobody named. Judging outsized processes on
+  their own would name it, but would change the proved rule on who may be named.
+- **Is a second run extra, if it starts when the job does at other times?** It passes, against rule 7.
+  A five-hourly job that ran at 10:00 yesterday may run at 10:00 today, on top of its 11:00 run. The
+  fewer days a log has, the more such times there are. Ruling it out would change the proved rule
+  that ten minutes which match the other days aren't extra.
+- **How much history does rule 2 need?** An account that only lasted longer can still be named if the
+  log doesn't show that its launches are usual: if they come at random and bunch up, or, in a log of
+  a day or less, if its job keeps no exact beat or has hardly run before. Naming nobody in such logs
+  would miss real culprits.
+- **Should a hole in the log be marked?** Only its two ends are. If a day's file is left out, that day
+  shows as idle and complete, and so does the time before it, which lacks its unfinished processes.
+- **Should a command that isn't UTF-8 stop the report?** It does, by rule 6, with its line number. But
+  customers choose those names, so one of them could do that on purpose.
+- **Should a repeated file or a last line that's cut short be refused?** Neither is noticed, if the
+  line still reads as a record. A file that's given twice doubles its load.
 - **Does rule 2 cover an account that did launch extra, but harmlessly?** It doesn't. If those
   launches last longer and so run into an overload, they can get it named.
 - **Should a different command count as different work?** It doesn't: runs are recognized by their

@@ -91,7 +91,9 @@ usual than a few hours do.
 In an overload everyone has more processes running, so that isn't evidence. Instead, each account's
 launches, with their CPU time and memory, are counted in the ten minutes in which they *started*.
 They're compared with the account's calm periods nearby, and at the same time in other hours, days
-and weeks. An account is named if its excess took up at least 5% of a resource that was short.
+and weeks. An account is named if it launched over a fifth more than usual, and the excess took up at
+least 5% of a resource that was short. So on a very busy site, a brief burst or one huge process can
+go unnamed. NOTES.md starts with the known cases in which blame is missed or misplaced.
 
 An overload also delays whatever waits for a slowed process, and some jobs don't keep to the clock.
 So **an account's usual work isn't extra just because it starts up to three hours earlier or later
@@ -106,6 +108,7 @@ These are proved for every run that finishes, starting from the processes that w
 
 **The rebuilt load**
 - The timeline adds up to exactly the processes' CPU time, memory over time and running time.
+  `timeline` prints the CPU time in full, and rounds the other two.
 - Each slot has just what was used during it. Memory and running time are exact, and each process's
   CPU time is within a microsecond of an even pace.
 - Every slot whose rebuilt load reaches the threshold is in an episode, and episodes don't overlap.
@@ -114,17 +117,19 @@ These are proved for every run that finishes, starting from the processes that w
 
 **Blame**
 - An account is named only for ten minutes in which it launched over a fifth more processes, CPU time
-  or memory than in three quarters of the calm windows that are in step with them, in every rhythm
-  that NOTES.md lists. Which windows are calm is proved too. The launches that are held against it are
+  or memory than in three quarters of the calm windows that are in step with them, in every fixed
+  rhythm that NOTES.md lists. Which windows are calm is proved too. The launches that are held against it are
   just those from these minutes that ran during the overload.
 - That test ignores durations. However long an account's processes are made to last, it can be named
   only for ten minutes that were extra before, **as long as the same windows are calm.** Longer
-  processes can change which are, and NOTES.md has a case in which that gets an account named.
+  processes can change which are, and can carry launches that were extra but harmless into an
+  overload. So the brief's rule, that lasting longer never gets an account named, isn't proved whole.
 - Ten minutes aren't extra if the account launched at least as much at that time on each day within a
   week on which that time was calm, and there's such a day.
 - No account is listed as both a contributor to an episode and one that suffered from it.
-- Only tested: that the rhythms are those in NOTES.md, and the allowance for one more ordinary process,
-  which is what spares a job whose period doesn't fit a rhythm, even when its runs hang.
+- Only tested: that the fixed rhythms are those in NOTES.md, and the two allowances that spare a job
+  whose period fits none of them, even when its runs hang. Those are one more ordinary process, and
+  the job's own beat. That they don't hide extra work is only tested too.
 
 **Moved work**
 - Allowing for moved work never puts another ten minutes under suspicion.
@@ -135,7 +140,7 @@ These are proved for every run that finishes, starting from the processes that w
 - When two days' runs are paired, each has at most one partner. That the partner is from the other
   day and starts within three hours is checked on every call, and the limit above rests on that check.
 - Only tested: that moved work is found, and that the right runs are paired, so that a usual run which
-  also ran today excuses no second one. NOTES.md has a case in which it sometimes does.
+  also ran today excuses no second one. NOTES.md has two cases in which it can.
 
 **Incomplete periods**
 - The log's ends are its first and last exits. The tail is the one that you set, or else at least five
@@ -150,4 +155,6 @@ share and the 5% floor, finding who suffered, recognizing scheduled jobs, the bu
 printing, and that each record is read once, in any order. Overflow is checked at run time.
 
 Ten million records took about 6 seconds and 700 MB. Looking for moved work adds some 15 ms for each
-episode that names an account with 100,000 launches a day.
+episode that names an account with 100,000 launches a day. Rebuilding takes time for each step of each
+process, so a month of 2,000 workers that are always running takes a second with the default step,
+and over a minute with `--step 1s`.
