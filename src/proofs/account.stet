@@ -8,9 +8,13 @@ proof fn only_stretch(processes: [Process], first: Int, end: Int, keep: fn(Proce
 
   filter_none(processes[..first], keep)
   filter_all(processes[first..end], keep)
-  filter_none(processes[end..], keep)
+  filter_none(processes[end..], keep)  // Nothing after the stretch is kept either.
+
+  // The three parts are filtered one at a time.
   filter_join(processes[..first], processes[first..end], keep)
   filter_join(processes[..first] + processes[first..end], processes[end..], keep)
+
+  // Together they make the whole list.
   prove processes == processes[..first] + processes[first..end] + processes[end..]
 }
 
