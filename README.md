@@ -118,8 +118,8 @@ These are proved for every run that finishes, starting from the processes that w
 **Blame**
 - An account is named only for ten minutes in which it launched over a fifth more processes, CPU time
   or memory than in three quarters of the calm windows that are in step with them, in every fixed
-  rhythm that NOTES.md lists. Which windows are calm is proved too. The launches that are held against it are
-  just those from these minutes that ran during the overload.
+  rhythm that NOTES.md lists. Which windows are calm is proved too. The launches that are held
+  against it are just those from these minutes that ran during the overload.
 - That test ignores durations. However long an account's processes are made to last, it can be named
   only for ten minutes that were extra before, **as long as the same windows are calm.** Longer
   processes can change which are, and can carry launches that were extra but harmless into an
@@ -136,11 +136,12 @@ These are proved for every run that finishes, starting from the processes that w
 - For each account, resource and episode, one other day gives all the excuses. No stretch of time is
   excused more than the account really launched on that day, in calm windows within three hours of
   it. So a usual run can't count twice, or for more than its size. Whatever is over a fifth more than
-  its excuse stays extra. Near an end of the log, a window counts as calm if no overload is seen in it.
+  its excuse stays extra. Near an end of the log, a window counts as calm here if no overload is
+  seen in it.
 - When two days' runs are paired, each has at most one partner. That the partner is from the other
   day and starts within three hours is checked on every call, and the limit above rests on that check.
 - Only tested: that moved work is found, and that the right runs are paired, so that a usual run which
-  also ran today excuses no second one. NOTES.md has two cases in which it can.
+  also ran today excuses no second one. NOTES.md has two cases in which it does.
 
 **Incomplete periods**
 - The log's ends are its first and last exits. The tail is the one that you set, or else at least five
