@@ -369,3 +369,10 @@ test "a slowed job is spared though it stretches the tail over its other run" wi
       == ["    video: its extra load took 83% of CPU"]
   })
 }
+
+test "a file that's named twice is refused" with scenarios {
+  with_tool(() => {
+    expect run_command("report a.csv a.csv --cores 2")
+      == CommandResult { exit_code: 2, stderr: "swamped: a.csv is named twice\n" }
+  })
+}
