@@ -376,3 +376,26 @@ test "a file that's named twice is refused" with scenarios {
       == CommandResult { exit_code: 2, stderr: "swamped: a.csv is named twice\n" }
   })
 }
+
+type FileNumber = Int where 1 <= it <= 4
+
+// The files are copies of each other, since only their names count.
+test "each command reads its files if their names differ, and else names the first repeat" (
+  first: FileNumber,
+  rest: List<FileNumber>,
+) with scenarios {
+  names = ([first] + rest.first_items(4)).map(number => "{number}.csv")
+  repeat = List.filled_by(names.size, at => at).first_where(at => names[..at].has(names[at]))
+  with_tool(() => {
+    for name in names { scenarios.write_file(name, monday) }
+    for command in ["report --cores 2", "timeline", "running --at 0"] {
+      outcome = run_command("{command} {names.join(" ")}")
+      if repeat is some(at) {
+        expect outcome
+          == CommandResult { exit_code: 2, stderr: "swamped: {names[at]} is named twice\n" }
+      } else {
+        expect (outcome.exit_code, outcome.stderr) == (0, "")
+      }
+    }
+  })
+}
