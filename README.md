@@ -69,7 +69,7 @@ rebuilt load is therefore an estimate, and can pass 100%.
 | `--tail TIME` | How much of the log's end is incomplete. By default it's judged from how long the log's processes last, and is at least five minutes. |
 
 It exits with 0 whether or not there were overloads, 1 for a bad log, 2 for a bad option or a file
-that can't be read, and 3 if its output was lost.
+that can't be read or is named twice, and 3 if its output was lost.
 
 ## The log
 

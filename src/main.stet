@@ -69,12 +69,23 @@ fn read_into(edit builder: log.Builder, path: Path?, name: Str) {
   }
 }
 
+// A file that's read twice would double its load.
+fn refuse_repeats(files: [cli.File]) {
+  var names = Set<List<u8>>()
+  for file in files {
+    if not names.add(file.setting().exact_bytes()) {
+      fail bad_request("{file.text()} is named twice")
+    }
+  }
+}
+
 // Reads standard input if there are no files.
 fn read_log(files: [cli.File], tail: PositiveDuration?) -> (ProcessLog, Coverage) {
   claim if succeeds {
     result.1.describes(result.0.accounts, tail.map(length => length.micros()))
   }
 
+  refuse_repeats(files)
   var builder = log.Builder.new()
   if files.is_empty() { read_into(edit builder, none, "standard input") }
   for file in files { read_into(edit builder, file.path(), file.text()) }

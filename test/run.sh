@@ -25,6 +25,9 @@ expect_text out '1 process running'
 expect_exit 2 "$PROGRAM" running missing --at 400
 expect_text err 'no such file or folder'
 
+expect_exit 2 "$PROGRAM" running one.csv one.csv --at 400
+expect_text err 'one.csv is named twice'
+
 expect_exit 0 "$PROGRAM" --help
 expect_text out usage
 
