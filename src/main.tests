@@ -399,3 +399,16 @@ test "each command reads its files if their names differ, and else names the fir
     }
   })
 }
+
+test "a command that's cut off inside a letter is shown, and stops nothing" with scenarios {
+  with_tool(() => {
+    scenarios.write_file("cut.csv", concat([
+      "{header}cy,2027-01-04T10:01:00Z,9,9,1,r",
+      [0xc3],
+      "\n",
+    ]))
+    expect run_command("report a.csv cut.csv --cores 2").exit_code == 0
+    expect run_command("running a.csv cut.csv --at 2027-01-04T10:00:55Z").stdout
+      .ends_with("\ncy       2027-01-04 10:00:51      9s   1.00   1 KiB  r\u{fffd}\n")
+  })
+}
