@@ -177,3 +177,96 @@ test "a column that's there twice is refused, and not guessed at" {
   name = each("cpu", " cpu", "command", "command ")
   expect read("{name},command,{header}5,sh,ann,60,1,2,3") fails BadLine { line: 1, .. }
 }
+
+// Parts of a cell. Two in a row may make a whole letter, or a longer bad sequence.
+type Piece =
+  | letter
+  | accent
+  | replacement
+  | lead
+  | long_lead
+  | follower
+  | illegal
+  | comma
+  | quote
+  | line_break
+
+table bytes_of(piece: Piece) -> List<u8> {
+  :letter      => ['r']
+  :accent      => [0xc3, 0xa9]
+  :replacement => [0xef, 0xbf, 0xbd]
+  :lead        => [0xc3]
+  :long_lead   => [0xe2]
+  :follower    => [0x82]
+  :illegal     => [0xff]
+  :comma       => [',']
+  :quote       => ['"']
+  :line_break  => ['\n']
+}
+
+fn cell_of(pieces: [Piece]) -> List<u8> { concat(["a", pieces.flat_map(bytes_of), "z"]) }
+
+fn written(cell: [u8]) -> List<u8> {
+  if not cell.any(byte => byte is ',' | '"' | '\n') { return copy cell }
+  concat(["\"", cell.replace("\"", "\"\""), "\""])
+}
+
+test "any bytes are read in a command or an unused column, and only UTF-8 in an account" (
+  command: List<Piece>,
+  account: List<Piece>,
+  unused: List<Piece>,
+) {
+  name = cell_of(account.first_items(2))
+  cells = [cell_of(command), name, cell_of(unused)].map(cell => written(cell))
+  text = concat([
+    "command,account,other,exit,duration,cpu,memory_kb\n",
+    cells.join(","),
+    ",60,1,2,3\nzsh,zoe,,70,1,2,3",
+  ])
+
+  if name.utf8() is none {
+    expect read(text) fails BadLine { line: 2, .. }
+    return
+  }
+
+  log = read(text)
+  expect log.commands == [cell_of(command).utf8_lossy(), "zsh"]
+  expect log.accounts.map(found => found.name) == [name.utf8_lossy(), "zoe"]
+  expect log.accounts[0].processes
+    == [Process { exit: 60_000_000, duration: 1_000_000, cpu: 2_000_000, memory: 3 }]
+}
+
+// Each # stands for the first byte of a letter that was cut off.
+fn read_cut(text: Str) -> ProcessLog { read(text.bytes.replace("#", [0xc3])) }
+
+test "bytes that aren't UTF-8 are refused in the header, and in the other columns" {
+  problem = "{csv.ErrorKind.invalid_utf8.message()}"
+  expect read_cut("{each("other#", "command#")},{header}sh,ann,60,1,2,3") fails BadLine {
+    line: 1,
+    problem,
+  }
+
+  cells = each("ann#,60,1,2,3", "ann,60#,1,2,3", "ann,60,1#,2,3", "ann,60,1,2#,3", "ann,60,1,2,3#")
+  expect read_cut("command,{header}{each("sh", "r#")},{cells}") fails BadLine { line: 2, problem }
+}
+
+test "a record with such a command is refused for any other fault, as it would be without" {
+  record = each(
+    "ann,60,1,2,r#",
+    "ann,60,1,2,3,r#,4",
+    "ann,noon,1,2,3,r#",
+    "ann,60,1,2,3,r\"#",
+    "ann,60,1,2,3,r#\r",
+    "ann,60,1,2,3,\"r#\nx\"y",
+    "ann,60,1,2,3,\"r#",
+    "ann,60,1,2,3,r#{"x".repeat(1 << 20)}",
+  )
+
+  text = "account,exit,duration,cpu,memory_kb,command\n{record}"
+  expect fault_in(text) is not none and fault_in(text) == fault_in(text.replace("#", "e"))
+}
+
+fn fault_in(text: Str) -> BadLine? {
+  _ = read_cut(text) catch bad { return bad }
+  none
+}
