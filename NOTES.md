@@ -15,8 +15,6 @@
   would miss real culprits.
 - **Should a hole in the log be marked?** Only its two ends are. If a day's file is left out, that day
   shows as idle and complete, and so does the time before it, which lacks its unfinished processes.
-- **Should a command that isn't UTF-8 stop the report?** It does, by rule 6, with its line number. But
-  customers choose those names, so one of them could do that on purpose.
 - **Does rule 2 cover an account that did launch extra, but harmlessly?** It doesn't. If those
   launches last longer and so run into an overload, they can get it named.
 - **Should a different command count as different work?** It doesn't: runs are recognized by their
@@ -46,7 +44,8 @@ Reading
 - Times are kept to the microsecond, and finer digits are dropped. A duration of 0 counts as 1 µs.
 - Identical records are separate processes. Spaces around a cell are ignored, in the header too,
   but one outside a cell's quotes is refused.
-- A column that's used may appear only once. The whole log has to be UTF-8.
+- A column that's used may appear only once.
+- Commands that differ only in bytes that aren't UTF-8 count as the same command.
 - File names are compared as they're given, before any is read, so `a.csv` and `./a.csv` both count.
 - A duration or CPU time over 100 years, or memory over 1 PiB, is a bad record. A log that spans more
   than five million steps is refused, since one corrupt time could otherwise use up the memory.

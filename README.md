@@ -86,6 +86,9 @@ usual than a few hours do.
 | `memory_kb` | Its average memory, in whole KiB. |
 | `command` | Optional. It helps to tell a scheduled job from the account's other processes. |
 
+The log has to be UTF-8, except in `command` and in the columns that are ignored. A bad sequence in a
+command is shown as U+FFFD.
+
 ## How it assigns blame
 
 In an overload everyone has more processes running, so that isn't evidence. Instead, each account's

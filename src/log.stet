@@ -56,29 +56,45 @@ fn Builder.add_result(
 ) {
   if columns is none and not rows.names.is_empty() { columns = Columns.of(rows.names) }
   match outcome {
-    :row => @add_row(rows, columns else panic("the header comes first"))
+    :row => @add_row(rows.row, rows.line, columns else panic("the header comes first"))
     :need_input => {}
-    :invalid(kind) => fail BadLine { line: rows.error_line(), problem: "{kind.message()}" }
+    :invalid(:invalid_utf8) if columns is some(known) =>
+      @add_row(mended_row(rows, known), rows.line, known)
+    :invalid(kind) => fail bad_csv(rows.error_line(), kind)
   }
 }
 
-fn Builder.add_row(edit self, rows: csv.LineReader, columns: Columns) {
-  account = rows.row[columns.account].trim()
-  if account.is_empty() {
-    fail BadLine { line: rows.line, problem: "account is empty" }
+// Splits a row that isn't UTF-8, which the reader leaves whole. In the command and the unused
+// columns, each bad sequence becomes U+FFFD.
+fn mended_row(rows: csv.LineReader, columns: Columns) -> List<Text> {
+  // Latin-1 has a character for each byte, so every cell's own bytes can be had back.
+  parsed = csv.rows(Text.from_latin1(rows.raw_lines()), ',') catch e {
+    fail bad_csv(rows.line + e.line - 1, e.kind)
   }
 
-  exit = parse_exit(rows.row[columns.exit].trim())
-    else fail bad_cell(rows, "exit", "a time from 1970 on, in RFC 3339 or Unix seconds")
-  duration = parse_lifetime(rows.row[columns.duration].trim())
-    else fail bad_cell(rows, "duration", "a number of seconds, from 0 to 100 years")
-  cpu = parse_cpu(rows.row[columns.cpu].trim())
-    else fail bad_cell(rows, "cpu", "a number of seconds, from 0 to 100 years")
-  memory = parse_memory(rows.row[columns.memory].trim())
-    else fail bad_cell(rows, "memory_kb", "a whole number of KiB, from 0 to 1 PiB")
+  cells = parsed[0].map(cell => cell.char_list().map(char => u8(Int(char))))
+  if cells.size != rows.names.size { fail bad_csv(rows.line, :wrong_cell_count) }
+
+  strict = [columns.account, columns.exit, columns.duration, columns.cpu, columns.memory]
+  if strict.any(at => cells[at].utf8() is none) { fail bad_csv(rows.line, :invalid_utf8) }
+  cells.map(cell => cell.utf8_lossy())
+}
+
+fn Builder.add_row(edit self, cells: [Text], line: Int, columns: Columns) {
+  account = cells[columns.account].trim()
+  if account.is_empty() { fail BadLine { line, problem: "account is empty" } }
+
+  exit = parse_exit(cells[columns.exit].trim())
+    else fail bad_cell(line, "exit", "a time from 1970 on, in RFC 3339 or Unix seconds")
+  duration = parse_lifetime(cells[columns.duration].trim())
+    else fail bad_cell(line, "duration", "a number of seconds, from 0 to 100 years")
+  cpu = parse_cpu(cells[columns.cpu].trim())
+    else fail bad_cell(line, "cpu", "a number of seconds, from 0 to 100 years")
+  memory = parse_memory(cells[columns.memory].trim())
+    else fail bad_cell(line, "memory_kb", "a whole number of KiB, from 0 to 1 PiB")
 
   next_command = @commands.size
-  name = if columns.command is some(at) { rows.row[at].trim() } else { "" }
+  name = if columns.command is some(at) { cells[at].trim() } else { "" }
   command = @commands.get_or_insert(name, next_command)
   @processes.get_or_insert(account, []).push(Process { exit, duration, cpu, memory, command })
 }
@@ -107,8 +123,12 @@ fn find_column(header: [Text], column: Str) -> Size? {
   header.find_where(name => name.trim() == column)
 }
 
-fn bad_cell(rows: csv.LineReader, column: Str, expected: Str) -> BadLine {
-  BadLine { line: rows.line, problem: "{column} must be {expected}" }
+fn bad_csv(line: Int, kind: csv.ErrorKind) -> BadLine {
+  BadLine { line, problem: "{kind.message()}" }
+}
+
+fn bad_cell(line: Int, column: Str, expected: Str) -> BadLine {
+  BadLine { line, problem: "{column} must be {expected}" }
 }
 
 pub fn parse_exit(text: Str) -> ExitTime? {

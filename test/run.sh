@@ -28,6 +28,10 @@ expect_text err 'no such file or folder'
 expect_exit 2 "$PROGRAM" running one.csv one.csv --at 400
 expect_text err 'one.csv is named twice'
 
+printf 'account,exit,duration,cpu,memory_kb,command\nann,600,300,150,1024,r\303\n' > cut.csv
+expect_exit 0 "$PROGRAM" running --at 400 < cut.csv
+expect_text out "$(printf 'r\357\277\275')"
+
 expect_exit 0 "$PROGRAM" --help
 expect_text out usage
 
