@@ -99,10 +99,8 @@ test "the threshold and the process limit decide what's an overload" with scenar
 
 test "one account's timeline is marked by the ends of the whole log" with scenarios {
   with_tool(() => {
-    rows = run_command("timeline a.csv b.csv --account bo").stdout
-      .lines()[1..]
-      .map(row => "{row.cut_last(',').1 else ""}")
-    expect rows == ["no", "no", "yes"]
+    expect incomplete_column(run_command("timeline a.csv b.csv --account bo").stdout)
+      == ["no", "no", "yes"]
   })
 }
 
@@ -410,5 +408,39 @@ test "a command that's cut off inside a letter is shown, and stops nothing" with
     expect run_command("report a.csv cut.csv --cores 2").exit_code == 0
     expect run_command("running a.csv cut.csv --at 2027-01-04T10:00:55Z").stdout
       .ends_with("\ncy       2027-01-04 10:00:51      9s   1.00   1 KiB  r\u{fffd}\n")
+  })
+}
+
+fn request(start: Int) -> Text { row("shop", start, 2, 1, 40_000, "") }
+
+fn incomplete_column(timeline: Str) -> List<Text> {
+  timeline.lines()[1..].map(line => "{line.cut_last(',').1 else ""}")
+}
+
+test "a missing day is reported as a hole, and the episode before it is marked" with scenarios {
+  with_tool(() => {
+    days =
+      [0, 2].map(days => List.filled_by(144, i => request(days * one_day + 300 + i * 600)).join(""))
+    videos = row("video", one_day - 21 * 60, 1200, 1140, 100_000, "").repeat(2)
+    printed = run_command("report --cores 2", input: header + days.join(videos)).stdout
+    expect printed.contains("""
+      Incomplete: after 2027-01-03 23:35:02 (the last 20m), as running processes aren't recorded yet
+      Incomplete: 2027-01-01 23:39:00 to 2027-01-03 00:05:02, as nothing exited for 1d
+      Episodes:   1
+
+      Episode 1: 2027-01-01 23:39:00 to 2027-01-01 23:59:00 (20m) [INCOMPLETE]
+        Peak: 96% of CPU
+        It's near a hole in the log, so processes may be missing, even those of its cause.
+
+      """)
+    expect printed.contains("video: its extra load took 95% of CPU\n")
+  })
+}
+
+test "three hours between exits aren't a hole, and a second more is" with scenarios {
+  with_tool(() => {
+    input = header + [1800, 12_600, 14_580, 25_381, 34_200].map(exit => request(exit - 2)).join("")
+    expect incomplete_column(run_command("timeline --step 1h", input: input).stdout)
+      == ["yes", "no", "no", "yes", "yes", "yes", "yes", "yes", "no", "yes"]
   })
 }
