@@ -444,3 +444,70 @@ test "three hours between exits aren't a hole, and a second more is" with scenar
       == ["yes", "no", "no", "yes", "yes", "yes", "yes", "yes", "no", "yes"]
   })
 }
+
+// Times are in half hours, so that exits often tie or are exactly three hours apart.
+const half_hour = 1800
+type HalfHours = Int where 1 <= it <= 40
+type TailHalves = Int where 1 <= it <= 9
+
+fn date_at(half_hours: Int) -> Text {
+  show.date_and_clock((new_year + half_hours * half_hour) * 1_000_000)
+}
+
+// Each process keeps the one core busy for the half hour before its exit.
+test "each command marks just the periods that reach an end of the log or a hole" (
+  first: HalfHours,
+  rest: List<HalfHours>,
+  tail: TailHalves,
+  moment: HalfHours,
+) with scenarios {
+  others = rest.first_items(7)
+  input = header
+    + ([("ann", first)] + others.map(exit => ("bo", exit)))
+      .map(((name, exit)) => row(name, (exit - 1) * half_hour, half_hour, half_hour, 1, ""))
+      .join("")
+
+  exits = ([first] + others).sorted()
+  holes = List
+    .filled_by(exits.size - 1, at => (exits[at], exits[at + 1]))
+    .filter(((from, to)) => to - from > 6)
+
+  // What each half hour of the log is near.
+  near_end = List.filled_by(41, at => at < exits[0] or at >= exits[exits.size - 1] - tail)
+  marked =
+    List.filled_by(41, at => near_end[at] or holes.any(((from, to)) => from - tail <= at < to))
+  words: List<Text> = marked.map(is_marked => if is_marked { "yes" } else { "no" })
+
+  options = "--step 30m --tail {tail * 30}m"
+  with_tool(() => {
+    expect incomplete_column(run_command("timeline {options}", input: input).stdout)
+      == words[exits[0] - 1..exits[exits.size - 1]]
+    expect incomplete_column(run_command("timeline {options} --account ann", input: input).stdout)
+      == [words[first - 1]]
+    expect run_command(
+      "running {options} --at {new_year + moment * half_hour}",
+      input: input,
+    ).stdout.contains("[INCOMPLETE]") == marked[moment]
+
+    parts =
+      run_command("report {options} --cores 1", input: input).stdout.split_text("\nEpisode ").list()
+    expect parts[0].lines()[3..].first_items(holes.size).map(line => "{line.cut_text(" for ").0}")
+      == holes.map(
+        ((from, to)) => "Incomplete: {date_at(from - tail)} to {date_at(to)}, as nothing exited"
+      )
+    expect parts[0].count("Incomplete:") == 1 + holes.size
+
+    busy = Set.of(exits).keys().map(exit => exit - 1)
+    for part in parts[1..] {
+      start = busy.first_where(at => part.contains(": {date_at(at)} to "))
+        else panic("it starts with a process")
+      var end = start
+      while busy.has(end) { end += 1 }
+      is_marked = marked[start..end].has(true)
+      is_near_end = near_end[start..end].has(true)
+      expect part.contains("[INCOMPLETE]") == is_marked
+      expect part.contains("It's near an end of the log") == is_near_end
+      expect part.contains("It's near a hole in the log") == (is_marked and not is_near_end)
+    }
+  })
+}
