@@ -13,8 +13,6 @@
   log doesn't show that its launches are usual: if they come at random and bunch up, or, in a log of
   a day or less, if its job keeps no exact beat or has hardly run before. Naming nobody in such logs
   would miss real culprits.
-- **Should a hole in the log be marked?** Only its two ends are. If a day's file is left out, that day
-  shows as idle and complete, and so does the time before it, which lacks its unfinished processes.
 - **Does rule 2 cover an account that did launch extra, but harmlessly?** It doesn't. If those
   launches last longer and so run into an overload, they can get it named.
 - **Should a different command count as different work?** It doesn't: runs are recognized by their
@@ -32,7 +30,8 @@
 1. Spreading a process's usage over time neither loses nor invents any of it.
 2. An account whose processes merely lasted longer, with no extra launches or work, is never named
    as the cause, even when that delays its next ones by up to three hours.
-3. A period near the log's end is always marked incomplete.
+3. A period near the log's end is always marked incomplete, and no period that overlaps a hole is
+   shown as complete.
 4. Every period in which the rebuilt load overloads the server is part of an episode.
 5. An account is never both blamed for an episode and listed as having suffered from it.
 6. A record that can't be read is never skipped or guessed at, and the order of the records doesn't
@@ -54,6 +53,8 @@ Incomplete periods
 - The default tail is the longest of five minutes, the 99th percentile of durations, and the longest
   process that used at least 1% of a core. Processes from before the first record don't count.
 - The time before the first record is incomplete too, since what exited then is missing.
+- An episode is marked by its overload, and not by its buildup. If it's near both an end and a hole,
+  its remark names the end.
 - `timeline` and `running` mark the same periods as `report`.
 
 Episodes
@@ -63,7 +64,7 @@ Episodes
 Usual behavior
 - Windows are ten minutes long, and start 30 seconds before each tenth minute.
 - A window is calm if it's outside every episode and buildup, somebody launched something in it, and
-  it isn't incomplete. For this, a tail counts for at most a quarter of the log.
+  it isn't near an end of the log. For this, a tail counts for at most a quarter of the log.
 - What's usual for a window is the highest upper quartile among the calm windows in step with it, by
   ten minutes, by 1, 2, 3, 4, 6, 8 or 12 hours, by the day or by the week.
 - A job with any other period, of whole minutes up to six hours, has a rhythm of its own if each run

@@ -89,6 +89,11 @@ usual than a few hours do.
 The log has to be UTF-8, except in `command` and in the columns that are ignored. A bad sequence in a
 command is shown as U+FFFD.
 
+More than three hours between one exit and the next, in the whole log, is a *hole*, as when a day's
+file is left out. The time from one tail before that first exit until the next exit is incomplete,
+and all three commands mark what overlaps it. `report` also has an "Incomplete:" line for each hole.
+Holes change only the marks, and never who is named.
+
 ## How it assigns blame
 
 In an overload everyone has more processes running, so that isn't evidence. Instead, each account's
@@ -150,9 +155,11 @@ These are proved for every run that finishes, starting from the processes that w
 - The log's ends are its first and last exits. The tail is the one that you set, or else at least five
   minutes, and as long as any process that started within the log and used 1% of a core. Lengthening
   it for common idle processes is only tested.
-- An episode's heading, a row of `timeline` and the title of `running` are marked just when they reach
-  into the tail or start before the first record. That goes by the whole log, even with `--account`.
-  That each of those lines is then printed is only tested.
+- The holes are just the times of over three hours between one exit and the next.
+- An episode's heading, a row of `timeline` and the title of `running` are marked just when they start
+  before the first record, or reach into the tail, a hole or the tail's length before a hole. That
+  goes by the whole log, even with `--account`. That each of those lines is then printed is only
+  tested, as are the report's lines on holes, and that holes don't change who is named.
 
 Everything else is only tested: that the real culprit does get named (on a simulated server), its
 share and the 5% floor, finding who suffered, recognizing scheduled jobs, the buildup, the rest of the

@@ -1,7 +1,7 @@
 // Divides time into windows, and knows which of them show how accounts usually behave.
 import ./account { Account }
 import ./coverage { Coverage }
-import ./span { Span, are_in_order, day, hour, minute, second }
+import ./span { Span, are_in_order, day, hour, minute, overlaps_any, second }
 
 pub const window_length = 10 * minute
 
@@ -165,15 +165,6 @@ spec fn has_launch_in(accounts: [Account], window: Int) -> Bool {
   any account in accounts {
     any process in account.processes { window_of(process.start()) == window }
   }
-}
-
-fn overlaps_any(in_order: [Span], span: Span) -> Bool {
-  claim if are_in_order(in_order) {
-    result == any other in in_order { other.overlaps(span) }
-  }
-
-  next = in_order.get(in_order.partition_point(other => other.to <= span.from)) else return false
-  next.overlaps(span)
 }
 
 pub fn Calm.has(self, window: Int) -> Bool { @windows.has(window) }

@@ -1,11 +1,15 @@
 // Which part of the past the log can vouch for. A process is only recorded when it exits, so those
 // that were still running at the log's end are missing, as are those that exited before it began.
+// The same goes for each side of a hole, such as a day whose file was left out.
 import ./account { Account }
 import ./process { Process }
 import ./ranks
-import ./span { Span, minute }
+import ./span { Span, are_in_order, hour, minute, overlaps_any }
 
 const shortest_tail = 5 * minute
+
+// Any longer between one exit and the next is a hole.
+const longest_lull = 3 * hour
 
 pub type Tail = Int where it > 0
 
@@ -13,6 +17,25 @@ pub data Coverage {
   first_exit: Int,
   last_exit: Int,
   tail: Tail,  // How long before the last exit a missing process may have started.
+  holes: Holes = Holes {},
+}
+
+// Each hole is the time from one exit until the next.
+pub type Holes { pub readonly spans: List<Span> = [] }
+  claim are_in_order(@spans)
+
+// Whether two exits are over three hours apart, with none between them.
+pub spec fn is_hole(accounts: [Account], from: Int, to: Int) -> Bool {
+  to - from > 3 * hour
+    and has_exit_at(accounts, from)
+    and has_exit_at(accounts, to)
+    and every account in accounts {
+      every process in account.processes { not (from < process.exit < to) }
+    }
+}
+
+spec fn Holes.are_of(self, accounts: [Account]) -> Bool {
+  every hole: Span { @spans.has(hole) == is_hole(accounts, hole.from, hole.to) }
 }
 
 // Whether its ends are the earliest and the latest exit of these accounts' processes.
@@ -42,9 +65,10 @@ spec fn is_long_enough(tail: Int, accounts: [Account], first_exit: Int) -> Bool 
   }
 }
 
-// Whether it has the log's ends, and the tail that was asked for or else one that's long enough.
+// Whether it has the log's ends and holes, and the tail that was asked for or else one that's long
+// enough.
 pub spec fn Coverage.describes(self, accounts: [Account], tail: Int?) -> Bool {
-  @has_ends_of(accounts) and match tail {
+  @has_ends_of(accounts) and @holes.are_of(accounts) and match tail {
     some(given) => @tail == given
     none => is_long_enough(@tail, accounts, @first_exit)
   }
@@ -59,7 +83,40 @@ pub fn measure(accounts: [Account], tail: Tail?) -> Coverage? {
   exits = accounts.flat_map(account => account.processes.map(process => Int(process.exit)))
   first_exit = try exits.min()
   last_exit = try exits.max()
-  Coverage { first_exit, last_exit, tail: tail else likely_tail(accounts, first_exit) }
+  holes = holes_between(exits)
+  Coverage { first_exit, last_exit, tail: tail else likely_tail(accounts, first_exit), holes }
+}
+
+fn holes_between(take exits: List<Int>) -> Holes {
+  claim every hole: Span { result.spans.has(hole) == is_lull(old exits, hole) }
+
+  spec unsorted = exits
+  exits.sort_by_int(exit => exit)
+  prove every later in 0..exits.size {
+    every earlier in 0..later { exits[earlier] <= exits[later] }
+  }
+
+  prove every moment: Int { exits.has(moment) == unsorted.has(moment) }
+  var spans = List<Span>()
+  for at in 1..exits.size {
+    invariant are_in_order(spans)
+    invariant every hole in spans { is_lull(exits, hole) and hole.to <= exits[at - 1] }
+    invariant every hole: Span {
+      if is_lull(exits, hole) and hole.to <= exits[at - 1] { spans.has(hole) }
+    }
+
+    lull = Span { from: exits[at - 1], to: exits[at] }
+    if lull.length() > longest_lull { spans.push(lull) }
+  }
+
+  Holes { spans }
+}
+
+spec fn is_lull(exits: [Int], span: Span) -> Bool {
+  span.to - span.from > 3 * hour
+    and exits.has(span.from)
+    and exits.has(span.to)
+    and every exit in exits { not (span.from < exit < span.to) }
 }
 
 // A missing process is assumed to last no longer than those that the log has. Daemons from before
@@ -88,8 +145,17 @@ pub spec fn Coverage.is_near_an_end(self, from: Int, to: Int) -> Bool {
   from < @first_exit or to > @last_exit - @tail
 }
 
+// Whether it reaches into a hole, or into the tail's length before one.
+pub spec fn Coverage.is_near_a_hole(self, from: Int, to: Int) -> Bool {
+  any hole in @holes.spans { hole.from - @tail < to and from < hole.to }
+}
+
+pub spec fn Coverage.is_in_doubt(self, from: Int, to: Int) -> Bool {
+  @is_near_an_end(from, to) or @is_near_a_hole(from, to)
+}
+
 pub fn Coverage.is_incomplete(self, span: Span) -> Bool {
-  claim result == @is_near_an_end(span.from, span.to)
+  claim result == @is_in_doubt(span.from, span.to)
 
   // A process that outlasts the log, and lasts no longer than the tail, is missing only from
   // periods that are marked.
@@ -99,11 +165,18 @@ pub fn Coverage.is_incomplete(self, span: Span) -> Bool {
     }
   }
 
+  @reaches_an_end(span) or overlaps_any(@holes.spans, Span { ..span, to: span.to + @tail })
+}
+
+pub fn Coverage.reaches_an_end(self, span: Span) -> Bool {
+  claim result == @is_near_an_end(span.from, span.to)
+
   span.from < @first_exit or span.to > @tail_start()
 }
 
 // Whether a span has enough of its launches to show what's usual. A tail that's much of the log
-// comes from a rare long process, and mustn't leave nothing to compare with.
+// comes from a rare long process, and mustn't leave nothing to compare with. Holes play no
+// part, since they mustn't change who is named.
 pub fn Coverage.is_representative(self, span: Span) -> Bool {
   claim result == @represents(span.from, span.to)
 

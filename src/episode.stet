@@ -25,6 +25,7 @@ pub data PiledJob { account: Size, pileup: Pileup }
 pub data Episode {
   overload: Overload,
   is_incomplete: Bool,
+  is_near_an_end: Bool,             // If it isn't, only a hole can make it incomplete.
   has_baseline: Bool,               // Whether there's any calm to compare its start with.
   contributors: List<Contributor>,  // The largest comes first.
   victims: List<Victim>,            // The most slowed comes first.
@@ -54,11 +55,13 @@ pub fn find_all(
   // They're in order and don't overlap, even with their buildups.
   claim are_in_order(result.map(episode => episode.overload.with_buildup()))
 
-  // An episode is marked just when it's near an end of the log.
+  // An episode is marked just when it's near an end of the log, or a hole.
   claim every episode in result {
-    episode.is_incomplete
-      == (episode.overload.span.from < coverage.first_exit
-        or episode.overload.span.to > coverage.last_exit - coverage.tail)
+    span = episode.overload.span
+    episode.is_near_an_end
+        == (span.from < coverage.first_exit or span.to > coverage.last_exit - coverage.tail)
+      and episode.is_incomplete
+        == (episode.is_near_an_end or coverage.is_near_a_hole(span.from, span.to))
   }
 
   // An account is named only for launching extra, by the standard of the log's calm windows.
@@ -106,6 +109,7 @@ fn explain(
   claim result.overload.span == overload.span
     and result.overload.buildup_start == overload.buildup_start
   claim result.is_incomplete == background.coverage.is_incomplete(overload.span)
+  claim result.is_near_an_end == background.coverage.reaches_an_end(overload.span)
 
   claim every named in result.contributors {
     named.has_evidence(accounts, background.calm, overload.span)
@@ -120,6 +124,7 @@ fn explain(
   Episode {
     overload,
     is_incomplete: background.coverage.is_incomplete(overload.span),
+    is_near_an_end: background.coverage.reaches_an_end(overload.span),
     has_baseline: background.calm.has_baseline(window_at(overload.span.from)),
     victims: find_victims(accounts, background.habits, contributors, overload.span),
     contributors,

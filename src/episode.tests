@@ -460,3 +460,23 @@ test "a flood in the tail doesn't excuse the same flood on the day before" {
   found = analyze(log_of(traffic("blog", days, 60, second, 1) + nightly_floods(2), days.to))
   expect found.blamed()[0] == ["wiki"]
 }
+
+// The job's only other run is just before a day that's missing, and the flood is too.
+test "a hole changes the marks, and not who is named" {
+  requests = [0, 2].flat_map(
+    days => traffic("blog", Span { from: 0, to: day }.shifted(days * day), 60, second, days)
+  )
+  backups =
+    [0, 2].map(days => Launch { account: "blog", start: days * day + 22 * hour, cpu: 20 * minute })
+  floods = flood("wiki", 23 * hour) + flood("wiki", 2 * day + 22 * hour)
+  accounts = analyze(log_of(requests + backups + floods, 3 * day)).log.accounts
+  load = timeline.rebuild(accounts, minute)
+  covered =
+    coverage.measure(accounts, each(5 * minute, hour, 4 * hour)) else panic("it has records")
+  marked = find_all(accounts, load, covered, machine)
+  Coverage { first_exit, last_exit, tail, .. } = covered
+  plain = find_all(accounts, load, Coverage { first_exit, last_exit, tail }, machine)
+  expect marked[0].is_incomplete == (covered.tail >= hour) and not plain[0].is_incomplete
+  expect marked.map(found => Episode { ..found, is_incomplete: found.is_near_an_end }) == plain
+  expect plain.all(found => found.contributors.size == 1)
+}

@@ -8,9 +8,9 @@ pub const header = "time,processes,cpu_seconds,memory_kb,incomplete\n"
 
 // Processes and memory are averages. CPU time is exact, so its column adds up to the log's.
 pub fn row(timeline: Timeline, coverage: Coverage, slot: Int) -> Text {
-  // The last column says whether the slot is near an end of the log.
+  // The last column says whether the slot is near an end of the log, or a hole.
   spec from = timeline.grid.origin + slot * timeline.grid.step
-  spec is_near = coverage.is_near_an_end(from, from + timeline.grid.step)
+  spec is_near = coverage.is_in_doubt(from, from + timeline.grid.step)
   claim result.ends_with(if is_near { ",yes\n" } else { ",no\n" })
 
   span = timeline.grid.span(slot, slot + 1)

@@ -165,8 +165,8 @@ fn print_running(options: Options, files: [cli.File], running: Running) {
 }
 
 fn run(options: Options) {
-  // Each command marks by the ends of the whole log, even if it shows one account, and by the tail
-  // that was asked for.
+  // Each command marks by the ends and holes of the whole log, even if it shows one account, and by
+  // the tail that was asked for.
   claim before read_log(_, tail) { tail == options.tail }
   claim before export.row(_, covered, _) { last read_log returned found and covered == found.1 }
   claim before snapshot.describe(records, covered, _) {

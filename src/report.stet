@@ -7,6 +7,7 @@ import ./log { ProcessLog }
 import ./process { Resource }
 import ./server { Server }
 import ./show
+import ./span { Span }
 
 pub fn summary(
   log: ProcessLog,
@@ -20,14 +21,20 @@ pub fn summary(
     "{processes.with_noun("process", "processes")} of {log.accounts.size.with_noun("account")}"
   exits = "{show.date_and_clock(coverage.first_exit)} to {show.date_and_clock(coverage.last_exit)}"
   tail = "{show.date_and_clock(coverage.tail_start())} (the last {show.duration(coverage.tail)})"
+  holes = coverage.holes.spans.map(hole => hole_line(hole, coverage.tail)).join("")
   brief = if brief_count == 0 { "" } else { " ({brief_count} too brief to show)" }
   """
     Log:        {records}, exiting from {exits} UTC
     Server:     {capacities(server)}; overloaded at {server.threshold}%
     Incomplete: after {tail}, as running processes aren't recorded yet
-    Episodes:   {if episode_count == 0 { "none" } else { "{episode_count}" }}{brief}
+    {holes}Episodes:   {if episode_count == 0 { "none" } else { "{episode_count}" }}{brief}
 
     """
+}
+
+fn hole_line(hole: Span, tail: Int) -> Text {
+  period = "{show.date_and_clock(hole.from - tail)} to {show.date_and_clock(hole.to)}"
+  "Incomplete: {period}, as nothing exited for {show.duration(hole.length())}\n"
 }
 
 fn capacities(server: Server) -> Text {
@@ -49,9 +56,8 @@ pub fn describe(log: ProcessLog, episode: Episode, number: Int) -> Text {
   var text = heading(episode, number)
   text.add("  Peak: {peaks.join(", ")}\n")
   if episode.is_incomplete {
-    text.add(
-      "  It's near an end of the log, so processes may be missing, even those of its cause.\n"
-    )
+    place = if episode.is_near_an_end { "an end of" } else { "a hole in" }
+    text.add("  It's near {place} the log, so processes may be missing, even those of its cause.\n")
   }
 
   text.add(section("Timeline", timeline(episode)))

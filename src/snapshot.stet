@@ -6,8 +6,9 @@ import ./show
 import ./span { Span }
 
 pub fn describe(log: ProcessLog, coverage: Coverage, moment: Int) -> Text {
-  // It starts with a title that counts all that were running, and is marked near an end of the log.
-  spec is_near = coverage.is_near_an_end(moment, moment + 1)
+  // It starts with a title that counts all that were running, and is marked near an end of the log
+  // or a hole.
+  spec is_near = coverage.is_in_doubt(moment, moment + 1)
   claim result.starts_with(title(count_running(log.accounts, moment), moment, is_near))
 
   instant = Span { from: moment, to: moment + 1 }

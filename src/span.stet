@@ -26,6 +26,15 @@ pub spec fn are_in_order(spans: [Span]) -> Bool {
   }
 }
 
+pub fn overlaps_any(in_order: [Span], span: Span) -> Bool {
+  claim if are_in_order(in_order) {
+    result == any other in in_order { other.overlaps(span) }
+  }
+
+  next = in_order.get(in_order.partition_point(other => other.to <= span.from)) else return false
+  next.overlaps(span)
+}
+
 test "spans that only touch don't overlap" {
   expect not Span { from: 0, to: 5 }.overlaps(Span { from: 5, to: 9 })
   expect Span { from: 0, to: 6 }.overlaps(Span { from: 5, to: 9 })

@@ -52,5 +52,11 @@ test "$total" = 1222201209600
 marks=$(cut -d, -f5 timeline.csv | uniq -c | awk '{ printf "%s %s,", $1, $2 }')
 test "$marks" = '1 incomplete,3 yes,1209299 no,300 yes,'
 
+# With the sixth day left out, its hole and the five minutes before it are marked too.
+awk -F, 'NR == 1 || $2 < 1799452800 || $2 >= 1799539200' log.csv > holed.csv
+"$PROGRAM" timeline holed.csv --step 1s > timeline.csv
+marks=$(cut -d, -f5 timeline.csv | uniq -c | awk '{ printf "%s %s,", $1, $2 }')
+test "$marks" = '1 incomplete,3 yes,431696 no,86701 yes,690902 no,300 yes,'
+
 "$PROGRAM" running --at 2027-01-13T14:15:00Z < log.csv > running
 grep -q '^100 processes running' running
