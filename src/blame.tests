@@ -419,3 +419,48 @@ test "a burst in the rest of those ten minutes never counts" (
   burst = if span.has(start) { [] } else { List.filled(size, request_at(start)) }
   expect judge_jobs(busy_site(days: each(1, 3)) + burst, resource, span) is none
 }
+
+type PerWindow = Int where 1 <= it <= 20
+type Added = Int where 0 <= it <= 15
+
+// The account launches `usual` processes each ten minutes, and more in the trouble. Those take nine
+// minutes, and if it's slowed, the others take one.
+fn is_rise_named(usual: Int, added: Int, is_slowed: Bool, resource: Resource) -> Bool {
+  account = Account.new("ann", List.filled_by(60, i => i * 10 * minute).flat_map(start => {
+    duration = if is_slowed and not trouble.has(start) { minute } else { 9 * minute }
+    count = if trouble.has(start) { usual + added } else { usual }
+    List.filled(count, run(start, duration, 10 * minute, 1000))
+  }))
+
+  calm = Calm.new([account], Coverage { first_exit: 0, last_exit: 10 * hour, tail: 5 * minute }, [
+    trouble,
+  ])
+  overload = Overload {
+    span: trouble,
+    buildup_start: trouble.from,
+    peaks: [Peak { resource, share: 1.0 }],
+  }
+
+  server = Server { cores: 1, memory: 1000, processes: 1 }
+  judge(account, Habits.learn(account, calm), calm, server, overload) is not none
+}
+
+test "a slowed account is named for memory or processes only if a fifth of its load is extra" (
+  usual: PerWindow,
+  added: Added,
+  is_slowed: Bool,
+  resource: Resource,
+) {
+  // These are in fifths of a process. One more and a fifth on top are allowed, in whole launches.
+  launched = 5 * (usual + added)
+  allowed = if resource is :processes { (6 * (usual + 1)).round_down(5) } else { 6 * (usual + 1) }
+  is_enough = not is_slowed or resource is :cpu or 5 * (launched - allowed) >= launched
+  expect is_rise_named(usual, added, is_slowed, resource) == (launched > allowed and is_enough)
+}
+
+test "exactly a fifth of a slowed account's load is enough" {
+  // With 9 usual, 12 are allowed.
+  added = each(5, 6)
+  expect is_rise_named(9, added, is_slowed: true, each(Resource.memory, Resource.processes))
+    == (added == 6)
+}
