@@ -103,6 +103,10 @@ and weeks. An account is named if it launched over a fifth more than usual, and 
 least 5% of a resource that was short. So on a very busy site, a brief burst or one huge process can
 go unnamed. NOTES.md starts with the known cases in which blame is missed or misplaced.
 
+An account that was slowed, by the test for accounts that suffered, is named for memory or the process
+limit only if its extra load is also at least a fifth of its own load on that resource during the
+overload. So a slowed site's modest rise may go unnamed.
+
 An overload also delays whatever waits for a slowed process, and some jobs don't keep to the clock.
 So **an account's usual work isn't extra just because it starts up to three hours earlier or later
 than on other days.** That goes for CPU, memory and the process limit, with or without the `command`
@@ -162,7 +166,7 @@ These are proved for every run that finishes, starting from the processes that w
   tested, as are the report's lines on holes, and that holes don't change who is named.
 
 Everything else is only tested: that the real culprit does get named (on a simulated server), its
-share and the 5% floor, finding who suffered, recognizing scheduled jobs, the buildup, the rest of the
+share, the 5% floor and a slowed account's fifth, finding who suffered, recognizing scheduled jobs, the buildup, the rest of the
 printing, and that each record is read once, in any order. Overflow is checked at run time.
 
 Ten million records took about 6 seconds and 700 MB. Looking for moved work adds some 15 ms for each

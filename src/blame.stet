@@ -15,6 +15,7 @@ import ./extra { has_same_launches, is_extra, stands_out }
 import ./habits { Amount, Demand, Habits, amount_in, demand_in, requested, with_leeway }
 import ./moves { OtherDay, Today }
 import ./overloads { Overload }
+import ./pace { Pace }
 import ./process { Process, Resource }
 import ./ranks
 import ./server { Server }
@@ -22,6 +23,9 @@ import ./span { Span, day }
 
 // The share of the server that an account's extra load has to take up.
 const least_share = 0.05
+
+// The part of a slowed account's own load that has to be extra, for memory or the process limit.
+const least_rise = 0.2
 
 // The part of its extra load that moved work has to explain. Less can be found by chance.
 const least_excuse = 0.05
@@ -122,13 +126,33 @@ pub fn judge(
     surge_load = extra_load(surges, resource, span)
     extra = min(surge_load, load - standing_load(account, calm, resource, span))
     share = server.share(resource, extra, span.length())
-    if share >= (largest?.share else least_share) {
+    if share >= (largest?.share else least_share)
+        and not is_modest_rise(habits, running, resource, extra, load) {
       largest = Contribution { resource, share, surges }
     }
   }
 
   largest
 }
+
+// A slowed account's processes pile up, so that a few launches that bunched by chance come to hold
+// much of the server. Their CPU time doesn't grow in that way.
+fn is_modest_rise(
+  habits: Habits,
+  running: [Process],
+  resource: Resource,
+  extra: F64,
+  load: F64,
+) -> Bool {
+  resource is not :cpu
+    and exceeds(least_rise * load, extra)
+    and habits.pace is some(usual)
+    and Pace.of(running) is some(now)
+    and now.is_slower_than(usual)
+}
+
+// Loads that are equal may differ in their last digits, if they were worked out in different ways.
+fn exceeds(load: F64, other: F64) -> Bool { load > other * (1.0 + 1e-12) }
 
 fn find_surges(
   account: Account,

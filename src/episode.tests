@@ -370,7 +370,7 @@ test "a job is named whenever it piles up by running several times as often as u
 
 // The job's runs hang until `hang` ends, and then hold all of the memory. The account also serves
 // small requests, which are most of its processes.
-fn blamed_for_hang(starts: [Int], hang: Span, end: Int) -> List<Text> {
+fn blamed_for_hang(starts: [Int], hang: Span, end: Int, other_records: Str = "") -> List<Text> {
   var text = log_of(traffic("mail", Span { from: 0, to: end }, 12, second, 1), end)
   memory = 4_000_000 / max(starts.count(start => hang.has(start)), 2)
   for start in starts {
@@ -378,7 +378,7 @@ fn blamed_for_hang(starts: [Int], hang: Span, end: Int) -> List<Text> {
     text.add("mail,{exit / second},{(exit - start) / second},2,{memory},fetch.sh\n")
   }
 
-  analyze(text).blamed().join([])
+  analyze(text + other_records).blamed().join([])
 }
 
 fn every_period(period: Int, span: Span) -> List<Int> {
@@ -415,7 +415,14 @@ test "a job that has kept its beat for only three hours is spared, and a newer o
 test "a second run is blamed though it starts with the one that's on the beat" {
   hang = Span { from: 8 * hour, to: 16 * hour }
   usual = every_period(70 * minute, Span { from: 0, to: day })
-  expect blamed_for_hang(usual + usual.filter(start => hang.has(start)), hang, day) == ["mail"]
+  doubled = usual + usual.filter(start => hang.has(start))
+
+  // Enough tiny, quick processes in the overload keep the account from counting as slowed.
+  quick = "mail,{hang.to / second - 60},1,0,0,sh\n".repeat(30)
+  expect blamed_for_hang(doubled, hang, day, quick) == ["mail"]
+
+  // Each window's allowance covers the requests too, so under a fifth of its load counts as extra.
+  expect blamed_for_hang(doubled, hang, day) == []
 }
 
 test "a job that hangs from the log's start is spared, however few or many its runs are" {
