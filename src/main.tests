@@ -563,3 +563,38 @@ test "a small site that's flooded while its requests hang is still named" with s
       """
   })
 }
+
+// Three hours of a site with a request of 256 MiB every eight seconds, and an import at 01:30.
+fn verdicts_on_import(memory: Int, others: Str = "") -> Text {
+  requests = List.filled_by(1350, i => row("shop", 2 + 8 * i, 1, 1, 262_144, ""))
+  input = header + requests.join("") + others + row("shop", 5400, 1200, 120, memory, "")
+  printed = run_command("report --cores 2 --memory 4G", input: input).stdout
+  printed.cut_text("Likely contributors\n").1 else panic("it has an episode")
+}
+
+fn import_named(percent: Int, largest_usual: Str) -> Text {
+  """
+        shop: its extra load took {percent}% of memory
+          launched  1 process, 2m of CPU, 3.7 GiB, at 2027-01-01 01:30:00
+          usually   no process over {largest_usual}
+
+      Accounts that suffered
+        None found.
+
+    """
+}
+
+test "a busy site is named for one huge process" with scenarios {
+  with_tool(() => {
+    expect verdicts_on_import(3_880_000) == import_named(85, "256 MiB")
+  })
+}
+
+test "a huge process is measured against the largest in a calm window" with scenarios {
+  with_tool(() => {
+    expect verdicts_on_import(3_880_000, row("shop", 2040, 10, 5, 1_900_000, ""))
+      == import_named(38, "1.8 GiB")
+    expect verdicts_on_import(3_900_000, row("shop", 2040, 10, 5, 3_250_000, ""))
+      .starts_with("    None. No account launched enough beyond its usual to explain it.\n")
+  })
+}
