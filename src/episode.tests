@@ -5,6 +5,7 @@ import ./process { Resource }
 import ./report
 import ./simulation { Launch, cores, job, log_of, traffic }
 import ./span { Span, day, hour, minute, second }
+import ./show
 
 const machine = Server { cores, memory: 4_000_000 }
 const half_day = Span { from: 0, to: 12 * hour }
@@ -486,4 +487,62 @@ test "a hole changes the marks, and not who is named" {
   expect marked[0].is_incomplete == (covered.tail >= hour) and not plain[0].is_incomplete
   expect marked.map(found => Episode { ..found, is_incomplete: found.is_near_an_end }) == plain
   expect plain.all(found => found.contributors.size == 1)
+}
+
+// A request of 256 MiB every four seconds. Ten minutes of them add up to ten servers' worth, so no
+// few processes make a window stand out.
+fn busy_site(hours: Int) -> Text {
+  "account,exit,duration,cpu,memory_kb,command\n"
+    + List.filled_by(hours * 900, i => record("shop", 4 * i, 1, 262_144)).join("")
+}
+
+// Its times are in seconds.
+fn record(account: Str, start: Int, duration: Int, memory: Int) -> Text {
+  "{account},{start + duration},{duration},0,{memory},job\n"
+}
+
+fn Findings.shares(self) -> List<List<F64>> {
+  @episodes.map(episode => episode.contributors.map(named => named.contribution.share))
+}
+
+// Sizes are in tenths of a GB, so that they often tie, or are exactly a fifth apart.
+type Tenths = Int where 3 <= it <= 20
+type Minutes = Int where 1 <= it <= 20
+
+// The database fills the memory from 01:30 to 01:50, and the site's big processes start with it.
+// Its largest other one may be before the first record, in the middle of the log, or in the tail.
+test "what each process holds beyond the largest usual one and a fifth is extra" (
+  usual: Tenths,
+  big: List<(Tenths, Minutes)>,
+) {
+  running = big.first_items(3)
+  text = busy_site(hours: 3)
+    + record("db", 5400, 1200, 4_000_000)
+    + record("shop", each(0, 2000, 10_780), 1, usual * 100_000)
+    + running.map(((size, minutes)) => record("shop", 5400, minutes * 60, size * 100_000)).join("")
+
+  // The whole server is 40 tenths for 20 minutes. This counts fifths of those.
+  extra = running.sum(((size, minutes)) => max(5 * size - 6 * usual, 0) * minutes)
+  found = analyze(text)
+  expect found.blamed().map(names => names.sorted())
+    == [if extra >= 200 { ["db", "shop"] } else { ["db"] }]
+  if found.blamed()[0].find("shop") is some(at) {
+    expect (found.shares()[0][at] - F64(extra) / 4000.0).abs() < 1e-9
+    count = running.count(((size, _)) => 5 * size > 6 * usual)
+    expect found.text().contains("launched  {count.with_noun("process", "processes")}, 0s of CPU")
+    expect found.text().contains("usually   no process over {show.memory(usual * 100_000)}\n")
+  }
+}
+
+type Run = Int where 0 <= it <= 7
+
+// Each run usually takes ten seconds. Those from `first` to `last` hang until the next is due.
+test "a job isn't named for hanging, however big it usually is" (size: Tenths, ends: (Run, Run)) {
+  (first, last) = (min(ends.0, ends.1), max(ends.0, ends.1))
+  runs = List.filled_by(9, at => {
+    duration = if first <= at <= last { (last + 1 - at) * 1800 - 60 } else { 10 }
+    record("shop", 900 + at * 1800, duration, 2 * size * 100_000)
+  })
+
+  expect analyze(busy_site(hours: 5) + runs.join("")).blamed().join([]) == []
 }
