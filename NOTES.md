@@ -1,10 +1,6 @@
 # Notes
 
 ## Open questions
-- **Is one huge process extra, on a busy site?** Not always. Memory is added up over ten minutes'
-  launches, so on a site with 2,400 requests of 40 MB an hour, a process of 3.7 GB is within the
-  fifth that's allowed. It can fill a 4 GB server with nobody named. Judging outsized processes on
-  their own would name it, but would change the proved rule on who may be named.
 - **Is a second run extra, if it starts when the job does at other times?** It passes, against rule 7.
   A five-hourly job that ran at 10:00 yesterday may run at 10:00 today, on top of its 11:00 run. The
   fewer days a log has, the more such times there are. Ruling it out would change the proved rule
@@ -91,6 +87,12 @@ Contributors
 - A job that piles onto itself with no extra work is reported as a pileup, and isn't named.
 - A job that overloads the server on most days, within three hours of the same time, is named with a
   remark that says so. It's spared on a day when accounts that did something new outweigh it.
+
+Outsized processes
+- They count only if memory was short, and only those that ran during the overload.
+- Their share is set against the account's largest by the other rules, on any resource. If the two
+  are equal, the report shows the other.
+- A process that was launched in a calm window is never outsized, even if it's the only one of its size.
 
 Moved work
 - A run is usual if it started in a calm window on over a quarter of the days within a week, or of

@@ -100,8 +100,13 @@ In an overload everyone has more processes running, so that isn't evidence. Inst
 launches, with their CPU time and memory, are counted in the ten minutes in which they *started*.
 They're compared with the account's calm periods nearby, and at the same time in other hours, days
 and weeks. An account is named if it launched over a fifth more than usual, and the excess took up at
-least 5% of a resource that was short. So on a very busy site, a brief burst or one huge process can
-go unnamed. NOTES.md starts with the known cases in which blame is missed or misplaced.
+least 5% of a resource that was short. So on a very busy site, a brief burst can go unnamed.
+
+For memory, processes are also judged one by one. A process is *outsized* if it's over a fifth larger
+than the largest that the account launched in any calm window, counting those near the log's ends.
+What it holds during the overload beyond that size and a fifth is extra load. If an account's outsized
+processes give it a larger share than its ten-minute totals do, the report shows that share, with just
+those processes as "launched", and then a line such as `usually   no process over 256 MiB`.
 
 An account that was slowed, by the test for accounts that suffered, is named for memory or the process
 limit only if its extra load is also at least a fifth of its own load on that resource during the

@@ -4,6 +4,7 @@
 // more memory, and has CPU time spill into it. None of that is evidence. The evidence is what an
 // account launched, counted at the time of launch, set against what it usually launches then, or
 // within three hours of then: an overload also delays the processes that wait for slowed ones.
+// For memory, a process that's far larger than any usual one is evidence too.
 part proofs/blame
 
 import ./account { Account }
@@ -14,6 +15,7 @@ import ./calm {
 import ./extra { has_same_launches, is_extra, stands_out }
 import ./habits { Amount, Demand, Habits, amount_in, demand_in, requested, with_leeway }
 import ./moves { OtherDay, Today }
+import ./outsized { Outsized, Sizes, is_largest_usual }
 import ./overloads { Overload }
 import ./pace { Pace }
 import ./process { Process, Resource }
@@ -43,13 +45,30 @@ pub data Surge {
 
 fn Surge.extra_fraction(self) -> F64 { 1.0 - F64(@allowed) / F64(@demand) }
 
+pub type Evidence =
+  | surges(List<Surge>)  // In order.
+  | outsized(Outsized)
+
 pub data Contribution {
   resource: Resource,
   share: F64,  // How much of the server its extra load took up, on average over the overload.
-  surges: List<Surge>,  // In order.
+  evidence: Evidence,
 }
 
-pub fn Contribution.is_routine(self) -> Bool { @surges.all(surge => surge.is_routine) }
+pub fn Contribution.is_routine(self) -> Bool {
+  match @evidence {
+    :surges(surges) => surges.all(surge => surge.is_routine)
+    :outsized(_) => false
+  }
+}
+
+pub spec fn Contribution.has_evidence(self, account: Account, calm: Calm, span: Span) -> Bool {
+  match @evidence {
+    :surges(surges) => surges.size > 0
+      and every surge in surges { surge.is_evidence(account, calm, @resource, span) }
+    :outsized(found) => @resource is :memory and found.is_evidence(account, calm, span)
+  }
+}
 
 // Whether the account launched something extra in the surge's window, and the surge has just the
 // processes from that window that ran during the overload.
@@ -69,7 +88,8 @@ pub spec fn Surge.is_evidence(
 }
 
 // However long an account's processes are made to last, and whatever overload they run into, it's
-// named only for windows that were extra before the change. The calm windows are the same for both.
+// named only for windows that were extra before the change, or for processes that were outsized.
+// The calm windows are the same for both.
 pub proof fn lasting_longer_is_not_blamed(
   quick: Account,
   slow: Account,
@@ -78,9 +98,15 @@ pub proof fn lasting_longer_is_not_blamed(
   overload: Overload,
 ) {
   require has_same_launches(quick.processes, slow.processes)
-  claim if judge(slow, Habits.learn(slow, calm), calm, server, overload) is some(found) {
-    found.surges.size > 0 and every surge in found.surges {
-      is_extra(quick.processes, calm, found.resource, surge.window)
+  claim if judge(slow, Habits.learn(slow, calm), Sizes.learn(slow, calm), calm, server, overload)
+      is some(found) {
+    match found.evidence {
+      :surges(surges) => surges.size > 0 and every surge in surges {
+        is_extra(quick.processes, calm, found.resource, surge.window)
+      }
+      :outsized(big) => is_largest_usual(big.largest_usual, quick.processes, calm)
+        and big.processes.size > 0
+        and every process in big.processes { 5 * process.memory > 6 * big.largest_usual }
     }
   }
 
@@ -92,10 +118,65 @@ pub proof fn lasting_longer_is_not_blamed(
   } by {
     extra.durations_are_ignored(quick.processes, slow.processes, calm, resource, window)
   }
+
+  prove every size: Int {
+    if is_largest_usual(size, slow.processes, calm) {
+      is_largest_usual(size, quick.processes, calm)
+    }
+  } by {
+    extra.largest_is_the_same(quick.processes, slow.processes, calm, size)
+  }
 }
 
 // Returns the account's contribution to whichever strained resource it added most to, if any.
 pub fn judge(
+  account: Account,
+  habits: Habits,
+  sizes: Sizes,
+  calm: Calm,
+  server: Server,
+  overload: Overload,
+) -> Contribution? {
+  claim if habits.is_of(account) and sizes.is_of(account, calm) and result is some(found) {
+    found.has_evidence(account, calm, overload.span)
+  }
+
+  by_window = judge_windows(account, habits, calm, server, overload)
+  by_size = judge_sizes(account, habits, sizes, calm, server, overload) else return by_window
+  if exceeds(by_size.share, by_window?.share else 0.0) { by_size } else { by_window }
+}
+
+// Judges the account's memory by its processes, one by one.
+fn judge_sizes(
+  account: Account,
+  habits: Habits,
+  sizes: Sizes,
+  calm: Calm,
+  server: Server,
+  overload: Overload,
+) -> Contribution? {
+  claim if sizes.is_of(account, calm) and result is some(found) {
+    found.has_evidence(account, calm, overload.span)
+  }
+
+  if not overload.strained(server).has(:memory) { return none }
+
+  span = overload.span
+  found = try sizes.outsized(account, calm, span)
+  outsized_load = found.extra_load(span)
+  if server.share(:memory, outsized_load, span.length()) < least_share { return none }
+
+  running = account.running_in(span)
+  load = load_of(running, :memory, span)
+  extra = min(outsized_load, load - standing_load(account, calm, :memory, span))
+  share = server.share(:memory, extra, span.length())
+  if share < least_share or is_modest_rise(habits, running, :memory, extra, load) { return none }
+
+  Contribution { resource: :memory, share, evidence: :outsized(found) }
+}
+
+// Judges each strained resource by what the account launched in each window.
+fn judge_windows(
   account: Account,
   habits: Habits,
   calm: Calm,
@@ -103,9 +184,7 @@ pub fn judge(
   overload: Overload,
 ) -> Contribution? {
   claim if habits.is_of(account) and result is some(found) {
-    found.surges.size > 0 and every surge in found.surges {
-      surge.is_evidence(account, calm, found.resource, overload.span)
-    }
+    found.has_evidence(account, calm, overload.span)
   }
 
   span = overload.span
@@ -128,7 +207,7 @@ pub fn judge(
     share = server.share(resource, extra, span.length())
     if share >= (largest?.share else least_share)
         and not is_modest_rise(habits, running, resource, extra, load) {
-      largest = Contribution { resource, share, surges }
+      largest = Contribution { resource, share, evidence: :surges(surges) }
     }
   }
 

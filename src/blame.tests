@@ -23,7 +23,12 @@ fn verdict(processes: [Process], memory_peak: F64 = 1.0, end: Int = 10 * hour) -
   calm = Calm.new([account, other], coverage, [trouble])
   peaks = [Peak { resource: :cpu, share: 1.0 }, Peak { resource: :memory, share: memory_peak }]
   overload = Overload { span: trouble, buildup_start: trouble.from, peaks }
-  judge(account, Habits.learn(account, calm), calm, machine, overload)
+  judge(account, Habits.learn(account, calm), Sizes.learn(account, calm), calm, machine, overload)
+}
+
+fn Contribution.surges(self) -> List<Surge> {
+  :surges(surges) = @evidence else panic("it's named for its windows")
+  surges
 }
 
 type Period = Int where 1 <= it <= 120
@@ -70,7 +75,7 @@ test "more launches are blamed" {
 
   // It launched 80 in each window. With 10 usual, one more and a fifth on top, 13.2 are allowed.
   expect found.share.to_fixed(3) == "0.668"
-  expect found.surges.map(surge => (surge.processes.size, surge.usual.launches))
+  expect found.surges().map(surge => (surge.processes.size, surge.usual.launches))
     == [(80, 10), (80, 10)]
 }
 
@@ -94,6 +99,27 @@ test "bigger processes are blamed, if memory was short" {
   bloated = steady(minute, second, start => [run(start, minute, second, 800)])
   expect verdict(bloated)?.resource == :memory
   expect verdict(bloated, memory_peak: 0.5) is none
+}
+
+test "outsized processes are shown only if they give a larger share, and not an equal one" {
+  size = each(61..=130) * 7
+  bloated = steady(minute, second, start => [run(start, minute, second, size)])
+  expect verdict(bloated)?.evidence is some(:surges(_))
+
+  huge = run(trouble.from, 20 * minute, second, 560)
+  usual = steady(minute, second, start => [run(start, second, second, 50)])
+  expect verdict(usual + [huge]) == Contribution {
+    resource: :memory,
+    share: 0.5,
+    evidence: :outsized(Outsized { processes: [huge], largest_usual: 50 }),
+  }
+
+  expect verdict(usual + [Process { ..huge, cpu: 15 * minute }])?.resource == :cpu
+  expect verdict(usual + [huge], memory_peak: 0.5) is none
+}
+
+test "nothing is outsized for an account that launched nothing in calm windows" {
+  expect verdict([run(trouble.from, 20 * minute, second, 500)])?.evidence is some(:surges(_))
 }
 
 test "a job that was launched well before the overload is blamed" {
@@ -132,7 +158,14 @@ fn judge_jobs(jobs: [Process], resource: Resource, span: Span = midday) -> Contr
   account = Account.new("ann", requests + slowed)
   calm = Calm.new([account], Coverage { first_exit: 0, last_exit, tail: 5 * minute }, [span])
   overload = Overload { span, buildup_start: span.from, peaks: [Peak { resource, share: 1.0 }] }
-  judge(account, Habits.learn(account, calm), calm, small_server, overload)
+  judge(
+    account,
+    Habits.learn(account, calm),
+    Sizes.learn(account, calm),
+    calm,
+    small_server,
+    overload,
+  )
 }
 
 // A run that's big enough to matter, whichever resource is short. Its size is a percentage.
@@ -195,7 +228,7 @@ test "one run is excused where each of today's starts as it did on some other da
 fn expect_one_excused(delays: [Delay], todays: [Delay]) {
   usual = List.filled_by(4, at => job_at(other_days[at] + delays[at] * tick))
   runs = todays.map(delay => job_at(today + delay * tick))
-  surges = judge_jobs(usual + runs, :cpu)?.surges else []
+  surges = judge_jobs(usual + runs, :cpu)?.surges() else []
   extra = surges.sum(surge => Demand.of(surge.processes).cpu / hour - surge.usual.cpu / hour)
 
   // If the job's delay varies, each time that it often has is usual in its own right.
@@ -235,24 +268,44 @@ fn expect_only_extra_named(period: Int, start: Int) {
 
 type Growth = Int where 200 <= it <= 1500
 
+// One process of the grown size, at another time of day, keeps the run from being outsized.
 fn judge_grown(start: Int, size: Int, resource: Resource) -> Contribution? {
   span = Span { from: start - 10 * minute, to: start + hour }
-  judge_jobs(other_days.map(noon => job_at(noon)) + [job_at(start, size)], resource, span)
+  judge_jobs(
+    other_days.map(noon => job_at(noon)) + [job_at(hour, size), job_at(start, size)],
+    resource,
+    span,
+  )
 }
 
 test "a moved run's growth counts as much as it would on time" (moved_by: Ticks, size: Growth) {
   resource = each(Resource.cpu, Resource.memory)
   on_time = judge_grown(today, size, resource) else panic("it grew")
   moved = judge_grown(today + moved_by * tick, size, resource)
-  expect moved.map(found => found.surges.map(surge => (surge.usual, surge.extra_fraction())))
-    == on_time.surges.map(surge => (surge.usual, surge.extra_fraction()))
+  expect moved.map(found => found.surges().map(surge => (surge.usual, surge.extra_fraction())))
+    == on_time.surges().map(surge => (surge.usual, surge.extra_fraction()))
+}
+
+test "growth beyond the largest usual process and a fifth is extra, on time or moved" (
+  moved_by: Ticks,
+  size: Growth,
+) {
+  start = today + moved_by * tick
+  found = judge_jobs(
+    other_days.map(noon => job_at(noon)) + [job_at(start, size)],
+    :memory,
+    hour_from(start),
+  )
+
+  // The usual run has 2,000 KiB of the server's 10,000.
+  expect found?.share.to_fixed(6) == (F64(size * 20 - 2400) / 10_000.0).to_fixed(6)
 }
 
 test "work that moves by more than three hours is all extra" (seconds: Growth, is_late: Bool) {
   distance = 3 * hour + (seconds - 199) * second
   moved = job_at(if is_late { today + distance } else { today - distance }, 600)
   found = judge_jobs(other_days.map(noon => job_at(noon, 600)) + [moved], :cpu)
-  expect found?.surges.map(surge => surge.usual.cpu) == [1000]
+  expect found?.surges().map(surge => surge.usual.cpu) == [1000]
 }
 
 fn hour_from(start: Int) -> Span { Span { from: start, to: start + hour } }
@@ -322,7 +375,7 @@ test "a run on one other day in four isn't usual work" {
 test "a skipped run doesn't excuse a burst of small ones" {
   burst = List.filled(100, job_at(today + hour, 1))
   found = judge_jobs(other_days.map(noon => job_at(noon)) + burst, :cpu) else panic("it's named")
-  expect found.surges.map(surge => surge.usual.cpu) == [1000]
+  expect found.surges().map(surge => surge.usual.cpu) == [1000]
 }
 
 test "a usual run doesn't excuse both its late run and new work in its place" {
@@ -334,7 +387,7 @@ test "a usual run doesn't excuse both its late run and new work in its place" {
 test "new work in their place is taken off just one of two late runs" {
   usual = other_days.flat_map(noon => [job_at(noon), job_at(noon)])
   runs = usual + List.filled(100, job_at(today, 1)) + List.filled(2, job_at(today + hour))
-  expect judge_jobs(runs, :cpu)?.surges.map(surge => surge.usual.cpu) == [hour + 1000]
+  expect judge_jobs(runs, :cpu)?.surges().map(surge => surge.usual.cpu) == [hour + 1000]
 }
 
 test "new work in place of a skipped run isn't taken off a late one" {
@@ -348,7 +401,7 @@ test "a run that grows into the room that a late one left is taken off that one"
   found = judge_jobs(usual + [job_at(today, 190), job_at(today + hour)], :cpu)
 
   // It grew by 70% of a run beyond its fifth, which leaves 30% of the excuse.
-  expect found?.surges.map(surge => surge.usual.cpu) == [hour * 30 / 100 + 1000]
+  expect found?.surges().map(surge => surge.usual.cpu) == [hour * 30 / 100 + 1000]
 }
 
 test "a day shows what's usual if at least half of that work was launched in calm windows" {
@@ -365,7 +418,7 @@ test "a day shows what's usual if at least half of that work was launched in cal
 test "a second run is named though the usual one is bigger or smaller than usual" {
   first = job_at(today - 2 * hour, each(70, 100, 130, 300))
   runs = other_days.map(noon => job_at(noon - 2 * hour)) + [first, job_at(today)]
-  expect judge_jobs(runs, :cpu, hour_from(today))?.surges.map(surge => surge.usual.cpu) == [1000]
+  expect judge_jobs(runs, :cpu, hour_from(today))?.surges().map(surge => surge.usual.cpu) == [1000]
 }
 
 test "a run that would have come after the log's end isn't taken to have moved" {
@@ -384,8 +437,10 @@ fn request_at(start: Int) -> Process { run(start, 20 * second, 10 * second, 500)
 
 // How much of what ran during the overload was found to be extra.
 fn extra_work(found: Contribution?) -> Int {
-  Contribution { resource, surges, .. } = found else return 0
-  extra = surges.sum(surge => surge.extra_fraction() * F64(Demand.of(surge.processes).on(resource)))
+  named = found else return 0
+  resource = named.resource
+  extra = named.surges()
+    .sum(surge => surge.extra_fraction() * F64(Demand.of(surge.processes).on(resource)))
   extra.round().to_int() else panic("it's finite")
 }
 
@@ -442,7 +497,8 @@ fn is_rise_named(usual: Int, added: Int, is_slowed: Bool, resource: Resource) ->
   }
 
   server = Server { cores: 1, memory: 1000, processes: 1 }
-  judge(account, Habits.learn(account, calm), calm, server, overload) is not none
+  judge(account, Habits.learn(account, calm), Sizes.learn(account, calm), calm, server, overload)
+    is not none
 }
 
 test "a slowed account is named for memory or processes only if a fifth of its load is extra" (

@@ -5,6 +5,7 @@ import ./buildup { Stage }
 import ./calm { Calm, window_at }
 import ./coverage { Coverage }
 import ./habits { Habits }
+import ./outsized { Sizes }
 import ./overloads { Overload }
 import ./pace { Pace }
 import ./pileups { Pileup }
@@ -33,8 +34,14 @@ pub data Episode {
   stages: List<Stage>,
 }
 
-// What every episode is judged against. `habits` has an item for each account.
-data Background { coverage: Coverage, server: Server, calm: Calm, habits: List<Habits> }
+// What every episode is judged against. `habits` and `sizes` have an item for each account.
+data Background {
+  coverage: Coverage,
+  server: Server,
+  calm: Calm,
+  habits: List<Habits>,
+  sizes: List<Sizes>,
+}
 
 pub fn find_all(
   accounts: [Account],
@@ -64,7 +71,8 @@ pub fn find_all(
         == (episode.is_near_an_end or coverage.is_near_a_hole(span.from, span.to))
   }
 
-  // An account is named only for launching extra, by the standard of the log's calm windows.
+  // An account is named only for extra launches or outsized ones, by the standard of the log's calm
+  // windows.
   claim any calm: Calm {
     calm.is_of(accounts, coverage, result.map(episode => episode.overload.with_buildup()))
       and every episode in result {
@@ -84,7 +92,8 @@ pub fn find_all(
   found = overloads.find(timeline, server)
   calm = Calm.new(accounts, coverage, found.map(overload => overload.with_buildup()))
   habits = accounts.map(account => Habits.learn(account, calm))
-  background = Background { coverage, server, calm, habits }
+  sizes = accounts.map(account => Sizes.learn(account, calm))
+  background = Background { coverage, server, calm, habits, sizes }
   episodes = found.map(overload => explain(accounts, timeline, background, overload))
 
   // The calm that the claim asks for is this one.
@@ -104,8 +113,11 @@ fn explain(
   background: Background,
   overload: Overload,
 ) -> Episode {
-  require background.habits.size == accounts.size
-  proved require every at, account in accounts { background.habits[at].is_of(account) }
+  require background.habits.size == accounts.size, background.sizes.size == accounts.size
+  proved require every at, account in accounts {
+    background.habits[at].is_of(account) and background.sizes[at].is_of(account, background.calm)
+  }
+
   claim result.overload.span == overload.span
     and result.overload.buildup_start == overload.buildup_start
   claim result.is_incomplete == background.coverage.is_incomplete(overload.span)
@@ -134,10 +146,7 @@ fn explain(
 }
 
 spec fn Contributor.has_evidence(self, accounts: [Account], calm: Calm, span: Span) -> Bool {
-  found = @contribution
-  @account < accounts.size and found.surges.size > 0 and every surge in found.surges {
-    surge.is_evidence(accounts[@account], calm, found.resource, span)
-  }
+  @account < accounts.size and @contribution.has_evidence(accounts[@account], calm, span)
 }
 
 fn find_contributors(
@@ -145,15 +154,19 @@ fn find_contributors(
   background: Background,
   overload: Overload,
 ) -> List<Contributor> {
-  require background.habits.size == accounts.size
-  proved require every at, account in accounts { background.habits[at].is_of(account) }
+  require background.habits.size == accounts.size, background.sizes.size == accounts.size
+  proved require every at, account in accounts {
+    background.habits[at].is_of(account) and background.sizes[at].is_of(account, background.calm)
+  }
+
   claim every named in result { named.has_evidence(accounts, background.calm, overload.span) }
 
   var contributors = List<Contributor>()
   for at, account in accounts {
     habits = background.habits[at]
-    contribution =
-      blame.judge(account, habits, background.calm, background.server, overload) else continue
+    sizes = background.sizes[at]
+    contribution = blame.judge(account, habits, sizes, background.calm, background.server, overload)
+      else continue
     contributors.push(Contributor { account: at, contribution })
   }
 

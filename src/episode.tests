@@ -274,9 +274,8 @@ test "the busiest site's burst keeps its figures, even on a day when it's a litt
   expect found.blamed() == [["shop"]]
 
   // It usually launches 100 in a window. Some 360 are missing from the hours around the burst.
-  expect found.episodes[0].contributors[0].contribution.surges.all(surge => {
-    surge.usual.launches < 125
-  })
+  expect found.episodes[0].contributors[0].contribution.evidence is :surges(surges)
+    and surges.all(surge => surge.usual.launches < 125)
 }
 
 test "a job that strains the server every night is spared when it's late on a swamped night" {
@@ -545,4 +544,31 @@ test "a job isn't named for hanging, however big it usually is" (size: Tenths, e
   })
 
   expect analyze(busy_site(hours: 5) + runs.join("")).blamed().join([]) == []
+}
+
+test "a slowed site is named for an outsized process only if that's a fifth of its load" {
+  // Sixteen requests hang, and hold 4,194,304 KiB. The allowance for one process is 314,573.
+  hung = record("shop", 5400, 1200, 262_144).repeat(16)
+  site = busy_site(hours: 3)
+  slowed =
+    site.lines().filter(line => not (5400 < (line.split(',').get(1)?.to_int() else 0) <= 6600))
+  big = each(1_400_000, 1_500_000)
+  others = hung + record("shop", 5400, 1200, big)
+  expect analyze("{slowed.join("\n")}\n{others}").blamed()
+    == [if big == 1_500_000 { ["shop"] } else { [] }]
+  expect analyze(site + others).blamed() == [["shop"]]
+}
+
+// The daemon is restarted during one overload, and is still running in another on the next day.
+fn blamed_beside_daemon(second_overload: Str) -> List<List<Text>> {
+  analyze(
+    busy_site(hours: 36)
+      + record("db", 3600, 1200, 4_000_000)
+      + record("shop", 4200, 33 * 3600, 2_000_000)
+      + second_overload
+  ).blamed()
+}
+
+test "an outsized daemon isn't named for a load that it has had all day" {
+  expect blamed_beside_daemon(record("db", 30 * 3600, 1200, 2_000_000))[1] == ["db"]
 }

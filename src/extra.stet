@@ -4,6 +4,7 @@ part proofs/extra
 
 import ./calm { Calm, Rhythm, in_step, rhythms, window_of }
 import ./habits { requested }
+import ./outsized { is_largest_usual }
 import ./process { Process, Resource }
 import ./span { day }
 
@@ -63,6 +64,15 @@ pub proof fn durations_are_ignored(
       peer => 5 * requested(quick, resource, window) > 6 * requested(quick, resource, peer),
     )
   }
+}
+
+// Nor does it change which is the largest usual process.
+pub proof fn largest_is_the_same(quick: [Process], slow: [Process], calm: Calm, size: Int) {
+  require has_same_launches(quick, slow)
+  claim if is_largest_usual(size, slow, calm) { is_largest_usual(size, quick, calm) }
+
+  prove every process in quick { slow.map(launch_of).has(launch_of(process)) }
+  prove every process in slow { quick.map(launch_of).has(launch_of(process)) }
 }
 
 spec fn Launch.request_in(self, resource: Resource, window: Int) -> Int {

@@ -1,4 +1,5 @@
 // Writes the report for people to read.
+import ./blame { Surge }
 import ./buildup { Stage }
 import ./coverage { Coverage }
 import ./episode { Contributor, Episode, PiledJob }
@@ -132,11 +133,9 @@ fn contributors(log: ProcessLog, episode: Episode) -> Text {
 
 fn contributor(log: ProcessLog, named: Contributor) -> Text {
   found = named.contribution
-  launched = found.surges.flat_map(surge => surge.processes)
-  usual = Demand {
-    launches: found.surges.sum(surge => surge.usual.launches),
-    cpu: found.surges.sum(surge => surge.usual.cpu),
-    memory: found.surges.sum(surge => surge.usual.memory),
+  (launched, usual) = match found.evidence {
+    :surges(surges) => (surges.flat_map(surge => surge.processes), demand(usual_in(surges)))
+    :outsized(big) => (copy big.processes, "no process over {show.memory(big.largest_usual)}")
   }
 
   name = show.name(log.accounts[named.account].name)
@@ -147,9 +146,17 @@ fn contributor(log: ProcessLog, named: Contributor) -> Text {
   """
     {name}: its extra load took {percent(found.share)} of {noun(found.resource)}
       launched  {demand(Demand.of(launched))}, {period}
-      usually   {demand(usual)}
+      usually   {usual}
     {routine}
     """
+}
+
+fn usual_in(surges: [Surge]) -> Demand {
+  Demand {
+    launches: surges.sum(surge => surge.usual.launches),
+    cpu: surges.sum(surge => surge.usual.cpu),
+    memory: surges.sum(surge => surge.usual.memory),
+  }
 }
 
 fn demand(amounts: Demand) -> Text {
