@@ -93,6 +93,8 @@ Outsized processes
 - Their share is set against the account's largest by the other rules, on any resource. If the two
   are equal, the report shows the other.
 - A process that was launched in a calm window is never outsized, even if it's the only one of its size.
+- They're those of a job that overloads on most days if, on most days, the account launched as much
+  within three hours in processes larger than any usual one. One run there stands for one here.
 
 Moved work
 - A run is usual if it started in a calm window on over a quarter of the days within a week, or of

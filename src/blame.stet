@@ -58,7 +58,7 @@ pub data Contribution {
 pub fn Contribution.is_routine(self) -> Bool {
   match @evidence {
     :surges(surges) => surges.all(surge => surge.is_routine)
-    :outsized(_) => false
+    :outsized(found) => found.is_routine
   }
 }
 

@@ -111,7 +111,7 @@ test "outsized processes are shown only if they give a larger share, and not an 
   expect verdict(usual + [huge]) == Contribution {
     resource: :memory,
     share: 0.5,
-    evidence: :outsized(Outsized { processes: [huge], largest_usual: 50 }),
+    evidence: :outsized(Outsized { processes: [huge], largest_usual: 50, is_routine: false }),
   }
 
   expect verdict(usual + [Process { ..huge, cpu: 15 * minute }])?.resource == :cpu

@@ -572,3 +572,50 @@ fn blamed_beside_daemon(second_overload: Str) -> List<List<Text>> {
 test "an outsized daemon isn't named for a load that it has had all day" {
   expect blamed_beside_daemon(record("db", 30 * 3600, 1200, 2_000_000))[1] == ["db"]
 }
+
+// An import that fills the memory for twenty minutes, at these minutes past midnight.
+fn import_at(night: Int, minutes: Int, memory: Int = 3_700_000) -> Text {
+  record("shop", night * 86_400 + minutes * 60, 1200, memory)
+}
+
+// Whether each episode's contributors are said to do as much on most days, in a busy log of five.
+fn routine_imports(imports: [Text]) -> List<List<Bool>> {
+  analyze(busy_site(hours: 5 * 24) + imports.join("")).episodes.map(episode => {
+    episode.contributors.map(named => named.contribution.is_routine())
+  })
+}
+
+fn nightly_imports(nights: Size) -> List<Text> {
+  List.filled_by(nights, night => import_at(night, 120))
+}
+
+test "an outsized process is routine only if most of the other days have it" {
+  nights = each(1, 3, 4)
+  expect routine_imports(nightly_imports(nights)).join([]) == List.filled(nights, nights >= 4)
+}
+
+test "it's routine if it starts within three hours of its usual time, and not beyond" {
+  minutes = each(300, 301)
+  expect routine_imports(nightly_imports(4) + [import_at(4, minutes)])[4] == [minutes == 300]
+}
+
+test "it isn't routine on the night that it grows by over a fifth, or runs again" {
+  size = each(4_440_000, 4_440_001)
+  expect routine_imports(nightly_imports(4) + [import_at(4, 120, size)])[4] == [size == 4_440_000]
+  expect routine_imports(nightly_imports(5) + [import_at(4, 180)])[4..] == [[true], [false]]
+}
+
+test "a routine outsized process is spared on the night that a newcomer outweighs it" {
+  newcomer = record("db", 2 * 86_400 + 7200, 1200, 4_000_000)
+  found = analyze(busy_site(hours: 4 * 24) + nightly_imports(4).join("") + newcomer)
+  expect found.blamed() == [["shop"], ["shop"], ["db"], ["shop"]]
+  expect found.text()
+    .contains("no process over 256 MiB\n      It does as much at this time on most days.\n")
+}
+
+test "a day that the log ends too early for doesn't count against a routine process" {
+  expect analyze(busy_site(hours: 2 * 24 + 1) + nightly_imports(2).join(""))
+      .text()
+      .count("on most days")
+    == 2
+}

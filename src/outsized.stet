@@ -1,16 +1,20 @@
 // Finds the processes that are far larger than any that an account launches in calm times. On a
 // busy site, ten minutes' launches add up to so much memory that one of them doesn't stand out.
 import ./account { Account }
-import ./calm { Calm, window_at, window_of }
-import ./habits { with_leeway }
+import ./calm { Calm, day_offsets, window_at, window_of }
+import ./habits { Demand, Habits, with_leeway }
+import ./moves { Today }
 import ./process { Kibibytes, Process }
 import ./span { Span }
 
-// The largest process that an account launched in a window that looks calm, if there is one.
-pub type Sizes { largest_usual: Kibibytes? }
+pub type Sizes {
+  largest_usual: Kibibytes?,  // The largest that the account launched in a window that looks calm.
+  larger: Account,            // The account as it would be with only the processes that are larger.
+  larger_habits: Habits,
+}
 
 // An account's outsized processes that ran during an overload, in order of launch.
-pub data Outsized { processes: List<Process>, largest_usual: Kibibytes }
+pub data Outsized { processes: List<Process>, largest_usual: Kibibytes, is_routine: Bool }
 
 // Whether it's the size of the largest of these processes that started in a window that looks calm.
 pub spec fn is_largest_usual(size: Int, processes: [Process], calm: Calm) -> Bool {
@@ -47,7 +51,11 @@ pub fn Sizes.learn(account: Account, calm: Calm) -> Sizes {
     if calm.looks_calm(window_at(process.start())) { largest = process.memory }
   }
 
-  Sizes { largest_usual: largest }
+  larger = Account.new(
+    account.name,
+    account.processes.filter(process => largest is some(size) and process.memory > size),
+  )
+  Sizes { largest_usual: largest, larger_habits: Habits.learn(larger, calm), larger }
 }
 
 pub fn Sizes.outsized(self, account: Account, calm: Calm, span: Span) -> Outsized? {
@@ -60,7 +68,30 @@ pub fn Sizes.outsized(self, account: Account, calm: Calm, span: Span) -> Outsize
   processes =
     account.running_in(span).filter(process => process.memory > with_leeway(largest_usual))
   if processes.is_empty() { return none }
-  Outsized { processes, largest_usual }
+  Outsized { is_routine: @is_routine(processes, calm, span), processes, largest_usual }
+}
+
+// Whether the account launches as much in such processes on most days, in the same windows or
+// within three hours. Its other launches are left out, or a busy site's would make any process
+// routine.
+fn Sizes.is_routine(self, processes: [Process], calm: Calm, span: Span) -> Bool {
+  batches = processes
+    .chunks_by(process => window_at(process.start()))
+    .map(batch => (window_at(batch[0].start()), Demand.of(batch).memory))
+  unusual = batches.filter(((window, memory)) => {
+    memory > with_leeway(@larger_habits.routine(calm, window)?.memory else 0)
+  })
+
+  if unusual.is_empty() { return true }
+
+  today = Today(@larger, @larger_habits, span, batches.map(((window, _)) => window))
+  days =
+    day_offsets.filter_map(offset => today.compare(@larger, @larger_habits, calm, :memory, offset))
+  routine_days = days.count(other => {
+    unusual.all(((window, memory)) => memory <= with_leeway(other.routine[window].memory))
+  })
+
+  routine_days * 2 > days.size
 }
 
 // What they held during the span beyond the largest usual size and a fifth.
