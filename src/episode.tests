@@ -619,3 +619,36 @@ test "a day that the log ends too early for doesn't count against a routine proc
       .count("on most days")
     == 2
 }
+
+type Hung = Int where 8 <= it <= 40
+
+test "an outsized daemon doesn't get its site named when the site's requests hang" (hung: Hung) {
+  requests = List.filled_by(hung, i => record("shop", 30 * 3600 + 60 * i, 3600 - 60 * i, 262_144))
+  expect blamed_beside_daemon(requests.join(""))[1..] == [[]]
+}
+
+test "a new outsized process is still named beside such a daemon" {
+  expect blamed_beside_daemon(record("shop", 30 * 3600, 1200, 2_000_000))[1..] == [["shop"]]
+}
+
+// The site's hourly job takes ten seconds, except at noon. Another account overloads the server six
+// minutes after each run, so none of them starts in a calm window.
+fn is_hourly_job_named(hours: [Int], memory_at_noon: Int) -> Bool {
+  runs = hours.map(at => record("shop", at * 3600, 10, 3_700_000))
+  others = List.filled_by(24, at => record("db", at * 3600 + 360, 60, 4_000_000))
+  text = busy_site(hours: 24)
+    + runs.join("")
+    + others.join("")
+    + record("shop", 12 * 3600, 200, memory_at_noon)
+  analyze(text).blamed().join([]).has("shop")
+}
+
+test "a big job isn't named for hanging if it has run harmlessly, though never in a calm window" {
+  expect not is_hourly_job_named(List.filled_by(24, at => at).filter(at => at != 12), 3_700_000)
+  expect not is_hourly_job_named([3, 4], 4_440_000)
+}
+
+test "it's named if it grew by over a fifth, or has run harmlessly in just one window" {
+  expect is_hourly_job_named([3, 4], 4_440_001)
+  expect is_hourly_job_named([3, 3], 3_700_000)
+}
