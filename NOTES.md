@@ -95,6 +95,10 @@ Outsized processes
 - A process that was launched in a calm window is never outsized, even if it's the only one of its size.
 - They're those of a job that overloads on most days if, on most days, the account launched as much
   within three hours in processes larger than any usual one. One run there stands for one here.
+- For rule 2, a process isn't outsized if it's within a fifth of a size that the account ran clear of
+  any episode or buildup, from two windows or more, though those windows weren't calm.
+- Also for rule 2, processes larger than any usual one have to hold 5% of the server more than they
+  did in the calm of the day before. So a daemon doesn't get its site named when requests hang.
 
 Moved work
 - A run is usual if it started in a calm window on over a quarter of the days within a week, or of

@@ -166,6 +166,10 @@ fn judge_sizes(
   outsized_load = found.extra_load(span)
   if server.share(:memory, outsized_load, span.length()) < least_share { return none }
 
+  // If the large processes were there all along, what's new is only that the others last longer.
+  added = F64(sizes.larger.usage(:memory, span)) - standing_load(sizes.larger, calm, :memory, span)
+  if server.share(:memory, added, span.length()) < least_share { return none }
+
   running = account.running_in(span)
   load = load_of(running, :memory, span)
   extra = min(outsized_load, load - standing_load(account, calm, :memory, span))

@@ -7,9 +7,12 @@ import ./moves { Today }
 import ./process { Kibibytes, Process }
 import ./span { Span }
 
+// How large an account's processes usually are. `larger` is the account as it would be with only
+// the processes that are over `largest_usual`.
 pub type Sizes {
-  largest_usual: Kibibytes?,  // The largest that the account launched in a window that looks calm.
-  larger: Account,            // The account as it would be with only the processes that are larger.
+  largest_usual: Kibibytes?,     // The largest that it launched in a window that looks calm.
+  largest_harmless: Kibibytes?,  // The largest of the larger ones that it runs without trouble.
+  pub readonly larger: Account,
   larger_habits: Habits,
 }
 
@@ -55,7 +58,22 @@ pub fn Sizes.learn(account: Account, calm: Calm) -> Sizes {
     account.name,
     account.processes.filter(process => largest is some(size) and process.memory > size),
   )
-  Sizes { largest_usual: largest, larger_habits: Habits.learn(larger, calm), larger }
+  Sizes {
+    largest_usual: largest,
+    largest_harmless: largest_harmless(larger, calm),
+    larger_habits: Habits.learn(larger, calm),
+    larger,
+  }
+}
+
+// The largest size that ran clear of any trouble, from two windows or more. A job's runs may all
+// start in windows that others trouble, and it mustn't look new just because one of them hangs.
+fn largest_harmless(account: Account, calm: Calm) -> Kibibytes? {
+  harmless = account.processes.filter(process => calm.is_untroubled(process.span()))
+  by_window = harmless
+    .chunks_by(process => window_at(process.start()))
+    .filter_map(batch => batch.map(process => process.memory).max())
+  by_window.sorted().reversed().get(1)
 }
 
 pub fn Sizes.outsized(self, account: Account, calm: Calm, span: Span) -> Outsized? {
@@ -65,8 +83,8 @@ pub fn Sizes.outsized(self, account: Account, calm: Calm, span: Span) -> Outsize
   }
 
   largest_usual = try @largest_usual
-  processes =
-    account.running_in(span).filter(process => process.memory > with_leeway(largest_usual))
+  allowed = with_leeway(max(largest_usual, @largest_harmless else 0))
+  processes = account.running_in(span).filter(process => process.memory > allowed)
   if processes.is_empty() { return none }
   Outsized { is_routine: @is_routine(processes, calm, span), processes, largest_usual }
 }
