@@ -33,6 +33,12 @@ awk 'BEGIN {
 "$PROGRAM" report log.csv workers.csv --cores 8 --memory 16G > report
 test "$(grep 'its extra load' report | awk '{ print $1 }')" = 'u7:'
 
+# u5 starts one process that fills the memory, on day 4.
+printf 'account,exit,duration,cpu,memory_kb\nu5,1799323200,1200,120,16000000\n' > huge.csv
+"$PROGRAM" report log.csv huge.csv --cores 8 --memory 16G > report
+test "$(grep 'its extra load' report | awk '{ printf "%s", $1 }')" = 'u5:u7:'
+grep -q 'usually   no process over 49 MiB$' report
+
 # u3 starts a long process every thirty seconds for ten days, so any period seems to be its beat.
 awk 'BEGIN {
   print "account,exit,duration,cpu,memory_kb"
