@@ -1,38 +1,26 @@
 # Notes
 
 ## Open questions
-- **Is a second run extra, if it starts when the job does at other times?** It passes, against rule 7.
-  A five-hourly job that ran at 10:00 yesterday may run at 10:00 today, on top of its 11:00 run. The
-  fewer days a log has, the more such times there are. Ruling it out would change the proved rule
-  that ten minutes which match the other days aren't extra.
-- **How much history does rule 2 need?** An account that only lasted longer can still be named if the
-  log doesn't show that its launches are usual: if they come at random and bunch up, or, in a log of
-  a day or less, if its job keeps no exact beat or has hardly run before. Naming nobody in such logs
-  would miss real culprits.
-- **Does rule 2 cover an account that did launch extra, but harmlessly?** It doesn't. If those
-  launches last longer and so run into an overload, they can get it named.
-- **Should a different command count as different work?** It doesn't: runs are recognized by their
-  CPU time and memory alone, so that the answer is the same with or without the column. If a job is
-  skipped and a new one of its size starts within three hours, that passes as the usual run.
-- **Which of two like runs is the extra one?** The log can't say. A run outside the overload is taken
-  to be the usual one. If both are in overloads, it's the one that's on time, or else the earlier.
-- **Is an added run extra, if a job's runs could all have moved up to make room for it?** It's meant
-  to be, so each run is paired with the nearest of its size. But if a job runs every few hours at
-  drifting times, and its size varies by over a fifth, an added run occasionally passes as moved.
-- **Can work move in a log of one day?** No. The rule compares with other days, so without any, a
-  delayed run is judged by its ten minutes alone.
+- **Should rule 2 outrank the rule on outsized processes?** It does, in the two cases that end
+  "Outsized processes" below. Without them, a big job that hangs once, or a site whose requests hang
+  beside its daemon, could be named just for lasting longer.
+- **Should a huge process that starts in a calm window vouch for itself?** It does, as it's then the
+  account's largest. So on a busy site, one that starts well before the overload can go unnamed.
 
 ## Rules that must always hold
 1. Spreading a process's usage over time neither loses nor invents any of it.
 2. An account whose processes merely lasted longer, with no extra launches or work, is never named
-   as the cause, even when that delays its next ones by up to three hours.
+   as the cause, however big they usually are, and even when that delays its next ones by up to three
+   hours. README.md's "Limits" says where the log can't show this.
 3. A period near the log's end is always marked incomplete, and no period that overlaps a hole is
    shown as complete.
 4. Every period in which the rebuilt load overloads the server is part of an episode.
 5. An account is never both blamed for an episode and listed as having suffered from it.
 6. A record that can't be read is never skipped or guessed at, and the order of the records doesn't
    change the answer.
-7. Excusing moved work never hides extra work: one usual run excuses one run, up to its usual size.
+7. One usual run excuses one moved run, up to its usual size. But a second run passes if the job runs
+   at that time on other days, and so may a drifting job's added run, or new work the size of a
+   skipped job.
 
 ## Other rules
 Reading
@@ -92,7 +80,7 @@ Outsized processes
 - They count only if memory was short, and only those that ran during the overload.
 - Their share is set against the account's largest by the other rules, on any resource. If the two
   are equal, the report shows the other.
-- A process that was launched in a calm window is never outsized, even if it's the only one of its size.
+- An account that launched nothing in a calm window has none.
 - They're those of a job that overloads on most days if, on most days, the account launched as much
   within three hours in processes larger than any usual one. One run there stands for one here.
 - For rule 2, a process isn't outsized if it's within a fifth of a size that the account ran clear of
@@ -105,6 +93,10 @@ Moved work
   the same weekdays within five weeks. Days on which it started in an overload don't count.
 - For this, a window near an end of the log is calm too, if no episode or buildup is seen in it. That
   holds whether the run moved or is on time.
+- Runs are recognized by their CPU time and memory alone, and each is paired with the nearest of its
+  size. So the answer is the same with or without the `command` column.
+- Of two like runs, one outside the overload is taken to be the usual one. If both are in overloads,
+  it's the one that's on time, or else the earlier.
 - A moved run gets the fifth more than usual, but not the one more process. The report's "usually"
   includes it.
 - New work in the ten minutes that a run left is taken off what that run excuses.

@@ -106,7 +106,8 @@ For memory, processes are also judged one by one. A process is *outsized* if it'
 than the largest that the account launched in any calm window, counting those near the log's ends.
 What it holds during the overload beyond that size and a fifth is extra load. If an account's outsized
 processes give it a larger share than its ten-minute totals do, the report shows that share, with just
-those processes as "launched", and then a line such as `usually   no process over 256 MiB`.
+those processes as "launched", and then a line such as `usually   no process over 256 MiB`. The 5%
+floor still applies, as do NOTES.md's rules for daemons and for jobs that overload on most days.
 
 An account that was slowed, by the test for accounts that suffered, is named for memory or the process
 limit only if its extra load is also at least a fifth of its own load on that resource during the
@@ -118,6 +119,16 @@ than on other days.** That goes for CPU, memory and the process limit, with or w
 column. One usual run excuses one run: a second run on top of it is extra, and so is a late run's
 growth beyond its usual size. Work that moves by more than three hours gets no such excuse.
 NOTES.md has the details.
+
+## Limits
+
+- Too little history, chance bunching, or launches that were extra but harmless can still get a slowed
+  account named.
+- A second run passes if the job runs at that time on other days. So may a drifting job's added run,
+  or new work the size of a skipped job.
+- Nothing counts as moved in a log of one day.
+- Holes of three hours or less aren't noticed. Nor are copied or overlapping files, one file under two
+  names, or a last line that's cut short but still reads as a record.
 
 ## What's proved, and what's tested
 
@@ -133,14 +144,20 @@ These are proved for every run that finishes, starting from the processes that w
 - `running` counts just the processes that were running at the moment.
 
 **Blame**
-- An account is named only for ten minutes in which it launched over a fifth more processes, CPU time
-  or memory than in three quarters of the calm windows that are in step with them, in every fixed
-  rhythm that NOTES.md lists. Which windows are calm is proved too. The launches that are held
-  against it are just those from these minutes that ran during the overload.
-- That test ignores durations. However long an account's processes are made to last, it can be named
-  only for ten minutes that were extra before, **as long as the same windows are calm.** Longer
-  processes can change which are, and can carry launches that were extra but harmless into an
-  overload. So the brief's rule, that lasting longer never gets an account named, isn't proved whole.
+- An account is named only for ten minutes that were extra, or for outsized processes.
+- Ten minutes are extra only if it launched over a fifth more processes, CPU time or memory in them
+  than in three quarters of the calm windows that are in step with them, in every fixed rhythm that
+  NOTES.md lists. Which windows are calm is proved too. The launches that are held against it are
+  just those from these minutes that ran during the overload.
+- A process is held against it as outsized only for memory, and only if it ran during the overload and
+  is over a fifth larger than the largest that the account launched in a calm window, counting those
+  near the log's ends. That every such process is counted, apart from NOTES.md's exceptions, is only
+  tested.
+- Both tests ignore durations. However long an account's processes are made to last, it can be named
+  only for ten minutes that were extra before, or processes that were that much larger before, **as
+  long as the same windows are calm.** Longer processes can change which are, and can carry launches
+  that were extra but harmless into an overload. So the brief's rule, that lasting longer never gets
+  an account named, isn't proved whole.
 - Ten minutes aren't extra if the account launched at least as much at that time on each day within a
   week on which that time was calm, and there's such a day.
 - No account is listed as both a contributor to an episode and one that suffered from it.
@@ -158,7 +175,7 @@ These are proved for every run that finishes, starting from the processes that w
 - When two days' runs are paired, each has at most one partner. That the partner is from the other
   day and starts within three hours is checked on every call, and the limit above rests on that check.
 - Only tested: that moved work is found, and that the right runs are paired, so that a usual run which
-  also ran today excuses no second one. NOTES.md has two cases in which it does.
+  also ran today excuses no second one. "Limits" has the cases in which it does.
 
 **Incomplete periods**
 - The log's ends are its first and last exits. The tail is the one that you set, or else at least five
@@ -171,8 +188,9 @@ These are proved for every run that finishes, starting from the processes that w
   tested, as are the report's lines on holes, and that holes don't change who is named.
 
 Everything else is only tested: that the real culprit does get named (on a simulated server), its
-share, the 5% floor and a slowed account's fifth, finding who suffered, recognizing scheduled jobs, the buildup, the rest of the
-printing, and that each record is read once, in any order. Overflow is checked at run time.
+share, the 5% floor and a slowed account's fifth, finding who suffered, recognizing scheduled jobs,
+the buildup, the rest of the printing, refusing a file that's named twice, reading bytes that aren't
+UTF-8, and that each record is read once, in any order. Overflow is checked at run time.
 
 Ten million records took about 6 seconds and 700 MB. Looking for moved work adds some 15 ms for each
 episode that names an account with 100,000 launches a day. Rebuilding takes time for each step of each
