@@ -92,14 +92,10 @@ fn holes_between(take exits: List<Int>) -> Holes {
 
   spec unsorted = exits
   exits.sort_by_int(exit => exit)
-  prove every later in 0..exits.size {
-    every earlier in 0..later { exits[earlier] <= exits[later] }
-  }
-
   prove every moment: Int { exits.has(moment) == unsorted.has(moment) }
+
   var spans = List<Span>()
   for at in 1..exits.size {
-    invariant are_in_order(spans)
     invariant every hole in spans { is_lull(exits, hole) and hole.to <= exits[at - 1] }
     invariant every hole: Span {
       if is_lull(exits, hole) and hole.to <= exits[at - 1] { spans.has(hole) }

@@ -70,9 +70,6 @@ pub proof fn durations_are_ignored(
 pub proof fn largest_is_the_same(quick: [Process], slow: [Process], calm: Calm, size: Int) {
   require has_same_launches(quick, slow)
   claim if is_largest_usual(size, slow, calm) { is_largest_usual(size, quick, calm) }
-
-  prove every process in quick { slow.map(launch_of).has(launch_of(process)) }
-  prove every process in slow { quick.map(launch_of).has(launch_of(process)) }
 }
 
 spec fn Launch.request_in(self, resource: Resource, window: Int) -> Int {
