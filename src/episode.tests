@@ -535,9 +535,16 @@ test "what each process holds beyond the largest usual one and a fifth is extra"
 
 type Run = Int where 0 <= it <= 7
 
-// Each run usually takes ten seconds. Those from `first` to `last` hang until the next is due.
 test "a job isn't named for hanging, however big it usually is" (size: Tenths, ends: (Run, Run)) {
-  (first, last) = (min(ends.0, ends.1), max(ends.0, ends.1))
+  expect_big_job_spared(size, min(ends.0, ends.1), max(ends.0, ends.1))
+}
+
+test "a big job isn't named though its own hang leaves none of its launches in a calm window" {
+  expect_big_job_spared(each(5, 20), 0, 7)
+}
+
+// Each run usually takes ten seconds. Those from `first` to `last` hang until the next is due.
+fn expect_big_job_spared(size: Tenths, first: Run, last: Run) {
   runs = List.filled_by(9, at => {
     duration = if first <= at <= last { (last + 1 - at) * 1800 - 60 } else { 10 }
     record("shop", 900 + at * 1800, duration, 2 * size * 100_000)
