@@ -1,9 +1,10 @@
 # Notes
 
 ## Open questions
-- **Should rule 2 outrank the rule on outsized processes?** It does, in the two cases that end
-  "Outsized processes" below. Without them, a big job that hangs once, or a site whose requests hang
-  beside its daemon, could be named just for lasting longer.
+- **Should rule 2 outrank the rule on outsized processes?** It does, by the last two lines of
+  "Outsized processes" below. Without them, a big job that hangs, or a site whose requests hang beside
+  its daemon, could be named just for lasting longer. A big job still can be, if it has no calm
+  run, and too little other history to show that its size is usual.
 - **Should a huge process that starts in a calm window vouch for itself?** It does, as it's then the
   account's largest. So on a busy site, one that starts well before the overload can go unnamed.
 
@@ -55,7 +56,8 @@ Usual behavior
   starts within 3 seconds of it. It needs three runs in a row, and three hours' worth, clear of any
   episode. Or else it has to keep the beat through the whole log, and not start an episode each time.
   Among other launches of half its size or more, it needs more runs than chance could explain.
-- With no calm window to compare with, nobody is named, and the report says why.
+- With no calm window to compare with, nobody is named, and the report says why. The exception is an
+  account with an outsized process, if a window near an end of the log shows its usual size.
 
 Contributors
 - Only processes that ran during the overload count, however long before it they were launched.
@@ -84,7 +86,8 @@ Outsized processes
 - They're those of a job that overloads on most days if, on most days, the account launched as much
   within three hours in processes larger than any usual one. One run there stands for one here.
 - For rule 2, a process isn't outsized if it's within a fifth of a size that the account ran clear of
-  any episode or buildup, from two windows or more, though those windows weren't calm.
+  any episode or buildup, from two windows or more, though those windows weren't calm. Nor are the
+  usual runs of a job that has a rhythm of its own, by "Usual behavior" above.
 - Also for rule 2, processes larger than any usual one have to hold 5% of the server more than they
   did in the calm of the day before. So a daemon doesn't get its site named when requests hang.
 

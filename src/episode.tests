@@ -533,19 +533,19 @@ test "what each process holds beyond the largest usual one and a fifth is extra"
   }
 }
 
-type Run = Int where 0 <= it <= 7
+type Run = Int where 0 <= it <= 8
 
 test "a job isn't named for hanging, however big it usually is" (size: Tenths, ends: (Run, Run)) {
   expect_big_job_spared(size, min(ends.0, ends.1), max(ends.0, ends.1))
 }
 
 test "a big job isn't named though its own hang leaves none of its launches in a calm window" {
-  expect_big_job_spared(each(5, 20), 0, 7)
+  expect_big_job_spared(each(5, 20), 0, 8)
 }
 
 // Each run usually takes ten seconds. Those from `first` to `last` hang until the next is due.
 fn expect_big_job_spared(size: Tenths, first: Run, last: Run) {
-  runs = List.filled_by(9, at => {
+  runs = List.filled_by(10, at => {
     duration = if first <= at <= last { (last + 1 - at) * 1800 - 60 } else { 10 }
     record("shop", 900 + at * 1800, duration, 2 * size * 100_000)
   })
@@ -658,4 +658,24 @@ test "a big job isn't named for hanging if it has run harmlessly, though never i
 test "it's named if it grew by over a fifth, or has run harmlessly in just one window" {
   expect is_hourly_job_named([3, 4], 4_440_001)
   expect is_hourly_job_named([3, 3], 3_700_000)
+}
+
+test "a big job that keeps its beat is named if it fills the memory each time, or if its runs double" {
+  starts = List.filled_by(10, at => 900 + at * 1800)
+  each_time = starts.map(start => record("shop", start, 300, 3_700_000))
+  expect analyze(busy_site(hours: 5) + each_time.join("")).blamed() == List.filled(10, ["shop"])
+
+  expect blamed_for_runs(starts) == [[]]
+  expect blamed_for_runs((starts + [starts[5]]).sorted()) == [["shop"]]
+}
+
+test "a big job has too little history if it has no calm run, and stops before the log does" {
+  expect blamed_for_runs(List.filled_by(9, at => 900 + at * 1800)) == [["shop"]]
+}
+
+// Every run but the last hangs until just before that one.
+fn blamed_for_runs(starts: [Int]) -> List<List<Text>> {
+  last = starts[starts.size - 1]
+  runs = starts.map(start => record("shop", start, max(last - 60 - start, 10), 1_000_000))
+  analyze(busy_site(hours: 5) + runs.join("")).blamed()
 }

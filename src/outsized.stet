@@ -1,6 +1,7 @@
 // Finds the processes that are far larger than any that an account launches in calm times. On a
 // busy site, ten minutes' launches add up to so much memory that one of them doesn't stand out.
 import ./account { Account }
+import ./beat
 import ./calm { Calm, day_offsets, window_at, window_of }
 import ./habits { Demand, Habits, with_leeway }
 import ./moves { Today }
@@ -84,9 +85,26 @@ pub fn Sizes.outsized(self, account: Account, calm: Calm, span: Span) -> Outsize
 
   largest_usual = try @largest_usual
   allowed = with_leeway(max(largest_usual, @largest_harmless else 0))
-  processes = account.running_in(span).filter(process => process.memory > allowed)
+  large = account.running_in(span).filter(process => process.memory > allowed)
+  spared = @windows_on_beat(large, calm)
+  processes = large.filter(process => not spared.has(window_at(process.start())))
   if processes.is_empty() { return none }
   Outsized { is_routine: @is_routine(processes, calm, span), processes, largest_usual }
+}
+
+// The windows in which these processes are just the usual runs of a job that keeps a beat. Its hang
+// may itself trouble every window that it starts in.
+fn Sizes.windows_on_beat(self, processes: [Process], calm: Calm) -> Set<Int> {
+  var windows = Set<Int>()
+  for batch in processes.chunks_by(process => window_at(process.start())) {
+    largest = batch.max_by(process => process.memory) else panic("a batch has processes")
+    usual = beat.usual_with(@larger, calm, :memory, largest) else continue
+    if Demand.of(batch).memory <= with_leeway(usual.memory) {
+      windows.add(window_at(largest.start()))
+    }
+  }
+
+  windows
 }
 
 // Whether the account launches as much in such processes on most days, in the same windows or
