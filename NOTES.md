@@ -1,12 +1,7 @@
 # Notes
 
 ## Open questions
-- **Should rule 2 outrank the rule on outsized processes?** It does, by the last two lines of
-  "Outsized processes" below. Without them, a big job that hangs, or a site whose requests hang beside
-  its daemon, could be named just for lasting longer. A big job still can be, if it has no calm
-  run, and too little other history to show that its size is usual.
-- **Should a huge process that starts in a calm window vouch for itself?** It does, as it's then the
-  account's largest. So on a busy site, one that starts well before the overload can go unnamed.
+None.
 
 ## Rules that must always hold
 1. Spreading a process's usage over time neither loses nor invents any of it.

@@ -126,6 +126,12 @@ NOTES.md has the details.
   account named.
 - A second run passes if the job runs at that time on other days. So may a drifting job's added run,
   or new work the size of a skipped job.
+- Lasting longer outranks being outsized. So a process isn't outsized if the account ran that size
+  clear of trouble from two windows, or if it's the usual run of a job that keeps its own beat, and a
+  site isn't named when its requests hang beside its big daemon. A big job that hangs can still be
+  named if it has no calm run, and too little other history to show that its size is usual.
+- A huge process that starts in a calm window is then the account's largest, so it isn't outsized. On
+  a busy site, one that starts well before the overload can go unnamed.
 - Nothing counts as moved in a log of one day.
 - Holes of three hours or less aren't noticed. Nor are copied or overlapping files, one file under two
   names, or a last line that's cut short but still reads as a record.
