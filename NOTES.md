@@ -17,6 +17,10 @@ None.
 7. One usual run excuses one moved run, up to its usual size. But a second run passes if the job runs
    at that time on other days, and so may a drifting job's added run, or new work the size of a
    skipped job.
+8. All the accounts' charges and the time charged to nobody add up exactly to the overloaded time.
+9. Asking about a period or an account never changes who is named in an episode, and nobody else is
+   charged for it.
+10. One customer's summary shows no other account's name or commands.
 
 ## Other rules
 Reading
@@ -113,3 +117,15 @@ Scheduled jobs
   day. Its runs may be 3 seconds off the beat, or a tenth of the period if that's less.
 - A pileup takes at least three overlapping runs in a row, and more where chance could explain them.
   It's reported only as part of an episode.
+
+Periods
+- A period picks among the episodes of the whole log, by their overloads and not their buildups.
+- Fractions of a second are dropped before `--from` is compared with `--to`. `--at` keeps them.
+- A time with a `T` still needs its zone, and one with a space needs its seconds.
+- "Too brief to show" counts only the episodes that the period keeps.
+
+The summary by account
+- An episode that a period cuts keeps its own mark, contributors, victims, piled jobs and commands,
+  even if they belong to the part that's left out. Only its time, charges and CPU time are cut.
+- A row is all zero only if its exact CPU time is, so one that shows `0s` may be listed.
+- A command's percentage is rounded up from a half, and one of the three largest is listed even at 0%.
