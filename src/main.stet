@@ -8,6 +8,7 @@ import ./coverage { Coverage }
 import ./episode
 import ./export
 import ./log { ProcessLog }
+import ./period
 import ./report
 import ./server { Capacity, Percent, Server }
 import ./show
@@ -39,7 +40,7 @@ data Export {
 }
 
 data Running {
-  at: Text,  // the moment, in RFC 3339 or Unix seconds
+  at: Text,  // the moment, in RFC 3339, Unix seconds or as YYYY-MM-DD [HH:MM:SS] in UTC
 }
 
 type PositiveDuration = Duration
@@ -110,6 +111,11 @@ fn parse_memory(text: Str) -> Capacity? {
   Capacity.of((try settings.SizeBase.binary.parse_size(text)) / 1024)
 }
 
+fn time_for(option: Str, text: Str) -> Int {
+  forms = "in RFC 3339 or Unix seconds, or as YYYY-MM-DD [HH:MM:SS] in UTC"
+  period.parse_time(text) else fail bad_request("{option} must be a time from 1970 on, {forms}")
+}
+
 fn server_for(wanted: Report) -> Server {
   var machine = Server {
     cores: wanted.cores,
@@ -158,8 +164,7 @@ fn print_timeline(options: Options, files: [cli.File], wanted: Export) {
 }
 
 fn print_running(options: Options, files: [cli.File], running: Running) {
-  moment = log.parse_exit(running.at)
-    else fail bad_request("--at must be a time from 1970 on, in RFC 3339 or Unix seconds")
+  moment = time_for("--at", running.at)
   (records, covered) = read_log(files, options.tail)
   io.with_stdout(add => add(snapshot.describe(records, covered, moment)))
 }

@@ -598,3 +598,15 @@ test "a huge process is measured against the largest in a calm window" with scen
       .starts_with("    None. No account launched enough beyond its usual to explain it.\n")
   })
 }
+
+test "--at takes a date with or without a time of day, and the log doesn't" with scenarios {
+  with_tool(() => {
+    expect run_command("running a.csv --at '2027-01-04 10:02:00'")
+      == run_command("running a.csv --at 2027-01-04T10:02:00Z")
+    expect run_command("running a.csv --at 2027-01-04").stdout
+      == "0 processes running at 2027-01-04 00:00:00 UTC [INCOMPLETE]\n"
+    for exit in ["2027-01-04 10:02:00", "2027-01-04"] {
+      expect run_command("running --at 0", input: "{header}ann,{exit},1,1,1,php\n").exit_code == 1
+    }
+  })
+}
