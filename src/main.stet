@@ -8,11 +8,13 @@ import ./coverage { Coverage }
 import ./episode
 import ./export
 import ./log { ProcessLog }
-import ./period
+import ./period { Period }
 import ./report
+import ./selection { Selection }
 import ./server { Capacity, Percent, Server }
 import ./show
 import ./snapshot
+import ./span { second }
 import ./timeline { Timeline }
 
 // Finds out who swamped a shared server, from CSV records of its finished processes.
@@ -33,6 +35,8 @@ data Report {
   processes: Capacity?,         // how many processes it can run at once
   threshold: Percent = 90,      // the percentage of any of those that counts as overload
   shortest: PositiveDuration?,  // describe only the episodes that last this long
+  from: Text?,                  // keep only the episodes that reach past this time
+  to: Text?,                    // keep only the episodes that start before this time
 }
 
 data Export {
@@ -50,7 +54,11 @@ type StepDuration = Duration
   where 1s <= it <= 1h and it.micros() % 1_000_000 == 0, "must be whole seconds, from 1s to 1h"
 
 Options is cli.Cli { command as "COMMAND" }
-Report is cli.Cli { memory as "--memory SIZE" }
+
+Report is cli.Cli {
+  memory as "--memory SIZE", from as "--from TIME", to as "--to TIME"
+}
+
 Export is cli.Cli { account as "--account NAME" }
 Running is cli.Cli { at as "--at TIME" }
 
@@ -132,17 +140,28 @@ fn server_for(wanted: Report) -> Server {
   machine
 }
 
+fn period_for(wanted: Report) -> Period {
+  var asked = Period {}
+  if wanted.from is some(text) { asked.from = time_for("--from", text).round_down(second) }
+  if wanted.to is some(text) { asked.to = time_for("--to", text).round_down(second) }
+  if asked.from is some(from) and asked.to is some(to) and from >= to {
+    fail bad_request("--from must be before --to")
+  }
+
+  asked
+}
+
 fn print_report(options: Options, files: [cli.File], wanted: Report) {
   machine = server_for(wanted)
+  asked = period_for(wanted)
   (records, covered) = read_log(files, options.tail)
   load = rebuild(records.accounts, options.step)
   episodes = episode.find_all(records.accounts, load, covered, machine)
-  shortest = (wanted.shortest else 0s).micros()
-  brief = episodes.count(found => found.overload.span.length() < shortest)
+  chosen = selection.select(episodes, asked, (wanted.shortest else 0s).micros())
   io.with_stdout(add => {
-    add(report.summary(records, covered, machine, episodes.size, brief))
-    for at, found in episodes {
-      if found.overload.span.length() >= shortest { add(report.describe(records, found, at + 1)) }
+    add(report.summary(records, covered, machine, chosen))
+    for excerpt in chosen.excerpts {
+      add(report.describe(records, excerpt.episode, excerpt.number))
     }
   })
 }

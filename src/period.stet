@@ -1,7 +1,26 @@
-// The times that the user asks about.
+// The times and periods that the user asks about.
 import time
+import ./coverage { Coverage }
 import ./log
 import ./process { ExitTime }
+import ./span { Span }
+
+// The time from `from` up to, but not including, `to`. An end that's none is open.
+pub data Period { from: Int? = none, to: Int? = none }
+
+// The part of a span that's within the period, if there is any.
+pub fn Period.clip(self, span: Span) -> Span? {
+  from = max(span.from, @from else span.from)
+  to = min(span.to, @to else span.to)
+  if from < to { Span { from, to } } else { none }
+}
+
+// An open end always reaches past the log.
+pub fn Period.is_incomplete(self, coverage: Coverage) -> Bool {
+  from = @from else return true
+  to = @to else return true
+  coverage.is_incomplete(Span { from, to })
+}
 
 // Reads a time as the log has them, or else a date with or without a time of day, in UTC.
 pub fn parse_time(text: Str) -> ExitTime? {

@@ -5,32 +5,39 @@ import ./coverage { Coverage }
 import ./episode { Contributor, Episode, PiledJob }
 import ./habits { Demand }
 import ./log { ProcessLog }
+import ./period { Period }
 import ./process { Resource }
+import ./selection { Selection }
 import ./server { Server }
 import ./show
 import ./span { Span }
 
-pub fn summary(
-  log: ProcessLog,
-  coverage: Coverage,
-  server: Server,
-  episode_count: Int,
-  brief_count: Int,
-) -> Text {
+pub fn summary(log: ProcessLog, coverage: Coverage, server: Server, selection: Selection) -> Text {
   processes = log.accounts.sum(account => Int(account.processes.size))
   records =
     "{processes.with_noun("process", "processes")} of {log.accounts.size.with_noun("account")}"
   exits = "{show.date_and_clock(coverage.first_exit)} to {show.date_and_clock(coverage.last_exit)}"
   tail = "{show.date_and_clock(coverage.tail_start())} (the last {show.duration(coverage.tail)})"
   holes = coverage.holes.spans.map(hole => hole_line(hole, coverage.tail)).join("")
+  brief_count = selection.brief_count
+  episode_count = selection.excerpts.size + brief_count
   brief = if brief_count == 0 { "" } else { " ({brief_count} too brief to show)" }
   """
     Log:        {records}, exiting from {exits} UTC
     Server:     {capacities(server)}; overloaded at {server.threshold}%
-    Incomplete: after {tail}, as running processes aren't recorded yet
+    {period_line(selection.period, coverage)}Incomplete: after {tail}, as running processes aren't recorded yet
     {holes}Episodes:   {if episode_count == 0 { "none" } else { "{episode_count}" }}{brief}
 
     """
+}
+
+fn period_line(period: Period, coverage: Coverage) -> Text {
+  if period.from is none and period.to is none { return "" }
+
+  from = period.from.map(moment => " from {show.date_and_clock(moment)}") else ""
+  until = period.to.map(moment => " until {show.date_and_clock(moment)}") else ""
+  mark = if period.is_incomplete(coverage) { " [INCOMPLETE]" } else { "" }
+  "Period:    {from}{until}{mark}\n"
 }
 
 fn hole_line(hole: Span, tail: Int) -> Text {
