@@ -55,6 +55,11 @@ pub data Contribution {
   evidence: Evidence,
 }
 
+// To the nearest whole. It goes by way of text, since on a tiny server it may not fit in an Int.
+pub fn Contribution.percent(self) -> Amount {
+  i128.parse((@share * 100.0).to_fixed(0)) catch _ { panic("a share is finite") }
+}
+
 pub fn Contribution.is_routine(self) -> Bool {
   match @evidence {
     :surges(surges) => surges.all(surge => surge.is_routine)

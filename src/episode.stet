@@ -4,7 +4,7 @@ import ./blame { Contribution }
 import ./buildup { Stage }
 import ./calm { Calm, window_at }
 import ./coverage { Coverage }
-import ./habits { Habits }
+import ./habits { Amount, Habits }
 import ./outsized { Sizes }
 import ./overloads { Overload }
 import ./pace { Pace }
@@ -14,7 +14,11 @@ import ./span { Span, are_in_order }
 import ./timeline { Timeline }
 
 // An account is given by its position in the log.
-pub data Contributor { account: Size, contribution: Contribution }
+pub data Contributor {
+  account: Size,
+  contribution: Contribution,
+  percent: Amount,  // Its share, as the report prints it and as it's charged.
+}
 
 // How long its processes typically took during the overload, and in calm times.
 pub data Victim { account: Size, processes: Size, duration: Int, usual_duration: Int }
@@ -167,7 +171,7 @@ fn find_contributors(
     sizes = background.sizes[at]
     contribution = blame.judge(account, habits, sizes, background.calm, background.server, overload)
       else continue
-    contributors.push(Contributor { account: at, contribution })
+    contributors.push(Contributor { account: at, contribution, percent: contribution.percent() })
   }
 
   // A job that overloads the server every day never runs in calm times, so it always looks extra.

@@ -7,14 +7,16 @@ import ./account { Account }
 import ./coverage { Coverage }
 import ./episode
 import ./export
+import ./ledger { Ledger }
 import ./log { ProcessLog }
 import ./period { Period }
 import ./report
-import ./selection { Selection }
+import ./selection { Excerpt }
 import ./server { Capacity, Percent, Server }
 import ./show
 import ./snapshot
 import ./span { second }
+import ./statement
 import ./timeline { Timeline }
 
 // Finds out who swamped a shared server, from CSV records of its finished processes.
@@ -26,6 +28,7 @@ data Options {
 
 type Command =
   | report(files: List<cli.File>, Report)    // find the overloads, who caused them and who suffered
+  | accounts(files: List<cli.File>, Report)  // sum up the overloads by account
   | timeline(files: List<cli.File>, Export)  // print the rebuilt load as CSV
   | running(files: List<cli.File>, Running)  // list the processes that were running at a moment
 
@@ -151,19 +154,34 @@ fn period_for(wanted: Report) -> Period {
   asked
 }
 
-fn print_report(options: Options, files: [cli.File], wanted: Report) {
+// What `report` and `accounts` both start from.
+data Findings { records: ProcessLog, opening_lines: Text, excerpts: List<Excerpt> }
+
+fn investigate(options: Options, files: [cli.File], wanted: Report) -> Findings {
   machine = server_for(wanted)
   asked = period_for(wanted)
   (records, covered) = read_log(files, options.tail)
   load = rebuild(records.accounts, options.step)
   episodes = episode.find_all(records.accounts, load, covered, machine)
   chosen = selection.select(episodes, asked, (wanted.shortest else 0s).micros())
+  opening_lines = report.summary(records, covered, machine, chosen)
+  Findings { records, opening_lines, excerpts: chosen.excerpts }
+}
+
+fn print_report(options: Options, files: [cli.File], wanted: Report) {
+  found = investigate(options, files, wanted)
   io.with_stdout(add => {
-    add(report.summary(records, covered, machine, chosen))
-    for excerpt in chosen.excerpts {
-      add(report.describe(records, excerpt.episode, excerpt.number))
+    add(found.opening_lines)
+    for excerpt in found.excerpts {
+      add(report.describe(found.records, excerpt.episode, excerpt.number))
     }
   })
+}
+
+fn print_accounts(options: Options, files: [cli.File], wanted: Report) {
+  found = investigate(options, files, wanted)
+  sums = Ledger.of(found.records.accounts, found.excerpts)
+  io.with_stdout(add => add(found.opening_lines + statement.of_everyone(found.records, sums)))
 }
 
 fn print_timeline(options: Options, files: [cli.File], wanted: Export) {
@@ -203,6 +221,7 @@ fn run(options: Options) {
 
   match options.command {
     :report(files, wanted) => print_report(options, files, wanted)
+    :accounts(files, wanted) => print_accounts(options, files, wanted)
     :timeline(files, wanted) => print_timeline(options, files, wanted)
     :running(files, running) => print_running(options, files, running)
   }

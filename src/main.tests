@@ -197,6 +197,7 @@ test "any valid log gets a report that's safe to show" (first: Record, rest: Lis
     for command in [
       "report --cores 1 --memory 1G --processes 3",
       "report --cores 9223372036854775807 --memory 1K --step 1h --threshold 1",
+      "accounts --cores 1 --memory 1K --processes 3",
       "running --at 3000",
     ] {
       outcome = run_command(command, input: input)
@@ -386,7 +387,7 @@ test "each command reads its files if their names differ, and else names the fir
   repeat = List.filled_by(names.size, at => at).first_where(at => names[..at].has(names[at]))
   with_tool(() => {
     for name in names { scenarios.write_file(name, monday) }
-    for command in ["report --cores 2", "timeline", "running --at 0"] {
+    for command in ["report --cores 2", "accounts --cores 2", "timeline", "running --at 0"] {
       outcome = run_command("{command} {names.join(" ")}")
       if repeat is some(at) {
         expect outcome
@@ -713,8 +714,68 @@ test "a bad or empty period is refused, by the option's name" with scenarios {
     ("--from 5.1 --to 5.9", "--from must be before --to"),
   )
   with_tool(() => {
-    outcome = run_on_host("report", options)
+    outcome = run_on_host(each("report", "accounts"), options)
     expect (outcome.exit_code, outcome.stdout) == (2, "")
     expect outcome.stderr.starts_with("swamped: {problem}")
+  })
+}
+
+test "accounts sums up the whole log" with scenarios {
+  with_tool(() => {
+    expect on_host("accounts") == """
+      Incomplete: after 2027-01-03 23:35:09 (the last 17m), as running processes aren't recorded yet
+      Episodes:   9
+      Overloaded: 1:21:00, of which 0:09:05 is charged to nobody [INCOMPLETE]
+
+      account  charged  named  routine  piled  suffered  slowed for      CPU
+      backup   0:25:39      3        3      0         0     0:00:00  51m 30s
+      photos   0:23:10      3        0      1         0     0:00:00    1h 3m
+      shop     0:15:38      1        0      0         2     0:24:00   7m 10s
+      video    0:07:28      1        0      0         0     0:00:00  19m 40s
+      sync     0:00:00      0        0      0         0     0:00:00   5m 40s
+      index    0:00:00      0        0      0         0     0:00:00   5m 30s
+      blog     0:00:00      0        0      0         0     0:00:00      10s
+
+      """
+  })
+}
+
+test "accounts counts only the time within a period" with scenarios {
+  with_tool(() => {
+    expect on_host("accounts", "--from '2027-01-02 14:10:07' --to 2027-01-03") == """
+      Period:     from 2027-01-02 14:10:07 until 2027-01-03 00:00:00
+      Incomplete: after 2027-01-03 23:35:09 (the last 17m), as running processes aren't recorded yet
+      Episodes:   2
+      Overloaded: 0:20:53, of which 0:00:01 is charged to nobody
+
+      account  charged  named  routine  piled  suffered  slowed for      CPU
+      photos   0:13:24      2        0      1         0     0:00:00  42m 58s
+      video    0:07:28      1        0      0         0     0:00:00  19m 40s
+      blog     0:00:00      0        0      0         0     0:00:00       2s
+      shop     0:00:00      0        0      0         2     0:20:53       2s
+
+      """
+  })
+}
+
+test "a period with no episodes has no table" with scenarios {
+  with_tool(() => {
+    expect on_host("accounts", "--from 2027-02-01 --to 2027-03-01") == """
+      Period:     from 2027-02-01 00:00:00 until 2027-03-01 00:00:00 [INCOMPLETE]
+      Incomplete: after 2027-01-03 23:35:09 (the last 17m), as running processes aren't recorded yet
+      Episodes:   none
+      Overloaded: 0:00:00, of which 0:00:00 is charged to nobody
+
+      """
+  })
+}
+
+test "accounts are sorted by their exact CPU time, and then by name" with scenarios {
+  // All four show as "1m", and the log has no calm in which to judge them.
+  rows = [("d", "60"), ("b", "60"), ("c", "60.000001"), ("a", "60")]
+  input = header + rows.map(((name, cpu)) => "{name},600,60,{cpu},1,\n").join("")
+  with_tool(() => {
+    lines = run_command("accounts --cores 1", input: input).stdout.lines()
+    expect lines[7..].map(line => "{line[..1]}") == ["c", "a", "b", "d"]
   })
 }

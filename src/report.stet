@@ -151,7 +151,7 @@ fn contributor(log: ProcessLog, named: Contributor) -> Text {
   period = if first == last { "at {first}" } else { "from {first} to {last}" }
   routine = if found.is_routine() { "  It does as much at this time on most days.\n" } else { "" }
   """
-    {name}: its extra load took {percent(found.share)} of {noun(found.resource)}
+    {name}: its extra load took {named.percent}% of {noun(found.resource)}
       launched  {demand(Demand.of(launched))}, {period}
       usually   {usual}
     {routine}

@@ -28,6 +28,11 @@ pub fn duration(micros: i128) -> Text {
   in_two_units(micros, day, "d", hour, "h")
 }
 
+// A length of time to the second, in a form that can be added up.
+pub fn stopwatch(micros: Int) -> Text {
+  "{micros / hour}:{(micros % hour / minute).zero_pad(2)}:{(micros % minute / second).zero_pad(2)}"
+}
+
 fn in_two_units(micros: i128, large: Int, large_name: Str, small: Int, small_name: Str) -> Text {
   whole = "{micros / large}{large_name}"
   rest = micros % large / small
@@ -58,5 +63,7 @@ expect duration(10 * second) == "10s"
 expect duration(90 * second) == "1m 30s"
 expect duration(2 * hour + 30 * second) == "2h"
 expect duration(50 * hour) == "2d 2h"
+expect stopwatch(0) == "0:00:00"
+expect stopwatch(100 * hour + 62 * second) == "100:01:02"
 expect memory(1536 * 1024) == "1.5 GiB"
 expect date_and_clock(-second) == "1969-12-31 23:59:59"
