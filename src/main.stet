@@ -27,8 +27,8 @@ data Options {
 }
 
 type Command =
-  | report(files: List<cli.File>, Report)    // find the overloads, who caused them and who suffered
-  | accounts(files: List<cli.File>, Report)  // sum up the overloads by account
+  | report(files: List<cli.File>, Report)  // find the overloads, who caused them and who suffered
+  | accounts(files: List<cli.File>, Report, Customer)  // sum up the overloads by account
   | timeline(files: List<cli.File>, Export)  // print the rebuilt load as CSV
   | running(files: List<cli.File>, Running)  // list the processes that were running at a moment
 
@@ -40,6 +40,10 @@ data Report {
   shortest: PositiveDuration?,  // describe only the episodes that last this long
   from: Text?,                  // keep only the episodes that reach past this time
   to: Text?,                    // keep only the episodes that start before this time
+}
+
+data Customer {
+  account: Text?,  // show only this account, and its part in each episode
 }
 
 data Export {
@@ -62,6 +66,7 @@ Report is cli.Cli {
   memory as "--memory SIZE", from as "--from TIME", to as "--to TIME"
 }
 
+Customer is cli.Cli { account as "--account NAME" }
 Export is cli.Cli { account as "--account NAME" }
 Running is cli.Cli { at as "--at TIME" }
 
@@ -106,6 +111,11 @@ fn read_log(files: [cli.File], tail: PositiveDuration?) -> (ProcessLog, Coverage
   covered = coverage.measure(records.accounts, tail.map(length => length.micros()))
     else fail bad_log("the log has no records")
   (records, covered)
+}
+
+fn find_account(records: ProcessLog, name: Str) -> Size {
+  records.accounts.find_where(account => account.name == name)
+    else fail bad_request("the log has no account named {name}")
 }
 
 fn rebuild(accounts: [Account], step: StepDuration) -> Timeline {
@@ -178,17 +188,22 @@ fn print_report(options: Options, files: [cli.File], wanted: Report) {
   })
 }
 
-fn print_accounts(options: Options, files: [cli.File], wanted: Report) {
+fn print_accounts(options: Options, files: [cli.File], wanted: Report, customer: Customer) {
   found = investigate(options, files, wanted)
   sums = Ledger.of(found.records.accounts, found.excerpts)
-  io.with_stdout(add => add(found.opening_lines + statement.of_everyone(found.records, sums)))
+  text = match customer.account {
+    some(name) =>
+      statement.of_customer(found.records, sums, found.excerpts, find_account(found.records, name))
+    none => statement.of_everyone(found.records, sums)
+  }
+
+  io.with_stdout(add => add(found.opening_lines + text))
 }
 
 fn print_timeline(options: Options, files: [cli.File], wanted: Export) {
   (records, covered) = read_log(files, options.tail)
   load = if wanted.account is some(name) {
-    at = records.accounts.find_where(account => account.name == name)
-      else fail bad_request("the log has no account named {name}")
+    at = find_account(records, name)
     rebuild(records.accounts[at..at + 1], options.step)
   } else {
     rebuild(records.accounts, options.step)
@@ -221,7 +236,7 @@ fn run(options: Options) {
 
   match options.command {
     :report(files, wanted) => print_report(options, files, wanted)
-    :accounts(files, wanted) => print_accounts(options, files, wanted)
+    :accounts(files, wanted, customer) => print_accounts(options, files, wanted, customer)
     :timeline(files, wanted) => print_timeline(options, files, wanted)
     :running(files, running) => print_running(options, files, running)
   }

@@ -779,3 +779,79 @@ test "accounts are sorted by their exact CPU time, and then by name" with scenar
     expect lines[7..].map(line => "{line[..1]}") == ["c", "a", "b", "d"]
   })
 }
+
+test "a contributor's summary lists its episodes" with scenarios {
+  with_tool(() => {
+    expect on_host("accounts", "--account photos") == """
+      Incomplete: after 2027-01-03 23:35:09 (the last 17m), as running processes aren't recorded yet
+      Episodes:   9
+      Overloaded: 1:21:00, of which 0:09:05 is charged to nobody [INCOMPLETE]
+
+      account  charged  named  routine  piled  suffered  slowed for    CPU
+      photos   0:23:10      3        0      1         0     0:00:00  1h 3m
+
+      episode  from                    time  incomplete  role   piled  charged  slower
+            4  2027-01-02 14:07:00  0:13:00  no          named  yes    0:13:00       -
+            5  2027-01-02 20:00:00  0:11:00  no          named  no     0:03:31       -
+            9  2027-01-03 23:39:00  0:07:00  yes         named  no     0:06:39       -
+
+      """
+  })
+}
+
+test "a customer's summary keeps to the period and to the long episodes" with scenarios {
+  with_tool(() => {
+    expect on_host("accounts", "--account shop --from 2027-01-02 --shortest 12m") == """
+      Period:     from 2027-01-02 00:00:00 [INCOMPLETE]
+      Incomplete: after 2027-01-03 23:35:09 (the last 17m), as running processes aren't recorded yet
+      Episodes:   8 (6 too brief to show)
+      Overloaded: 0:30:00, of which 0:01:22 is charged to nobody
+
+      account  charged  named  routine  piled  suffered  slowed for    CPU
+      shop     0:15:38      1        0      0         1     0:13:00  7m 3s
+
+      episode  from                    time  incomplete  role      piled  charged  slower
+            4  2027-01-02 14:07:00  0:13:00  no          suffered  no     0:00:00    4.0x
+            7  2027-01-03 09:00:00  0:17:00  no          named     no     0:15:38       -
+
+      """
+  })
+}
+
+test "a customer's row is shown even if it's all zero" with scenarios {
+  with_tool(() => {
+    expect on_host("accounts", "--account wiki --to 2027-01-02T01:00:00+01:00") == """
+      Period:     until 2027-01-02 00:00:00 [INCOMPLETE]
+      Incomplete: after 2027-01-03 23:35:09 (the last 17m), as running processes aren't recorded yet
+      Episodes:   1
+      Overloaded: 0:09:00, of which 0:00:27 is charged to nobody
+
+      account  charged  named  routine  piled  suffered  slowed for  CPU
+      wiki     0:00:00      0        0      0         0     0:00:00   0s
+
+      """
+  })
+}
+
+test "a customer that isn't in the log is refused" with scenarios {
+  with_tool(() => {
+    expect run_on_host("accounts", "--account cy")
+      == CommandResult { exit_code: 2, stderr: "swamped: the log has no account named cy\n" }
+  })
+}
+
+test "an episode in which two jobs only piled up counts once, and has no role" with scenarios {
+  runs =
+    ["feed", "mail"].flat_map(job => List.filled_by(6, i => row("cron", 60 * i, 200, 100, 1, job)))
+  with_tool(() => {
+    printed = run_command("accounts --cores 1 --account cron", input: header + runs.join("")).stdout
+    expect printed.ends_with("""
+      account  charged  named  routine  piled  suffered  slowed for      CPU
+      cron     0:00:00      0        0      1         0     0:00:00  19m 40s
+
+      episode  from                    time  incomplete  role  piled  charged  slower
+            1  2027-01-01 00:00:00  0:08:00  yes         -     yes    0:00:00       -
+
+      """)
+  })
+}

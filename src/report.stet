@@ -196,7 +196,7 @@ fn victims(log: ProcessLog, episode: Episode) -> Text {
       victim.processes.with_commas(),
       show.duration(victim.duration),
       show.duration(victim.usual_duration),
-      "{victim.slowdown().to_fixed(1)}x",
+      show.slowdown(victim.slowdown()),
     ])
   }
 

@@ -45,6 +45,8 @@ pub fn memory(kibibytes: i128) -> Text {
   "{(F64(kibibytes) / 1024.0 / 1024.0).to_fixed(1)} GiB"
 }
 
+pub fn slowdown(factor: F64) -> Text { "{factor.to_fixed(1)}x" }
+
 // Customers choose the names of accounts and commands, so one could hold a terminal's escape codes.
 pub fn name(text: Str) -> Text { printf.replace_control_chars(text) }
 

@@ -1,10 +1,17 @@
 // Writes the summary by account.
+import ./history { Entry }
 import ./ledger { Ledger, Totals }
 import ./log { ProcessLog }
+import ./selection { Excerpt }
 import ./show
 
 pub fn of_everyone(log: ProcessLog, ledger: Ledger) -> Text {
   overloaded_line(ledger) + totals_table(log, ledger.ranked())
+}
+
+pub fn of_customer(log: ProcessLog, ledger: Ledger, excerpts: [Excerpt], account: Size) -> Text {
+  entries = excerpts.filter_map(excerpt => Entry.of(excerpt, account))
+  overloaded_line(ledger) + totals_table(log, [ledger.totals[account]]) + history_table(entries)
 }
 
 fn overloaded_line(ledger: Ledger) -> Text {
@@ -33,4 +40,30 @@ fn totals_table(log: ProcessLog, totals: [Totals]) -> Text {
   }
 
   "\n" + show.columns(rows, "lrrrrrrr")
+}
+
+fn history_table(entries: [Entry]) -> Text {
+  if entries.is_empty() { return "" }
+
+  var rows: List<List<Text>> = [
+    ["episode", "from", "time", "incomplete", "role", "piled", "charged", "slower"],
+  ]
+  for entry in entries {
+    rows.push([
+      "{entry.number}",
+      show.date_and_clock(entry.counted.from),
+      show.stopwatch(entry.counted.length()),
+      yes_or_no(entry.is_incomplete),
+      entry.role?.name else "-",
+      yes_or_no(entry.is_piled),
+      show.stopwatch(entry.charged),
+      entry.slowdown.map(show.slowdown) else "-",
+    ])
+  }
+
+  "\n" + show.columns(rows, "rlrlllrr")
+}
+
+fn yes_or_no(is_so: Bool) -> Str {
+  if is_so { "yes" } else { "no" }
 }
