@@ -60,6 +60,14 @@ pub fn Contribution.percent(self) -> Amount {
   i128.parse((@share * 100.0).to_fixed(0)) catch _ { panic("a share is finite") }
 }
 
+// The processes that are held against the account, in order of launch.
+pub fn Contribution.launched(self) -> List<Process> {
+  match @evidence {
+    :surges(surges) => surges.flat_map(surge => surge.processes)
+    :outsized(found) => found.processes
+  }
+}
+
 pub fn Contribution.is_routine(self) -> Bool {
   match @evidence {
     :surges(surges) => surges.all(surge => surge.is_routine)

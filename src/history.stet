@@ -1,10 +1,15 @@
-// One account's part in each episode. It's for the customer to see, so it holds nothing of
-// another's.
+// One account's part in each episode. A customer may see it, so it holds nothing of another's.
+import ./habits { Demand }
 import ./ledger
+import ./process { Process, Resource }
 import ./selection { Excerpt }
 import ./span { Span }
 
+const most_commands = 3
+
 pub type Role = routine | named | suffered
+
+pub data CommandShare { name: Text, percent: i128 }
 
 pub data Entry {
   number: Int,
@@ -14,10 +19,11 @@ pub data Entry {
   role: Role? = none,
   charged: Int = 0,
   slowdown: F64? = none,
+  commands: List<CommandShare> = [],
 }
 
 // Returns none if the account wasn't named in the episode, didn't suffer and didn't pile up.
-pub fn Entry.of(excerpt: Excerpt, account: Size) -> Entry? {
+pub fn Entry.of(excerpt: Excerpt, account: Size, command_names: [Text]) -> Entry? {
   episode = excerpt.episode
   var entry = Entry {
     number: excerpt.number,
@@ -30,6 +36,7 @@ pub fn Entry.of(excerpt: Excerpt, account: Size) -> Entry? {
     contribution = episode.contributors[at].contribution
     entry.role = if contribution.is_routine() { :routine } else { :named }
     entry.charged = ledger.charges(excerpt)[at]
+    entry.commands = largest_commands(contribution.launched(), contribution.resource, command_names)
   } else if episode.victims.first_where(victim => victim.account == account) is some(victim) {
     entry.role = :suffered
     entry.slowdown = victim.slowdown()
@@ -38,4 +45,19 @@ pub fn Entry.of(excerpt: Excerpt, account: Size) -> Entry? {
   }
 
   entry
+}
+
+// The commands that asked for most of the resource. A blank one counts only in the total.
+fn largest_commands(launched: [Process], resource: Resource, names: [Text]) -> List<CommandShare> {
+  total = Demand.of(launched).on(resource)
+  var amounts = List<(Size, i128)>()
+  for command, processes in launched.group_by(process => process.command) {
+    if not names[command].is_empty() { amounts.push((command, Demand.of(processes).on(resource))) }
+  }
+
+  amounts.sort_by(((command, amount)) => (-amount, names[command][..]))
+  amounts.first_items(most_commands).map(((command, amount)) => CommandShare {
+    name: names[command],
+    percent: amount.mul_div(100, total, :half_up) else panic("a contributor asked for some of it"),
+  })
 }

@@ -790,10 +790,10 @@ test "a contributor's summary lists its episodes" with scenarios {
       account  charged  named  routine  piled  suffered  slowed for    CPU
       photos   0:23:10      3        0      1         0     0:00:00  1h 3m
 
-      episode  from                    time  incomplete  role   piled  charged  slower
-            4  2027-01-02 14:07:00  0:13:00  no          named  yes    0:13:00       -
-            5  2027-01-02 20:00:00  0:11:00  no          named  no     0:03:31       -
-            9  2027-01-03 23:39:00  0:07:00  yes         named  no     0:06:39       -
+      episode  from                    time  incomplete  role   piled  charged  slower  commands
+            4  2027-01-02 14:07:00  0:13:00  no          named  yes    0:13:00       -  resize.sh 85%, zip 6%, exif 4%
+            5  2027-01-02 20:00:00  0:11:00  no          named  no     0:03:31       -  zip 100%
+            9  2027-01-03 23:39:00  0:07:00  yes         named  no     0:06:39       -  resize.sh 100%
 
       """
   })
@@ -810,9 +810,9 @@ test "a customer's summary keeps to the period and to the long episodes" with sc
       account  charged  named  routine  piled  suffered  slowed for    CPU
       shop     0:15:38      1        0      0         1     0:13:00  7m 3s
 
-      episode  from                    time  incomplete  role      piled  charged  slower
-            4  2027-01-02 14:07:00  0:13:00  no          suffered  no     0:00:00    4.0x
-            7  2027-01-03 09:00:00  0:17:00  no          named     no     0:15:38       -
+      episode  from                    time  incomplete  role      piled  charged  slower  commands
+            4  2027-01-02 14:07:00  0:13:00  no          suffered  no     0:00:00    4.0x  -
+            7  2027-01-03 09:00:00  0:17:00  no          named     no     0:15:38       -  import.php 76%, reindex.php 23%, php 1%
 
       """
   })
@@ -849,9 +849,19 @@ test "an episode in which two jobs only piled up counts once, and has no role" w
       account  charged  named  routine  piled  suffered  slowed for      CPU
       cron     0:00:00      0        0      1         0     0:00:00  19m 40s
 
-      episode  from                    time  incomplete  role  piled  charged  slower
-            1  2027-01-01 00:00:00  0:08:00  yes         -     yes    0:00:00       -
+      episode  from                    time  incomplete  role  piled  charged  slower  commands
+            1  2027-01-01 00:00:00  0:08:00  yes         -     yes    0:00:00       -  -
 
       """)
+  })
+}
+
+test "a busy site that's named for one huge process is told just that command" with scenarios {
+  requests = List.filled_by(1350, i => row("shop", 2 + 8 * i, 1, 1, 262_144, "php"))
+  (command, shown) = each(("import", "import 100%"), ("", "-"), ("\u{1b}[2J", "\u{fffd}[2J 100%"))
+  input = header + requests.join("") + row("shop", 5400, 1200, 120, 3_880_000, command)
+  with_tool(() => {
+    expect run_command("accounts --cores 2 --memory 4G --account shop", input: input).stdout
+      .ends_with("named  no     0:17:00       -  {shown}\n")
   })
 }

@@ -140,9 +140,10 @@ fn contributors(log: ProcessLog, episode: Episode) -> Text {
 
 fn contributor(log: ProcessLog, named: Contributor) -> Text {
   found = named.contribution
-  (launched, usual) = match found.evidence {
-    :surges(surges) => (surges.flat_map(surge => surge.processes), demand(usual_in(surges)))
-    :outsized(big) => (copy big.processes, "no process over {show.memory(big.largest_usual)}")
+  launched = found.launched()
+  usual = match found.evidence {
+    :surges(surges) => demand(usual_in(surges))
+    :outsized(big) => "no process over {show.memory(big.largest_usual)}"
   }
 
   name = show.name(log.accounts[named.account].name)

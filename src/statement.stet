@@ -10,7 +10,7 @@ pub fn of_everyone(log: ProcessLog, ledger: Ledger) -> Text {
 }
 
 pub fn of_customer(log: ProcessLog, ledger: Ledger, excerpts: [Excerpt], account: Size) -> Text {
-  entries = excerpts.filter_map(excerpt => Entry.of(excerpt, account))
+  entries = excerpts.filter_map(excerpt => Entry.of(excerpt, account, log.commands))
   overloaded_line(ledger) + totals_table(log, [ledger.totals[account]]) + history_table(entries)
 }
 
@@ -46,9 +46,10 @@ fn history_table(entries: [Entry]) -> Text {
   if entries.is_empty() { return "" }
 
   var rows: List<List<Text>> = [
-    ["episode", "from", "time", "incomplete", "role", "piled", "charged", "slower"],
+    ["episode", "from", "time", "incomplete", "role", "piled", "charged", "slower", "commands"],
   ]
   for entry in entries {
+    commands = entry.commands.map(command => "{command.name} {command.percent}%")
     rows.push([
       "{entry.number}",
       show.date_and_clock(entry.counted.from),
@@ -58,10 +59,11 @@ fn history_table(entries: [Entry]) -> Text {
       yes_or_no(entry.is_piled),
       show.stopwatch(entry.charged),
       entry.slowdown.map(show.slowdown) else "-",
+      if commands.is_empty() { "-" } else { commands.join(", ") },
     ])
   }
 
-  "\n" + show.columns(rows, "rlrlllrr")
+  "\n" + show.columns(rows, "rlrlllrrl")
 }
 
 fn yes_or_no(is_so: Bool) -> Str {
