@@ -940,21 +940,13 @@ fn table_in(summary: Str, number: Int) -> List<Text> {
   rows.lines()[1..].map(line => line.words().list().join(" "))
 }
 
-test "the summary is what tallying the whole log's report by hand gives" (
-  troubles: List<Trouble>,
-  ends: (NightTime?, NightTime?),
-  shortest: FiveMinutes,
-  customer: Tenant,
-) with scenarios {
-  var from = ends.0?.moment(), to = ends.1?.moment()
-  if from is some(start) and to is some(end) and start >= end { (from, to) = (end, start + 1) }
-  question = Question { from, to, shortest: 120 * shortest }
+fn expect_as_by_hand(troubles: [Trouble], question: Question, customer: Tenant) {
   var asked = "accounts --cores 2 --memory 4G"
-  if from is some(start) { asked.add(" --from {start}") }
-  if to is some(end) { asked.add(" --to {end}") }
-  if shortest > 0 { asked.add(" --shortest {question.shortest}s") }
+  if question.from is some(from) { asked.add(" --from {from}") }
+  if question.to is some(to) { asked.add(" --to {to}") }
+  if question.shortest > 0 { asked.add(" --shortest {question.shortest}s") }
 
-  runs = runs_with(troubles.first_items(6))
+  runs = runs_with(troubles)
   input = log_with(runs)
   with_tool(() => {
     counted =
@@ -980,4 +972,32 @@ test "the summary is what tallying the whole log's report by hand gives" (
     // Each command is named after its account.
     expect Tenant.all.all(other => other == customer or not own.contains(other.name))
   })
+}
+
+test "the summary is what tallying the whole log's report by hand gives" (
+  troubles: List<Trouble>,
+  ends: (NightTime?, NightTime?),
+  shortest: FiveMinutes,
+  customer: Tenant,
+) with scenarios {
+  var from = ends.0?.moment(), to = ends.1?.moment()
+  if from is some(start) and to is some(end) and start >= end { (from, to) = (end, start + 1) }
+  expect_as_by_hand(
+    troubles.first_items(6),
+    Question { from, to, shortest: 120 * shortest },
+    customer,
+  )
+}
+
+// Drawn logs seldom have a routine contributor, or a period that cuts a victim's episode.
+test "tallying agrees for each role, wherever a period cuts the episodes" with scenarios {
+  troubles = [
+    Trouble { tenant: :alice, kind: :spike, night: none, start: 0, size: 100 },
+    Trouble { tenant: :bruno, kind: :pile, night: 1, start: 5, size: 255 },
+    Trouble { tenant: :chloe, kind: :spike, night: 1, start: 6, size: 40 },
+    Trouble { tenant: :dmitri, kind: :hog, night: 0, start: 6, size: 255 },
+  ]
+  from = NightTime { night: 0, seconds: each(0, 361, 2000) }.moment()
+  to = NightTime { night: each(1, 2), seconds: each(61, 2047) }.moment()
+  expect_as_by_hand(troubles, Question { from, to, shortest: 0 }, each(Tenant.all))
 }
