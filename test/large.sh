@@ -20,6 +20,17 @@ grep -qx 'Episodes:   1' report
 test "$(grep 'its extra load' report | awk '{ print $1 }')" = 'u7:'
 test "$(grep -c ' 30s  *3s  *10.0x$' report)" = 499
 
+# The overload lasts 29 minutes, and the report gives u7's share as 87%.
+"$PROGRAM" accounts log.csv --cores 8 --memory 16G > summary
+grep -qx 'Overloaded: 0:29:00, of which 0:03:47 is charged to nobody' summary
+grep -q '^u7  *0:25:13  *1  *0  *0  *0  *0:00:00 ' summary
+test "$(grep -c '^u[0-9]*  *0:00:00  *0  *0  *0  *1  *0:29:00 ' summary)" = 499
+
+"$PROGRAM" accounts log.csv --cores 8 --account u7 \
+  --from '2027-01-13 14:10:00' --to '2027-01-13 14:20:00' > summary
+grep -q '^ *1  2027-01-13 14:10:00  0:10:00  no  *named  no  *0:08:42 ' summary
+test "$(grep -c 'u[0-9]' summary)" = 1
+
 # u9 starts 5,000 workers at noon each day. On day 10 they start two hours late, in the flood.
 awk 'BEGIN {
   print "account,exit,duration,cpu,memory_kb"
