@@ -32,6 +32,10 @@ pub fn summary(log: ProcessLog, coverage: Coverage, server: Server, selection: S
 }
 
 fn period_line(period: Period, coverage: Coverage) -> Text {
+  claim if period != Period {} and period.is_in_doubt(coverage) {
+    result.ends_with(" [INCOMPLETE]\n")
+  }
+
   if period.from is none and period.to is none { return "" }
 
   from = period.from.map(moment => " from {show.date_and_clock(moment)}") else ""

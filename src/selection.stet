@@ -17,6 +17,28 @@ pub data Selection {
 }
 
 pub fn select(episodes: [Episode], period: Period, shortest: Int) -> Selection {
+  claim result.period == period
+
+  // Each is the whole log's episode of that number, unchanged, so the same accounts are named.
+  claim every excerpt in result.excerpts {
+    1 <= excerpt.number <= episodes.size
+      and identical(excerpt.episode, episodes[excerpt.number - 1])
+      and period.clip(excerpt.episode.overload.span) == excerpt.counted
+      and excerpt.episode.overload.span.to - excerpt.episode.overload.span.from >= shortest
+  }
+
+  // None is counted twice, and none that was asked about is left out.
+  claim every later, excerpt in result.excerpts {
+    every earlier in 0..later { result.excerpts[earlier].number < excerpt.number }
+  }
+
+  claim every at, episode in episodes {
+    span = episode.overload.span
+    if period.clip(span) is not none and span.to - span.from >= shortest {
+      any excerpt in result.excerpts { excerpt.number == at + 1 }
+    }
+  }
+
   var excerpts = List<Excerpt>(), brief_count = 0
   for at, episode in episodes {
     counted = period.clip(episode.overload.span) else continue
