@@ -1,5 +1,6 @@
 // Adds up the counted episodes by account, and charges their time to their contributors.
 import ./account { Account }
+import ./episode { Contributor }
 import ./selection { Excerpt }
 import ./span { second }
 
@@ -24,7 +25,35 @@ pub data Ledger {
   totals: List<Totals>,  // One for each of the log's accounts, in its order.
 }
 
+// The counted time, times the contributor's percentage, over 100 or the sum of the percentages if
+// that's more, in whole seconds.
+pub spec fn charge_for(excerpt: Excerpt, named: Contributor) -> Int {
+  whole = max(100, excerpt.episode.contributors.sum(each_one => each_one.percent))
+  (excerpt.counted.to - excerpt.counted.from) * named.percent / whole / 1_000_000 * 1_000_000
+}
+
+spec fn owed(excerpt: Excerpt, account: Int) -> Int {
+  excerpt.episode.contributors.sum(named => if named.account == account {
+    charge_for(excerpt, named)
+  } else {
+    0
+  })
+}
+
 pub fn Ledger.of(accounts: [Account], excerpts: [Excerpt]) -> Ledger {
+  claim result.totals.size == accounts.size
+  claim result.overloaded == excerpts.sum(excerpt => excerpt.counted.to - excerpt.counted.from)
+  claim result.is_incomplete == excerpts.any(excerpt => excerpt.episode.is_incomplete)
+
+  // The charges and the time that's charged to nobody add up exactly to the overloaded time.
+  claim result.totals.sum(row => row.charged) + result.uncharged == result.overloaded
+  claim result.uncharged >= 0
+
+  // Each account is charged for just the episodes in which it's named.
+  claim every at, row in result.totals {
+    row.account == at and row.charged == excerpts.sum(excerpt => owed(excerpt, at))
+  }
+
   var ledger = Ledger { totals: List.filled_by(accounts.size, account => Totals { account }) }
   for excerpt in excerpts {
     ledger.add_charges(excerpt)
@@ -36,6 +65,15 @@ pub fn Ledger.of(accounts: [Account], excerpts: [Excerpt]) -> Ledger {
 }
 
 fn Ledger.add_charges(edit self, excerpt: Excerpt) {
+  claim @totals.size == (old @totals).size and @is_incomplete == old @is_incomplete
+  claim @overloaded == old @overloaded + excerpt.counted.to - excerpt.counted.from
+  claim @uncharged >= old @uncharged
+  claim @totals.sum(row => row.charged) + @uncharged - @overloaded
+    == (old @totals).sum(row => row.charged) + old @uncharged - old @overloaded
+  claim every at, row in old @totals {
+    @totals[at].account == row.account and @totals[at].charged == row.charged + owed(excerpt, at)
+  }
+
   amounts = charges(excerpt)
   @overloaded += excerpt.counted.length()
   @uncharged += excerpt.counted.length() - amounts.sum()
@@ -45,13 +83,31 @@ fn Ledger.add_charges(edit self, excerpt: Excerpt) {
 // What each of the episode's contributors is charged. The rebuilt load is an estimate, so their
 // percentages may add up to over 100.
 pub fn charges(excerpt: Excerpt) -> List<Int> {
+  claim result == excerpt.episode.contributors.map(named => charge_for(excerpt, named))
+
+  // Nobody is paid, and no more time is charged than was counted.
+  claim every amount in result { amount >= 0 }
+  claim result.sum() <= excerpt.counted.to - excerpt.counted.from
+
   contributors = excerpt.episode.contributors
   whole = max(contributors.sum(named => named.percent), 100)
-  seconds = excerpt.counted.length() / second
-  contributors.map(named => Int(seconds * named.percent / whole) * second)
+  length = excerpt.counted.length()
+  var amounts = List<Int>()
+  for at, named in contributors {
+    invariant amounts.sum() * whole <= length * contributors[..at].sum(other => other.percent)
+
+    amounts.push(Int(length * named.percent / whole) / second * second)
+  }
+
+  amounts
 }
 
 fn add_effects(edit totals: [Totals], accounts: [Account], excerpt: Excerpt) {
+  claim totals.map(row => row.charged) == (old totals).map(row => row.charged)
+  claim every at, row in old totals {
+    totals[at].account == row.account and totals[at].charged == row.charged
+  }
+
   episode = excerpt.episode
   for named in episode.contributors {
     totals[named.account].named += 1
@@ -69,6 +125,10 @@ fn add_effects(edit totals: [Totals], accounts: [Account], excerpt: Excerpt) {
 
 // The totals that aren't all zero, the most charged first. Ties go by CPU time, and then by name.
 pub fn Ledger.ranked(self) -> List<Totals> {
+  // Leaving rows out loses no charge.
+  claim result.sum(row => row.charged) == @totals.sum(row => row.charged)
+  claim every row in result { @totals.has(row) }
+
   @totals
     .filter(row => row != Totals { account: row.account })
     .sorted_by(row => (-row.charged, -row.cpu, row.account))

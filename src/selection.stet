@@ -8,7 +8,7 @@ pub data Excerpt {
   number: Int,  // The episode's place among all of the log's, from 1.
   episode: Episode,
   counted: Span,  // The part of its overload that's within the period.
-}
+} where counted.from < counted.to
 
 pub data Selection {
   period: Period,
