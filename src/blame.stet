@@ -62,9 +62,18 @@ pub fn Contribution.percent(self) -> Amount {
 
 // The processes that are held against the account, in order of launch.
 pub fn Contribution.launched(self) -> List<Process> {
+  claim every process in result { @cites(process) }
+
   match @evidence {
     :surges(surges) => surges.flat_map(surge => surge.processes)
     :outsized(found) => found.processes
+  }
+}
+
+pub spec fn Contribution.cites(self, process: Process) -> Bool {
+  match @evidence {
+    :surges(surges) => any surge in surges { surge.processes.has(process) }
+    :outsized(found) => found.processes.has(process)
   }
 }
 

@@ -9,6 +9,7 @@ import ./outsized { Sizes }
 import ./overloads { Overload }
 import ./pace { Pace }
 import ./pileups { Pileup }
+import ./process { Process }
 import ./server { Server }
 import ./span { Span, are_in_order }
 import ./timeline { Timeline }
@@ -86,6 +87,11 @@ pub fn find_all(
       }
   }
 
+  // No account is held to answer for another's process.
+  claim every episode in result {
+    every named in episode.contributors { named.cites_only_its_own(accounts) }
+  }
+
   // No account is both blamed for an episode and listed as having suffered from it.
   claim every episode in result {
     every victim in episode.victims {
@@ -151,6 +157,12 @@ fn explain(
 
 spec fn Contributor.has_evidence(self, accounts: [Account], calm: Calm, span: Span) -> Bool {
   @account < accounts.size and @contribution.has_evidence(accounts[@account], calm, span)
+}
+
+pub spec fn Contributor.cites_only_its_own(self, accounts: [Account]) -> Bool {
+  @account < accounts.size and every process: Process {
+    if @contribution.cites(process) { accounts[@account].processes.has(process) }
+  }
 }
 
 fn find_contributors(

@@ -24,6 +24,19 @@ pub data Entry {
 
 // Returns none if the account wasn't named in the episode, didn't suffer and didn't pile up.
 pub fn Entry.of(excerpt: Excerpt, account: Size, command_names: [Text]) -> Entry? {
+  // Its commands and its charge are those of this account as a contributor. Otherwise it has none.
+  claim if result is some(entry) and (entry.charged != 0 or entry.commands.size > 0) {
+    any named in excerpt.episode.contributors {
+      named.account == account
+        and entry.charged == ledger.charge_for(excerpt, named)
+        and every command in entry.commands {
+          any process: Process {
+            named.contribution.cites(process) and command_names.get(process.command) == command.name
+          }
+        }
+    }
+  }
+
   episode = excerpt.episode
   var entry = Entry {
     number: excerpt.number,
@@ -49,13 +62,27 @@ pub fn Entry.of(excerpt: Excerpt, account: Size, command_names: [Text]) -> Entry
 
 // The commands that asked for most of the resource. A blank one counts only in the total.
 fn largest_commands(launched: [Process], resource: Resource, names: [Text]) -> List<CommandShare> {
-  total = Demand.of(launched).on(resource)
-  var amounts = List<(Size, i128)>()
-  for command, processes in launched.group_by(process => process.command) {
-    if not names[command].is_empty() { amounts.push((command, Demand.of(processes).on(resource))) }
+  claim every share in result {
+    any process in launched { names.get(process.command) == share.name }
   }
 
+  total = Demand.of(launched).on(resource)
+  var by_command = Map<Size, i128>()
+  for process in launched {
+    invariant every command, _ in by_command {
+      any other in launched { other.command == command }
+    }
+
+    if names[process.command].is_empty() { continue }
+    by_command.get_or_insert(process.command, 0) += Demand.of([process]).on(resource)
+  }
+
+  var amounts = by_command.map((command, amount) => (command, amount))
   amounts.sort_by(((command, amount)) => (-amount, names[command][..]))
+  prove every pair in amounts {
+    any other in launched { other.command == pair.0 }
+  }
+
   amounts.first_items(most_commands).map(((command, amount)) => CommandShare {
     name: names[command],
     percent: amount.mul_div(100, total, :half_up) else panic("a contributor asked for some of it"),

@@ -168,6 +168,20 @@ fn period_for(wanted: Report) -> Period {
 data Findings { records: ProcessLog, opening_lines: Text, excerpts: List<Excerpt> }
 
 fn investigate(options: Options, files: [cli.File], wanted: Report) -> Findings {
+  // Whatever is asked, the episodes are those of the whole log's load.
+  claim before rebuild(accounts, _) {
+    last read_log returned found and accounts == found.0.accounts
+  }
+
+  claim before episode.find_all(_, load, _, _) { last rebuild returned whole and load == whole }
+  claim before selection.select(episodes, _, _) {
+    last episode.find_all returned found and identical(episodes, found)
+  }
+
+  claim if succeeds {
+    last selection.select returned chosen and identical(result.excerpts, chosen.excerpts)
+  }
+
   machine = server_for(wanted)
   asked = period_for(wanted)
   (records, covered) = read_log(files, options.tail)
@@ -189,6 +203,11 @@ fn print_report(options: Options, files: [cli.File], wanted: Report) {
 }
 
 fn print_accounts(options: Options, files: [cli.File], wanted: Report, customer: Customer) {
+  claim if customer.account is not none { statement.of_everyone never called }
+  claim before statement.of_customer(records, _, _, at) {
+    at < records.accounts.size and customer.account == records.accounts[at].name
+  }
+
   found = investigate(options, files, wanted)
   sums = Ledger.of(found.records.accounts, found.excerpts)
   text = match customer.account {
