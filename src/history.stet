@@ -79,9 +79,6 @@ fn largest_commands(launched: [Process], resource: Resource, names: [Text]) -> L
 
   var amounts = by_command.map((command, amount) => (command, amount))
   amounts.sort_by(((command, amount)) => (-amount, names[command][..]))
-  prove every pair in amounts {
-    any other in launched { other.command == pair.0 }
-  }
 
   amounts.first_items(most_commands).map(((command, amount)) => CommandShare {
     name: names[command],

@@ -7,11 +7,13 @@ proof fn only_stretch(processes: [Process], first: Int, end: Int, keep: fn(Proce
   claim processes.filter(keep) == processes[first..end]
 
   filter_none(processes[..first], keep)
-  filter_all(processes[first..end], keep)
-  filter_none(processes[end..], keep)  // Nothing after the stretch is kept either.
+  filter_all(processes[first..end], keep)  // All of the stretch is kept.
+  filter_none(processes[end..], keep)      // Nothing after the stretch is kept either.
 
   // The three parts are filtered one at a time.
   filter_join(processes[..first], processes[first..end], keep)
+
+  // The last part is joined on in the same way.
   filter_join(processes[..first] + processes[first..end], processes[end..], keep)
 
   // Together they make the whole list.

@@ -7,7 +7,7 @@ proof fn same_requests(a: [Process], b: [Process], resource: Resource, window: I
 
   // Both are sums over the launches alone, and a sum doesn't depend on their order.
   permutation_sum(a.map(launch_of), b.map(launch_of), launch => launch.request_in(resource, window))
-  by_launches(a, resource, window)
+  by_launches(a, resource, window)  // The first list's requests are such a sum.
   by_launches(b, resource, window)  // The same goes for the other list.
 }
 
