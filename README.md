@@ -3,12 +3,14 @@
 `swamped` reads a shared server's records of finished processes, rebuilds what was running at every
 moment, and finds the periods of overload. For each one it shows the buildup, the likely
 contributors, any scheduled jobs that piled onto their own runs, and the accounts that suffered.
+It also sums them up by account, for any period.
 
 ## Running it
 
     stet build && cp tmp/main tmp/swamped
 
     tmp/swamped report examples/morning.csv --cores 2 --memory 4G
+    tmp/swamped accounts examples/morning.csv --cores 2 --memory 4G --from 2027-01-04
     tmp/swamped timeline examples/morning.csv --step 10m --account photos
     tmp/swamped running examples/morning.csv --at 2027-01-04T02:20:00Z
 
@@ -61,15 +63,76 @@ rebuilt load is therefore an estimate, and can pass 100%.
 
 | Option | Meaning |
 |-|-|
-| `--cores N` | The server's cores. `report` needs it. |
+| `--cores N` | The server's cores. `report` and `accounts` need it. |
 | `--memory SIZE`, `--processes N` | Its memory, such as `16G`, and its process limit. Each is watched only if given. |
 | `--threshold N` | The percentage of any of those that counts as overload. The default is 90. |
 | `--shortest TIME` | Describe only the episodes that last this long, such as `5m`. |
+| `--from TIME`, `--to TIME` | Keep only the episodes whose overload overlaps this period, which excludes its end. Either may be left out. |
+| `--account NAME` | Show only this account, in `accounts` or `timeline`. |
 | `--step TIME` | How finely the load is rebuilt, from `1s` to `1h`. The default is `1m`. |
 | `--tail TIME` | How much of the log's end is incomplete. By default it's judged from how long the log's processes last, and is at least five minutes. |
 
+A time for `--from`, `--to` or `--at` is in RFC 3339 or Unix seconds, or is `2027-01-04 02:20:00`, or
+`2027-01-04` for its midnight, in UTC. A period's times drop fractions of a second, and `--from` has to
+be before `--to`. Episodes are still found, judged and numbered from the whole log, so give a period
+in place of cutting the log down. "Episodes:" counts those that are kept. The "Period:" line is marked
+if the period reaches incomplete time, as an open-ended one always does.
+
 It exits with 0 whether or not there were overloads, 1 for a bad log, 2 for a bad option or a file
 that can't be read or is named twice, and 3 if its output was lost.
+
+## The summary by account
+
+`accounts` takes all of `report`'s options, and starts with the same lines. It counts the episodes that
+`report` would describe, but only their time within the period. `--shortest` goes by their whole length.
+
+```
+Episodes:   1
+Overloaded: 0:29:00, of which 0:00:53 is charged to nobody
+
+account  charged  named  routine  piled  suffered  slowed for      CPU
+photos   0:28:07      1        0      1         0     0:00:00  59m 46s
+shop     0:00:00      0        0      0         1     0:29:00   2m 53s
+stats    0:00:00      0        0      0         1     0:29:00       1m
+blog     0:00:00      0        0      0         1     0:29:00    16.7s
+```
+
+A contributor is charged the episode's counted time, multiplied by its percentage in the report, and
+divided by 100, or by the sum of the episode's percentages if that's more. Each charge is rounded down
+to whole seconds, and the rest is charged to nobody. "Overloaded:" is marked if any counted episode is.
+
+| Column | Meaning |
+|-|-|
+| charged | The account's total. |
+| named | The episodes in which it's a contributor. |
+| routine | Those of them in which it does as much on most days. |
+| piled | The episodes in which any of its jobs piled up. |
+| suffered, slowed for | The episodes in which it suffered, and their counted time. |
+| CPU | The CPU time that it used in all the counted time, spread as in `timeline`. |
+
+Rows are sorted by charged and then by CPU, largest first, and then by name. Those that are all zero
+are left out.
+
+With `--account NAME`, it shows only that account's row, even if it's all zero, and no other account's
+name or commands. A second table lists the episodes in which it was named, suffered or piled up:
+
+```
+Period:     from 2027-01-04 02:20:00 until 2027-01-04 03:00:00
+Incomplete: after 2027-01-04 03:32:31 (the last 25m 45s), as running processes aren't recorded yet
+Episodes:   1
+Overloaded: 0:15:00, of which 0:00:27 is charged to nobody
+
+account  charged  named  routine  piled  suffered  slowed for     CPU
+photos   0:14:33      1        0      1         0     0:00:00  32m 2s
+
+episode  from                    time  incomplete  role   piled  charged  slower  commands
+      1  2027-01-04 02:20:00  0:15:00  no          named  yes    0:14:33       -  resize.sh 100%
+```
+
+"from" and "time" are those of the counted part. The role is "routine", "named", "suffered" or "-", and
+"slower" is as in the report. "commands" divides up the processes that the report gives as "launched",
+by CPU time, memory or count, whichever the account is named for, and shows the three largest. A blank
+command counts in the total, but isn't listed.
 
 ## The log
 
@@ -91,8 +154,8 @@ command is shown as U+FFFD.
 
 More than three hours between one exit and the next, in the whole log, is a *hole*, as when a day's
 file is left out. The time from one tail before that first exit until the next exit is incomplete,
-and all three commands mark what overlaps it. `report` also has an "Incomplete:" line for each hole.
-Holes change only the marks, and never who is named.
+and every command marks what overlaps it. `report` and `accounts` also have an "Incomplete:" line for
+each hole. Holes change only the marks, and never who is named.
 
 ## How it assigns blame
 
@@ -193,6 +256,22 @@ These are proved for every run that finishes, starting from the processes that w
   goes by the whole log, even with `--account`. That each of those lines is then printed is only
   tested, as are the report's lines on holes, and that holes don't change who is named.
 
+**Periods and the summary**
+- Whatever period or account is asked about, the episodes are found from the whole log. Those that are
+  kept are just the ones that overlap the period and are long enough, each once, with its number and
+  its contributors unchanged. Its counted time is just its overload's time within the period.
+- The accounts' charges and the time charged to nobody add up exactly to the overloaded time, which is
+  the sum of the counted times. No charge is negative, nor is the time charged to nobody, and the rows
+  that are left out of the table lose no charge.
+- An account is charged just what the rule above gives, for just the episodes that name it. Rounding
+  its share to a percentage is only tested.
+- The commands in a customer's episodes are those of its own processes. That its summary prints no
+  other account's name is only tested, as are which commands are largest and their percentages.
+- A period counts as incomplete just when it's open-ended, or reaches an end of the log or a hole, and
+  the overloaded time just when a counted episode is. That the marks are then printed is only tested.
+- Only tested: reading the times, the "Episodes:" count, the order of the rows and the other columns.
+  The tables are compared with a tally of the printed report, on generated logs.
+
 Everything else is only tested: that the real culprit does get named (on a simulated server), its
 share, the 5% floor and a slowed account's fifth, finding who suffered, recognizing scheduled jobs,
 the buildup, the rest of the printing, refusing a file that's named twice, reading bytes that aren't
@@ -201,4 +280,5 @@ UTF-8, and that each record is read once, in any order. Overflow is checked at r
 Ten million records took about 6 seconds and 700 MB. Looking for moved work adds some 15 ms for each
 episode that names an account with 100,000 launches a day. Rebuilding takes time for each step of each
 process, so a month of 2,000 workers that are always running takes a second with the default step,
-and over a minute with `--step 1s`.
+and over a minute with `--step 1s`. Each episode takes time for each account, so ten million records
+with 2,000 accounts and 864 episodes took about 40 seconds and 1.3 GB, in `report` or `accounts`.
