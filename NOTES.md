@@ -1,7 +1,10 @@
 # Notes
 
 ## Open questions
-None.
+- Should one customer's summary say that other accounts were exempt? The ticket's "Exempt:" line gives
+  them all, but rule 10 keeps their names from a customer. So with `--account`, the line gives only
+  that account, and is left out if it isn't exempt. What was waived for the others still counts as
+  charged to nobody, and that summary doesn't say how much it is.
 
 ## Rules that must always hold
 1. Spreading a process's usage over time neither loses nor invents any of it.
@@ -20,7 +23,10 @@ None.
 8. All the accounts' charges and the time charged to nobody add up exactly to the overloaded time.
 9. Asking about a period or an account never changes who is named in an episode, and nobody else is
    charged for it.
-10. One customer's summary shows no other account's name or commands.
+10. One customer's summary shows no other account's name or commands, even an exempt account's.
+11. An exempt account is never charged.
+12. Exempting an account never changes who is named in an episode, the overloaded time, or what any
+    other account is charged.
 
 ## Other rules
 Reading
@@ -129,3 +135,5 @@ The summary by account
   even if they belong to the part that's left out. Only its time, charges and CPU time are cut.
 - A row is all zero only if its exact CPU time is, so one that shows `0s` may be listed.
 - A command's percentage is rounded up from a half, and one of the three largest is listed even at 0%.
+- Each `--exempt` takes one whole name, so `a,b` is one account. Every name has to be in the log, even
+  one that `--account` doesn't show.
