@@ -23,12 +23,12 @@ pub data Entry {
 }
 
 // Returns none if the account wasn't named in the episode, didn't suffer and didn't pile up.
-pub fn Entry.of(excerpt: Excerpt, account: Size, command_names: [Text]) -> Entry? {
+pub fn Entry.of(excerpt: Excerpt, account: Size, is_exempt: Bool, command_names: [Text]) -> Entry? {
   // Its commands and its charge are those of this account as a contributor. Otherwise it has none.
   claim if result is some(entry) and (entry.charged != 0 or entry.commands.size > 0) {
     any named in excerpt.episode.contributors {
       named.account == account
-        and entry.charged == ledger.charge_for(excerpt, named)
+        and entry.charged == if is_exempt { 0 } else { ledger.charge_for(excerpt, named) }
         and every command in entry.commands {
           any process: Process {
             named.contribution.cites(process) and command_names.get(process.command) == command.name
@@ -48,7 +48,7 @@ pub fn Entry.of(excerpt: Excerpt, account: Size, command_names: [Text]) -> Entry
   if episode.contributors.find_where(named => named.account == account) is some(at) {
     contribution = episode.contributors[at].contribution
     entry.role = if contribution.is_routine() { :routine } else { :named }
-    entry.charged = ledger.charges(excerpt)[at]
+    if not is_exempt { entry.charged = ledger.charges(excerpt)[at] }
     entry.commands = largest_commands(contribution.launched(), contribution.resource, command_names)
   } else if episode.victims.first_where(victim => victim.account == account) is some(victim) {
     entry.role = :suffered

@@ -18,11 +18,15 @@ pub data Totals {
   cpu: i128 = 0,
 }
 
+// What an exempt account would have been charged.
+pub data Waiver { account: Size, amount: Int }
+
 pub data Ledger {
   overloaded: Int = 0,
   uncharged: Int = 0,
   is_incomplete: Bool = false,
-  totals: List<Totals>,  // One for each of the log's accounts, in its order.
+  totals: List<Totals>,        // One for each of the log's accounts, in its order.
+  waivers: List<Waiver> = [],  // One for each exempt account, in the same order.
 }
 
 // The counted time, times the contributor's percentage, over 100 or the sum of the percentages if
@@ -121,6 +125,17 @@ fn add_effects(edit totals: [Totals], accounts: [Account], excerpt: Excerpt) {
   }
 
   for at, account in accounts { totals[at].cpu += account.usage(:cpu, excerpt.counted) }
+}
+
+// Charges to nobody what the exempt accounts were charged. This comes after each episode has been
+// divided up, so that their shares can't pass to the other contributors.
+pub fn Ledger.waive(edit self, exempt: Set<Size>) {
+  for edit row in @totals {
+    if not exempt.has(row.account) { continue }
+    @waivers.push(Waiver { account: row.account, amount: row.charged })
+    @uncharged += row.charged
+    row.charged = 0
+  }
 }
 
 // The totals that aren't all zero, the most charged first. Ties go by CPU time, and then by name.

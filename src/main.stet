@@ -28,7 +28,8 @@ data Options {
 
 type Command =
   | report(files: List<cli.File>, Report)  // find the overloads, who caused them and who suffered
-  | accounts(files: List<cli.File>, Report, Customer)  // sum up the overloads by account
+  // sum up the overloads by account
+  | accounts(files: List<cli.File>, Report, Customer, Exemptions)
   | timeline(files: List<cli.File>, Export)  // print the rebuilt load as CSV
   | running(files: List<cli.File>, Running)  // list the processes that were running at a moment
 
@@ -44,6 +45,10 @@ data Report {
 
 data Customer {
   account: Text?,  // show only this account, and its part in each episode
+}
+
+data Exemptions {
+  names: List<Text>,  // charge this account nothing
 }
 
 data Export {
@@ -67,6 +72,7 @@ Report is cli.Cli {
 }
 
 Customer is cli.Cli { account as "--account NAME" }
+Exemptions is cli.Cli { names as "--exempt NAME" }
 Export is cli.Cli { account as "--account NAME" }
 Running is cli.Cli { at as "--at TIME" }
 
@@ -202,14 +208,22 @@ fn print_report(options: Options, files: [cli.File], wanted: Report) {
   })
 }
 
-fn print_accounts(options: Options, files: [cli.File], wanted: Report, customer: Customer) {
+fn print_accounts(
+  options: Options,
+  files: [cli.File],
+  wanted: Report,
+  customer: Customer,
+  exemptions: Exemptions,
+) {
   claim if customer.account is not none { statement.of_everyone never called }
   claim before statement.of_customer(records, _, _, at) {
     at < records.accounts.size and customer.account == records.accounts[at].name
   }
 
   found = investigate(options, files, wanted)
-  sums = Ledger.of(found.records.accounts, found.excerpts)
+  exempt = Set.of(exemptions.names.map(name => find_account(found.records, name)))
+  var sums = Ledger.of(found.records.accounts, found.excerpts)
+  sums.waive(exempt)
   text = match customer.account {
     some(name) =>
       statement.of_customer(found.records, sums, found.excerpts, find_account(found.records, name))
@@ -255,7 +269,8 @@ fn run(options: Options) {
 
   match options.command {
     :report(files, wanted) => print_report(options, files, wanted)
-    :accounts(files, wanted, customer) => print_accounts(options, files, wanted, customer)
+    :accounts(files, wanted, customer, exemptions) =>
+      print_accounts(options, files, wanted, customer, exemptions)
     :timeline(files, wanted) => print_timeline(options, files, wanted)
     :running(files, running) => print_running(options, files, running)
   }

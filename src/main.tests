@@ -867,6 +867,63 @@ test "a busy site that's named for one huge process is told just that command" w
   })
 }
 
+test "an exempt account is charged nothing, and is sorted by that" with scenarios {
+  with_tool(() => {
+    expect on_host("accounts", "--exempt backup") == """
+      Incomplete: after 2027-01-03 23:35:09 (the last 17m), as running processes aren't recorded yet
+      Episodes:   9
+      Overloaded: 1:21:00, of which 0:34:44 is charged to nobody [INCOMPLETE]
+
+      account  charged  named  routine  piled  suffered  slowed for      CPU
+      photos   0:23:10      3        0      1         0     0:00:00    1h 3m
+      shop     0:15:38      1        0      0         2     0:24:00   7m 10s
+      video    0:07:28      1        0      0         0     0:00:00  19m 40s
+      backup   0:00:00      3        3      0         0     0:00:00  51m 30s
+      sync     0:00:00      0        0      0         0     0:00:00   5m 40s
+      index    0:00:00      0        0      0         0     0:00:00   5m 30s
+      blog     0:00:00      0        0      0         0     0:00:00      10s
+
+      """
+  })
+}
+
+test "an exempt account's episodes are listed, and each is charged nothing" with scenarios {
+  with_tool(() => {
+    expect on_host("accounts", "--exempt backup --account backup") == """
+      Incomplete: after 2027-01-03 23:35:09 (the last 17m), as running processes aren't recorded yet
+      Episodes:   9
+      Overloaded: 1:21:00, of which 0:34:44 is charged to nobody [INCOMPLETE]
+
+      account  charged  named  routine  piled  suffered  slowed for      CPU
+      backup   0:00:00      3        3      0         0     0:00:00  51m 30s
+
+      episode  from                    time  incomplete  role     piled  charged  slower  commands
+            1  2027-01-01 03:00:00  0:09:00  no          routine  no     0:00:00       -  gzip 51%, mysqldump 49%
+            2  2027-01-02 03:00:00  0:09:00  no          routine  no     0:00:00       -  gzip 51%, mysqldump 49%
+            6  2027-01-03 03:00:00  0:09:00  no          routine  no     0:00:00       -  gzip 51%, mysqldump 49%
+
+      """
+  })
+}
+
+test "an exempt name that isn't in the log is refused, whoever is shown" with scenarios {
+  name = each("bakcup", "Backup", "backup,photos")
+  customer = each("", "--account shop")
+  with_tool(() => {
+    expect run_on_host("accounts", "--exempt backup --exempt {name} {customer}")
+      == CommandResult { exit_code: 2, stderr: "swamped: the log has no account named {name}\n" }
+  })
+}
+
+test "only accounts takes --exempt" with scenarios {
+  command = each("report --cores 2 --memory 4G", "timeline", "running --at 2027-01-02")
+  with_tool(() => {
+    outcome = run_command("{command} --exempt backup", input: host)
+    expect (outcome.exit_code, outcome.stdout) == (2, "")
+    expect outcome.stderr.contains("--exempt")
+  })
+}
+
 // The tests below have three days of four accounts, which are slowed from 02:00 to 03:00 each
 // night.
 type Tenant = alice | bruno | chloe | dmitri

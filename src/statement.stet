@@ -10,7 +10,8 @@ pub fn of_everyone(log: ProcessLog, ledger: Ledger) -> Text {
 }
 
 pub fn of_customer(log: ProcessLog, ledger: Ledger, excerpts: [Excerpt], account: Size) -> Text {
-  entries = excerpts.filter_map(excerpt => Entry.of(excerpt, account, log.commands))
+  is_exempt = ledger.waivers.any(waiver => waiver.account == account)
+  entries = excerpts.filter_map(excerpt => Entry.of(excerpt, account, is_exempt, log.commands))
   overloaded_line(ledger) + totals_table(log, [ledger.totals[account]]) + history_table(entries)
 }
 
