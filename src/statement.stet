@@ -1,24 +1,39 @@
 // Writes the summary by account.
 import ./history { Entry }
-import ./ledger { Ledger, Totals }
+import ./ledger { Ledger, Totals, Waiver }
 import ./log { ProcessLog }
 import ./selection { Excerpt }
 import ./show
 
 pub fn of_everyone(log: ProcessLog, ledger: Ledger) -> Text {
-  overloaded_line(ledger) + totals_table(log, ledger.ranked())
+  overloaded_line(ledger) + exempt_line(log, ledger.waivers) + totals_table(log, ledger.ranked())
 }
 
 pub fn of_customer(log: ProcessLog, ledger: Ledger, excerpts: [Excerpt], account: Size) -> Text {
-  is_exempt = ledger.waivers.any(waiver => waiver.account == account)
+  // A customer mustn't see the names of the other exempt accounts.
+  own_waivers = ledger.waivers.filter(waiver => waiver.account == account)
+  is_exempt = not own_waivers.is_empty()
   entries = excerpts.filter_map(excerpt => Entry.of(excerpt, account, is_exempt, log.commands))
-  overloaded_line(ledger) + totals_table(log, [ledger.totals[account]]) + history_table(entries)
+  overloaded_line(ledger)
+    + exempt_line(log, own_waivers)
+    + totals_table(log, [ledger.totals[account]])
+    + history_table(entries)
 }
 
 fn overloaded_line(ledger: Ledger) -> Text {
   nobody = "{show.stopwatch(ledger.uncharged)} is charged to nobody"
   mark = if ledger.is_incomplete { " [INCOMPLETE]" } else { "" }
   "Overloaded: {show.stopwatch(ledger.overloaded)}, of which {nobody}{mark}\n"
+}
+
+fn exempt_line(log: ProcessLog, waivers: [Waiver]) -> Text {
+  if waivers.is_empty() { return "" }
+
+  parts = waivers.map(waiver => {
+    "{show.name(log.accounts[waiver.account].name)} ({show.stopwatch(waiver.amount)})"
+  })
+
+  "Exempt:     {parts.join(", ")}\n"
 }
 
 fn totals_table(log: ProcessLog, totals: [Totals]) -> Text {
