@@ -4,10 +4,10 @@ import time
 
 pub data Run { account: Text, command: Text, start: Int, duration: Int, cpu: Int, memory: Int }
 
-pub data Question { from: Int?, to: Int?, shortest: Int }
+pub data Question { from: Int?, to: Int?, shortest: Int, exempt: List<Text> = [] }
 
 // An episode as it's printed. `from` and `to` are those of its counted part.
-pub data Printed { number: Int, from: Int, to: Int, text: Text }
+pub data Printed { number: Int, from: Int, to: Int, text: Text, exempt: List<Text> }
 
 pub fn counted_in(report: Str, question: Question) -> List<Printed> {
   var counted = List<Printed>()
@@ -23,6 +23,7 @@ pub fn counted_in(report: Str, question: Question) -> List<Printed> {
       from: max(start, question.from else start),
       to: min(end, question.to else end),
       text,
+      exempt: question.exempt,
     })
   }
 
@@ -46,6 +47,11 @@ fn Printed.percents(self) -> Map<Text, Int> {
 }
 
 fn Printed.charge(self, name: Str) -> Int {
+  if @exempt.has(name) { 0 } else { @share(name) }
+}
+
+// What it's charged unless it's exempt.
+fn Printed.share(self, name: Str) -> Int {
   (@to - @from) * (@percents().get(name) else 0) / max(100, @percents().values().sum())
 }
 
@@ -76,6 +82,17 @@ pub fn overloaded_line(counted: [Printed]) -> Text {
   charged = counted.sum(one => one.percents().keys().sum(name => one.charge(name)))
   mark = if counted.any(one => one.is_marked()) { " [INCOMPLETE]" } else { "" }
   "Overloaded: {hours(total)}, of which {hours(total - charged)} is charged to nobody{mark}"
+}
+
+// The line for these exempt accounts, or no line if there are none.
+pub fn exempt_lines(names: [Text], counted: [Printed]) -> List<Text> {
+  if names.is_empty() { return [] }
+
+  parts = Set.of(names)
+    .keys()
+    .sorted()
+    .map(name => "{name} ({hours(counted.sum(one => one.share(name)))})")
+  ["Exempt:     {parts.join(", ")}"]
 }
 
 // `cells` has the row up to its CPU time, which is in microseconds.

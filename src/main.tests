@@ -1087,6 +1087,7 @@ fn expect_as_by_hand(troubles: [Trouble], question: Question, customer: Tenant) 
   if question.from is some(from) { asked.add(" --from {from}") }
   if question.to is some(to) { asked.add(" --to {to}") }
   if question.shortest > 0 { asked.add(" --shortest {question.shortest}s") }
+  for name in question.exempt { asked.add(" --exempt {name}") }
 
   runs = runs_with(troubles)
   input = log_with(runs)
@@ -1101,12 +1102,14 @@ fn expect_as_by_hand(troubles: [Trouble], question: Question, customer: Tenant) 
       .sorted_by(at => (-rows[at].charged, -rows[at].cpu))
 
     everyone = run_command(asked, input: input).stdout
-    opening = everyone.cut_text("\n\n").0.lines()
-    expect opening.last() == by_hand.overloaded_line(counted)
+    opening = everyone.cut_text("\nOverloaded:").0.lines() + [by_hand.overloaded_line(counted)]
+    expect everyone.cut_text("\n\n").0.lines()
+      == opening + by_hand.exempt_lines(question.exempt, counted)
     expect table_in(everyone, 1) == order.map(at => lines[at])
 
     own = run_command("{asked} --account {customer.name}", input: input).stdout
-    expect own.cut_text("\n\n").0.lines() == opening
+    own_exemption = question.exempt.filter(name => name == customer.name)
+    expect own.cut_text("\n\n").0.lines() == opening + by_hand.exempt_lines(own_exemption, counted)
     expect table_in(own, 1) == [lines[Int(customer)]]
     expect table_in(own, 2).map(line => line.words().list()[..9].join(" "))
       == by_hand.history_of(customer.name, counted)
@@ -1121,25 +1124,37 @@ test "the summary is what tallying the whole log's report by hand gives" (
   ends: (NightTime?, NightTime?),
   shortest: FiveMinutes,
   customer: Tenant,
+  exempt: List<Tenant>,
 ) with scenarios {
   var from = ends.0?.moment(), to = ends.1?.moment()
   if from is some(start) and to is some(end) and start >= end { (from, to) = (end, start + 1) }
   expect_as_by_hand(
     troubles.first_items(6),
-    Question { from, to, shortest: 120 * shortest },
+    Question { from, to, shortest: 120 * shortest, exempt: exempt.map(tenant => tenant.name) },
     customer,
   )
 }
 
 // Drawn logs seldom have a routine contributor, or a period that cuts a victim's episode.
+const each_role: List<Trouble> = [
+  Trouble { tenant: :alice, kind: :spike, night: none, start: 0, size: 100 },
+  Trouble { tenant: :bruno, kind: :pile, night: 1, start: 5, size: 255 },
+  Trouble { tenant: :chloe, kind: :spike, night: 1, start: 6, size: 40 },
+  Trouble { tenant: :dmitri, kind: :hog, night: 0, start: 6, size: 255 },
+]
+
 test "tallying agrees for each role, wherever a period cuts the episodes" with scenarios {
-  troubles = [
-    Trouble { tenant: :alice, kind: :spike, night: none, start: 0, size: 100 },
-    Trouble { tenant: :bruno, kind: :pile, night: 1, start: 5, size: 255 },
-    Trouble { tenant: :chloe, kind: :spike, night: 1, start: 6, size: 40 },
-    Trouble { tenant: :dmitri, kind: :hog, night: 0, start: 6, size: 255 },
-  ]
   from = NightTime { night: 0, seconds: each(0, 361, 2000) }.moment()
   to = NightTime { night: each(1, 2), seconds: each(61, 2047) }.moment()
-  expect_as_by_hand(troubles, Question { from, to, shortest: 0 }, each(Tenant.all))
+  expect_as_by_hand(each_role, Question { from, to, shortest: 0 }, each(Tenant.all))
+}
+
+test "tallying agrees for each role, whichever accounts are exempt" with scenarios {
+  var exempt = List<Text>()
+  for tenant in reverse Tenant.all {
+    if each(false, true) { exempt.push(tenant.name) }
+  }
+
+  from = NightTime { night: 0, seconds: 361 }.moment()
+  expect_as_by_hand(each_role, Question { from, to: none, shortest: 0, exempt }, each(Tenant.all))
 }
