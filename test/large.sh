@@ -31,6 +31,16 @@ test "$(grep -c '^u[0-9]*  *0:00:00  *0  *0  *0  *1  *0:29:00 ' summary)" = 499
 grep -q '^ *1  2027-01-13 14:10:00  0:10:00  no  *named  no  *0:08:42 ' summary
 test "$(grep -c 'u[0-9]' summary)" = 1
 
+# All 500 accounts are exempt, and a customer is told only of its own exemption.
+everyone=$(awk 'BEGIN { for (i = 0; i < 500; i++) print "--exempt u" i }')
+"$PROGRAM" accounts log.csv --cores 8 --memory 16G $everyone > summary
+grep -qx 'Overloaded: 0:29:00, of which 0:29:00 is charged to nobody' summary
+grep -q '^Exempt:     u0 (0:00:00), u1 (0:00:00), u10 (0:00:00), .*, u7 (0:25:13), ' summary
+test "$(grep -c '^u[0-9]*  *0:00:00 ' summary)" = 500
+
+"$PROGRAM" accounts log.csv --cores 8 --memory 16G $everyone --account u7 > summary
+test "$(grep '^Exempt:' summary)" = 'Exempt:     u7 (0:25:13)'
+
 # u9 starts 5,000 workers at noon each day. On day 10 they start two hours late, in the flood.
 awk 'BEGIN {
   print "account,exit,duration,cpu,memory_kb"
