@@ -24,6 +24,8 @@ pub data Entry {
 
 // Returns none if the account wasn't named in the episode, didn't suffer and didn't pile up.
 pub fn Entry.of(excerpt: Excerpt, account: Size, is_exempt: Bool, command_names: [Text]) -> Entry? {
+  claim if is_exempt and result is some(entry) { entry.charged == 0 }
+
   // Its commands and its charge are those of this account as a contributor. Otherwise it has none.
   claim if result is some(entry) and (entry.charged != 0 or entry.commands.size > 0) {
     any named in excerpt.episode.contributors {

@@ -36,7 +36,7 @@ pub spec fn charge_for(excerpt: Excerpt, named: Contributor) -> Int {
   (excerpt.counted.to - excerpt.counted.from) * named.percent / whole / 1_000_000 * 1_000_000
 }
 
-spec fn owed(excerpt: Excerpt, account: Int) -> Int {
+pub spec fn owed(excerpt: Excerpt, account: Int) -> Int {
   excerpt.episode.contributors.sum(named => if named.account == account {
     charge_for(excerpt, named)
   } else {
@@ -45,13 +45,13 @@ spec fn owed(excerpt: Excerpt, account: Int) -> Int {
 }
 
 pub fn Ledger.of(accounts: [Account], excerpts: [Excerpt]) -> Ledger {
-  claim result.totals.size == accounts.size
+  claim result.totals.size == accounts.size and result.waivers.is_empty()
   claim result.overloaded == excerpts.sum(excerpt => excerpt.counted.to - excerpt.counted.from)
   claim result.is_incomplete == excerpts.any(excerpt => excerpt.episode.is_incomplete)
 
   // The charges and the time that's charged to nobody add up exactly to the overloaded time.
   claim result.totals.sum(row => row.charged) + result.uncharged == result.overloaded
-  claim result.uncharged >= 0
+  claim result.uncharged >= 0 and every row in result.totals { row.charged >= 0 }
 
   // Each account is charged for just the episodes in which it's named.
   claim every at, row in result.totals {
@@ -71,7 +71,7 @@ pub fn Ledger.of(accounts: [Account], excerpts: [Excerpt]) -> Ledger {
 fn Ledger.add_charges(edit self, excerpt: Excerpt) {
   claim @totals.size == (old @totals).size and @is_incomplete == old @is_incomplete
   claim @overloaded == old @overloaded + excerpt.counted.to - excerpt.counted.from
-  claim @uncharged >= old @uncharged
+  claim @uncharged >= old @uncharged and @waivers == old @waivers
   claim @totals.sum(row => row.charged) + @uncharged - @overloaded
     == (old @totals).sum(row => row.charged) + old @uncharged - old @overloaded
   claim every at, row in old @totals {
@@ -130,6 +130,29 @@ fn add_effects(edit totals: [Totals], accounts: [Account], excerpt: Excerpt) {
 // Charges to nobody what the exempt accounts were charged. This comes after each episode has been
 // divided up, so that their shares can't pass to the other contributors.
 pub fn Ledger.waive(edit self, exempt: Set<Size>) {
+  claim @totals.size == (old @totals).size
+  claim @overloaded == old @overloaded and @is_incomplete == old @is_incomplete
+
+  // An exempt account is charged nothing. Nothing else changes in its row, or in any other.
+  claim every at, row in old @totals {
+    @totals[at] == if exempt.has(row.account) { Totals { ..row, charged: 0 } } else { row }
+  }
+
+  // What it was charged is listed, and is now charged to nobody.
+  spec exempt_rows = (old @totals).filter(row => exempt.has(row.account))
+  claim @waivers
+    == old @waivers + exempt_rows.map(row => Waiver { account: row.account, amount: row.charged })
+  claim every row in old @totals {
+    if exempt.has(row.account) {
+      any waiver in @waivers { waiver.account == row.account }
+    }
+  }
+
+  claim if (old @totals).all(row => row.charged >= 0) { @uncharged >= old @uncharged }
+  claim @uncharged == old @uncharged + exempt_rows.sum(row => row.charged)
+  claim @totals.sum(row => row.charged) + @uncharged
+    == (old @totals).sum(row => row.charged) + old @uncharged
+
   for edit row in @totals {
     if not exempt.has(row.account) { continue }
     @waivers.push(Waiver { account: row.account, amount: row.charged })

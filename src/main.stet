@@ -124,6 +124,25 @@ fn find_account(records: ProcessLog, name: Str) -> Size {
     else fail bad_request("the log has no account named {name}")
 }
 
+fn find_accounts(records: ProcessLog, names: [Text]) -> Set<Size> {
+  claim succeeds == names.all(name => records.accounts.any(account => account.name == name))
+  claim if succeeds {
+    every at in result {
+      at < records.accounts.size and names.has(records.accounts[at].name)
+    }
+  }
+
+  claim if succeeds {
+    every name in names {
+      any at in result { records.accounts[at].name == name }
+    }
+  }
+
+  var positions = Set<Size>()
+  for name in names { positions.add(find_account(records, name)) }
+  positions
+}
+
 fn rebuild(accounts: [Account], step: StepDuration) -> Timeline {
   timeline.rebuild(accounts, step.micros()) catch too_long {
     from = show.date_and_clock(too_long.span.from)
@@ -208,6 +227,57 @@ fn print_report(options: Options, files: [cli.File], wanted: Report) {
   })
 }
 
+fn sum_up(found: Findings, exempt_names: [Text]) -> Ledger {
+  spec accounts = found.records.accounts
+
+  // It fails just for a name that isn't in the log.
+  claim succeeds == exempt_names.all(name => accounts.any(account => account.name == name))
+
+  // Whoever is exempt, the overloaded time is the same, and all of it is accounted for.
+  claim if succeeds {
+    result.overloaded == found.excerpts.sum(excerpt => excerpt.counted.to - excerpt.counted.from)
+      and result.totals.sum(row => row.charged) + result.uncharged == result.overloaded
+      and result.uncharged >= 0
+      and result.totals.size == accounts.size
+  }
+
+  // Each name's account is charged nothing, and has a waiver.
+  claim if succeeds {
+    every name in exempt_names {
+      any waiver in result.waivers {
+        accounts[waiver.account].name == name and result.totals[waiver.account].charged == 0
+      }
+    }
+  }
+
+  // Only those have one, and it's for what they would have been charged.
+  claim if succeeds {
+    every waiver in result.waivers {
+      exempt_names.has(accounts[waiver.account].name)
+        and waiver.amount == found.excerpts.sum(excerpt => ledger.owed(excerpt, waiver.account))
+    }
+  }
+
+  // Any other account is charged just what it would be if none were exempt.
+  claim if succeeds {
+    every at, row in result.totals {
+      row.account == at
+        and (exempt_names.has(accounts[at].name)
+          or row.charged == found.excerpts.sum(excerpt => ledger.owed(excerpt, at)))
+    }
+  }
+
+  exempt = find_accounts(found.records, exempt_names)
+  var sums = Ledger.of(found.records.accounts, found.excerpts)
+  prove every at in exempt { sums.totals[at].account == at }
+  sums.waive(exempt)
+  prove every at in exempt {
+    sums.totals[at].charged == 0 and any waiver in sums.waivers { waiver.account == at }
+  }
+
+  sums
+}
+
 fn print_accounts(
   options: Options,
   files: [cli.File],
@@ -220,10 +290,18 @@ fn print_accounts(
     at < records.accounts.size and customer.account == records.accounts[at].name
   }
 
+  // Either summary is of the episodes as they were found, with all the exemptions that were given.
+  claim before sum_up(summed, names) {
+    last investigate returned judged and identical(summed, judged) and names == exemptions.names
+  }
+
+  claim before statement.of_everyone(_, shown) { last sum_up returned summed and shown == summed }
+  claim before statement.of_customer(_, shown, _, _) {
+    last sum_up returned summed and shown == summed
+  }
+
   found = investigate(options, files, wanted)
-  exempt = Set.of(exemptions.names.map(name => find_account(found.records, name)))
-  var sums = Ledger.of(found.records.accounts, found.excerpts)
-  sums.waive(exempt)
+  sums = sum_up(found, exemptions.names)
   text = match customer.account {
     some(name) =>
       statement.of_customer(found.records, sums, found.excerpts, find_account(found.records, name))

@@ -10,7 +10,18 @@ pub fn of_everyone(log: ProcessLog, ledger: Ledger) -> Text {
 }
 
 pub fn of_customer(log: ProcessLog, ledger: Ledger, excerpts: [Excerpt], account: Size) -> Text {
-  // A customer mustn't see the names of the other exempt accounts.
+  // A customer isn't told of the other exempt accounts.
+  claim before exempt_line(_, waivers) {
+    every waiver in waivers { waiver.account == account }
+  }
+
+  // None of an exempt account's episodes shows a charge.
+  claim before history_table(shown) {
+    if ledger.waivers.any(waiver => waiver.account == account) {
+      every entry in shown { entry.charged == 0 }
+    }
+  }
+
   own_waivers = ledger.waivers.filter(waiver => waiver.account == account)
   is_exempt = not own_waivers.is_empty()
   entries = excerpts.filter_map(excerpt => Entry.of(excerpt, account, is_exempt, log.commands))
