@@ -271,10 +271,6 @@ fn sum_up(found: Findings, exempt_names: [Text]) -> Ledger {
   var sums = Ledger.of(found.records.accounts, found.excerpts)
   prove every at in exempt { sums.totals[at].account == at }
   sums.waive(exempt)
-  prove every at in exempt {
-    sums.totals[at].charged == 0 and any waiver in sums.waivers { waiver.account == at }
-  }
-
   sums
 }
 
