@@ -69,6 +69,7 @@ rebuilt load is therefore an estimate, and can pass 100%.
 | `--shortest TIME` | Describe only the episodes that last this long, such as `5m`. |
 | `--from TIME`, `--to TIME` | Keep only the episodes whose overload overlaps this period, which excludes its end. Either may be left out. |
 | `--account NAME` | Show only this account, in `accounts` or `timeline`. |
+| `--exempt NAME` | Charge this account nothing, in `accounts`. It may be repeated. |
 | `--step TIME` | How finely the load is rebuilt, from `1s` to `1h`. The default is `1m`. |
 | `--tail TIME` | How much of the log's end is incomplete. By default it's judged from how long the log's processes last, and is at least five minutes. |
 
@@ -133,6 +134,20 @@ episode  from                    time  incomplete  role   piled  charged  slower
 "slower" is as in the report. "commands" divides up the processes that the report gives as "launched",
 by CPU time, memory or count, whichever the account is named for, and shows the three largest. A blank
 command counts in the total, but isn't listed.
+
+With `--exempt NAME`, for an account of your own, what it would have been charged is charged to nobody.
+Its other columns stay as they are, and so does every other account's charge. Rows are sorted by the new
+charges, and with `--account` each of its episodes is charged 0:00:00. An "Exempt:" line, which has no
+mark of its own, gives each exempt account by name, with what was waived, even if that's zero:
+
+```
+Overloaded: 0:29:00, of which 0:29:00 is charged to nobody
+Exempt:     photos (0:28:07), stats (0:00:00)
+```
+
+A name that's given twice counts once, and one that isn't in the log exits with 2. Since one customer's
+summary shows no other account's name, its "Exempt:" line gives only that customer, and is left out if
+it isn't exempt. Its "Overloaded:" line is the same as in the whole summary.
 
 ## The log
 
@@ -263,10 +278,15 @@ These are proved for every run that finishes, starting from the processes that w
 - The accounts' charges and the time charged to nobody add up exactly to the overloaded time, which is
   the sum of the counted times. No charge is negative, nor is the time charged to nobody, and the rows
   that are left out of the table lose no charge.
-- An account is charged just what the rule above gives, for just the episodes that name it. Rounding
-  its share to a percentage is only tested.
-- The commands in a customer's episodes are those of its own processes. That its summary prints no
-  other account's name is only tested, as are which commands are largest and their percentages.
+- An account that isn't exempt is charged just what the rule above gives, for just the episodes that
+  name it, whoever else is exempt. Rounding its share to a percentage is only tested.
+- An exempt account is charged nothing, in its row or in any of its episodes, and what's waived is just
+  what it would have been charged. Exempting changes no other column, nor the overloaded time, nor who
+  is named. A name is refused just if the log has no such account. That no two of the log's accounts
+  have one name is only tested, as is printing the "Exempt:" line, with each name once and in order.
+- The commands in a customer's episodes are those of its own processes, and its "Exempt:" line is given
+  no other account. That the rest of its summary prints no other account's name is only tested, as are
+  which commands are largest and their percentages.
 - A period counts as incomplete just when it's open-ended, or reaches an end of the log or a hole, and
   the overloaded time just when a counted episode is. That the marks are then printed is only tested.
 - Only tested: reading the times, the "Episodes:" count, the order of the rows and the other columns.
