@@ -216,7 +216,8 @@ NOTES.md has the details.
 
 ## What's proved, and what's tested
 
-These are proved for every run that finishes, starting from the processes that were read.
+These are proved for every run that finishes, starting from the processes that were read. That options
+such as `--cores`, `--threshold`, `--from` and `--shortest` are read and applied as given is only tested.
 
 **The rebuilt load**
 - The timeline adds up to exactly the processes' CPU time, memory over time and running time.
@@ -228,20 +229,20 @@ These are proved for every run that finishes, starting from the processes that w
 - `running` counts just the processes that were running at the moment.
 
 **Blame**
-- An account is named only for ten minutes that were extra, or for outsized processes.
-- Ten minutes are extra only if it launched over a fifth more processes, CPU time or memory in them
-  than in three quarters of the calm windows that are in step with them, in every fixed rhythm that
-  NOTES.md lists. Which windows are calm is proved too. The launches that are held against it are
-  just those from these minutes that ran during the overload.
+- An account is named only for ten minutes that were extra, or for outsized processes. The launch may
+  be days before the overload, as a daemon's is. Sparing a daemon's steady load is only tested, and
+  REVIEWS.md has cases in which it fails.
+- Ten minutes are extra only if the account launched over a fifth more processes, CPU time or memory
+  than usual. That means more than in three quarters of the calm ten-minute windows nearby, and likewise
+  of those at the same time in other hours, days and weeks (NOTES.md's fixed rhythms). Which windows are
+  calm is proved too. Of those minutes' launches, just those that ran during the overload count.
 - A process is held against it as outsized only for memory, and only if it ran during the overload and
   is over a fifth larger than the largest that the account launched in a calm window, counting those
   near the log's ends. That every such process is counted, apart from NOTES.md's exceptions, is only
   tested.
-- Both tests ignore durations. However long an account's processes are made to last, it can be named
-  only for ten minutes that were extra before, or processes that were that much larger before, **as
-  long as the same windows are calm.** Longer processes can change which are, and can carry launches
-  that were extra but harmless into an overload. So the brief's rule, that lasting longer never gets
-  an account named, isn't proved whole.
+- **That lasting longer never gets an account named is only partly proved.** Lasting longer can't make
+  ten minutes extra, or a process larger, as long as the same windows are calm. But it can change which
+  are calm, and it can get an account named for a launch that was extra but harmless, such as a daemon's.
 - Ten minutes aren't extra if the account launched at least as much at that time on each day within a
   week on which that time was calm, and there's such a day.
 - No account is listed as both a contributor to an episode and one that suffered from it.
@@ -253,9 +254,9 @@ These are proved for every run that finishes, starting from the processes that w
 - Allowing for moved work never puts another ten minutes under suspicion.
 - For each account, resource and episode, one other day gives all the excuses. No stretch of time is
   excused more than the account really launched on that day, in calm windows within three hours of
-  it. So a usual run can't count twice, or for more than its size. Whatever is over a fifth more than
-  its excuse stays extra. Near an end of the log, a window counts as calm here if no overload is
-  seen in it.
+  it. So a usual run can't count twice, or for more than its size. Work that's over a fifth more than
+  its excuse isn't excused as moved, though another rule may still spare it. Near an end of the log, a
+  window counts as calm here if no overload is seen in it.
 - When two days' runs are paired, each has at most one partner. That the partner is from the other
   day and starts within three hours is checked on every call, and the limit above rests on that check.
 - Only tested: that moved work is found, and that the right runs are paired, so that a usual run which
@@ -278,15 +279,16 @@ These are proved for every run that finishes, starting from the processes that w
 - The accounts' charges and the time charged to nobody add up exactly to the overloaded time, which is
   the sum of the counted times. No charge is negative, nor is the time charged to nobody, and the rows
   that are left out of the table lose no charge.
-- An account that isn't exempt is charged just what the rule above gives, for just the episodes that
-  name it, whoever else is exempt. Rounding its share to a percentage is only tested.
+- If an account isn't exempt, its total charge is just what "The summary by account" says, for just the
+  episodes that name it, whoever else is exempt. Rounding its share to a percentage is only tested.
 - An exempt account is charged nothing, in its row or in any of its episodes, and what's waived is just
   what it would have been charged. Exempting changes no other column, nor the overloaded time, nor who
-  is named. A name is refused just if the log has no such account. That no two of the log's accounts
-  have one name is only tested, as is printing the "Exempt:" line, with each name once and in order.
-- The commands in a customer's episodes are those of its own processes, and its "Exempt:" line is given
-  no other account. That the rest of its summary prints no other account's name is only tested, as are
-  which commands are largest and their percentages.
+  is named. An `--exempt` name is refused just if the log has no such account. That no two accounts have
+  one name is only tested, as is printing the "Exempt:" line, with each name once and in order.
+- The commands that are found for an account are those of its own processes, and a customer's "Exempt:"
+  line has no other account. The rest of a customer's summary is only tested: that it shows no other
+  account's name or commands, that it lists each of its episodes with the charge that's due, and which
+  commands are largest, with their percentages.
 - A period counts as incomplete just when it's open-ended, or reaches an end of the log or a hole, and
   the overloaded time just when a counted episode is. That the marks are then printed is only tested.
 - Only tested: reading the times, the "Episodes:" count, the order of the rows and the other columns.
