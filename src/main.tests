@@ -1158,3 +1158,68 @@ test "tallying agrees for each role, whichever accounts are exempt" with scenari
   from = NightTime { night: 0, seconds: 361 }.moment()
   expect_as_by_hand(each_role, Question { from, to: none, shortest: 0, exempt }, each(Tenant.all))
 }
+
+// The tests below have eight days, in which `blog` has a small request every ten minutes.
+const eight_days = 8 * one_day
+
+fn time_on(days: Int, hours: Int, minutes: Int = 0) -> Int {
+  days * one_day + hours * 3600 + minutes * 60
+}
+
+fn rows_every(period: Int, rows_at: fn(Int) -> Text) -> Text {
+  List.filled_by(eight_days / period, i => rows_at(i * period)).join("")
+}
+
+fn beside_blog(command: Str, records: Str) -> Text {
+  blog = rows_every(600, start => row("blog", start + 431, 2, 1, 1024, "php"))
+  outcome = run_command(command, input: header + blog + records)
+  expect (outcome.exit_code, outcome.stderr) == (0, "")
+  outcome.stdout
+}
+
+// It takes 92% of two cores for ten minutes.
+fn flood_by(account: Str, start: Int) -> Text {
+  row(account, start, 600, 552, 20_480, "ffmpeg").repeat(2)
+}
+
+test "a site suffers when its requests hang beside its daemon" with scenarios {
+  hang = span.Span { from: time_on(3, 12), to: time_on(3, 13) }
+  redis = row("shop", time_on(0, 6), 7 * one_day, 60, 2_097_152, "redis")
+  requests = rows_every(300, start => {
+    row("shop", start, if hang.has(start) { hang.to - start } else { 2 }, 1, 204_800, "php")
+  })
+
+  with_tool(() => {
+    expect beside_blog("accounts --cores 2 --memory 4G", redis + requests).ends_with("""
+      Overloaded: 0:20:00, of which 0:20:00 is charged to nobody
+
+      account  charged  named  routine  piled  suffered  slowed for   CPU
+      shop     0:00:00      0        0      1         1     0:20:00  8.2s
+      blog     0:00:00      0        0      0         0     0:00:00    2s
+
+      """)
+  })
+}
+
+test "a steady worker is no part of any flood, even late in the log" with scenarios {
+  records = row("shop", time_on(0, 6), 648_000, 259_200, 102_400, "worker")
+    + flood_by("video", time_on(3, 12))
+    + flood_by("shop", time_on(7, 7))
+    + flood_by("video", time_on(7, 16))
+  with_tool(() => {
+    expect beside_blog("accounts --cores 2", records).ends_with("""
+      Overloaded: 0:30:00, of which 0:02:24 is charged to nobody [INCOMPLETE]
+
+      account  charged  named  routine  piled  suffered  slowed for      CPU
+      video    0:18:24      2        0      0         0     0:00:00  36m 48s
+      shop     0:09:12      1        0      0         0     0:00:00  30m 24s
+      blog     0:00:00      0        0      0         0     0:00:00       3s
+
+      """)
+    expect beside_blog("report --cores 2", records).contains("""
+      shop: its extra load took 92% of CPU
+            launched  2 processes, 18m 24s of CPU, 40 MiB, at 2027-01-08 07:00:00
+
+      """)
+  })
+}
