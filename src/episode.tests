@@ -679,3 +679,104 @@ fn blamed_for_runs(starts: [Int]) -> List<List<Text>> {
   runs = starts.map(start => record("shop", start, max(last - 60 - start, 10), 1_000_000))
   analyze(busy_site(hours: 5) + runs.join("")).blamed()
 }
+
+// The tests below have eight days of a server with 4 cores and 4,000 MiB. Times are in seconds.
+const week_server = Server { cores: 4, memory: 4000 * 1024 }
+const one_hour = 3600
+const one_day = 24 * one_hour
+const eight_days = 8 * one_day
+
+data Row { account: Text, command: Text, start: Int, duration: Int, cpu: Int, mib: Int }
+
+fn rows_every(period: Int, row_at: fn(Int) -> Row) -> List<Row> {
+  List.filled_by(eight_days.ceil_div(period), i => row_at(i * period))
+}
+
+fn request(account: Str, start: Int, mib: Int = 1) -> Row {
+  Row { account, command: "php", start, duration: 2, cpu: 1, mib }
+}
+
+// For ten minutes, it takes this percentage of the CPU.
+fn burst(account: Str, start: Int, percent: Int) -> Row {
+  Row { account, command: "ffmpeg", start, duration: 600, cpu: 24 * percent, mib: 1 }
+}
+
+// `blog` keeps the server in use throughout.
+fn analyze_week(rows: [Row], has_commands: Bool, server: Server = week_server) -> Findings {
+  lines = (rows_every(600, start => request("blog", start + 431)) + rows).map(row => {
+    command = if has_commands { row.command } else { "" }
+    exit = 14 * one_day + row.start + row.duration
+    "{row.account},{exit},{row.duration},{row.cpu},{row.mib * 1024},{command}\n"
+  })
+
+  analyze("account,exit,duration,cpu,memory_kb,command\n{lines.join("")}", server)
+}
+
+// Each episode's contributors, with their percentages.
+fn Findings.named(self) -> List<List<(Text, Int)>> {
+  @episodes.map(episode => {
+    episode.contributors.map(named => (@log.accounts[named.account].name, Int(named.percent)))
+  })
+}
+
+// It's days old at the overload, and may be from before the log or have been restarted.
+data Daemon { age: DaemonHours, percent: DaemonPercent, restarted_ago: RestartHours? }
+type DaemonHours = Int where 48 <= it <= 300
+type DaemonPercent = Int where 6 <= it <= 20
+type RestartHours = Int where 2 <= it <= 23
+type LateHour = Int where 72 <= it <= 189
+
+// It takes the same percentage of the CPU and of the memory, until soon after `now`.
+fn Daemon.rows(self, now: Int) -> List<Row> {
+  launch = now - @age * one_hour
+  end = now + 2 * one_hour
+  lives = match @restarted_ago {
+    some(hours) => [(launch, now - hours * one_hour - 5), (now - hours * one_hour, end)].list()
+    none => [(launch, end)].list()
+  }
+
+  lives.map(((start, exit)) => Row {
+    account: "shop",
+    command: "worker",
+    start,
+    duration: exit - start,
+    cpu: (exit - start) * 4 * @percent / 100,
+    mib: 40 * @percent,
+  })
+}
+
+type Upset = hang | own_flood | own_import | others_flood
+
+test "steady daemons add nothing to what their site is named for" (
+  first: Daemon,
+  other: Daemon?,
+  at: LateHour,
+  upset: Upset,
+  has_commands: Bool,
+) {
+  now = at * one_hour
+  var rows = first.rows(now) + (other?.rows(now) else [])
+  rows.append(rows_every(300, start => {
+    usual = request("shop", start, mib: 300)
+    is_hung = upset is :hang and now <= start < now + one_hour
+    if is_hung { Row { ..usual, duration: now + one_hour - start } } else { usual }
+  }))
+
+  rows.append(match upset {
+    :hang => []
+    :own_flood => [burst("shop", now, 92)]
+    :own_import => [Row { ..burst("shop", now, 0), mib: 3560 }]
+    :others_flood => [burst("video", now, 92)]
+  })
+
+  found = analyze_week(rows, has_commands)
+  match upset {
+    :hang => expect (found.blamed(), found.slowed()) == ([[]], [["shop"]])
+    :own_flood => expect found.named() == [[("shop", 92)]]
+    :own_import => expect found.blamed() == [["shop"]]
+    :others_flood => expect found.named() == [[("video", 92)]]
+  }
+
+  launched = found.episodes[0].contributors.flat_map(named => named.contribution.launched())
+  expect launched.all(process => process.duration <= 10 * minute)
+}
