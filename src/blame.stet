@@ -21,7 +21,8 @@ import ./pace { Pace }
 import ./process { Process, Resource }
 import ./ranks
 import ./server { Server }
-import ./span { Span, day }
+import ./span { Span }
+import ./steady
 
 // The share of the server that an account's extra load has to take up.
 const least_share = 0.05
@@ -189,12 +190,13 @@ fn judge_sizes(
   if server.share(:memory, outsized_load, span.length()) < least_share { return none }
 
   // If the large processes were there all along, what's new is only that the others last longer.
-  added = F64(sizes.larger.usage(:memory, span)) - standing_load(sizes.larger, calm, :memory, span)
+  added =
+    F64(sizes.larger.usage(:memory, span)) - steady.standing_load(sizes.larger, calm, :memory, span)
   if server.share(:memory, added, span.length()) < least_share { return none }
 
   running = account.running_in(span)
   load = load_of(running, :memory, span)
-  extra = min(outsized_load, load - standing_load(account, calm, :memory, span))
+  extra = min(outsized_load, load - steady.standing_load(account, calm, :memory, span))
   share = server.share(:memory, extra, span.length())
   if share < least_share or is_modest_rise(habits, running, :memory, extra, load) { return none }
 
@@ -229,7 +231,7 @@ fn judge_windows(
     if surges.is_empty() { continue }
 
     surge_load = extra_load(surges, resource, span)
-    extra = min(surge_load, load - standing_load(account, calm, resource, span))
+    extra = min(surge_load, load - steady.standing_load(account, calm, resource, span))
     share = server.share(resource, extra, span.length())
     if share >= (largest?.share else least_share)
         and not is_modest_rise(habits, running, resource, extra, load) {
@@ -277,6 +279,8 @@ fn find_surges(
   for window in windows {
     one_more = habits.one_more(running, window, resource)
     surge = surge_in(account, habits, calm, resource, span, window, one_more) else continue
+    load = extra_load([surge], resource, span)
+    if steady.is_of_daemons(account, calm, resource, span, window, load) { continue }
     if after_beat(account, calm, resource, span, surge) is some(left) { surges.push(left) }
   }
 
@@ -540,19 +544,4 @@ fn extra_load(surges: [Surge], resource: Resource, span: Span) -> F64 {
 
 fn load_of(processes: [Process], resource: Resource, span: Span) -> F64 {
   F64(processes.sum(process => process.usage(resource, span)))
-}
-
-// The load that the account would have had in this span anyway, at its average over the calm of the
-// day before, or else of the day after. This clears a daemon that has been busy all along.
-fn standing_load(account: Account, calm: Calm, resource: Resource, span: Span) -> F64 {
-  before = Span { from: span.from - day, to: span.from }
-  after = Span { from: span.to, to: span.to + day }
-  for nearby in [before, after] {
-    stretches = calm.stretches_in(nearby)
-    if stretches.is_empty() { continue }
-    load = stretches.sum(stretch => F64(account.usage(resource, stretch)))
-    return load * F64(span.length()) / F64(stretches.sum(stretch => stretch.length()))
-  }
-
-  0.0
 }

@@ -195,11 +195,31 @@ pub fn Calm.would_record(self, exit: Int) -> Bool {
   @coverage.first_exit <= exit <= @coverage.last_exit
 }
 
-// The unbroken stretches of calm windows that touch this span.
+// Whether the window shows a calm load. The tail does, since one busy daemon can make it days long.
+fn Calm.shows_load(self, window: Int) -> Bool {
+  @looks_calm(window) and window_span(window).from >= @coverage.first_exit
+}
+
+// The first window that shows a calm load in the day before this moment, or else the last one
+// before that day.
+pub fn Calm.start_of_day_before(self, moment: Int) -> Int? {
+  day_ago = window_at(moment - day)
+  for window in day_ago + 1..window_at(moment) {
+    if @shows_load(window) { return window }
+  }
+
+  for window in reverse window_at(@coverage.first_exit)..day_ago + 1 {
+    if @shows_load(window) { return window }
+  }
+
+  none
+}
+
+// The unbroken stretches of windows that show a calm load, and touch this span.
 pub fn Calm.stretches_in(self, span: Span) -> List<Span> {
   var stretches = List<Span>()
   for window in window_at(span.from)..=window_at(span.to - 1) {
-    if not @has(window) { continue }
+    if not @shows_load(window) { continue }
     next = window_span(window)
     if edit stretches.last() is some(last) and last.to == next.from {
       last.to = next.to

@@ -7,6 +7,7 @@ import ./habits { Demand, Habits, with_leeway }
 import ./moves { Today }
 import ./process { Kibibytes, Process }
 import ./span { Span }
+import ./steady
 
 // How large an account's processes usually are. `larger` is the account as it would be with only
 // the processes that are over `largest_usual`.
@@ -86,25 +87,39 @@ pub fn Sizes.outsized(self, account: Account, calm: Calm, span: Span) -> Outsize
   largest_usual = try @largest_usual
   allowed = with_leeway(max(largest_usual, @largest_harmless else 0))
   large = account.running_in(span).filter(process => process.memory > allowed)
-  spared = @windows_on_beat(large, calm)
+  spared = @spared_windows(account, large, calm, span)
   processes = large.filter(process => not spared.has(window_at(process.start())))
   if processes.is_empty() { return none }
   Outsized { is_routine: @is_routine(processes, calm, span), processes, largest_usual }
 }
 
-// The windows in which these processes are just the usual runs of a job that keeps a beat. Its hang
-// may itself trouble every window that it starts in.
-fn Sizes.windows_on_beat(self, processes: [Process], calm: Calm) -> Set<Int> {
+// The windows in which these processes are just daemons, or the usual runs of a job.
+fn Sizes.spared_windows(
+  self,
+  account: Account,
+  processes: [Process],
+  calm: Calm,
+  span: Span,
+) -> Set<Int> {
   var windows = Set<Int>()
   for batch in processes.chunks_by(process => window_at(process.start())) {
-    largest = batch.max_by(process => process.memory) else panic("a batch has processes")
-    usual = beat.usual_with(@larger, calm, :memory, largest) else continue
-    if Demand.of(batch).memory <= with_leeway(usual.memory) {
-      windows.add(window_at(largest.start()))
+    window = window_at(batch[0].start())
+    load = F64(batch.sum(process => process.usage(:memory, span)))
+    if steady.is_of_daemons(account, calm, :memory, span, window, load)
+        or @is_on_beat(batch, calm) {
+      windows.add(window)
     }
   }
 
   windows
+}
+
+// Whether one window's processes are the usual runs of a job that keeps a beat. Its hang may itself
+// trouble every window that it starts in.
+fn Sizes.is_on_beat(self, batch: [Process], calm: Calm) -> Bool {
+  largest = batch.max_by(process => process.memory) else panic("a batch has processes")
+  usual = beat.usual_with(@larger, calm, :memory, largest) else return false
+  Demand.of(batch).memory <= with_leeway(usual.memory)
 }
 
 // Whether the account launches as much in such processes on most days, in the same windows or
