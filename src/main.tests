@@ -1223,3 +1223,24 @@ test "a steady worker is no part of any flood, even late in the log" with scenar
       """)
   })
 }
+
+test "a site that's busy by day is named for a new job at night" with scenarios {
+  site = rows_every(600, start => {
+    is_day = time_on(0, 8) <= start % one_day < time_on(0, 22)
+    row("shop", start, 600, if is_day { 1920 } else { 120 }, 51_200, "php")
+  })
+
+  backups = rows_every(one_day, start => row("backup", start + 7200, 3600, 7200, 51_200, "tar"))
+  new_job = row("shop", time_on(5, 2), 3600, 6480, 51_200, "import")
+  with_tool(() => {
+    expect beside_blog("accounts --cores 4", site + backups + new_job).ends_with("""
+      Overloaded: 1:00:00, of which 0:33:00 is charged to nobody
+
+      account  charged  named  routine  piled  suffered  slowed for  CPU
+      shop     0:27:00      1        0      0         0     0:00:00   2h
+      backup   0:00:00      0        0      0         0     0:00:00   2h
+      blog     0:00:00      0        0      0         0     0:00:00   6s
+
+      """)
+  })
+}
