@@ -785,3 +785,72 @@ test "steady daemons add nothing to what their site is named for" (
   launched = found.episodes[0].contributors.flat_map(named => named.contribution.launched())
   expect launched.all(process => process.duration <= 10 * minute)
 }
+
+// The hours in which a site is busy, which are all over three hours from 02:00 to 03:00.
+data Daytime { from: MorningHour, hours: BusyHours, percent: BusyPercent, is_one_process: Bool }
+type MorningHour = Int where 7 <= it <= 14
+type BusyHours = Int where 1 <= it <= 8
+type BusyPercent = Int where 10 <= it <= 80
+
+fn Daytime.rows(self, period: Int) -> List<Row> {
+  hours = Span { from: @from * one_hour, to: (@from + @hours) * one_hour }
+  duration = if @is_one_process { hours.length() } else { period }
+  rows_every(period, start => load_at(start, duration, @percent)).filter(row => {
+    if @is_one_process { row.start % one_day == hours.from } else { hours.has(row.start % one_day) }
+  })
+}
+
+fn load_at(start: Int, duration: Int, percent: Int) -> Row {
+  Row { ..request("shop", start), duration, cpu: duration * 4 * percent / 100 }
+}
+
+type NightWork = one_job | bigger_requests | more_requests
+type NightPercent = Int where 0 <= it <= 5
+type SomeDay = Int where 0 <= it <= 7
+
+// On one night or on all of them, the site takes 45% more from 02:00 to 03:00, beside a backup.
+fn expect_daytime_ignored(
+  daytime: Daytime,
+  at_night: NightPercent,
+  work: NightWork,
+  night: SomeDay?,
+  period: Int,
+) {
+  var rows = rows_every(one_day, start => {
+    Row { ..load_at(start + 2 * one_hour, one_hour, 50), account: "backup" }
+  })
+
+  if at_night > 0 {
+    rows.append(rows_every(period, start => load_at(start, period, at_night)))
+  }
+
+  for days in 0..8 {
+    if night is some(only) and days != only { continue }
+    from = days * one_day + 2 * one_hour
+    starts = List.filled_by(one_hour / period, i => from + i * period)
+    rows.append(match work {
+      :one_job => [load_at(from, one_hour, 45)]
+      :bigger_requests => starts.map(start => load_at(start, period, 45))
+      :more_requests => starts.flat_map(start => List.filled(9, load_at(start, period, 5)))
+    })
+  }
+
+  without = analyze_week(rows, has_commands: true)
+  expect without.blamed().all(names => names.has("shop")) and not without.episodes.is_empty()
+  expect analyze_week(rows + daytime.rows(period), has_commands: true).named() == without.named()
+}
+
+test "what a site does by day changes nothing that it's named for at night" (
+  daytime: Daytime,
+  at_night: NightPercent,
+  work: NightWork,
+  night: SomeDay?,
+  is_sparse: Bool,
+) {
+  expect_daytime_ignored(daytime, at_night, work, night, if is_sparse { 600 } else { 300 })
+}
+
+test "nor does it if the work at night is just the size of the day's" {
+  daytime = Daytime { from: 8, hours: 8, percent: 45, is_one_process: false }
+  expect_daytime_ignored(daytime, 5, each(NightWork.all), 5, 600)
+}
