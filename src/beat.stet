@@ -1,7 +1,7 @@
 // Finds what's usual for a scheduled job whose period fits none of the fixed rhythms, by following
 // its own launches.
 import ./account { Account }
-import ./calm { Calm, window_at, window_length, window_span }
+import ./calm { Calm, are_near_in_the_day, window_at, window_length, window_span }
 import ./habits { Demand, demand_in }
 import ./process { Process, Resource }
 import ./span { Span, day, hour, minute, second }
@@ -26,8 +26,15 @@ const most_false_runs = 2000
 const least_history = 3 * hour
 
 // What the account usually launches in the windows in which this run's job runs. It's none unless
-// the run keeps to an established beat.
-pub fn usual_with(account: Account, calm: Calm, resource: Resource, run: Process) -> Demand? {
+// the run keeps to an established beat. `is_quiet` says that the account is busier at other times
+// of day.
+pub fn usual_with(
+  account: Account,
+  calm: Calm,
+  resource: Resource,
+  run: Process,
+  is_quiet: Bool = false,
+) -> Demand? {
   luck = chance_of_a_beat(account, resource, run)
   if luck > 0.25 { return none }
 
@@ -38,7 +45,12 @@ pub fn usual_with(account: Account, calm: Calm, resource: Resource, run: Process
       + follow(account, resource, run, period)
     if luck.pow(F64(runs.size - 1)) > greatest_chance { continue }
 
-    witnesses = witnesses_among(runs, period, calm) else {
+    var witnesses = witnesses_among(runs, period, calm) else []
+    if is_quiet {
+      witnesses = for_quiet_time(account, resource, run, period, witnesses)
+    }
+
+    if witnesses.is_empty() {
       false_runs += runs.size
       if false_runs > most_false_runs { break }
       continue
@@ -63,12 +75,30 @@ fn could_be_same_job(run: Process, other: Process, resource: Resource) -> Bool {
 
 // How often a launch would be on a beat by luck, going by the hour around the run.
 fn chance_of_a_beat(account: Account, resource: Resource, run: Process) -> F64 {
-  around = Span { from: run.start(), to: run.start() }.widened(hour / 2)
-  others = account.launched_in(around).count(other => {
+  F64(others_like(account, resource, run, hour / 2)) * F64(2 * tolerance) / F64(hour)
+}
+
+// How many launches within this distance of the run could be of its job, but don't start with it.
+fn others_like(account: Account, resource: Resource, run: Process, distance: Int) -> Int {
+  around = Span { from: run.start(), to: run.start() }.widened(distance)
+  account.launched_in(around).count(other => {
     (other.start() - run.start()).abs() > tolerance and could_be_same_job(run, other, resource)
   })
+}
 
-  F64(others) * F64(2 * tolerance) / F64(around.length())
+// The witnesses near the run's time of day. Those at other times count only for want of them, and
+// if the job ran nothing in between, since a day's steady work is on the beat of any long period.
+fn for_quiet_time(
+  account: Account,
+  resource: Resource,
+  run: Process,
+  period: Int,
+  witnesses: [Process],
+) -> List<Process> {
+  own = window_at(run.start())
+  near = witnesses.filter(other => are_near_in_the_day(own, window_at(other.start())))
+  if not near.is_empty() { return near }
+  witnesses.filter(other => others_like(account, resource, other, period - minute) == 0)
 }
 
 // The launches that follow this run by one step after another.

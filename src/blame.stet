@@ -10,8 +10,10 @@ part proofs/blame
 import ./account { Account }
 import ./beat
 import ./calm {
-  Calm, day_offsets, rhythms, week_offsets, window_at, window_length, window_of, window_span,
+  Calm, Rhythm, day_offsets, near_rhythms, rhythms, week_offsets, window_at, window_length,
+  window_of, window_span,
 }
+import ./daytime
 import ./extra { has_same_launches, is_extra, stands_out }
 import ./habits { Amount, Demand, Habits, amount_in, demand_in, requested, with_leeway }
 import ./moves { OtherDay, Today }
@@ -190,13 +192,13 @@ fn judge_sizes(
   if server.share(:memory, outsized_load, span.length()) < least_share { return none }
 
   // If the large processes were there all along, what's new is only that the others last longer.
-  added =
-    F64(sizes.larger.usage(:memory, span)) - steady.standing_load(sizes.larger, calm, :memory, span)
+  added = F64(sizes.larger.usage(:memory, span))
+    - steady.standing_load(sizes.larger, calm, server, :memory, span)
   if server.share(:memory, added, span.length()) < least_share { return none }
 
   running = account.running_in(span)
   load = load_of(running, :memory, span)
-  extra = min(outsized_load, load - steady.standing_load(account, calm, :memory, span))
+  extra = min(outsized_load, load - steady.standing_load(account, calm, server, :memory, span))
   share = server.share(:memory, extra, span.length())
   if share < least_share or is_modest_rise(habits, running, :memory, extra, load) { return none }
 
@@ -231,7 +233,7 @@ fn judge_windows(
     if surges.is_empty() { continue }
 
     surge_load = extra_load(surges, resource, span)
-    extra = min(surge_load, load - steady.standing_load(account, calm, resource, span))
+    extra = min(surge_load, load - steady.standing_load(account, calm, server, resource, span))
     share = server.share(resource, extra, span.length())
     if share >= (largest?.share else least_share)
         and not is_modest_rise(habits, running, resource, extra, load) {
@@ -277,11 +279,15 @@ fn find_surges(
   windows.dedup()
   var surges = List<Surge>()
   for window in windows {
-    one_more = habits.one_more(running, window, resource)
-    surge = surge_in(account, habits, calm, resource, span, window, one_more) else continue
+    one_more = daytime.one_more(account, habits, calm, resource, window, running)
+    is_quiet = daytime.is_quiet_at(habits, calm, resource, window)
+    surge =
+      surge_in(account, habits, calm, resource, span, window, one_more, is_quiet) else continue
     load = extra_load([surge], resource, span)
     if steady.is_of_daemons(account, calm, resource, span, window, load) { continue }
-    if after_beat(account, calm, resource, span, surge) is some(left) { surges.push(left) }
+    if after_beat(account, calm, resource, span, surge, is_quiet) is some(left) {
+      surges.push(left)
+    }
   }
 
   surges
@@ -294,13 +300,15 @@ fn surge_in(
   resource: Resource,
   span: Span,
   window: Int,
-  one_more: Demand,
+  one_more: Amount,
+  is_quiet: Bool,
 ) -> Surge? {
   claim if habits.is_of(account) and result is some(surge) {
     surge.window == window and surge.is_evidence(account, calm, resource, span)
   }
 
-  usual = try habits.usual(calm, window)
+  followed: [Rhythm] = if is_quiet { near_rhythms } else { rhythms }
+  usual = try habits.usual(calm, followed, window)
 
   // Extra launches that were over before the overload began did it no harm.
   processes = running_among(account.launched_in(window_span(window)), span)
@@ -315,7 +323,7 @@ fn surge_in(
   if counted.on(resource) <= allowed { return none }
 
   proof part_of_window(account.processes, processes, resource, window, span)
-  prove every rhythm in rhythms {
+  prove every rhythm in followed {
     if habits.is_of(account) {
       stands_out(account.processes, resource, window, calm.peers(rhythm, window))
     }
@@ -359,12 +367,13 @@ fn after_beat(
   resource: Resource,
   span: Span,
   surge: Surge,
+  is_quiet: Bool,
 ) -> Surge? {
   claim if result is some(left) { surge.is_same_work(left) }
 
   heaviest = surge.processes.max_by(process => process.usage(resource, span))
     else panic("a surge has processes")
-  usual = beat.usual_with(account, calm, resource, heaviest) else return surge
+  usual = beat.usual_with(account, calm, resource, heaviest, is_quiet) else return surge
   surge.after_move(usual, resource)
 }
 
@@ -531,11 +540,11 @@ fn running_among(launched: [Process], span: Span) -> List<Process> {
 // How much demand still passes as usual. There's room for one more ordinary process, since a job
 // whose period doesn't divide the window falls into some windows once more than into others.
 // So a lone ordinary process always passes, even in a window that usually has a smaller one.
-fn allowance(usual: Demand, typical: Demand, launches: i128, resource: Resource) -> i128 {
+fn allowance(usual: Demand, typical: Amount, launches: i128, resource: Resource) -> i128 {
   claim result >= usual.on(resource) * 6 / 5
 
-  one_more = if launches > usual.launches { typical.on(resource) } else { 0 }
-  with_leeway(max(usual.on(resource) + one_more, typical.on(resource)))
+  one_more = if launches > usual.launches { typical } else { 0 }
+  with_leeway(max(usual.on(resource) + one_more, typical))
 }
 
 fn extra_load(surges: [Surge], resource: Resource, span: Span) -> F64 {

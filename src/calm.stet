@@ -26,8 +26,21 @@ pub fn window_span(window: Int) -> Span {
 }
 
 // A way that work may repeat: once each `period`. It's followed for `reach` in both directions.
-pub data Rhythm { period: Length, reach: Length }
+// One that `stays_near` skips the times of day that are over three hours away.
+pub data Rhythm { period: Length, reach: Length, stays_near: Bool = false }
 pub type Length = Int where it > 0
+
+// How many windows three hours have.
+pub const near_windows = 18
+
+// Whether two windows are within three hours of the same time of day. A day has 144.
+pub fn are_near_in_the_day(window: Int, other: Int) -> Bool {
+  (other - window + near_windows).floor_mod(144) <= 2 * near_windows
+}
+
+fn Rhythm.allows(self, window: Int, other: Int) -> Bool {
+  not @stays_near or are_near_in_the_day(window, other)
+}
 
 // The windows that are in step with this one, up to so many beats before and after it.
 pub spec fn in_step(window: Int, period: Int, beats: Int) -> [Int] {
@@ -48,8 +61,8 @@ fn Rhythm.around(self, window: Int) -> List<Int> {
   windows
 }
 
-const steady = Rhythm { period: window_length, reach: day }
-const daily = Rhythm { period: day, reach: 7 * day }
+pub const steady = Rhythm { period: window_length, reach: day }
+pub const daily = Rhythm { period: day, reach: 7 * day }
 const weekly = Rhythm { period: 7 * day, reach: 35 * day }
 
 // How many windows away the same time is on other days, and in other weeks.
@@ -68,6 +81,8 @@ pub const rhythms = [
   daily,
   weekly,
 ]
+
+pub const near_rhythms = rhythms.map(rhythm => Rhythm { ..rhythm, stays_near: true })
 
 pub type Calm {
   coverage: Coverage,
@@ -233,13 +248,14 @@ pub fn Calm.stretches_in(self, span: Span) -> List<Span> {
 
 // The other calm windows that are in step with this one.
 pub spec fn Calm.peers(self, rhythm: Rhythm, window: Int) -> [Int] {
-  in_step(window, rhythm.period, rhythm.reach / rhythm.period).filter(other => @includes(other))
+  in_step(window, rhythm.period, rhythm.reach / rhythm.period)
+    .filter(other => @includes(other) and rhythm.allows(window, other))
 }
 
 pub fn Calm.comparable(self, rhythm: Rhythm, window: Int) -> List<Int> {
   claim result == @peers(rhythm, window)
 
-  rhythm.around(window).filter(other => @has(other))
+  rhythm.around(window).filter(other => rhythm.allows(window, other) and @has(other))
 }
 
 // The dozen calm windows that are nearest to this one, or as many as there are within a day.

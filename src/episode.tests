@@ -757,10 +757,9 @@ test "steady daemons add nothing to what their site is named for" (
   now = at * one_hour
   var rows = first.rows(now) + (other?.rows(now) else [])
 
-  // What's launched near one time on several days is usual work then, however long it lasts.
-  is_usual_time = rows.count(
-    row => row.start >= 0 and (now - row.start + 3 * one_hour) % one_day <= 6 * one_hour
-  ) >= 2
+  // A launch at this time on another day may make its work usual now, however long it lasted.
+  is_usual_time =
+    rows.any(row => row.start >= 0 and (now - row.start + 3 * one_hour) % one_day <= 6 * one_hour)
   rows.append(rows_every(300, start => {
     usual = request("shop", start, mib: 300)
     is_hung = upset is :hang and now <= start < now + one_hour
@@ -837,7 +836,15 @@ fn expect_daytime_ignored(
 
   without = analyze_week(rows, has_commands: true)
   expect without.blamed().all(names => names.has("shop")) and not without.episodes.is_empty()
-  expect analyze_week(rows + daytime.rows(period), has_commands: true).named() == without.named()
+
+  // If the night is never calm, a few hours' work by day could be a job that runs at night too.
+  if night is none and (daytime.is_one_process or daytime.hours <= 6) { return }
+  found = analyze_week(rows + daytime.rows(period), has_commands: true)
+  expect found.blamed().map(names => names.sorted())
+    == without.blamed().map(names => names.sorted())
+
+  // Work that averages under 1% of the server is still taken off the share.
+  if daytime.percent * daytime.hours > 24 { expect found.named() == without.named() }
 }
 
 test "what a site does by day changes nothing that it's named for at night" (
@@ -853,4 +860,23 @@ test "what a site does by day changes nothing that it's named for at night" (
 test "nor does it if the work at night is just the size of the day's" {
   daytime = Daytime { from: 8, hours: 8, percent: 45, is_one_process: false }
   expect_daytime_ignored(daytime, 5, each(NightWork.all), 5, 600)
+}
+
+type JobMinutes = Int where 20 <= it <= 360
+
+test "a job on such a site is spared when a flood slows it at night" (
+  daytime: Daytime,
+  minutes: JobMinutes,
+  is_new: Bool,
+) {
+  now = 5 * one_day + 2 * one_hour
+  period = 60 * minutes
+  runs = rows_every(period, start => Row {
+    ..load_at(start + now % period, 600, 8),
+    command: "job",
+  })
+    .filter(run => not is_new or run.start >= now - 20 * one_hour)
+    .map(run => if run.start == now { Row { ..run, duration: 900 } } else { run })
+  rows = daytime.rows(300) + runs + [burst("video", now, 92)]
+  expect analyze_week(rows, has_commands: true).blamed() == [["video"]]
 }

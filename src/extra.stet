@@ -2,16 +2,27 @@
 // records, and shares only the rhythms and the calm windows with the search for contributors.
 part proofs/extra
 
-import ./calm { Calm, Rhythm, in_step, rhythms, window_of }
+import ./calm { Calm, Rhythm, in_step, near_rhythms, rhythms, window_of }
 import ./habits { requested }
 import ./outsized { is_largest_usual }
 import ./process { Process, Resource }
 import ./span { day }
 
 // Whether these processes asked for over a fifth more in a window than in three quarters of the
-// calm windows in step with it, in every rhythm.
+// calm windows in step with it, in every rhythm. Those may be just the ones near its time of day.
 pub spec fn is_extra(processes: [Process], calm: Calm, resource: Resource, window: Int) -> Bool {
-  (any rhythm in rhythms { calm.peers(rhythm, window).size > 0 }) and every rhythm in rhythms {
+  is_extra_by(rhythms, processes, calm, resource, window)
+    or is_extra_by(near_rhythms, processes, calm, resource, window)
+}
+
+pub spec fn is_extra_by(
+  followed: [Rhythm],
+  processes: [Process],
+  calm: Calm,
+  resource: Resource,
+  window: Int,
+) -> Bool {
+  (any rhythm in followed { calm.peers(rhythm, window).size > 0 }) and every rhythm in followed {
     stands_out(processes, resource, window, calm.peers(rhythm, window))
   }
 }
@@ -54,7 +65,7 @@ pub proof fn durations_are_ignored(
     same_requests(quick, slow, resource, other)
   }
 
-  prove every rhythm in rhythms {
+  prove every rhythm: Rhythm {
     stands_out(slow, resource, window, calm.peers(rhythm, window))
       == stands_out(quick, resource, window, calm.peers(rhythm, window))
   } by {

@@ -2,7 +2,7 @@
 part proofs/habits
 
 import ./account { Account }
-import ./calm { Calm, rhythms, window_at, window_length, window_of, window_span }
+import ./calm { Calm, Rhythm, window_at, window_of, window_span }
 import ./pace { Pace }
 import ./process { Process, Resource }
 import ./ranks
@@ -96,12 +96,12 @@ spec fn is_percentile(found: Int, demands: [Demand], resource: Resource, percent
 }
 
 // How often an account launches things is judged over this long.
-const spell = 3 * hour
+pub const spell = 3 * hour
 
 pub type Habits {
   launched: Map<Int, Demand>,  // By window, leaving out those in which it launched nothing.
   pub readonly typical_process: Demand,  // Nothing, if calm times don't show one.
-  busiest_spell: Demand,  // The most that it's known to launch in a spell.
+  pub readonly busiest_spell: Demand,  // The most that it's known to launch in a spell.
   pub readonly pace: Pace?,
   pub readonly busy_windows: BusyWindows,
 }
@@ -221,18 +221,6 @@ fn busiest_spell(processes: [Process]) -> Demand {
   most
 }
 
-// The ordinary process that a window may have on top of what's usual, or nothing. One more in
-// window after window would add up, so there's none once the account has doubled its busiest spell.
-// A lower limit would catch launches that merely bunch up by chance.
-// `running` has the processes that ran during the overload, in order of launch.
-pub fn Habits.one_more(self, running: [Process], window: Int, resource: Resource) -> Demand {
-  middle = window_span(window).from + window_length / 2
-  first = running.partition_point(process => process.start() < middle - spell / 2)
-  end = running.partition_point(process => process.start() < middle + spell / 2)
-  allowed = 2 * @busiest_spell.on(resource) + with_leeway(@typical_process.on(resource))
-  if Demand.of(running[first..end]).on(resource) <= allowed { @typical_process } else { Demand {} }
-}
-
 fn median_size(batches: [[Process]]) -> Demand {
   cpus = batches.flat_map(batch => batch.map(process => Int(process.cpu)))
   cpu = ranks.median(cpus) else return Demand {}
@@ -243,7 +231,7 @@ fn median_size(batches: [[Process]]) -> Demand {
 
 // What the account usually launches in a window like this one, or none if there's no calm window
 // to go by. Each rhythm gives its upper quartile, and the account gets the benefit of the highest.
-pub fn Habits.usual(self, calm: Calm, window: Int) -> Demand? {
+pub fn Habits.usual(self, calm: Calm, rhythms: [Rhythm], window: Int) -> Demand? {
   claim (result is none) == every rhythm in rhythms { calm.peers(rhythm, window).size == 0 }
 
   // It's the least amount that covers three quarters of the calm windows in every rhythm.
@@ -284,7 +272,7 @@ pub fn Habits.routine(self, calm: Calm, window: Int) -> Demand? {
   percentile(@launched_in(calm.on_other_days(window)), 50)
 }
 
-fn Habits.upper_quartile(self, windows: [Int]) -> Demand? {
+pub fn Habits.upper_quartile(self, windows: [Int]) -> Demand? {
   claim (result is none) == windows.is_empty()
   claim if result is some(found) {
     every resource: Resource {
@@ -307,6 +295,6 @@ fn Habits.upper_quartile(self, windows: [Int]) -> Demand? {
   found
 }
 
-fn Habits.launched_in(self, windows: [Int]) -> List<Demand> {
+pub fn Habits.launched_in(self, windows: [Int]) -> List<Demand> {
   windows.map(window => @launched.get(window) else Demand {})
 }

@@ -1,3 +1,4 @@
+import ./calm { rhythms }
 import ./coverage { Coverage }
 import ./span { Span, day, hour, minute, second }
 
@@ -16,7 +17,7 @@ fn every_period(period: Int, offset: Int = 0) -> List<Process> {
 fn usual_launches(processes: [Process], at: Int, troubles: [Span] = []) -> i128? {
   account = Account.new("ann", processes)
   calm = Calm.new([account, Account.new("bo", every_period(10 * minute))], whole_log, troubles)
-  Habits.learn(account, calm).usual(calm, window_at(at))?.launches
+  Habits.learn(account, calm).usual(calm, rhythms, window_at(at))?.launches
 }
 
 test "a scheduled job is usual at its own time, and not at others" {
@@ -47,7 +48,7 @@ test "a gap in the log isn't taken for a time when the account was quiet" {
   account = Account.new("ann", every_period(minute).first_items(120))
   calm = Calm.new([account], whole_log, [])
   habits = Habits.learn(account, calm)
-  expect habits.usual(calm, window_at(hour))
+  expect habits.usual(calm, rhythms, window_at(hour))
     == Demand { launches: 10, cpu: 10 * second, memory: 1000 }
   expect habits.typical_process == Demand { launches: 1, cpu: second, memory: 100 }
 }

@@ -14,6 +14,11 @@ pub fn Span.widened(self, margin: Int) -> Span { Span { from: @from - margin, to
 
 pub fn Span.shifted(self, delay: Int) -> Span { Span { from: @from + delay, to: @to + delay } }
 
+// Its part of another span, which it overlaps.
+pub fn Span.within(self, other: Span) -> Span {
+  Span { from: max(@from, other.from), to: min(@to, other.to) }
+}
+
 pub fn Span.has(self, moment: Int) -> Bool { @from <= moment < @to }
 
 pub fn Span.overlaps(self, other: Span) -> Bool { @from < other.to and other.from < @to }

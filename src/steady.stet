@@ -3,7 +3,11 @@ import ./account { Account }
 import ./calm { Calm, window_length, window_span }
 import ./habits { with_leeway }
 import ./process { Resource }
-import ./span { Span, day }
+import ./server { Server }
+import ./span { Span, day, hour }
+
+// The share of the server by which a day's average has to differ from the load at one time of day.
+const least_difference = 0.01
 
 // Whether a load in the overload, which was launched in this window, is just that of daemons. They
 // ran through all the calm of the day before, or took the place of some that were stopped then.
@@ -31,17 +35,42 @@ pub fn is_of_daemons(
   load <= F64(with_leeway(replaced))
 }
 
-// The load that the account would have had in this span anyway, at its average over the calm of the
-// day before, or else of the day after.
-pub fn standing_load(account: Account, calm: Calm, resource: Resource, span: Span) -> F64 {
-  before = Span { from: span.from - day, to: span.from }
-  after = Span { from: span.to, to: span.to + day }
-  for nearby in [before, after] {
-    stretches = calm.stretches_in(nearby)
-    if stretches.is_empty() { continue }
-    load = stretches.sum(stretch => F64(account.usage(resource, stretch)))
-    return load * F64(span.length()) / F64(stretches.sum(stretch => stretch.length()))
+// The load that the account would have had in the overload anyway, at its average over the calm of
+// the day before, or else of the day after. Its other times of day don't raise that: it's no more
+// than it had at this time, or than it had from the processes that ran on into the overload.
+pub fn standing_load(
+  account: Account,
+  calm: Calm,
+  server: Server,
+  resource: Resource,
+  overload: Span,
+) -> F64 {
+  running = account.running_in(overload)
+  before = Span { from: overload.from - day, to: overload.from }
+  after = Span { from: overload.to, to: overload.to + day }
+  for (nearby, shift) in [(before, -day), (after, day)] {
+    all_day = average_load(account, calm, resource, nearby) else continue
+    at_this_time = average_load(account, calm, resource, overload.shifted(shift).within(nearby))
+      else average_load(account, calm, resource, overload.widened(3 * hour).within(nearby))
+    still_running = average_over(calm, nearby, stretch => {
+      running.sum(process => process.usage(resource, stretch))
+    })
+
+    own = max(at_this_time else 0.0, still_running else 0.0)
+    is_busier_at_other_times = server.share(resource, all_day - own, 1) >= least_difference
+    return F64(overload.length()) * if is_busier_at_other_times { own } else { all_day }
   }
 
   0.0
+}
+
+fn average_load(account: Account, calm: Calm, resource: Resource, span: Span) -> F64? {
+  average_over(calm, span, stretch => account.usage(resource, stretch))
+}
+
+// The usage for each microsecond of this span's calm, or none if it has no calm.
+fn average_over(calm: Calm, span: Span, usage_in: fn(Span) -> i128) -> F64? {
+  stretches = calm.stretches_in(span)
+  if stretches.is_empty() { return none }
+  F64(stretches.sum(stretch => usage_in(stretch))) / F64(stretches.sum(stretch => stretch.length()))
 }

@@ -1,0 +1,104 @@
+// Keeps what an account does only at other times of day from excusing its work at this one.
+import ./account { Account }
+import ./calm {
+  Calm, Rhythm, daily, day_offsets, near_rhythms, near_windows, rhythms, steady, window_at,
+  window_length, window_span,
+}
+import ./habits { Amount, Demand, Habits, percentile, spell, with_leeway }
+import ./process { Process, Resource }
+
+// It takes six calm hours on other days to show what an account does around a time of day.
+const least_sample = 2 * near_windows
+
+// Whether what's usual for this window would be much less without the other times of day. If it
+// wouldn't, those are kept, since more windows leave less to chance.
+pub fn is_quiet_at(habits: Habits, calm: Calm, resource: Resource, window: Int) -> Bool {
+  near = habits.usual(calm, near_rhythms, window) else return false
+  around = habits.launched_in(calm.comparable(Rhythm { ..steady, stays_near: true }, window))
+  high = percentile(around, 75) else Demand {}
+  chance = high.beyond(percentile(around, 25) else Demand {})
+
+  // If this time was calm on no other day, a job that runs every few hours can't have shown that it
+  // runs now too. Then only steady load at other times counts as a difference.
+  followed: [Rhythm] = if calm.comparable(daily, window).is_empty() { [steady] } else { rhythms }
+  usual = habits.usual(calm, followed, window) else return false
+  usual.on(resource) > with_leeway(near.on(resource)) + chance.on(resource)
+}
+
+// The ordinary process that a window may have on top of what's usual, or nothing. One more in
+// window after window would add up, so there's none once the account has doubled its busiest spell.
+// A lower limit would catch launches that merely bunch up by chance.
+// `running` has the processes that ran during the overload, in order of launch.
+pub fn one_more(
+  account: Account,
+  habits: Habits,
+  calm: Calm,
+  resource: Resource,
+  window: Int,
+  running: [Process],
+) -> Amount {
+  var typical = habits.typical_process.on(resource), busiest = habits.busiest_spell.on(resource)
+  if calm_around(calm, window, running) is some(days) {
+    typical = largest_up_to(typical, account, resource, days.join([]))
+    near = days.map(windows => busiest_among(habits, resource, windows)).max() else 0
+    if busiest > with_leeway(near) { busiest = near }
+  }
+
+  middle = window_span(window).from + window_length / 2
+  recent = started_between(running, middle - spell / 2, middle + spell / 2)
+  if Demand.of(recent).on(resource) <= 2 * busiest + with_leeway(typical) { typical } else { 0 }
+}
+
+// For each day within a week, the calm windows within three hours of this one's time, or none if
+// they're too few. Today's are left out if their processes ran into the overload.
+fn calm_around(calm: Calm, window: Int, running: [Process]) -> List<List<Int>>? {
+  other_days = day_offsets.map(offset => calm_near(calm, window + offset))
+  if other_days.sum(windows => Int(windows.size)) < least_sample { return none }
+
+  today = calm_near(calm, window).filter(other => {
+    started_between(running, window_span(other).from, window_span(other).to).is_empty()
+  })
+
+  other_days + [today]
+}
+
+fn calm_near(calm: Calm, window: Int) -> List<Int> {
+  List
+    .filled_by(2 * near_windows + 1, at => window - near_windows + at)
+    .filter(other => calm.has(other))
+}
+
+fn started_between(in_order: [Process], from: Int, to: Int) -> [Process] {
+  first = in_order.partition_point(process => process.start() < from)
+  in_order[first..in_order.partition_point(process => process.start() < to)]
+}
+
+// The largest process that the account launched in these windows, or the limit if it reached that.
+fn largest_up_to(limit: Amount, account: Account, resource: Resource, windows: [Int]) -> Amount {
+  var largest: Amount = 0
+  for window in windows {
+    for process in account.launched_in(window_span(window)) {
+      largest = max(largest, Demand.of([process]).on(resource))
+      if largest >= limit { return limit }
+    }
+  }
+
+  largest
+}
+
+// The most that it launched within a spell in these windows, which are in order.
+fn busiest_among(habits: Habits, resource: Resource, windows: [Int]) -> Amount {
+  amounts = habits.launched_in(windows).map(demand => demand.on(resource))
+  var most: Amount = 0, recent: Amount = 0, oldest = 0
+  for at, window in windows {
+    recent += amounts[at]
+    while (window - windows[oldest]) * window_length >= spell {
+      recent -= amounts[oldest]
+      oldest += 1
+    }
+
+    most = max(most, recent)
+  }
+
+  most
+}
