@@ -1244,3 +1244,22 @@ test "a site that's busy by day is named for a new job at night" with scenarios 
       """)
   })
 }
+
+// An hourly job of 5 MiB. From the sixth day its runs are stuck, until they're all killed.
+fn stuck_job(hours: Int, memory: Int, is_spinning: Bool) -> Text {
+  stuck = span.Span { from: time_on(5, 0), to: time_on(5, hours) }
+  rows_every(3600, start => {
+    if not stuck.has(start) { return row("shop", start, 12, 10, 5120, "sync") }
+    duration = stuck.to - start
+    row("shop", start, duration, if is_spinning { duration } else { 10 }, memory, "sync")
+  })
+}
+
+test "a pile's last run counts among those that ran at once" with scenarios {
+  with_tool(() => {
+    printed =
+      beside_blog("report --cores 4 --memory 16G", stuck_job(16, 1_048_576, is_spinning: false))
+    expect printed.contains("shop: sync every 1h, up to 16 at once")
+    expect printed.contains("15 runs in a row overran from 2027-01-06 00:00:00, taking up to 16h\n")
+  })
+}
