@@ -84,3 +84,25 @@ test "slow requests are seldom taken for a job" {
   mistakes = List.filled_by(300, seed => pileups_in(requests(count, 20 * minute, seed)).size)
   expect mistakes.sum() <= 1
 }
+
+type Stuck = Int where 4 <= it <= 30
+type Seconds = Int where 1 <= it <= 3600
+
+test "all the runs that were killed together ran at once, however soon after the last began" (
+  count: Stuck,
+  last_ran_for: Seconds,
+  is_last_killed_first: Bool,
+) {
+  killed = (count - 1) * hour + last_ran_for * second
+  runs = List.filled_by(count, i => {
+    early = if is_last_killed_first and i == count - 1 { second / 2 } else { 0 }
+    launch(i * hour, killed - early - i * hour)
+  })
+
+  expect pileups_in(runs).map(pileup => (pileup.runs, pileup.most_at_once)) == [(count - 1, count)]
+}
+
+test "a later run that finishes by itself isn't part of the pile" {
+  stuck = List.filled_by(5, i => launch(i * hour, (8 - i) * hour))
+  expect pileups_in(stuck + [launch(5 * hour, minute)]).map(pileup => pileup.most_at_once) == [5]
+}
