@@ -34,7 +34,7 @@ pub fn find(processes: [Process]) -> List<Pileup> {
       unexplained.retain(process => process.duration > period)
       if unexplained.size < fewest_runs { break }
       for job in take_jobs(edit unexplained, period) {
-        pileup = measure(job, command, period)
+        pileup = measure(job, processes, command, period)
         if pileup.most_at_once > 1 { pileups.push(pileup) }
       }
     }
@@ -106,7 +106,7 @@ fn could_be_chance(runs: [Run], chain: [Int], period: Int) -> Bool {
   lucky_beat > 0.25 or F64(runs.size) * lucky_beat.pow(F64(beats)) > greatest_chance
 }
 
-fn measure(job: [Run], command: Size, period: Int) -> Pileup {
+fn measure(job: [Run], processes: [Process], command: Size, period: Int) -> Pileup {
   exits = job.map(run => run.exit).sorted()
   var most_at_once = 0, longest_run = 0
   for at, run in job {
@@ -115,5 +115,24 @@ fn measure(job: [Run], command: Size, period: Int) -> Pileup {
     longest_run = max(longest_run, run.exit - run.start)
   }
 
+  // The run after those is part of the pile if it was stopped along with one of them, too soon to
+  // outlast the period. One that finished by itself isn't.
+  if run_after(job, processes, command, period) is some(next) {
+    unfinished = exits[exits.partition_point(exit => exit <= next.start())..]
+    if unfinished.first() is some(exit) and exit <= next.exit + tolerance(period) {
+      most_at_once = max(most_at_once, unfinished.size + 1)
+    }
+  }
+
   Pileup { command, period, first_start: job[0].start, runs: job.size, most_at_once, longest_run }
+}
+
+// The longest process of this command that started on the beat after the job's runs.
+fn run_after(job: [Run], processes: [Process], command: Size, period: Int) -> Process? {
+  due = job[job.size - 1].start + period
+  first = processes.partition_point(process => process.start() < due - tolerance(period))
+  end = processes.partition_point(process => process.start() <= due + tolerance(period))
+  processes[first..end]
+    .filter(process => process.command == command)
+    .max_by(process => process.exit)
 }
