@@ -1263,3 +1263,38 @@ test "a pile's last run counts among those that ran at once" with scenarios {
     expect printed.contains("15 runs in a row overran from 2027-01-06 00:00:00, taking up to 16h\n")
   })
 }
+
+test "a job whose runs grow and pile up for 14 hours is named for all that they hold"
+    with scenarios {
+  with_tool(() => {
+    records = stuck_job(16, 1_048_576, is_spinning: false)
+    expect beside_blog("accounts --cores 4 --memory 16G", records).ends_with("""
+      Overloaded: 2:00:00, of which 0:04:48 is charged to nobody
+
+      account  charged  named  routine  piled  suffered  slowed for    CPU
+      shop     1:55:12      1        0      1         0     0:00:00  57.6s
+      blog     0:00:00      0        0      0         0     0:00:00    12s
+
+      """)
+  })
+}
+
+test "stuck runs that spin aren't taken for the job's usual ones" with scenarios {
+  with_tool(() => {
+    records = stuck_job(23, 5120, is_spinning: true)
+    expect beside_blog("accounts --cores 24", records).ends_with("""
+      Overloaded: 2:00:00, of which 0:07:12 is charged to nobody
+
+      account  charged  named  routine  piled  suffered  slowed for     CPU
+      shop     1:52:48      1        0      1         0     0:00:00  1d 21h
+      blog     0:00:00      0        0      0         0     0:00:00     12s
+
+      """)
+    expect beside_blog("report --cores 24", records).contains("""
+      shop: its extra load took 94% of CPU
+            launched  23 processes, 11d 12h of CPU, 115 MiB, from 2027-01-06 00:00:00 to 2027-01-06 22:00:00
+            usually   23 processes, 3m 50s of CPU, 115 MiB
+
+      """)
+  })
+}
