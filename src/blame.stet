@@ -13,7 +13,7 @@ import ./calm {
   Calm, Rhythm, day_offsets, near_rhythms, rhythms, week_offsets, window_at, window_length,
   window_of, window_span,
 }
-import ./daytime
+import ./daytime { Norm }
 import ./extra { has_same_launches, is_extra, stands_out }
 import ./habits { Amount, Demand, Habits, amount_in, demand_in, requested, with_leeway }
 import ./moves { OtherDay, Today }
@@ -279,13 +279,11 @@ fn find_surges(
   windows.dedup()
   var surges = List<Surge>()
   for window in windows {
-    one_more = daytime.one_more(account, habits, calm, resource, window, running)
-    is_quiet = daytime.is_quiet_at(habits, calm, resource, window)
-    surge =
-      surge_in(account, habits, calm, resource, span, window, one_more, is_quiet) else continue
+    norm = Norm.at(account, habits, calm, resource, window, running)
+    surge = surge_in(account, habits, calm, resource, span, window, norm) else continue
     load = extra_load([surge], resource, span)
     if steady.is_of_daemons(account, calm, resource, span, window, load) { continue }
-    if after_beat(account, calm, resource, span, surge, is_quiet) is some(left) {
+    if after_beat(account, calm, resource, span, surge, norm.is_quiet) is some(left) {
       surges.push(left)
     }
   }
@@ -300,14 +298,13 @@ fn surge_in(
   resource: Resource,
   span: Span,
   window: Int,
-  one_more: Amount,
-  is_quiet: Bool,
+  norm: Norm,
 ) -> Surge? {
   claim if habits.is_of(account) and result is some(surge) {
     surge.window == window and surge.is_evidence(account, calm, resource, span)
   }
 
-  followed: [Rhythm] = if is_quiet { near_rhythms } else { rhythms }
+  followed: [Rhythm] = if norm.is_quiet { near_rhythms } else { rhythms }
   usual = try habits.usual(calm, followed, window)
 
   // Extra launches that were over before the overload began did it no harm.
@@ -319,7 +316,7 @@ fn surge_in(
   others = demand_in(account, window).beyond(demand)
   rest = usual_rest(account, calm, span, window).at_most(others).at_most(usual)
   counted = demand.plus(rest)
-  allowed = allowance(usual, one_more, counted.launches, resource)
+  allowed = allowance(usual, norm.one_more, counted.launches, resource)
   if counted.on(resource) <= allowed { return none }
 
   proof part_of_window(account.processes, processes, resource, window, span)
@@ -332,7 +329,7 @@ fn surge_in(
   }
 
   is_routine = habits.routine(calm, window) is some(routine)
-    and counted.on(resource) <= allowance(routine, one_more, counted.launches, resource)
+    and counted.on(resource) <= allowance(routine, norm.one_more, counted.launches, resource)
   Surge {
     window,
     processes,

@@ -4,49 +4,63 @@ import ./calm {
   Calm, Rhythm, daily, day_offsets, near_rhythms, near_windows, rhythms, steady, window_at,
   window_length, window_span,
 }
-import ./habits { Amount, Demand, Habits, percentile, spell, with_leeway }
+import ./habits { Amount, Demand, Habits, spell, with_leeway }
 import ./process { Process, Resource }
 
 // It takes six calm hours on other days to show what an account does around a time of day.
 const least_sample = 2 * near_windows
 
-// Whether what's usual for this window would be much less without the other times of day. If it
-// wouldn't, those are kept, since more windows leave less to chance.
-pub fn is_quiet_at(habits: Habits, calm: Calm, resource: Resource, window: Int) -> Bool {
-  near = habits.usual(calm, near_rhythms, window) else return false
-  around = habits.launched_in(calm.comparable(Rhythm { ..steady, stays_near: true }, window))
-  high = percentile(around, 75) else Demand {}
-  chance = high.beyond(percentile(around, 25) else Demand {})
-
-  // If this time was calm on no other day, a job that runs every few hours can't have shown that it
-  // runs now too. Then only steady load at other times counts as a difference.
-  followed: [Rhythm] = if calm.comparable(daily, window).is_empty() { [steady] } else { rhythms }
-  usual = habits.usual(calm, followed, window) else return false
-  usual.on(resource) > with_leeway(near.on(resource)) + chance.on(resource)
+// What an account's time of day means for judging one of its windows.
+pub data Norm {
+  is_quiet: Bool,    // Whether to compare it only with the windows near its time of day.
+  one_more: Amount,  // The ordinary process that it may have on top of what's usual, or nothing.
 }
 
-// The ordinary process that a window may have on top of what's usual, or nothing. One more in
-// window after window would add up, so there's none once the account has doubled its busiest spell.
-// A lower limit would catch launches that merely bunch up by chance.
 // `running` has the processes that ran during the overload, in order of launch.
-pub fn one_more(
+pub fn Norm.at(
   account: Account,
   habits: Habits,
   calm: Calm,
   resource: Resource,
   window: Int,
   running: [Process],
-) -> Amount {
+) -> Norm {
   var typical = habits.typical_process.on(resource), busiest = habits.busiest_spell.on(resource)
-  if calm_around(calm, window, running) is some(days) {
-    typical = largest_up_to(typical, account, resource, days.join([]))
+  var is_quiet = false
+  if habits.repeats_daily and calm_around(calm, window, running) is some(days) {
+    around = days.join([])
+    is_quiet = is_quiet_at(habits, calm, resource, window, around)
+    typical = largest_up_to(typical, account, resource, around)
     near = days.map(windows => busiest_among(habits, resource, windows)).max() else 0
     if busiest > with_leeway(near) { busiest = near }
   }
 
+  // One more in window after window would add up, so there's none once the account has doubled its
+  // busiest spell. A lower limit would catch launches that merely bunch up by chance.
   middle = window_span(window).from + window_length / 2
-  recent = started_between(running, middle - spell / 2, middle + spell / 2)
-  if Demand.of(recent).on(resource) <= 2 * busiest + with_leeway(typical) { typical } else { 0 }
+  recent = Demand.of(started_between(running, middle - spell / 2, middle + spell / 2))
+  has_room = recent.on(resource) <= 2 * busiest + with_leeway(typical)
+  Norm { is_quiet, one_more: if has_room { typical } else { 0 } }
+}
+
+// Whether other times of day make more usual for this window than its own does, and not by chance.
+fn is_quiet_at(habits: Habits, calm: Calm, resource: Resource, window: Int, around: [Int]) -> Bool {
+  // If this time was calm on no other day, a job that runs every few hours can't have shown that it
+  // runs now too. Then only steady load at other times counts as a difference.
+  followed: [Rhythm] = if calm.comparable(daily, window).is_empty() { [steady] } else { rhythms }
+  usual = habits.usual(calm, followed, window)?.on(resource) else return false
+
+  all_day = calm.comparable(steady, window)
+  busy_around = count_reaching(usual, habits, resource, around)
+  busy_all_day = count_reaching(usual, habits, resource, all_day)
+  2 * busy_around * all_day.size <= busy_all_day * around.size
+    and habits.usual(calm, near_rhythms, window) is some(near)
+    and usual > with_leeway(near.on(resource))
+}
+
+// How many of the windows come within a fifth of this amount.
+fn count_reaching(amount: Amount, habits: Habits, resource: Resource, windows: [Int]) -> Int {
+  habits.launched_in(windows).count(demand => with_leeway(demand.on(resource)) >= amount)
 }
 
 // For each day within a week, the calm windows within three hours of this one's time, or none if

@@ -862,6 +862,13 @@ test "nor does it if the work at night is just the size of the day's" {
   expect_daytime_ignored(daytime, 5, each(NightWork.all), 5, 600)
 }
 
+test "a job that drifts round the clock is spared when it's slowed at a time that's new to it" {
+  runs =
+    List.filled_by(4, i => load_at(one_hour + i * 19 * one_hour, if i == 2 { 900 } else { 600 }, 8))
+  flood_then = burst("video", runs[2].start, 92)
+  expect analyze_week(runs + [flood_then], has_commands: true).blamed() == [["video"]]
+}
+
 type JobMinutes = Int where 20 <= it <= 360
 
 test "a job on such a site is spared when a flood slows it at night" (

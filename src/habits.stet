@@ -102,6 +102,7 @@ pub type Habits {
   launched: Map<Int, Demand>,  // By window, leaving out those in which it launched nothing.
   pub readonly typical_process: Demand,  // Nothing, if calm times don't show one.
   pub readonly busiest_spell: Demand,  // The most that it's known to launch in a spell.
+  pub readonly repeats_daily: Bool,  // Whether it mostly launches at the same times each day.
   pub readonly pace: Pace?,
   pub readonly busy_windows: BusyWindows,
 }
@@ -179,8 +180,12 @@ pub fn Habits.learn(account: Account, calm: Calm) -> Habits {
       typical_process.at_least(median_size(in_calm).at_most(steady_size(account, calm)))
   }
 
+  launched = by_window(account.processes)
+  busy = in_calm.map(batch => window_at(batch[0].start()))
+  repeated = busy.count(window => launched.has(window - 144) or launched.has(window + 144))
   Habits {
-    launched: by_window(account.processes),
+    repeats_daily: 2 * repeated > busy.size,
+    launched,
     typical_process,
     busiest_spell: busiest_spell(untroubled).at_least(steady_spell(account, calm)),
     pace: Pace.of(untroubled),
@@ -272,7 +277,7 @@ pub fn Habits.routine(self, calm: Calm, window: Int) -> Demand? {
   percentile(@launched_in(calm.on_other_days(window)), 50)
 }
 
-pub fn Habits.upper_quartile(self, windows: [Int]) -> Demand? {
+fn Habits.upper_quartile(self, windows: [Int]) -> Demand? {
   claim (result is none) == windows.is_empty()
   claim if result is some(found) {
     every resource: Resource {
