@@ -887,3 +887,71 @@ test "a job on such a site is spared when a flood slows it at night" (
   rows = daytime.rows(300) + runs + [burst("video", now, 92)]
   expect analyze_week(rows, has_commands: true).blamed() == [["video"]]
 }
+
+// From the start of some day until they're all killed, a job's runs never finish.
+data Stuck { from: EarlyDay, runs: StuckRuns, minutes: StuckMinutes, late_by: LateSeconds }
+type EarlyDay = Int where 2 <= it <= 3
+type StuckRuns = Int where 8 <= it <= 30
+type StuckMinutes = Int where 30 <= it <= 720
+type LateSeconds = Int where 0 <= it <= 600
+
+// The pile takes no more than four days.
+fn Stuck.period(self) -> Int { 60 * min(@minutes, 4 * 24 * 60 / @runs) }
+
+fn Stuck.span(self) -> Span {
+  from = (@from * one_day).round_up(@period())
+  Span { from, to: from + @runs * @period() }
+}
+
+// Its runs usually take 12 seconds, and `stuck` changes those that don't finish.
+fn Stuck.rows(self, usual_mib: Int, stuck: fn(Row) -> Row) -> List<Row> {
+  rows_every(@period(), due => {
+    start = due + due * 7 % 601 % (@late_by + 1)
+    run = Row { account: "shop", command: "sync", start, duration: 12, cpu: 10, mib: usual_mib }
+    if @span().has(due) { stuck(Row { ..run, duration: @span().to - start }) } else { run }
+  })
+}
+
+// What else the account runs. None of it adds much to the server's load.
+type Sideline = nothing | requests | old_daemon
+
+fn Sideline.rows(self) -> List<Row> {
+  match self {
+    :nothing => []
+    :requests => rows_every(180, start => request("shop", start, mib: 2))
+    :old_daemon => [Row { ..load_at(-one_day, 9 * one_day - 600, 1), command: "redis", mib: 40 }]
+  }
+}
+
+type Excess = memory | cpu | new_job | more_runs
+
+test "a job's extra work counts however slowly its runs pile up" (
+  stuck: Stuck,
+  excess: Excess,
+  sideline: Sideline,
+  has_commands: Bool,
+) {
+  // All of the stuck runs together would take just the whole server.
+  mib = 4000 / stuck.runs
+  var runs = stuck.rows(if excess is :more_runs { mib } else { 2 }, run => {
+    if excess is :cpu {
+      Row { ..run, cpu: run.duration * 4 / stuck.runs }
+    } else {
+      Row { ..run, mib }
+    }
+  })
+
+  // The job used to run a twelfth as often, or not at all.
+  runs.retain(run => {
+    stuck.span().has(run.start) or match excess {
+      :new_job => false
+      :more_runs => run.start / stuck.period() % 12 == 0
+      else => true
+    }
+  })
+
+  found = analyze_week(runs + sideline.rows(), has_commands)
+  [[("shop", percent)]] = found.named() else panic("just shop is named: {found.named()}")
+  least = if excess is :more_runs { 55 } else { 87 }
+  expect least <= percent <= 100
+}
