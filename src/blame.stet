@@ -4,7 +4,8 @@
 // more memory, and has CPU time spill into it. None of that is evidence. The evidence is what an
 // account launched, counted at the time of launch, set against what it usually launches then, or
 // within three hours of then: an overload also delays the processes that wait for slowed ones.
-// For memory, a process that's far larger than any usual one is evidence too.
+// For memory, a process that's far larger than any usual one is evidence too. So are a job's runs
+// that piled up slowly, if they're larger or more frequent than its others.
 part proofs/blame
 
 import ./account { Account }
@@ -20,6 +21,7 @@ import ./moves { OtherDay, Today }
 import ./outsized { Outsized, Sizes, is_largest_usual }
 import ./overloads { Overload }
 import ./pace { Pace }
+import ./piles { Pile }
 import ./process { Process, Resource }
 import ./ranks
 import ./server { Server }
@@ -51,6 +53,7 @@ fn Surge.extra_fraction(self) -> F64 { 1.0 - F64(@allowed) / F64(@demand) }
 pub type Evidence =
   | surges(List<Surge>)  // In order.
   | outsized(Outsized)
+  | piled(Pile)
 
 pub data Contribution {
   resource: Resource,
@@ -70,6 +73,7 @@ pub fn Contribution.launched(self) -> List<Process> {
   match @evidence {
     :surges(surges) => surges.flat_map(surge => surge.processes)
     :outsized(found) => found.processes
+    :piled(pile) => pile.processes
   }
 }
 
@@ -77,6 +81,7 @@ pub spec fn Contribution.cites(self, process: Process) -> Bool {
   match @evidence {
     :surges(surges) => any surge in surges { surge.processes.has(process) }
     :outsized(found) => found.processes.has(process)
+    :piled(pile) => pile.processes.has(process)
   }
 }
 
@@ -84,6 +89,7 @@ pub fn Contribution.is_routine(self) -> Bool {
   match @evidence {
     :surges(surges) => surges.all(surge => surge.is_routine)
     :outsized(found) => found.is_routine
+    :piled(pile) => pile.is_routine
   }
 }
 
@@ -92,6 +98,7 @@ pub spec fn Contribution.has_evidence(self, account: Account, calm: Calm, span: 
     :surges(surges) => surges.size > 0
       and every surge in surges { surge.is_evidence(account, calm, @resource, span) }
     :outsized(found) => @resource is :memory and found.is_evidence(account, calm, span)
+    :piled(pile) => pile.is_evidence(account, span)
   }
 }
 
@@ -132,6 +139,7 @@ pub proof fn lasting_longer_is_not_blamed(
       :outsized(big) => is_largest_usual(big.largest_usual, quick.processes, calm)
         and big.processes.size > 0
         and every process in big.processes { 5 * process.memory > 6 * big.largest_usual }
+      :piled(pile) => pile.is_evidence(slow, overload.span)
     }
   }
 
@@ -167,8 +175,43 @@ pub fn judge(
   }
 
   by_window = judge_windows(account, habits, calm, server, overload)
-  by_size = judge_sizes(account, habits, sizes, calm, server, overload) else return by_window
-  if exceeds(by_size.share, by_window?.share else 0.0) { by_size } else { by_window }
+  by_size = judge_sizes(account, habits, sizes, calm, server, overload)
+  by_pile = judge_piles(account, habits, sizes, calm, server, overload)
+  larger_of(larger_of(by_window, by_size), by_pile)
+}
+
+// It's the first if they're equal.
+fn larger_of(first: Contribution?, other: Contribution?) -> Contribution? {
+  if other is some(found) and exceeds(found.share, first?.share else 0.0) { other } else { first }
+}
+
+// Judges each strained resource by the account's jobs that piled up slowly.
+fn judge_piles(
+  account: Account,
+  habits: Habits,
+  sizes: Sizes,
+  calm: Calm,
+  server: Server,
+  overload: Overload,
+) -> Contribution? {
+  claim if result is some(found) { found.has_evidence(account, calm, overload.span) }
+
+  span = overload.span
+  running = account.running_in(span)
+  var largest: Contribution? = none
+  for resource in overload.strained(server) {
+    load = load_of(running, resource, span)
+    if server.share(resource, load, span.length()) < least_share { continue }
+
+    pile = sizes.jobs.pile(account, calm, resource, span, running) else continue
+    share = server.share(resource, pile.extra_load, span.length())
+    if share >= (largest?.share else least_share)
+        and not is_modest_rise(habits, running, resource, pile.extra_load, load) {
+      largest = Contribution { resource, share, evidence: :piled(pile) }
+    }
+  }
+
+  largest
 }
 
 // Judges the account's memory by its processes, one by one.

@@ -205,6 +205,8 @@ pub fn Calm.observes_any_of(self, span: Span) -> Bool {
   false
 }
 
+pub fn Calm.first_exit(self) -> Int { @coverage.first_exit }
+
 // Whether the log would have a process that exited at this moment.
 pub fn Calm.would_record(self, exit: Int) -> Bool {
   @coverage.first_exit <= exit <= @coverage.last_exit

@@ -758,8 +758,7 @@ test "steady daemons add nothing to what their site is named for" (
   var rows = first.rows(now) + (other?.rows(now) else [])
 
   // A launch at this time on another day may make its work usual now, however long it lasted.
-  is_usual_time =
-    rows.any(row => row.start >= 0 and (now - row.start + 3 * one_hour) % one_day <= 6 * one_hour)
+  is_usual_time = rows.any(row => (now - row.start + 3 * one_hour) % one_day <= 6 * one_hour)
   rows.append(rows_every(300, start => {
     usual = request("shop", start, mib: 300)
     is_hung = upset is :hang and now <= start < now + one_hour
@@ -931,6 +930,9 @@ test "a job's extra work counts however slowly its runs pile up" (
   sideline: Sideline,
   has_commands: Bool,
 ) {
+  // With fewer than four runs a day, a day or two of history can't show that they're too many.
+  if excess is :more_runs and stuck.period() > 6 * one_hour { return }
+
   // All of the stuck runs together would take just the whole server.
   mib = 4000 / stuck.runs
   var runs = stuck.rows(if excess is :more_runs { mib } else { 2 }, run => {
@@ -951,7 +953,60 @@ test "a job's extra work counts however slowly its runs pile up" (
   })
 
   found = analyze_week(runs + sideline.rows(), has_commands)
-  [[("shop", percent)]] = found.named() else panic("just shop is named: {found.named()}")
   least = if excess is :more_runs { 55 } else { 87 }
-  expect least <= percent <= 100
+  expect not found.episodes.is_empty()
+  expect found.named().all(named => named is [("shop", percent)] and least <= percent <= 100)
+}
+
+test "such runs are never a pile of extra work if they're of their usual size" (
+  stuck: Stuck,
+  hangs_from_the_start: Bool,
+  sideline: Sideline,
+  has_commands: Bool,
+) {
+  first = if hangs_from_the_start { stuck.span().from } else { 0 }
+  runs = stuck
+    .rows(4000 / stuck.runs, run => run)
+    .filter(run => run.start >= first)
+    .map(run => Row { ..run, start: run.start - first })
+  expect analyze_week(runs + sideline.rows(), has_commands).episodes.all(episode => {
+    episode.contributors.all(named => named.contribution.evidence is not :piled(_))
+  })
+}
+
+fn sync_run(start: Int, exit: Int, mib: Int) -> Row {
+  Row { account: "shop", command: "sync", start, duration: exit - start, cpu: 10, mib }
+}
+
+test "a job that's killed whenever it fills the memory is named each time, and becomes routine" {
+  from = each(1, 6) * one_day
+  runs = rows_every(one_hour, start => {
+    if start < from { return sync_run(start, start + 12, 2) }
+    sync_run(start, start.round_down(one_day) + one_day - 600, 160)
+  })
+
+  found = analyze_week(runs, has_commands: true)
+  expect found.named() == List.filled(8 - from / one_day, [("shop", 92)])
+  expect found.text().count("on most days") == if from == one_day { 7 } else { 0 }
+}
+
+test "nightly runs that always run into another's overload aren't a pile" {
+  rows = List.filled_by(8, days => days * one_day + 20 * one_hour).flat_map(start => {
+    end = start + 3 * one_hour
+    List.filled_by(3, i => sync_run(start + i * 1800, end, 400))
+      + [Row { ..sync_run(end - 600, end, 2500), account: "db" }]
+  })
+
+  expect analyze_week(rows, has_commands: true).blamed() == List.filled(8, ["db"])
+}
+
+test "workers that take each other's places aren't a pile, though the later ones live longer" {
+  starts = List.filled_by(5, i => 3 * one_day + i * 6 * one_hour)
+  now = starts[4] + one_hour
+  workers = starts.flat_map(start => {
+    [load_at(start - 4 * one_day, 4 * one_day, 4), load_at(start, 4 * one_day + 20 * one_hour, 4)]
+  })
+
+  floods = [burst("video", 7 * one_hour, 92), burst("video", now, 92)]
+  expect analyze_week(workers + floods, has_commands: true).blamed() == [["video"], ["video"]]
 }

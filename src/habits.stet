@@ -58,6 +58,10 @@ pub fn Demand.at_least(self, other: Demand) -> Demand { @combined(other, (a, b) 
 
 pub fn Demand.at_most(self, other: Demand) -> Demand { @combined(other, (a, b) => min(a, b)) }
 
+pub fn Demand.scaled(self, times: Amount, parts: Amount) -> Demand {
+  @combined(self, (amount, _) => amount * times / parts)
+}
+
 fn Demand.combined(self, other: Demand, combine: fn(Amount, Amount) -> Amount) -> Demand {
   Demand {
     launches: combine(@launches, other.launches),
@@ -195,13 +199,14 @@ pub fn Habits.learn(account: Account, calm: Calm) -> Habits {
 
 // The largest size that the account launched in each third of the log, however long it lasted.
 fn steady_size(account: Account, calm: Calm) -> Demand {
-  largest = calm.thirds.map(third => {
-    var most = Demand {}
-    for process in account.launched_in(third) { most = most.at_least(Demand.of([process])) }
-    most
-  })
+  percentile(calm.thirds.map(third => largest_of(account.launched_in(third))), 1) else Demand {}
+}
 
-  percentile(largest, 1) else Demand {}
+// The most that any one of the processes asked for, on each measure separately.
+pub fn largest_of(processes: [Process]) -> Demand {
+  var most = Demand {}
+  for process in processes { most = most.at_least(Demand.of([process])) }
+  most
 }
 
 // The most that the account launched in a spell in each third of the log, however long it lasted.

@@ -5,6 +5,7 @@ import ./beat
 import ./calm { Calm, day_offsets, window_at, window_of }
 import ./habits { Demand, Habits, with_leeway }
 import ./moves { Today }
+import ./piles { Jobs }
 import ./process { Kibibytes, Process }
 import ./span { Span }
 import ./steady
@@ -16,6 +17,7 @@ pub type Sizes {
   largest_harmless: Kibibytes?,  // The largest of the larger ones that it runs without trouble.
   pub readonly larger: Account,
   larger_habits: Habits,
+  pub readonly jobs: Jobs,
 }
 
 // An account's outsized processes that ran during an overload, in order of launch.
@@ -65,6 +67,7 @@ pub fn Sizes.learn(account: Account, calm: Calm) -> Sizes {
     largest_harmless: largest_harmless(larger, calm),
     larger_habits: Habits.learn(larger, calm),
     larger,
+    jobs: Jobs.learn(account, calm),
   }
 }
 

@@ -10,7 +10,7 @@ import ./span { Span, day, hour }
 const least_difference = 0.01
 
 // Whether a load in the overload, which was launched in this window, is just that of daemons. They
-// ran through all the calm of the day before, or took the place of some that were stopped then.
+// ran through all the calm of the day before, or were restarted since.
 pub fn is_of_daemons(
   account: Account,
   calm: Calm,
@@ -19,8 +19,21 @@ pub fn is_of_daemons(
   window: Int,
   load: F64,
 ) -> Bool {
-  if calm.start_of_day_before(overload.from) is some(first) and window < first { return true }
+  is_long_standing(calm, overload, window) or is_restart(account, resource, overload, window, load)
+}
 
+pub fn is_long_standing(calm: Calm, overload: Span, window: Int) -> Bool {
+  calm.start_of_day_before(overload.from) is some(first) and window < first
+}
+
+// Whether that load takes the place of daemons that were stopped at about the same time.
+pub fn is_restart(
+  account: Account,
+  resource: Resource,
+  overload: Span,
+  window: Int,
+  load: F64,
+) -> Bool {
   // One that's stopped during the overload may have been killed by it.
   around = window_span(window).widened(window_length)
   if around.from >= overload.from { return false }

@@ -1,0 +1,264 @@
+// Finds the extra work of a job whose runs pile up slowly. They're launched while the server is
+// still calm, so the calm windows make them look usual. Here they're set against its other runs.
+import ./account { Account }
+import ./calm { Calm, day_offsets, week_offsets, window_at, window_length }
+import ./habits { Amount, Demand, with_leeway }
+import ./pairing { longest_move }
+import ./process { Process, Resource }
+import ./ranks
+import ./span { Span, day, hour }
+import ./steady
+
+const fewest_runs = 3
+
+// How much of the log has to come before a pile, or two of its gaps if that's more.
+const least_history = 3 * hour
+
+// Runs that piled up and ran during an overload, in order of launch.
+pub data Pile {
+  processes: List<Process>,
+  usual: Demand,    // What the job usually launches in their place.
+  extra_load: F64,  // What they used during the overload beyond that and a fifth.
+  is_routine: Bool,
+}
+
+// Whether they're the account's own, and ran during the overload.
+pub spec fn Pile.is_evidence(self, account: Account, span: Span) -> Bool {
+  @processes.size > 0 and every process in @processes {
+    account.processes.has(process) and process.span().overlaps(span)
+  }
+}
+
+// How large the account's processes get without trouble. Only the commands that may have piled up
+// are listed.
+pub type Jobs { by_command: Map<Size, Demand>, overall: Demand }
+
+pub fn Jobs.learn(account: Account, calm: Calm) -> Jobs {
+  var by_command = Map<Size, Demand>(), lingering = Set<Size>()
+  for process in account.processes {
+    if process.duration > window_length and not calm.is_untroubled(process.span()) {
+      lingering.add(process.command)
+    }
+  }
+
+  if lingering.is_empty() { return Jobs { by_command, overall: Demand {} } }
+
+  harmless = account.processes.filter(process => calm.is_untroubled(process.span()))
+  for command, runs in harmless.group_by(process => process.command) {
+    if lingering.has(command) and largest_twice(runs) is some(size) { by_command[command] = size }
+  }
+
+  Jobs { by_command, overall: largest_twice(harmless) else Demand {} }
+}
+
+// The largest size that these processes reach in two windows or more.
+fn largest_twice(in_order: [Process]) -> Demand? {
+  var largest = Demand {}, runner_up = Demand {}
+  for batch in in_order.chunks_by(process => window_at(process.start())) {
+    size = habits.largest_of(batch)
+    runner_up = runner_up.at_least(size.at_most(largest))
+    largest = largest.at_least(size)
+  }
+
+  if runner_up.launches > 0 { runner_up } else { none }
+}
+
+// All of the account's runs that piled up with extra work. `running` has the processes that ran
+// during the overload, in order of launch.
+pub fn Jobs.pile(
+  self,
+  account: Account,
+  calm: Calm,
+  resource: Resource,
+  overload: Span,
+  running: [Process],
+) -> Pile? {
+  claim if result is some(pile) {
+    pile.processes.size > 0 and every process in pile.processes { running.has(process) }
+  }
+
+  var piles = List<Pile>()
+  for command, runs in running.group_by(process => process.command) {
+    // A command with no history may be an old job under a new name.
+    usual = @by_command.get(command) else @overall
+    larger = runs.filter(run => size_of(run, resource) > with_leeway(usual.on(resource)))
+    lasting = runs.filter(run => run.duration > window_length)
+    pile = Stack.among(account, calm, resource, overload, larger)?.as_grown(account, calm, usual)
+      else Stack.among(account, calm, resource, overload, lasting)?.as_multiplied(account, calm)
+      else continue
+    piles.push(pile)
+  }
+
+  piled = Set.of(piles.flat_map(pile => pile.processes))
+  processes = running.filter(process => piled.has(process))
+  if processes.is_empty() { return none }
+
+  var usual = Demand {}
+  for pile in piles { usual = usual.plus(pile.usual) }
+  Pile {
+    processes,
+    usual,
+    extra_load: piles.sum(pile => pile.extra_load),
+    is_routine: piles.all(pile => pile.is_routine),
+  }
+}
+
+// The stack's extra work, if each of its runs is larger than this usual size and a fifth.
+fn Stack.as_grown(self, account: Account, calm: Calm, usual: Demand) -> Pile? {
+  if @is_as_old_as_the_log(account, calm) { return none }
+
+  allowed = F64(with_leeway(usual.on(@resource)))
+  days = @other_days(calm, day_offsets)
+  routine_days = days.count(other => {
+    @count() <= with_leeway(@count_in(account, other.widened(longest_move)))
+  })
+
+  Pile {
+    processes: @runs,
+    usual: usual.scaled(@runs.size, 1),
+    extra_load: @runs.sum(run => {
+      F64(run.usage(@resource, @overload)) * (1.0 - allowed / F64(size_of(run, @resource)))
+    }),
+    is_routine: routine_days * 2 > days.size,
+  }
+}
+
+// The stack's extra work, if it has over twice as many runs as any other day had, and one more.
+fn Stack.as_multiplied(self, account: Account, calm: Calm) -> Pile? {
+  count = @count()
+  days = @other_days(calm, day_offsets + week_offsets)
+  if days.any(other => count <= 2 * @count_in(account, other.widened(longest_move)) + 1) {
+    return none
+  }
+
+  usual = try ranks.percentile(days.map(other => @count_in(account, other)), 75)
+  load = F64(@runs.sum(run => run.usage(@resource, @overload)))
+  Pile {
+    processes: @runs,
+    usual: Demand.of(@runs).scaled(usual, count),
+    extra_load: load * (1.0 - 1.2 * F64(usual) / F64(count)),
+    is_routine: false,
+  }
+}
+
+// One command's runs that were launched one after another, and all ran on into an overload.
+data Stack {
+  resource: Resource,
+  overload: Span,
+  runs: List<Process>,
+  gap: Int,      // The median time from one to the next.
+  size: Amount,  // The median run's.
+  sample: Span,  // The part of their launches that's compared with other days.
+}
+
+// Returns the stack among these runs, if it began in calm times, rose from little or nothing, and
+// is still growing.
+fn Stack.among(
+  account: Account,
+  calm: Calm,
+  resource: Resource,
+  overload: Span,
+  runs: [Process],
+) -> Stack? {
+  batches = alike_to_the_end(runs.chunks_by(run => window_at(run.start())), resource)
+  if batches.size < fewest_runs { return none }
+
+  // Any that came long before the rest are daemons, and so are all of them if the newest is.
+  starts = batches.map(batch => batch[0].start())
+  gaps = List.filled_by(starts.size - 1, at => starts[at + 1] - starts[at])
+  gap = ranks.median(gaps) else panic("there are several starts")
+  skipped = gaps.find_last_where(length => length > max(day, 3 * gap)).map(at => at + 1) else 0
+  (first, last) = (starts[skipped], starts[starts.size - 1])
+  history = first - calm.first_exit()
+  if steady.is_long_standing(calm, overload, window_at(last))
+      or not calm.looks_calm(window_at(first))
+      or history < max(least_history, 2 * gap) {
+    return none
+  }
+
+  // Workers that take each other's places overlap too, but they were as many before.
+  replaced = account.running_in(Span { from: first - window_length, to: first }).filter(other => {
+    other.command == runs[0].command and other.duration > gap and other.exit <= overload.from
+  })
+
+  if 2.0 * rate_of(replaced, resource)
+      >= batches[skipped..].sum(batch => rate_of(batch, resource)) {
+    return none
+  }
+
+  added = batches[skipped..].filter(batch => {
+    load = F64(batch.sum(run => run.usage(resource, overload)))
+    not steady.is_restart(account, resource, overload, window_at(batch[0].start()), load)
+  })
+
+  if added.size < fewest_runs { return none }
+
+  // The sample is short enough for some other days to hold all of it.
+  stacked = added.flat_map(batch => copy batch)
+  end = min(
+    stacked[stacked.size - 1].start() + 1,
+    first + history.round_down(day).clamp(day, 7 * day),
+  )
+  size = ranks.median(stacked.map(run => size_of(run, resource))) else panic("it has runs")
+  Stack { resource, overload, runs: stacked, gap, size, sample: Span { from: first, to: end } }
+}
+
+// Leaves out the last windows' launches if they're nothing like the rest, as a flood is nothing
+// like the daemons before it. Runs that spin until they're killed are alike only in their rate.
+fn alike_to_the_end(batches: [[Process]], resource: Resource) -> [[Process]] {
+  sizes = batches.map(batch => F64(Demand.of(batch).on(resource)))
+  rates = batches.map(batch => rate_of(batch, resource))
+  batches[..max(end_of_likeness(sizes), end_of_likeness(rates))]
+}
+
+// The position after the last value that's within a factor of two of their median.
+fn end_of_likeness(values: [F64]) -> Int {
+  median = ranks.at_percentile(values.sorted_by(value => value), 50) else return 0
+  values.find_last_where(value => median / 2.0 <= value <= median * 2.0).map(at => at + 1) else 0
+}
+
+fn size_of(process: Process, resource: Resource) -> Amount { Demand.of([process]).on(resource) }
+
+// What the processes use in a microsecond when they're all running.
+fn rate_of(processes: [Process], resource: Resource) -> F64 {
+  processes.sum(process => F64(process.usage(resource, process.span())) / F64(process.duration))
+}
+
+// Whether its command had runs as large when the log began. A job that always runs into trouble has
+// no harmless run to show its size by.
+fn Stack.is_as_old_as_the_log(self, account: Account, calm: Calm) -> Bool {
+  from = calm.first_exit()
+  days = if @sample.from < from + day { 2 } else { 1 }
+  others = account.launched_in(Span { from, to: from + max(days * day, 3 * @gap) })
+    .filter(other => {
+      other.command == @runs[0].command and not other.span().overlaps(@overload)
+    })
+
+  largest_twice(others) is some(size) and with_leeway(size.on(@resource)) >= @size
+}
+
+fn Stack.is_as_large(self, process: Process) -> Bool {
+  with_leeway(size_of(process, @resource)) >= @size
+}
+
+// How many runs of its median size or so the sample has.
+fn Stack.count(self) -> Int {
+  @runs.count(run => @sample.has(run.start()) and @is_as_large(run))
+}
+
+// How many others of that size the account launched in this span, whatever their commands.
+fn Stack.count_in(self, account: Account, span: Span) -> Int {
+  account.launched_in(span)
+    .count(other => @is_as_large(other) and not other.span().overlaps(@overload))
+}
+
+// The sample's time on the days that the log has, apart from those on which it was piling up.
+fn Stack.other_days(self, calm: Calm, offsets: [Int]) -> List<Span> {
+  piling = Span { from: @sample.from, to: @overload.to }
+  offsets.map(offset => @sample.shifted(offset * window_length)).filter(other => {
+    not other.overlaps(piling)
+      and calm.would_record(other.from)
+      and calm.would_record(other.to)
+      and calm.observes_any_of(other)
+  })
+}
