@@ -1298,3 +1298,35 @@ test "stuck runs that spin aren't taken for the job's usual ones" with scenarios
       """)
   })
 }
+
+test "only the account whose backup took longer than it usually does has suffered" with scenarios {
+  var records = flood_by("video", time_on(4, 2, 5))
+    + row("wiki", time_on(2, 6), 3 * one_day, 5, 10_240, "sshd")
+    + rows_every(3600, start => row("wiki", start + 1200, 2, 1, 20_480, "php"))
+  for account in ["backup", "mirror"] {
+    records.add(rows_every(3600, start => row(account, start + 3000, 2, 1, 5120, "check")))
+    records.add(rows_every(one_day, start => {
+      is_slowed = account == "mirror" and start == time_on(4, 0)
+      row(account, start + 7200, if is_slowed { 2400 } else { 1200 }, 24, 51_200, "rsync")
+    }))
+  }
+
+  with_tool(() => {
+    expect beside_blog("accounts --cores 2", records).ends_with("""
+      Overloaded: 0:10:00, of which 0:00:48 is charged to nobody
+
+      account  charged  named  routine  piled  suffered  slowed for      CPU
+      video    0:09:12      1        0      0         0     0:00:00  18m 24s
+      backup   0:00:00      0        0      0         0     0:00:00      12s
+      mirror   0:00:00      0        0      0         1     0:10:00       6s
+      blog     0:00:00      0        0      0         0     0:00:00       1s
+      wiki     0:00:00      0        0      0         0     0:00:00   0.012s
+
+      """)
+    expect beside_blog("accounts --cores 2 --account mirror", records).ends_with("""
+      episode  from                    time  incomplete  role      piled  charged  slower  commands
+            1  2027-01-05 02:05:00  0:10:00  no          suffered  no     0:00:00    2.0x  -
+
+      """)
+  })
+}
