@@ -1010,3 +1010,48 @@ test "workers that take each other's places aren't a pile, though the later ones
   floods = [burst("video", 7 * one_hour, 92), burst("video", now, 92)]
   expect analyze_week(workers + floods, has_commands: true).blamed() == [["video"], ["video"]]
 }
+
+// An account has hourly checks of two seconds, and a longer job that runs through 02:05 each night.
+// The job may have the checks' command and size.
+data Nightly { minutes: NightlyMinutes, cpu: NightlyCpu, mib: NightlyMib, is_named_check: Bool }
+type NightlyMinutes = Int where 6 <= it <= 40
+type NightlyCpu = Int where 1 <= it <= 30
+type NightlyMib = Int where 1 <= it <= 60
+
+// An idle process that's running then too, and may be from before the log.
+data Session { hours_before: SessionHours, hours_after: SessionHours }
+type SessionHours = Int where 1 <= it <= 200
+
+type Slowdown = Int where 1 <= it <= 5
+
+test "an account suffers just if its job took longer than it usually does, and by that much" (
+  nightly: Nightly,
+  slowdown: Slowdown,
+  session: Session?,
+  has_commands: Bool,
+) {
+  now = 4 * one_day + 2 * one_hour
+  var rows = rows_every(one_hour, start => request("backup", start + 3000))
+  rows.append(rows_every(one_day, start => Row {
+    account: "backup",
+    command: if nightly.is_named_check { "php" } else { "rsync" },
+    start: start + 2 * one_hour,
+    duration: 60 * nightly.minutes * if start == 4 * one_day { slowdown } else { 1 },
+    cpu: nightly.cpu,
+    mib: nightly.mib,
+  }))
+
+  // Without its command, a session of under a day is just like a check that hung.
+  if session is some(open) and (has_commands or open.hours_before + open.hours_after > 24) {
+    rows.push(Row {
+      ..request("backup", now - open.hours_before * one_hour),
+      command: "sshd",
+      duration: (open.hours_before + min(open.hours_after, 90)) * one_hour,
+    })
+  }
+
+  found = analyze_week(rows + [burst("video", now + 300, 92)], has_commands)
+  usual = nightly.minutes * minute
+  expect found.episodes[0].victims.map(victim => (victim.duration, victim.usual_duration))
+    == if slowdown == 1 { [] } else { [(slowdown * usual, usual)] }
+}
