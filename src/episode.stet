@@ -4,10 +4,10 @@ import ./blame { Contribution }
 import ./buildup { Stage }
 import ./calm { Calm, window_at }
 import ./coverage { Coverage }
+import ./delays { Delay }
 import ./habits { Amount, Habits }
 import ./outsized { Sizes }
 import ./overloads { Overload }
-import ./pace { Pace }
 import ./pileups { Pileup }
 import ./process { Process }
 import ./server { Server }
@@ -148,7 +148,9 @@ fn explain(
     is_incomplete: background.coverage.is_incomplete(overload.span),
     is_near_an_end: background.coverage.reaches_an_end(overload.span),
     has_baseline: background.calm.has_baseline(window_at(overload.span.from)),
-    victims: find_victims(accounts, background.habits, contributors, overload.span),
+    victims: find_victims(
+      accounts, background.habits, background.calm, contributors, overload.span,
+    ),
     contributors,
     piled_jobs: find_piled_jobs(accounts, overload.with_buildup()),
     stages: buildup.stages(accounts, timeline, background.server, overload, blamed),
@@ -203,6 +205,7 @@ fn find_contributors(
 fn find_victims(
   accounts: [Account],
   habits: [Habits],
+  calm: Calm,
   contributors: [Contributor],
   span: Span,
 ) -> List<Victim> {
@@ -213,16 +216,9 @@ fn find_victims(
   var victims = List<Victim>()
   for at, account in accounts {
     if contributors.any(named => named.account == at) { continue }
-    usual = habits[at].pace else continue
-    running = account.running_in(span)
-    now = Pace.of(running) else continue
-    if not now.is_slower_than(usual) { continue }
-    victims.push(Victim {
-      account: at,
-      processes: running.size,
-      duration: now.duration,
-      usual_duration: usual.duration,
-    })
+    Delay { processes, duration, usual_duration } =
+      habits[at].usual_times.delay(account, calm, span) else continue
+    victims.push(Victim { account: at, processes, duration, usual_duration })
   }
 
   victims.sort_by(victim => -victim.slowdown())

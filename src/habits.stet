@@ -3,6 +3,7 @@ part proofs/habits
 
 import ./account { Account }
 import ./calm { Calm, Rhythm, window_at, window_of, window_span }
+import ./delays { UsualTimes }
 import ./pace { Pace }
 import ./process { Process, Resource }
 import ./ranks
@@ -108,6 +109,7 @@ pub type Habits {
   pub readonly busiest_spell: Demand,  // The most that it's known to launch in a spell.
   pub readonly repeats_daily: Bool,  // Whether it mostly launches at the same times each day.
   pub readonly pace: Pace?,
+  pub readonly usual_times: UsualTimes,
   pub readonly busy_windows: BusyWindows,
 }
 
@@ -193,6 +195,7 @@ pub fn Habits.learn(account: Account, calm: Calm) -> Habits {
     typical_process,
     busiest_spell: busiest_spell(untroubled).at_least(steady_spell(account, calm)),
     pace: Pace.of(untroubled),
+    usual_times: UsualTimes(untroubled),
     busy_windows: BusyWindows(account),
   }
 }

@@ -21,6 +21,17 @@ pub fn Pace.of(processes: [Process]) -> Pace? {
   }
 }
 
+pub fn Pace.of_one(process: Process) -> Pace {
+  Pace { duration: process.duration, time_per_work: time_per_work(process) }
+}
+
+pub fn Pace.median(paces: [Pace]) -> Pace? {
+  Pace {
+    duration: try ranks.median(paces.map(pace => pace.duration)),
+    time_per_work: try ranks.median(paces.map(pace => pace.time_per_work)),
+  }
+}
+
 // Many processes are recorded with no CPU time at all, so each counts as at least a millisecond.
 fn time_per_work(process: Process) -> Int {
   process.duration * millisecond / max(process.cpu, millisecond)
