@@ -1055,3 +1055,53 @@ test "an account suffers just if its job took longer than it usually does, and b
   expect found.episodes[0].victims.map(victim => (victim.duration, victim.usual_duration))
     == if slowdown == 1 { [] } else { [(slowdown * usual, usual)] }
 }
+
+// A request of two seconds, while the export runs.
+data Stray { minute_of_export: ExportMinute, mib: StrayMib }
+type ExportMinute = Int where 0 <= it <= 19
+type StrayMib = Int where 1 <= it <= 500
+type LateTens = Int where 0 <= it <= 12
+
+// The site's export overloads the server for twenty minutes each night. On the fifth it may be
+// late, and `video` outweighs it. Returns who's named on that night.
+fn named_beside_export(
+  resource: Resource,
+  late_by: Int,
+  others: fn(Int) -> List<Row>,
+) -> List<Text> {
+  now = 4 * one_day + 2 * one_hour + late_by
+  work = match resource {
+    :cpu => [load_at(0, 1200, 92)].list()
+    :memory => [Row { ..load_at(0, 1200, 0), mib: 3700 }].list()
+    :processes => List.filled(9, load_at(0, 1200, 0))
+  }
+
+  var rows = rows_every(120, start => request("shop", start + 60, mib: 10))
+  for days in 0..8 {
+    start = if days == 4 { now } else { days * one_day + 2 * one_hour }
+    rows.append(work.map(run => Row { ..run, start }))
+  }
+
+  rows.append((work + work).map(run => Row { ..run, account: "video", start: now }))
+  server = Server { ..week_server, processes: 10 }
+  analyze_week(rows + others(now), has_commands: true, server).blamed()[4]
+}
+
+test "a routine job is spared on a swamped night, whatever few requests its site has too" (
+  strays: List<Stray>,
+  resource: Resource,
+  late_by: LateTens,
+) {
+  named = named_beside_export(resource, 600 * late_by, now => {
+    strays.first_items(20)
+      .map(stray => request("shop", now + 60 * stray.minute_of_export, stray.mib))
+  })
+
+  expect named == ["video"]
+}
+
+test "it isn't spared if its site adds work that it would be named for anyway" {
+  percent = each(9, 11)
+  expect named_beside_export(:cpu, 0, now => [burst("shop", now + 570, percent)])
+    == if percent == 11 { ["video", "shop"] } else { ["video"] }
+}
