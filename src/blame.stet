@@ -27,6 +27,7 @@ import ./ranks
 import ./server { Server }
 import ./span { Span }
 import ./steady
+import ./strays
 
 // The share of the server that an account's extra load has to take up.
 const least_share = 0.05
@@ -230,7 +231,7 @@ fn judge_sizes(
   if not overload.strained(server).has(:memory) { return none }
 
   span = overload.span
-  found = try sizes.outsized(account, calm, span)
+  found = try sizes.outsized(account, calm, span, server.usage(:memory, least_share, span.length()))
   outsized_load = found.extra_load(span)
   if server.share(:memory, outsized_load, span.length()) < least_share { return none }
 
@@ -272,7 +273,7 @@ fn judge_windows(
       continue
     }
 
-    surges = excuse_moves(account, habits, calm, resource, span, suspected)
+    surges = excuse_moves(account, habits, calm, server, resource, span, suspected)
     if surges.is_empty() { continue }
 
     surge_load = extra_load(surges, resource, span)
@@ -422,6 +423,7 @@ fn excuse_moves(
   account: Account,
   habits: Habits,
   calm: Calm,
+  server: Server,
   resource: Resource,
   span: Span,
   surges: [Surge],
@@ -456,7 +458,12 @@ fn excuse_moves(
     left = after_moves(surges, other, resource)
   }
 
-  routine_days = days.count(other => left.all(surge => surge.is_routine_on(other, resource)))
+  load = extra_load(left, resource, span)
+  least = server.usage(resource, least_share, span.length())
+  routine_days = days.count(other => {
+    strays.is_slight(left.sum(surge => surge.new_load(other, resource, span)), load, least)
+  })
+
   if routine_days * 2 > days.size { return as_routine(left) }
 
   left
@@ -562,8 +569,12 @@ fn Surge.after_move(self, moved: Demand, resource: Resource) -> Surge? {
   Surge { ..self, usual: @usual.at_least(moved.beyond(@rest)), allowed: max(@allowed, allowed) }
 }
 
-fn Surge.is_routine_on(self, other: OtherDay, resource: Resource) -> Bool {
-  @is_routine or @demand + @rest.on(resource) <= with_leeway(other.routine[@window].on(resource))
+// How much of its extra load the other day didn't have too.
+fn Surge.new_load(self, other: OtherDay, resource: Resource, span: Span) -> F64 {
+  if @is_routine { return 0.0 }
+
+  routine = with_leeway(other.routine[@window].on(resource)) - @rest.on(resource)
+  strays.load_beyond(routine, @processes, resource, span) else extra_load([self], resource, span)
 }
 
 fn running_among(launched: [Process], span: Span) -> List<Process> {

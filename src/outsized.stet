@@ -9,6 +9,7 @@ import ./piles { Jobs }
 import ./process { Kibibytes, Process }
 import ./span { Span }
 import ./steady
+import ./strays
 
 // How large an account's processes usually are. `larger` is the account as it would be with only
 // the processes that are over `largest_usual`.
@@ -81,7 +82,8 @@ fn largest_harmless(account: Account, calm: Calm) -> Kibibytes? {
   by_window.sorted().reversed().get(1)
 }
 
-pub fn Sizes.outsized(self, account: Account, calm: Calm, span: Span) -> Outsized? {
+// `least` is the smallest load that the account could be named for.
+pub fn Sizes.outsized(self, account: Account, calm: Calm, span: Span, least: F64) -> Outsized? {
   require span.from <= span.to
   claim if @is_of(account, calm) and result is some(found) {
     found.is_evidence(account, calm, span)
@@ -93,7 +95,8 @@ pub fn Sizes.outsized(self, account: Account, calm: Calm, span: Span) -> Outsize
   spared = @spared_windows(account, large, calm, span)
   processes = large.filter(process => not spared.has(window_at(process.start())))
   if processes.is_empty() { return none }
-  Outsized { is_routine: @is_routine(processes, calm, span), processes, largest_usual }
+  found = Outsized { processes, largest_usual, is_routine: false }
+  Outsized { ..found, is_routine: @is_routine(found, calm, span, least) }
 }
 
 // The windows in which these processes are just daemons, or the usual runs of a job.
@@ -128,21 +131,25 @@ fn Sizes.is_on_beat(self, batch: [Process], calm: Calm) -> Bool {
 // Whether the account launches as much in such processes on most days, in the same windows or
 // within three hours. Its other launches are left out, or a busy site's would make any process
 // routine.
-fn Sizes.is_routine(self, processes: [Process], calm: Calm, span: Span) -> Bool {
-  batches = processes
-    .chunks_by(process => window_at(process.start()))
-    .map(batch => (window_at(batch[0].start()), Demand.of(batch).memory))
-  unusual = batches.filter(((window, memory)) => {
-    memory > with_leeway(@larger_habits.routine(calm, window)?.memory else 0)
+fn Sizes.is_routine(self, found: Outsized, calm: Calm, span: Span, least: F64) -> Bool {
+  batches = found.processes.group_by(process => window_at(process.start()))
+  unusual = batches.filter((window, batch) => {
+    Demand.of(batch).memory > with_leeway(@larger_habits.routine(calm, window)?.memory else 0)
   })
 
   if unusual.is_empty() { return true }
 
-  today = Today(@larger, @larger_habits, span, batches.map(((window, _)) => window))
+  today = Today(@larger, @larger_habits, span, batches.keys())
   days =
     day_offsets.filter_map(offset => today.compare(@larger, @larger_habits, calm, :memory, offset))
+  load = found.extra_load(span)
   routine_days = days.count(other => {
-    unusual.all(((window, memory)) => memory <= with_leeway(other.routine[window].memory))
+    new_loads = unusual.map((window, batch) => {
+      strays.load_beyond(with_leeway(other.routine[window].memory), batch, :memory, span)
+        else Outsized { ..found, processes: batch }.extra_load(span)
+    })
+
+    strays.is_slight(new_loads.sum(), load, least)
   })
 
   routine_days * 2 > days.size

@@ -31,6 +31,11 @@ pub fn Server.share(self, resource: Resource, usage: F64, length: Int) -> F64 {
   usage / F64(capacity) / F64(length)
 }
 
+// The usage that takes up this fraction of a watched resource, over this length of time.
+pub fn Server.usage(self, resource: Resource, share: F64, length: Int) -> F64 {
+  share / @share(resource, 1.0, length)
+}
+
 pub fn Server.threshold_share(self) -> F64 { F64(@threshold) / 100.0 }
 
 pub fn Server.is_overloaded(self, timeline: Timeline, slot: Int) -> Bool {
