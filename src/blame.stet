@@ -323,10 +323,11 @@ fn find_surges(
   windows.dedup()
   var surges = List<Surge>()
   for window in windows {
+    if steady.is_long_standing(calm, span, window) { continue }
     norm = Norm.at(account, habits, calm, resource, window, running)
     surge = surge_in(account, habits, calm, resource, span, window, norm) else continue
     load = extra_load([surge], resource, span)
-    if steady.is_of_daemons(account, calm, resource, span, window, load) { continue }
+    if steady.is_restart(account, resource, span, window, load) { continue }
     if after_beat(account, calm, resource, span, surge, norm.is_quiet) is some(left) {
       surges.push(left)
     }

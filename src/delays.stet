@@ -9,6 +9,9 @@ import ./span { Span, day, second }
 // How far from its time on other days a job may start.
 const tolerance = 3 * second
 
+// Nothing quicker is looked for on other days, since a busy server has millions of requests.
+const shortest_job = 10 * second
+
 // Processes of one command, whose CPU time and memory are each within a factor of two.
 data Kind { command: Size, cpu: Int, memory: Int }
 
@@ -94,7 +97,9 @@ fn is_too_long_to_tell(process: Process, calm: Calm, overload: Span) -> Bool {
 fn UsualTimes.usual_for(self, process: Process, account: Account, calm: Calm) -> Pace? {
   own = @kind_of(process)
   (kind, usual) = try @nearest(own)
-  if not Pace.of_one(process).is_slower_than(usual) { return usual }
+  if process.duration < shortest_job or not Pace.of_one(process).is_slower_than(usual) {
+    return usual
+  }
 
   // A long job may be the size of the account's quick work, and differ only in when it starts.
   at_this_time = day_offsets.filter_map(offset => {

@@ -111,7 +111,8 @@ fn Sizes.spared_windows(
   for batch in processes.chunks_by(process => window_at(process.start())) {
     window = window_at(batch[0].start())
     load = F64(batch.sum(process => process.usage(:memory, span)))
-    if steady.is_of_daemons(account, calm, :memory, span, window, load)
+    if steady.is_long_standing(calm, span, window)
+        or steady.is_restart(account, :memory, span, window, load)
         or @is_on_beat(batch, calm) {
       windows.add(window)
     }

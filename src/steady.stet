@@ -9,24 +9,14 @@ import ./span { Span, day, hour }
 // The share of the server by which a day's average has to differ from the load at one time of day.
 const least_difference = 0.01
 
-// Whether a load in the overload, which was launched in this window, is just that of daemons. They
-// ran through all the calm of the day before, or were restarted since.
-pub fn is_of_daemons(
-  account: Account,
-  calm: Calm,
-  resource: Resource,
-  overload: Span,
-  window: Int,
-  load: F64,
-) -> Bool {
-  is_long_standing(calm, overload, window) or is_restart(account, resource, overload, window, load)
-}
-
+// Whether what was launched in this window, and ran during the overload, is a daemon: it ran
+// through all the calm of the day before.
 pub fn is_long_standing(calm: Calm, overload: Span, window: Int) -> Bool {
   calm.start_of_day_before(overload.from) is some(first) and window < first
 }
 
-// Whether that load takes the place of daemons that were stopped at about the same time.
+// Whether a load in the overload, which was launched in this window, just takes the place of
+// daemons that were stopped at about that time.
 pub fn is_restart(
   account: Account,
   resource: Resource,
