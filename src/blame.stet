@@ -195,12 +195,15 @@ fn judge_piles(
   server: Server,
   overload: Overload,
 ) -> Contribution? {
+  require overload.span.from <= overload.span.to
   claim if result is some(found) { found.has_evidence(account, calm, overload.span) }
 
   span = overload.span
   running = account.running_in(span)
   var largest: Contribution? = none
   for resource in overload.strained(server) {
+    invariant if largest is some(found) { found.has_evidence(account, calm, span) }
+
     load = load_of(running, resource, span)
     if server.share(resource, load, span.length()) < least_share { continue }
 

@@ -38,10 +38,6 @@ pub fn are_near_in_the_day(window: Int, other: Int) -> Bool {
   (other - window + near_windows).floor_mod(144) <= 2 * near_windows
 }
 
-fn Rhythm.allows(self, window: Int, other: Int) -> Bool {
-  not @stays_near or are_near_in_the_day(window, other)
-}
-
 // The windows that are in step with this one, up to so many beats before and after it.
 pub spec fn in_step(window: Int, period: Int, beats: Int) -> [Int] {
   if beats <= 0 { return [] }
@@ -250,14 +246,17 @@ pub fn Calm.stretches_in(self, span: Span) -> List<Span> {
 
 // The other calm windows that are in step with this one.
 pub spec fn Calm.peers(self, rhythm: Rhythm, window: Int) -> [Int] {
-  in_step(window, rhythm.period, rhythm.reach / rhythm.period)
-    .filter(other => @includes(other) and rhythm.allows(window, other))
+  in_step(window, rhythm.period, rhythm.reach / rhythm.period).filter(
+    other => @includes(other)
+      and not (rhythm.stays_near and 18 < (other - window).floor_mod(144) < 126)
+  )
 }
 
 pub fn Calm.comparable(self, rhythm: Rhythm, window: Int) -> List<Int> {
   claim result == @peers(rhythm, window)
 
-  rhythm.around(window).filter(other => rhythm.allows(window, other) and @has(other))
+  rhythm.around(window)
+    .filter(other => (not rhythm.stays_near or are_near_in_the_day(window, other)) and @has(other))
 }
 
 // The dozen calm windows that are nearest to this one, or as many as there are within a day.

@@ -110,13 +110,14 @@ pub proof fn daily_work_is_not_extra(
 
   claim not is_extra(processes, calm, resource, window)
 
-  daily = Rhythm { period: day, reach: 7 * day }
-  peers = calm.peers(daily, window)
-  days_in_step(window, 7)
-  prove peers.has(window + 144 * calm_day)
-  prove every peer in peers {
-    requested(processes, resource, window) <= requested(processes, resource, peer)
-  }
+  same_on_other_days(processes, calm, resource, window, calm_day, Rhythm {
+    period: day,
+    reach: 7 * day,
+  })
 
-  prove requested(processes, resource, window) >= 0
+  same_on_other_days(processes, calm, resource, window, calm_day, Rhythm {
+    period: day,
+    reach: 7 * day,
+    stays_near: true,
+  })
 }

@@ -60,6 +60,19 @@ printf 'account,exit,duration,cpu,memory_kb\nu5,1799323200,1200,120,16000000\n' 
 test "$(grep 'its extra load' report | awk '{ printf "%s", $1 }')" = 'u5:u7:'
 grep -q 'usually   no process over 49 MiB$' report
 
+# u2 has two daemons, and from day 5 an hourly job that's three times the size of its requests, and
+# never finishes. After 100 hours they fill the memory.
+awk 'BEGIN {
+  print "account,exit,duration,cpu,memory_kb"
+  origin = 1799020800; stuck = 4 * 86400; killed = stuck + 100 * 3600
+  for (t = 3600; t < 2 * 86400; t += 86400) printf "u2,%d,%d,60,200000\n", origin + killed, killed - t
+  for (t = stuck; t < killed; t += 3600) printf "u2,%d,%d,10,150000\n", origin + killed, killed - t
+}' > stuck.csv
+
+"$PROGRAM" report log.csv stuck.csv --cores 8 --memory 16G > report
+test "$(grep 'its extra load' report | awk '{ printf "%s", $1 }')" = 'u2:u7:'
+grep -q 'launched  100 processes, 16m 40s of CPU, 14.3 GiB' report
+
 # u3 starts a long process every thirty seconds for ten days, so any period seems to be its beat.
 awk 'BEGIN {
   print "account,exit,duration,cpu,memory_kb"

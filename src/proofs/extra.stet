@@ -28,3 +28,31 @@ proof fn days_in_step(window: Int, count: Int) {
 
   if count > 0 { days_in_step(window, count - 1) }
 }
+
+proof fn same_on_other_days(
+  processes: [Process],
+  calm: Calm,
+  resource: Resource,
+  window: i32,
+  calm_day: Int,
+  daily: Rhythm,
+) {
+  require daily.period == day and daily.reach == 7 * day
+  require 1 <= calm_day.abs() <= 7 and calm.has(window + 144 * calm_day)
+  require every days in -7..=7 {
+    if calm.has(window + 144 * days) {
+      requested(processes, resource, window) <= requested(processes, resource, window + 144 * days)
+    }
+  }
+
+  claim not stands_out(processes, resource, window, calm.peers(daily, window))
+
+  peers = calm.peers(daily, window)
+  days_in_step(window, 7)
+  prove peers.has(window + 144 * calm_day)
+  prove every peer in peers {
+    requested(processes, resource, window) <= requested(processes, resource, peer)
+  }
+
+  prove requested(processes, resource, window) >= 0
+}
