@@ -980,14 +980,26 @@ fn sync_run(start: Int, exit: Int, mib: Int) -> Row {
 
 test "a job that's killed whenever it fills the memory is named each time, and becomes routine" {
   from = each(1, 6) * one_day
+  (pause, percent) = each((1, 93), (600, 92))
   runs = rows_every(one_hour, start => {
     if start < from { return sync_run(start, start + 12, 2) }
-    sync_run(start, start.round_down(one_day) + one_day - 600, 160)
+    sync_run(start, start.round_down(one_day) + one_day - pause, 160)
   })
 
   found = analyze_week(runs, has_commands: true)
-  expect found.named() == List.filled(8 - from / one_day, [("shop", 92)])
+  expect found.named() == List.filled(8 - from / one_day, [("shop", percent)])
   expect found.text().count("on most days") == if from == one_day { 7 } else { 0 }
+}
+
+test "a pile counts though other overloads trouble the windows that its runs start in" {
+  (period, troubled) = each((one_hour, 1), (one_day, 4))
+  stuck = Span { from: 3 * one_day, to: 3 * one_day + 5 * period }
+  runs = rows_every(period, start => {
+    if stuck.has(start) { sync_run(start, stuck.to, 800) } else { sync_run(start, start + 12, 2) }
+  })
+
+  floods = List.filled_by(troubled, i => burst("video", stuck.from + i * period, 92))
+  expect analyze_week(runs + floods, has_commands: true).named().last() == [("shop", 100)]
 }
 
 test "nightly runs that always run into another's overload aren't a pile" {

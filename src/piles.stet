@@ -151,7 +151,7 @@ data Stack {
   sample: Span,  // The part of their launches that's compared with other days.
 }
 
-// Returns the stack among these runs, if it began in calm times, rose from little or nothing, and
+// Returns the stack among these runs, if it grew in calm times, rose from little or nothing, and
 // is still growing.
 fn Stack.among(
   account: Account,
@@ -170,14 +170,16 @@ fn Stack.among(
   skipped = gaps.find_last_where(length => length > max(day, 3 * gap)).map(at => at + 1) else 0
   (first, last) = (starts[skipped], starts[starts.size - 1])
   history = first - calm.first_exit()
-  if steady.is_long_standing(calm, overload, window_at(last))
-      or not calm.looks_calm(window_at(first))
+  is_slow = steady.is_long_standing(calm, overload, window_at(first))
+    or starts[skipped..].any(start => calm.looks_calm(window_at(start)))
+  if not is_slow
+      or steady.is_long_standing(calm, overload, window_at(last))
       or history < max(least_history, 2 * gap) {
     return none
   }
 
   // Workers that take each other's places overlap too, but they were as many before.
-  replaced = account.running_in(Span { from: first - window_length, to: first }).filter(other => {
+  replaced = account.running_in(Span { from: first, to: first + 1 }).filter(other => {
     other.command == runs[0].command and other.duration > gap and other.exit <= overload.from
   })
 
