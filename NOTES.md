@@ -1,16 +1,18 @@
 # Notes
 
 ## Open questions
-- Should one customer's summary say that other accounts were exempt? The ticket's "Exempt:" line gives
-  them all, but rule 10 keeps their names from a customer. So with `--account`, the line gives only
-  that account, and is left out if it isn't exempt. What was waived for the others still counts as
-  charged to nobody, and that summary doesn't say how much it is.
+- May a large process by day keep one of that size at night from being outsized? The ticket says that
+  load at other times of day excuses nothing, but rule 2 spares a process "however big they usually
+  are", so the largest usual size is still the whole log's. The night's ten-minute totals do count.
+- Two old cases name an account for 16% only because its backup at another time of day takes half a
+  point off. To keep them, other times of day still count as standing load if they add under 1%.
 
 ## Rules that must always hold
 1. Spreading a process's usage over time neither loses nor invents any of it.
 2. An account whose processes merely lasted longer, with no extra launches or work, is never named
    as the cause, however big they usually are, and even when that delays its next ones by up to three
-   hours. README.md's "Limits" says where the log can't show this.
+   hours, and whether or not it also has a steady daemon. README.md's "Limits" says where the log
+   can't show this.
 3. A period near the log's end is always marked incomplete, and no period that overlaps a hole is
    shown as complete.
 4. Every period in which the rebuilt load overloads the server is part of an episode.
@@ -27,6 +29,8 @@
 11. An exempt account is never charged.
 12. Exempting an account never changes who is named in an episode, the overloaded time, or what any
     other account is charged.
+13. A job's extra work counts however slowly its runs pile up.
+14. An account whose processes all took their usual time is never listed as suffering.
 
 ## Other rules
 Reading
@@ -64,6 +68,14 @@ Usual behavior
 - With no calm window to compare with, nobody is named, and the report says why. The exception is an
   account with an outsized process, if a window near an end of the log shows its usual size.
 
+Times of day
+- Other times of day are set aside only for an account that mostly launches in the same windows each
+  day, and if other days within a week have six calm hours within three hours of this time.
+- Then what's usual comes from the windows within three hours of this time of day, if that makes it
+  over a fifth less, and windows as busy as the usual are at most half as common then as all day.
+- Its ordinary process is then no larger than the largest that it launches near this time, and its
+  busiest three hours are those near this time, if they're over a fifth less.
+
 Contributors
 - Only processes that ran during the overload count, however long before it they were launched.
 - Where an episode covers just part of a window, they're set against the part of the usual work that
@@ -76,12 +88,29 @@ Contributors
 - An ordinary process is the median of those that ran wholly in calm times. Those that were launched
   in calm windows and ran into trouble count too, if that makes it bigger, but only up to a size that
   the account launched in each third of the log.
-- Load that the account also had in the calm of the day before, as a daemon does, isn't extra.
+- An account's extra load is at most what it had beyond its average over the calm of the day before.
+  That average is cut to its load at this time on that day, or to what its still running processes had.
+- A daemon counts as restarted if one that ran for a day or more exited within ten minutes of the new
+  one's window, before the overload, and the new one has at most a fifth more load.
 - A resource was short if its peak reached three quarters of the threshold.
 - Launching bigger processes than usual is extra work. Holding the usual memory for longer isn't.
 - A job that piles onto itself with no extra work is reported as a pileup, and isn't named.
 - A job that overloads the server on most days, within three hours of the same time, is named with a
   remark that says so. It's spared on a day when accounts that did something new outweigh it.
+- It's still such a job if the account's new load is under 5% of the server, and at most half of its
+  extra load. In the job's own ten minutes, that goes for processes with under 1% of its load each.
+
+Slow piles
+- A pile is one command's runs from three windows or more that all ran into the overload. They needn't
+  keep a beat. Some started in calm windows or a day before, and the first at least three hours and two
+  gaps into the log.
+- A gap of over a day, and over three times the median one, cuts off the runs before it as daemons. So
+  it isn't a pile if its newest run is a daemon, nor if workers that it replaced had half its load.
+- A run's usual size is the largest that its command ran clear of trouble, from two windows or more,
+  or else the largest of any command. A size that the command had in the log's first day is usual too.
+- Runs that are only more frequent have to be over twice as many, and one more, as near that time on
+  any day within a week, or the same weekdays within five weeks.
+- A pile's share is set against the account's largest by the other rules, and isn't added to it.
 
 Outsized processes
 - They count only if memory was short, and only those that ran during the overload.
@@ -115,14 +144,20 @@ Moved work
 - Runs more than twelve hours from those that look extra play no part in the pairing.
 
 Accounts that suffered
-- Their median process took half as long again as in calm times, and at least 0.1 s longer, and also
-  half as long again for each second of CPU time. An account that never ran in calm times isn't listed.
+- Their median process took half as long again as usual, and at least 0.1 s longer, and also half as
+  long again for each second of CPU time. "Processes" counts only those that have a usual time.
+- Processes are alike if they have one command, and their CPU time and memory are within a factor of
+  two, or failing that four. Commands are ignored if an account runs each under twice on average.
+- A process of ten seconds or more is set against the like ones that started within 3 seconds of its
+  time on other days, if those take half as long again as the rest.
+- "Usually" is the median for the whole command, if that's within a factor of two of the like ones'.
 
 Scheduled jobs
 - A job's period is 10, 15, 20, 30 or 45 seconds, whole minutes up to an hour, or whole hours up to a
   day. Its runs may be 3 seconds off the beat, or a tenth of the period if that's less.
 - A pileup takes at least three overlapping runs in a row, and more where chance could explain them.
   It's reported only as part of an episode.
+- The run after the last that overran counts in "at once" if it lasted until one of the others ended.
 
 Periods
 - A period picks among the episodes of the whole log, by their overloads and not their buildups.

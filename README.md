@@ -185,17 +185,28 @@ than the largest that the account launched in any calm window, counting those ne
 What it holds during the overload beyond that size and a fifth is extra load. If an account's outsized
 processes give it a larger share than its ten-minute totals do, the report shows that share, with just
 those processes as "launched", and then a line such as `usually   no process over 256 MiB`. The 5%
-floor still applies, as do NOTES.md's rules for daemons and for jobs that overload on most days.
+floor still applies, as do the rules for daemons and for jobs that overload on most days.
 
-An account that was slowed, by the test for accounts that suffered, is named for memory or the process
-limit only if its extra load is also at least a fifth of its own load on that resource during the
-overload. So a slowed site's modest rise may go unnamed.
+A job's runs may also pile up over hours or days, while the server is still calm. If they're over a
+fifth larger than its usual runs, all that they hold beyond that is extra, however long they took to
+pile up. So are the added runs of a job that's launched over twice as often as usual.
+
+**A daemon is never held against its account.** That's a process that ran through all the calm of the
+day before the overload, or a restart of one, unless it's part of a pile that's still growing. And
+load that an account has only at other times of day, over three hours away, excuses nothing.
+
+An account whose median process was slower than its median in calm times, by half or more, is named
+for memory or the process limit only if its extra load is also at least a fifth of its own load on that
+resource during the overload. So a slowed site's modest rise may go unnamed.
 
 An overload also delays whatever waits for a slowed process, and some jobs don't keep to the clock.
 So **an account's usual work isn't extra just because it starts up to three hours earlier or later
 than on other days.** That goes for CPU, memory and the process limit, with or without the `command`
 column. One usual run excuses one run: a second run on top of it is extra, and so is a late run's
 growth beyond its usual size. Work that moves by more than three hours gets no such excuse.
+
+An account *suffered* if it isn't named, and its median process took half as long again as usual. Each
+process's usual time is that of the account's others like it, by command and size, in calm times.
 NOTES.md has the details.
 
 ## Limits
@@ -210,9 +221,31 @@ NOTES.md has the details.
   named if it has no calm run, and too little other history to show that its size is usual.
 - A huge process that starts in a calm window is then the account's largest, so it isn't outsized. On
   a busy site, one that starts well before the overload can go unnamed.
+- Only age tells a daemon from new work. So a new daemon can be named in its first day, and a runaway
+  process, or a pile that has stopped growing, is spared after a calm day. Three like daemons that were
+  started one after another can be taken for a pile until the last is a day old. A daemon's launch can
+  make work at that time of day look usual.
+- A slow pile needs three runs under one command, and some of the log before it. It's missed if the job
+  also ran at that size without trouble. Without the `command` column, its runs are set against the
+  account's largest harmless processes. Runs that are only more frequent need some four a day.
+- Work at other times of day still excuses in a log of one day, for an account with no daily pattern,
+  and by up to 1% of the server. So does a job at other hours, if this time of day is never calm.
+- A process counts toward suffering only if one like it ran clear of trouble. It doesn't if it's from
+  before the log, or ran for a day outside the overload, even if it hung. A long process can be taken
+  for a slowed one if it has the command and size of quick ones, and no fixed time of day.
+- A job that runs monthly, or less often than weekly, can be named when it's merely slowed. So can a
+  harmless nightly job once others have swamped its time for a week, or in a log of one day.
 - Nothing counts as moved in a log of one day.
+- A flood that hovers at the threshold for days becomes usual, and is mostly charged to nobody.
+- A pileup is missed if each run's command differs. It's missed, or split into shallower ones, if its
+  period isn't one that NOTES.md lists, or if its runs are by turns 2 seconds early and late.
+- One busy daemon makes the tail as long as its life, which can mark nearly the whole log. Use `--tail`.
 - Holes of three hours or less aren't noticed. Nor are copied or overlapping files, one file under two
-  names, or a last line that's cut short but still reads as a record.
+  names, an empty file, or a last line that's cut short but still reads as a record. A missing day's
+  file can clear an account in an episode that isn't marked.
+- A row of over 1 MiB, or a header that isn't UTF-8, makes the whole log unreadable.
+- A date without dashes, such as `20270104`, is read as Unix seconds. If an option other than `--exempt`
+  is given twice, the last one counts.
 
 ## What's proved, and what's tested
 
@@ -229,20 +262,23 @@ such as `--cores`, `--threshold`, `--from` and `--shortest` are read and applied
 - `running` counts just the processes that were running at the moment.
 
 **Blame**
-- An account is named only for ten minutes that were extra, or for outsized processes. The launch may
-  be days before the overload, as a daemon's is. Sparing a daemon's steady load is only tested, and
-  REVIEWS.md has cases in which it fails.
+- An account is named only for ten minutes that were extra, for outsized processes, or for a slow pile.
+  Of a pile, it's proved only that its runs are the account's own and ran during the overload. That
+  they're extra work is only tested, as are finding every such pile and leaving out daemons.
 - Ten minutes are extra only if the account launched over a fifth more processes, CPU time or memory
   than usual. That means more than in three quarters of the calm ten-minute windows nearby, and likewise
-  of those at the same time in other hours, days and weeks (NOTES.md's fixed rhythms). Which windows are
-  calm is proved too. Of those minutes' launches, just those that ran during the overload count.
+  of those at the same time in other hours, days and weeks (NOTES.md's fixed rhythms). Those may be
+  just the windows within three hours of that time of day, and choosing between the two is only tested.
+  Which windows are calm is proved too. Of those minutes' launches, just those that ran during the
+  overload count.
 - A process is held against it as outsized only for memory, and only if it ran during the overload and
   is over a fifth larger than the largest that the account launched in a calm window, counting those
   near the log's ends. That every such process is counted, apart from NOTES.md's exceptions, is only
   tested.
 - **That lasting longer never gets an account named is only partly proved.** Lasting longer can't make
   ten minutes extra, or a process larger, as long as the same windows are calm. But it can change which
-  are calm, and it can get an account named for a launch that was extra but harmless, such as a daemon's.
+  are calm, and it can get an account named for a launch that was extra but harmless, such as a new
+  daemon's. That it doesn't make a slow pile count as extra work is only tested.
 - Ten minutes aren't extra if the account launched at least as much at that time on each day within a
   week on which that time was calm, and there's such a day.
 - No account is listed as both a contributor to an episode and one that suffered from it.
@@ -295,12 +331,14 @@ such as `--cores`, `--threshold`, `--from` and `--shortest` are read and applied
   The tables are compared with a tally of the printed report, on generated logs.
 
 Everything else is only tested: that the real culprit does get named (on a simulated server), its
-share, the 5% floor and a slowed account's fifth, finding who suffered, recognizing scheduled jobs,
-the buildup, the rest of the printing, refusing a file that's named twice, reading bytes that aren't
-UTF-8, and that each record is read once, in any order. Overflow is checked at run time.
+share, the 5% floor and a slowed account's fifth, which jobs overload on most days, finding who
+suffered, recognizing scheduled jobs, the buildup, the rest of the printing, refusing a file that's
+named twice, reading bytes that aren't UTF-8, and that each record is read once, in any order. Overflow
+is checked at run time.
 
-Ten million records took about 6 seconds and 700 MB. Looking for moved work adds some 15 ms for each
-episode that names an account with 100,000 launches a day. Rebuilding takes time for each step of each
-process, so a month of 2,000 workers that are always running takes a second with the default step,
-and over a minute with `--step 1s`. Each episode takes time for each account, so ten million records
-with 2,000 accounts and 864 episodes took about 40 seconds and 1.3 GB, in `report` or `accounts`.
+Ten million records took 6 to 10 seconds and 0.7 to 1.4 GB. Looking for moved work can add over a second
+for each episode that names an account with 100,000 launches a day, so 144 bursts on one site, in
+888,000 records, took nearly three minutes. Rebuilding takes time for each step of each process, so a
+month of 2,000 workers that are always running takes a second with the default step, and over a minute
+with `--step 1s`. Each episode takes time for each account, so ten million records with 2,000 accounts
+and 864 episodes took 40 to 70 seconds and 1.4 GB, in `report` or `accounts`.

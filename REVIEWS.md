@@ -1,5 +1,8 @@
 # Reviews
 
+Bugs 1 to 5, 7 and 9 have since been fixed, as has the night flood that wasn't named. The rest stay as
+built, and README.md's "Limits" and figures for speed give them.
+
 ## 2027-01-07, at 99fd75c
 
 Tried: odd CSV (a BOM, CRLF, quoted line ends, escape codes, bad UTF-8, an empty file), the largest

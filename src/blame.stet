@@ -121,8 +121,8 @@ pub spec fn Surge.is_evidence(
 }
 
 // However long an account's processes are made to last, and whatever overload they run into, it's
-// named only for windows that were extra before the change, or for processes that were outsized.
-// The calm windows are the same for both.
+// named only for windows that were extra before the change, for processes that were outsized, or
+// for a pile of its own runs. The calm windows are the same for both.
 pub proof fn lasting_longer_is_not_blamed(
   quick: Account,
   slow: Account,
