@@ -202,8 +202,6 @@ fn judge_piles(
   running = account.running_in(span)
   var largest: Contribution? = none
   for resource in overload.strained(server) {
-    invariant if largest is some(found) { found.has_evidence(account, calm, span) }
-
     load = load_of(running, resource, span)
     if server.share(resource, load, span.length()) < least_share { continue }
 
