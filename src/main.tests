@@ -1351,3 +1351,15 @@ test "two stray requests don't cost a nightly export its excuse" with scenarios 
       """)
   })
 }
+
+test "the largest daemon that a record can hold may be restarted" with scenarios {
+  years = 3_000_000_000
+  largest = "{years},1,1099511627776,db\n"
+  input = "{header}ann,{years},{largest}ann,{2 * years},{largest}bo,0,1,1,1,sh\n"
+    + "ann,100,1,1,1,sh\nann,{years + 9000},1,1,1,sh\nann,{years + 90_000},1,1,1,sh\n"
+    + "bo,{2 * years},{years - 20_000},1,1099511627776,db\n"
+  with_tool(() => {
+    outcome = run_command("report --cores 1 --memory 2000000G --step 1h --tail 1m", input: input)
+    expect (outcome.exit_code, outcome.stderr) == (0, "")
+  })
+}

@@ -4,7 +4,7 @@ import ./account { Account }
 import ./calm { Calm, day_offsets, week_offsets, window_at, window_length }
 import ./habits { Amount, Demand, with_leeway }
 import ./pairing { longest_move }
-import ./process { Process, Resource }
+import ./process { Process, Resource, rate_of }
 import ./ranks
 import ./span { Span, day, hour }
 import ./steady
@@ -220,11 +220,6 @@ fn end_of_likeness(values: [F64]) -> Int {
 }
 
 fn size_of(process: Process, resource: Resource) -> Amount { Demand.of([process]).on(resource) }
-
-// What the processes use in a microsecond when they're all running.
-fn rate_of(processes: [Process], resource: Resource) -> F64 {
-  processes.sum(process => F64(process.usage(resource, process.span())) / F64(process.duration))
-}
 
 // Whether its command had runs as large when the log began. A job that always runs into trouble has
 // no harmless run to show its size by.

@@ -89,3 +89,8 @@ pub fn Process.usage(self, resource: Resource, span: Span) -> i128 {
 
   @used_by(resource, span.to) - @used_by(resource, span.from)
 }
+
+// What the processes use in a microsecond when they're all running.
+pub fn rate_of(processes: [Process], resource: Resource) -> F64 {
+  processes.sum(process => F64(process.usage(resource, process.span())) / F64(process.duration))
+}

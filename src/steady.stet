@@ -1,8 +1,7 @@
 // Finds the load that an account had before an overload too, and would have had anyway.
 import ./account { Account }
 import ./calm { Calm, window_length, window_span }
-import ./habits { with_leeway }
-import ./process { Resource }
+import ./process { Resource, rate_of }
 import ./server { Server }
 import ./span { Span, day, hour }
 
@@ -31,11 +30,7 @@ pub fn is_restart(
     process.duration >= day and process.exit <= min(around.to, overload.from)
   })
 
-  replaced = stopped.sum(process => {
-    process.usage(resource, process.span()) * overload.length() / process.duration
-  })
-
-  load <= F64(with_leeway(replaced))
+  load <= 1.2 * rate_of(stopped, resource) * F64(overload.length())
 }
 
 // The load that the account would have had in the overload anyway, at its average over the calm of
