@@ -1117,3 +1117,124 @@ test "it isn't spared if its site adds work that it would be named for anyway" {
   expect named_beside_export(:cpu, 0, now => [burst("shop", now + 570, percent)])
     == if percent == 11 { ["video", "shop"] } else { ["video"] }
 }
+
+// One of the requests that a site serves every ten minutes. Its CPU time is in hundredths of a
+// second, and is doubled some times over, so that there are both close sizes and far ones.
+data Served { cpu: ServedCpu, doublings: Doublings, mib: ServedMib, is_cgi: Bool }
+type ServedCpu = Int where 0 <= it <= 30
+type Doublings = Int where 0 <= it <= 6
+type ServedMib = Int where 30 <= it <= 33
+
+fn Served.usual(self, wait: Int) -> Process {
+  cpu = (@cpu << @doublings) * second / 100
+  Process { exit: 0, duration: cpu + wait, cpu, memory: @mib * 1024, command: Int(@is_cgi) }
+}
+
+// `requests_in` gives the site's requests for each ten minutes of two days, whose exits are
+// ignored. They start `gap` apart. Returns what's said of the site when another account floods the
+// server.
+fn victim_among(gap: Int, has_commands: Bool, requests_in: fn(Int) -> List<Process>) -> Victim? {
+  var site = List<Process>()
+  for tens in 0..288 {
+    for at, run in requests_in(tens) {
+      exit = tens * 10 * minute + 5 * second + at * gap + run.duration
+      site.push(Process { ..run, exit, command: if has_commands { run.command } else { 0 } })
+    }
+  }
+
+  exit = (flooded_tens + 1) * 10 * minute
+  encoder = Process { exit, duration: 10 * minute, cpu: 1000 * minute, memory: 1 }
+  accounts = [Account("shop", site), Account("video", [encoder])]
+  covered = coverage.measure(accounts, none) else panic("it has records")
+  [episode] = find_all(accounts, timeline.rebuild(accounts, minute), covered, Server { cores: 100 })
+    else panic("there's one flood")
+  expect episode.contributors.map(named => named.account) == [1]
+  episode.victims.get(0)
+}
+
+const flooded_tens = 156
+
+fn slowed_to(tenths: Int, runs: [Process]) -> List<Process> {
+  runs.map(run => Process { ..run, duration: run.duration * tenths / 10 })
+}
+
+fn median_time(runs: [Process]) -> Int {
+  runs.map(run => Int(run.duration)).sorted()[(runs.size - 1) / 2]
+}
+
+// In fifths of a second.
+type Wait = Int where 1 <= it <= 150
+
+// Requests of one size may take different times, and may all start at once.
+test "a site suffers just if its usual mix takes half as long again, whatever the mix is" (
+  first: (Served, Wait),
+  rest: List<(Served, Wait)>,
+  is_one_size: Bool,
+  is_at_once: Bool,
+  has_commands: Bool,
+) {
+  mix = ([first] + rest.first_items(11)).map(((served, wait)) => {
+    (if is_one_size { first.0 } else { served }).usual(wait * second / 5)
+  })
+
+  tenths = each(10, 14, 15, 20)
+  victim = victim_among(if is_at_once { 0 } else { 30 * second }, has_commands, tens => {
+    slowed_to(if tens == flooded_tens { tenths } else { 10 }, mix)
+  })
+
+  expect victim.map(found => (found.processes, found.duration))
+    == if tenths < 15 { none } else { (mix.size, median_time(mix) * tenths / 10) }
+}
+
+// The flood may catch just a few of the mix, such as its largest. Here a request's time follows
+// from its size, though a larger one may be the quicker.
+test "any part of the mix suffers just if it takes half as long again, and a tenth of a second more" (
+  caught: (Served, List<Served>),
+  others: List<Served>,
+  waits: [Wait; 3],
+  has_commands: Bool,
+) {
+  mix = ([caught.0] + caught.1.first_items(4) + others.first_items(7)).map(served => {
+    served.usual(waits[(served.cpu + served.mib) % 3].pow(2) * second / 1000)
+  })
+
+  part = mix[..1 + min(caught.1.size, 4)]
+  tenths = each(10, 14, 15, 20)
+  victim = victim_among(30 * second, has_commands, tens => {
+    if tens == flooded_tens { slowed_to(tenths, part) } else { copy mix }
+  })
+
+  delay = median_time(part) * (tenths - 10) / 10
+  expect (victim is not none) == (tenths >= 15 and delay >= second / 10)
+  if victim is some(found) { expect found.slowdown() >= 1.5 }
+}
+
+// How long a site's requests take: they wait, and then spend so many times their CPU time.
+data Timing { wait: Wait?, times_cpu: TimesCpu }
+type TimesCpu = Int where 0 <= it <= 3
+
+fn Timing.request(self, edit rng: random.Rng, least_cpu: Int) -> Process {
+  cpu = 10 * (least_cpu + rng.below(7 * least_cpu))
+  duration = match @wait {
+    some(fifths) => fifths * second / 5 + @times_cpu * cpu
+    none => (@times_cpu + 1) * cpu
+  }
+
+  Process { exit: 0, duration, cpu, memory: 33_000 + rng.below(30_000) }
+}
+
+test "the same holds if no two requests are of one size, and more to do is no slowdown" (
+  timing: Timing,
+  seed: u16,
+) {
+  (tenths, times_the_work) = each((10, 1), (14, 1), (15, 1), (10, 2), (10, 5))
+  var rng = random.new(seed)
+  victim = victim_among(30 * second, has_commands: false, tens => {
+    is_flooded = tens == flooded_tens
+    least_cpu = 20_000 * if is_flooded { times_the_work } else { 1 }
+    runs = List.filled_by(9, _ => timing.request(edit rng, least_cpu))
+    slowed_to(if is_flooded { tenths } else { 10 }, runs)
+  })
+
+  expect (victim is not none) == (tenths == 15)
+}
