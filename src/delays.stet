@@ -1,10 +1,11 @@
 // Finds whether an overload slowed an account, by setting each process against others like it.
 import ./account { Account }
 import ./calm { Calm, day_offsets, window_length }
-import ./pace { Pace }
+import ./pace { is_delayed }
 import ./process { Process }
 import ./ranks
 import ./span { Span, day, second }
+import ./timing { Timing }
 
 // How far from its time on other days a job may start.
 const tolerance = 3 * second
@@ -21,12 +22,15 @@ const nearby = [(0, 0), (0, 1), (0, -1), (1, 0), (-1, 0), (1, 1), (1, -1), (-1, 
 // How long an account's processes take when they run clear of trouble.
 pub type UsualTimes {
   commands_repeat: Bool,  // If few of them do, they say nothing of which processes are alike.
-  by_kind: Map<Kind, Pace>,
+  by_kind: Map<Kind, Timing>,
   by_command: Map<Size, Int>,
 }
 
 // The median time that some processes took, and the time that they usually take.
 pub data Delay { processes: Size, duration: Int, usual_duration: Int }
+
+// How long one process took, and how long it usually would.
+data Compared { command: Size, time: Int, usual: Int }
 
 pub fn UsualTimes.new(untroubled: [Process]) -> UsualTimes {
   var commands = Set<Size>()
@@ -41,7 +45,7 @@ pub fn UsualTimes.new(untroubled: [Process]) -> UsualTimes {
   kinds = untroubled.group_by(process => times.kind_of(process))
   var durations = Map<Size, List<Int>>()
   for kind, alike in kinds {
-    times.by_kind[kind] = Pace.of(alike) else panic("a group has processes")
+    times.by_kind[kind] = Timing.learn(alike)
     durations.get_or_insert(kind.command, []).append(alike.map(process => Int(process.duration)))
   }
 
@@ -62,29 +66,36 @@ fn UsualTimes.kind_of(self, process: Process) -> Kind {
 
 // Returns none unless the account was slowed.
 pub fn UsualTimes.delay(self, account: Account, calm: Calm, overload: Span) -> Delay? {
-  var compared = List<Process>(), usual_paces = List<Pace>()
+  var compared = List<Compared>()
   for process in account.running_in(overload) {
     if is_too_long_to_tell(process, calm, overload) { continue }
-    usual_paces.push(@usual_for(process, account, calm) else continue)
-    compared.push(process)
+    usual = @usual_for(process, account, calm) else continue
+    compared.push(Compared { command: @kind_of(process).command, time: process.duration, usual })
   }
 
-  now = try Pace.of(compared)
-  usual = try Pace.median(usual_paces)
-  if not now.is_slower_than(usual) { return none }
+  // Each is set against its own usual time, since the two medians may belong to unlike processes.
+  compared.sort_by(one => F64(one.time) / F64(one.usual))
+  middle = try ranks.at_percentile(compared, 50)
+  if 2 * middle.time < 3 * middle.usual { return none }
+
+  // Where like processes differ in their times, the median of the usual ones can hide the delay.
+  duration = try ranks.median(compared.map(one => one.time))
+  var usual = try ranks.median(compared.map(one => one.usual))
+  if not is_delayed(duration, usual) {
+    usual = max(Int(i128(duration) * middle.usual / middle.time), 1)
+  }
+
+  if not is_delayed(duration, usual) { return none }
 
   // A few requests' sizes are a matter of chance, so their command's median is the better figure.
-  overall = try ranks.median(compared.map(process => @by_command[@kind_of(process).command]))
-  if overall > 2 * usual.duration or usual.duration > 2 * overall {
-    return Delay {
-      processes: compared.size,
-      duration: now.duration,
-      usual_duration: usual.duration,
-    }
+  overall = @by_command[middle.command]
+  if compared.all(one => one.command == middle.command)
+      and usual <= 2 * overall <= 4 * usual
+      and is_delayed(duration, overall) {
+    usual = overall
   }
 
-  if not now.is_slower_than(Pace { ..usual, duration: overall }) { return none }
-  Delay { processes: compared.size, duration: now.duration, usual_duration: overall }
+  Delay { processes: compared.size, duration, usual_duration: usual }
 }
 
 // A daemon or an idle session lasts until it's stopped, whatever the load.
@@ -94,28 +105,32 @@ fn is_too_long_to_tell(process: Process, calm: Calm, overload: Span) -> Bool {
 }
 
 // Returns none if nothing like this process ran clear of trouble.
-fn UsualTimes.usual_for(self, process: Process, account: Account, calm: Calm) -> Pace? {
-  own = @kind_of(process)
-  (kind, usual) = try @nearest(own)
-  if process.duration < shortest_job or not Pace.of_one(process).is_slower_than(usual) {
-    return usual
-  }
+fn UsualTimes.usual_for(self, process: Process, account: Account, calm: Calm) -> Int? {
+  kind = try @nearest(@kind_of(process))
+  timing = @by_kind[kind]
+  usual = timing.usual_for(process)
+  if process.duration < shortest_job or not is_delayed(process.duration, usual) { return usual }
 
-  // A long job may be the size of the account's quick work, and differ only in when it starts.
+  // A long job may be the size of the account's quick work, and differ only in when it starts. If
+  // several start together, the longest is set against the longest, and so on.
+  start = Span { from: process.start(), to: process.start() + 1 }.widened(tolerance)
+  rank = account.launched_in(start)
+    .count(other => other.duration > process.duration and @kind_of(other) == kind)
   at_this_time = day_offsets.filter_map(offset => {
-    start = process.start() + offset * window_length
-    account.launched_in(Span { from: start, to: start + 1 }.widened(tolerance))
+    var others = account.launched_in(start.shifted(offset * window_length))
       .filter(other => @kind_of(other) == kind and calm.is_untroubled(other.span()))
-      .max_by(other => other.duration)
+    others.sort_by_int(other => -other.duration)
+    twin = try others.first_items(rank + 1).last()
+    usual + twin.duration - timing.usual_for(twin)
   })
 
-  if Pace.of(at_this_time) is some(pace) and pace.is_slower_than(usual) { pace } else { usual }
+  if ranks.median(at_this_time) is some(time) and is_delayed(time, usual) { time } else { usual }
 }
 
-fn UsualTimes.nearest(self, own: Kind) -> (Kind, Pace)? {
+fn UsualTimes.nearest(self, own: Kind) -> Kind? {
   for (cpu, memory) in nearby {
     kind = Kind { ..own, cpu: own.cpu + cpu, memory: own.memory + memory }
-    if @by_kind.get(kind) is some(pace) { return (kind, pace) }
+    if @by_kind.has(kind) { return kind }
   }
 
   none

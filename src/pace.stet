@@ -1,9 +1,7 @@
 // How quickly processes finish, and whether they were slowed.
 import ./process { Process }
 import ./ranks
-import ./span { second }
-
-const millisecond = second / 1000
+import ./span { millisecond }
 
 // A smaller delay than this isn't worth calling harm.
 const least_delay = 100 * millisecond
@@ -21,24 +19,15 @@ pub fn Pace.of(processes: [Process]) -> Pace? {
   }
 }
 
-pub fn Pace.of_one(process: Process) -> Pace {
-  Pace { duration: process.duration, time_per_work: time_per_work(process) }
-}
-
-pub fn Pace.median(paces: [Pace]) -> Pace? {
-  Pace {
-    duration: try ranks.median(paces.map(pace => pace.duration)),
-    time_per_work: try ranks.median(paces.map(pace => pace.time_per_work)),
-  }
-}
-
-// Many processes are recorded with no CPU time at all, so each counts as at least a millisecond.
-fn time_per_work(process: Process) -> Int {
-  process.duration * millisecond / max(process.cpu, millisecond)
-}
+fn time_per_work(process: Process) -> Int { process.duration * millisecond / process.work() }
 
 // Whether they took half as long again as usual, and not just because they had more to do.
 pub fn Pace.is_slower_than(self, usual: Pace) -> Bool {
-  @duration >= usual.duration + max(usual.duration / 2, least_delay)
+  is_delayed(@duration, usual.duration)
     and @time_per_work >= usual.time_per_work + usual.time_per_work / 2
+}
+
+// Whether it's half as long again as usual, and enough longer to notice.
+pub fn is_delayed(duration: Int, usual: Int) -> Bool {
+  duration >= usual + max(usual / 2, least_delay)
 }

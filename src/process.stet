@@ -1,5 +1,5 @@
 // One finished process, and how its usage is spread over the time that it ran.
-import ./span { Span, day }
+import ./span { Span, day, millisecond }
 
 // These limits are far beyond any real record. They keep the arithmetic exact.
 const century = 36_525 * day
@@ -21,6 +21,9 @@ pub data Process {
 pub fn Process.start(self) -> Int { @exit - @duration }
 
 pub fn Process.span(self) -> Span { Span { from: @start(), to: @exit } }
+
+// Many processes are recorded with no CPU time at all, so each counts as at least a millisecond.
+pub fn Process.work(self) -> Int { max(@cpu, millisecond) }
 
 // All that the process used: its CPU time, its memory times its duration, or just its duration.
 pub spec fn Process.total(self, resource: Resource) -> Int {

@@ -1,6 +1,7 @@
 // Stretches of time. All times in this program count microseconds, and moments count from 1970.
 
-pub const second = 1_000_000
+pub const millisecond = 1000
+pub const second = 1000 * millisecond
 pub const minute = 60 * second
 pub const hour = 60 * minute
 pub const day = 24 * hour
