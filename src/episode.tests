@@ -1238,3 +1238,29 @@ test "the same holds if no two requests are of one size, and more to do is no sl
 
   expect (victim is not none) == (tenths == 15)
 }
+
+type FewRequests = Int where 1 <= it <= 7
+
+// Two fifths of the site's requests wait for something, and nothing in their size shows which.
+test "a flood that catches only a site's few slow requests, at their usual time, slowed nothing" (
+  served: Served,
+  waits: (Wait, Wait),
+  caught: FewRequests,
+) {
+  (quick, slow) =
+    (served.usual(waits.0 * second / 5), served.usual((waits.0 + waits.1) * second / 5))
+  victim = victim_among(30 * second, has_commands: true, tens => {
+    if tens == flooded_tens { List.filled(caught, slow) } else { [quick, quick, quick, slow, slow] }
+  })
+
+  expect victim is none
+}
+
+test "a site that has the odd slow request has suffered when all of them are that slow" {
+  quick = Served { cpu: 20, doublings: 0, mib: 30, is_cgi: false }.usual(second)
+  victim = victim_among(30 * second, has_commands: true, tens => {
+    slowed_to(if tens % 10 == flooded_tens % 10 { 20 } else { 10 }, [quick; 5])
+  })
+
+  expect victim?.slowdown() == 2.0
+}
