@@ -13,6 +13,9 @@ const tolerance = 3 * second
 // Nothing quicker is looked for on other days, since a busy server has millions of requests.
 const shortest_job = 10 * second
 
+// If calm times would have such slow processes this often, they don't show a slowdown.
+const least_chance = 0.001
+
 // Processes of one command, whose CPU time and memory are each within a factor of two.
 data Kind { command: Size, cpu: Int, memory: Int }
 
@@ -66,17 +69,19 @@ fn UsualTimes.kind_of(self, process: Process) -> Kind {
 
 // Returns none unless the account was slowed.
 pub fn UsualTimes.delay(self, account: Account, calm: Calm, overload: Span) -> Delay? {
-  var compared = List<Compared>()
+  var compared = List<Compared>(), chance = 1.0
   for process in account.running_in(overload) {
     if is_too_long_to_tell(process, calm, overload) { continue }
-    usual = @usual_for(process, account, calm) else continue
-    compared.push(Compared { command: @kind_of(process).command, time: process.duration, usual })
+    kind = @nearest(@kind_of(process)) else continue
+    usual = @usual_for(process, kind, account, calm)
+    if 2 * process.duration >= 3 * usual { chance *= @by_kind[kind].chance_of(process) }
+    compared.push(Compared { command: kind.command, time: process.duration, usual })
   }
 
   // Each is set against its own usual time, since the two medians may belong to unlike processes.
   compared.sort_by(one => F64(one.time) / F64(one.usual))
   middle = try ranks.at_percentile(compared, 50)
-  if 2 * middle.time < 3 * middle.usual { return none }
+  if 2 * middle.time < 3 * middle.usual or chance >= least_chance { return none }
 
   // Where like processes differ in their times, the median of the usual ones can hide the delay.
   duration = try ranks.median(compared.map(one => one.time))
@@ -104,9 +109,7 @@ fn is_too_long_to_tell(process: Process, calm: Calm, overload: Span) -> Bool {
     or process.duration - process.span().within(overload).length() >= day
 }
 
-// Returns none if nothing like this process ran clear of trouble.
-fn UsualTimes.usual_for(self, process: Process, account: Account, calm: Calm) -> Int? {
-  kind = try @nearest(@kind_of(process))
+fn UsualTimes.usual_for(self, process: Process, kind: Kind, account: Account, calm: Calm) -> Int {
   timing = @by_kind[kind]
   usual = timing.usual_for(process)
   if process.duration < shortest_job or not is_delayed(process.duration, usual) { return usual }
@@ -127,6 +130,7 @@ fn UsualTimes.usual_for(self, process: Process, account: Account, calm: Calm) ->
   if ranks.median(at_this_time) is some(time) and is_delayed(time, usual) { time } else { usual }
 }
 
+// Returns none if nothing like it ran clear of trouble.
 fn UsualTimes.nearest(self, own: Kind) -> Kind? {
   for (cpu, memory) in nearby {
     kind = Kind { ..own, cpu: own.cpu + cpu, memory: own.memory + memory }

@@ -2,6 +2,9 @@
 import ./process { CpuTime, Kibibytes, Process }
 import ./ranks
 
+// A time that fewer of them take than this is a matter of noise, and isn't one of their usual ones.
+const least_share = 0.05
+
 // Processes of just the same size give the time if there are enough of them. Otherwise it's a wait,
 // and a part that grows with the CPU time.
 pub type Timing {
@@ -10,6 +13,7 @@ pub type Timing {
   most_work: Int,
   wait: Int,
   growth: Growth,
+  shares: Map<Int, F64>,  // The share of them that took so many tenths of their usual time.
 }
 
 // So much more time for so much more work.
@@ -21,13 +25,23 @@ pub fn Timing.learn(alike: [Process]) -> Timing {
   works = alike.map(process => process.work())
   (some(least_work), some(most_work)) = (works.min(), works.max()) else panic("there are some")
   growth = growth_among(alike, middle: (least_work + most_work) / 2)
-  Timing {
+  var timing = Timing {
     by_size: times_of_common_sizes(alike),
     least_work,
     most_work,
     wait: median_of(alike, process => process.duration - growth.over(process.work())),
     growth,
+    shares: Map(),
   }
+
+  var counts = Map<Int, Int>()
+  for process in alike { counts.increment(timing.tenths_taken(process)) }
+  for tenths, count in counts {
+    share = F64(count) / F64(alike.size)
+    if count > 1 and share >= least_share { timing.shares[tenths] = share }
+  }
+
+  timing
 }
 
 // A size is common if it has the square root of their number. A few that match by chance say less
@@ -71,4 +85,14 @@ pub fn Timing.usual_for(self, process: Process) -> Int {
 
   within = max(@wait + @growth.over(process.work().clamp(@least_work, @most_work)), 1)
   Growth { time: within, work: @most_work }.over(max(process.work(), @most_work))
+}
+
+fn Timing.tenths_taken(self, process: Process) -> Int {
+  10 * process.duration / @usual_for(process)
+}
+
+// The share of them that take as long as this one without any trouble, as when some requests always
+// wait for something.
+pub fn Timing.chance_of(self, process: Process) -> F64 {
+  @shares.get(@tenths_taken(process)) else 0.0
 }
