@@ -1264,3 +1264,19 @@ test "a site that has the odd slow request has suffered when all of them are tha
 
   expect victim?.slowdown() == 2.0
 }
+
+// The job began on the third day, and runs every ten minutes. For half an hour another account
+// fills the memory, and the runs take nine minutes.
+test "a job's usual runs aren't a pile when an overload slows each by less than ten minutes" {
+  swamped = Span { from: 5 * one_day, to: 5 * one_day + 1800 }
+  runs = rows_every(600, from => {
+    start = from + 540
+    is_slowed = Span { from: start, to: start + 540 }.overlaps(swamped)
+    sync_run(start, start + if is_slowed { 540 } else { 12 }, 400)
+  })
+
+  filler = Row { ..sync_run(swamped.from, swamped.to, 3700), account: "db" }
+  found =
+    analyze_week(runs.filter(run => run.start / one_day is 4 | 5) + [filler], has_commands: true)
+  expect (found.blamed(), found.slowed()) == ([["db"]], [["shop"]])
+}
