@@ -99,7 +99,7 @@ pub spec fn Contribution.has_evidence(self, account: Account, calm: Calm, span: 
     :surges(surges) => surges.size > 0
       and every surge in surges { surge.is_evidence(account, calm, @resource, span) }
     :outsized(found) => @resource is :memory and found.is_evidence(account, calm, span)
-    :piled(pile) => pile.is_evidence(account, span)
+    :piled(pile) => pile.is_evidence(account, calm, @resource, span)
   }
 }
 
@@ -122,7 +122,8 @@ pub spec fn Surge.is_evidence(
 
 // However long an account's processes are made to last, and whatever overload they run into, it's
 // named only for windows that were extra before the change, for processes that were outsized, or
-// for a pile of its own runs. The calm windows are the same for both.
+// for a pile of runs that are larger or more frequent than usual. The calm windows are the same for
+// both.
 pub proof fn lasting_longer_is_not_blamed(
   quick: Account,
   slow: Account,
@@ -140,7 +141,7 @@ pub proof fn lasting_longer_is_not_blamed(
       :outsized(big) => is_largest_usual(big.largest_usual, quick.processes, calm)
         and big.processes.size > 0
         and every process in big.processes { 5 * process.memory > 6 * big.largest_usual }
-      :piled(pile) => pile.is_evidence(slow, overload.span)
+      :piled(pile) => pile.is_evidence(slow, calm, found.resource, overload.span)
     }
   }
 
@@ -196,7 +197,9 @@ fn judge_piles(
   overload: Overload,
 ) -> Contribution? {
   require overload.span.from <= overload.span.to
-  claim if result is some(found) { found.has_evidence(account, calm, overload.span) }
+  claim if sizes.is_of(account, calm) and result is some(found) {
+    found.has_evidence(account, calm, overload.span)
+  }
 
   span = overload.span
   running = account.running_in(span)

@@ -114,6 +114,11 @@ pub fn Calm.new(accounts: [Account], coverage: Coverage, take troubles: List<Spa
       }
     }
 
+    invariant every other: Int {
+      observed.has(other)
+        == (launched_in.has(other) and not _rest.has(other) and is_covered(coverage, other))
+    }
+
     span = window_span(window)
     is_untroubled = not overlaps_any(troubles, span)
     if is_untroubled { calm_looking.add(window) }
@@ -152,11 +157,14 @@ fn thirds_of(in_order: [Int]) -> List<Span> {
 }
 
 // Whether the calm windows are just those that have a launch, are representative, and have no
-// trouble. To look calm, they needn't be representative.
+// trouble. To look calm, they needn't be representative, and to be observed, they may have trouble.
 pub spec fn Calm.is_of(self, accounts: [Account], coverage: Coverage, troubles: [Span]) -> Bool {
-  every window: Int {
+  @coverage == coverage and @troubles == troubles and every window: Int {
     is_quiet = has_launch_in(accounts, window) and not is_troubled(troubles, window)
-    @looks_calm(window) == is_quiet and @has(window) == (is_quiet and is_covered(coverage, window))
+    @looks_calm(window) == is_quiet
+      and @has(window) == (is_quiet and is_covered(coverage, window))
+      and @observed.has(window)
+        == (has_launch_in(accounts, window) and is_covered(coverage, window))
   }
 }
 
@@ -191,9 +199,25 @@ pub spec fn Calm.includes_by_looks(self, window: Int) -> Bool {
   Int.min_value() <= window <= Int.max_value() and @looks_calm(window)
 }
 
-pub fn Calm.is_untroubled(self, span: Span) -> Bool { not overlaps_any(@troubles, span) }
+pub fn Calm.is_untroubled(self, span: Span) -> Bool {
+  claim if are_in_order(@troubles) {
+    result == every trouble in @troubles { not trouble.overlaps(span) }
+  }
+
+  not overlaps_any(@troubles, span)
+}
+
+// Whether this time is between the log's ends, and some of it was observed.
+pub spec fn Calm.shows(self, from: Int, to: Int) -> Bool {
+  @coverage.first_exit <= from <= @coverage.last_exit
+    and @coverage.first_exit <= to <= @coverage.last_exit
+    and any window in @observed { window_of(from) <= window <= window_of(to - 1) }
+}
 
 pub fn Calm.observes_any_of(self, span: Span) -> Bool {
+  claim result
+    == any window in @observed { window_of(span.from) <= window <= window_of(span.to - 1) }
+
   for window in window_at(span.from)..=window_at(span.to - 1) {
     if @observed.has(window) { return true }
   }

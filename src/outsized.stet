@@ -35,7 +35,12 @@ pub spec fn is_largest_usual(size: Int, processes: [Process], calm: Calm) -> Boo
 }
 
 pub spec fn Sizes.is_of(self, account: Account, calm: Calm) -> Bool {
-  if @largest_usual is some(size) { is_largest_usual(size, account.processes, calm) } else { true }
+  @jobs.is_of(account, calm)
+    and if @largest_usual is some(size) {
+      is_largest_usual(size, account.processes, calm)
+    } else {
+      true
+    }
 }
 
 // Whether each is the account's own, ran during the overload, and is over a fifth larger than any

@@ -1,7 +1,10 @@
 // Finds the extra work of a job whose runs pile up slowly. They're launched while the server is
 // still calm, so the calm windows make them look usual. Here they're set against its other runs.
+part proofs/piles
+
 import ./account { Account }
-import ./calm { Calm, day_offsets, week_offsets, window_at, window_length }
+import ./calm { Calm, day_offsets, week_offsets, window_at, window_length, window_of }
+import ./excess { Rush, are_precedents, has_history, is_compared, is_larger, is_part_of }
 import ./habits { Amount, Demand, with_leeway }
 import ./pairing { longest_move }
 import ./process { Process, Resource, rate_of }
@@ -22,10 +25,31 @@ pub data Pile {
   is_routine: Bool,
 }
 
-// Whether they're the account's own, and ran during the overload.
-pub spec fn Pile.is_evidence(self, account: Account, span: Span) -> Bool {
+// Whether they're the account's own, ran during the overload, and are larger or more frequent than
+// usual.
+pub spec fn Pile.is_evidence(
+  self,
+  account: Account,
+  calm: Calm,
+  resource: Resource,
+  span: Span,
+) -> Bool {
   @processes.size > 0 and every process in @processes {
-    account.processes.has(process) and process.span().overlaps(span)
+    account.processes.has(process)
+      and process.span().overlaps(span)
+      and is_excess(process, account, calm, resource, span)
+  }
+}
+
+spec fn is_excess(
+  run: Process,
+  account: Account,
+  calm: Calm,
+  resource: Resource,
+  span: Span,
+) -> Bool {
+  is_larger(run, account.processes, calm, resource) or any rush: Rush {
+    rush.runs.has(run) and rush.is_more_frequent(account.processes, calm, resource, span)
   }
 }
 
@@ -33,7 +57,31 @@ pub spec fn Pile.is_evidence(self, account: Account, span: Span) -> Bool {
 // are listed.
 pub type Jobs { by_command: Map<Size, Demand>, overall: Demand }
 
+pub spec fn Jobs.is_of(self, account: Account, calm: Calm) -> Bool {
+  covers(@overall, none, account.processes, calm) and every command, size in @by_command {
+    has_history(command, account.processes, calm) and covers(size, command, account.processes, calm)
+  }
+}
+
+// Whether no larger size was reached twice without trouble, by this command or else by any.
+spec fn covers(size: Demand, command: Size?, all: [Process], calm: Calm) -> Bool {
+  every a in all {
+    every b in all {
+      if are_precedents(a, b, calm) and (command is none or a.command == b.command == command) {
+        covers_either(size, a, b)
+      }
+    }
+  }
+}
+
+// Whether it's at least the smaller of the two, on each measure.
+spec fn covers_either(size: Demand, a: Process, b: Process) -> Bool {
+  size.launches >= 1 and size.cpu >= min(a.cpu, b.cpu) and size.memory >= min(a.memory, b.memory)
+}
+
 pub fn Jobs.learn(account: Account, calm: Calm) -> Jobs {
+  claim result.is_of(account, calm)
+
   var by_command = Map<Size, Demand>(), lingering = Set<Size>()
   for process in account.processes {
     if process.duration > window_length and not calm.is_untroubled(process.span()) {
@@ -53,15 +101,54 @@ pub fn Jobs.learn(account: Account, calm: Calm) -> Jobs {
 
 // The largest size that these processes reach in two windows or more.
 fn largest_twice(in_order: [Process]) -> Demand? {
-  var largest = Demand {}, runner_up = Demand {}
-  for batch in in_order.chunks_by(process => window_at(process.start())) {
-    size = habits.largest_of(batch)
-    runner_up = runner_up.at_least(size.at_most(largest))
+  claim (result is not none) == any a in in_order {
+    any b in in_order { are_apart(a, b) }
+  }
+
+  claim if result is some(size) {
+    every a in in_order {
+      every b in in_order {
+        if are_apart(a, b) { covers_either(size, a, b) }
+      }
+    }
+  }
+
+  var largest = Demand {}, in_earlier_windows = Demand {}, runner_up = Demand {}
+  for at, process in in_order {
+    invariant every a in in_order[..at] {
+      covers_either(largest, a, a)
+        and if are_apart(a, in_order[at - 1]) {
+          covers_either(in_earlier_windows, a, a)
+        } else {
+          true
+        }
+    }
+
+    invariant every a in in_order[..at] {
+      every b in in_order[..at] {
+        if are_apart(a, b) { covers_either(runner_up, a, b) }
+      }
+    }
+
+    invariant if in_earlier_windows.launches > 0 or runner_up.launches > 0 {
+      any a in in_order {
+        any b in in_order { are_apart(a, b) }
+      }
+    }
+
+    if at > 0 and window_at(process.start()) != window_at(in_order[at - 1].start()) {
+      in_earlier_windows = largest
+    }
+
+    size = Demand { launches: 1, cpu: process.cpu, memory: process.memory }
+    runner_up = runner_up.at_least(size.at_most(in_earlier_windows))
     largest = largest.at_least(size)
   }
 
   if runner_up.launches > 0 { runner_up } else { none }
 }
+
+spec fn are_apart(a: Process, b: Process) -> Bool { window_of(a.start()) != window_of(b.start()) }
 
 // All of the account's runs that piled up with extra work. `running` has the processes that ran
 // during the overload, in order of launch.
@@ -73,18 +160,39 @@ pub fn Jobs.pile(
   overload: Span,
   running: [Process],
 ) -> Pile? {
-  claim if result is some(pile) {
-    pile.processes.size > 0 and every process in pile.processes { running.has(process) }
+  proved require running == account.processes.filter(
+    process => process.start() < overload.to and process.exit > overload.from
+  )
+  claim if @is_of(account, calm) and result is some(pile) {
+    pile.is_evidence(account, calm, resource, overload)
   }
 
   var piles = List<Pile>()
   for command, runs in running.group_by(process => process.command) {
+    invariant if @is_of(account, calm) {
+      every pile in piles {
+        every run in pile.processes { is_excess(run, account, calm, resource, overload) }
+      }
+    }
+
     // A command with no history may be an old job under a new name.
     usual = @by_command.get(command) else @overall
     larger = runs.filter(run => size_of(run, resource) > with_leeway(usual.on(resource)))
     lasting = runs.filter(run => run.duration > window_length)
+    prove runs == running.filter(process => process.command == command)
+    prove if @is_of(account, calm) {
+      every run in larger { is_larger(run, account.processes, calm, resource) }
+    }
+
+    proof part_of_part(
+      account.processes,
+      account.processes,
+      process => process.start() < overload.to and process.exit > overload.from,
+    )
+    proof part_of_part(account.processes, running, process => process.command == command)
+    proof part_of_part(account.processes, runs, run => run.duration > window_length)
     pile = Stack.among(account, calm, resource, overload, larger)?.as_grown(account, calm, usual)
-      else Stack.among(account, calm, resource, overload, lasting)?.as_multiplied(account, calm)
+      else multiplied(account, calm, resource, overload, lasting)
       else continue
     piles.push(pile)
   }
@@ -105,6 +213,8 @@ pub fn Jobs.pile(
 
 // The stack's extra work, if each of its runs is larger than this usual size and a fifth.
 fn Stack.as_grown(self, account: Account, calm: Calm, usual: Demand) -> Pile? {
+  claim if result is some(pile) { pile.processes == @runs }
+
   if @is_as_old_as_the_log(account, calm) { return none }
 
   allowed = F64(with_leeway(usual.on(@resource)))
@@ -123,14 +233,61 @@ fn Stack.as_grown(self, account: Account, calm: Calm, usual: Demand) -> Pile? {
   }
 }
 
+fn multiplied(
+  account: Account,
+  calm: Calm,
+  resource: Resource,
+  overload: Span,
+  runs: [Process],
+) -> Pile? {
+  proved require is_part_of(runs, account.processes)
+  proved require every run in runs {
+    run.command == runs[0].command and run.span().overlaps(overload)
+  }
+
+  claim if result is some(pile) {
+    every run in pile.processes { is_excess(run, account, calm, resource, overload) }
+  }
+
+  stack = try Stack.among(account, calm, resource, overload, runs)
+  pile = try stack.as_multiplied(account, calm)
+  prove stack.rush().is_more_frequent(account.processes, calm, resource, overload)
+  pile
+}
+
 // The stack's extra work, if it has over twice as many runs as any other day had, and one more.
 fn Stack.as_multiplied(self, account: Account, calm: Calm) -> Pile? {
+  claim if result is some(pile) {
+    pile.processes == @runs
+      and @rush().outnumbers_other_days(account.processes, calm, @resource, @overload)
+  }
+
   count = @count()
   days = @other_days(calm, day_offsets + week_offsets)
   if days.any(other => count <= 2 * @count_in(account, other.widened(longest_move)) + 1) {
     return none
   }
 
+  prove every other in days {
+    @rush().count(@resource)
+      > 2 * @rush().usual_count(other.from - @sample.from, account.processes, @resource, @overload)
+        + 1
+  } by {
+    prove other.length() == @sample.length()
+    count_same(
+      account.processes,
+      run => other.widened(longest_move).has(run.start())
+        and 6 * run.request(@resource) >= 5 * @size
+        and not run.span().overlaps(@overload),
+      run => @sample.from - 3 * hour
+          <= run.start() - (other.from - @sample.from)
+          < @sample.to + 3 * hour
+        and 6 * run.request(@resource) >= 5 * @size
+        and not run.span().overlaps(@overload),
+    )
+  }
+
+  proof beats_each_day(self, account, calm, days)
   usual = try ranks.percentile(days.map(other => @count_in(account, other)), 75)
   load = F64(@runs.sum(run => run.usage(@resource, @overload)))
   Pile {
@@ -160,6 +317,17 @@ fn Stack.among(
   overload: Span,
   runs: [Process],
 ) -> Stack? {
+  claim if result is some(stack) {
+    stack.resource == resource
+      and stack.overload == overload
+      and stack.rush().is_fair(resource)
+      and every run in stack.runs { runs.has(run) }
+  }
+
+  claim if result is some(stack) and is_part_of(runs, account.processes) {
+    is_part_of(stack.runs, account.processes)
+  }
+
   batches = alike_to_the_end(runs.chunks_by(run => window_at(run.start())), resource)
   if batches.size < fewest_runs { return none }
 
@@ -195,14 +363,34 @@ fn Stack.among(
 
   if added.size < fewest_runs { return none }
 
-  // The sample is short enough for some other days to hold all of it.
-  stacked = added.flat_map(batch => copy batch)
-  end = min(
-    stacked[stacked.size - 1].start() + 1,
-    first + history.round_down(day).clamp(day, 7 * day),
+  windows = Set.of(added.map(batch => window_at(batch[0].start())))
+  stacked = runs.filter(run => run.start() >= first and windows.has(window_at(run.start())))
+  proof part_of_part(
+    account.processes,
+    runs,
+    run => run.start() >= first and windows.has(window_at(run.start())),
   )
-  size = ranks.median(stacked.map(run => size_of(run, resource))) else panic("it has runs")
-  Stack { resource, overload, runs: stacked, gap, size, sample: Span { from: first, to: end } }
+  Stack.since(first, history, stacked, gap, resource, overload)
+}
+
+// `history` is how much of the log comes before `first`.
+fn Stack.since(
+  first: Int,
+  history: Int,
+  take runs: List<Process>,
+  gap: Int,
+  resource: Resource,
+  overload: Span,
+) -> Stack {
+  claim result.runs == old runs and result.resource == resource and result.overload == overload
+  claim if every run in old runs { run.start() >= first } { result.rush().is_fair(resource) }
+
+  // The sample is short enough for some other days to hold all of it.
+  newest = runs.max_by(run => run.start()) else panic("it has runs")
+  end = min(newest.start() + 1, first + history.round_down(day).clamp(day, 7 * day))
+  size = ranks.median(runs.map(run => size_of(run, resource))) else panic("it has runs")
+  prove 2 * runs.count(run => run.request(resource) < size) < runs.size
+  Stack { resource, overload, runs, gap, size, sample: Span { from: first, to: end } }
 }
 
 // Leaves out the last windows' launches if they're nothing like the rest, as a flood is nothing
@@ -219,7 +407,11 @@ fn end_of_likeness(values: [F64]) -> Int {
   values.find_last_where(value => median / 2.0 <= value <= median * 2.0).map(at => at + 1) else 0
 }
 
-fn size_of(process: Process, resource: Resource) -> Amount { Demand.of([process]).on(resource) }
+fn size_of(process: Process, resource: Resource) -> Amount {
+  claim result == process.request(resource)
+
+  Demand { launches: 1, cpu: process.cpu, memory: process.memory }.on(resource)
+}
 
 // Whether its command had runs as large when the log began. A job that always runs into trouble has
 // no harmless run to show its size by.
@@ -240,17 +432,27 @@ fn Stack.is_as_large(self, process: Process) -> Bool {
 
 // How many runs of its median size or so the sample has.
 fn Stack.count(self) -> Int {
+  claim result == @rush().count(@resource)
+
   @runs.count(run => @sample.has(run.start()) and @is_as_large(run))
 }
 
 // How many others of that size the account launched in this span, whatever their commands.
 fn Stack.count_in(self, account: Account, span: Span) -> Int {
+  claim result == account.processes.count(other => {
+    span.has(other.start())
+      and 6 * other.request(@resource) >= 5 * @size
+      and not other.span().overlaps(@overload)
+  })
+
   account.launched_in(span)
     .count(other => @is_as_large(other) and not other.span().overlaps(@overload))
 }
 
 // The sample's time on the days that the log has, apart from those on which it was piling up.
 fn Stack.other_days(self, calm: Calm, offsets: [Int]) -> List<Span> {
+  claim @has_days(result, calm, offsets)
+
   piling = Span { from: @sample.from, to: @overload.to }
   offsets.map(offset => @sample.shifted(offset * window_length)).filter(other => {
     not other.overlaps(piling)

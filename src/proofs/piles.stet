@@ -1,0 +1,68 @@
+// Why the runs that are picked for a pile are the account's own, and the days are the right ones.
+part of piles
+
+proof fn part_of_part(all: [Process], part: [Process], keep: fn(Process) -> Bool) {
+  claim if part == all or is_part_of(part, all) { is_part_of(part.filter(keep), all) }
+
+  kept = part.filter(keep)
+  filter_is(part, keep)
+  filter_all(all, process => all.has(process))
+  filter_twice(all, process => part.has(process), keep)
+  filter_same(all, process => part.has(process) and keep(process), process => kept.has(process))
+}
+
+proof fn filter_twice(all: [Process], first: fn(Process) -> Bool, next: fn(Process) -> Bool) {
+  claim all.filter(first).filter(next) == all.filter(process => first(process) and next(process))
+}
+
+// The offsets are just the days within a week, and the same weekdays within five weeks.
+proof fn offsets_are_days() {
+  claim every offset in day_offsets + week_offsets {
+    offset % 144 == 0 and is_compared(offset / 144)
+  }
+
+  claim every days in -35..=35 {
+    if is_compared(days) { (day_offsets + week_offsets).has(144 * days) }
+  }
+}
+
+spec fn Stack.rush(self) -> Rush { Rush { runs: @runs, size: @size, sample: @sample } }
+
+// Whether the spans are the sample's time at just those of the offsets that the log shows.
+spec fn Stack.has_days(self, spans: [Span], calm: Calm, offsets: [Int]) -> Bool {
+  (every other in spans {
+    other.to - other.from == @sample.to - @sample.from
+      and @rush().is_shown(other.from - @sample.from, calm, @overload)
+      and any offset in offsets { other.from == @sample.from + offset * window_length }
+  })
+    and every offset in offsets {
+      if @rush().is_shown(offset * window_length, calm, @overload) {
+        any other in spans { other.from == @sample.from + offset * window_length }
+      }
+    }
+}
+
+proof fn beats_each_day(stack: Stack, account: Account, calm: Calm, spans: [Span]) {
+  spec rush = stack.rush()
+
+  require stack.has_days(spans, calm, day_offsets + week_offsets)
+  require every other in spans {
+    rush.count(stack.resource)
+      > 2 * rush.usual_count(
+        other.from - stack.sample.from,
+        account.processes,
+        stack.resource,
+        stack.overload,
+      ) + 1
+  }
+
+  claim if spans.size > 0 {
+    rush.outnumbers_other_days(account.processes, calm, stack.resource, stack.overload)
+  }
+
+  offsets_are_days()
+  if spans.first() is some(other) {
+    days = (other.from - stack.sample.from) / day
+    prove is_compared(days) and rush.is_shown(days * day, calm, stack.overload)
+  }
+}
