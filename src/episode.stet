@@ -137,6 +137,8 @@ fn explain(
     named.has_evidence(accounts, background.calm, overload.span)
   }
 
+  claim every named in result.contributors { named.cites_only_its_own(accounts) }
+
   claim every victim in result.victims {
     every named in result.contributors { named.account != victim.account }
   }

@@ -58,9 +58,12 @@ spec fn is_excess(
 pub type Jobs { by_command: Map<Size, Demand>, overall: Demand }
 
 pub spec fn Jobs.is_of(self, account: Account, calm: Calm) -> Bool {
-  covers(@overall, none, account.processes, calm) and every command, size in @by_command {
-    has_history(command, account.processes, calm) and covers(size, command, account.processes, calm)
-  }
+  covers(@overall, none, account.processes, calm)
+    and every command, size in @by_command { is_usual_size(size, command, account.processes, calm) }
+}
+
+spec fn is_usual_size(size: Demand, command: Size, all: [Process], calm: Calm) -> Bool {
+  has_history(command, all, calm) and covers(size, command, all, calm)
 }
 
 // Whether no larger size was reached twice without trouble, by this command or else by any.
@@ -89,11 +92,18 @@ pub fn Jobs.learn(account: Account, calm: Calm) -> Jobs {
     }
   }
 
-  if lingering.is_empty() { return Jobs { by_command, overall: Demand {} } }
-
   harmless = account.processes.filter(process => calm.is_untroubled(process.span()))
-  for command, runs in harmless.group_by(process => process.command) {
-    if lingering.has(command) and largest_twice(runs) is some(size) { by_command[command] = size }
+  if not lingering.is_empty() {
+    for command, runs in harmless.group_by(process => process.command) {
+      invariant every listed, size in by_command {
+        is_usual_size(size, listed, account.processes, calm)
+      }
+
+      if not lingering.has(command) { continue }
+      size = largest_twice(runs) else continue
+      proof shows_usual_size(size, command, runs, account.processes, calm)
+      by_command[command] = size
+    }
   }
 
   Jobs { by_command, overall: largest_twice(harmless) else Demand {} }

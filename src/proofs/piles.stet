@@ -66,3 +66,33 @@ proof fn beats_each_day(stack: Stack, account: Account, calm: Calm, spans: [Span
     prove is_compared(days) and rush.is_shown(days * day, calm, stack.overload)
   }
 }
+
+proof fn shows_usual_size(
+  size: Demand,
+  command: Size,
+  runs: [Process],
+  all: [Process],
+  calm: Calm,
+) {
+  require runs
+    == all.filter(run => calm.is_untroubled(run.span())).filter(run => run.command == command)
+  require any a in runs {
+    any b in runs { are_apart(a, b) }
+  }
+
+  require every a in runs {
+    every b in runs {
+      if are_apart(a, b) { covers_either(size, a, b) }
+    }
+  }
+
+  claim is_usual_size(size, command, all, calm)
+
+  prove every a in runs {
+    all.has(a) and a.command == command and calm.is_untroubled(a.span())
+  }
+
+  prove every a in all {
+    if a.command == command and calm.is_untroubled(a.span()) { runs.has(a) }
+  }
+}
