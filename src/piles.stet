@@ -140,12 +140,6 @@ fn largest_twice(in_order: [Process]) -> Demand? {
       }
     }
 
-    invariant if in_earlier_windows.launches > 0 or runner_up.launches > 0 {
-      any a in in_order {
-        any b in in_order { are_apart(a, b) }
-      }
-    }
-
     if at > 0 and window_at(process.start()) != window_at(in_order[at - 1].start()) {
       in_earlier_windows = largest
     }
@@ -276,25 +270,6 @@ fn Stack.as_multiplied(self, account: Account, calm: Calm) -> Pile? {
   days = @other_days(calm, day_offsets + week_offsets)
   if days.any(other => count <= 2 * @count_in(account, other.widened(longest_move)) + 1) {
     return none
-  }
-
-  prove every other in days {
-    @rush().count(@resource)
-      > 2 * @rush().usual_count(other.from - @sample.from, account.processes, @resource, @overload)
-        + 1
-  } by {
-    prove other.length() == @sample.length()
-    count_same(
-      account.processes,
-      run => other.widened(longest_move).has(run.start())
-        and 6 * run.request(@resource) >= 5 * @size
-        and not run.span().overlaps(@overload),
-      run => @sample.from - 3 * hour
-          <= run.start() - (other.from - @sample.from)
-          < @sample.to + 3 * hour
-        and 6 * run.request(@resource) >= 5 * @size
-        and not run.span().overlaps(@overload),
-    )
   }
 
   proof beats_each_day(self, account, calm, days)

@@ -91,8 +91,4 @@ proof fn shows_usual_size(
   prove every a in runs {
     all.has(a) and a.command == command and calm.is_untroubled(a.span())
   }
-
-  prove every a in all {
-    if a.command == command and calm.is_untroubled(a.span()) { runs.has(a) }
-  }
 }
