@@ -1280,3 +1280,17 @@ test "a job's usual runs aren't a pile when an overload slows each by less than 
     analyze_week(runs.filter(run => run.start / one_day is 4 | 5) + [filler], has_commands: true)
   expect (found.blamed(), found.slowed()) == ([["db"]], [["shop"]])
 }
+
+test "a job has suffered though it was as slow in a couple of its few calm runs" {
+  runs = rows_every(one_day, start => {
+    is_slow = start / one_day is 2 | 3 | 4
+    sync_run(
+      start + 600 * (start / one_day),
+      start + 600 * (start / one_day) + if is_slow { 590 } else { 12 },
+      1,
+    )
+  })
+
+  found = analyze_week(runs + [burst("video", runs[4].start, 92)], has_commands: true)
+  expect found.slowed() == [["shop"]]
+}

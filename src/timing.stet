@@ -2,8 +2,10 @@
 import ./process { CpuTime, Kibibytes, Process }
 import ./ranks
 
-// A time that fewer of them take than this is a matter of noise, and isn't one of their usual ones.
+// A time that fewer of them take than this is a matter of chance, and isn't one of their usual
+// ones.
 const least_share = 0.05
+const least_count = 5
 
 // Processes of just the same size give the time if there are enough of them. Otherwise it's a wait,
 // and a part that grows with the CPU time.
@@ -38,7 +40,7 @@ pub fn Timing.learn(alike: [Process]) -> Timing {
   for process in alike { counts.increment(timing.tenths_taken(process)) }
   for tenths, count in counts {
     share = F64(count) / F64(alike.size)
-    if count > 1 and share >= least_share { timing.shares[tenths] = share }
+    if count >= least_count and share >= least_share { timing.shares[tenths] = share }
   }
 
   timing
