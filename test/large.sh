@@ -54,6 +54,20 @@ awk 'BEGIN {
 "$PROGRAM" report log.csv workers.csv --cores 8 --memory 16G > report
 test "$(grep 'its extra load' report | awk '{ print $1 }')" = 'u7:'
 
+# A site serves 240,000 requests, of nearly as many sizes. In the flood they take half as long again.
+awk 'BEGIN {
+  print "account,exit,duration,cpu,memory_kb"
+  flood = 9 * 86400 + 50400
+  for (t = 0; t < 14 * 86400; t += 5) {
+    cpu = (100 + t * 7 % 997) / 1000
+    duration = 2 * cpu * (t >= flood && t < flood + 1800 ? 1.5 : 1)
+    printf "shop,%.3f,%.3f,%.3f,%d\n", 1799020800 + t + duration, duration, cpu, 30000 + t % 9973
+  }
+}' > mixed.csv
+
+"$PROGRAM" report log.csv mixed.csv --cores 8 --memory 16G > report
+grep -q '^    shop  .* 1.5x$' report
+
 # u5 starts one process that fills the memory, on day 4.
 printf 'account,exit,duration,cpu,memory_kb\nu5,1799323200,1200,120,16000000\n' > huge.csv
 "$PROGRAM" report log.csv huge.csv --cores 8 --memory 16G > report
