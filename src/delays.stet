@@ -1,4 +1,5 @@
 // Finds whether an overload slowed an account, by setting each process against others like it.
+import sorted
 import ./account { Account }
 import ./calm { Calm, day_offsets, window_length }
 import ./pace { is_delayed }
@@ -122,9 +123,10 @@ fn UsualTimes.usual_for(self, process: Process, kind: Kind, account: Account, ca
   at_this_time = day_offsets.filter_map(offset => {
     var others = account.launched_in(start.shifted(offset * window_length))
       .filter(other => @kind_of(other) == kind and calm.is_untroubled(other.span()))
-    others.sort_by_int(other => -other.duration)
-    twin = try others.first_items(rank + 1).last()
-    usual + twin.duration - timing.usual_for(twin)
+    if others.is_empty() { return none }
+    twin = min(rank, others.size - 1)
+    sorted.select_nth(edit others, twin, (a, b) => a.duration > b.duration)
+    usual + others[twin].duration - timing.usual_for(others[twin])
   })
 
   if ranks.median(at_this_time) is some(time) and is_delayed(time, usual) { time } else { usual }
