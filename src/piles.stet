@@ -57,29 +57,10 @@ spec fn is_excess(
 // are listed.
 pub type Jobs { by_command: Map<Size, Demand>, overall: Demand }
 
+// Whether none of its sizes is less than the account's processes reached twice without trouble.
 pub spec fn Jobs.is_of(self, account: Account, calm: Calm) -> Bool {
   covers(@overall, none, account.processes, calm)
     and every command, size in @by_command { is_usual_size(size, command, account.processes, calm) }
-}
-
-spec fn is_usual_size(size: Demand, command: Size, all: [Process], calm: Calm) -> Bool {
-  has_history(command, all, calm) and covers(size, command, all, calm)
-}
-
-// Whether no larger size was reached twice without trouble, by this command or else by any.
-spec fn covers(size: Demand, command: Size?, all: [Process], calm: Calm) -> Bool {
-  every a in all {
-    every b in all {
-      if are_precedents(a, b, calm) and (command is none or a.command == b.command == command) {
-        covers_either(size, a, b)
-      }
-    }
-  }
-}
-
-// Whether it's at least the smaller of the two, on each measure.
-spec fn covers_either(size: Demand, a: Process, b: Process) -> Bool {
-  size.launches >= 1 and size.cpu >= min(a.cpu, b.cpu) and size.memory >= min(a.memory, b.memory)
 }
 
 pub fn Jobs.learn(account: Account, calm: Calm) -> Jobs {
@@ -151,8 +132,6 @@ fn largest_twice(in_order: [Process]) -> Demand? {
 
   if runner_up.launches > 0 { runner_up } else { none }
 }
-
-spec fn are_apart(a: Process, b: Process) -> Bool { window_of(a.start()) != window_of(b.start()) }
 
 // All of the account's runs that piled up with extra work. `running` has the processes that ran
 // during the overload, in order of launch.
@@ -237,6 +216,7 @@ fn Stack.as_grown(self, account: Account, calm: Calm, usual: Demand) -> Pile? {
   }
 }
 
+// The extra work among one command's runs, if they're a stack with too many in it.
 fn multiplied(
   account: Account,
   calm: Calm,

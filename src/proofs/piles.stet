@@ -1,4 +1,4 @@
-// Why the runs that are picked for a pile are the account's own, and the days are the right ones.
+// Why a pile's runs are the account's own, and are set against the right days and sizes.
 part of piles
 
 proof fn part_of_part(all: [Process], part: [Process], keep: fn(Process) -> Bool) {
@@ -66,6 +66,28 @@ proof fn beats_each_day(stack: Stack, account: Account, calm: Calm, spans: [Span
     prove is_compared(days) and rush.is_shown(days * day, calm, stack.overload)
   }
 }
+
+spec fn is_usual_size(size: Demand, command: Size, all: [Process], calm: Calm) -> Bool {
+  has_history(command, all, calm) and covers(size, command, all, calm)
+}
+
+// Whether no larger size was reached twice without trouble, by this command or else by any.
+spec fn covers(size: Demand, command: Size?, all: [Process], calm: Calm) -> Bool {
+  every a in all {
+    every b in all {
+      if are_precedents(a, b, calm) and (command is none or a.command == b.command == command) {
+        covers_either(size, a, b)
+      }
+    }
+  }
+}
+
+// Whether it's at least the smaller of the two, on each measure.
+spec fn covers_either(size: Demand, a: Process, b: Process) -> Bool {
+  size.launches >= 1 and size.cpu >= min(a.cpu, b.cpu) and size.memory >= min(a.memory, b.memory)
+}
+
+spec fn are_apart(a: Process, b: Process) -> Bool { window_of(a.start()) != window_of(b.start()) }
 
 proof fn shows_usual_size(
   size: Demand,
