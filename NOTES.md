@@ -1,11 +1,9 @@
 # Notes
 
 ## Open questions
-- May a large process by day keep one of that size at night from being outsized? The ticket says that
-  load at other times of day excuses nothing, but rule 2 spares a process "however big they usually
-  are", so the largest usual size is still the whole log's. The night's ten-minute totals do count.
-- Two old cases name an account for 16% only because its backup at another time of day takes half a
-  point off. To keep them, other times of day still count as standing load if they add under 1%.
+- Should "usually" be the usual time of just the requests that were caught? It's the whole command's
+  median if that's close. So if a flood catches only a site's larger requests
+  and doubles them, the row can say 3.3x. Who is listed doesn't depend on it.
 
 ## Rules that must always hold
 1. Spreading a process's usage over time neither loses nor invents any of it.
@@ -30,7 +28,10 @@
 12. Exempting an account never changes who is named in an episode, the overloaded time, or what any
     other account is charged.
 13. A job's extra work counts however slowly its runs pile up.
-14. An account whose processes all took their usual time is never listed as suffering.
+14. An account whose processes all took their usual time is never listed as suffering. README.md's
+    "Limits" says where the log can't show this.
+15. A site whose usual mix of requests all take half as long again is listed as suffering, unless
+    it's named, or its median request is delayed by under a tenth of a second.
 
 ## Other rules
 Reading
@@ -75,6 +76,7 @@ Times of day
   over a fifth less, and windows as busy as the usual are at most half as common then as all day.
 - Its ordinary process is then no larger than the largest that it launches near this time, and its
   busiest three hours are those near this time, if they're over a fifth less.
+- Load at other times of day still counts as standing load if it adds under 1% of the server.
 
 Contributors
 - Only processes that ran during the overload count, however long before it they were launched.
@@ -117,6 +119,8 @@ Outsized processes
 - Their share is set against the account's largest by the other rules, on any resource. If the two
   are equal, the report shows the other.
 - An account that launched nothing in a calm window has none.
+- The largest usual size is the whole log's, so a large process by day keeps one of its size at night
+  from being outsized. The night's ten-minute totals do count.
 - They're those of a job that overloads on most days if, on most days, the account launched as much
   within three hours in processes larger than any usual one. One run there stands for one here.
 - For rule 2, a process isn't outsized if it's within a fifth of a size that the account ran clear of
@@ -144,13 +148,20 @@ Moved work
 - Runs more than twelve hours from those that look extra play no part in the pairing.
 
 Accounts that suffered
-- Their median process took half as long again as usual, and at least 0.1 s longer, and also half as
-  long again for each second of CPU time. "Processes" counts only those that have a usual time.
+- Over half of their processes took half as long again as their own usual times, and the median time
+  is at least 0.1 s longer than usual. "Processes" counts only those that have a usual time.
 - Processes are alike if they have one command, and their CPU time and memory are within a factor of
   two, or failing that four. Commands are ignored if an account runs each under twice on average.
+- A process's usual time is the median of those of just its size, if they're at least the square root
+  of the like ones in number. Otherwise it's a wait, plus a part that grows with its CPU time, both
+  learned from the like ones. With more CPU time than any of them, it gets more time in proportion.
 - A process of ten seconds or more is set against the like ones that started within 3 seconds of its
-  time on other days, if those take half as long again as the rest.
-- "Usually" is the median for the whole command, if that's within a factor of two of the like ones'.
+  time on other days, if those take half as long again as the rest. Several are paired by length.
+- A slow time is common if a twentieth of the like ones, and at least five, were as slow to the tenth.
+  An account isn't listed if all its slow times are common, and would come together once in 1,000.
+- "Usually" is the median of their usual times. If that would hide the delay, it's the median time
+  divided by the median slowdown. If they're all one command's, it's that command's median instead,
+  so long as that's within a factor of two, and still shows the delay.
 
 Scheduled jobs
 - A job's period is 10, 15, 20, 30 or 45 seconds, whole minutes up to an hour, or whole hours up to a

@@ -205,9 +205,10 @@ than on other days.** That goes for CPU, memory and the process limit, with or w
 column. One usual run excuses one run: a second run on top of it is extra, and so is a late run's
 growth beyond its usual size. Work that moves by more than three hours gets no such excuse.
 
-An account *suffered* if it isn't named, and its median process took half as long again as usual. Each
-process's usual time is that of the account's others like it, by command and size, in calm times.
-NOTES.md has the details.
+An account *suffered* if it isn't named, and its median process took half as long again as usual for
+the same work, whatever the mix of sizes. Each process's usual time is that of the account's others
+like it, by command and size, in calm times, allowing for how much it had to do. The median time also
+has to be a tenth of a second longer. NOTES.md has the details.
 
 ## Limits
 
@@ -232,7 +233,10 @@ NOTES.md has the details.
   and by up to 1% of the server. So does a job at other hours, if this time of day is never calm.
 - A process counts toward suffering only if one like it ran clear of trouble. It doesn't if it's from
   before the log, or ran for a day outside the overload, even if it hung. A long process can be taken
-  for a slowed one if it has the command and size of quick ones, and no fixed time of day.
+  for a slowed one if it has the command and about the size of quick ones, and no fixed time of day,
+  unless a few such are common in calm times.
+- Where like requests vary in their times, so does the measured slowdown. If an overload catches only a
+  few of them, a site that's near half as long again can fall on either side.
 - A job that runs monthly, or less often than weekly, can be named when it's merely slowed. So can a
   harmless nightly job once others have swamped its time for a week, or in a log of one day.
 - Nothing counts as moved in a log of one day.
@@ -263,8 +267,17 @@ such as `--cores`, `--threshold`, `--from` and `--shortest` are read and applied
 
 **Blame**
 - An account is named only for ten minutes that were extra, for outsized processes, or for a slow pile.
-  Of a pile, it's proved only that its runs are the account's own and ran during the overload. That
-  they're extra work is only tested, as are finding every such pile and leaving out daemons.
+- Each run in a pile is the account's own, ran during the overload, and is larger or more frequent than
+  usual, as below. Only tested: finding every such pile, its share, and leaving out daemons and sizes
+  that the job had in the log's first day.
+  - *Larger* is over a fifth larger than any size that its command reached clear of trouble in two
+    different ten minutes. A command with no two such runs is set against all the account's processes,
+    and if the account has no two either, any size counts.
+  - *More frequent* is one of a command's runs that are over twice as many, and one more, as the account
+    launched within three hours of that time on each other day that the log shows, and there's such a
+    day. Those are the days within a week, and the same weekdays within five, that are clear of the pile.
+    Both counts are of runs of about the pile's median size or more, over all of the pile's launches or
+    at least a day. The other days' counts leave out what ran in this overload.
 - Ten minutes are extra only if the account launched over a fifth more processes, CPU time or memory
   than usual. That means more than in three quarters of the calm ten-minute windows nearby, and likewise
   of those at the same time in other hours, days and weeks (NOTES.md's fixed rhythms). Those may be
@@ -278,7 +291,8 @@ such as `--cores`, `--threshold`, `--from` and `--shortest` are read and applied
 - **That lasting longer never gets an account named is only partly proved.** Lasting longer can't make
   ten minutes extra, or a process larger, as long as the same windows are calm. But it can change which
   are calm, and it can get an account named for a launch that was extra but harmless, such as a new
-  daemon's. That it doesn't make a slow pile count as extra work is only tested.
+  daemon's. A hung job counts as a pile only if it's larger or more frequent as above, but hanging can
+  also change which of its runs were clear of trouble. That it's still spared then is only tested.
 - Ten minutes aren't extra if the account launched at least as much at that time on each day within a
   week on which that time was calm, and there's such a day.
 - No account is listed as both a contributor to an episode and one that suffered from it.
