@@ -1195,7 +1195,7 @@ test "any part of the mix suffers just if it takes half as long again, and a ten
   has_commands: Bool,
 ) {
   mix = ([caught.0] + caught.1.first_items(4) + others.first_items(7)).map(served => {
-    served.usual(waits[(served.cpu + served.mib) % 3].pow(2) * second / 1000)
+    served.usual(waits[((served.cpu << served.doublings) + served.mib) % 3].pow(2) * second / 1000)
   })
 
   part = mix[..1 + min(caught.1.size, 4)]
