@@ -1,10 +1,5 @@
 # Notes
 
-## Open questions
-- Should "usually" be the usual time of just the requests that were caught? It's the whole command's
-  median if that's close. So if a flood catches only a site's larger requests
-  and doubles them, the row can say 3.3x. Who is listed doesn't depend on it.
-
 ## Rules that must always hold
 1. Spreading a process's usage over time neither loses nor invents any of it.
 2. An account whose processes merely lasted longer, with no extra launches or work, is never named

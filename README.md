@@ -237,6 +237,9 @@ has to be a tenth of a second longer. NOTES.md has the details.
   unless a few such are common in calm times.
 - Where like requests vary in their times, so does the measured slowdown. If an overload catches only a
   few of them, a site that's near half as long again can fall on either side.
+- "Usually" may be the median of all the command's processes, and not of just those that the overload
+  caught. So "slower" can be from about half to about twice the real slowdown. That doesn't decide who
+  is listed.
 - A job that runs monthly, or less often than weekly, can be named when it's merely slowed. So can a
   harmless nightly job once others have swamped its time for a week, or in a log of one day.
 - Nothing counts as moved in a log of one day.
