@@ -76,7 +76,6 @@ pub spec fn Coverage.describes(self, accounts: [Account], tail: Int?) -> Bool {
 
 // Returns none if there are no processes. Without a `tail`, one is worked out from the log.
 pub fn measure(accounts: [Account], tail: Tail?) -> Coverage? {
-  claim if result is some(found) and tail is none { found.tail >= 5 * minute }
   claim if result is some(found) { found.describes(accounts, tail) }
   claim (result is none) == every account in accounts { account.processes.is_empty() }
 

@@ -76,8 +76,8 @@ pub fn find_all(
         == (episode.is_near_an_end or coverage.is_near_a_hole(span.from, span.to))
   }
 
-  // An account is named only for extra launches or outsized ones, by the standard of the log's calm
-  // windows.
+  // An account is named only for extra launches, outsized processes or a slow pile, by the standard
+  // of the log's calm windows.
   claim any calm: Calm {
     calm.is_of(accounts, coverage, result.map(episode => episode.overload.with_buildup()))
       and every episode in result {
