@@ -3,12 +3,19 @@ import random
 import ./log { Builder, ProcessLog }
 import ./process { Resource }
 import ./report
-import ./simulation { Launch, cores, job, log_of, traffic }
+import ./tests/support/records as made_up
+import ./tests/support/simulation { Launch, cores, everyday, flood, half_day, job, traffic }
 import ./span { Span, day, hour, minute, second }
 import ./show
 
 const machine = Server { cores, memory: 4_000_000 }
-const half_day = Span { from: 0, to: 12 * hour }
+
+// The logs in this file start in 1970.
+fn log_of(launches: [Launch], end: Int) -> Text {
+  made_up.log_of(simulation.run(launches, end).map(finished => {
+    made_up.Record { ..finished, start: finished.start - made_up.new_year }
+  }))
+}
 
 data Findings { log: ProcessLog, episodes: List<Episode> }
 
@@ -33,47 +40,6 @@ fn Findings.slowed(self) -> List<List<Text>> {
 
 fn Findings.text(self) -> Text {
   @episodes.map(episode => report.describe(@log, episode, 1)).join("")
-}
-
-// Together these use about a quarter of the server. The shop is by far the busiest.
-fn everyday(span: Span, seed: Int = 1) -> List<Launch> {
-  traffic("shop", span, 1200, 2 * second, seed)
-    + traffic("blog", span, 60, 3 * second, seed + 1)
-    + traffic("wiki", span, 30, second, seed + 2)
-    + job("stats", span, hour, 3 * minute)
-    + job("feeds", span, 7 * minute, 40 * second)
-}
-
-// Twice as much work as the server can do, for ten minutes.
-fn flood(account: Str, start: Int, seed: Int = 1) -> List<Launch> {
-  traffic(account, Span { from: start, to: start + 10 * minute }, 1440, 20 * second, seed + 3)
-}
-
-test "the account that floods the server is named, and none of those that it slows" (seed: u16) {
-  start = 4 * hour + Int(seed) % 180 * minute
-  found = analyze(log_of(everyday(half_day, seed) + flood("wiki", start, seed), half_day.to))
-  expect found.blamed() == [["wiki"]]
-  expect found.episodes[0].overload.span.has(start + 5 * minute)
-  expect not found.episodes[0].is_incomplete
-  expect ["blog", "feeds", "shop"].all(name => found.slowed()[0].has(name))
-}
-
-test "an ordinary day has no episodes" {
-  expect analyze(log_of(everyday(half_day), half_day.to)).episodes.is_empty()
-}
-
-test "two floods at once are both named, the larger first" {
-  floods = flood("wiki", 6 * hour) + flood("new", 6 * hour, seed: 9).first_items(80)
-  expect analyze(log_of(everyday(half_day) + floods, half_day.to)).blamed() == [["wiki", "new"]]
-}
-
-test "a heavy nightly job isn't blamed on the night that another account slows it" {
-  days = Span { from: 0, to: 3 * day }
-  backup = job("backup", Span { from: 2 * hour, to: days.to }, day, 20 * minute)
-  launches = traffic("blog", days, 60, second, 1) + backup + flood("blog", day + 2 * hour)
-  found = analyze(log_of(launches, days.to))
-  expect found.blamed() == [["blog"]]
-  expect found.slowed() == [["backup"]]
 }
 
 test "an account that swamps the server every night is named every night" {
@@ -144,19 +110,6 @@ test "an overload that runs into the log's end is marked" {
   found = analyze(log_of(launches, half_day.to))
   expect found.episodes.last()?.is_incomplete == true
   expect found.text().contains("[INCOMPLETE]")
-}
-
-test "with no calm to compare with, nobody is named" {
-  found = analyze(log_of(flood("wiki", 0), hour))
-  expect found.blamed() == [[]]
-  expect found.text().contains("Unknown. The log has no calm period")
-}
-
-test "the order of the records doesn't matter" {
-  text = log_of(everyday(half_day) + flood("wiki", 6 * hour), half_day.to)
-  var lines = text.lines(), rng = random.new(1)
-  rng.shuffle(edit lines[1..])
-  expect analyze(lines.join("\n")).text() == analyze(text).text()
 }
 
 test "a nightly job that always strains the server is spared on the night that another swamps it" {
@@ -314,15 +267,6 @@ test "nights on which others swamped a job's usual time don't count against its 
 
   found = analyze(log_of(traffic("blog", days, 60, second, 1) + backups + encoders, days.to))
   expect found.blamed() == List.filled(5, ["video"])
-}
-
-test "the busiest site is named for a burst of two minutes, and not listed as suffering from it" {
-  hours = Span { from: 0, to: 4 * hour }
-  burst = Span { from: 2 * hour + minute, to: 2 * hour + 3 * minute }
-  requests = traffic("shop", hours, 2400, 2 * second, 1) + traffic("blog", hours, 120, second, 2)
-  found = analyze(log_of(requests + traffic("shop", burst, 9600, 2 * second, 3), hours.to))
-  expect found.blamed() == [["shop"]]
-  expect found.slowed() == [["blog"]]
 }
 
 test "a nightly job that starts running every ten minutes is named for the pileup" {

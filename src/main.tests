@@ -1,6 +1,6 @@
 // These tests run the real main on a simulated machine.
 import server/scenarios { CommandResult, run_command, start_command }
-import ./by_hand { Question, Run }
+import ./tests/support/by_hand { Question, Run }
 
 const header = "account,exit,duration,cpu,memory_kb,command\n"
 

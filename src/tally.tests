@@ -1,6 +1,6 @@
 import ./coverage { Coverage }
-import ./simulation
 import ./span { day, hour, minute, second }
+import ./tests/support/simulation
 
 // Three days of requests, at random.
 fn requests(per_hour: Int, seed: Int) -> List<Process> {

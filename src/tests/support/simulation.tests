@@ -1,10 +1,13 @@
 // A made-up server whose processes share its cores equally. Tests choose what's launched on it, so
 // they know who's to blame, and see only the log that comes out.
 import random
-import ./span { Span, hour, second }
+import /src/span { Span, hour, minute, second }
+import ./records { Record }
 
 pub const cores = 4
+pub const half_day = Span { from: 0, to: 12 * hour }
 
+// A process whose duration is for the simulation to decide.
 pub data Launch { account: Text, start: Int, cpu: Int, memory: Int = 40_000, command: Text = "php" }
 
 data Active { launch: Launch, cpu_left: Int }
@@ -29,10 +32,24 @@ pub fn job(account: Str, span: Span, period: Int, cpu: Int) -> List<Launch> {
   })
 }
 
-// Runs the launches until `end`, and returns the log. It lacks whatever is still running then.
-pub fn log_of(take launches: List<Launch>, end: Int) -> Text {
+// Together these use about a quarter of the server. The shop is by far the busiest.
+pub fn everyday(span: Span, seed: Int = 1) -> List<Launch> {
+  traffic("shop", span, 1200, 2 * second, seed)
+    + traffic("blog", span, 60, 3 * second, seed + 1)
+    + traffic("wiki", span, 30, second, seed + 2)
+    + job("stats", span, hour, 3 * minute)
+    + job("feeds", span, 7 * minute, 40 * second)
+}
+
+// Twice as much work as the server can do, for ten minutes.
+pub fn flood(account: Str, start: Int, seed: Int = 1) -> List<Launch> {
+  traffic(account, Span { from: start, to: start + 10 * minute }, 1440, 20 * second, seed + 3)
+}
+
+// Runs the launches until `end`. Whatever is still running then has no record.
+pub fn run(take launches: List<Launch>, end: Int) -> List<Record> {
   launches.sort_by(launch => launch.start)
-  var text = "account,exit,duration,cpu,memory_kb,command\n"
+  var finished = List<Record>()
   var active = List<Active>(), now = 0, next = 0
   while now < end {
     sharers = max(active.size, cores)
@@ -45,7 +62,7 @@ pub fn log_of(take launches: List<Launch>, end: Int) -> Text {
 
     for edit one in active {
       one.cpu_left -= (until - now) * cores / sharers
-      if one.cpu_left <= 0 { text.add(record(one.launch, until)) }
+      if one.cpu_left <= 0 { finished.push(one.launch.ending_at(until)) }
     }
 
     active.retain(one => one.cpu_left > 0)
@@ -56,13 +73,9 @@ pub fn log_of(take launches: List<Launch>, end: Int) -> Text {
     }
   }
 
-  text
+  finished
 }
 
-fn record(launch: Launch, exit: Int) -> Text {
-  times = [exit, exit - launch.start, launch.cpu].map(micros => {
-    "{micros / second}.{(micros % second).zero_pad(6)}"
-  })
-
-  "{launch.account},{times.join(",")},{launch.memory},{launch.command}\n"
+fn Launch.ending_at(self, exit: Int) -> Record {
+  Record(@account, @start, exit - @start, @cpu, @memory, @command)
 }
