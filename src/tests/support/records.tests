@@ -1,6 +1,6 @@
 // The records of made-up logs. Times are in microseconds, as in the program, and memory is in KiB.
 // Moments count from `new_year`, so `day + 2 * hour` is printed as 2027-01-02 02:00:00.
-import /src/span { Span, day, minute, second }
+import /src/span { Span, day, second }
 
 pub const new_year = 1_798_761_600 * second
 pub const mib = 1024
@@ -17,6 +17,23 @@ pub fn Record.new(
 ) -> Record {
   Record { account, start, duration, cpu, memory, command }
 }
+
+pub fn Record.times(self, count: Size) -> List<Record> { List.filled(count, self) }
+
+// The same process, lasting until this moment.
+pub fn Record.until(self, exit: Int) -> Record { Record { ..self, duration: exit - @start } }
+
+// A site's ordinary request, which takes two seconds.
+pub fn request(account: Str, start: Int, memory: Int = mib) -> Record {
+  Record(account, start, 2 * second, second, memory, "php")
+}
+
+// The span's first moment, and each one in it that's a whole number of periods later.
+pub fn starts_every(period: Int, span: Span) -> List<Int> {
+  List.filled_by(span.length().ceil_div(period), i => span.from + i * period)
+}
+
+pub fn first_days(count: Int) -> Span { Span { from: 0, to: count * day } }
 
 pub const header = "account,exit,duration,cpu,memory_kb,command\n"
 
