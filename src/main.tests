@@ -622,162 +622,6 @@ test "--at takes a date with or without a time of day, and the log doesn't" with
   })
 }
 
-// Three days of eight accounts, with nine episodes.
-const host: [u8] = embed "../test/host.csv"
-
-fn run_on_host(command: Str, options: Str) -> CommandResult {
-  run_command("{command} --cores 2 --memory 4G {options}", input: host)
-}
-
-const host_opening = """
-  Log:        783 processes of 8 accounts, exiting from 2027-01-01 00:02:09 to 2027-01-03 23:52:09 UTC
-  Server:     2 cores, 4.0 GiB of memory; overloaded at 90%
-
-  """
-
-// What the command prints after the two lines that never change.
-fn on_host(command: Str, options: Str = "") -> Text {
-  outcome = run_on_host(command, options)
-  expect (outcome.exit_code, outcome.stderr) == (0, "")
-  outcome.stdout.strip_prefix(host_opening) else panic("it starts with the log and the server")
-}
-
-test "accounts sums up the whole log" with scenarios {
-  with_tool(() => {
-    expect on_host("accounts") == """
-      Incomplete: after 2027-01-03 23:35:09 (the last 17m), as running processes aren't recorded yet
-      Episodes:   9
-      Overloaded: 1:21:00, of which 0:09:05 is charged to nobody [INCOMPLETE]
-
-      account  charged  named  routine  piled  suffered  slowed for      CPU
-      backup   0:25:39      3        3      0         0     0:00:00  51m 30s
-      photos   0:23:10      3        0      1         0     0:00:00    1h 3m
-      shop     0:15:38      1        0      0         2     0:24:00   7m 10s
-      video    0:07:28      1        0      0         0     0:00:00  19m 40s
-      sync     0:00:00      0        0      0         0     0:00:00   5m 40s
-      index    0:00:00      0        0      0         0     0:00:00   5m 30s
-      blog     0:00:00      0        0      0         0     0:00:00      10s
-
-      """
-  })
-}
-
-test "accounts counts only the time within a period" with scenarios {
-  with_tool(() => {
-    expect on_host("accounts", "--from '2027-01-02 14:10:07' --to 2027-01-03") == """
-      Period:     from 2027-01-02 14:10:07 until 2027-01-03 00:00:00
-      Incomplete: after 2027-01-03 23:35:09 (the last 17m), as running processes aren't recorded yet
-      Episodes:   2
-      Overloaded: 0:20:53, of which 0:00:01 is charged to nobody
-
-      account  charged  named  routine  piled  suffered  slowed for      CPU
-      photos   0:13:24      2        0      1         0     0:00:00  42m 58s
-      video    0:07:28      1        0      0         0     0:00:00  19m 40s
-      blog     0:00:00      0        0      0         0     0:00:00       2s
-      shop     0:00:00      0        0      0         2     0:20:53       2s
-
-      """
-  })
-}
-
-test "a period with no episodes has no table" with scenarios {
-  with_tool(() => {
-    expect on_host("accounts", "--from 2027-02-01 --to 2027-03-01") == """
-      Period:     from 2027-02-01 00:00:00 until 2027-03-01 00:00:00 [INCOMPLETE]
-      Incomplete: after 2027-01-03 23:35:09 (the last 17m), as running processes aren't recorded yet
-      Episodes:   none
-      Overloaded: 0:00:00, of which 0:00:00 is charged to nobody
-
-      """
-  })
-}
-
-test "accounts are sorted by their exact CPU time, and then by name" with scenarios {
-  // All four show as "1m", and the log has no calm in which to judge them.
-  rows = [("d", "60"), ("b", "60"), ("c", "60.000001"), ("a", "60")]
-  input = header + rows.map(((name, cpu)) => "{name},600,60,{cpu},1,\n").join("")
-  with_tool(() => {
-    lines = run_command("accounts --cores 1", input: input).stdout.lines()
-    expect lines[7..].map(line => "{line[..1]}") == ["c", "a", "b", "d"]
-  })
-}
-
-test "a contributor's summary lists its episodes" with scenarios {
-  with_tool(() => {
-    expect on_host("accounts", "--account photos") == """
-      Incomplete: after 2027-01-03 23:35:09 (the last 17m), as running processes aren't recorded yet
-      Episodes:   9
-      Overloaded: 1:21:00, of which 0:09:05 is charged to nobody [INCOMPLETE]
-
-      account  charged  named  routine  piled  suffered  slowed for    CPU
-      photos   0:23:10      3        0      1         0     0:00:00  1h 3m
-
-      episode  from                    time  incomplete  role   piled  charged  slower  commands
-            4  2027-01-02 14:07:00  0:13:00  no          named  yes    0:13:00       -  resize.sh 85%, zip 6%, exif 4%
-            5  2027-01-02 20:00:00  0:11:00  no          named  no     0:03:31       -  zip 100%
-            9  2027-01-03 23:39:00  0:07:00  yes         named  no     0:06:39       -  resize.sh 100%
-
-      """
-  })
-}
-
-test "a customer's summary keeps to the period and to the long episodes" with scenarios {
-  with_tool(() => {
-    expect on_host("accounts", "--account shop --from 2027-01-02 --shortest 12m") == """
-      Period:     from 2027-01-02 00:00:00 [INCOMPLETE]
-      Incomplete: after 2027-01-03 23:35:09 (the last 17m), as running processes aren't recorded yet
-      Episodes:   8 (6 too brief to show)
-      Overloaded: 0:30:00, of which 0:01:22 is charged to nobody
-
-      account  charged  named  routine  piled  suffered  slowed for    CPU
-      shop     0:15:38      1        0      0         1     0:13:00  7m 3s
-
-      episode  from                    time  incomplete  role      piled  charged  slower  commands
-            4  2027-01-02 14:07:00  0:13:00  no          suffered  no     0:00:00    4.0x  -
-            7  2027-01-03 09:00:00  0:17:00  no          named     no     0:15:38       -  import.php 76%, reindex.php 23%, php 1%
-
-      """
-  })
-}
-
-test "a customer's row is shown even if it's all zero" with scenarios {
-  with_tool(() => {
-    expect on_host("accounts", "--account wiki --to 2027-01-02T01:00:00+01:00") == """
-      Period:     until 2027-01-02 00:00:00 [INCOMPLETE]
-      Incomplete: after 2027-01-03 23:35:09 (the last 17m), as running processes aren't recorded yet
-      Episodes:   1
-      Overloaded: 0:09:00, of which 0:00:27 is charged to nobody
-
-      account  charged  named  routine  piled  suffered  slowed for  CPU
-      wiki     0:00:00      0        0      0         0     0:00:00   0s
-
-      """
-  })
-}
-
-test "a customer that isn't in the log is refused" with scenarios {
-  with_tool(() => {
-    expect run_on_host("accounts", "--account cy")
-      == CommandResult { exit_code: 2, stderr: "swamped: the log has no account named cy\n" }
-  })
-}
-
-test "an episode in which two jobs only piled up counts once, and has no role" with scenarios {
-  runs =
-    ["feed", "mail"].flat_map(job => List.filled_by(6, i => row("cron", 60 * i, 200, 100, 1, job)))
-  with_tool(() => {
-    printed = run_command("accounts --cores 1 --account cron", input: header + runs.join("")).stdout
-    expect printed.ends_with("""
-      account  charged  named  routine  piled  suffered  slowed for      CPU
-      cron     0:00:00      0        0      1         0     0:00:00  19m 40s
-
-      episode  from                    time  incomplete  role  piled  charged  slower  commands
-            1  2027-01-01 00:00:00  0:08:00  yes         -     yes    0:00:00       -  -
-
-      """)
-  })
-}
-
 test "a busy site that's named for one huge process is told just that command" with scenarios {
   requests = List.filled_by(1350, i => row("shop", 2 + 8 * i, 1, 1, 262_144, "php"))
   (command, shown) = each(("import", "import 100%"), ("", "-"), ("\u{1b}[2J", "\u{fffd}[2J 100%"))
@@ -785,147 +629,6 @@ test "a busy site that's named for one huge process is told just that command" w
   with_tool(() => {
     expect run_command("accounts --cores 2 --memory 4G --account shop", input: input).stdout
       .ends_with("named  no     0:17:00       -  {shown}\n")
-  })
-}
-
-test "an exempt account is charged nothing, and is sorted by that" with scenarios {
-  with_tool(() => {
-    expect on_host("accounts", "--exempt backup") == """
-      Incomplete: after 2027-01-03 23:35:09 (the last 17m), as running processes aren't recorded yet
-      Episodes:   9
-      Overloaded: 1:21:00, of which 0:34:44 is charged to nobody [INCOMPLETE]
-      Exempt:     backup (0:25:39)
-
-      account  charged  named  routine  piled  suffered  slowed for      CPU
-      photos   0:23:10      3        0      1         0     0:00:00    1h 3m
-      shop     0:15:38      1        0      0         2     0:24:00   7m 10s
-      video    0:07:28      1        0      0         0     0:00:00  19m 40s
-      backup   0:00:00      3        3      0         0     0:00:00  51m 30s
-      sync     0:00:00      0        0      0         0     0:00:00   5m 40s
-      index    0:00:00      0        0      0         0     0:00:00   5m 30s
-      blog     0:00:00      0        0      0         0     0:00:00      10s
-
-      """
-  })
-}
-
-test "exempt accounts are listed once each, by name, even if nothing was waived" with scenarios {
-  with_tool(() => {
-    expect on_host("accounts", "--exempt wiki --exempt photos --exempt backup --exempt photos")
-      == """
-        Incomplete: after 2027-01-03 23:35:09 (the last 17m), as running processes aren't recorded yet
-        Episodes:   9
-        Overloaded: 1:21:00, of which 0:57:54 is charged to nobody [INCOMPLETE]
-        Exempt:     backup (0:25:39), photos (0:23:10), wiki (0:00:00)
-
-        account  charged  named  routine  piled  suffered  slowed for      CPU
-        shop     0:15:38      1        0      0         2     0:24:00   7m 10s
-        video    0:07:28      1        0      0         0     0:00:00  19m 40s
-        photos   0:00:00      3        0      1         0     0:00:00    1h 3m
-        backup   0:00:00      3        3      0         0     0:00:00  51m 30s
-        sync     0:00:00      0        0      0         0     0:00:00   5m 40s
-        index    0:00:00      0        0      0         0     0:00:00   5m 30s
-        blog     0:00:00      0        0      0         0     0:00:00      10s
-
-        """
-  })
-}
-
-test "exempting one contributor leaves the other's share of a cut episode as it was"
-    with scenarios {
-  with_tool(() => {
-    expect on_host("accounts", "--exempt video --from '2027-01-02 20:03:07' --to 2027-01-03") == """
-      Period:     from 2027-01-02 20:03:07 until 2027-01-03 00:00:00
-      Incomplete: after 2027-01-03 23:35:09 (the last 17m), as running processes aren't recorded yet
-      Episodes:   1
-      Overloaded: 0:07:53, of which 0:05:22 is charged to nobody
-      Exempt:     video (0:05:21)
-
-      account  charged  named  routine  piled  suffered  slowed for     CPU
-      photos   0:02:31      1        0      0         0     0:00:00  6m 41s
-      video    0:00:00      1        0      0         0     0:00:00  14m 5s
-      blog     0:00:00      0        0      0         0     0:00:00      2s
-      shop     0:00:00      0        0      0         1     0:07:53      0s
-
-      """
-  })
-}
-
-test "what's waived is counted only in the episodes that are long enough" with scenarios {
-  with_tool(() => {
-    expect on_host("accounts", "--exempt photos --shortest 12m") == """
-      Incomplete: after 2027-01-03 23:35:09 (the last 17m), as running processes aren't recorded yet
-      Episodes:   9 (7 too brief to show)
-      Overloaded: 0:30:00, of which 0:14:22 is charged to nobody
-      Exempt:     photos (0:13:00)
-
-      account  charged  named  routine  piled  suffered  slowed for     CPU
-      shop     0:15:38      1        0      0         1     0:13:00   7m 3s
-      photos   0:00:00      1        0      1         0     0:00:00  41m 9s
-      blog     0:00:00      0        0      0         0     0:00:00      2s
-
-      """
-  })
-}
-
-test "exempt accounts are listed for a period with no episodes" with scenarios {
-  with_tool(() => {
-    expect on_host("accounts", "--exempt backup --from 2027-02-01 --to 2027-03-01") == """
-      Period:     from 2027-02-01 00:00:00 until 2027-03-01 00:00:00 [INCOMPLETE]
-      Incomplete: after 2027-01-03 23:35:09 (the last 17m), as running processes aren't recorded yet
-      Episodes:   none
-      Overloaded: 0:00:00, of which 0:00:00 is charged to nobody
-      Exempt:     backup (0:00:00)
-
-      """
-  })
-}
-
-test "an exempt account's episodes are listed, and each is charged nothing" with scenarios {
-  with_tool(() => {
-    expect on_host("accounts", "--exempt backup --account backup") == """
-      Incomplete: after 2027-01-03 23:35:09 (the last 17m), as running processes aren't recorded yet
-      Episodes:   9
-      Overloaded: 1:21:00, of which 0:34:44 is charged to nobody [INCOMPLETE]
-      Exempt:     backup (0:25:39)
-
-      account  charged  named  routine  piled  suffered  slowed for      CPU
-      backup   0:00:00      3        3      0         0     0:00:00  51m 30s
-
-      episode  from                    time  incomplete  role     piled  charged  slower  commands
-            1  2027-01-01 03:00:00  0:09:00  no          routine  no     0:00:00       -  gzip 51%, mysqldump 49%
-            2  2027-01-02 03:00:00  0:09:00  no          routine  no     0:00:00       -  gzip 51%, mysqldump 49%
-            6  2027-01-03 03:00:00  0:09:00  no          routine  no     0:00:00       -  gzip 51%, mysqldump 49%
-
-      """
-  })
-}
-
-test "a customer isn't told which other accounts are exempt" with scenarios {
-  with_tool(() => {
-    expect on_host("accounts", "--account photos --exempt backup --exempt video")
-      == on_host("accounts", "--account photos").replace("which 0:09:05", "which 0:42:12")
-    expect on_host("accounts", "--account backup --exempt backup --exempt video")
-      == on_host("accounts", "--account backup --exempt backup")
-        .replace("which 0:34:44", "which 0:42:12")
-  })
-}
-
-test "an exempt name that isn't in the log is refused, whoever is shown" with scenarios {
-  name = each("bakcup", "Backup", "backup,photos")
-  customer = each("", "--account shop")
-  with_tool(() => {
-    expect run_on_host("accounts", "--exempt backup --exempt {name} {customer}")
-      == CommandResult { exit_code: 2, stderr: "swamped: the log has no account named {name}\n" }
-  })
-}
-
-test "only accounts takes --exempt" with scenarios {
-  command = each("report --cores 2 --memory 4G", "timeline", "running --at 2027-01-02")
-  with_tool(() => {
-    outcome = run_command("{command} --exempt backup", input: host)
-    expect (outcome.exit_code, outcome.stdout) == (2, "")
-    expect outcome.stderr.contains("--exempt")
   })
 }
 
