@@ -1,6 +1,5 @@
 // These tests run the real main on a simulated machine.
 import server/scenarios { CommandResult, run_command, start_command }
-import ./tests/support/by_hand { Question, Run }
 
 const header = "account,exit,duration,cpu,memory_kb,command\n"
 
@@ -630,156 +629,6 @@ test "a busy site that's named for one huge process is told just that command" w
     expect run_command("accounts --cores 2 --memory 4G --account shop", input: input).stdout
       .ends_with("named  no     0:17:00       -  {shown}\n")
   })
-}
-
-// The tests below have three days of four accounts, which are slowed from 02:00 to 03:00 each
-// night.
-type Tenant = alice | bruno | chloe | dmitri
-type Night = Int where 0 <= it <= 2
-type Burst = spike | pile | hog
-
-// It starts at a multiple of five minutes past 02:00, on one night or else on all of them.
-data Trouble { tenant: Tenant, kind: Burst, night: Night?, start: FiveMinutes, size: u8 }
-type FiveMinutes = Int where 0 <= it <= 8
-
-data NightTime { night: Night, seconds: SecondsOfHour }
-type SecondsOfHour = Int where 0 <= it <= 3600
-
-fn NightTime.moment(self) -> Int { new_year + @night * one_day + 2 * 3600 + @seconds }
-
-fn runs_with(troubles: [Trouble]) -> List<Run> {
-  var runs = List<Run>()
-
-  // The log ends during the last night's trouble.
-  for start in 0..2 * one_day + 9600 by 300 {
-    account = Tenant.all[start / 300 % 4].name
-    duration = if start % one_day / 3600 == 2 { 7 } else { 2 }
-    runs.push(Run {
-      account,
-      command: "{account}.php",
-      start: new_year + start,
-      duration,
-      cpu: 1,
-      memory: 40_000,
-    })
-  }
-
-  for trouble in troubles {
-    account = trouble.tenant.name
-    command = "{account}.{trouble.kind.name}"
-    cpu = 200 + 3 * Int(trouble.size)
-    for night in 0..3 {
-      if trouble.night is some(only) and night != only { continue }
-      start = NightTime { night, seconds: 300 * trouble.start }.moment()
-      run = Run { account, command, start, duration: 500, cpu, memory: 40_000 }
-      runs.append(match trouble.kind {
-        :spike => List.filled(2, run)
-        :pile => List.filled_by(5, i => Run { ..run, start: start + 120 * i, cpu: cpu / 2 })
-        :hog => [Run { ..run, cpu: 9, memory: 5000 * cpu }]
-      })
-    }
-  }
-
-  runs
-}
-
-fn log_with(runs: [Run]) -> Text {
-  header
-    + runs
-      .map(
-        run => row(
-          run.account,
-          run.start - new_year,
-          run.duration,
-          run.cpu,
-          run.memory,
-          run.command,
-        )
-      )
-      .join("")
-}
-
-// The rows of the summary's first or second table, with single spaces between their words.
-fn table_in(summary: Str, number: Int) -> List<Text> {
-  rows = summary.split_text("\n\n").get(number) else return []
-  rows.lines()[1..].map(line => line.words().list().join(" "))
-}
-
-fn expect_as_by_hand(troubles: [Trouble], question: Question, customer: Tenant) {
-  var asked = "accounts --cores 2 --memory 4G"
-  if question.from is some(from) { asked.add(" --from {from}") }
-  if question.to is some(to) { asked.add(" --to {to}") }
-  if question.shortest > 0 { asked.add(" --shortest {question.shortest}s") }
-  for name in question.exempt { asked.add(" --exempt {name}") }
-
-  runs = runs_with(troubles)
-  input = log_with(runs)
-  with_tool(() => {
-    counted =
-      by_hand.counted_in(run_command("report --cores 2 --memory 4G", input: input).stdout, question)
-    rows = Tenant.all.map(tenant => by_hand.row_of(tenant.name, counted, runs))
-    lines = rows.map(row => "{row.cells} {show.duration(row.cpu)}")
-    order = List
-      .filled_by(4, at => at)
-      .filter(at => not lines[at].ends_with(" 0:00:00 0 0 0 0 0:00:00 0s"))
-      .sorted_by(at => (-rows[at].charged, -rows[at].cpu))
-
-    everyone = run_command(asked, input: input).stdout
-    opening = everyone.cut_text("\nOverloaded:").0.lines() + [by_hand.overloaded_line(counted)]
-    expect everyone.cut_text("\n\n").0.lines()
-      == opening + by_hand.exempt_lines(question.exempt, counted)
-    expect table_in(everyone, 1) == order.map(at => lines[at])
-
-    own = run_command("{asked} --account {customer.name}", input: input).stdout
-    own_exemption = question.exempt.filter(name => name == customer.name)
-    expect own.cut_text("\n\n").0.lines() == opening + by_hand.exempt_lines(own_exemption, counted)
-    expect table_in(own, 1) == [lines[Int(customer)]]
-    expect table_in(own, 2).map(line => line.words().list()[..9].join(" "))
-      == by_hand.history_of(customer.name, counted)
-
-    // Each command is named after its account.
-    expect Tenant.all.all(other => other == customer or not own.contains(other.name))
-  })
-}
-
-test "the summary is what tallying the whole log's report by hand gives" (
-  troubles: List<Trouble>,
-  ends: (NightTime?, NightTime?),
-  shortest: FiveMinutes,
-  customer: Tenant,
-  exempt: List<Tenant>,
-) with scenarios {
-  var from = ends.0?.moment(), to = ends.1?.moment()
-  if from is some(start) and to is some(end) and start >= end { (from, to) = (end, start + 1) }
-  expect_as_by_hand(
-    troubles.first_items(6),
-    Question { from, to, shortest: 120 * shortest, exempt: exempt.map(tenant => tenant.name) },
-    customer,
-  )
-}
-
-// Drawn logs seldom have a routine contributor, or a period that cuts a victim's episode.
-const each_role: List<Trouble> = [
-  Trouble { tenant: :alice, kind: :spike, night: none, start: 0, size: 100 },
-  Trouble { tenant: :bruno, kind: :pile, night: 1, start: 5, size: 255 },
-  Trouble { tenant: :chloe, kind: :spike, night: 1, start: 6, size: 40 },
-  Trouble { tenant: :dmitri, kind: :hog, night: 0, start: 6, size: 255 },
-]
-
-test "tallying agrees for each role, wherever a period cuts the episodes" with scenarios {
-  from = NightTime { night: 0, seconds: each(0, 361, 2000) }.moment()
-  to = NightTime { night: each(1, 2), seconds: each(61, 2047) }.moment()
-  expect_as_by_hand(each_role, Question { from, to, shortest: 0 }, each(Tenant.all))
-}
-
-test "tallying agrees for each role, whichever accounts are exempt" with scenarios {
-  var exempt = List<Text>()
-  for tenant in reverse Tenant.all {
-    if each(false, true) { exempt.push(tenant.name) }
-  }
-
-  from = NightTime { night: 0, seconds: 361 }.moment()
-  expect_as_by_hand(each_role, Question { from, to: none, shortest: 0, exempt }, each(Tenant.all))
 }
 
 // The tests below have eight days, in which `blog` has a small request every ten minutes.

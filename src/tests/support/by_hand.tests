@@ -1,8 +1,7 @@
 // A slow model of `accounts`, which tallies the printed report of the whole log as its owner did.
-// Times are in seconds.
+// Its own times are in Unix seconds, unlike a Record's.
 import time
-
-pub data Run { account: Text, command: Text, start: Int, duration: Int, cpu: Int, memory: Int }
+import ./records { Record, new_year }
 
 pub data Question { from: Int?, to: Int?, shortest: Int, exempt: List<Text> = [] }
 
@@ -98,7 +97,7 @@ pub fn exempt_lines(names: [Text], counted: [Printed]) -> List<Text> {
 // `cells` has the row up to its CPU time, which is in microseconds.
 pub data Row { charged: Int, cpu: Int, cells: Text }
 
-pub fn row_of(name: Str, counted: [Printed], runs: [Run]) -> Row {
+pub fn row_of(name: Str, counted: [Printed], runs: [Record]) -> Row {
   charged = counted.sum(one => one.charge(name))
   named = counted.count(one => one.percents().has(name))
   routine = counted.count(one => one.role(name) == "routine")
@@ -108,13 +107,13 @@ pub fn row_of(name: Str, counted: [Printed], runs: [Run]) -> Row {
   own = runs.filter(run => run.account == name)
   Row {
     charged,
-    cpu: own.sum(run => counted.sum(one => run.cpu_by(one.to) - run.cpu_by(one.from))),
+    cpu: own.sum(run => counted.sum(one => cpu_by(run, one.to) - cpu_by(run, one.from))),
     cells: "{name} {hours(charged)} {named} {routine} {piled} {suffered.size} {slowed_for}",
   }
 }
 
-fn Run.cpu_by(self, moment: Int) -> Int {
-  (moment - @start).clamp(0, @duration) * @cpu * 1_000_000 / @duration
+fn cpu_by(run: Record, moment: Int) -> Int {
+  (moment * 1_000_000 - new_year - run.start).clamp(0, run.duration) * run.cpu / run.duration
 }
 
 // A customer's episodes, each up to its commands.
