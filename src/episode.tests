@@ -196,41 +196,6 @@ fn expect_hang_spared(minutes: Period, from: Tens, length: Tens) {
   expect analyze(text).blamed().join([]) == []
 }
 
-test "a job that doesn't keep to the clock isn't blamed when a flood slows it" (seed: u16) {
-  days = Span { from: 0, to: 5 * day }
-  start = 2 * day + 2 * hour
-  var rng = random.new(seed)
-  nightly = List.filled_by(5, night => night * day + 2 * hour + rng.below(30 * minute))
-  five_hourly = List.filled_by(24, i => i * 5 * hour)
-  jobs = nightly.map(at => Launch { account: "backup", start: at, cpu: 20 * minute })
-    + five_hourly.map(at => Launch { account: "sync", start: at, cpu: 20 * minute })
-  requests = ["backup", "sync", "blog"].flat_map(name => {
-    traffic(name, days, 30, second, rng.below(1000))
-  })
-
-  encoders = List.filled(8, Launch { account: "video", start, cpu: 30 * minute })
-  found = analyze(log_of(jobs + requests + encoders, days.to))
-  expect found.blamed() == [["video"]]
-  expect ["backup", "sync"].all(name => found.slowed()[0].has(name))
-}
-
-fn is_midday(launch: Launch) -> Bool { (launch.start - day - 12 * hour).abs() < 3 * hour }
-
-test "the busiest site's burst keeps its figures, even on a day when it's a little quiet" {
-  days = Span { from: 0, to: 3 * day }
-  seed = each(1..=4)
-  burst = Span { from: day + 12 * hour, to: day + 12 * hour + 9 * minute }
-  requests = traffic("shop", days, 600, 2 * second, seed)
-    .filter(launch => { not is_midday(launch) or launch.cpu % 10 > 0 })
-
-  found = analyze(log_of(requests + traffic("shop", burst, 9000, 2 * second, 9), days.to))
-  expect found.blamed() == [["shop"]]
-
-  // It usually launches 100 in a window. Some 360 are missing from the hours around the burst.
-  expect found.episodes[0].contributors[0].contribution.evidence is :surges(surges)
-    and surges.all(surge => surge.usual.launches < 125)
-}
-
 test "a job that strains the server every night is spared when it's late on a swamped night" {
   days = Span { from: 0, to: 4 * day }
   starts = [0, 1, 2, 3].map(night => night * day + 2 * hour + if night == 1 { hour } else { 0 })
@@ -242,31 +207,6 @@ test "a job that strains the server every night is spared when it's late on a sw
   expect analyze(log_of(launches + flood("wiki", starts[1]), days.to)).blamed()
     == [["backup"], ["wiki"], ["backup"], ["backup"]]
   expect analyze(log_of(launches, days.to)).blamed() == List.filled(4, ["backup"])
-}
-
-test "a usual run excuses one run, though two episodes have one" {
-  days = Span { from: 0, to: 5 * day }
-  swamped = [3, 5].map(hours => 2 * day + hours * hour)
-  starts = [0, 1, 3, 4].map(night => night * day + 150 * minute) + swamped
-  backups = starts.map(start => Launch { account: "blog", start, cpu: 10 * minute })
-  encoders = swamped.flat_map(start => {
-    List.filled(5, Launch { account: "video", start, cpu: 10 * minute })
-  })
-
-  found = analyze(log_of(traffic("blog", days, 60, second, 1) + backups + encoders, days.to))
-  expect found.blamed() == [["video"], ["video", "blog"]]
-}
-
-test "nights on which others swamped a job's usual time don't count against its late run" {
-  days = Span { from: 0, to: 6 * day }
-  starts = List.filled_by(6, night => night * day + if night == 3 { 4 * hour } else { 2 * hour })
-  backups = starts.map(start => Launch { account: "blog", start, cpu: 10 * minute })
-  encoders = starts[1..].flat_map(start => {
-    List.filled(5, Launch { account: "video", start, cpu: 10 * minute })
-  })
-
-  found = analyze(log_of(traffic("blog", days, 60, second, 1) + backups + encoders, days.to))
-  expect found.blamed() == List.filled(5, ["video"])
 }
 
 test "a nightly job that starts running every ten minutes is named for the pileup" {
@@ -378,38 +318,6 @@ test "a job that swamps the server on each beat is still named" {
   runs = job("sync", Span { from: 20 * minute, to: day - hour }, 70 * minute, 3 * minute)
   launches = traffic("sync", Span { from: 0, to: day }, 60, second, 1) + runs + runs + runs + runs
   expect analyze(log_of(launches, day)).blamed() == List.filled(runs.size, ["sync"])
-}
-
-type Shift = Int where -18 <= it <= 18
-type SlowHours = Int where 1 <= it <= 12
-
-// The job runs for an hour on two days, and one of its runs is slowed. The log only just has the
-// other one's exit.
-test "usual work is spared however near an end of the log its other run is" (
-  margin: Tens,
-  slowed_for: SlowHours,
-  moved_by: Shift,
-) {
-  usual = each(day, 3 * day)
-  around = Span { from: usual + hour, to: usual + hour }.widened((margin + 1) * 10 * minute)
-  logged = Span {
-    from: min(around.from, 2 * day - 12 * hour),
-    to: max(around.to, 2 * day + 16 * hour),
-  }
-
-  seconds = slowed_for * 3600
-  exit = (2 * day + moved_by * 10 * minute) / second + seconds
-  text = log_of(traffic("blog", logged, 60, second, 1), logged.to)
-    + "video,{exit},{seconds},{seconds * cores},1000,ffmpeg\n"
-    + "backup,{exit},{seconds},3600,1000,tar\n"
-    + "backup,{(usual + hour) / second},3600,3600,1000,tar\n"
-  expect analyze(text).blamed() == [["video"]]
-}
-
-test "a flood in the tail doesn't excuse the same flood on the day before" {
-  days = Span { from: 0, to: day + 2 * hour + each(5, 15, 25, 60) * minute }
-  found = analyze(log_of(traffic("blog", days, 60, second, 1) + nightly_floods(2), days.to))
-  expect found.blamed()[0] == ["wiki"]
 }
 
 // The job's only other run is just before a day that's missing, and the flood is too.

@@ -233,151 +233,6 @@ fn row(account: Str, start: Int, duration: Int, cpu: Int, memory: Int, command: 
   "{account},{new_year + start + duration},{duration},{cpu},{memory},{command}\n"
 }
 
-fn is_swamped(start: Int) -> Bool { swamped_from <= start < swamped_from + 3600 }
-
-fn sites() -> Text {
-  var text = copy header
-  for start in 0..6 * one_day by 600 {
-    slowdown = if is_swamped(start) { 3 } else { 1 }
-    text.add(row("shop", start + 300, 2 * slowdown, 1, 40_000, ""))
-    if start % 1200 == 0 {
-      text.add(row("studio", start + 360, slowdown, 1, 40_000, ""))
-    }
-  }
-
-  text
-}
-
-fn encoders(command: Str = "ffmpeg") -> Text {
-  row("video", swamped_from, 3600, 1440, 102_400, command).repeat(4)
-}
-
-fn studio_run(start: Int, cpu: Int, command: Str) -> Text {
-  row("studio", start, if is_swamped(start) { 3 * cpu } else { cpu }, cpu, 102_400, command)
-}
-
-// A 15-minute backup on each night, at these minutes past midnight.
-fn backups(minutes: [Int], command: Str = "backup") -> Text {
-  List
-    .filled_by(6, night => studio_run(night * one_day + minutes[night] * 60, 900, command))
-    .join("")
-}
-
-fn two_steps(dump: Str, gzip: Str) -> Text {
-  dumps = List.filled_by(6, night => studio_run(night * one_day + 2 * 3600, 300, dump))
-  dumps.join("") + backups([125, 125, 125, 135, 125, 125], gzip)
-}
-
-fn report_on(jobs: Str) -> Text {
-  scenarios.write_file("sites.csv", sites())
-  scenarios.write_file("jobs.csv", jobs)
-  outcome = run_command("report sites.csv jobs.csv --cores 2")
-  expect (outcome.exit_code, outcome.stderr) == (0, "")
-  outcome.stdout
-}
-
-fn verdicts(jobs: Str) -> Text {
-  report_on(header + jobs).cut_text("Likely contributors\n").1 else panic("it has an episode")
-}
-
-const video_named = """
-      video: its extra load took 80% of CPU
-        launched  4 processes, 1h 36m of CPU, 400 MiB, at 2027-01-04 02:00:00
-        usually   0 processes, 0s of CPU, 0 KiB
-
-  """
-
-fn video_alone(shop_slowed: Int, studio_slowed: Int) -> Text {
-  """
-    {video_named}
-      Accounts that suffered
-        account  processes  median time  usually  slower
-        shop             {shop_slowed}           6s       2s    3.0x
-        studio           {studio_slowed}           3s       1s    3.0x
-
-    """
-}
-
-const video_and_studio = """
-  {video_named}    studio: its extra load took 16% of CPU
-        launched  1 process, 15m of CPU, 100 MiB, at 2027-01-04 02:15:00
-        usually   1 process, 1s of CPU, 39 MiB
-
-    Accounts that suffered
-      account  processes  median time  usually  slower
-      shop             5           6s       2s    3.0x
-
-  """
-
-test "a backup whose second step is delayed by an overload is a victim" with scenarios {
-  with_tool(() => {
-    expect verdicts(two_steps("mysqldump", "gzip") + encoders()) == video_alone(6, 5)
-  })
-}
-
-test "a delayed step is recognized without the command column" with scenarios {
-  with_tool(() => {
-    bare = (header.replace("command", "") + two_steps("", "") + encoders("")).replace(",\n", "\n")
-    expect report_on(bare).ends_with("Likely contributors\n{video_alone(6, 5)}")
-  })
-}
-
-test "a nightly job that starts after a random delay is a victim" with scenarios {
-  with_tool(() => {
-    expect verdicts(backups([123, 147, 161, 135, 154, 172]) + encoders()) == video_alone(5, 3)
-  })
-}
-
-test "a job that runs every five hours is a victim" with scenarios {
-  with_tool(() => {
-    syncs = List.filled_by(28, i => studio_run((4 + 5 * i) * 3600, 1200, "sync"))
-    expect verdicts(syncs.join("") + encoders()) == video_alone(6, 4)
-  })
-}
-
-test "a second run on top of the usual one is named" with scenarios {
-  with_tool(() => {
-    second_run = studio_run(swamped_from + 900, 900, "backup")
-    expect verdicts(backups([30; 6]) + second_run + encoders()) == video_and_studio
-  })
-}
-
-test "a job that moved by twelve hours is named" with scenarios {
-  with_tool(() => {
-    expect verdicts(backups([840, 840, 840, 135, 840, 840]) + encoders()) == video_and_studio
-  })
-}
-
-test "a job that overloads the server every night is still named" with scenarios {
-  with_tool(() => {
-    nights = List.filled_by(6, night => studio_run(night * one_day + 20 * 3600, 360, "backup"))
-    text = report_on(header + nights.join("").repeat(2))
-    for date in 1..=6 {
-      expect text.contains("""
-        Likely contributors
-            studio: its extra load took 100% of CPU
-              launched  2 processes, 12m of CPU, 200 MiB, at 2027-01-0{date} 20:00:00
-              usually   1 process, 1s of CPU, 39 MiB
-              It does as much at this time on most days.
-
-        """)
-    }
-  })
-}
-
-test "a slowed job is spared though it stretches the tail over its other run" with scenarios {
-  with_tool(() => {
-    var text = copy header
-    for start in 0..2 * one_day by 600 { text.add(row("shop", start + 300, 2, 1, 40_000, "")) }
-    text.add(row("video", 22 * 3600, 3 * 3600, 4500, 102_400, "ffmpeg").repeat(4))
-    text.add(row("studio", 22 * 3600, 3 * 3600, 3600, 102_400, "backup"))
-    text.add(row("studio", one_day + 22 * 3600, 3600, 3600, 102_400, "backup"))
-    printed = run_command("report --cores 2", input: text).stdout
-    expect printed.lines().filter(line => line.contains("its extra load"))
-      == ["    video: its extra load took 83% of CPU"]
-  })
-}
-
 test "a file that's named twice is refused" with scenarios {
   with_tool(() => {
     expect run_command("report a.csv a.csv --cores 2")

@@ -2,8 +2,8 @@
 import random
 import /src/span { Span, day, hour, minute, second }
 import ./support/analysis { analyze, analyze_launches }
-import ./support/records { new_year }
-import ./support/simulation { everyday, flood, half_day, job, traffic }
+import ./support/records { first_days, new_year }
+import ./support/simulation { everyday, flood, half_day, job, light_traffic, traffic }
 
 test "an ordinary day has no episodes" {
   expect analyze_launches(everyday(half_day), half_day.to).episodes.is_empty()
@@ -24,9 +24,9 @@ test "two floods at once are both named, the larger first" {
 }
 
 test "a heavy nightly job isn't blamed on the night that another account slows it" {
-  days = Span { from: 0, to: 3 * day }
+  days = first_days(3)
   backup = job("backup", Span { from: 2 * hour, to: days.to }, day, 20 * minute)
-  launches = traffic("blog", days, 60, second, 1) + backup + flood("blog", day + 2 * hour)
+  launches = light_traffic(days) + backup + flood("blog", day + 2 * hour)
   found = analyze_launches(launches, days.to)
   expect found.blamed() == [["blog"]]
   expect found.suffered() == [["backup"]]

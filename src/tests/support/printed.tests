@@ -4,3 +4,8 @@
 pub fn rows_of(text: Str) -> List<Text> {
   text.lines()[1..].map(line => line.words().list().join(" "))
 }
+
+// The rest of a report, from its first episode's contributors on.
+pub fn verdicts_in(report: Str) -> Text {
+  report.cut_text("Likely contributors\n").1 else panic("it has an episode")
+}

@@ -41,6 +41,9 @@ pub fn everyday(span: Span, seed: Int = 1) -> List<Launch> {
     + job("feeds", span, 7 * minute, 40 * second)
 }
 
+// A small request about once a minute, which keeps the server in use.
+pub fn light_traffic(span: Span) -> List<Launch> { traffic("blog", span, 60, second, 1) }
+
 // Twice as much work as the server can do, for ten minutes.
 pub fn flood(account: Str, start: Int, seed: Int = 1) -> List<Launch> {
   traffic(account, Span { from: start, to: start + 10 * minute }, 1440, 20 * second, seed + 3)
