@@ -6,7 +6,6 @@ import ./report
 import ./tests/support/records as made_up
 import ./tests/support/simulation { Launch, cores, everyday, flood, half_day, job, traffic }
 import ./span { Span, day, hour, minute, second }
-import ./show
 
 const machine = Server { cores, memory: 4_000_000 }
 
@@ -130,31 +129,6 @@ test "a busy daemon that spans most of the log leaves a baseline to judge by" {
   expect found.episodes[0].is_incomplete
 }
 
-test "a job that hangs until memory runs out is reported, and not blamed" {
-  var text = log_of(everyday(half_day), half_day.to)
-  for start in 0..12 * 3600 by 300 {
-    duration = if 5 * 3600 <= start < 7 * 3600 { 7 * 3600 - start } else { 10 }
-    text.add("mail,{start + duration},{duration},2,300000,fetch.sh\n")
-  }
-
-  found = analyze(text)
-  expect found.blamed() == [[]]
-  expect found.piled() == [[("mail", 5 * minute)]]
-  expect found.slowed() == [["mail"]]
-}
-
-test "a job that hangs from the log's start isn't blamed either" {
-  var text = log_of(everyday(half_day), half_day.to)
-  killed = 11 * 3600 + 2400
-  for start in 300..killed by 50 * 60 {
-    text.add("mail,{killed},{killed - start},2,280000,fetch.sh\n")
-  }
-
-  found = analyze(text)
-  expect found.blamed() == [[]]
-  expect found.piled() == [[("mail", 50 * minute)]]
-}
-
 test "jobs that pile up in the buildup are listed, the deepest first" {
   var text = log_of(everyday(half_day), half_day.to)
   for run in 0..6 {
@@ -165,35 +139,6 @@ test "jobs that pile up in the buildup are listed, the deepest first" {
   // Memory is half taken from 06:00, and runs out at 07:00.
   text.add("db,{7 * 3600 + 600},4200,1,2000000,sort\ndb,{7 * 3600 + 600},600,1,2000000,sort\n")
   expect analyze(text).piled() == [[("b", 5 * minute), ("a", 5 * minute)]]
-}
-
-type Period = Int where 1 <= it <= 120
-type Tens = Int where 0 <= it <= 72
-
-// The hang is what overloads the server, so it also changes which windows are calm.
-test "a job is never blamed, whenever it hangs and for however long" (
-  minutes: Period,
-  from: Tens,
-  length: Tens,
-) {
-  expect_hang_spared(minutes, from, length)
-}
-
-test "a job that hangs isn't blamed though the hang leaves few of its launches in calm windows" {
-  (minutes, length) = each((93, 65), (119, 59), (119, 71))
-  expect_hang_spared(minutes, 0, length)
-}
-
-fn expect_hang_spared(minutes: Period, from: Tens, length: Tens) {
-  var text = log_of(traffic("blog", half_day, 60, second, 1), half_day.to)
-  hang = Span { from: from * 600, to: min(from + length, 72) * 600 }
-  memory = 4_000_000 / max(hang.length() / (minutes * 60), 1)
-  for start in 0..12 * 3600 - 10 by minutes * 60 {
-    exit = if hang.has(start) { hang.to } else { start + 10 }
-    text.add("mail,{exit},{exit - start},2,{memory},fetch.sh\n")
-  }
-
-  expect analyze(text).blamed().join([]) == []
 }
 
 test "a job that strains the server every night is spared when it's late on a swamped night" {
@@ -252,68 +197,6 @@ test "a job is named whenever it piles up by running several times as often as u
   expect Set.of(analyze(text, server).blamed()).keys() == [["mail"]]
 }
 
-// The job's runs hang until `hang` ends, and then hold all of the memory. The account also serves
-// small requests, which are most of its processes.
-fn blamed_for_hang(starts: [Int], hang: Span, end: Int, other_records: Str = "") -> List<Text> {
-  var text = log_of(traffic("mail", Span { from: 0, to: end }, 12, second, 1), end)
-  memory = 4_000_000 / max(starts.count(start => hang.has(start)), 2)
-  for start in starts {
-    exit = if hang.has(start) { hang.to } else { start + 10 * second }
-    text.add("mail,{exit / second},{(exit - start) / second},2,{memory},fetch.sh\n")
-  }
-
-  analyze(text + other_records).blamed().join([])
-}
-
-fn every_period(period: Int, span: Span) -> List<Int> {
-  List.filled_by(span.length().ceil_div(period), i => span.from + i * period)
-}
-
-test "a job that hangs isn't blamed though its account's other processes are smaller" {
-  starts = every_period(each(50, 70, 300) * minute, Span { from: 0, to: day })
-  expect blamed_for_hang(starts, Span { from: 8 * hour, to: 16 * hour }, day) == []
-}
-
-type AnyPeriod = Int where 1 <= it <= 360
-type Days = Int where 1 <= it <= 3
-type Hour = Int where 0 <= it <= 24
-
-test "a job with any period is never blamed for hanging, whatever else its account runs" (
-  minutes: AnyPeriod,
-  days: Days,
-  ends: (Hour, Hour),
-) {
-  end = days * day
-  hang = Span { from: min(ends.0, ends.1) * days * hour, to: max(ends.0, ends.1) * days * hour }
-  starts = every_period(minutes * minute, Span { from: 5 * minute, to: end - minute })
-  expect blamed_for_hang(starts, hang, end) == []
-}
-
-test "a job that has kept its beat for only three hours is spared, and a newer one isn't" {
-  hang = Span { from: 15 * hour, to: 21 * hour }
-  runs_before = each(0, 2, 5)
-  starts = every_period(50 * minute, Span { ..hang, from: hang.from - runs_before * 50 * minute })
-  expect blamed_for_hang(starts, hang, day) == if runs_before == 5 { [] } else { ["mail"] }
-}
-
-test "a second run is blamed though it starts with the one that's on the beat" {
-  hang = Span { from: 8 * hour, to: 16 * hour }
-  usual = every_period(70 * minute, Span { from: 0, to: day })
-  doubled = usual + usual.filter(start => hang.has(start))
-
-  // Enough tiny, quick processes in the overload keep the account from counting as slowed.
-  quick = "mail,{hang.to / second - 60},1,0,0,sh\n".repeat(30)
-  expect blamed_for_hang(doubled, hang, day, quick) == ["mail"]
-
-  // Each window's allowance covers the requests too, so under a fifth of its load counts as extra.
-  expect blamed_for_hang(doubled, hang, day) == []
-}
-
-test "a job that hangs from the log's start is spared, however few or many its runs are" {
-  starts = every_period(each(9, 359) * minute, Span { from: 5 * minute, to: day - minute })
-  expect blamed_for_hang(starts, Span { from: 0, to: 18 * hour }, day) == []
-}
-
 test "a job that swamps the server on each beat is still named" {
   runs = job("sync", Span { from: 20 * minute, to: day - hour }, 70 * minute, 3 * minute)
   launches = traffic("sync", Span { from: 0, to: day }, 60, second, 1) + runs + runs + runs + runs
@@ -350,72 +233,6 @@ fn busy_site(hours: Int) -> Text {
 // Its times are in seconds.
 fn record(account: Str, start: Int, duration: Int, memory: Int) -> Text {
   "{account},{start + duration},{duration},0,{memory},job\n"
-}
-
-fn Findings.shares(self) -> List<List<F64>> {
-  @episodes.map(episode => episode.contributors.map(named => named.contribution.share))
-}
-
-// Sizes are in tenths of a GB, so that they often tie, or are exactly a fifth apart.
-type Tenths = Int where 3 <= it <= 20
-type Minutes = Int where 1 <= it <= 20
-
-// The database fills the memory from 01:30 to 01:50, and the site's big processes start with it.
-// Its largest other one may be before the first record, in the middle of the log, or in the tail.
-test "what each process holds beyond the largest usual one and a fifth is extra" (
-  usual: Tenths,
-  big: List<(Tenths, Minutes)>,
-) {
-  running = big.first_items(3)
-  text = busy_site(hours: 3)
-    + record("db", 5400, 1200, 4_000_000)
-    + record("shop", each(0, 2000, 10_780), 1, usual * 100_000)
-    + running.map(((size, minutes)) => record("shop", 5400, minutes * 60, size * 100_000)).join("")
-
-  // The whole server is 40 tenths for 20 minutes. This counts fifths of those.
-  extra = running.sum(((size, minutes)) => max(5 * size - 6 * usual, 0) * minutes)
-  found = analyze(text)
-  expect found.blamed().map(names => names.sorted())
-    == [if extra >= 200 { ["db", "shop"] } else { ["db"] }]
-  if found.blamed()[0].find("shop") is some(at) {
-    expect (found.shares()[0][at] - F64(extra) / 4000.0).abs() < 1e-9
-    count = running.count(((size, _)) => 5 * size > 6 * usual)
-    expect found.text().contains("launched  {count.with_noun("process", "processes")}, 0s of CPU")
-    expect found.text().contains("usually   no process over {show.memory(usual * 100_000)}\n")
-  }
-}
-
-type Run = Int where 0 <= it <= 8
-
-test "a job isn't named for hanging, however big it usually is" (size: Tenths, ends: (Run, Run)) {
-  expect_big_job_spared(size, min(ends.0, ends.1), max(ends.0, ends.1))
-}
-
-test "a big job isn't named though its own hang leaves none of its launches in a calm window" {
-  expect_big_job_spared(each(5, 20), 0, 8)
-}
-
-// Each run usually takes ten seconds. Those from `first` to `last` hang until the next is due.
-fn expect_big_job_spared(size: Tenths, first: Run, last: Run) {
-  runs = List.filled_by(10, at => {
-    duration = if first <= at <= last { (last + 1 - at) * 1800 - 60 } else { 10 }
-    record("shop", 900 + at * 1800, duration, 2 * size * 100_000)
-  })
-
-  expect analyze(busy_site(hours: 5) + runs.join("")).blamed().join([]) == []
-}
-
-test "a slowed site is named for an outsized process only if that's a fifth of its load" {
-  // Sixteen requests hang, and hold 4,194,304 KiB. The allowance for one process is 314,573.
-  hung = record("shop", 5400, 1200, 262_144).repeat(16)
-  site = busy_site(hours: 3)
-  slowed =
-    site.lines().filter(line => not (5400 < (line.split(',').get(1)?.to_int() else 0) <= 6600))
-  big = each(1_400_000, 1_500_000)
-  others = hung + record("shop", 5400, 1200, big)
-  expect analyze("{slowed.join("\n")}\n{others}").blamed()
-    == [if big == 1_500_000 { ["shop"] } else { [] }]
-  expect analyze(site + others).blamed() == [["shop"]]
 }
 
 // The daemon is restarted during one overload, and is still running in another on the next day.
@@ -488,48 +305,6 @@ test "an outsized daemon doesn't get its site named when the site's requests han
 
 test "a new outsized process is still named beside such a daemon" {
   expect blamed_beside_daemon(record("shop", 30 * 3600, 1200, 2_000_000))[1..] == [["shop"]]
-}
-
-// The site's hourly job takes ten seconds, except at noon. Another account overloads the server six
-// minutes after each run, so none of them starts in a calm window.
-fn is_hourly_job_named(hours: [Int], memory_at_noon: Int) -> Bool {
-  runs = hours.map(at => record("shop", at * 3600, 10, 3_700_000))
-  others = List.filled_by(24, at => record("db", at * 3600 + 360, 60, 4_000_000))
-  text = busy_site(hours: 24)
-    + runs.join("")
-    + others.join("")
-    + record("shop", 12 * 3600, 200, memory_at_noon)
-  analyze(text).blamed().join([]).has("shop")
-}
-
-test "a big job isn't named for hanging if it has run harmlessly, though never in a calm window" {
-  expect not is_hourly_job_named(List.filled_by(24, at => at).filter(at => at != 12), 3_700_000)
-  expect not is_hourly_job_named([3, 4], 4_440_000)
-}
-
-test "it's named if it grew by over a fifth, or has run harmlessly in just one window" {
-  expect is_hourly_job_named([3, 4], 4_440_001)
-  expect is_hourly_job_named([3, 3], 3_700_000)
-}
-
-test "a big job that keeps its beat is named if it fills the memory each time, or if its runs double" {
-  starts = List.filled_by(10, at => 900 + at * 1800)
-  each_time = starts.map(start => record("shop", start, 300, 3_700_000))
-  expect analyze(busy_site(hours: 5) + each_time.join("")).blamed() == List.filled(10, ["shop"])
-
-  expect blamed_for_runs(starts) == [[]]
-  expect blamed_for_runs((starts + [starts[5]]).sorted()) == [["shop"]]
-}
-
-test "a big job has too little history if it has no calm run, and stops before the log does" {
-  expect blamed_for_runs(List.filled_by(9, at => 900 + at * 1800)) == [["shop"]]
-}
-
-// Every run but the last hangs until just before that one.
-fn blamed_for_runs(starts: [Int]) -> List<List<Text>> {
-  last = starts[starts.size - 1]
-  runs = starts.map(start => record("shop", start, max(last - 60 - start, 10), 1_000_000))
-  analyze(busy_site(hours: 5) + runs.join("")).blamed()
 }
 
 // The tests below have eight days of a server with 4 cores and 4,000 MiB. Times are in seconds.

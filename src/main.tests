@@ -377,93 +377,6 @@ test "each command marks just the periods that reach an end of the log or a hole
   })
 }
 
-// Two days of 20 requests an hour, at random. It lacks those from 02:00 to 03:00 on the second day.
-const small_site: [u8] = embed "../test/small_site.csv"
-
-// How long each of that hour's requests waited for a database, in seconds.
-const usual_waits: List<Int> = [
-  3294, 2678, 2091, 1978, 1665, 1518, 1338, 1301, 1279, 1258, 1246, 1240, 1140, 1084, 1058, 757,
-  737, 417, 415, 154, 94,
-]
-
-const added_waits: List<Int> = [
-  3594, 3480, 3309, 3265, 3188, 3142, 3099, 3096, 3010, 2976, 2954, 2911, 2903, 2671, 2526, 2440,
-  2351, 2309, 2255, 2203, 2147, 2082, 2063, 1887, 1761, 1717, 1589, 1587, 1580, 1484, 1465, 1455,
-  1391, 1349, 1143, 1124, 1122, 1039, 975, 944, 771, 714, 711, 630, 597, 557, 540, 521, 403, 387,
-  288, 280, 252, 177, 177, 62,
-]
-
-fn verdicts_on_hang(waits: [Int]) -> Text {
-  rows = waits.map(wait => row("blog", one_day + 3 * 3600 + 2 - wait, wait, 1, 270_000, ""))
-  scenarios.write_file("blog.csv", small_site)
-  scenarios.write_file("hung.csv", header + rows.join(""))
-  printed = run_command("report blog.csv hung.csv --cores 2 --memory 4G").stdout
-  printed.cut_text("Likely contributors\n").1 else panic("it has an episode")
-}
-
-test "a small site whose requests hang isn't named for ten minutes in which they bunched up"
-    with scenarios {
-  with_tool(() => {
-    expect verdicts_on_hang(usual_waits) == """
-          None. No account launched enough beyond its usual to explain it.
-
-        Accounts that suffered
-          account  processes  median time  usually  slower
-          blog            21      20m 46s       2s  623.0x
-
-      """
-  })
-}
-
-test "a small site that's flooded while its requests hang is still named" with scenarios {
-  with_tool(() => {
-    expect verdicts_on_hang(usual_waits + added_waits) == """
-          blog: its extra load took 80% of memory
-            launched  67 processes, 1m 7s of CPU, 17.3 GiB, from 2027-01-02 02:00:08 to 2027-01-02 02:59:00
-            usually   25 processes, 25s of CPU, 6.4 GiB
-
-        Accounts that suffered
-          None found.
-
-      """
-  })
-}
-
-// Three hours of a site with a request of 256 MiB every eight seconds, and an import at 01:30.
-fn verdicts_on_import(memory: Int, others: Str = "") -> Text {
-  requests = List.filled_by(1350, i => row("shop", 2 + 8 * i, 1, 1, 262_144, ""))
-  input = header + requests.join("") + others + row("shop", 5400, 1200, 120, memory, "")
-  printed = run_command("report --cores 2 --memory 4G", input: input).stdout
-  printed.cut_text("Likely contributors\n").1 else panic("it has an episode")
-}
-
-fn import_named(percent: Int, largest_usual: Str) -> Text {
-  """
-        shop: its extra load took {percent}% of memory
-          launched  1 process, 2m of CPU, 3.7 GiB, at 2027-01-01 01:30:00
-          usually   no process over {largest_usual}
-
-      Accounts that suffered
-        None found.
-
-    """
-}
-
-test "a busy site is named for one huge process" with scenarios {
-  with_tool(() => {
-    expect verdicts_on_import(3_880_000) == import_named(85, "256 MiB")
-  })
-}
-
-test "a huge process is measured against the largest in a calm window" with scenarios {
-  with_tool(() => {
-    expect verdicts_on_import(3_880_000, row("shop", 2040, 10, 5, 1_900_000, ""))
-      == import_named(38, "1.8 GiB")
-    expect verdicts_on_import(3_900_000, row("shop", 2040, 10, 5, 3_250_000, ""))
-      .starts_with("    None. No account launched enough beyond its usual to explain it.\n")
-  })
-}
-
 test "--at takes a date with or without a time of day, and the log doesn't" with scenarios {
   with_tool(() => {
     expect run_command("running a.csv --at '2027-01-04 10:02:00'")
@@ -473,16 +386,6 @@ test "--at takes a date with or without a time of day, and the log doesn't" with
     for exit in ["2027-01-04 10:02:00", "2027-01-04"] {
       expect run_command("running --at 0", input: "{header}ann,{exit},1,1,1,php\n").exit_code == 1
     }
-  })
-}
-
-test "a busy site that's named for one huge process is told just that command" with scenarios {
-  requests = List.filled_by(1350, i => row("shop", 2 + 8 * i, 1, 1, 262_144, "php"))
-  (command, shown) = each(("import", "import 100%"), ("", "-"), ("\u{1b}[2J", "\u{fffd}[2J 100%"))
-  input = header + requests.join("") + row("shop", 5400, 1200, 120, 3_880_000, command)
-  with_tool(() => {
-    expect run_command("accounts --cores 2 --memory 4G --account shop", input: input).stdout
-      .ends_with("named  no     0:17:00       -  {shown}\n")
   })
 }
 

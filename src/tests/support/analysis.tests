@@ -40,6 +40,13 @@ pub fn Findings.suffered(self) -> List<List<Text>> {
   })
 }
 
+// The jobs that piled up, by their accounts and periods.
+pub fn Findings.piled(self) -> List<List<(Text, Int)>> {
+  @episodes.map(episode => {
+    episode.piled_jobs.map(job => (@log.accounts[job.account].name, job.pileup.period))
+  })
+}
+
 pub fn Findings.text(self) -> Text {
   @episodes.map(episode => report.describe(@log, episode, 1)).join("")
 }
