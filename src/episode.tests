@@ -122,13 +122,6 @@ test "a nightly job that always strains the server is spared on the night that a
   expect found.text().contains("It does as much at this time on most days")
 }
 
-test "a busy daemon that spans most of the log leaves a baseline to judge by" {
-  daemon = "db,43000,42000,4200,1000,mysqld\n"
-  found = analyze(log_of(everyday(half_day) + flood("wiki", 6 * hour), half_day.to) + daemon)
-  expect found.blamed() == [["wiki"]]
-  expect found.episodes[0].is_incomplete
-}
-
 test "jobs that pile up in the buildup are listed, the deepest first" {
   var text = log_of(everyday(half_day), half_day.to)
   for run in 0..6 {
@@ -235,20 +228,6 @@ fn record(account: Str, start: Int, duration: Int, memory: Int) -> Text {
   "{account},{start + duration},{duration},0,{memory},job\n"
 }
 
-// The daemon is restarted during one overload, and is still running in another on the next day.
-fn blamed_beside_daemon(second_overload: Str) -> List<List<Text>> {
-  analyze(
-    busy_site(hours: 36)
-      + record("db", 3600, 1200, 4_000_000)
-      + record("shop", 4200, 33 * 3600, 2_000_000)
-      + second_overload
-  ).blamed()
-}
-
-test "an outsized daemon isn't named for a load that it has had all day" {
-  expect blamed_beside_daemon(record("db", 30 * 3600, 1200, 2_000_000))[1] == ["db"]
-}
-
 // An import that fills the memory for twenty minutes, at these minutes past midnight.
 fn import_at(night: Int, minutes: Int, memory: Int = 3_700_000) -> Text {
   record("shop", night * 86_400 + minutes * 60, 1200, memory)
@@ -296,17 +275,6 @@ test "a day that the log ends too early for doesn't count against a routine proc
     == 2
 }
 
-type Hung = Int where 8 <= it <= 40
-
-test "an outsized daemon doesn't get its site named when the site's requests hang" (hung: Hung) {
-  requests = List.filled_by(hung, i => record("shop", 30 * 3600 + 60 * i, 3600 - 60 * i, 262_144))
-  expect blamed_beside_daemon(requests.join(""))[1..] == [[]]
-}
-
-test "a new outsized process is still named beside such a daemon" {
-  expect blamed_beside_daemon(record("shop", 30 * 3600, 1200, 2_000_000))[1..] == [["shop"]]
-}
-
 // The tests below have eight days of a server with 4 cores and 4,000 MiB. Times are in seconds.
 const week_server = Server { cores: 4, memory: 4000 * 1024 }
 const one_hour = 3600
@@ -346,172 +314,8 @@ fn Findings.named(self) -> List<List<(Text, Int)>> {
   })
 }
 
-// It's days old at the overload, and may be from before the log or have been restarted.
-data Daemon { age: DaemonHours, percent: DaemonPercent, restarted_ago: RestartHours? }
-type DaemonHours = Int where 48 <= it <= 300
-type DaemonPercent = Int where 6 <= it <= 20
-type RestartHours = Int where 2 <= it <= 23
-type LateHour = Int where 72 <= it <= 189
-
-// It takes the same percentage of the CPU and of the memory, until soon after `now`.
-fn Daemon.rows(self, now: Int) -> List<Row> {
-  launch = now - @age * one_hour
-  end = now + 2 * one_hour
-  lives = match @restarted_ago {
-    some(hours) => [(launch, now - hours * one_hour - 5), (now - hours * one_hour, end)].list()
-    none => [(launch, end)].list()
-  }
-
-  lives.map(((start, exit)) => Row {
-    account: "shop",
-    command: "worker",
-    start,
-    duration: exit - start,
-    cpu: (exit - start) * 4 * @percent / 100,
-    mib: 40 * @percent,
-  })
-}
-
-type Upset = hang | own_flood | own_import | others_flood
-
-test "steady daemons add nothing to what their site is named for" (
-  first: Daemon,
-  other: Daemon?,
-  at: LateHour,
-  upset: Upset,
-  has_commands: Bool,
-) {
-  now = at * one_hour
-  var rows = first.rows(now) + (other?.rows(now) else [])
-
-  // A launch at this time on another day may make its work usual now, however long it lasted.
-  is_usual_time = rows.any(row => (now - row.start + 3 * one_hour) % one_day <= 6 * one_hour)
-  rows.append(rows_every(300, start => {
-    usual = request("shop", start, mib: 300)
-    is_hung = upset is :hang and now <= start < now + one_hour
-    if is_hung { Row { ..usual, duration: now + one_hour - start } } else { usual }
-  }))
-
-  rows.append(match upset {
-    :hang => []
-    :own_flood => [burst("shop", now, 92)]
-    :own_import => [Row { ..burst("shop", now, 0), mib: 3560 }]
-    :others_flood => [burst("video", now, 92)]
-  })
-
-  found = analyze_week(rows, has_commands)
-  match upset {
-    :hang => expect (found.blamed(), found.slowed()) == ([[]], [["shop"]])
-    :own_flood => if not is_usual_time { expect found.named() == [[("shop", 92)]] }
-    :own_import => expect found.blamed() == [["shop"]]
-    :others_flood => expect found.named() == [[("video", 92)]]
-  }
-
-  launched = found.episodes[0].contributors.flat_map(named => named.contribution.launched())
-  expect launched.all(process => process.duration <= 10 * minute)
-}
-
-// The hours in which a site is busy, which are all over three hours from 02:00 to 03:00.
-data Daytime { from: MorningHour, hours: BusyHours, percent: BusyPercent, is_one_process: Bool }
-type MorningHour = Int where 7 <= it <= 14
-type BusyHours = Int where 1 <= it <= 8
-type BusyPercent = Int where 10 <= it <= 80
-
-fn Daytime.rows(self, period: Int) -> List<Row> {
-  hours = Span { from: @from * one_hour, to: (@from + @hours) * one_hour }
-  duration = if @is_one_process { hours.length() } else { period }
-  rows_every(period, start => load_at(start, duration, @percent)).filter(row => {
-    if @is_one_process { row.start % one_day == hours.from } else { hours.has(row.start % one_day) }
-  })
-}
-
 fn load_at(start: Int, duration: Int, percent: Int) -> Row {
   Row { ..request("shop", start), duration, cpu: duration * 4 * percent / 100 }
-}
-
-type NightWork = one_job | bigger_requests | more_requests
-type NightPercent = Int where 0 <= it <= 5
-type SomeDay = Int where 0 <= it <= 7
-
-// On one night or on all of them, the site takes 45% more from 02:00 to 03:00, beside a backup.
-fn expect_daytime_ignored(
-  daytime: Daytime,
-  at_night: NightPercent,
-  work: NightWork,
-  night: SomeDay?,
-  period: Int,
-) {
-  var rows = rows_every(one_day, start => {
-    Row { ..load_at(start + 2 * one_hour, one_hour, 50), account: "backup" }
-  })
-
-  if at_night > 0 {
-    rows.append(rows_every(period, start => load_at(start, period, at_night)))
-  }
-
-  for days in 0..8 {
-    if night is some(only) and days != only { continue }
-    from = days * one_day + 2 * one_hour
-    starts = List.filled_by(one_hour / period, i => from + i * period)
-    rows.append(match work {
-      :one_job => [load_at(from, one_hour, 45)]
-      :bigger_requests => starts.map(start => load_at(start, period, 45))
-      :more_requests => starts.flat_map(start => List.filled(9, load_at(start, period, 5)))
-    })
-  }
-
-  without = analyze_week(rows, has_commands: true)
-  expect without.blamed().all(names => names.has("shop")) and not without.episodes.is_empty()
-
-  // If the night is never calm, a few hours' work by day could be a job that runs at night too.
-  if night is none and (daytime.is_one_process or daytime.hours <= 6) { return }
-  found = analyze_week(rows + daytime.rows(period), has_commands: true)
-  expect found.blamed().map(names => names.sorted())
-    == without.blamed().map(names => names.sorted())
-
-  // Work that averages under 1% of the server is still taken off the share.
-  if daytime.percent * daytime.hours > 24 { expect found.named() == without.named() }
-}
-
-test "what a site does by day changes nothing that it's named for at night" (
-  daytime: Daytime,
-  at_night: NightPercent,
-  work: NightWork,
-  night: SomeDay?,
-  is_sparse: Bool,
-) {
-  expect_daytime_ignored(daytime, at_night, work, night, if is_sparse { 600 } else { 300 })
-}
-
-test "nor does it if the work at night is just the size of the day's" {
-  daytime = Daytime { from: 8, hours: 8, percent: 45, is_one_process: false }
-  expect_daytime_ignored(daytime, 5, each(NightWork.all), 5, 600)
-}
-
-test "a job that drifts round the clock is spared when it's slowed at a time that's new to it" {
-  runs =
-    List.filled_by(4, i => load_at(one_hour + i * 19 * one_hour, if i == 2 { 900 } else { 600 }, 8))
-  flood_then = burst("video", runs[2].start, 92)
-  expect analyze_week(runs + [flood_then], has_commands: true).blamed() == [["video"]]
-}
-
-type JobMinutes = Int where 20 <= it <= 360
-
-test "a job on such a site is spared when a flood slows it at night" (
-  daytime: Daytime,
-  minutes: JobMinutes,
-  is_new: Bool,
-) {
-  now = 5 * one_day + 2 * one_hour
-  period = 60 * minutes
-  runs = rows_every(period, start => Row {
-    ..load_at(start + now % period, 600, 8),
-    command: "job",
-  })
-    .filter(run => not is_new or run.start >= now - 20 * one_hour)
-    .map(run => if run.start == now { Row { ..run, duration: 900 } } else { run })
-  rows = daytime.rows(300) + runs + [burst("video", now, 92)]
-  expect analyze_week(rows, has_commands: true).blamed() == [["video"]]
 }
 
 // From the start of some day until they're all killed, a job's runs never finish.

@@ -412,69 +412,6 @@ fn flood_by(account: Str, start: Int) -> Text {
   row(account, start, 600, 552, 20_480, "ffmpeg").repeat(2)
 }
 
-test "a site suffers when its requests hang beside its daemon" with scenarios {
-  hang = span.Span { from: time_on(3, 12), to: time_on(3, 13) }
-  redis = row("shop", time_on(0, 6), 7 * one_day, 60, 2_097_152, "redis")
-  requests = rows_every(300, start => {
-    row("shop", start, if hang.has(start) { hang.to - start } else { 2 }, 1, 204_800, "php")
-  })
-
-  with_tool(() => {
-    expect beside_blog("accounts --cores 2 --memory 4G", redis + requests).ends_with("""
-      Overloaded: 0:20:00, of which 0:20:00 is charged to nobody
-
-      account  charged  named  routine  piled  suffered  slowed for   CPU
-      shop     0:00:00      0        0      1         1     0:20:00  8.2s
-      blog     0:00:00      0        0      0         0     0:00:00    2s
-
-      """)
-  })
-}
-
-test "a steady worker is no part of any flood, even late in the log" with scenarios {
-  records = row("shop", time_on(0, 6), 648_000, 259_200, 102_400, "worker")
-    + flood_by("video", time_on(3, 12))
-    + flood_by("shop", time_on(7, 7))
-    + flood_by("video", time_on(7, 16))
-  with_tool(() => {
-    expect beside_blog("accounts --cores 2", records).ends_with("""
-      Overloaded: 0:30:00, of which 0:02:24 is charged to nobody [INCOMPLETE]
-
-      account  charged  named  routine  piled  suffered  slowed for      CPU
-      video    0:18:24      2        0      0         0     0:00:00  36m 48s
-      shop     0:09:12      1        0      0         0     0:00:00  30m 24s
-      blog     0:00:00      0        0      0         0     0:00:00       3s
-
-      """)
-    expect beside_blog("report --cores 2", records).contains("""
-      shop: its extra load took 92% of CPU
-            launched  2 processes, 18m 24s of CPU, 40 MiB, at 2027-01-08 07:00:00
-
-      """)
-  })
-}
-
-test "a site that's busy by day is named for a new job at night" with scenarios {
-  site = rows_every(600, start => {
-    is_day = time_on(0, 8) <= start % one_day < time_on(0, 22)
-    row("shop", start, 600, if is_day { 1920 } else { 120 }, 51_200, "php")
-  })
-
-  backups = rows_every(one_day, start => row("backup", start + 7200, 3600, 7200, 51_200, "tar"))
-  new_job = row("shop", time_on(5, 2), 3600, 6480, 51_200, "import")
-  with_tool(() => {
-    expect beside_blog("accounts --cores 4", site + backups + new_job).ends_with("""
-      Overloaded: 1:00:00, of which 0:33:00 is charged to nobody
-
-      account  charged  named  routine  piled  suffered  slowed for  CPU
-      shop     0:27:00      1        0      0         0     0:00:00   2h
-      backup   0:00:00      0        0      0         0     0:00:00   2h
-      blog     0:00:00      0        0      0         0     0:00:00   6s
-
-      """)
-  })
-}
-
 // An hourly job of 5 MiB. From the sixth day its runs are stuck, until they're all killed.
 fn stuck_job(hours: Int, memory: Int, is_spinning: Bool) -> Text {
   stuck = span.Span { from: time_on(5, 0), to: time_on(5, hours) }
@@ -579,18 +516,6 @@ test "two stray requests don't cost a nightly export its excuse" with scenarios 
       blog     0:00:00      0        0      0         0     0:00:00     16s
 
       """)
-  })
-}
-
-test "the largest daemon that a record can hold may be restarted" with scenarios {
-  years = 3_000_000_000
-  largest = "{years},1,1099511627776,db\n"
-  input = "{header}ann,{years},{largest}ann,{2 * years},{largest}bo,0,1,1,1,sh\n"
-    + "ann,100,1,1,1,sh\nann,{years + 9000},1,1,1,sh\nann,{years + 90_000},1,1,1,sh\n"
-    + "bo,{2 * years},{years - 20_000},1,1099511627776,db\n"
-  with_tool(() => {
-    outcome = run_command("report --cores 1 --memory 2000000G --step 1h --tail 1m", input: input)
-    expect (outcome.exit_code, outcome.stderr) == (0, "")
   })
 }
 

@@ -33,6 +33,13 @@ pub fn Findings.blamed(self) -> List<List<Text>> {
   @episodes.map(episode => episode.contributors.map(named => @log.accounts[named.account].name))
 }
 
+// The same, with their percentages.
+pub fn Findings.named(self) -> List<List<(Text, Int)>> {
+  @episodes.map(episode => {
+    episode.contributors.map(named => (@log.accounts[named.account].name, Int(named.percent)))
+  })
+}
+
 // The accounts that suffered, by name.
 pub fn Findings.suffered(self) -> List<List<Text>> {
   @episodes.map(episode => {
