@@ -41,40 +41,6 @@ fn Findings.text(self) -> Text {
   @episodes.map(episode => report.describe(@log, episode, 1)).join("")
 }
 
-test "an account that swamps the server every night is named every night" {
-  days = Span { from: 0, to: 3 * day }
-  floods = [0, 1, 2].flat_map(night => flood("wiki", night * day + 2 * hour))
-  expect analyze(log_of(traffic("blog", days, 60, second, 1) + floods, days.to)).blamed()
-    == [["wiki"], ["wiki"], ["wiki"]]
-}
-
-// Whether each episode's contributors are said to do as much on most days, in a log of five.
-fn routine_marks(floods: [Launch]) -> List<List<Bool>> {
-  days = Span { from: 0, to: 5 * day }
-  found = analyze(log_of(traffic("blog", days, 60, second, 1) + floods, days.to))
-  found.episodes.map(episode => episode.contributors.map(named => named.contribution.is_routine()))
-}
-
-fn nightly_floods(nights: Size) -> List<Launch> {
-  List.filled_by(nights, night => flood("wiki", night * day + 2 * hour)).join([])
-}
-
-test "a flood is routine only if most of the other days have it" {
-  nights = each(2..=5)
-  expect routine_marks(nightly_floods(nights)).join([]) == List.filled(nights, nights >= 4)
-}
-
-test "a routine flood isn't routine on the night that it goes on for longer" {
-  expect routine_marks(nightly_floods(5) + flood("wiki", 2 * day + 2 * hour + 10 * minute))
-    == [[true], [true], [false], [true], [true]]
-}
-
-test "a routine flood is still named beside a newcomer that doesn't outweigh it" {
-  newcomer = flood("new", 2 * day + 2 * hour, seed: 9).first_items(80)
-  expect routine_marks(nightly_floods(5) + newcomer)
-    == [[true], [true], [true, false], [true], [true]]
-}
-
 fn Findings.piled(self) -> List<List<(Text, Int)>> {
   @episodes.map(episode => {
     episode.piled_jobs.map(job => (@log.accounts[job.account].name, job.pileup.period))
@@ -111,17 +77,6 @@ test "an overload that runs into the log's end is marked" {
   expect found.text().contains("[INCOMPLETE]")
 }
 
-test "a nightly job that always strains the server is spared on the night that another swamps it" {
-  days = Span { from: 0, to: 4 * day }
-  backup = job("backup", Span { from: 2 * hour, to: days.to }, day, 3 * minute)
-  backups = backup + backup + backup + backup
-  launches = traffic("blog", days, 60, second, 1) + backups + flood("wiki", day + 2 * hour)
-  found = analyze(log_of(launches, days.to))
-  expect found.blamed() == [["backup"], ["wiki"], ["backup"], ["backup"]]
-  expect found.slowed()[1].has("blog")
-  expect found.text().contains("It does as much at this time on most days")
-}
-
 test "jobs that pile up in the buildup are listed, the deepest first" {
   var text = log_of(everyday(half_day), half_day.to)
   for run in 0..6 {
@@ -132,19 +87,6 @@ test "jobs that pile up in the buildup are listed, the deepest first" {
   // Memory is half taken from 06:00, and runs out at 07:00.
   text.add("db,{7 * 3600 + 600},4200,1,2000000,sort\ndb,{7 * 3600 + 600},600,1,2000000,sort\n")
   expect analyze(text).piled() == [[("b", 5 * minute), ("a", 5 * minute)]]
-}
-
-test "a job that strains the server every night is spared when it's late on a swamped night" {
-  days = Span { from: 0, to: 4 * day }
-  starts = [0, 1, 2, 3].map(night => night * day + 2 * hour + if night == 1 { hour } else { 0 })
-  backups = starts.flat_map(start => {
-    List.filled(4, Launch { account: "backup", start, cpu: 3 * minute })
-  })
-
-  launches = traffic("blog", days, 60, second, 1) + backups
-  expect analyze(log_of(launches + flood("wiki", starts[1]), days.to)).blamed()
-    == [["backup"], ["wiki"], ["backup"], ["backup"]]
-  expect analyze(log_of(launches, days.to)).blamed() == List.filled(4, ["backup"])
 }
 
 test "a nightly job that starts running every ten minutes is named for the pileup" {
@@ -190,12 +132,6 @@ test "a job is named whenever it piles up by running several times as often as u
   expect Set.of(analyze(text, server).blamed()).keys() == [["mail"]]
 }
 
-test "a job that swamps the server on each beat is still named" {
-  runs = job("sync", Span { from: 20 * minute, to: day - hour }, 70 * minute, 3 * minute)
-  launches = traffic("sync", Span { from: 0, to: day }, 60, second, 1) + runs + runs + runs + runs
-  expect analyze(log_of(launches, day)).blamed() == List.filled(runs.size, ["sync"])
-}
-
 // The job's only other run is just before a day that's missing, and the flood is too.
 test "a hole changes the marks, and not who is named" {
   requests = [0, 2].flat_map(
@@ -214,65 +150,6 @@ test "a hole changes the marks, and not who is named" {
   expect marked[0].is_incomplete == (covered.tail >= hour) and not plain[0].is_incomplete
   expect marked.map(found => Episode { ..found, is_incomplete: found.is_near_an_end }) == plain
   expect plain.all(found => found.contributors.size == 1)
-}
-
-// A request of 256 MiB every four seconds. Ten minutes of them add up to ten servers' worth, so no
-// few processes make a window stand out.
-fn busy_site(hours: Int) -> Text {
-  "account,exit,duration,cpu,memory_kb,command\n"
-    + List.filled_by(hours * 900, i => record("shop", 4 * i, 1, 262_144)).join("")
-}
-
-// Its times are in seconds.
-fn record(account: Str, start: Int, duration: Int, memory: Int) -> Text {
-  "{account},{start + duration},{duration},0,{memory},job\n"
-}
-
-// An import that fills the memory for twenty minutes, at these minutes past midnight.
-fn import_at(night: Int, minutes: Int, memory: Int = 3_700_000) -> Text {
-  record("shop", night * 86_400 + minutes * 60, 1200, memory)
-}
-
-// Whether each episode's contributors are said to do as much on most days, in a busy log of five.
-fn routine_imports(imports: [Text]) -> List<List<Bool>> {
-  analyze(busy_site(hours: 5 * 24) + imports.join("")).episodes.map(episode => {
-    episode.contributors.map(named => named.contribution.is_routine())
-  })
-}
-
-fn nightly_imports(nights: Size) -> List<Text> {
-  List.filled_by(nights, night => import_at(night, 120))
-}
-
-test "an outsized process is routine only if most of the other days have it" {
-  nights = each(1, 3, 4)
-  expect routine_imports(nightly_imports(nights)).join([]) == List.filled(nights, nights >= 4)
-}
-
-test "it's routine if it starts within three hours of its usual time, and not beyond" {
-  minutes = each(300, 301)
-  expect routine_imports(nightly_imports(4) + [import_at(4, minutes)])[4] == [minutes == 300]
-}
-
-test "it isn't routine on the night that it grows by over a fifth, or runs again" {
-  size = each(4_440_000, 4_440_001)
-  expect routine_imports(nightly_imports(4) + [import_at(4, 120, size)])[4] == [size == 4_440_000]
-  expect routine_imports(nightly_imports(5) + [import_at(4, 180)])[4..] == [[true], [false]]
-}
-
-test "a routine outsized process is spared on the night that a newcomer outweighs it" {
-  newcomer = record("db", 2 * 86_400 + 7200, 1200, 4_000_000)
-  found = analyze(busy_site(hours: 4 * 24) + nightly_imports(4).join("") + newcomer)
-  expect found.blamed() == [["shop"], ["shop"], ["db"], ["shop"]]
-  expect found.text()
-    .contains("no process over 256 MiB\n      It does as much at this time on most days.\n")
-}
-
-test "a day that the log ends too early for doesn't count against a routine process" {
-  expect analyze(busy_site(hours: 2 * 24 + 1) + nightly_imports(2).join(""))
-      .text()
-      .count("on most days")
-    == 2
 }
 
 // The tests below have eight days of a server with 4 cores and 4,000 MiB. Times are in seconds.
@@ -497,56 +374,6 @@ test "an account suffers just if its job took longer than it usually does, and b
   usual = nightly.minutes * minute
   expect found.episodes[0].victims.map(victim => (victim.duration, victim.usual_duration))
     == if slowdown == 1 { [] } else { [(slowdown * usual, usual)] }
-}
-
-// A request of two seconds, while the export runs.
-data Stray { minute_of_export: ExportMinute, mib: StrayMib }
-type ExportMinute = Int where 0 <= it <= 19
-type StrayMib = Int where 1 <= it <= 500
-type LateTens = Int where 0 <= it <= 12
-
-// The site's export overloads the server for twenty minutes each night. On the fifth it may be
-// late, and `video` outweighs it. Returns who's named on that night.
-fn named_beside_export(
-  resource: Resource,
-  late_by: Int,
-  others: fn(Int) -> List<Row>,
-) -> List<Text> {
-  now = 4 * one_day + 2 * one_hour + late_by
-  work = match resource {
-    :cpu => [load_at(0, 1200, 92)].list()
-    :memory => [Row { ..load_at(0, 1200, 0), mib: 3700 }].list()
-    :processes => List.filled(9, load_at(0, 1200, 0))
-  }
-
-  var rows = rows_every(120, start => request("shop", start + 60, mib: 10))
-  for days in 0..8 {
-    start = if days == 4 { now } else { days * one_day + 2 * one_hour }
-    rows.append(work.map(run => Row { ..run, start }))
-  }
-
-  rows.append((work + work).map(run => Row { ..run, account: "video", start: now }))
-  server = Server { ..week_server, processes: 10 }
-  analyze_week(rows + others(now), has_commands: true, server).blamed()[4]
-}
-
-test "a routine job is spared on a swamped night, whatever few requests its site has too" (
-  strays: List<Stray>,
-  resource: Resource,
-  late_by: LateTens,
-) {
-  named = named_beside_export(resource, 600 * late_by, now => {
-    strays.first_items(20)
-      .map(stray => request("shop", now + 60 * stray.minute_of_export, stray.mib))
-  })
-
-  expect named == ["video"]
-}
-
-test "it isn't spared if its site adds work that it would be named for anyway" {
-  percent = each(9, 11)
-  expect named_beside_export(:cpu, 0, now => [burst("shop", now + 570, percent)])
-    == if percent == 11 { ["video", "shop"] } else { ["video"] }
 }
 
 // One of the requests that a site serves every ten minutes. Its CPU time is in hundredths of a

@@ -498,27 +498,6 @@ test "only the account whose backup took longer than it usually does has suffere
   })
 }
 
-test "two stray requests don't cost a nightly export its excuse" with scenarios {
-  records = rows_every(300, start => row("shop", start + 120, 2, 1, 40_960, "php"))
-    + rows_every(
-      one_day,
-      start => row("shop", start + 7200, 1200, 1104, 40_960, "export").repeat(2),
-    )
-    + row("video", time_on(4, 2), 1200, 900, 20_480, "ffmpeg").repeat(4)
-    + [13, 14].map(minutes => row("shop", time_on(4, 2, minutes), 2, 1, 40_960, "php")).join("")
-  with_tool(() => {
-    expect beside_blog("accounts --cores 2", records).ends_with("""
-      Overloaded: 2:40:00, of which 0:11:12 is charged to nobody
-
-      account  charged  named  routine  piled  suffered  slowed for     CPU
-      shop     2:08:48      7        7      0         0     0:00:00  4h 54m
-      video    0:20:00      1        0      0         0     0:00:00      1h
-      blog     0:00:00      0        0      0         0     0:00:00     16s
-
-      """)
-  })
-}
-
 // Every ten minutes for two days, a site serves requests that have these CPU times in milliseconds,
 // and usually take just as long. In the ten minutes from 02:00 on the second day, `flooded` gives
 // each one's duration and CPU time.

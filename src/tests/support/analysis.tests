@@ -40,6 +40,11 @@ pub fn Findings.named(self) -> List<List<(Text, Int)>> {
   })
 }
 
+// Whether each contributor is said to do as much on most days.
+pub fn Findings.routine(self) -> List<List<Bool>> {
+  @episodes.map(episode => episode.contributors.map(named => named.contribution.is_routine()))
+}
+
 // The accounts that suffered, by name.
 pub fn Findings.suffered(self) -> List<List<Text>> {
   @episodes.map(episode => {
