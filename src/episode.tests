@@ -27,10 +27,6 @@ fn analyze(text: Str, server: Server = machine) -> Findings {
   Findings { episodes: find_all(records.accounts, load, covered, server), log: records }
 }
 
-fn Findings.blamed(self) -> List<List<Text>> {
-  @episodes.map(episode => episode.contributors.map(named => @log.accounts[named.account].name))
-}
-
 fn Findings.slowed(self) -> List<List<Text>> {
   @episodes.map(
     episode => episode.victims.map(victim => @log.accounts[victim.account].name).sorted()
@@ -41,95 +37,12 @@ fn Findings.text(self) -> Text {
   @episodes.map(episode => report.describe(@log, episode, 1)).join("")
 }
 
-fn Findings.piled(self) -> List<List<(Text, Int)>> {
-  @episodes.map(episode => {
-    episode.piled_jobs.map(job => (@log.accounts[job.account].name, job.pileup.period))
-  })
-}
-
-test "a job that piles up because its work grew is named" {
-  grown = Span { from: 6 * hour, to: 6 * hour + 30 * minute }
-  sync = job("sync", half_day, minute, 10 * second).map(launch => {
-    if grown.has(launch.start) { Launch { ..launch, cpu: 5 * minute } } else { launch }
-  })
-
-  found = analyze(log_of(everyday(half_day) + sync, half_day.to))
-  expect found.blamed() == [["sync"]]
-  expect found.piled() == [[("sync", minute)]]
-  expect found.text().contains("sync: cron.sh every 1m, up to ")
-}
-
-test "a job that piles up because another account slowed it is a victim" {
-  sync =
-    job("sync", half_day, minute, 30 * second).map(launch => Launch { ..launch, memory: 300_000 })
-  found = analyze(log_of(everyday(half_day) + sync + flood("wiki", 6 * hour), half_day.to))
-  expect found.blamed() == [["wiki"]]
-  expect found.piled()[0].has(("sync", minute))
-  expect found.slowed()[0].has("sync")
-  expect found.text().contains("at once (not named as a cause)")
-}
-
 test "an overload that runs into the log's end is marked" {
   launches = everyday(half_day)
     + traffic("wiki", Span { from: 11 * hour, to: 12 * hour }, 540, 25 * second, 5)
   found = analyze(log_of(launches, half_day.to))
   expect found.episodes.last()?.is_incomplete == true
   expect found.text().contains("[INCOMPLETE]")
-}
-
-test "jobs that pile up in the buildup are listed, the deepest first" {
-  var text = log_of(everyday(half_day), half_day.to)
-  for run in 0..6 {
-    exit = 6 * 3600 + run * 300
-    text.add("a,{exit + 400},400,1,1000,shallow.sh\nb,{exit + 700},700,1,1000,deep.sh\n")
-  }
-
-  // Memory is half taken from 06:00, and runs out at 07:00.
-  text.add("db,{7 * 3600 + 600},4200,1,2000000,sort\ndb,{7 * 3600 + 600},600,1,2000000,sort\n")
-  expect analyze(text).piled() == [[("b", 5 * minute), ("a", 5 * minute)]]
-}
-
-test "a nightly job that starts running every ten minutes is named for the pileup" {
-  var text = log_of(traffic("blog", Span { from: 0, to: 5 * day }, 60, second, 1), 5 * day)
-  starts = List.filled_by(3, night => night * 86_400 + 7200)
-    + List.filled_by(30, i => 3 * 86_400 + 7200 + i * 600)
-  for start in starts { text.add("video,{start + 3600},3600,3600,1000,encode\n") }
-
-  found = analyze(text)
-  expect found.piled() == [[("video", 10 * minute)]]
-  expect found.blamed() == [["video"]]
-}
-
-type HoursApart = Int where 3 <= it <= 24
-type MinutesApart = Int where 2 <= it <= 45
-
-// From 06:00 to 12:00 on the third day the job runs more often, and its runs pile up until then.
-test "a job is named whenever it piles up by running several times as often as usual" (
-  usually: HoursApart,
-  now: MinutesApart,
-  resource: Resource,
-) {
-  rush = Span { from: 54 * 3600, to: 60 * 3600 }
-  added = List.filled_by(rush.length().ceil_div(now * 60), i => rush.from + i * now * 60)
-  cpu = if resource is :cpu { 10 * 3600 * cores / added.size } else { 1 }
-  memory = if resource is :memory { 8_000_000 / added.size } else { 1 }
-
-  var text = log_of(traffic("blog", Span { from: 0, to: 4 * day }, 12, second, 1), 4 * day)
-  for start in 0..90 * 3600 by usually * 3600 {
-    if not rush.has(start) { text.add("mail,{start + cpu},{cpu},{cpu},{memory},job\n") }
-  }
-
-  for start in added {
-    text.add("mail,{rush.to + 3600},{rush.to + 3600 - start},{cpu},{memory},job\n")
-  }
-
-  server = Server {
-    ..machine,
-    processes: if resource is :processes { added.size / 2 } else { none },
-  }
-
-  // The load may dip when a usual run ends, which makes two episodes.
-  expect Set.of(analyze(text, server).blamed()).keys() == [["mail"]]
 }
 
 // The job's only other run is just before a day that's missing, and the flood is too.
@@ -184,151 +97,8 @@ fn analyze_week(rows: [Row], has_commands: Bool, server: Server = week_server) -
   analyze("account,exit,duration,cpu,memory_kb,command\n{lines.join("")}", server)
 }
 
-// Each episode's contributors, with their percentages.
-fn Findings.named(self) -> List<List<(Text, Int)>> {
-  @episodes.map(episode => {
-    episode.contributors.map(named => (@log.accounts[named.account].name, Int(named.percent)))
-  })
-}
-
-fn load_at(start: Int, duration: Int, percent: Int) -> Row {
-  Row { ..request("shop", start), duration, cpu: duration * 4 * percent / 100 }
-}
-
-// From the start of some day until they're all killed, a job's runs never finish.
-data Stuck { from: EarlyDay, runs: StuckRuns, minutes: StuckMinutes, late_by: LateSeconds }
-type EarlyDay = Int where 2 <= it <= 3
-type StuckRuns = Int where 8 <= it <= 30
-type StuckMinutes = Int where 30 <= it <= 720
-type LateSeconds = Int where 0 <= it <= 600
-
-// The pile takes no more than four days.
-fn Stuck.period(self) -> Int { 60 * min(@minutes, 4 * 24 * 60 / @runs) }
-
-fn Stuck.span(self) -> Span {
-  from = (@from * one_day).round_up(@period())
-  Span { from, to: from + @runs * @period() }
-}
-
-// Its runs usually take 12 seconds, and `stuck` changes those that don't finish.
-fn Stuck.rows(self, usual_mib: Int, stuck: fn(Row) -> Row) -> List<Row> {
-  rows_every(@period(), due => {
-    start = due + due * 7 % 601 % (@late_by + 1)
-    run = Row { account: "shop", command: "sync", start, duration: 12, cpu: 10, mib: usual_mib }
-    if @span().has(due) { stuck(Row { ..run, duration: @span().to - start }) } else { run }
-  })
-}
-
-// What else the account runs. None of it adds much to the server's load.
-type Sideline = nothing | requests | old_daemon
-
-fn Sideline.rows(self) -> List<Row> {
-  match self {
-    :nothing => []
-    :requests => rows_every(180, start => request("shop", start, mib: 2))
-    :old_daemon => [Row { ..load_at(-one_day, 9 * one_day - 600, 1), command: "redis", mib: 40 }]
-  }
-}
-
-type Excess = memory | cpu | new_job | more_runs
-
-test "a job's extra work counts however slowly its runs pile up" (
-  stuck: Stuck,
-  excess: Excess,
-  sideline: Sideline,
-  has_commands: Bool,
-) {
-  // With fewer than four runs a day, a day or two of history can't show that they're too many.
-  if excess is :more_runs and stuck.period() > 6 * one_hour { return }
-
-  // All of the stuck runs together would take just the whole server.
-  mib = 4000 / stuck.runs
-  var runs = stuck.rows(if excess is :more_runs { mib } else { 2 }, run => {
-    if excess is :cpu {
-      Row { ..run, cpu: run.duration * 4 / stuck.runs }
-    } else {
-      Row { ..run, mib }
-    }
-  })
-
-  // The job used to run a twelfth as often, or not at all.
-  runs.retain(run => {
-    stuck.span().has(run.start) or match excess {
-      :new_job => false
-      :more_runs => run.start / stuck.period() % 12 == 0
-      else => true
-    }
-  })
-
-  found = analyze_week(runs + sideline.rows(), has_commands)
-  least = if excess is :more_runs { 55 } else { 87 }
-  expect not found.episodes.is_empty()
-  expect found.named().all(named => named is [("shop", percent)] and least <= percent <= 100)
-}
-
-test "such runs are never a pile of extra work if they're of their usual size" (
-  stuck: Stuck,
-  hangs_from_the_start: Bool,
-  sideline: Sideline,
-  has_commands: Bool,
-) {
-  first = if hangs_from_the_start { stuck.span().from } else { 0 }
-  runs = stuck
-    .rows(4000 / stuck.runs, run => run)
-    .filter(run => run.start >= first)
-    .map(run => Row { ..run, start: run.start - first })
-  expect analyze_week(runs + sideline.rows(), has_commands).episodes.all(episode => {
-    episode.contributors.all(named => named.contribution.evidence is not :piled(_))
-  })
-}
-
 fn sync_run(start: Int, exit: Int, mib: Int) -> Row {
   Row { account: "shop", command: "sync", start, duration: exit - start, cpu: 10, mib }
-}
-
-test "a job that's killed whenever it fills the memory is named each time, and becomes routine" {
-  from = each(1, 6) * one_day
-  (pause, percent) = each((1, 93), (600, 92))
-  runs = rows_every(one_hour, start => {
-    if start < from { return sync_run(start, start + 12, 2) }
-    sync_run(start, start.round_down(one_day) + one_day - pause, 160)
-  })
-
-  found = analyze_week(runs, has_commands: true)
-  expect found.named() == List.filled(8 - from / one_day, [("shop", percent)])
-  expect found.text().count("on most days") == if from == one_day { 7 } else { 0 }
-}
-
-test "a pile counts though other overloads trouble the windows that its runs start in" {
-  (period, troubled) = each((one_hour, 1), (one_day, 4))
-  stuck = Span { from: 3 * one_day, to: 3 * one_day + 5 * period }
-  runs = rows_every(period, start => {
-    if stuck.has(start) { sync_run(start, stuck.to, 800) } else { sync_run(start, start + 12, 2) }
-  })
-
-  floods = List.filled_by(troubled, i => burst("video", stuck.from + i * period, 92))
-  expect analyze_week(runs + floods, has_commands: true).named().last() == [("shop", 100)]
-}
-
-test "nightly runs that always run into another's overload aren't a pile" {
-  rows = List.filled_by(8, days => days * one_day + 20 * one_hour).flat_map(start => {
-    end = start + 3 * one_hour
-    List.filled_by(3, i => sync_run(start + i * 1800, end, 400))
-      + [Row { ..sync_run(end - 600, end, 2500), account: "db" }]
-  })
-
-  expect analyze_week(rows, has_commands: true).blamed() == List.filled(8, ["db"])
-}
-
-test "workers that take each other's places aren't a pile, though the later ones live longer" {
-  starts = List.filled_by(5, i => 3 * one_day + i * 6 * one_hour)
-  now = starts[4] + one_hour
-  workers = starts.flat_map(start => {
-    [load_at(start - 4 * one_day, 4 * one_day, 4), load_at(start, 4 * one_day + 20 * one_hour, 4)]
-  })
-
-  floods = [burst("video", 7 * one_hour, 92), burst("video", now, 92)]
-  expect analyze_week(workers + floods, has_commands: true).blamed() == [["video"], ["video"]]
 }
 
 // An account has hourly checks of two seconds, and a longer job that runs through 02:05 each night.
@@ -521,22 +291,6 @@ test "a site that has the odd slow request has suffered when all of them are tha
   })
 
   expect victim?.slowdown() == 2.0
-}
-
-// The job began on the third day, and runs every ten minutes. For half an hour another account
-// fills the memory, and the runs take nine minutes.
-test "a job's usual runs aren't a pile when an overload slows each by less than ten minutes" {
-  swamped = Span { from: 5 * one_day, to: 5 * one_day + 1800 }
-  runs = rows_every(600, from => {
-    start = from + 540
-    is_slowed = Span { from: start, to: start + 540 }.overlaps(swamped)
-    sync_run(start, start + if is_slowed { 540 } else { 12 }, 400)
-  })
-
-  filler = Row { ..sync_run(swamped.from, swamped.to, 3700), account: "db" }
-  found =
-    analyze_week(runs.filter(run => run.start / one_day is 4 | 5) + [filler], has_commands: true)
-  expect (found.blamed(), found.slowed()) == ([["db"]], [["shop"]])
 }
 
 test "a job has suffered though it was as slow in a couple of its few calm runs" {

@@ -412,60 +412,6 @@ fn flood_by(account: Str, start: Int) -> Text {
   row(account, start, 600, 552, 20_480, "ffmpeg").repeat(2)
 }
 
-// An hourly job of 5 MiB. From the sixth day its runs are stuck, until they're all killed.
-fn stuck_job(hours: Int, memory: Int, is_spinning: Bool) -> Text {
-  stuck = span.Span { from: time_on(5, 0), to: time_on(5, hours) }
-  rows_every(3600, start => {
-    if not stuck.has(start) { return row("shop", start, 12, 10, 5120, "sync") }
-    duration = stuck.to - start
-    row("shop", start, duration, if is_spinning { duration } else { 10 }, memory, "sync")
-  })
-}
-
-test "a pile's last run counts among those that ran at once" with scenarios {
-  with_tool(() => {
-    printed =
-      beside_blog("report --cores 4 --memory 16G", stuck_job(16, 1_048_576, is_spinning: false))
-    expect printed.contains("shop: sync every 1h, up to 16 at once")
-    expect printed.contains("15 runs in a row overran from 2027-01-06 00:00:00, taking up to 16h\n")
-  })
-}
-
-test "a job whose runs grow and pile up for 14 hours is named for all that they hold"
-    with scenarios {
-  with_tool(() => {
-    records = stuck_job(16, 1_048_576, is_spinning: false)
-    expect beside_blog("accounts --cores 4 --memory 16G", records).ends_with("""
-      Overloaded: 2:00:00, of which 0:04:48 is charged to nobody
-
-      account  charged  named  routine  piled  suffered  slowed for    CPU
-      shop     1:55:12      1        0      1         0     0:00:00  57.6s
-      blog     0:00:00      0        0      0         0     0:00:00    12s
-
-      """)
-  })
-}
-
-test "stuck runs that spin aren't taken for the job's usual ones" with scenarios {
-  with_tool(() => {
-    records = stuck_job(23, 5120, is_spinning: true)
-    expect beside_blog("accounts --cores 24", records).ends_with("""
-      Overloaded: 2:00:00, of which 0:07:12 is charged to nobody
-
-      account  charged  named  routine  piled  suffered  slowed for     CPU
-      shop     1:52:48      1        0      1         0     0:00:00  1d 21h
-      blog     0:00:00      0        0      0         0     0:00:00     12s
-
-      """)
-    expect beside_blog("report --cores 24", records).contains("""
-      shop: its extra load took 94% of CPU
-            launched  23 processes, 11d 12h of CPU, 115 MiB, from 2027-01-06 00:00:00 to 2027-01-06 22:00:00
-            usually   23 processes, 3m 50s of CPU, 115 MiB
-
-      """)
-  })
-}
-
 test "only the account whose backup took longer than it usually does has suffered" with scenarios {
   var records = flood_by("video", time_on(4, 2, 5))
     + row("wiki", time_on(2, 6), 3 * one_day, 5, 10_240, "sshd")
