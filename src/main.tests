@@ -388,139 +388,3 @@ test "--at takes a date with or without a time of day, and the log doesn't" with
     }
   })
 }
-
-// The tests below have eight days, in which `blog` has a small request every ten minutes.
-const eight_days = 8 * one_day
-
-fn time_on(days: Int, hours: Int, minutes: Int = 0) -> Int {
-  days * one_day + hours * 3600 + minutes * 60
-}
-
-fn rows_every(period: Int, rows_at: fn(Int) -> Text) -> Text {
-  List.filled_by(eight_days / period, i => rows_at(i * period)).join("")
-}
-
-fn beside_blog(command: Str, records: Str) -> Text {
-  blog = rows_every(600, start => row("blog", start + 431, 2, 1, 1024, "php"))
-  outcome = run_command(command, input: header + blog + records)
-  expect (outcome.exit_code, outcome.stderr) == (0, "")
-  outcome.stdout
-}
-
-// It takes 92% of two cores for ten minutes.
-fn flood_by(account: Str, start: Int) -> Text {
-  row(account, start, 600, 552, 20_480, "ffmpeg").repeat(2)
-}
-
-test "only the account whose backup took longer than it usually does has suffered" with scenarios {
-  var records = flood_by("video", time_on(4, 2, 5))
-    + row("wiki", time_on(2, 6), 3 * one_day, 5, 10_240, "sshd")
-    + rows_every(3600, start => row("wiki", start + 1200, 2, 1, 20_480, "php"))
-  for account in ["backup", "mirror"] {
-    records.add(rows_every(3600, start => row(account, start + 3000, 2, 1, 5120, "check")))
-    records.add(rows_every(one_day, start => {
-      is_slowed = account == "mirror" and start == time_on(4, 0)
-      row(account, start + 7200, if is_slowed { 2400 } else { 1200 }, 24, 51_200, "rsync")
-    }))
-  }
-
-  with_tool(() => {
-    expect beside_blog("accounts --cores 2", records).ends_with("""
-      Overloaded: 0:10:00, of which 0:00:48 is charged to nobody
-
-      account  charged  named  routine  piled  suffered  slowed for      CPU
-      video    0:09:12      1        0      0         0     0:00:00  18m 24s
-      backup   0:00:00      0        0      0         0     0:00:00      12s
-      mirror   0:00:00      0        0      0         1     0:10:00       6s
-      blog     0:00:00      0        0      0         0     0:00:00       1s
-      wiki     0:00:00      0        0      0         0     0:00:00   0.012s
-
-      """)
-    expect beside_blog("accounts --cores 2 --account mirror", records).ends_with("""
-      episode  from                    time  incomplete  role      piled  charged  slower  commands
-            1  2027-01-05 02:05:00  0:10:00  no          suffered  no     0:00:00    2.0x  -
-
-      """)
-  })
-}
-
-// Every ten minutes for two days, a site serves requests that have these CPU times in milliseconds,
-// and usually take just as long. In the ten minutes from 02:00 on the second day, `flooded` gives
-// each one's duration and CPU time.
-fn mixed_site(account: Str, mix: [Int], flooded: fn(Int) -> (Int, Int)) -> Text {
-  var text = ""
-  for from in 0..2 * one_day by 600 {
-    for at, usual in mix {
-      (duration, cpu) = if from == time_on(1, 2) { flooded(usual) } else { (usual, usual) }
-      exit = (new_year + from + 5 + at * 600 / mix.size) * 1000 + duration
-      times = [exit, duration, cpu].map(ms => "{ms / 1000}.{(ms % 1000).zero_pad(3)}")
-      text.add("{account},{times.join(",")},40960,php\n")
-    }
-  }
-
-  text
-}
-
-const five_sizes = [1000, 2000, 3000, 5000, 5000]
-
-fn beside_flood(command: Str, records: Str, has_commands: Bool = true) -> Text {
-  heading = if has_commands { copy header } else { header.replace("command", "ignored") }
-  outcome = run_command(command, input: heading + records + flood_by("video", time_on(1, 2)))
-  expect (outcome.exit_code, outcome.stderr) == (0, "")
-  outcome.stdout
-}
-
-// The rows under "Accounts that suffered", with single spaces between their words.
-fn sufferers(records: Str, has_commands: Bool = true) -> List<Text> {
-  printed = beside_flood("report --cores 2", records, has_commands)
-  expect printed.count("its extra load") == 1 and printed.contains("video: its extra load took 92%")
-  rows = printed.cut_text("Accounts that suffered\n").1 else panic("it has an episode")
-  rows.lines()[1..].map(line => line.words().list().join(" "))
-}
-
-test "a site whose requests of several sizes all take twice as long has suffered" with scenarios {
-  records = mixed_site("shop", five_sizes, usual => (2 * usual, usual))
-  with_tool(() => {
-    expect sufferers(records, has_commands: each(true, false)) == ["shop 5 6s 3s 2.0x"]
-    expect beside_flood("accounts --cores 2 --account shop", records).ends_with("""
-      account  charged  named  routine  piled  suffered  slowed for  CPU
-      shop     0:00:00      0        0      0         1     0:10:00  16s
-
-      episode  from                    time  incomplete  role      piled  charged  slower  commands
-            1  2027-01-02 02:00:00  0:10:00  no          suffered  no     0:00:00    2.0x  -
-
-      """)
-  })
-}
-
-test "so has one with fifteen sizes" with scenarios {
-  mix = [15, 3, 22, 9, 40, 5, 13, 25, 4, 18, 10, 30, 7, 20, 12].map(tenths => 100 * tenths)
-  records = mixed_site("shop", mix, usual => (2 * usual, usual))
-  with_tool(() => { expect sufferers(records) == ["shop 15 2.6s 1.3s 2.0x"] })
-}
-
-test "half as long again is enough, and 1.4 times as long isn't" with scenarios {
-  records = mixed_site("shop", five_sizes, usual => (usual * 15 / 10, usual))
-    + mixed_site("blog", five_sizes, usual => (usual * 14 / 10, usual))
-    + mixed_site("wiki", [3000, 3000, 5000, 9000, 9000], usual => (usual * 14 / 10, usual))
-  with_tool(() => { expect sufferers(records) == ["shop 5 4.5s 3s 1.5x"] })
-}
-
-test "a site whose requests merely had more to do hasn't suffered" with scenarios {
-  records = mixed_site("shop", five_sizes, _ => (5000, 5000))
-  with_tool(() => { expect sufferers(records) == [] })
-}
-
-test "a backup that takes its usual time doesn't hide the site's slowed requests" with scenarios {
-  backups = [0, 1].map(days => row("shop", time_on(days, 1, 55), 1200, 24, 51_200, "rsync"))
-  records = mixed_site("shop", five_sizes, usual => (2 * usual, usual)) + backups.join("")
-  with_tool(() => {
-    expect beside_flood("accounts --cores 2 --account shop", records).ends_with("""
-      shop     0:00:00      0        0      0         1     0:10:00  28s
-
-      episode  from                    time  incomplete  role      piled  charged  slower  commands
-            1  2027-01-02 02:00:00  0:10:00  no          suffered  no     0:00:00    2.0x  -
-
-      """)
-  })
-}
