@@ -1,7 +1,8 @@
-// These tests run the real main on a simulated machine.
+// The command line: its commands, options, files and exit codes. These tests run the real main on a
+// simulated machine. Those of what it finds in a log are in tests/, by subject.
 import server/scenarios { CommandResult, run_command, start_command }
-
-const header = "account,exit,duration,cpu,memory_kb,command\n"
+import ./span { minute, second }
+import ./tests/support/records { Record, header, log_of, new_year }
 
 const monday = """
   {header}ann,2027-01-04T10:00:00Z,30,3,1024,php
@@ -38,12 +39,15 @@ test "running lists a moment's processes, from several files" with scenarios {
   })
 }
 
-test "a moment near the log's end is marked" with scenarios {
+test "--at takes a date with or without a time of day, and the log doesn't" with scenarios {
   with_tool(() => {
-    expect run_command("running a.csv b.csv --at 2027-01-04T10:05:00Z").stdout
-      == "0 processes running at 2027-01-04 10:05:00 UTC [INCOMPLETE]\n"
-    expect run_command("running a.csv b.csv --at 2027-01-04T10:05:00Z --tail 1m").stdout
-      == "0 processes running at 2027-01-04 10:05:00 UTC\n"
+    expect run_command("running a.csv --at '2027-01-04 10:02:00'")
+      == run_command("running a.csv --at 2027-01-04T10:02:00Z")
+    expect run_command("running a.csv --at 2027-01-04").stdout
+      == "0 processes running at 2027-01-04 00:00:00 UTC [INCOMPLETE]\n"
+    for exit in ["2027-01-04 10:02:00", "2027-01-04"] {
+      expect run_command("running --at 0", input: "{header}ann,{exit},1,1,1,php\n").exit_code == 1
+    }
   })
 }
 
@@ -83,16 +87,6 @@ test "report says so if there's no overload" with scenarios {
   })
 }
 
-test "an episode is marked only if it's near the log's end" with scenarios {
-  with_tool(() => {
-    title = "Episode 1: 2027-01-04 10:02:00 to 2027-01-04 10:04:00 (2m)"
-    peak = "  Peak: 43% of CPU, 100% of memory\n"
-    command = "report a.csv b.csv --cores 2 --memory 2G"
-    expect run_command(command).stdout.contains("{title} [INCOMPLETE]\n{peak}")
-    expect run_command("{command} --tail 4m").stdout.contains("{title}\n{peak}")
-  })
-}
-
 test "the threshold and the process limit decide what's an overload" with scenarios {
   with_tool(() => {
     title = "Episode 1: 2027-01-04 10:02:00 to"
@@ -102,13 +96,6 @@ test "the threshold and the process limit decide what's an overload" with scenar
     expect run_command("report a.csv --cores 2 --processes 2").stdout.contains("Episodes:   none")
     expect run_command("report a.csv --cores 2 --processes 2 --threshold 75").stdout
       .contains("  Peak: 43% of CPU, 75% of the process limit\n")
-  })
-}
-
-test "one account's timeline is marked by the ends of the whole log" with scenarios {
-  with_tool(() => {
-    expect incomplete_column(run_command("timeline a.csv b.csv --account bo").stdout)
-      == ["no", "no", "yes"]
   })
 }
 
@@ -143,94 +130,11 @@ test "the server's size has to make sense" with scenarios {
   })
 }
 
-test "a corrupt duration is refused, and doesn't use up the memory" with scenarios {
-  with_tool(() => {
-    outcome = run_command("timeline", input: "{header}ann,1799000000,1799000000,1,1,php\n")
-    expect outcome.exit_code == 1
-    expect outcome.stderr.starts_with("swamped: the records span 1970-01-01 00:00:00 to 2027-")
-  })
-}
-
-test "a bad log exits with 1, and a bad request with 2" with scenarios {
-  with_tool(() => {
-    expect run_command("running --at 0", input: "{header}ann,60,1,x,1,php\n") == CommandResult {
-      exit_code: 1,
-      stderr: "swamped: standard input, line 2: cpu must be a number of seconds, from 0 to 100 years\n",
-    }
-
-    expect run_command("running --at 0", input: header)
-      == CommandResult { exit_code: 1, stderr: "swamped: the log has no records\n" }
-    expect run_command("running x --at 0")
-      == CommandResult { exit_code: 2, stderr: "swamped: \"x\": no such file or folder\n" }
-    expect run_command("running a.csv --at noon").exit_code == 2
-    expect run_command("running a.csv --at 0 --tail 0s").exit_code == 2
-  })
-}
-
-test "a reader that goes away ends the tool with 141" with scenarios {
-  with_tool(() => {
-    process = start_command("running a.csv --at 0")
-    process.close_output()
-    expect process.wait_for_exit(1m) == 141
-  })
-}
-
-// The values are few, so that records often tie, and include the largest that are allowed.
-table Name | text: Str {
-  ann      | "ann"
-  bo       | "bo"
-  escape   | "\u{1b}[2J"
-}
-
-table Amount | seconds: Str | kibibytes: Str {
-  nothing    | "0"          | "0"
-  tiny       | "0.000001"   | "1"
-  some_of    | "700"        | "500000"
-  lots       | "9000"       | "1099511627776"
-}
-
-type Minutes = Int where 0 <= it <= 600
-data Record { name: Name, exit: Minutes, duration: Amount, cpu: Amount?, memory: Amount }
-
-test "any valid log gets a report that's safe to show" (first: Record, rest: List<Record>)
-    with scenarios {
-  var input = copy header
-  for record in [first] + rest {
-    usage =
-      "{record.duration.seconds},{record.cpu?.seconds else "3155760000"},{record.memory.kibibytes}"
-    input.add("{record.name.text},{record.exit * 60},{usage},{record.name.text}\n")
-  }
-
-  with_tool(() => {
-    for command in [
-      "report --cores 1 --memory 1G --processes 3",
-      "report --cores 9223372036854775807 --memory 1K --step 1h --threshold 1",
-      "accounts --cores 1 --memory 1K --processes 3",
-      "accounts --cores 1 --memory 1K --processes 3 --exempt '{first.name.text}'",
-      "running --at 3000",
-    ] {
-      outcome = run_command(command, input: input)
-      expect (outcome.exit_code, outcome.stderr) == (0, "")
-      expect not outcome.stdout.contains("\u{1b}")
-    }
-  })
-}
-
 test "a tail longer than any process is refused" with scenarios {
   with_tool(() => {
     expect run_command("report a.csv --cores 1 --tail 100y").exit_code == 0
     expect run_command("report a.csv --cores 1 --tail 30000y").exit_code == 2
   })
-}
-
-// The tests below have six days of a 2-core server, from 1 January 2027. Their times are in seconds
-// from then. From 02:00 to 03:00 on the fourth night, everything takes three times as long.
-const new_year = 1_798_761_600
-const one_day = 86_400
-const swamped_from = 3 * one_day + 2 * 3600
-
-fn row(account: Str, start: Int, duration: Int, cpu: Int, memory: Int, command: Str) -> Text {
-  "{account},{new_year + start + duration},{duration},{cpu},{memory},{command}\n"
 }
 
 test "a file that's named twice is refused" with scenarios {
@@ -263,6 +167,31 @@ test "each command reads its files if their names differ, and else names the fir
   })
 }
 
+test "a bad log exits with 1, and a bad request with 2" with scenarios {
+  with_tool(() => {
+    expect run_command("running --at 0", input: "{header}ann,60,1,x,1,php\n") == CommandResult {
+      exit_code: 1,
+      stderr: "swamped: standard input, line 2: cpu must be a number of seconds, from 0 to 100 years\n",
+    }
+
+    expect run_command("running --at 0", input: header)
+      == CommandResult { exit_code: 1, stderr: "swamped: the log has no records\n" }
+    expect run_command("running x --at 0")
+      == CommandResult { exit_code: 2, stderr: "swamped: \"x\": no such file or folder\n" }
+    expect run_command("running a.csv --at noon").exit_code == 2
+    expect run_command("running a.csv --at 0 --tail 0s").exit_code == 2
+  })
+}
+
+test "a corrupt duration is refused, and doesn't use up the memory" with scenarios {
+  with_tool(() => {
+    corrupt = Record("ann", -new_year, 1_799_000_000 * second, second, 1, "php")
+    outcome = run_command("timeline", log_of([corrupt]))
+    expect outcome.exit_code == 1
+    expect outcome.stderr.starts_with("swamped: the records span 1970-01-01 00:00:00 to 2027-")
+  })
+}
+
 test "a command that's cut off inside a letter is shown, and stops nothing" with scenarios {
   with_tool(() => {
     scenarios.write_file("cut.csv", concat([
@@ -276,115 +205,50 @@ test "a command that's cut off inside a letter is shown, and stops nothing" with
   })
 }
 
-fn request(start: Int) -> Text { row("shop", start, 2, 1, 40_000, "") }
-
-fn incomplete_column(timeline: Str) -> List<Text> {
-  timeline.lines()[1..].map(line => "{line.cut_last(',').1 else ""}")
-}
-
-test "a missing day is reported as a hole, and the episode before it is marked" with scenarios {
+test "a reader that goes away ends the tool with 141" with scenarios {
   with_tool(() => {
-    days =
-      [0, 2].map(days => List.filled_by(144, i => request(days * one_day + 300 + i * 600)).join(""))
-    videos = row("video", one_day - 21 * 60, 1200, 1140, 100_000, "").repeat(2)
-    printed = run_command("report --cores 2", input: header + days.join(videos)).stdout
-    expect printed.contains("""
-      Incomplete: after 2027-01-03 23:35:02 (the last 20m), as running processes aren't recorded yet
-      Incomplete: 2027-01-01 23:39:00 to 2027-01-03 00:05:02, as nothing exited for 1d
-      Episodes:   1
-
-      Episode 1: 2027-01-01 23:39:00 to 2027-01-01 23:59:00 (20m) [INCOMPLETE]
-        Peak: 96% of CPU
-        It's near a hole in the log, so processes may be missing, even those of its cause.
-
-      """)
-    expect printed.contains("video: its extra load took 95% of CPU\n")
+    process = start_command("running a.csv --at 0")
+    process.close_output()
+    expect process.wait_for_exit(1m) == 141
   })
 }
 
-test "three hours between exits aren't a hole, and a second more is" with scenarios {
-  with_tool(() => {
-    input = header + [1800, 12_600, 14_580, 25_381, 34_200].map(exit => request(exit - 2)).join("")
-    expect incomplete_column(run_command("timeline --step 1h", input: input).stdout)
-      == ["yes", "no", "no", "yes", "yes", "yes", "yes", "yes", "no", "yes"]
-  })
+// The values are few, so that records often tie, and include the largest that are allowed.
+table Name | text: Str {
+  ann      | "ann"
+  bo       | "bo"
+  escape   | "\u{1b}[2J"
 }
 
-// Times are in half hours, so that exits often tie or are exactly three hours apart.
-const half_hour = 1800
-type HalfHours = Int where 1 <= it <= 40
-type TailHalves = Int where 1 <= it <= 9
-
-fn date_at(half_hours: Int) -> Text {
-  show.date_and_clock((new_year + half_hours * half_hour) * 1_000_000)
+table Amount | time: Int     | memory: Int {
+  nothing    | 0             | 0
+  tiny       | 1             | 1
+  some_of    | 700 * second  | 500_000
+  lots       | 9000 * second | 1_099_511_627_776
 }
 
-// Each process keeps the one core busy for the half hour before its exit.
-test "each command marks just the periods that reach an end of the log or a hole" (
-  first: HalfHours,
-  rest: List<HalfHours>,
-  tail: TailHalves,
-  moment: HalfHours,
-) with scenarios {
-  others = rest.first_items(7)
-  input = header
-    + ([("ann", first)] + others.map(exit => ("bo", exit)))
-      .map(((name, exit)) => row(name, (exit - 1) * half_hour, half_hour, half_hour, 1, ""))
-      .join("")
+type Minutes = Int where 0 <= it <= 600
+data Extreme { name: Name, exit: Minutes, duration: Amount, cpu: Amount?, memory: Amount }
 
-  exits = ([first] + others).sorted()
-  holes = List
-    .filled_by(exits.size - 1, at => (exits[at], exits[at + 1]))
-    .filter(((from, to)) => to - from > 6)
-
-  // What each half hour of the log is near.
-  near_end = List.filled_by(41, at => at < exits[0] or at >= exits[exits.size - 1] - tail)
-  marked =
-    List.filled_by(41, at => near_end[at] or holes.any(((from, to)) => from - tail <= at < to))
-  words: List<Text> = marked.map(is_marked => if is_marked { "yes" } else { "no" })
-
-  options = "--step 30m --tail {tail * 30}m"
-  with_tool(() => {
-    expect incomplete_column(run_command("timeline {options}", input: input).stdout)
-      == words[exits[0] - 1..exits[exits.size - 1]]
-    expect incomplete_column(run_command("timeline {options} --account ann", input: input).stdout)
-      == [words[first - 1]]
-    expect run_command(
-      "running {options} --at {new_year + moment * half_hour}",
-      input: input,
-    ).stdout.contains("[INCOMPLETE]") == marked[moment]
-
-    parts =
-      run_command("report {options} --cores 1", input: input).stdout.split_text("\nEpisode ").list()
-    expect parts[0].lines()[3..].first_items(holes.size).map(line => "{line.cut_text(" for ").0}")
-      == holes.map(
-        ((from, to)) => "Incomplete: {date_at(from - tail)} to {date_at(to)}, as nothing exited"
-      )
-    expect parts[0].count("Incomplete:") == 1 + holes.size
-
-    busy = Set.of(exits).keys().map(exit => exit - 1)
-    for part in parts[1..] {
-      start = busy.first_where(at => part.contains(": {date_at(at)} to "))
-        else panic("it starts with a process")
-      var end = start
-      while busy.has(end) { end += 1 }
-      is_marked = marked[start..end].has(true)
-      is_near_end = near_end[start..end].has(true)
-      expect part.contains("[INCOMPLETE]") == is_marked
-      expect part.contains("It's near an end of the log") == is_near_end
-      expect part.contains("It's near a hole in the log") == (is_marked and not is_near_end)
-    }
-  })
+// It exits in the first hours of 1970.
+fn Extreme.record(self) -> Record {
+  start = @exit * minute - @duration.time - new_year
+  cpu = @cpu?.time else (3_155_760_000 * second)
+  Record(@name.text, start, @duration.time, cpu, @memory.memory, @name.text)
 }
 
-test "--at takes a date with or without a time of day, and the log doesn't" with scenarios {
+test "any valid log gets a report that's safe to show" (first: Extreme, rest: List<Extreme>)
+    with scenarios {
+  input = log_of(([first] + rest).map(extreme => extreme.record()))
   with_tool(() => {
-    expect run_command("running a.csv --at '2027-01-04 10:02:00'")
-      == run_command("running a.csv --at 2027-01-04T10:02:00Z")
-    expect run_command("running a.csv --at 2027-01-04").stdout
-      == "0 processes running at 2027-01-04 00:00:00 UTC [INCOMPLETE]\n"
-    for exit in ["2027-01-04 10:02:00", "2027-01-04"] {
-      expect run_command("running --at 0", input: "{header}ann,{exit},1,1,1,php\n").exit_code == 1
+    for command in [
+      "report --cores 1 --memory 1G --processes 3",
+      "report --cores 9223372036854775807 --memory 1K --step 1h --threshold 1",
+      "accounts --cores 1 --memory 1K --processes 3",
+      "accounts --cores 1 --memory 1K --processes 3 --exempt '{first.name.text}'",
+      "running --at 3000",
+    ] {
+      expect not output_of(command, input).contains("\u{1b}")
     }
   })
 }
