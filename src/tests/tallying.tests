@@ -31,8 +31,9 @@ fn Trouble.runs(self) -> List<Record> {
     run = Record(account, start, 500 * second, seconds * second, 40_000, "{account}.{@kind.name}")
     match @kind {
       :spike => run.times(2)
-      :pile =>
-        List.filled_by(5, i => Record { ..run, start: start + i * 2 * minute, cpu: run.cpu / 2 })
+      :pile => List.filled_by(5, i => {
+        Record { ..run, start: start + i * 2 * minute, cpu: seconds / 2 * second }
+      })
       :hog => [Record { ..run, cpu: 9 * second, memory: 5000 * seconds }]
     }
   })
