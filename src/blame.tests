@@ -5,25 +5,35 @@ import ./span { day, hour, minute, second }
 const machine = Server { cores: 1, memory: 1000 }
 const trouble = Span { from: 6 * hour, to: 6 * hour + 20 * minute }
 
+// Judges the first of the accounts, in a log that has just this overload.
+fn judge_first(
+  accounts: [Account],
+  last_exit: Int,
+  server: Server,
+  span: Span,
+  peaks: [Peak],
+) -> Contribution? {
+  calm = Calm.new(accounts, Coverage { first_exit: 0, last_exit, tail: 5 * minute }, [span])
+  overload = Overload { span, buildup_start: span.from, peaks }
+  account = accounts[0]
+  judge(account, Habits.learn(account, calm), Sizes.learn(account, calm), calm, server, overload)
+}
+
 fn run(start: Int, duration: Int, cpu: Int, memory: Int = 1) -> Process {
   Process { exit: start + duration, duration, cpu, memory }
 }
 
 // One process in each period for ten hours. `during` makes those that start in the trouble.
-fn steady(period: Int, cpu: Int, during: fn(Int) -> List<Process>) -> List<Process> {
+fn runs_every(period: Int, cpu: Int, during: fn(Int) -> List<Process>) -> List<Process> {
   List.filled_by(10 * hour / period, i => i * period).flat_map(start => {
     if trouble.has(start) { during(start) } else { [run(start, cpu, cpu, 50)] }
   })
 }
 
 fn verdict(processes: [Process], memory_peak: F64 = 1.0, end: Int = 10 * hour) -> Contribution? {
-  account = Account.new("ann", processes)
-  other = Account.new("bo", steady(minute, second, _ => []))
-  coverage = Coverage { first_exit: 0, last_exit: end, tail: 5 * minute }
-  calm = Calm.new([account, other], coverage, [trouble])
+  accounts = [Account("ann", processes), Account("bo", runs_every(minute, second, _ => []))]
   peaks = [Peak { resource: :cpu, share: 1.0 }, Peak { resource: :memory, share: memory_peak }]
-  overload = Overload { span: trouble, buildup_start: trouble.from, peaks }
-  judge(account, Habits.learn(account, calm), Sizes.learn(account, calm), calm, machine, overload)
+  judge_first(accounts, end, machine, trouble, peaks)
 }
 
 fn Contribution.surges(self) -> List<Surge> {
@@ -36,7 +46,7 @@ type Slowdown = Int where 1 <= it <= 500
 
 test "lasting longer is never blamed, on any schedule" (minutes: Period, slowdown: Slowdown) {
   cpu = minutes * minute / 2
-  expect verdict(steady(minutes * minute, cpu, start => [run(start, cpu * slowdown, cpu, 50)]))
+  expect verdict(runs_every(minutes * minute, cpu, start => [run(start, cpu * slowdown, cpu, 50)]))
     is none
 }
 
@@ -69,7 +79,7 @@ test "runs that began only partway through the log don't excuse each other by ha
 
 test "more launches are blamed" {
   cpu = 6 * second
-  found = verdict(steady(minute, cpu, start => List.filled(8, run(start, minute, cpu))))
+  found = verdict(runs_every(minute, cpu, start => List.filled(8, run(start, minute, cpu))))
     else panic("it's blamed")
   expect found.resource == :cpu
 
@@ -80,9 +90,9 @@ test "more launches are blamed" {
 }
 
 test "more work in the same launches is blamed, unless it's too little to matter" {
-  expect verdict(steady(minute, second, start => [run(start, minute, 40 * second)]))?.resource
+  expect verdict(runs_every(minute, second, start => [run(start, minute, 40 * second)]))?.resource
     == :cpu
-  expect verdict(steady(minute, second, start => [run(start, minute, 3 * second)])) is none
+  expect verdict(runs_every(minute, second, start => [run(start, minute, 3 * second)])) is none
 }
 
 test "extra load counts from 5% of the server" {
@@ -96,18 +106,18 @@ test "an account is named for the resource that it took most of" {
 }
 
 test "bigger processes are blamed, if memory was short" {
-  bloated = steady(minute, second, start => [run(start, minute, second, 800)])
+  bloated = runs_every(minute, second, start => [run(start, minute, second, 800)])
   expect verdict(bloated)?.resource == :memory
   expect verdict(bloated, memory_peak: 0.5) is none
 }
 
 test "outsized processes are shown only if they give a larger share, and not an equal one" {
   size = each(61..=130) * 7
-  bloated = steady(minute, second, start => [run(start, minute, second, size)])
+  bloated = runs_every(minute, second, start => [run(start, minute, second, size)])
   expect verdict(bloated)?.evidence is some(:surges(_))
 
   huge = run(trouble.from, 20 * minute, second, 560)
-  usual = steady(minute, second, start => [run(start, second, second, 50)])
+  usual = runs_every(minute, second, start => [run(start, second, second, 50)])
   expect verdict(usual + [huge]) == Contribution {
     resource: :memory,
     share: 0.5,
@@ -126,12 +136,12 @@ test "a job that was launched well before the overload is blamed" {
   expect verdict([run(5 * hour, 2 * hour, hour)])?.resource == :cpu
 }
 
-test "a daemon that has been busy all along isn't" {
+test "a daemon that has been busy all along isn't blamed" {
   expect verdict([run(-hour, 8 * hour, 4 * hour, 400)]) is none
 }
 
 test "a burst that was over before the overload isn't held against a slowed account" {
-  slowed = steady(minute, 6 * second, start => [run(start, 10 * minute, 6 * second, 50)])
+  slowed = runs_every(minute, 6 * second, start => [run(start, 10 * minute, 6 * second, 50)])
   burst = List.filled(100, run(trouble.from - 5 * minute, minute, 6 * second, 50))
   straggler = run(trouble.from - minute, 30 * minute, 6 * second, 500)
   expect verdict(slowed + burst + [straggler]) is none
@@ -155,17 +165,8 @@ fn judge_jobs(jobs: [Process], resource: Resource, span: Span = midday) -> Contr
     run(job.start(), span.to - job.start(), job.cpu, job.memory)
   })
 
-  account = Account.new("ann", requests + slowed)
-  calm = Calm.new([account], Coverage { first_exit: 0, last_exit, tail: 5 * minute }, [span])
-  overload = Overload { span, buildup_start: span.from, peaks: [Peak { resource, share: 1.0 }] }
-  judge(
-    account,
-    Habits.learn(account, calm),
-    Sizes.learn(account, calm),
-    calm,
-    small_server,
-    overload,
-  )
+  account = Account("ann", requests + slowed)
+  judge_first([account], last_exit, small_server, span, [Peak { resource, share: 1.0 }])
 }
 
 // A run that's big enough to matter, whichever resource is short. Its size is a percentage.
@@ -384,7 +385,7 @@ test "a usual run doesn't excuse both its late run and new work in its place" {
   expect judge_jobs(runs, :cpu) is not none
 }
 
-test "new work in their place is taken off just one of two late runs" {
+test "new work in place of two late runs is taken off just one of them" {
   usual = other_days.flat_map(noon => [job_at(noon), job_at(noon)])
   runs = usual + List.filled(100, job_at(today, 1)) + List.filled(2, job_at(today + hour))
   expect judge_jobs(runs, :cpu)?.surges().map(surge => surge.usual.cpu) == [hour + 1000]
@@ -463,7 +464,7 @@ test "a burst counts the same, however little of its ten minutes the overload ta
   expect extra_work(judge_jobs(runs, resource, span)) == throughout
 }
 
-test "a burst in the rest of those ten minutes never counts" (
+test "a burst that misses a short overload never counts, though it's in the same ten minutes" (
   ends: (Minute, Minute),
   burst_at: Minute,
   size: Burst,
@@ -487,18 +488,8 @@ fn is_rise_named(usual: Int, added: Int, is_slowed: Bool, resource: Resource) ->
     List.filled(count, run(start, duration, 10 * minute, 1000))
   }))
 
-  calm = Calm.new([account], Coverage { first_exit: 0, last_exit: 10 * hour, tail: 5 * minute }, [
-    trouble,
-  ])
-  overload = Overload {
-    span: trouble,
-    buildup_start: trouble.from,
-    peaks: [Peak { resource, share: 1.0 }],
-  }
-
   server = Server { cores: 1, memory: 1000, processes: 1 }
-  judge(account, Habits.learn(account, calm), Sizes.learn(account, calm), calm, server, overload)
-    is not none
+  judge_first([account], 10 * hour, server, trouble, [Peak { resource, share: 1.0 }]) is not none
 }
 
 test "a slowed account is named for memory or processes only if a fifth of its load is extra" (

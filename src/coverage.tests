@@ -23,7 +23,7 @@ test "a long busy process lengthens the tail, unless one is given" {
   expect coverage_with([busy], tail: minute).tail == minute
 }
 
-test "idle processes lengthen it only if they're common" {
+test "idle processes lengthen the tail only if they're common" {
   idle = Process { exit: 5 * hour, duration: 2 * hour, cpu: second, memory: 0 }
   expect coverage_with([idle]).tail == 5 * minute
   expect coverage_with(List.filled(20, idle)).tail == 2 * hour
@@ -38,7 +38,7 @@ test "idle means under 1% of a core, and common means over 1% of the processes" 
   expect coverage_with(List.filled(7, idle)).tail == 2 * hour
 }
 
-test "a daemon from before the log doesn't lengthen it" {
+test "a daemon from before the log doesn't lengthen the tail" {
   daemon = Process { exit: 9 * hour, duration: 9 * hour, cpu: hour, memory: 0 }
   expect coverage_with([daemon]).tail == 5 * minute
 }

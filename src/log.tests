@@ -127,7 +127,7 @@ test "damaged input is read or refused, and never panics" (position: u16, new_by
   )
 }
 
-test "spaces are ignored in the header too" {
+test "spaces around a column's name are ignored" {
   spaced = each(
     "account,exit,duration,cpu,memory_kb,command \nann,60,1,2,3,sh",
     "account, exit, duration, cpu, memory_kb, command\nann, 60, 1, 2, 3, sh",
@@ -250,7 +250,7 @@ test "bytes that aren't UTF-8 are refused in the header, and in the other column
   expect read_cut("command,{header}{each("sh", "r#")},{cells}") fails BadLine { line: 2, problem }
 }
 
-test "a record with such a command is refused for any other fault, as it would be without" {
+test "a record whose command isn't UTF-8 is still refused for any other fault" {
   record = each(
     "ann,60,1,2,r#",
     "ann,60,1,2,3,r#,4",

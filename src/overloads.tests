@@ -23,7 +23,7 @@ test "an overload starts at the threshold" {
   expect minutes_of([95]) == [(0, 0, 1)]
 }
 
-test "a dip of five minutes doesn't end it, and one of six does" {
+test "a dip of five minutes doesn't end an overload, and one of six does" {
   expect minutes_of([99, 0, 0, 0, 0, 0, 99]) == [(0, 0, 7)]
   expect minutes_of([99, 0, 0, 0, 0, 0, 0, 99]) == [(0, 0, 1), (7, 7, 8)]
 }

@@ -54,7 +54,7 @@ test "a run may be off the beat by three seconds, or by a tenth of a short perio
   expect pileups_in(runs).any(pileup => pileup.period == period) == (excess == 0)
 }
 
-test "a job that finishes in time doesn't" {
+test "a job that finishes in time doesn't pile up" {
   expect pileups_in(job(12, 5 * minute, 5 * minute - 2 * second)).is_empty()
 }
 

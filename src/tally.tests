@@ -26,7 +26,7 @@ test "a job that moved stands out from random traffic, busy or not" {
   expect changed_between(requests(each(60, 1200), 1) + jobs) == [[jobs[0]], [jobs[1]]]
 }
 
-test "so does a crowd of processes like the traffic's own" {
+test "a crowd stands out from random traffic, though its processes are like the traffic's own" {
   crowd = List.filled(200, run(day + 9 * hour, 2 * second))
   found = changed_between(requests(1200, 1) + crowd)
   expect found[0].count(process => process == crowd[0]) == 200
