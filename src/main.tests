@@ -2,7 +2,7 @@
 // simulated machine. Those of what it finds in a log are in tests/, by subject.
 import server/scenarios { CommandResult, run_command, start_command }
 import ./span { minute, second }
-import ./tests/support/records { Record, header, log_of, new_year }
+import ./tests/support/records { Record, header, log_of, mib, new_year }
 
 const monday = """
   {header}ann,2027-01-04T10:00:00Z,30,3,1024,php
@@ -39,6 +39,29 @@ test "running lists a moment's processes, from several files" with scenarios {
   })
 }
 
+test "running has a process from its start until just before its exit, whatever its file's columns"
+    with scenarios {
+  first = """
+    {header}bo,2027-01-04T10:04:00Z,150,120,2097152,convert
+    ann,2027-01-04T10:02:00Z,30,3,1024,php
+    ann,2027-01-04T10:02:30Z,30,3,4096,php
+
+    """
+  other = "pid,memory_kb,cpu,duration,exit,account\n7,512,180,120,2027-01-04T11:03:00+01:00,cy\n"
+  with_tool(() => {
+    scenarios.write_file("a.csv", first)
+    scenarios.write_file("b.csv", other)
+    expect output_of("running a.csv b.csv --at '2027-01-04 10:02:00' --tail 1m") == """
+      3 processes running at 2027-01-04 10:02:00 UTC
+      account  started              lasted  cores   memory  command
+      ann      2027-01-04 10:02:00     30s   0.10    4 MiB  php
+      bo       2027-01-04 10:01:30  2m 30s   0.80  2.0 GiB  convert
+      cy       2027-01-04 10:01:00      2m   1.50  512 KiB
+
+      """
+  })
+}
+
 test "--at takes a date with or without a time of day, and the log doesn't" with scenarios {
   with_tool(() => {
     expect run_command("running a.csv --at '2027-01-04 10:02:00'")
@@ -70,6 +93,20 @@ test "timeline prints each slot, and marks both ends" with scenarios {
     expect run_command("timeline a.csv --account cy")
       == CommandResult { exit_code: 2, stderr: "swamped: the log has no account named cy\n" }
     expect run_command("timeline a.csv --step {each("0s", "1.5s", "2h")}").exit_code == 2
+  })
+}
+
+test "one account's timeline loses none of its CPU time to rounding" with scenarios {
+  others = [0, 9 * minute].map(start => Record("ann", start, second, second, mib, "php"))
+  input = log_of(others + [Record("bo", 2 * minute, 3 * minute, second, 3 * mib, "gzip")])
+  with_tool(() => {
+    expect output_of("timeline --account bo", input) == """
+      time,processes,cpu_seconds,memory_kb,incomplete
+      2027-01-01T00:02:00Z,1.00,0.333333,3072,no
+      2027-01-01T00:03:00Z,1.00,0.333333,3072,no
+      2027-01-01T00:04:00Z,1.00,0.333334,3072,yes
+
+      """
   })
 }
 
@@ -180,6 +217,16 @@ test "a bad log exits with 1, and a bad request with 2" with scenarios {
       == CommandResult { exit_code: 2, stderr: "swamped: \"x\": no such file or folder\n" }
     expect run_command("running a.csv --at noon").exit_code == 2
     expect run_command("running a.csv --at 0 --tail 0s").exit_code == 2
+  })
+}
+
+test "a fraction of a KiB is refused, and nothing is printed" with scenarios {
+  with_tool(() => {
+    text = "{header}ann,1799056920,30,3,1024,php\nbo,1799056980,30,3,1.5,php\n"
+    scenarios.write_file("bad.csv", text)
+    outcome = run_command("report bad.csv --cores 2")
+    expect (outcome.exit_code, outcome.stdout) == (1, "")
+    expect outcome.stderr.starts_with("swamped: bad.csv, line 3: memory_kb must be")
   })
 }
 

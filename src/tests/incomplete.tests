@@ -7,7 +7,7 @@ import /src/show
 import /src/span { Span, day, hour, minute, second }
 import /src/timeline
 import ./support/analysis { analyze_launches, machine }
-import ./support/records { Record, first_days, log_of, new_year, request, starts_every }
+import ./support/records { Record, first_days, log_of, mib, new_year, request, starts_every }
 import ./support/simulation { Launch, everyday, flood, half_day, traffic }
 
 fn incomplete_column(csv: Str) -> List<Text> {
@@ -45,6 +45,34 @@ test "an overload that runs into the log's end is marked" {
   found = analyze_launches(launches, half_day.to)
   expect found.episodes.last()?.is_incomplete == true
   expect found.text().contains("[INCOMPLETE]")
+}
+
+test "an episode before the first exit is marked, and has no calm to be judged by" with scenarios {
+  workers = Record("ann", 3 * day + 10 * hour, 2 * minute, 12 * second, mib, "worker").times(3)
+  with_tool(() => {
+    expect output_of("report --cores 2 --processes 4 --threshold 75", log_of(workers)) == """
+      Log:        3 processes of 1 account, exiting from 2027-01-04 10:02:00 to 2027-01-04 10:02:00 UTC
+      Server:     2 cores, memory not watched, 4 processes; overloaded at 75%
+      Incomplete: after 2027-01-04 09:57:00 (the last 5m), as running processes aren't recorded yet
+      Episodes:   1
+
+      Episode 1: 2027-01-04 10:00:00 to 2027-01-04 10:02:00 (2m) [INCOMPLETE]
+        Peak: 15% of CPU, 75% of the process limit
+        It's near an end of the log, so processes may be missing, even those of its cause.
+
+        Timeline
+                    from      CPU  limit  running  launches/min  limit
+          overload  10:00:00  15%    75%      3.0           3.0  =======================
+                    10:01:00  15%    75%      3.0           0.0  =======================
+
+        Likely contributors
+          Unknown. The log has no calm period to compare with.
+
+        Accounts that suffered
+          None found.
+
+      """
+  })
 }
 
 test "a missing day is reported as a hole, and the episode before it is marked" with scenarios {

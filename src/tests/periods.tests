@@ -1,9 +1,10 @@
 // `--from` and `--to` pick among the episodes of the whole log.
 import server/scenarios
 import /src/main { output_of, with_tool }
-import /src/span { minute, second }
+import /src/span { hour, minute, second }
 import ./support/host { on_host, run_on_host }
-import ./support/records { log_of, request }
+import ./support/records { first_days, log_of, request, starts_every }
+import ./support/week { two_core_flood }
 
 test "a period keeps the episodes that overlap it, with their numbers" with scenarios {
   with_tool(() => {
@@ -76,6 +77,29 @@ test "a period is marked if it's open, or reaches an end of the log or a hole" w
   with_tool(() => {
     printed = output_of("report --cores 2 {options}", input).lines()[2]
     expect printed.starts_with("Period:     ") and printed.ends_with(line)
+  })
+}
+
+test "a period that reaches a hole's tail is marked, though its overloaded time isn't"
+    with scenarios {
+  starts = starts_every(10 * minute, first_days(1)).filter(from => from / hour is not 12..=15)
+  blog = starts.map(from => request("blog", from + 7 * minute))
+  input = log_of(blog + two_core_flood("video", 6 * hour))
+  with_tool(() => {
+    expect output_of("accounts --cores 2 {between("06:05:00", "11:47:03")}", input) == """
+      Log:        122 processes of 2 accounts, exiting from 2027-01-01 00:07:02 to 2027-01-01 23:57:02 UTC
+      Server:     2 cores, memory not watched; overloaded at 90%
+      Period:     from 2027-01-01 06:05:00 until 2027-01-01 11:47:03 [INCOMPLETE]
+      Incomplete: after 2027-01-01 23:47:02 (the last 10m), as running processes aren't recorded yet
+      Incomplete: 2027-01-01 11:47:02 to 2027-01-01 16:07:02, as nothing exited for 4h 10m
+      Episodes:   1
+      Overloaded: 0:05:00, of which 0:00:24 is charged to nobody
+
+      account  charged  named  routine  piled  suffered  slowed for     CPU
+      video    0:04:36      1        0      0         0     0:00:00  9m 12s
+      blog     0:00:00      0        0      0         0     0:00:00      1s
+
+      """
   })
 }
 

@@ -84,6 +84,13 @@ test "a site has suffered at half as long again, and not at 1.4 times as long" w
   with_tool(() => { expect sufferers(records) == ["shop 5 4.5s 3s 1.5x"] })
 }
 
+test "usually is the whole command's median, though the flood doubled only its largest requests"
+    with scenarios {
+  records = mixed_site(mix_of(five_sizes), in_the_flood: slowed_to(20, mix_of([5000; 5])))
+  night = records.filter(request => (request.start - flooded).abs() < 6 * hour)
+  with_tool(() => { expect sufferers(night) == ["shop 5 10s 3s 3.3x"] })
+}
+
 test "a site whose requests merely had more to do hasn't suffered" with scenarios {
   records = mixed_site(mix_of(five_sizes), in_the_flood: mix_of([5000; 5]))
   with_tool(() => { expect sufferers(records) == [] })

@@ -1,9 +1,9 @@
 // `accounts` sums up the episodes, for everyone or for one customer.
-import server/scenarios { CommandResult }
+import server/scenarios { CommandResult, run_command }
 import /src/main { output_of, with_tool }
-import /src/span { minute, second }
+import /src/span { hour, minute, second }
 import ./support/host { on_host, run_on_host }
-import ./support/records { Record, log_of }
+import ./support/records { Record, log_of, mib, request }
 
 test "accounts sums up the whole log" with scenarios {
   with_tool(() => {
@@ -115,6 +115,35 @@ test "a customer's row is shown even if it's all zero" with scenarios {
       wiki     0:00:00      0        0      0         0     0:00:00   0s
 
       """
+  })
+}
+
+test "a customer is told three of its equal commands by name, and a misspelled one is refused"
+    with scenarios {
+  blog = List.filled_by(72, i => request("blog", (10 * i + 7) * minute))
+  backup = Record("backup", 6 * hour, 10 * minute, 8 * minute, 20 * mib, "tar")
+  photos = ["zip", "exif", "resize", "curl"].map(command => {
+    Record { ..backup, account: "photos", cpu: 165 * second, command }
+  })
+
+  input = log_of(blog + [backup] + photos)
+  with_tool(() => {
+    expect output_of("accounts --cores 2 --account photos --exempt backup", input) == """
+      Log:        77 processes of 3 accounts, exiting from 2027-01-01 00:07:02 to 2027-01-01 11:57:02 UTC
+      Server:     2 cores, memory not watched; overloaded at 90%
+      Incomplete: after 2027-01-01 11:47:02 (the last 10m), as running processes aren't recorded yet
+      Episodes:   1
+      Overloaded: 0:10:00, of which 0:04:30 is charged to nobody
+
+      account  charged  named  routine  piled  suffered  slowed for  CPU
+      photos   0:05:30      1        0      0         0     0:00:00  11m
+
+      episode  from                    time  incomplete  role   piled  charged  slower  commands
+            1  2027-01-01 06:00:00  0:10:00  no          named  no     0:05:30       -  curl 25%, exif 25%, resize 25%
+
+      """
+    expect run_command("accounts --cores 2 --account fotos", input)
+      == CommandResult { exit_code: 2, stderr: "swamped: the log has no account named fotos\n" }
   })
 }
 
