@@ -2,7 +2,8 @@
 // its own launches.
 import ./account { Account }
 import ./calm { Calm, are_near_in_the_day, window_at, window_length, window_span }
-import ./habits { Demand, demand_in }
+import ./demand { Demand }
+import ./habits { demand_in }
 import ./process { Process, Resource }
 import ./span { Span, day, hour, minute, second }
 
@@ -63,14 +64,14 @@ pub fn usual_with(
       .map(other => window_at(other.start()))
       .chunks_by(window => window)
       .filter(same => same.size >= count and same[0] != own)
-    return habits.percentile(peers.map(same => demand_in(account, same[0])), 75)
+    return Demand.percentile(peers.map(same => demand_in(account, same[0])), 75)
   }
 
   none
 }
 
 fn could_be_same_job(run: Process, other: Process, resource: Resource) -> Bool {
-  2 * Demand.of([other]).on(resource) >= Demand.of([run]).on(resource)
+  2 * other.size().on(resource) >= run.size().on(resource)
 }
 
 // How often a launch would be on a beat by luck, going by the hour around the run.

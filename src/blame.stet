@@ -15,8 +15,9 @@ import ./calm {
   window_of, window_span,
 }
 import ./daytime { Norm }
+import ./demand { Amount, Demand }
 import ./extra { has_same_launches, is_extra, stands_out }
-import ./habits { Amount, Demand, Habits, amount_in, demand_in, requested, with_leeway }
+import ./habits { Habits, amount_in, demand_in, requested, with_leeway }
 import ./moves { OtherDay, Today }
 import ./outsized { Outsized, Sizes, is_largest_usual }
 import ./overloads { Overload }
@@ -403,7 +404,7 @@ fn usual_rest(account: Account, calm: Calm, span: Span, window: Int) -> Demand {
     Demand.of(launched).beyond(Demand.of(running_among(launched, moved)))
   })
 
-  habits.percentile(missed, 25) else Demand {}
+  Demand.percentile(missed, 25) else Demand {}
 }
 
 // Judges a surge again, in case its heaviest process is a job that keeps a beat of its own.

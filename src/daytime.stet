@@ -1,10 +1,11 @@
 // Keeps what an account does only at other times of day from excusing its work at this one.
 import ./account { Account }
 import ./calm {
-  Calm, Rhythm, daily, day_offsets, near_rhythms, near_windows, rhythms, steady, window_at,
-  window_length, window_span,
+  Calm, Rhythm, daily, day_offsets, near_rhythms, near_windows, rhythms, steady, window_length,
+  window_span,
 }
-import ./habits { Amount, Demand, Habits, spell, with_leeway }
+import ./demand { Amount, Demand }
+import ./habits { Habits, spell, with_leeway }
 import ./process { Process, Resource }
 
 // It takes six calm hours on other days to show what an account does around a time of day.
@@ -12,8 +13,9 @@ const least_sample = 2 * near_windows
 
 // What an account's time of day means for judging one of its windows.
 pub data Norm {
-  is_quiet: Bool,    // Whether to compare it only with the windows near its time of day.
-  one_more: Amount,  // The ordinary process that it may have on top of what's usual, or nothing.
+  is_quiet: Bool,  // Whether to compare it only with the windows near its time of day.
+  // The ordinary process that it may have on top of what's usual, or nothing.
+  one_more: Amount,
 }
 
 // `running` has the processes that ran during the overload, in order of launch.
@@ -92,7 +94,7 @@ fn largest_up_to(limit: Amount, account: Account, resource: Resource, windows: [
   var largest: Amount = 0
   for window in windows {
     for process in account.launched_in(window_span(window)) {
-      largest = max(largest, Demand.of([process]).on(resource))
+      largest = max(largest, process.size().on(resource))
       if largest >= limit { return limit }
     }
   }

@@ -5,7 +5,8 @@ import ./buildup { Stage }
 import ./calm { Calm, window_at }
 import ./coverage { Coverage }
 import ./delays { Delay }
-import ./habits { Amount, Habits }
+import ./demand { Amount }
+import ./habits { Habits }
 import ./outsized { Sizes }
 import ./overloads { Overload }
 import ./pileups { Pileup }

@@ -4,101 +4,15 @@ part proofs/habits
 import ./account { Account }
 import ./calm { Calm, Rhythm, window_at, window_of, window_span }
 import ./delays { UsualTimes }
+import ./demand { Amount, Demand }
 import ./pace { Pace }
 import ./process { Process, Resource }
 import ./ranks
 import ./span { hour }
 import ./tally { BusyWindows }
 
-// What some processes asked of the server. How long they lasted plays no part in it.
-pub data Demand { launches: Amount = 0, cpu: Amount = 0, memory: Amount = 0 }
-pub type Amount = i128 where it >= 0
-
 // A fifth more than usual isn't yet extra.
 pub fn with_leeway(amount: Amount) -> Amount { amount * 6 / 5 }
-
-pub fn Demand.of(processes: [Process]) -> Demand {
-  claim result.launches == processes.size
-  claim result.cpu == processes.sum(process => process.cpu)
-  claim result.memory == processes.sum(process => process.memory)
-  claim every resource: Resource {
-    result.on(resource) == processes.sum(process => process.request(resource))
-  }
-
-  Demand {
-    launches: processes.size,
-    cpu: processes.sum(process => i128(process.cpu)),
-    memory: processes.sum(process => i128(process.memory)),
-  }
-}
-
-pub fn Demand.only(resource: Resource, amount: Amount) -> Demand {
-  match resource {
-    :cpu => Demand { cpu: amount }
-    :memory => Demand { memory: amount }
-    :processes => Demand { launches: amount }
-  }
-}
-
-pub fn Demand.on(self, resource: Resource) -> Amount {
-  match resource {
-    :cpu => @cpu
-    :memory => @memory
-    :processes => @launches
-  }
-}
-
-// These work on each measure separately.
-pub fn Demand.plus(self, other: Demand) -> Demand { @combined(other, (a, b) => a + b) }
-
-pub fn Demand.beyond(self, other: Demand) -> Demand { @combined(other, (a, b) => a - min(a, b)) }
-
-pub fn Demand.distance(self, other: Demand) -> Demand { @beyond(other).plus(other.beyond(self)) }
-
-pub fn Demand.at_least(self, other: Demand) -> Demand { @combined(other, (a, b) => max(a, b)) }
-
-pub fn Demand.at_most(self, other: Demand) -> Demand { @combined(other, (a, b) => min(a, b)) }
-
-pub fn Demand.scaled(self, times: Amount, parts: Amount) -> Demand {
-  @combined(self, (amount, _) => amount * times / parts)
-}
-
-fn Demand.combined(self, other: Demand, combine: fn(Amount, Amount) -> Amount) -> Demand {
-  Demand {
-    launches: combine(@launches, other.launches),
-    cpu: combine(@cpu, other.cpu),
-    memory: combine(@memory, other.memory),
-  }
-}
-
-// Takes the same percentile of each measure separately.
-pub fn percentile(demands: [Demand], percent: Int) -> Demand? {
-  claim (result is none) == demands.is_empty()
-  claim if result is some(found) {
-    every resource: Resource {
-      is_percentile(found.on(resource), demands, resource, percent)
-    }
-  }
-
-  Demand {
-    launches: try percentile_of(demands, :processes, percent),
-    cpu: try percentile_of(demands, :cpu, percent),
-    memory: try percentile_of(demands, :memory, percent),
-  }
-}
-
-fn percentile_of(demands: [Demand], resource: Resource, percent: Int) -> Amount? {
-  claim (result is none) == demands.is_empty()
-  claim if result is some(found) { is_percentile(found, demands, resource, percent) }
-
-  ranks.percentile(demands.map(demand => demand.on(resource)), percent)
-}
-
-spec fn is_percentile(found: Int, demands: [Demand], resource: Resource, percent: Int) -> Bool {
-  demands.any(demand => demand.on(resource) == found)
-    and 100 * demands.count(demand => demand.on(resource) <= found) >= percent * demands.size
-    and 100 * demands.count(demand => demand.on(resource) < found) < percent * demands.size
-}
 
 // How often an account launches things is judged over this long.
 pub const spell = 3 * hour
@@ -148,7 +62,7 @@ fn by_window(processes: [Process]) -> Map<Int, Demand> {
     }
 
     edit total = launched.get_or_insert(window_at(process.start()), Demand {})
-    total = total.plus(Demand { launches: 1, cpu: process.cpu, memory: process.memory })
+    total = total.plus(process.size())
   }
 
   launched
@@ -202,29 +116,23 @@ pub fn Habits.learn(account: Account, calm: Calm) -> Habits {
 
 // The largest size that the account launched in each third of the log, however long it lasted.
 fn steady_size(account: Account, calm: Calm) -> Demand {
-  percentile(calm.thirds.map(third => largest_of(account.launched_in(third))), 1) else Demand {}
-}
-
-// The most that any one of the processes asked for, on each measure separately.
-pub fn largest_of(processes: [Process]) -> Demand {
-  var most = Demand {}
-  for process in processes { most = most.at_least(Demand.of([process])) }
-  most
+  Demand.percentile(calm.thirds.map(third => Demand.largest_of(account.launched_in(third))), 1)
+    else Demand {}
 }
 
 // The most that the account launched in a spell in each third of the log, however long it lasted.
 fn steady_spell(account: Account, calm: Calm) -> Demand {
   busiest = calm.thirds.map(third => busiest_spell(account.launched_in(third.widened(spell / 2))))
-  percentile(busiest, 1) else Demand {}
+  Demand.percentile(busiest, 1) else Demand {}
 }
 
 // The processes are in order of launch.
 fn busiest_spell(processes: [Process]) -> Demand {
   var most = Demand {}, recent = Demand {}, oldest = 0
   for process in processes {
-    recent = recent.plus(Demand.of([process]))
+    recent = recent.plus(process.size())
     while processes[oldest].start() <= process.start() - spell {
-      recent = recent.beyond(Demand.of([processes[oldest]]))
+      recent = recent.beyond(processes[oldest].size())
       oldest += 1
     }
 
@@ -239,7 +147,7 @@ fn median_size(batches: [[Process]]) -> Demand {
   cpu = ranks.median(cpus) else return Demand {}
   memories = batches.flat_map(batch => batch.map(process => Int(process.memory)))
   memory = ranks.median(memories) else return Demand {}
-  Demand { launches: 1, cpu, memory }
+  Demand.one_launch(cpu, memory)
 }
 
 // What the account usually launches in a window like this one, or none if there's no calm window
@@ -282,7 +190,7 @@ pub spec fn Habits.covers(self, amount: Int, resource: Resource, windows: [Int])
 
 // What the account launches at this time on most other days, calm or not.
 pub fn Habits.routine(self, calm: Calm, window: Int) -> Demand? {
-  percentile(@launched_in(calm.on_other_days(window)), 50)
+  Demand.percentile(@launched_in(calm.on_other_days(window)), 50)
 }
 
 fn Habits.upper_quartile(self, windows: [Int]) -> Demand? {
@@ -296,7 +204,7 @@ fn Habits.upper_quartile(self, windows: [Int]) -> Demand? {
   }
 
   demands = @launched_in(windows)
-  found = try percentile(demands, 75)
+  found = try Demand.percentile(demands, 75)
   prove every resource: Resource {
     every amount: Amount {
       (amount >= found.on(resource)) == @covers(amount, resource, windows)

@@ -1,5 +1,5 @@
 // One account's part in each episode. A customer may see it, so it holds nothing of another's.
-import ./habits { Demand }
+import ./demand { Demand }
 import ./ledger
 import ./process { Process, Resource }
 import ./selection { Excerpt }
@@ -76,7 +76,7 @@ fn largest_commands(launched: [Process], resource: Resource, names: [Text]) -> L
     }
 
     if names[process.command].is_empty() { continue }
-    by_command.get_or_insert(process.command, 0) += Demand.of([process]).on(resource)
+    by_command.get_or_insert(process.command, 0) += process.size().on(resource)
   }
 
   var amounts = by_command.map((command, amount) => (command, amount))

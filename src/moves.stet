@@ -6,7 +6,8 @@ part proofs/moves
 
 import ./account { Account }
 import ./calm { Calm, window_at, window_length, window_of, window_span }
-import ./habits { Demand, Habits, amount_in, requested, with_leeway }
+import ./demand { Demand }
+import ./habits { Habits, amount_in, requested, with_leeway }
 import ./pairing { Pairing, Role, Run, longest_move }
 import ./process { Process, Resource }
 import ./span { Span, day }

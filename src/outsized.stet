@@ -3,7 +3,8 @@
 import ./account { Account }
 import ./beat
 import ./calm { Calm, day_offsets, window_at, window_of }
-import ./habits { Demand, Habits, with_leeway }
+import ./demand { Demand }
+import ./habits { Habits, with_leeway }
 import ./moves { Today }
 import ./piles { Jobs }
 import ./process { Kibibytes, Process }

@@ -1,6 +1,6 @@
 // Pairs an account's runs with those that it had on another day, one for one, by size and by time.
 import ./calm { window_at, window_span }
-import ./habits { Demand }
+import ./demand { Demand }
 import ./process { CpuTime, Kibibytes }
 import ./span { Span, hour, minute }
 
@@ -16,7 +16,7 @@ pub type Role =
 // A usual run's start is moved by whole days, to compare with today's.
 pub data Run { role: Role, start: Int, cpu: CpuTime, memory: Kibibytes }
 
-pub fn Run.size(self) -> Demand { Demand { launches: 1, cpu: @cpu, memory: @memory } }
+pub fn Run.size(self) -> Demand { Demand.one_launch(@cpu, @memory) }
 
 // How much bigger than another a run may be, in percent, and still be tried as its partner.
 // Runs that are alike are paired first, so that a job finds itself and not its neighbor.

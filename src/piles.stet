@@ -4,8 +4,9 @@ part proofs/piles
 
 import ./account { Account }
 import ./calm { Calm, day_offsets, week_offsets, window_at, window_length, window_of }
+import ./demand { Amount, Demand }
 import ./excess { Rush, are_precedents, has_history, is_compared, is_larger, is_part_of }
-import ./habits { Amount, Demand, with_leeway }
+import ./habits { with_leeway }
 import ./pairing { longest_move }
 import ./process { Process, Resource, rate_of }
 import ./ranks
@@ -104,7 +105,9 @@ fn largest_twice(in_order: [Process]) -> Demand? {
     }
   }
 
-  var largest = Demand {}, in_earlier_windows = Demand {}, runner_up = Demand {}
+  var largest = Demand {}
+  var in_earlier_windows = Demand {}
+  var runner_up = Demand {}
   for at, process in in_order {
     invariant every a in in_order[..at] {
       covers_either(largest, a, a)
@@ -125,7 +128,7 @@ fn largest_twice(in_order: [Process]) -> Demand? {
       in_earlier_windows = largest
     }
 
-    size = Demand { launches: 1, cpu: process.cpu, memory: process.memory }
+    size = process.size()
     runner_up = runner_up.at_least(size.at_most(in_earlier_windows))
     largest = largest.at_least(size)
   }
@@ -160,7 +163,7 @@ pub fn Jobs.pile(
 
     // A command with no history may be an old job under a new name.
     usual = @by_command.get(command) else @overall
-    larger = runs.filter(run => size_of(run, resource) > with_leeway(usual.on(resource)))
+    larger = runs.filter(run => run.size().on(resource) > with_leeway(usual.on(resource)))
     lasting = runs.filter(run => run.duration > window_length)
     prove runs == running.filter(process => process.command == command)
     prove if @is_of(account, calm) {
@@ -210,7 +213,7 @@ fn Stack.as_grown(self, account: Account, calm: Calm, usual: Demand) -> Pile? {
     processes: @runs,
     usual: usual.scaled(@runs.size, 1),
     extra_load: @runs.sum(run => {
-      F64(run.usage(@resource, @overload)) * (1.0 - allowed / F64(size_of(run, @resource)))
+      F64(run.usage(@resource, @overload)) * (1.0 - allowed / F64(run.size().on(@resource)))
     }),
     is_routine: routine_days * 2 > days.size,
   }
@@ -353,7 +356,7 @@ fn Stack.since(
   // The sample is short enough for some other days to hold all of it.
   newest = runs.max_by(run => run.start()) else panic("it has runs")
   end = min(newest.start() + 1, first + history.round_down(day).clamp(day, 7 * day))
-  size = ranks.median(runs.map(run => size_of(run, resource))) else panic("it has runs")
+  size = ranks.median(runs.map(run => run.size().on(resource))) else panic("it has runs")
   prove 2 * runs.count(run => run.request(resource) < size) < runs.size
   Stack { resource, overload, runs, gap, size, sample: Span { from: first, to: end } }
 }
@@ -372,12 +375,6 @@ fn end_of_likeness(values: [F64]) -> Int {
   values.find_last_where(value => median / 2.0 <= value <= median * 2.0).map(at => at + 1) else 0
 }
 
-fn size_of(process: Process, resource: Resource) -> Amount {
-  claim result == process.request(resource)
-
-  Demand { launches: 1, cpu: process.cpu, memory: process.memory }.on(resource)
-}
-
 // Whether its command had runs as large when the log began. A job that always runs into trouble has
 // no harmless run to show its size by.
 fn Stack.is_as_old_as_the_log(self, account: Account, calm: Calm) -> Bool {
@@ -392,7 +389,7 @@ fn Stack.is_as_old_as_the_log(self, account: Account, calm: Calm) -> Bool {
 }
 
 fn Stack.is_as_large(self, process: Process) -> Bool {
-  with_leeway(size_of(process, @resource)) >= @size
+  with_leeway(process.size().on(@resource)) >= @size
 }
 
 // How many runs of its median size or so the sample has.

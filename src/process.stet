@@ -1,4 +1,5 @@
 // One finished process, and how its usage is spread over the time that it ran.
+import ./demand { Demand }
 import ./span { Span, day, millisecond }
 
 // These limits are far beyond any real record. They keep the arithmetic exact.
@@ -21,6 +22,8 @@ pub data Process {
 pub fn Process.start(self) -> Int { @exit - @duration }
 
 pub fn Process.span(self) -> Span { Span { from: @start(), to: @exit } }
+
+pub fn Process.size(self) -> Demand { Demand.one_launch(@cpu, @memory) }
 
 // Many processes are recorded with no CPU time at all, so each counts as at least a millisecond.
 pub fn Process.work(self) -> Int { max(@cpu, millisecond) }

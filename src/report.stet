@@ -2,8 +2,8 @@
 import ./blame { Surge }
 import ./buildup { Stage }
 import ./coverage { Coverage }
+import ./demand { Demand }
 import ./episode { Contributor, Episode, PiledJob }
-import ./habits { Demand }
 import ./log { ProcessLog }
 import ./period { Period }
 import ./process { Resource }

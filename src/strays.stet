@@ -1,5 +1,5 @@
 // Keeps a little other work from making a routine job look new.
-import ./habits { Demand }
+import ./demand { Demand }
 import ./process { Process, Resource }
 import ./span { Span }
 
@@ -11,6 +11,7 @@ pub fn load_beyond(routine: i128, processes: [Process], resource: Resource, span
   heaviest = processes.map(process => process.usage(resource, span)).max() else 0
   strays = processes.filter(process => 100 * process.usage(resource, span) < heaviest)
   if Demand.of(processes).beyond(Demand.of(strays)).on(resource) > routine { return none }
+
   F64(strays.sum(process => process.usage(resource, span)))
 }
 

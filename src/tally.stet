@@ -4,7 +4,8 @@
 // another. On a busy site that would add up to an excuse for a real burst.
 import ./account { Account }
 import ./calm { Calm, window_at, window_span }
-import ./habits { Demand, requested }
+import ./demand { Demand }
+import ./habits { requested }
 import ./pairing { longest_move }
 import ./process { Process, Resource }
 import ./span { Span }
@@ -27,9 +28,9 @@ fn by_class(processes: [Process]) -> List<(Class, Demand)> {
   for process in processes {
     class = class_of(process)
     if edit totals.first_where(total => total.0 == class) is some(total) {
-      total.1 = total.1.plus(Demand.of([process]))
+      total.1 = total.1.plus(process.size())
     } else {
-      totals.push((class, Demand.of([process])))
+      totals.push((class, process.size()))
     }
   }
 
@@ -160,7 +161,7 @@ fn noise_in(windows: [BothDays], calm: Calm) -> Demand {
 
   var differences = sample.map(both => both.now.distance(both.then))
   differences.grow_to(least_sample, Demand {})
-  habits.percentile(differences, 50) else panic("it has been filled up")
+  Demand.percentile(differences, 50) else panic("it has been filled up")
 }
 
 fn BothDays.differs(self, noise: Demand, all_noise: Demand) -> Bool {

@@ -1,6 +1,8 @@
 // Why a percentile of the windows' demands covers that part of the windows.
 part of habits
 
+import ../demand
+
 proof fn compare_counts(
   habits: Habits,
   windows: [Int],
