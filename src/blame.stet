@@ -17,7 +17,8 @@ import ./calm {
 import ./daytime { Norm }
 import ./demand { Amount, Demand }
 import ./extra { has_same_launches, is_extra, stands_out }
-import ./habits { Habits, amount_in, demand_in, requested, with_leeway }
+import ./habits { Habits, amount_in, demand_in, requested }
+import ./leeway { with_leeway }
 import ./moves { OtherDay, Today }
 import ./outsized { Outsized, Sizes, is_largest_usual }
 import ./overloads { Overload }

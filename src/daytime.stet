@@ -5,7 +5,8 @@ import ./calm {
   window_span,
 }
 import ./demand { Amount, Demand }
-import ./habits { Habits, spell, with_leeway }
+import ./habits { Habits, spell }
+import ./leeway { with_leeway }
 import ./process { Process, Resource }
 
 // It takes six calm hours on other days to show what an account does around a time of day.

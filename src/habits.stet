@@ -11,9 +11,6 @@ import ./ranks
 import ./span { hour }
 import ./tally { BusyWindows }
 
-// A fifth more than usual isn't yet extra.
-pub fn with_leeway(amount: Amount) -> Amount { amount * 6 / 5 }
-
 // How often an account launches things is judged over this long.
 pub const spell = 3 * hour
 

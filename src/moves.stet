@@ -7,7 +7,8 @@ part proofs/moves
 import ./account { Account }
 import ./calm { Calm, window_at, window_length, window_of, window_span }
 import ./demand { Demand }
-import ./habits { Habits, amount_in, requested, with_leeway }
+import ./habits { Habits, amount_in, requested }
+import ./leeway { with_leeway }
 import ./pairing { Pairing, Role, Run, longest_move }
 import ./process { Process, Resource }
 import ./span { Span, day }

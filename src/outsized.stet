@@ -4,7 +4,8 @@ import ./account { Account }
 import ./beat
 import ./calm { Calm, day_offsets, window_at, window_of }
 import ./demand { Demand }
-import ./habits { Habits, with_leeway }
+import ./habits { Habits }
+import ./leeway { fifths_beyond_leeway, with_leeway }
 import ./moves { Today }
 import ./piles { Jobs }
 import ./process { Kibibytes, Process }
@@ -165,7 +166,7 @@ fn Sizes.is_routine(self, found: Outsized, calm: Calm, span: Span, least: F64) -
 // What they held during the span beyond the largest usual size and a fifth.
 pub fn Outsized.extra_load(self, span: Span) -> F64 {
   fifths = @processes.sum(process => {
-    (5 * process.memory - 6 * @largest_usual) * process.usage(:processes, span)
+    fifths_beyond_leeway(process.memory, @largest_usual) * process.usage(:processes, span)
   })
 
   F64(fifths) / 5.0

@@ -6,7 +6,7 @@ import ./account { Account }
 import ./calm { Calm, day_offsets, week_offsets, window_at, window_length, window_of }
 import ./demand { Amount, Demand }
 import ./excess { Rush, are_precedents, has_history, is_compared, is_larger, is_part_of }
-import ./habits { with_leeway }
+import ./leeway { float_with_leeway, with_leeway }
 import ./pairing { longest_move }
 import ./process { Process, Resource, rate_of }
 import ./ranks
@@ -261,7 +261,7 @@ fn Stack.as_multiplied(self, account: Account, calm: Calm) -> Pile? {
   Pile {
     processes: @runs,
     usual: Demand.of(@runs).scaled(usual, count),
-    extra_load: load * (1.0 - 1.2 * F64(usual) / F64(count)),
+    extra_load: load * (1.0 - float_with_leeway(F64(usual)) / F64(count)),
     is_routine: false,
   }
 }

@@ -1,6 +1,7 @@
 // Finds the load that an account had before an overload too, and would have had anyway.
 import ./account { Account }
 import ./calm { Calm, window_length, window_span }
+import ./leeway { float_with_leeway }
 import ./process { Resource, rate_of }
 import ./server { Server }
 import ./span { Span, day, hour }
@@ -30,7 +31,7 @@ pub fn is_restart(
     process.duration >= day and process.exit <= min(around.to, overload.from)
   })
 
-  load <= 1.2 * rate_of(stopped, resource) * F64(overload.length())
+  load <= float_with_leeway(rate_of(stopped, resource)) * F64(overload.length())
 }
 
 // The load that the account would have had in the overload anyway, at its average over the calm of

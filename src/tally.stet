@@ -6,6 +6,7 @@ import ./account { Account }
 import ./calm { Calm, window_at, window_span }
 import ./demand { Demand }
 import ./habits { requested }
+import ./leeway { with_leeway }
 import ./pairing { longest_move }
 import ./process { Process, Resource }
 import ./span { Span }
@@ -166,8 +167,8 @@ fn noise_in(windows: [BothDays], calm: Calm) -> Demand {
 
 fn BothDays.differs(self, noise: Demand, all_noise: Demand) -> Bool {
   Resource.all.any(resource => {
-    fifth = @now.at_most(@then).on(resource) / 5
     by_chance = max(beyond_chance * noise.on(resource), all_noise.on(resource))
-    @now.distance(@then).on(resource) > max(fifth, by_chance)
+    (smaller, larger) = (@now.at_most(@then).on(resource), @now.at_least(@then).on(resource))
+    larger > with_leeway(smaller) and larger - smaller > by_chance
   })
 }
