@@ -1,7 +1,7 @@
 // An account's processes, which can be looked up by when they started or when they were running.
 part proofs/account
 
-import ./process { Process, Resource }
+import ./process { Process, Resource, usage_of }
 import ./span { Span, hour }
 
 // Processes that last longer than this are listed apart, so that finding what was running at some
@@ -36,10 +36,24 @@ pub fn Account.new(name: Str, take processes: List<Process>) -> Account {
 pub fn Account.launched_in(self, span: Span) -> [Process] {
   claim result == @processes.filter(process => span.from <= process.start() < span.to)
 
-  first = @processes.partition_point(process => process.start() < span.from)
-  rest = @processes[first..]
+  launched_among(@processes, span)
+}
+
+// The same for any processes that are in order of launch.
+pub fn launched_among(in_order: [Process], span: Span) -> [Process] {
+  claim if is_in_order(in_order) {
+    result == in_order.filter(process => span.from <= process.start() < span.to)
+  }
+
+  first = in_order.partition_point(process => process.start() < span.from)
+  rest = in_order[first..]
   count = rest.partition_point(process => process.start() < span.to)
-  proof only_stretch(@processes, first, first + count, process => span.has(process.start()))
+  prove if is_in_order(in_order) {
+    rest[..count] == in_order.filter(process => span.has(process.start()))
+  } by {
+    only_stretch(in_order, first, first + count, process => span.has(process.start()))
+  }
+
   rest[..count]
 }
 
@@ -63,5 +77,5 @@ pub fn Account.running_in(self, span: Span) -> List<Process> {
 }
 
 pub fn Account.usage(self, resource: Resource, span: Span) -> i128 {
-  @running_in(span).sum(process => process.usage(resource, span))
+  usage_of(@running_in(span), resource, span)
 }

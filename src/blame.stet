@@ -24,7 +24,7 @@ import ./outsized { Outsized, Sizes, is_largest_usual }
 import ./overloads { Overload }
 import ./pace { Pace }
 import ./piles { Pile }
-import ./process { Process, Resource }
+import ./process { Process, Resource, load_of }
 import ./ranks
 import ./server { Server }
 import ./span { Span }
@@ -607,8 +607,4 @@ fn allowance(usual: Demand, typical: Amount, launches: i128, resource: Resource)
 
 fn extra_load(surges: [Surge], resource: Resource, span: Span) -> F64 {
   surges.sum(surge => surge.extra_fraction() * load_of(surge.processes, resource, span))
-}
-
-fn load_of(processes: [Process], resource: Resource, span: Span) -> F64 {
-  F64(processes.sum(process => process.usage(resource, span)))
 }

@@ -1,5 +1,5 @@
 // Keeps what an account does only at other times of day from excusing its work at this one.
-import ./account { Account }
+import ./account { Account, launched_among }
 import ./calm {
   Calm, Rhythm, daily, day_offsets, near_rhythms, near_windows, rhythms, steady, window_length,
   window_span,
@@ -8,6 +8,7 @@ import ./demand { Amount, Demand }
 import ./habits { Habits, spell }
 import ./leeway { with_leeway }
 import ./process { Process, Resource }
+import ./span { Span }
 
 // It takes six calm hours on other days to show what an account does around a time of day.
 const least_sample = 2 * near_windows
@@ -41,7 +42,8 @@ pub fn Norm.at(
   // One more in window after window would add up, so there's none once the account has doubled its
   // busiest spell. A lower limit would catch launches that merely bunch up by chance.
   middle = window_span(window).from + window_length / 2
-  recent = Demand.of(started_between(running, middle - spell / 2, middle + spell / 2))
+  this_spell = Span { from: middle, to: middle }.widened(spell / 2)
+  recent = Demand.of(launched_among(running, this_spell))
   has_room = recent.on(resource) <= 2 * busiest + with_leeway(typical)
   Norm { is_quiet, one_more: if has_room { typical } else { 0 } }
 }
@@ -72,9 +74,8 @@ fn calm_around(calm: Calm, window: Int, running: [Process]) -> List<List<Int>>? 
   other_days = day_offsets.map(offset => calm_near(calm, window + offset))
   if other_days.sum(windows => Int(windows.size)) < least_sample { return none }
 
-  today = calm_near(calm, window).filter(other => {
-    started_between(running, window_span(other).from, window_span(other).to).is_empty()
-  })
+  today = calm_near(calm, window)
+    .filter(other => { launched_among(running, window_span(other)).is_empty() })
 
   other_days + [today]
 }
@@ -83,11 +84,6 @@ fn calm_near(calm: Calm, window: Int) -> List<Int> {
   List
     .filled_by(2 * near_windows + 1, at => window - near_windows + at)
     .filter(other => calm.has(other))
-}
-
-fn started_between(in_order: [Process], from: Int, to: Int) -> [Process] {
-  first = in_order.partition_point(process => process.start() < from)
-  in_order[first..in_order.partition_point(process => process.start() < to)]
 }
 
 // The largest process that the account launched in these windows, or the limit if it reached that.

@@ -3,12 +3,13 @@
 import ./account { Account }
 import ./beat
 import ./calm { Calm, day_offsets, window_at, window_of }
-import ./demand { Demand }
+import ./demand { Amount, Demand }
 import ./habits { Habits }
+import ./harmless { harmless_runs, largest_twice }
 import ./leeway { fifths_beyond_leeway, with_leeway }
 import ./moves { Today }
 import ./piles { Jobs }
-import ./process { Kibibytes, Process }
+import ./process { Kibibytes, Process, load_of }
 import ./span { Span }
 import ./steady
 import ./strays
@@ -16,8 +17,8 @@ import ./strays
 // How large an account's processes usually are. `larger` is the account as it would be with only
 // the processes that are over `largest_usual`.
 pub type Sizes {
-  largest_usual: Kibibytes?,     // The largest that it launched in a window that looks calm.
-  largest_harmless: Kibibytes?,  // The largest of the larger ones that it runs without trouble.
+  largest_usual: Kibibytes?,  // The largest that it launched in a window that looks calm.
+  largest_harmless: Amount?,  // The largest of the larger ones that it runs without trouble.
   pub readonly larger: Account,
   larger_habits: Habits,
   pub readonly jobs: Jobs,
@@ -70,23 +71,17 @@ pub fn Sizes.learn(account: Account, calm: Calm) -> Sizes {
     account.name,
     account.processes.filter(process => largest is some(size) and process.memory > size),
   )
+
+  // A job's runs may all start in windows that others trouble, and it mustn't look new just because
+  // one of them hangs.
+  largest_harmless = largest_twice(harmless_runs(larger, calm))?.memory
   Sizes {
     largest_usual: largest,
-    largest_harmless: largest_harmless(larger, calm),
+    largest_harmless,
     larger_habits: Habits.learn(larger, calm),
     larger,
     jobs: Jobs.learn(account, calm),
   }
-}
-
-// The largest size that ran clear of any trouble, from two windows or more. A job's runs may all
-// start in windows that others trouble, and it mustn't look new just because one of them hangs.
-fn largest_harmless(account: Account, calm: Calm) -> Kibibytes? {
-  harmless = account.processes.filter(process => calm.is_untroubled(process.span()))
-  by_window = harmless
-    .chunks_by(process => window_at(process.start()))
-    .filter_map(batch => batch.map(process => process.memory).max())
-  by_window.sorted().reversed().get(1)
 }
 
 // `least` is the smallest load that the account could be named for.
@@ -117,7 +112,7 @@ fn Sizes.spared_windows(
   var windows = Set<Int>()
   for batch in processes.chunks_by(process => window_at(process.start())) {
     window = window_at(batch[0].start())
-    load = F64(batch.sum(process => process.usage(:memory, span)))
+    load = load_of(batch, :memory, span)
     if steady.is_long_standing(calm, span, window)
         or steady.is_restart(account, :memory, span, window, load)
         or @is_on_beat(batch, calm) {

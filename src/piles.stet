@@ -3,12 +3,13 @@
 part proofs/piles
 
 import ./account { Account }
-import ./calm { Calm, day_offsets, week_offsets, window_at, window_length, window_of }
+import ./calm { Calm, day_offsets, week_offsets, window_at, window_length }
 import ./demand { Amount, Demand }
 import ./excess { Rush, are_precedents, has_history, is_compared, is_larger, is_part_of }
+import ./harmless { are_apart, covers_either, harmless_runs, largest_twice }
 import ./leeway { float_with_leeway, with_leeway }
 import ./pairing { longest_move }
-import ./process { Process, Resource, rate_of }
+import ./process { Process, Resource, load_of, rate_of }
 import ./ranks
 import ./span { Span, day, hour }
 import ./steady
@@ -74,7 +75,7 @@ pub fn Jobs.learn(account: Account, calm: Calm) -> Jobs {
     }
   }
 
-  harmless = account.processes.filter(process => calm.is_untroubled(process.span()))
+  harmless = harmless_runs(account, calm)
   if not lingering.is_empty() {
     for command, runs in harmless.group_by(process => process.command) {
       invariant every listed, size in by_command {
@@ -89,51 +90,6 @@ pub fn Jobs.learn(account: Account, calm: Calm) -> Jobs {
   }
 
   Jobs { by_command, overall: largest_twice(harmless) else Demand {} }
-}
-
-// The largest size that these processes reach in two windows or more.
-fn largest_twice(in_order: [Process]) -> Demand? {
-  claim (result is not none) == any a in in_order {
-    any b in in_order { are_apart(a, b) }
-  }
-
-  claim if result is some(size) {
-    every a in in_order {
-      every b in in_order {
-        if are_apart(a, b) { covers_either(size, a, b) }
-      }
-    }
-  }
-
-  var largest = Demand {}
-  var in_earlier_windows = Demand {}
-  var runner_up = Demand {}
-  for at, process in in_order {
-    invariant every a in in_order[..at] {
-      covers_either(largest, a, a)
-        and if are_apart(a, in_order[at - 1]) {
-          covers_either(in_earlier_windows, a, a)
-        } else {
-          true
-        }
-    }
-
-    invariant every a in in_order[..at] {
-      every b in in_order[..at] {
-        if are_apart(a, b) { covers_either(runner_up, a, b) }
-      }
-    }
-
-    if at > 0 and window_at(process.start()) != window_at(in_order[at - 1].start()) {
-      in_earlier_windows = largest
-    }
-
-    size = process.size()
-    runner_up = runner_up.at_least(size.at_most(in_earlier_windows))
-    largest = largest.at_least(size)
-  }
-
-  if runner_up.launches > 0 { runner_up } else { none }
 }
 
 // All of the account's runs that piled up with extra work. `running` has the processes that ran
@@ -257,7 +213,7 @@ fn Stack.as_multiplied(self, account: Account, calm: Calm) -> Pile? {
 
   proof beats_each_day(self, account, calm, days)
   usual = try ranks.percentile(days.map(other => @count_in(account, other)), 75)
-  load = F64(@runs.sum(run => run.usage(@resource, @overload)))
+  load = load_of(@runs, @resource, @overload)
   Pile {
     processes: @runs,
     usual: Demand.of(@runs).scaled(usual, count),
@@ -325,7 +281,7 @@ fn Stack.among(
   }
 
   added = batches[skipped..].filter(batch => {
-    load = F64(batch.sum(run => run.usage(resource, overload)))
+    load = load_of(batch, resource, overload)
     not steady.is_restart(account, resource, overload, window_at(batch[0].start()), load)
   })
 

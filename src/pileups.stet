@@ -1,7 +1,8 @@
 // Recognizes scheduled jobs that start again while their earlier runs are unfinished. The log has
 // no schedules, and perhaps no commands, so a job shows itself only by the beat of its launches.
+import ./account { launched_among }
 import ./process { Process }
-import ./span { hour, minute, second }
+import ./span { Span, hour, minute, second }
 
 const periods: List<Int> = [10, 15, 20, 30, 45].map(n => n * second)
   + List.filled_by(59, n => (n + 1) * minute)
@@ -130,9 +131,7 @@ fn measure(job: [Run], processes: [Process], command: Size, period: Int) -> Pile
 // The longest process of this command that started on the beat after the job's runs.
 fn run_after(job: [Run], processes: [Process], command: Size, period: Int) -> Process? {
   due = job[job.size - 1].start + period
-  first = processes.partition_point(process => process.start() < due - tolerance(period))
-  end = processes.partition_point(process => process.start() <= due + tolerance(period))
-  processes[first..end]
+  launched_among(processes, Span { from: due, to: due + 1 }.widened(tolerance(period)))
     .filter(process => process.command == command)
     .max_by(process => process.exit)
 }

@@ -96,6 +96,16 @@ pub fn Process.usage(self, resource: Resource, span: Span) -> i128 {
   @used_by(resource, span.to) - @used_by(resource, span.from)
 }
 
+// What the processes used within a span.
+pub fn usage_of(processes: [Process], resource: Resource, span: Span) -> i128 {
+  processes.sum(process => process.usage(resource, span))
+}
+
+// The same as a float, for working out shares.
+pub fn load_of(processes: [Process], resource: Resource, span: Span) -> F64 {
+  F64(usage_of(processes, resource, span))
+}
+
 // What the processes use in a microsecond when they're all running.
 pub fn rate_of(processes: [Process], resource: Resource) -> F64 {
   processes.sum(process => F64(process.usage(resource, process.span())) / F64(process.duration))

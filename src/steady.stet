@@ -2,7 +2,7 @@
 import ./account { Account }
 import ./calm { Calm, window_length, window_span }
 import ./leeway { float_with_leeway }
-import ./process { Resource, rate_of }
+import ./process { Resource, rate_of, usage_of }
 import ./server { Server }
 import ./span { Span, day, hour }
 
@@ -51,9 +51,7 @@ pub fn standing_load(
     all_day = average_load(account, calm, resource, nearby) else continue
     at_this_time = average_load(account, calm, resource, overload.shifted(shift).within(nearby))
       else average_load(account, calm, resource, overload.widened(3 * hour).within(nearby))
-    still_running = average_over(calm, nearby, stretch => {
-      running.sum(process => process.usage(resource, stretch))
-    })
+    still_running = average_over(calm, nearby, stretch => usage_of(running, resource, stretch))
 
     own = max(at_this_time else 0.0, still_running else 0.0)
     is_busier_at_other_times = server.share(resource, all_day - own, 1) >= least_difference

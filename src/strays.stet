@@ -1,6 +1,6 @@
 // Keeps a little other work from making a routine job look new.
 import ./demand { Demand }
-import ./process { Process, Resource }
+import ./process { Process, Resource, load_of }
 import ./span { Span }
 
 // The load of one window's processes that didn't fit in what's routine, if those are just strays,
@@ -12,7 +12,7 @@ pub fn load_beyond(routine: i128, processes: [Process], resource: Resource, span
   strays = processes.filter(process => 100 * process.usage(resource, span) < heaviest)
   if Demand.of(processes).beyond(Demand.of(strays)).on(resource) > routine { return none }
 
-  F64(strays.sum(process => process.usage(resource, span)))
+  load_of(strays, resource, span)
 }
 
 // Whether the new part of an account's extra load is the smaller one, and under the `least` that it

@@ -84,13 +84,6 @@ spec fn covers(size: Demand, command: Size?, all: [Process], calm: Calm) -> Bool
   }
 }
 
-// Whether it's at least the smaller of the two, on each measure.
-spec fn covers_either(size: Demand, a: Process, b: Process) -> Bool {
-  size.launches >= 1 and size.cpu >= min(a.cpu, b.cpu) and size.memory >= min(a.memory, b.memory)
-}
-
-spec fn are_apart(a: Process, b: Process) -> Bool { window_of(a.start()) != window_of(b.start()) }
-
 proof fn shows_usual_size(
   size: Demand,
   command: Size,
