@@ -4,6 +4,7 @@ import ./coverage { Coverage }
 import ./span { Span, are_in_order, day, hour, minute, overlaps_any, second }
 
 pub const window_length = 10 * minute
+pub const windows_per_day = day / window_length
 
 // Scheduled jobs start on the minute. Windows start on the half minute, so that a job that's a
 // little early or late stays in the same one.
@@ -30,12 +31,14 @@ pub fn window_span(window: Int) -> Span {
 pub data Rhythm { period: Length, reach: Length, stays_near: Bool = false }
 pub type Length = Int where it > 0
 
-// How many windows three hours have.
-pub const near_windows = 18
+// How far to either side of a time of day is still near it. Usual work may move by this much, and
+// work that's further away excuses nothing.
+pub const near_time = 3 * hour
+pub const near_windows = near_time / window_length
 
-// Whether two windows are within three hours of the same time of day. A day has 144.
+// Whether two windows are near the same time of day.
 pub fn are_near_in_the_day(window: Int, other: Int) -> Bool {
-  (other - window + near_windows).floor_mod(144) <= 2 * near_windows
+  (other - window + near_windows).floor_mod(windows_per_day) <= 2 * near_windows
 }
 
 // The windows that are in step with this one, up to so many beats before and after it.

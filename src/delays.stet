@@ -33,6 +33,8 @@ pub type UsualTimes {
 // The median time that some processes took, and the time that they usually take.
 pub data Delay { processes: Size, duration: Int, usual_duration: Int }
 
+pub fn Delay.slowdown(self) -> F64 { F64(@duration) / F64(@usual_duration) }
+
 // How long one process took, and how long it usually would.
 data Compared { command: Size, time: Int, usual: Int }
 

@@ -22,10 +22,7 @@ pub data Contributor {
   percent: Amount,  // Its share, as the report prints it and as it's charged.
 }
 
-// How long its processes typically took during the overload, and in calm times.
-pub data Victim { account: Size, processes: Size, duration: Int, usual_duration: Int }
-
-pub fn Victim.slowdown(self) -> F64 { F64(@duration) / F64(@usual_duration) }
+pub data Victim { account: Size, delay: Delay }
 
 pub data PiledJob { account: Size, pileup: Pileup }
 
@@ -219,12 +216,11 @@ fn find_victims(
   var victims = List<Victim>()
   for at, account in accounts {
     if contributors.any(named => named.account == at) { continue }
-    Delay { processes, duration, usual_duration } =
-      habits[at].usual_times.delay(account, calm, span) else continue
-    victims.push(Victim { account: at, processes, duration, usual_duration })
+    delay = habits[at].usual_times.delay(account, calm, span) else continue
+    victims.push(Victim { account: at, delay })
   }
 
-  victims.sort_by(victim => -victim.slowdown())
+  victims.sort_by(victim => -victim.delay.slowdown())
   victims
 }
 

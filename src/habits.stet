@@ -2,7 +2,7 @@
 part proofs/habits
 
 import ./account { Account }
-import ./calm { Calm, Rhythm, window_at, window_of, window_span }
+import ./calm { Calm, Rhythm, window_at, window_of, window_span, windows_per_day }
 import ./delays { UsualTimes }
 import ./demand { Amount, Demand }
 import ./pace { Pace }
@@ -99,7 +99,10 @@ pub fn Habits.learn(account: Account, calm: Calm) -> Habits {
 
   launched = by_window(account.processes)
   busy = in_calm.map(batch => window_at(batch[0].start()))
-  repeated = busy.count(window => launched.has(window - 144) or launched.has(window + 144))
+  repeated = busy.count(window => {
+    launched.has(window - windows_per_day) or launched.has(window + windows_per_day)
+  })
+
   Habits {
     repeats_daily: 2 * repeated > busy.size,
     launched,

@@ -54,7 +54,7 @@ pub fn Entry.of(excerpt: Excerpt, account: Size, is_exempt: Bool, command_names:
     entry.commands = largest_commands(contribution.launched(), contribution.resource, command_names)
   } else if episode.victims.first_where(victim => victim.account == account) is some(victim) {
     entry.role = :suffered
-    entry.slowdown = victim.slowdown()
+    entry.slowdown = victim.delay.slowdown()
   } else if not entry.is_piled {
     return none
   }

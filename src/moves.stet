@@ -5,18 +5,18 @@
 part proofs/moves
 
 import ./account { Account }
-import ./calm { Calm, window_at, window_length, window_of, window_span }
+import ./calm { Calm, near_time, window_at, window_length, window_of, window_span }
 import ./demand { Demand }
 import ./habits { Habits, amount_in, requested }
 import ./leeway { with_leeway }
-import ./pairing { Pairing, Role, Run, longest_move }
+import ./pairing { Pairing, Role, Run }
 import ./process { Process, Resource }
 import ./span { Span, day }
 import ./tally { Tally }
 
 // How far from the suspects runs are paired. One that's out of a suspect's reach still matters, as
 // it may take the usual run that a nearer one needs, or leave it free.
-const margin = 4 * longest_move
+const margin = 4 * near_time
 
 // What another day would have launched in each suspect window, had its runs started when today's
 // did.
@@ -91,7 +91,7 @@ pub fn Today.compare(
   }
 
   spans = @suspect_windows.map(window => window_span(window + offset))
-  if not spans.any(span => is_logged(account, calm, span.widened(longest_move))) { return none }
+  if not spans.any(span => is_logged(account, calm, span.widened(near_time))) { return none }
 
   pairing = Pairing(@changed_runs(account, habits, calm, offset), @period)
   moves = moves_in(pairing)

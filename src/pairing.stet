@@ -1,11 +1,8 @@
 // Pairs an account's runs with those that it had on another day, one for one, by size and by time.
-import ./calm { window_at, window_span }
+import ./calm { near_time, window_at, window_span }
 import ./demand { Demand }
 import ./process { CpuTime, Kibibytes }
 import ./span { Span, hour, minute }
-
-// How much earlier or later than on other days usual work may start.
-pub const longest_move = 3 * hour
 
 pub type Role =
   | usual         // It's from the other day. The rest are today's.
@@ -47,7 +44,7 @@ pub fn Pairing.new(take runs: List<Run>, period: Span) -> Pairing {
 
   runs.sort_by_int(run => run.start)
   var pairing = Pairing { partners: List.filled(runs.size, none), runs }
-  inner = Span { from: period.from + longest_move, to: period.to - longest_move }
+  inner = Span { from: period.from + near_time, to: period.to - near_time }
   for kind in pairing.kinds(alike[0], :judged_later) {
     pairing.pair_within(kind, :bystander, same_window)
     pairing.pair_within(kind, :judged_later, same_window)
@@ -110,13 +107,13 @@ fn Pairing.pair(edit self, kind: [Size], role: Role) {
   // A bystander takes the nearest usual run, and the earlier in a near tie. Otherwise a job that
   // runs every few hours could skip a beat in the pairing, and leave a run spare or one short.
   if role is :bystander {
-    for reach in reach_step..=longest_move by reach_step {
+    for reach in reach_step..=near_time by reach_step {
       if not @can_pair(kind, role) { return }
       @pair_within(kind, role, start => Span { from: start - reach, to: start })
       @pair_within(kind, role, start => around(start, reach))
     }
   } else {
-    @pair_within(kind, role, start => around(start, longest_move))
+    @pair_within(kind, role, start => around(start, near_time))
   }
 }
 
@@ -134,7 +131,7 @@ fn Pairing.make_room(edit self, kind: [Size], role: Role, inner: Span) {
   paired = kind.filter(at => @runs[at].role is not :usual and @partners[at] is not none)
   waiting = (left_out + paired).sorted()
   usual = (spare + paired.filter_map(at => @partners[at])).sorted()
-  pairs = @sweep(waiting, usual, start => around(start, longest_move))
+  pairs = @sweep(waiting, usual, start => around(start, near_time))
   if pairs.size == waiting.size { @link_all(pairs) }
 }
 
@@ -174,7 +171,7 @@ fn Pairing.link_all(edit self, pairs: [(Size, Size)]) {
 fn Pairing.link(edit self, at: Size, usual: Size) {
   require at < @runs.size and usual < @runs.size
   require @runs[at].role is not :usual and @runs[usual].role is :usual
-  require (@runs[at].start - @runs[usual].start).abs() <= longest_move
+  require (@runs[at].start - @runs[usual].start).abs() <= near_time
 
   if @partners[at] is some(other) { @partners[other] = none }
   if @partners[usual] is some(other) { @partners[other] = none }

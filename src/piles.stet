@@ -3,12 +3,11 @@
 part proofs/piles
 
 import ./account { Account }
-import ./calm { Calm, day_offsets, week_offsets, window_at, window_length }
+import ./calm { Calm, day_offsets, near_time, week_offsets, window_at, window_length }
 import ./demand { Amount, Demand }
 import ./excess { Rush, are_precedents, has_history, is_compared, is_larger, is_part_of }
 import ./harmless { are_apart, covers_either, harmless_runs, largest_twice }
 import ./leeway { float_with_leeway, with_leeway }
-import ./pairing { longest_move }
 import ./process { Process, Resource, load_of, rate_of }
 import ./ranks
 import ./span { Span, day, hour }
@@ -162,7 +161,7 @@ fn Stack.as_grown(self, account: Account, calm: Calm, usual: Demand) -> Pile? {
   allowed = F64(with_leeway(usual.on(@resource)))
   days = @other_days(calm, day_offsets)
   routine_days = days.count(other => {
-    @count() <= with_leeway(@count_in(account, other.widened(longest_move)))
+    @count() <= with_leeway(@count_in(account, other.widened(near_time)))
   })
 
   Pile {
@@ -207,7 +206,7 @@ fn Stack.as_multiplied(self, account: Account, calm: Calm) -> Pile? {
 
   count = @count()
   days = @other_days(calm, day_offsets + week_offsets)
-  if days.any(other => count <= 2 * @count_in(account, other.widened(longest_move)) + 1) {
+  if days.any(other => count <= 2 * @count_in(account, other.widened(near_time)) + 1) {
     return none
   }
 

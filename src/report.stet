@@ -199,10 +199,10 @@ fn victims(log: ProcessLog, episode: Episode) -> Text {
   for victim in episode.victims {
     rows.push([
       log.accounts[victim.account].name,
-      victim.processes.with_commas(),
-      show.duration(victim.duration),
-      show.duration(victim.usual_duration),
-      show.slowdown(victim.slowdown()),
+      victim.delay.processes.with_commas(),
+      show.duration(victim.delay.duration),
+      show.duration(victim.delay.usual_duration),
+      show.slowdown(victim.delay.slowdown()),
     ])
   }
 

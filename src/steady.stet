@@ -1,10 +1,10 @@
 // Finds the load that an account had before an overload too, and would have had anyway.
 import ./account { Account }
-import ./calm { Calm, window_length, window_span }
+import ./calm { Calm, near_time, window_length, window_span }
 import ./leeway { float_with_leeway }
 import ./process { Resource, rate_of, usage_of }
 import ./server { Server }
-import ./span { Span, day, hour }
+import ./span { Span, day }
 
 // The share of the server by which a day's average has to differ from the load at one time of day.
 const least_difference = 0.01
@@ -50,7 +50,7 @@ pub fn standing_load(
   for (nearby, shift) in [(before, -day), (after, day)] {
     all_day = average_load(account, calm, resource, nearby) else continue
     at_this_time = average_load(account, calm, resource, overload.shifted(shift).within(nearby))
-      else average_load(account, calm, resource, overload.widened(3 * hour).within(nearby))
+      else average_load(account, calm, resource, overload.widened(near_time).within(nearby))
     still_running = average_over(calm, nearby, stretch => usage_of(running, resource, stretch))
 
     own = max(at_this_time else 0.0, still_running else 0.0)

@@ -3,11 +3,10 @@
 // Traffic comes at random, so some of it always seems to be missing from one window and extra in
 // another. On a busy site that would add up to an excuse for a real burst.
 import ./account { Account }
-import ./calm { Calm, window_at, window_span }
+import ./calm { Calm, near_time, window_at, window_span }
 import ./demand { Demand }
 import ./habits { requested }
 import ./leeway { with_leeway }
-import ./pairing { longest_move }
 import ./process { Process, Resource }
 import ./span { Span }
 
@@ -148,8 +147,8 @@ fn in_classes(account: Account, window: Int, classes: Set<Class>) -> List<Proces
 }
 
 fn is_round_the_clock(windows: [BothDays], period: Span) -> Bool {
-  windows.any(both => both.window < window_at(period.from + longest_move))
-    and windows.any(both => both.window >= window_at(period.to - longest_move))
+  windows.any(both => both.window < window_at(period.from + near_time))
+    and windows.any(both => both.window >= window_at(period.to - near_time))
 }
 
 // The median difference between the days, over the untroubled windows that both have launches in.

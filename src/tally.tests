@@ -1,3 +1,4 @@
+import ./calm { windows_per_day }
 import ./coverage { Coverage }
 import ./span { day, hour, minute, second }
 import ./tests/support/simulation
@@ -17,7 +18,7 @@ fn changed_between(processes: [Process]) -> List<List<Process>> {
   account = Account.new("ann", processes)
   calm = Calm.new([account], Coverage { first_exit: 0, last_exit: 3 * day, tail: minute }, [])
   period = Span { from: day, to: 2 * day }
-  days = [0, 144].map(offset => Tally(account, BusyWindows(account), period, offset))
+  days = [0, windows_per_day].map(offset => Tally(account, BusyWindows(account), period, offset))
   days.map(tally => tally.changed(account, days[0].changes_from(days[1], calm)))
 }
 
@@ -38,6 +39,6 @@ test "adding up the busy windows ahead of time doesn't change a tally" (seed: u1
   period = Span { from: day, to: 2 * day }
   busy = BusyWindows(account)
   expect not busy.totals.is_empty()
-  expect Tally(account, busy, period, 144)
-    == Tally(account, BusyWindows { totals: Map() }, period, 144)
+  expect Tally(account, busy, period, windows_per_day)
+    == Tally(account, BusyWindows { totals: Map() }, period, windows_per_day)
 }

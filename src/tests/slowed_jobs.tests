@@ -81,8 +81,9 @@ test "an account suffers just if its job took longer than it usually does, and b
 
   found = analyze_week(records + [burst("video", now + 5 * minute, 92)], has_commands)
   usual = nightly.minutes * minute
-  expect found.episodes[0].victims.map(victim => (victim.duration, victim.usual_duration))
-    == if slowdown == 1 { [] } else { [(slowdown * usual, usual)] }
+  expect found.episodes[0].victims.map(
+    victim => (victim.delay.duration, victim.delay.usual_duration)
+  ) == if slowdown == 1 { [] } else { [(slowdown * usual, usual)] }
 }
 
 test "a job has suffered though it was as slow in a couple of its few calm runs" {

@@ -1,7 +1,7 @@
 // A site has suffered just if its requests took half as long again, whatever their sizes are.
 import random
 import server/scenarios
-import /src/episode { Victim }
+import /src/delays { Delay }
 import /src/main { output_of, with_tool }
 import /src/server { Server }
 import /src/span { day, hour, millisecond, minute, second }
@@ -114,11 +114,11 @@ test "a backup that takes its usual time doesn't hide the site's slowed requests
 }
 
 // What's said of `shop` on a server that's too large for its own requests to matter.
-fn victim_among(gap: Int, has_commands: Bool, requests_from: fn(Int) -> List<Record>) -> Victim? {
+fn delay_among(gap: Int, has_commands: Bool, requests_from: fn(Int) -> List<Record>) -> Delay? {
   encoder = Record("video", flooded, 10 * minute, 1000 * minute, 1)
   found = analyze(site(gap, requests_from) + [encoder], Server { cores: 100 }, has_commands)
   expect found.blamed() == [["video"]]
-  found.episodes[0].victims.get(0)
+  found.episodes[0].victims.get(0)?.delay
 }
 
 // One of the requests that a site serves every ten minutes. Its CPU time is in hundredths of a
@@ -153,11 +153,11 @@ test "a site suffers just if its usual mix takes half as long again, whatever th
   })
 
   tenths = each(10, 14, 15, 20)
-  victim = victim_among(if is_at_once { 0 } else { 30 * second }, has_commands, from => {
+  delay = delay_among(if is_at_once { 0 } else { 30 * second }, has_commands, from => {
     slowed_to(if from == flooded { tenths } else { 10 }, mix)
   })
 
-  expect victim.map(found => (found.processes, found.duration))
+  expect delay.map(found => (found.processes, found.duration))
     == if tenths < 15 { none } else { (mix.size, median_time(mix) * tenths / 10) }
 }
 
@@ -177,13 +177,13 @@ test "any part of a site's mix suffers just if it takes half as long again, and 
 
   part = mix[..1 + min(caught.1.size, 4)]
   tenths = each(10, 14, 15, 20)
-  victim = victim_among(30 * second, has_commands, from => {
+  delay = delay_among(30 * second, has_commands, from => {
     if from == flooded { slowed_to(tenths, part) } else { copy mix }
   })
 
-  delay = median_time(part) * (tenths - 10) / 10
-  expect (victim is not none) == (tenths >= 15 and delay >= second / 10)
-  if victim is some(found) { expect found.slowdown() >= 1.5 }
+  added = median_time(part) * (tenths - 10) / 10
+  expect (delay is not none) == (tenths >= 15 and added >= second / 10)
+  if delay is some(found) { expect found.slowdown() >= 1.5 }
 }
 
 // How long a site's requests take: they wait, and then spend so many times their CPU time.
@@ -206,14 +206,14 @@ test "requests that all differ in size suffer at half as long again, and not for
 ) {
   (tenths, times_the_work) = each((10, 1), (14, 1), (15, 1), (10, 2), (10, 5))
   var rng = random.new(seed)
-  victim = victim_among(30 * second, has_commands: false, from => {
+  delay = delay_among(30 * second, has_commands: false, from => {
     is_flooded = from == flooded
     least_cpu = 20_000 * if is_flooded { times_the_work } else { 1 }
     runs = List.filled_by(9, _ => timing.request(edit rng, least_cpu))
     slowed_to(if is_flooded { tenths } else { 10 }, runs)
   })
 
-  expect (victim is not none) == (tenths == 15)
+  expect (delay is not none) == (tenths == 15)
 }
 
 type FewRequests = Int where 1 <= it <= 7
@@ -226,18 +226,18 @@ test "a flood that catches only a site's few slow requests, at their usual time,
 ) {
   (quick, slow) =
     (served.usual(waits.0 * second / 5), served.usual((waits.0 + waits.1) * second / 5))
-  victim = victim_among(30 * second, has_commands: true, from => {
+  delay = delay_among(30 * second, has_commands: true, from => {
     if from == flooded { slow.times(caught) } else { quick.times(3) + slow.times(2) }
   })
 
-  expect victim is none
+  expect delay is none
 }
 
 test "a site that has the odd slow request has suffered when all of them are that slow" {
   quick = Served { cpu: 20, doublings: 0, memory: 30, is_cgi: false }.usual(second)
-  victim = victim_among(30 * second, has_commands: true, from => {
+  delay = delay_among(30 * second, has_commands: true, from => {
     slowed_to(if (from - flooded) % (100 * minute) == 0 { 20 } else { 10 }, quick.times(5))
   })
 
-  expect victim?.slowdown() == 2.0
+  expect delay?.slowdown() == 2.0
 }
