@@ -1,7 +1,6 @@
 import ./coverage { Coverage }
 import ./overloads { Peak }
 import ./span { day, hour, minute, second }
-import ./demand
 
 const machine = Server { cores: 1, memory: 1000 }
 const trouble = Span { from: 6 * hour, to: 6 * hour + 20 * minute }

@@ -15,9 +15,8 @@ const least_sample = 2 * near_windows
 
 // What an account's time of day means for judging one of its windows.
 pub data Norm {
-  is_quiet: Bool,  // Whether to compare it only with the windows near its time of day.
-  // The ordinary process that it may have on top of what's usual, or nothing.
-  one_more: Amount,
+  is_quiet: Bool,    // Whether to compare it only with the windows near its time of day.
+  one_more: Amount,  // The ordinary process that it may have on top of what's usual, or nothing.
 }
 
 // `running` has the processes that ran during the overload, in order of launch.
@@ -74,8 +73,8 @@ fn calm_around(calm: Calm, window: Int, running: [Process]) -> List<List<Int>>? 
   other_days = day_offsets.map(offset => calm_near(calm, window + offset))
   if other_days.sum(windows => Int(windows.size)) < least_sample { return none }
 
-  today = calm_near(calm, window)
-    .filter(other => { launched_among(running, window_span(other)).is_empty() })
+  today =
+    calm_near(calm, window).filter(other => launched_among(running, window_span(other)).is_empty())
 
   other_days + [today]
 }

@@ -1,15 +1,15 @@
 // What processes ask of the server when they're launched. How long they last plays no part in it.
-import ./process
+import ./process { Process, Resource }
 import ./ranks
 
 pub data Demand { launches: Amount = 0, cpu: Amount = 0, memory: Amount = 0 }
 pub type Amount = i128 where it >= 0
 
-pub fn Demand.of(processes: [process.Process]) -> Demand {
+pub fn Demand.of(processes: [Process]) -> Demand {
   claim result.launches == processes.size
   claim result.cpu == processes.sum(process => process.cpu)
   claim result.memory == processes.sum(process => process.memory)
-  claim every resource: process.Resource {
+  claim every resource: Resource {
     result.on(resource) == processes.sum(process => process.request(resource))
   }
 
@@ -24,7 +24,7 @@ pub fn Demand.one_launch(cpu: Amount, memory: Amount) -> Demand {
   Demand { launches: 1, cpu, memory }
 }
 
-pub fn Demand.only(resource: process.Resource, amount: Amount) -> Demand {
+pub fn Demand.only(resource: Resource, amount: Amount) -> Demand {
   match resource {
     :cpu => Demand { cpu: amount }
     :memory => Demand { memory: amount }
@@ -32,7 +32,7 @@ pub fn Demand.only(resource: process.Resource, amount: Amount) -> Demand {
   }
 }
 
-pub fn Demand.on(self, resource: process.Resource) -> Amount {
+pub fn Demand.on(self, resource: Resource) -> Amount {
   match resource {
     :cpu => @cpu
     :memory => @memory
@@ -67,7 +67,7 @@ fn Demand.combined(self, other: Demand, combine: fn(Amount, Amount) -> Amount) -
 pub fn Demand.percentile(demands: [Demand], percent: Int) -> Demand? {
   claim (result is none) == demands.is_empty()
   claim if result is some(found) {
-    every resource: process.Resource {
+    every resource: Resource {
       is_percentile(found.on(resource), demands, resource, percent)
     }
   }
@@ -79,26 +79,21 @@ pub fn Demand.percentile(demands: [Demand], percent: Int) -> Demand? {
   }
 }
 
-fn percentile_of(demands: [Demand], resource: process.Resource, percent: Int) -> Amount? {
+fn percentile_of(demands: [Demand], resource: Resource, percent: Int) -> Amount? {
   claim (result is none) == demands.is_empty()
   claim if result is some(found) { is_percentile(found, demands, resource, percent) }
 
   ranks.percentile(demands.map(demand => demand.on(resource)), percent)
 }
 
-spec fn is_percentile(
-  found: Int,
-  demands: [Demand],
-  resource: process.Resource,
-  percent: Int,
-) -> Bool {
+spec fn is_percentile(found: Int, demands: [Demand], resource: Resource, percent: Int) -> Bool {
   demands.any(demand => demand.on(resource) == found)
     and 100 * demands.count(demand => demand.on(resource) <= found) >= percent * demands.size
     and 100 * demands.count(demand => demand.on(resource) < found) < percent * demands.size
 }
 
 // The most that any one of the processes asked for, on each measure separately.
-pub fn Demand.largest_of(processes: [process.Process]) -> Demand {
+pub fn Demand.largest_of(processes: [Process]) -> Demand {
   var most = Demand {}
   for process in processes { most = most.at_least(process.size()) }
   most

@@ -1,7 +1,6 @@
 import ./calm { rhythms }
 import ./coverage { Coverage }
 import ./span { Span, day, hour, minute, second }
-import ./demand
 
 const days = 15
 const whole_log = Coverage { first_exit: 0, last_exit: days * day, tail: 5 * minute }

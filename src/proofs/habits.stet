@@ -1,8 +1,6 @@
 // Why a percentile of the windows' demands covers that part of the windows.
 part of habits
 
-import ../demand
-
 proof fn compare_counts(
   habits: Habits,
   windows: [Int],

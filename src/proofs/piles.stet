@@ -1,8 +1,6 @@
 // Why a pile's runs are the account's own, and are set against the right days and sizes.
 part of piles
 
-import ../demand
-
 proof fn part_of_part(all: [Process], part: [Process], keep: fn(Process) -> Bool) {
   claim if part == all or is_part_of(part, all) { is_part_of(part.filter(keep), all) }
 
