@@ -20,11 +20,12 @@ import ./extra { has_same_launches, is_extra, stands_out }
 import ./habits { Habits, amount_in, demand_in, requested }
 import ./leeway { with_leeway }
 import ./moves { OtherDay, Today }
-import ./outsized { Outsized, Sizes, is_largest_usual }
+import ./outsized { Outsized, is_largest_usual }
 import ./overloads { Overload }
 import ./pace { Pace }
 import ./piles { Pile }
 import ./process { Process, Resource, load_of }
+import ./profile { Profile }
 import ./ranks
 import ./server { Server }
 import ./span { Span }
@@ -134,8 +135,7 @@ pub proof fn lasting_longer_is_not_blamed(
   overload: Overload,
 ) {
   require has_same_launches(quick.processes, slow.processes)
-  claim if judge(slow, Habits.learn(slow, calm), Sizes.learn(slow, calm), calm, server, overload)
-      is some(found) {
+  claim if judge(Profile.learn(slow, calm), server, overload) is some(found) {
     match found.evidence {
       :surges(surges) => surges.size > 0 and every surge in surges {
         is_extra(quick.processes, calm, found.resource, surge.window)
@@ -166,21 +166,14 @@ pub proof fn lasting_longer_is_not_blamed(
 }
 
 // Returns the account's contribution to whichever strained resource it added most to, if any.
-pub fn judge(
-  account: Account,
-  habits: Habits,
-  sizes: Sizes,
-  calm: Calm,
-  server: Server,
-  overload: Overload,
-) -> Contribution? {
-  claim if habits.is_of(account) and sizes.is_of(account, calm) and result is some(found) {
-    found.has_evidence(account, calm, overload.span)
+pub fn judge(profile: Profile, server: Server, overload: Overload) -> Contribution? {
+  claim if result is some(found) {
+    found.has_evidence(profile.account, profile.calm, overload.span)
   }
 
-  by_window = judge_windows(account, habits, calm, server, overload)
-  by_size = judge_sizes(account, habits, sizes, calm, server, overload)
-  by_pile = judge_piles(account, habits, sizes, calm, server, overload)
+  by_window = judge_windows(profile, server, overload)
+  by_size = judge_sizes(profile, server, overload)
+  by_pile = judge_piles(profile, server, overload)
   larger_of(larger_of(by_window, by_size), by_pile)
 }
 
@@ -190,19 +183,13 @@ fn larger_of(first: Contribution?, other: Contribution?) -> Contribution? {
 }
 
 // Judges each strained resource by the account's jobs that piled up slowly.
-fn judge_piles(
-  account: Account,
-  habits: Habits,
-  sizes: Sizes,
-  calm: Calm,
-  server: Server,
-  overload: Overload,
-) -> Contribution? {
+fn judge_piles(profile: Profile, server: Server, overload: Overload) -> Contribution? {
   require overload.span.from <= overload.span.to
-  claim if sizes.is_of(account, calm) and result is some(found) {
-    found.has_evidence(account, calm, overload.span)
+  claim if result is some(found) {
+    found.has_evidence(profile.account, profile.calm, overload.span)
   }
 
+  Profile { account, calm, jobs, pace, .. } = profile
   span = overload.span
   running = account.running_in(span)
   var largest: Contribution? = none
@@ -210,10 +197,10 @@ fn judge_piles(
     load = load_of(running, resource, span)
     if server.share(resource, load, span.length()) < least_share { continue }
 
-    pile = sizes.jobs.pile(account, calm, resource, span, running) else continue
+    pile = jobs.pile(account, calm, resource, span, running) else continue
     share = server.share(resource, pile.extra_load, span.length())
     if share >= (largest?.share else least_share)
-        and not is_modest_rise(habits, running, resource, pile.extra_load, load) {
+        and not is_modest_rise(pace, running, resource, pile.extra_load, load) {
       largest = Contribution { resource, share, evidence: :piled(pile) }
     }
   }
@@ -222,18 +209,12 @@ fn judge_piles(
 }
 
 // Judges the account's memory by its processes, one by one.
-fn judge_sizes(
-  account: Account,
-  habits: Habits,
-  sizes: Sizes,
-  calm: Calm,
-  server: Server,
-  overload: Overload,
-) -> Contribution? {
-  claim if sizes.is_of(account, calm) and result is some(found) {
-    found.has_evidence(account, calm, overload.span)
+fn judge_sizes(profile: Profile, server: Server, overload: Overload) -> Contribution? {
+  claim if result is some(found) {
+    found.has_evidence(profile.account, profile.calm, overload.span)
   }
 
+  Profile { account, calm, sizes, pace, .. } = profile
   if not overload.strained(server).has(:memory) { return none }
 
   span = overload.span
@@ -250,23 +231,18 @@ fn judge_sizes(
   load = load_of(running, :memory, span)
   extra = min(outsized_load, load - steady.standing_load(account, calm, server, :memory, span))
   share = server.share(:memory, extra, span.length())
-  if share < least_share or is_modest_rise(habits, running, :memory, extra, load) { return none }
+  if share < least_share or is_modest_rise(pace, running, :memory, extra, load) { return none }
 
   Contribution { resource: :memory, share, evidence: :outsized(found) }
 }
 
 // Judges each strained resource by what the account launched in each window.
-fn judge_windows(
-  account: Account,
-  habits: Habits,
-  calm: Calm,
-  server: Server,
-  overload: Overload,
-) -> Contribution? {
-  claim if habits.is_of(account) and result is some(found) {
-    found.has_evidence(account, calm, overload.span)
+fn judge_windows(profile: Profile, server: Server, overload: Overload) -> Contribution? {
+  claim if result is some(found) {
+    found.has_evidence(profile.account, profile.calm, overload.span)
   }
 
+  Profile { account, calm, habits, pace, .. } = profile
   span = overload.span
   running = account.running_in(span)
   var largest: Contribution? = none
@@ -286,7 +262,7 @@ fn judge_windows(
     extra = min(surge_load, load - steady.standing_load(account, calm, server, resource, span))
     share = server.share(resource, extra, span.length())
     if share >= (largest?.share else least_share)
-        and not is_modest_rise(habits, running, resource, extra, load) {
+        and not is_modest_rise(pace, running, resource, extra, load) {
       largest = Contribution { resource, share, evidence: :surges(surges) }
     }
   }
@@ -297,7 +273,7 @@ fn judge_windows(
 // A slowed account's processes pile up, so that a few launches that bunched by chance come to hold
 // much of the server. Their CPU time doesn't grow in that way.
 fn is_modest_rise(
-  habits: Habits,
+  pace: Pace?,
   running: [Process],
   resource: Resource,
   extra: F64,
@@ -305,7 +281,7 @@ fn is_modest_rise(
 ) -> Bool {
   resource is not :cpu
     and exceeds(least_rise * load, extra)
-    and habits.pace is some(usual)
+    and pace is some(usual)
     and Pace.of(running) is some(now)
     and now.is_slower_than(usual)
 }

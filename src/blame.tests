@@ -15,8 +15,7 @@ fn judge_first(
 ) -> Contribution? {
   calm = Calm.new(accounts, Coverage { first_exit: 0, last_exit, tail: 5 * minute }, [span])
   overload = Overload { span, buildup_start: span.from, peaks }
-  account = accounts[0]
-  judge(account, Habits.learn(account, calm), Sizes.learn(account, calm), calm, server, overload)
+  judge(Profile.learn(accounts[0], calm), server, overload)
 }
 
 fn run(start: Int, duration: Int, cpu: Int, memory: Int = 1) -> Process {

@@ -6,11 +6,10 @@ import ./calm { Calm, window_at }
 import ./coverage { Coverage }
 import ./delays { Delay }
 import ./demand { Amount }
-import ./habits { Habits }
-import ./outsized { Sizes }
 import ./overloads { Overload }
 import ./pileups { Pileup }
 import ./process { Process }
+import ./profile { Profile }
 import ./server { Server }
 import ./span { Span, are_in_order }
 import ./timeline { Timeline }
@@ -37,13 +36,13 @@ pub data Episode {
   stages: List<Stage>,
 }
 
-// What every episode is judged against. `habits` and `sizes` have an item for each account.
+// What every episode is judged against.
 data Background {
-  coverage: Coverage,
+  accounts: [Account],
+  timeline: read Timeline,
+  coverage: read Coverage,
   server: Server,
-  calm: Calm,
-  habits: List<Habits>,
-  sizes: List<Sizes>,
+  calm: read Calm,
 }
 
 pub fn find_all(
@@ -99,31 +98,21 @@ pub fn find_all(
 
   found = overloads.find(timeline, server)
   calm = Calm.new(accounts, coverage, found.map(overload => overload.with_buildup()))
-  habits = accounts.map(account => Habits.learn(account, calm))
-  sizes = accounts.map(account => Sizes.learn(account, calm))
-  background = Background { coverage, server, calm, habits, sizes }
-  episodes = found.map(overload => explain(accounts, timeline, background, overload))
+  background = Background { accounts, timeline, coverage, server, calm }
+  profiles = accounts.map(account => Profile.learn(account, calm))
+  episodes = found.map(overload => explain(background, profiles, overload))
 
   // The calm that the claim asks for is this one.
   prove episodes.map(episode => episode.overload.with_buildup())
     == found.map(overload => overload.with_buildup())
-  prove background.calm.is_of(
-    accounts,
-    coverage,
-    episodes.map(episode => episode.overload.with_buildup()),
-  )
+  prove calm.is_of(accounts, coverage, episodes.map(episode => episode.overload.with_buildup()))
   episodes
 }
 
-fn explain(
-  accounts: [Account],
-  timeline: Timeline,
-  background: Background,
-  overload: Overload,
-) -> Episode {
-  require background.habits.size == accounts.size, background.sizes.size == accounts.size
-  proved require every at, account in accounts {
-    background.habits[at].is_of(account) and background.sizes[at].is_of(account, background.calm)
+fn explain(background: Background, profiles: [Profile], overload: Overload) -> Episode {
+  proved require profiles.size == background.accounts.size
+  proved require every at, profile in profiles {
+    profile.is_of(background.accounts[at], background.calm)
   }
 
   claim result.overload.span == overload.span
@@ -132,28 +121,27 @@ fn explain(
   claim result.is_near_an_end == background.coverage.reaches_an_end(overload.span)
 
   claim every named in result.contributors {
-    named.has_evidence(accounts, background.calm, overload.span)
+    named.has_evidence(background.accounts, background.calm, overload.span)
   }
 
-  claim every named in result.contributors { named.cites_only_its_own(accounts) }
+  claim every named in result.contributors { named.cites_only_its_own(background.accounts) }
 
   claim every victim in result.victims {
     every named in result.contributors { named.account != victim.account }
   }
 
-  contributors = find_contributors(accounts, background, overload)
+  Background { accounts, timeline, coverage, server, calm } = background
+  contributors = find_contributors(profiles, server, overload)
   blamed = contributors.map(named => named.account)
   Episode {
     overload,
-    is_incomplete: background.coverage.is_incomplete(overload.span),
-    is_near_an_end: background.coverage.reaches_an_end(overload.span),
-    has_baseline: background.calm.has_baseline(window_at(overload.span.from)),
-    victims: find_victims(
-      accounts, background.habits, background.calm, contributors, overload.span,
-    ),
+    is_incomplete: coverage.is_incomplete(overload.span),
+    is_near_an_end: coverage.reaches_an_end(overload.span),
+    has_baseline: calm.has_baseline(window_at(overload.span.from)),
+    victims: find_victims(profiles, contributors, overload.span),
     contributors,
     piled_jobs: find_piled_jobs(accounts, overload.with_buildup()),
-    stages: buildup.stages(accounts, timeline, background.server, overload, blamed),
+    stages: buildup.stages(accounts, timeline, server, overload, blamed),
   }
 }
 
@@ -167,24 +155,15 @@ pub spec fn Contributor.cites_only_its_own(self, accounts: [Account]) -> Bool {
   }
 }
 
-fn find_contributors(
-  accounts: [Account],
-  background: Background,
-  overload: Overload,
-) -> List<Contributor> {
-  require background.habits.size == accounts.size, background.sizes.size == accounts.size
-  proved require every at, account in accounts {
-    background.habits[at].is_of(account) and background.sizes[at].is_of(account, background.calm)
+fn find_contributors(profiles: [Profile], server: Server, overload: Overload) -> List<Contributor> {
+  claim every named in result {
+    profiles.get(named.account) is some(profile)
+      and named.contribution.has_evidence(profile.account, profile.calm, overload.span)
   }
 
-  claim every named in result { named.has_evidence(accounts, background.calm, overload.span) }
-
   var contributors = List<Contributor>()
-  for at, account in accounts {
-    habits = background.habits[at]
-    sizes = background.sizes[at]
-    contribution = blame.judge(account, habits, sizes, background.calm, background.server, overload)
-      else continue
+  for at, profile in profiles {
+    contribution = blame.judge(profile, server, overload) else continue
     contributors.push(Contributor { account: at, contribution, percent: contribution.percent() })
   }
 
@@ -202,21 +181,15 @@ fn find_contributors(
   contributors
 }
 
-fn find_victims(
-  accounts: [Account],
-  habits: [Habits],
-  calm: Calm,
-  contributors: [Contributor],
-  span: Span,
-) -> List<Victim> {
+fn find_victims(profiles: [Profile], contributors: [Contributor], span: Span) -> List<Victim> {
   claim every victim in result {
     every named in contributors { named.account != victim.account }
   }
 
   var victims = List<Victim>()
-  for at, account in accounts {
+  for at, profile in profiles {
     if contributors.any(named => named.account == at) { continue }
-    delay = habits[at].usual_times.delay(account, calm, span) else continue
+    delay = profile.usual_times.delay(profile.account, profile.calm, span) else continue
     victims.push(Victim { account: at, delay })
   }
 

@@ -1,11 +1,9 @@
-// How an account usually behaves, going by the calm windows.
+// What an account usually launches, going by the calm windows.
 part proofs/habits
 
 import ./account { Account }
 import ./calm { Calm, Rhythm, window_at, window_of, window_span, windows_per_day }
-import ./delays { UsualTimes }
 import ./demand { Amount, Demand }
-import ./pace { Pace }
 import ./process { Process, Resource }
 import ./ranks
 import ./span { hour }
@@ -19,8 +17,6 @@ pub type Habits {
   pub readonly typical_process: Demand,  // Nothing, if calm times don't show one.
   pub readonly busiest_spell: Demand,  // The most that it's known to launch in a spell.
   pub readonly repeats_daily: Bool,  // Whether it mostly launches at the same times each day.
-  pub readonly pace: Pace?,
-  pub readonly usual_times: UsualTimes,
   pub readonly busy_windows: BusyWindows,
 }
 
@@ -79,26 +75,37 @@ pub spec fn amount_in(demands: Map<Int, Demand>, resource: Resource, window: Int
   if demands.get(window) is some(demand) { demand.on(resource) } else { 0 }
 }
 
-pub fn Habits.learn(account: Account, calm: Calm) -> Habits {
-  claim result.is_of(account)
+// What an account launched in calm windows.
+pub data CalmLaunches {
+  batches: List<[Process]>,   // One for each window in which it launched anything.
+  untroubled: List<Process>,  // Those of them that also ran clear of trouble.
+}
 
-  in_calm = account.processes
+pub fn CalmLaunches.of(account: Account, calm: Calm) -> CalmLaunches {
+  batches = account.processes
     .chunks_by(process => window_at(process.start()))
     .filter(batch => calm.has(window_at(batch[0].start())))
   untroubled =
-    in_calm.flat_map(batch => batch.filter(process => calm.is_untroubled(process.span())))
+    batches.flat_map(batch => batch.filter(process => calm.is_untroubled(process.span())))
+  CalmLaunches { batches, untroubled }
+}
+
+pub fn Habits.learn(account: Account, calm: Calm, launches: CalmLaunches) -> Habits {
+  claim result.is_of(account)
+
+  CalmLaunches { batches, untroubled } = launches
 
   // A process that ran into trouble may have caused it, so it can't vouch for itself. But a job
   // mustn't look new just because its runs hung, so they count if it has such runs all through the
   // log.
   var typical_process = median_size([untroubled])
-  if untroubled.size < in_calm.sum(batch => Int(batch.size)) {
+  if untroubled.size < batches.sum(batch => Int(batch.size)) {
     typical_process =
-      typical_process.at_least(median_size(in_calm).at_most(steady_size(account, calm)))
+      typical_process.at_least(median_size(batches).at_most(steady_size(account, calm)))
   }
 
   launched = by_window(account.processes)
-  busy = in_calm.map(batch => window_at(batch[0].start()))
+  busy = batches.map(batch => window_at(batch[0].start()))
   repeated = busy.count(window => {
     launched.has(window - windows_per_day) or launched.has(window + windows_per_day)
   })
@@ -108,8 +115,6 @@ pub fn Habits.learn(account: Account, calm: Calm) -> Habits {
     launched,
     typical_process,
     busiest_spell: busiest_spell(untroubled).at_least(steady_spell(account, calm)),
-    pace: Pace.of(untroubled),
-    usual_times: UsualTimes(untroubled),
     busy_windows: BusyWindows(account),
   }
 }

@@ -13,11 +13,15 @@ fn every_period(period: Int, offset: Int = 0) -> List<Process> {
   List.filled_by((days * day).ceil_div(period), i => launch(i * period + offset))
 }
 
+fn habits_of(account: Account, calm: Calm) -> Habits {
+  Habits.learn(account, calm, CalmLaunches.of(account, calm))
+}
+
 // Another account keeps the server in use throughout.
 fn usual_launches(processes: [Process], at: Int, troubles: [Span] = []) -> i128? {
   account = Account.new("ann", processes)
   calm = Calm.new([account, Account.new("bo", every_period(10 * minute))], whole_log, troubles)
-  Habits.learn(account, calm).usual(calm, rhythms, window_at(at))?.launches
+  habits_of(account, calm).usual(calm, rhythms, window_at(at))?.launches
 }
 
 test "a scheduled job is usual at its own time, and not at others" {
@@ -47,7 +51,7 @@ test "nothing is usual if there's no calm" {
 test "a gap in the log isn't taken for a time when the account was quiet" {
   account = Account.new("ann", every_period(minute).first_items(120))
   calm = Calm.new([account], whole_log, [])
-  habits = Habits.learn(account, calm)
+  habits = habits_of(account, calm)
   expect habits.usual(calm, rhythms, window_at(hour))
     == Demand { launches: 10, cpu: 10 * second, memory: 1000 }
   expect habits.typical_process == Demand { launches: 1, cpu: second, memory: 100 }

@@ -4,11 +4,10 @@ import ./account { Account }
 import ./beat
 import ./calm { Calm, day_offsets, window_at, window_of }
 import ./demand { Amount, Demand }
-import ./habits { Habits }
+import ./habits { CalmLaunches, Habits }
 import ./harmless { harmless_runs, largest_twice }
 import ./leeway { fifths_beyond_leeway, with_leeway }
 import ./moves { Today }
-import ./piles { Jobs }
 import ./process { Kibibytes, Process, load_of }
 import ./span { Span }
 import ./steady
@@ -21,7 +20,6 @@ pub type Sizes {
   largest_harmless: Amount?,  // The largest of the larger ones that it runs without trouble.
   pub readonly larger: Account,
   larger_habits: Habits,
-  pub readonly jobs: Jobs,
 }
 
 // An account's outsized processes that ran during an overload, in order of launch.
@@ -38,12 +36,7 @@ pub spec fn is_largest_usual(size: Int, processes: [Process], calm: Calm) -> Boo
 }
 
 pub spec fn Sizes.is_of(self, account: Account, calm: Calm) -> Bool {
-  @jobs.is_of(account, calm)
-    and if @largest_usual is some(size) {
-      is_largest_usual(size, account.processes, calm)
-    } else {
-      true
-    }
+  if @largest_usual is some(size) { is_largest_usual(size, account.processes, calm) } else { true }
 }
 
 // Whether each is the account's own, ran during the overload, and is over a fifth larger than any
@@ -78,9 +71,8 @@ pub fn Sizes.learn(account: Account, calm: Calm) -> Sizes {
   Sizes {
     largest_usual: largest,
     largest_harmless,
-    larger_habits: Habits.learn(larger, calm),
+    larger_habits: Habits.learn(larger, calm, CalmLaunches.of(larger, calm)),
     larger,
-    jobs: Jobs.learn(account, calm),
   }
 }
 
