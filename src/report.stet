@@ -1,5 +1,4 @@
 // Writes the report for people to read.
-import ./blame { Surge }
 import ./buildup { Stage }
 import ./coverage { Coverage }
 import ./demand { Demand }
@@ -11,6 +10,7 @@ import ./selection { Selection }
 import ./server { Server }
 import ./show
 import ./span { Span }
+import ./surges { Surge }
 
 pub fn summary(log: ProcessLog, coverage: Coverage, server: Server, selection: Selection) -> Text {
   processes = log.accounts.sum(account => Int(account.processes.size))

@@ -1,5 +1,5 @@
 // Why a surge that is beyond its allowance stands out from the calm windows.
-part of blame
+part of surges
 
 proof fn both_filters(all: [Process], launch: Span, window: Int, span: Span) {
   require every moment: Int { launch.has(moment) == (window_of(moment) == window) }

@@ -1,0 +1,157 @@
+// Judges an account's surges again by its other days. Usual work that moved into their windows
+// isn't extra, and what's left may be routine.
+import ./account { Account }
+import ./blame { least_share }
+import ./calm { Calm, day_offsets, week_offsets }
+import ./habits { Habits, amount_in }
+import ./leeway { with_leeway }
+import ./moves { OtherDay, Today }
+import ./process { Resource }
+import ./ranks
+import ./server { Server }
+import ./span { Span }
+import ./strays
+import ./surges { Surge, extra_load }
+
+// The part of its extra load that moved work has to explain. Less can be found by chance.
+const least_excuse = 0.05
+
+// Judges the surges again, allowing for the usual work that moved into their windows.
+pub fn excuse_moves(
+  account: Account,
+  habits: Habits,
+  calm: Calm,
+  server: Server,
+  resource: Resource,
+  span: Span,
+  surges: [Surge],
+) -> List<Surge> {
+  // Excusing moved work never makes a suspect of another window.
+  claim every surge in result {
+    any before in surges { before.is_same_work(surge) }
+  }
+
+  // Nor does it hide extra work. One other day gives all of the excuses, from what it really
+  // launched, and whatever is over a fifth more than its excuse is still there.
+  claim (every surge in surges { outlasts(surge, 0, result) }) or any other: OtherDay {
+    other.offset % 144 == 0
+      and 1 <= other.offset.abs() / 144 <= 35
+      and other.is_backed_by(account, calm, resource)
+      and every surge in surges {
+        outlasts(surge, amount_in(other.usual, resource, surge.window), result)
+      }
+  }
+
+  today = Today(account, habits, span, surges.map(surge => surge.window))
+  days = day_offsets.filter_map(offset => today.compare(account, habits, calm, resource, offset))
+  weeks = week_offsets.filter_map(offset => today.compare(account, habits, calm, resource, offset))
+
+  // All the surges are set against the same day, or one usual run could excuse a different run on
+  // each.
+  var left = copy surges
+  if best_excuse(surges, days, weeks, resource, span) is some(other) {
+    // This is the day that the claim asks for.
+    prove other.offset % 144 == 0 and 1 <= other.offset.abs() / 144 <= 35
+    prove other.is_backed_by(account, calm, resource)
+    left = after_moves(surges, other, resource)
+  }
+
+  load = extra_load(left, resource, span)
+  least = server.usage(resource, least_share, span.length())
+  routine_days = days.count(other => {
+    strays.is_slight(left.sum(surge => new_load(surge, other, resource, span)), load, least)
+  })
+
+  if routine_days * 2 > days.size { return as_routine(left) }
+
+  left
+}
+
+// Whether all of the surge's extra work beyond this excuse, and a fifth more, is among those that
+// are left.
+spec fn outlasts(surge: Surge, excuse: Int, left: [Surge]) -> Bool {
+  5 * surge.demand <= 6 * excuse or any after in left {
+    surge.is_same_work(after)
+      and (after.allowed <= surge.allowed or 5 * after.allowed <= 6 * excuse)
+  }
+}
+
+// The day to excuse the surges by, if any helps enough. As for what's usual, it's the upper
+// quartile, in whichever rhythm helps the account most.
+fn best_excuse(
+  surges: [Surge],
+  days: [OtherDay],
+  weeks: [OtherDay],
+  resource: Resource,
+  span: Span,
+) -> OtherDay? {
+  claim if result is some(best) {
+    (any other in days { identical(other, best) }) or any other in weeks { identical(other, best) }
+  }
+
+  var best: OtherDay? = none
+  var load_to_beat = extra_load(surges, resource, span) * (1.0 - least_excuse)
+  for rhythm in [days, weeks] {
+    (other, load) = upper_quartile(surges, rhythm, resource, span) else continue
+    if load < load_to_beat {
+      best = other
+      load_to_beat = load
+    }
+  }
+
+  best
+}
+
+// Of the days that show what's usual, the one at the upper quartile of relief, and the load it
+// leaves.
+fn upper_quartile(
+  surges: [Surge],
+  days: [OtherDay],
+  resource: Resource,
+  span: Span,
+) -> (OtherDay, F64)? {
+  claim if result is some((found, _)) {
+    any other in days { identical(other, found) }
+  }
+
+  var outcomes = List<(Size, F64)>()
+  for at, other in days {
+    if not other.is_calm(resource) { continue }
+    outcomes.push((at, extra_load(after_moves(surges, other, resource), resource, span)))
+  }
+
+  outcomes.sort_by(outcome => -outcome.1)
+  (at, load) = try ranks.at_percentile(outcomes, 75)
+  (days[at], load)
+}
+
+fn after_moves(surges: [Surge], other: OtherDay, resource: Resource) -> List<Surge> {
+  claim every surge in result {
+    any before in surges { before.is_same_work(surge) }
+  }
+
+  claim every surge in surges {
+    outlasts(surge, amount_in(other.usual, resource, surge.window), result)
+  }
+
+  surges.filter_map(surge => surge.after_excuse(other.usual[surge.window], resource))
+}
+
+// How much of the surge's extra load the other day didn't have too.
+fn new_load(surge: Surge, other: OtherDay, resource: Resource, span: Span) -> F64 {
+  if surge.is_routine { return 0.0 }
+
+  routine = with_leeway(other.routine[surge.window].on(resource)) - surge.rest.on(resource)
+  strays.load_beyond(routine, surge.processes, resource, span)
+    else extra_load([surge], resource, span)
+}
+
+fn as_routine(take surges: List<Surge>) -> List<Surge> {
+  claim result.size == (old surges).size
+  claim every at, surge in old surges {
+    surge.is_same_work(result[at]) and result[at].allowed == surge.allowed
+  }
+
+  for edit surge in surges { surge.is_routine = true }
+  surges
+}
