@@ -9,21 +9,18 @@
 import ./account { Account }
 import ./calm { Calm }
 import ./demand { Amount }
-import ./excuses { excuse_moves }
+import ./excuses { unexcused_surges }
 import ./extra { has_same_launches, is_extra }
+import ./inquiry { Inquiry }
 import ./outsized { Outsized, is_largest_usual }
 import ./overloads { Overload }
 import ./pace { Pace }
 import ./piles { Pile }
-import ./process { Process, Resource, load_of }
+import ./process { Process, Resource }
 import ./profile { Profile }
 import ./server { Server }
 import ./span { Span }
-import ./steady
-import ./surges { Surge, extra_load, find_surges }
-
-// The share of the server that an account's extra load has to take up.
-pub const least_share = 0.05
+import ./surges { Surge, extra_load_of }
 
 // The part of a slowed account's own load that has to be extra, for memory or the process limit.
 const least_rise = 0.2
@@ -38,6 +35,92 @@ pub data Contribution {
   share: F64,  // How much of the server its extra load took up, on average over the overload.
   evidence: Evidence,
 }
+
+// The kinds of evidence. If two give the same share, the earlier is the one that's shown.
+type Kind = surges | outsized | piled
+
+// Returns the account's largest contribution, by any kind of evidence and to any strained resource.
+pub fn judge(profile: Profile, server: Server, overload: Overload) -> Contribution? {
+  require overload.span.from <= overload.span.to
+  claim if result is some(found) {
+    found.has_evidence(profile.account, profile.calm, overload.span)
+  }
+
+  running = profile.account.running_in(overload.span)
+  var inquiries = List<Inquiry>()
+  for resource in overload.strained(server) {
+    inquiry = Inquiry(profile, server, resource, overload.span, running)
+    if inquiry.is_enough(inquiry.load) { inquiries.push(inquiry) }
+  }
+
+  var largest: Contribution? = none
+  for kind in Kind.all {
+    found = judge_by(kind, profile, inquiries) else continue
+    if exceeds(found.share, largest?.share else 0.0) { largest = found }
+  }
+
+  largest
+}
+
+// An account is named if there's evidence, and its extra load is enough and is no modest rise. If
+// two resources give the same share, the later is the one that's shown.
+fn judge_by(kind: Kind, profile: Profile, inquiries: [Inquiry]) -> Contribution? {
+  proved require every inquiry in inquiries { profile.is_of(inquiry.account, inquiry.calm) }
+  claim if result is some(found) {
+    any inquiry in inquiries {
+      found.has_evidence(profile.account, profile.calm, inquiry.overload)
+    }
+  }
+
+  var largest: Contribution? = none
+  for inquiry in inquiries {
+    evidence = find_evidence(kind, profile, inquiry) else continue
+    extra_load = evidence.extra_load(inquiry)
+    share = inquiry.share(extra_load)
+    if largest is some(earlier) and share < earlier.share { continue }
+    if inquiry.is_enough(extra_load) and not is_modest_rise(extra_load, profile, inquiry) {
+      largest = Contribution { resource: inquiry.resource, share, evidence }
+    }
+  }
+
+  largest
+}
+
+fn find_evidence(kind: Kind, profile: Profile, inquiry: Inquiry) -> Evidence? {
+  proved require profile.is_of(inquiry.account, inquiry.calm)
+  claim if result is some(found) {
+    found.holds(inquiry.account, inquiry.calm, inquiry.resource, inquiry.overload)
+  }
+
+  match kind {
+    :surges => Evidence.surges(try unexcused_surges(inquiry))
+    :outsized => Evidence.outsized(try profile.sizes.outsized(inquiry))
+    :piled => Evidence.piled(try profile.jobs.pile(inquiry))
+  }
+}
+
+// It's no more than the account added to its standing load. A pile is let off that limit, since
+// one that grew slowly has become the standing load.
+fn Evidence.extra_load(self, inquiry: Inquiry) -> F64 {
+  match self {
+    :surges(surges) => min(extra_load_of(surges, inquiry), inquiry.added_load())
+    :outsized(found) => min(found.extra_load(inquiry.overload), inquiry.added_load())
+    :piled(pile) => pile.extra_load
+  }
+}
+
+// A slowed account's processes pile up, so that a few launches that bunched by chance come to hold
+// much of the server. Their CPU time doesn't grow in that way.
+fn is_modest_rise(extra_load: F64, profile: Profile, inquiry: Inquiry) -> Bool {
+  inquiry.resource is not :cpu
+    and exceeds(least_rise * inquiry.load, extra_load)
+    and profile.pace is some(usual)
+    and Pace.of(inquiry.running) is some(now)
+    and now.is_slower_than(usual)
+}
+
+// Loads that are equal may differ in their last digits, if they were worked out in different ways.
+fn exceeds(load: F64, other: F64) -> Bool { load > other * (1.0 + 1e-12) }
 
 // To the nearest whole. It goes by way of text, since on a tiny server it may not fit in an Int.
 pub fn Contribution.percent(self) -> Amount {
@@ -72,11 +155,15 @@ pub fn Contribution.is_routine(self) -> Bool {
 }
 
 pub spec fn Contribution.has_evidence(self, account: Account, calm: Calm, span: Span) -> Bool {
-  match @evidence {
+  @evidence.holds(account, calm, @resource, span)
+}
+
+spec fn Evidence.holds(self, account: Account, calm: Calm, resource: Resource, span: Span) -> Bool {
+  match self {
     :surges(surges) => surges.size > 0
-      and every surge in surges { surge.is_evidence(account, calm, @resource, span) }
-    :outsized(found) => @resource is :memory and found.is_evidence(account, calm, span)
-    :piled(pile) => pile.is_evidence(account, calm, @resource, span)
+      and every surge in surges { surge.is_evidence(account, calm, resource, span) }
+    :outsized(found) => resource is :memory and found.is_evidence(account, calm, span)
+    :piled(pile) => pile.is_evidence(account, calm, resource, span)
   }
 }
 
@@ -121,127 +208,3 @@ pub proof fn lasting_longer_is_not_blamed(
     extra.largest_is_the_same(quick.processes, slow.processes, calm, size)
   }
 }
-
-// Returns the account's contribution to whichever strained resource it added most to, if any.
-pub fn judge(profile: Profile, server: Server, overload: Overload) -> Contribution? {
-  claim if result is some(found) {
-    found.has_evidence(profile.account, profile.calm, overload.span)
-  }
-
-  by_window = judge_windows(profile, server, overload)
-  by_size = judge_sizes(profile, server, overload)
-  by_pile = judge_piles(profile, server, overload)
-  larger_of(larger_of(by_window, by_size), by_pile)
-}
-
-// It's the first if they're equal.
-fn larger_of(first: Contribution?, other: Contribution?) -> Contribution? {
-  if other is some(found) and exceeds(found.share, first?.share else 0.0) { other } else { first }
-}
-
-// Judges each strained resource by the account's jobs that piled up slowly.
-fn judge_piles(profile: Profile, server: Server, overload: Overload) -> Contribution? {
-  require overload.span.from <= overload.span.to
-  claim if result is some(found) {
-    found.has_evidence(profile.account, profile.calm, overload.span)
-  }
-
-  Profile { account, calm, jobs, pace, .. } = profile
-  span = overload.span
-  running = account.running_in(span)
-  var largest: Contribution? = none
-  for resource in overload.strained(server) {
-    load = load_of(running, resource, span)
-    if server.share(resource, load, span.length()) < least_share { continue }
-
-    pile = jobs.pile(account, calm, resource, span, running) else continue
-    share = server.share(resource, pile.extra_load, span.length())
-    if share >= (largest?.share else least_share)
-        and not is_modest_rise(pace, running, resource, pile.extra_load, load) {
-      largest = Contribution { resource, share, evidence: :piled(pile) }
-    }
-  }
-
-  largest
-}
-
-// Judges the account's memory by its processes, one by one.
-fn judge_sizes(profile: Profile, server: Server, overload: Overload) -> Contribution? {
-  claim if result is some(found) {
-    found.has_evidence(profile.account, profile.calm, overload.span)
-  }
-
-  Profile { account, calm, sizes, pace, .. } = profile
-  if not overload.strained(server).has(:memory) { return none }
-
-  span = overload.span
-  found = try sizes.outsized(account, calm, span, server.usage(:memory, least_share, span.length()))
-  outsized_load = found.extra_load(span)
-  if server.share(:memory, outsized_load, span.length()) < least_share { return none }
-
-  // If the large processes were there all along, what's new is only that the others last longer.
-  added = F64(sizes.larger.usage(:memory, span))
-    - steady.standing_load(sizes.larger, calm, server, :memory, span)
-  if server.share(:memory, added, span.length()) < least_share { return none }
-
-  running = account.running_in(span)
-  load = load_of(running, :memory, span)
-  extra = min(outsized_load, load - steady.standing_load(account, calm, server, :memory, span))
-  share = server.share(:memory, extra, span.length())
-  if share < least_share or is_modest_rise(pace, running, :memory, extra, load) { return none }
-
-  Contribution { resource: :memory, share, evidence: :outsized(found) }
-}
-
-// Judges each strained resource by what the account launched in each window.
-fn judge_windows(profile: Profile, server: Server, overload: Overload) -> Contribution? {
-  claim if result is some(found) {
-    found.has_evidence(profile.account, profile.calm, overload.span)
-  }
-
-  Profile { account, calm, habits, pace, .. } = profile
-  span = overload.span
-  running = account.running_in(span)
-  var largest: Contribution? = none
-  for resource in overload.strained(server) {
-    load = load_of(running, resource, span)
-    if server.share(resource, load, span.length()) < least_share { continue }
-
-    suspected = find_surges(account, habits, calm, resource, span, running)
-    if server.share(resource, extra_load(suspected, resource, span), span.length()) < least_share {
-      continue
-    }
-
-    surges = excuse_moves(account, habits, calm, server, resource, span, suspected)
-    if surges.is_empty() { continue }
-
-    surge_load = extra_load(surges, resource, span)
-    extra = min(surge_load, load - steady.standing_load(account, calm, server, resource, span))
-    share = server.share(resource, extra, span.length())
-    if share >= (largest?.share else least_share)
-        and not is_modest_rise(pace, running, resource, extra, load) {
-      largest = Contribution { resource, share, evidence: :surges(surges) }
-    }
-  }
-
-  largest
-}
-
-// A slowed account's processes pile up, so that a few launches that bunched by chance come to hold
-// much of the server. Their CPU time doesn't grow in that way.
-fn is_modest_rise(
-  pace: Pace?,
-  running: [Process],
-  resource: Resource,
-  extra: F64,
-  load: F64,
-) -> Bool {
-  resource is not :cpu
-    and exceeds(least_rise * load, extra)
-    and pace is some(usual)
-    and Pace.of(running) is some(now)
-    and now.is_slower_than(usual)
-}
-
-// Loads that are equal may differ in their last digits, if they were worked out in different ways.
-fn exceeds(load: F64, other: F64) -> Bool { load > other * (1.0 + 1e-12) }

@@ -6,6 +6,7 @@ import ./calm {
 }
 import ./demand { Amount, Demand }
 import ./habits { Habits, spell }
+import ./inquiry { Inquiry }
 import ./leeway { with_leeway }
 import ./process { Process, Resource }
 import ./span { Span }
@@ -19,15 +20,8 @@ pub data Norm {
   one_more: Amount,  // The ordinary process that it may have on top of what's usual, or nothing.
 }
 
-// `running` has the processes that ran during the overload, in order of launch.
-pub fn Norm.at(
-  account: Account,
-  habits: Habits,
-  calm: Calm,
-  resource: Resource,
-  window: Int,
-  running: [Process],
-) -> Norm {
+pub fn Norm.at(inquiry: Inquiry, window: Int) -> Norm {
+  Inquiry { account, habits, calm, resource, running, .. } = inquiry
   var typical = habits.typical_process.on(resource), busiest = habits.busiest_spell.on(resource)
   var is_quiet = false
   if habits.repeats_daily and calm_around(calm, window, running) is some(days) {

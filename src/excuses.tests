@@ -2,7 +2,7 @@ import ./blame { Contribution }
 import ./calm { window_at, windows_per_day }
 import ./demand { Demand }
 import ./process { Process }
-import ./span { day, hour, minute, second }
+import ./span { Span, day, hour, minute, second }
 import ./tests/support/judging { judge_jobs, other_days, run, surges_of, today }
 
 // A run that's big enough to matter, whichever resource is short. Its size is a percentage.

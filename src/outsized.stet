@@ -6,6 +6,7 @@ import ./calm { Calm, day_offsets, window_at, window_of }
 import ./demand { Amount, Demand }
 import ./habits { CalmLaunches, Habits }
 import ./harmless { harmless_runs, largest_twice }
+import ./inquiry { Inquiry }
 import ./leeway { fifths_beyond_leeway, with_leeway }
 import ./moves { Today }
 import ./process { Kibibytes, Process, load_of }
@@ -18,7 +19,7 @@ import ./strays
 pub type Sizes {
   largest_usual: Kibibytes?,  // The largest that it launched in a window that looks calm.
   largest_harmless: Amount?,  // The largest of the larger ones that it runs without trouble.
-  pub readonly larger: Account,
+  larger: Account,
   larger_habits: Habits,
 }
 
@@ -76,37 +77,46 @@ pub fn Sizes.learn(account: Account, calm: Calm) -> Sizes {
   }
 }
 
-// `least` is the smallest load that the account could be named for.
-pub fn Sizes.outsized(self, account: Account, calm: Calm, span: Span, least: F64) -> Outsized? {
-  require span.from <= span.to
-  claim if @is_of(account, calm) and result is some(found) {
-    found.is_evidence(account, calm, span)
+pub fn Sizes.outsized(self, inquiry: Inquiry) -> Outsized? {
+  claim if @is_of(inquiry.account, inquiry.calm) and result is some(found) {
+    inquiry.resource is :memory
+      and found.is_evidence(inquiry.account, inquiry.calm, inquiry.overload)
   }
+
+  if inquiry.resource is not :memory { return none }
 
   largest_usual = try @largest_usual
   allowed = with_leeway(max(largest_usual, @largest_harmless else 0))
-  large = account.running_in(span).filter(process => process.memory > allowed)
-  spared = @spared_windows(account, large, calm, span)
+  large = inquiry.running.filter(process => process.memory > allowed)
+  spared = @spared_windows(large, inquiry)
   processes = large.filter(process => not spared.has(window_at(process.start())))
   if processes.is_empty() { return none }
+
   found = Outsized { processes, largest_usual, is_routine: false }
-  Outsized { ..found, is_routine: @is_routine(found, calm, span, least) }
+  if not inquiry.is_enough(found.extra_load(inquiry.overload)) { return none }
+
+  // If the large processes were there all along, what's new is only that the others last longer.
+  if not inquiry.is_enough(@added_by_larger(inquiry)) { return none }
+
+  Outsized { ..found, is_routine: @is_routine(found, inquiry) }
+}
+
+// The load of the processes that are larger than any usual one, beyond their own standing load.
+fn Sizes.added_by_larger(self, inquiry: Inquiry) -> F64 {
+  Inquiry { calm, server, overload, .. } = inquiry
+  F64(@larger.usage(:memory, overload))
+    - steady.standing_load(@larger, calm, server, :memory, overload)
 }
 
 // The windows in which these processes are just daemons, or the usual runs of a job.
-fn Sizes.spared_windows(
-  self,
-  account: Account,
-  processes: [Process],
-  calm: Calm,
-  span: Span,
-) -> Set<Int> {
+fn Sizes.spared_windows(self, processes: [Process], inquiry: Inquiry) -> Set<Int> {
+  Inquiry { account, calm, overload, .. } = inquiry
   var windows = Set<Int>()
   for batch in processes.chunks_by(process => window_at(process.start())) {
     window = window_at(batch[0].start())
-    load = load_of(batch, :memory, span)
-    if steady.is_long_standing(calm, span, window)
-        or steady.is_restart(account, :memory, span, window, load)
+    load = load_of(batch, :memory, overload)
+    if steady.is_long_standing(calm, overload, window)
+        or steady.is_restart(account, :memory, overload, window, load)
         or @is_on_beat(batch, calm) {
       windows.add(window)
     }
@@ -126,7 +136,8 @@ fn Sizes.is_on_beat(self, batch: [Process], calm: Calm) -> Bool {
 // Whether the account launches as much in such processes on most days, in the same windows or
 // within three hours. Its other launches are left out, or a busy site's would make any process
 // routine.
-fn Sizes.is_routine(self, found: Outsized, calm: Calm, span: Span, least: F64) -> Bool {
+fn Sizes.is_routine(self, found: Outsized, inquiry: Inquiry) -> Bool {
+  Inquiry { calm, overload, .. } = inquiry
   batches = found.processes.group_by(process => window_at(process.start()))
   unusual = batches.filter((window, batch) => {
     Demand.of(batch).memory > with_leeway(@larger_habits.routine(calm, window)?.memory else 0)
@@ -134,17 +145,17 @@ fn Sizes.is_routine(self, found: Outsized, calm: Calm, span: Span, least: F64) -
 
   if unusual.is_empty() { return true }
 
-  today = Today(@larger, @larger_habits, span, batches.keys())
+  today = Today(@larger, @larger_habits, overload, batches.keys())
   days =
     day_offsets.filter_map(offset => today.compare(@larger, @larger_habits, calm, :memory, offset))
-  load = found.extra_load(span)
+  load = found.extra_load(overload)
   routine_days = days.count(other => {
     new_loads = unusual.map((window, batch) => {
-      strays.load_beyond(with_leeway(other.routine[window].memory), batch, :memory, span)
-        else Outsized { ..found, processes: batch }.extra_load(span)
+      strays.load_beyond(with_leeway(other.routine[window].memory), batch, :memory, overload)
+        else Outsized { ..found, processes: batch }.extra_load(overload)
     })
 
-    strays.is_slight(new_loads.sum(), load, least)
+    strays.is_slight(new_loads.sum(), load, inquiry.least_load())
   })
 
   routine_days * 2 > days.size

@@ -7,6 +7,7 @@ import ./calm { Calm, day_offsets, near_time, week_offsets, window_at, window_le
 import ./demand { Amount, Demand }
 import ./excess { Rush, are_precedents, has_history, is_compared, is_larger, is_part_of }
 import ./harmless { are_apart, covers_either, harmless_runs, largest_twice }
+import ./inquiry { Inquiry }
 import ./leeway { float_with_leeway, with_leeway }
 import ./process { Process, Resource, load_of, rate_of }
 import ./ranks
@@ -91,23 +92,13 @@ pub fn Jobs.learn(account: Account, calm: Calm) -> Jobs {
   Jobs { by_command, overall: largest_twice(harmless) else Demand {} }
 }
 
-// All of the account's runs that piled up with extra work. `running` has the processes that ran
-// during the overload, in order of launch.
-pub fn Jobs.pile(
-  self,
-  account: Account,
-  calm: Calm,
-  resource: Resource,
-  overload: Span,
-  running: [Process],
-) -> Pile? {
-  proved require running == account.processes.filter(
-    process => process.start() < overload.to and process.exit > overload.from
-  )
-  claim if @is_of(account, calm) and result is some(pile) {
-    pile.is_evidence(account, calm, resource, overload)
+// All of the account's runs that piled up with extra work.
+pub fn Jobs.pile(self, inquiry: Inquiry) -> Pile? {
+  claim if @is_of(inquiry.account, inquiry.calm) and result is some(pile) {
+    pile.is_evidence(inquiry.account, inquiry.calm, inquiry.resource, inquiry.overload)
   }
 
+  Inquiry { account, calm, resource, overload, running, .. } = inquiry
   var piles = List<Pile>()
   for command, runs in running.group_by(process => process.command) {
     invariant if @is_of(account, calm) {
@@ -132,8 +123,8 @@ pub fn Jobs.pile(
     )
     proof part_of_part(account.processes, running, process => process.command == command)
     proof part_of_part(account.processes, runs, run => run.duration > window_length)
-    pile = Stack.among(account, calm, resource, overload, larger)?.as_grown(account, calm, usual)
-      else multiplied(account, calm, resource, overload, lasting)
+    pile = Stack.among(inquiry, larger)?.as_grown(account, calm, usual)
+      else multiplied(inquiry, lasting)
       else continue
     piles.push(pile)
   }
@@ -175,25 +166,22 @@ fn Stack.as_grown(self, account: Account, calm: Calm, usual: Demand) -> Pile? {
 }
 
 // The extra work among one command's runs, if they're a stack with too many in it.
-fn multiplied(
-  account: Account,
-  calm: Calm,
-  resource: Resource,
-  overload: Span,
-  runs: [Process],
-) -> Pile? {
-  proved require is_part_of(runs, account.processes)
+fn multiplied(inquiry: Inquiry, runs: [Process]) -> Pile? {
+  proved require is_part_of(runs, inquiry.account.processes)
   proved require every run in runs {
-    run.command == runs[0].command and run.span().overlaps(overload)
+    run.command == runs[0].command and run.span().overlaps(inquiry.overload)
   }
 
   claim if result is some(pile) {
-    every run in pile.processes { is_excess(run, account, calm, resource, overload) }
+    every run in pile.processes {
+      is_excess(run, inquiry.account, inquiry.calm, inquiry.resource, inquiry.overload)
+    }
   }
 
-  stack = try Stack.among(account, calm, resource, overload, runs)
+  Inquiry { account, calm, .. } = inquiry
+  stack = try Stack.among(inquiry, runs)
   pile = try stack.as_multiplied(account, calm)
-  prove stack.rush().is_more_frequent(account.processes, calm, resource, overload)
+  prove stack.rush().is_more_frequent(account.processes, calm, inquiry.resource, inquiry.overload)
   pile
 }
 
@@ -233,24 +221,19 @@ data Stack {
 
 // Returns the stack among these runs, if it grew in calm times, rose from little or nothing, and
 // is still growing.
-fn Stack.among(
-  account: Account,
-  calm: Calm,
-  resource: Resource,
-  overload: Span,
-  runs: [Process],
-) -> Stack? {
+fn Stack.among(inquiry: Inquiry, runs: [Process]) -> Stack? {
   claim if result is some(stack) {
-    stack.resource == resource
-      and stack.overload == overload
-      and stack.rush().is_fair(resource)
+    stack.resource == inquiry.resource
+      and stack.overload == inquiry.overload
+      and stack.rush().is_fair(inquiry.resource)
       and every run in stack.runs { runs.has(run) }
   }
 
-  claim if result is some(stack) and is_part_of(runs, account.processes) {
-    is_part_of(stack.runs, account.processes)
+  claim if result is some(stack) and is_part_of(runs, inquiry.account.processes) {
+    is_part_of(stack.runs, inquiry.account.processes)
   }
 
+  Inquiry { account, calm, resource, overload, .. } = inquiry
   batches = alike_to_the_end(runs.chunks_by(run => window_at(run.start())), resource)
   if batches.size < fewest_runs { return none }
 

@@ -10,6 +10,7 @@ import ./daytime { Norm }
 import ./demand { Amount, Demand }
 import ./extra { is_extra, stands_out }
 import ./habits { Habits, demand_in, requested }
+import ./inquiry { Inquiry }
 import ./leeway { with_leeway }
 import ./process { Process, Resource, load_of }
 import ./span { Span }
@@ -28,8 +29,10 @@ pub data Surge {
 
 pub fn Surge.extra_fraction(self) -> F64 { 1.0 - F64(@allowed) / F64(@demand) }
 
-pub fn extra_load(surges: [Surge], resource: Resource, span: Span) -> F64 {
-  surges.sum(surge => surge.extra_fraction() * load_of(surge.processes, resource, span))
+pub fn extra_load_of(surges: [Surge], inquiry: Inquiry) -> F64 {
+  surges.sum(surge => {
+    surge.extra_fraction() * load_of(surge.processes, inquiry.resource, inquiry.overload)
+  })
 }
 
 // Whether the account launched something extra in the surge's window, and the surge has just the
@@ -49,68 +52,53 @@ pub spec fn Surge.is_evidence(
     })
 }
 
-pub fn find_surges(
-  account: Account,
-  habits: Habits,
-  calm: Calm,
-  resource: Resource,
-  span: Span,
-  running: [Process],
-) -> List<Surge> {
-  claim if habits.is_of(account) {
-    every surge in result { surge.is_evidence(account, calm, resource, span) }
+// Daemons are left out, as are the usual runs of a job that keeps its own beat.
+pub fn find_surges(inquiry: Inquiry) -> List<Surge> {
+  claim every surge in result {
+    surge.is_evidence(inquiry.account, inquiry.calm, inquiry.resource, inquiry.overload)
   }
 
+  Inquiry { account, calm, resource, overload, running, .. } = inquiry
   var windows = running.map(process => window_at(process.start()))
   windows.dedup()
   var surges = List<Surge>()
   for window in windows {
-    if steady.is_long_standing(calm, span, window) { continue }
-    norm = Norm.at(account, habits, calm, resource, window, running)
-    surge = surge_in(account, habits, calm, resource, span, window, norm) else continue
-    load = extra_load([surge], resource, span)
-    if steady.is_restart(account, resource, span, window, load) { continue }
-    if after_beat(account, calm, resource, span, surge, norm.is_quiet) is some(left) {
-      surges.push(left)
-    }
+    if steady.is_long_standing(calm, overload, window) { continue }
+    norm = Norm.at(inquiry, window)
+    surge = surge_in(inquiry, window, norm) else continue
+    load = extra_load_of([surge], inquiry)
+    if steady.is_restart(account, resource, overload, window, load) { continue }
+    if after_beat(inquiry, surge, norm.is_quiet) is some(left) { surges.push(left) }
   }
 
   surges
 }
 
-fn surge_in(
-  account: Account,
-  habits: Habits,
-  calm: Calm,
-  resource: Resource,
-  span: Span,
-  window: Int,
-  norm: Norm,
-) -> Surge? {
-  claim if habits.is_of(account) and result is some(surge) {
-    surge.window == window and surge.is_evidence(account, calm, resource, span)
+fn surge_in(inquiry: Inquiry, window: Int, norm: Norm) -> Surge? {
+  claim if result is some(surge) {
+    surge.window == window
+      and surge.is_evidence(inquiry.account, inquiry.calm, inquiry.resource, inquiry.overload)
   }
 
+  Inquiry { account, habits, calm, resource, overload, .. } = inquiry
   followed: [Rhythm] = if norm.is_quiet { near_rhythms } else { rhythms }
   usual = try habits.usual(calm, followed, window)
 
   // Extra launches that were over before the overload began did it no harm.
-  processes = running_among(account.launched_in(window_span(window)), span)
-  proof both_filters(account.processes, window_span(window), window, span)
+  processes = running_among(account.launched_in(window_span(window)), overload)
+  proof both_filters(account.processes, window_span(window), window, overload)
   demand = Demand.of(processes)
 
   // What's usual is for the whole window, so the usual work around a short overload uses some up.
   others = demand_in(account, window).beyond(demand)
-  rest = usual_rest(account, calm, span, window).at_most(others).at_most(usual)
+  rest = usual_rest(inquiry, window).at_most(others).at_most(usual)
   counted = demand.plus(rest)
   allowed = allowance(usual, norm.one_more, counted.launches, resource)
   if counted.on(resource) <= allowed { return none }
 
-  proof part_of_window(account.processes, processes, resource, window, span)
+  proof part_of_window(account.processes, processes, resource, window, overload)
   prove every rhythm in followed {
-    if habits.is_of(account) {
-      stands_out(account.processes, resource, window, calm.peers(rhythm, window))
-    }
+    stands_out(account.processes, resource, window, calm.peers(rhythm, window))
   } by {
     above_usual(account, habits, resource, window, calm.peers(rhythm, window), usual.on(resource))
   }
@@ -140,13 +128,14 @@ fn allowance(usual: Demand, typical: Amount, launches: i128, resource: Resource)
 
 // How much of a window's usual work would miss the overload, if the window is at an episode's edge.
 // It's the lower quartile of the nearest calm windows, each with the overload moved along with it.
-fn usual_rest(account: Account, calm: Calm, span: Span, window: Int) -> Demand {
+fn usual_rest(inquiry: Inquiry, window: Int) -> Demand {
+  Inquiry { account, calm, overload, .. } = inquiry
   launch = window_span(window)
-  is_inside = span.from <= launch.from and launch.to <= span.to
+  is_inside = overload.from <= launch.from and launch.to <= overload.to
   if is_inside or calm.is_untroubled(launch) { return Demand {} }
 
   missed = calm.nearest(window).map(other => {
-    moved = span.shifted((other - window) * window_length)
+    moved = overload.shifted((other - window) * window_length)
     launched = account.launched_in(window_span(other))
     Demand.of(launched).beyond(Demand.of(running_among(launched, moved)))
   })
@@ -166,17 +155,11 @@ fn running_among(launched: [Process], span: Span) -> List<Process> {
 }
 
 // Judges a surge again, in case its heaviest process is a job that keeps a beat of its own.
-fn after_beat(
-  account: Account,
-  calm: Calm,
-  resource: Resource,
-  span: Span,
-  surge: Surge,
-  is_quiet: Bool,
-) -> Surge? {
+fn after_beat(inquiry: Inquiry, surge: Surge, is_quiet: Bool) -> Surge? {
   claim if result is some(left) { surge.is_same_work(left) }
 
-  heaviest = surge.processes.max_by(process => process.usage(resource, span))
+  Inquiry { account, calm, resource, overload, .. } = inquiry
+  heaviest = surge.processes.max_by(process => process.usage(resource, overload))
     else panic("a surge has processes")
   usual = beat.usual_with(account, calm, resource, heaviest, is_quiet) else return surge
   surge.after_excuse(usual, resource)
