@@ -1,12 +1,14 @@
 // Decides whether an account helped to cause an overload.
 //
 // An overload makes everyone's processes last longer, so everyone has more of them running, holds
-// more memory, and has CPU time spill into it. None of that is evidence. The evidence is what an
-// account launched, counted at the time of launch, set against what it usually launches then, or
-// within three hours of then: an overload also delays the processes that wait for slowed ones.
-// For memory, a process that's far larger than any usual one is evidence too. So are a job's runs
-// that piled up slowly, if they're larger or more frequent than its others.
+// more memory, and has CPU time spill into it. None of that is evidence. There are three kinds:
+//
+// - Surges: ten minutes in which it launched more than it usually does then, or within three hours
+//   of then, since an overload also delays the processes that wait for slowed ones.
+// - Outsized processes, which hold far more memory than any of its usual ones.
+// - A backlog: a job's runs that piled up slowly, and are larger or more frequent than its others.
 import ./account { Account }
+import ./backlogs { Backlog }
 import ./calm { Calm }
 import ./demand { Amount }
 import ./excuses { unexcused_surges }
@@ -15,7 +17,6 @@ import ./inquiry { Inquiry }
 import ./outsized { Outsized, is_largest_usual }
 import ./overloads { Overload }
 import ./pace { Pace }
-import ./piles { Pile }
 import ./process { Process, Resource }
 import ./profile { Profile }
 import ./server { Server }
@@ -28,7 +29,7 @@ const least_rise = 0.2
 pub type Evidence =
   | surges(List<Surge>)  // In order.
   | outsized(Outsized)
-  | piled(Pile)
+  | backlog(Backlog)
 
 pub data Contribution {
   resource: Resource,
@@ -37,7 +38,7 @@ pub data Contribution {
 }
 
 // The kinds of evidence. If two give the same share, the earlier is the one that's shown.
-type Kind = surges | outsized | piled
+type Kind = surges | outsized | backlog
 
 // Returns the account's largest contribution, by any kind of evidence and to any strained resource.
 pub fn judge(profile: Profile, server: Server, overload: Overload) -> Contribution? {
@@ -95,17 +96,17 @@ fn find_evidence(kind: Kind, profile: Profile, inquiry: Inquiry) -> Evidence? {
   match kind {
     :surges => Evidence.surges(try unexcused_surges(inquiry))
     :outsized => Evidence.outsized(try profile.sizes.outsized(inquiry))
-    :piled => Evidence.piled(try profile.jobs.pile(inquiry))
+    :backlog => Evidence.backlog(try profile.jobs.backlog(inquiry))
   }
 }
 
-// It's no more than the account added to its standing load. A pile is let off that limit, since
+// It's no more than the account added to its standing load. A backlog is let off that limit, since
 // one that grew slowly has become the standing load.
 fn Evidence.extra_load(self, inquiry: Inquiry) -> F64 {
   match self {
     :surges(surges) => min(extra_load_of(surges, inquiry), inquiry.added_load())
     :outsized(found) => min(found.extra_load(inquiry.overload), inquiry.added_load())
-    :piled(pile) => pile.extra_load
+    :backlog(backlog) => backlog.extra_load
   }
 }
 
@@ -134,7 +135,7 @@ pub fn Contribution.launched(self) -> List<Process> {
   match @evidence {
     :surges(surges) => surges.flat_map(surge => surge.processes)
     :outsized(found) => found.processes
-    :piled(pile) => pile.processes
+    :backlog(backlog) => backlog.processes
   }
 }
 
@@ -142,7 +143,7 @@ pub spec fn Contribution.cites(self, process: Process) -> Bool {
   match @evidence {
     :surges(surges) => any surge in surges { surge.processes.has(process) }
     :outsized(found) => found.processes.has(process)
-    :piled(pile) => pile.processes.has(process)
+    :backlog(backlog) => backlog.processes.has(process)
   }
 }
 
@@ -150,7 +151,7 @@ pub fn Contribution.is_routine(self) -> Bool {
   match @evidence {
     :surges(surges) => surges.all(surge => surge.is_routine)
     :outsized(found) => found.is_routine
-    :piled(pile) => pile.is_routine
+    :backlog(backlog) => backlog.is_routine
   }
 }
 
@@ -163,15 +164,15 @@ spec fn Evidence.holds(self, account: Account, calm: Calm, resource: Resource, s
     :surges(surges) => surges.size > 0
       and every surge in surges { surge.is_evidence(account, calm, resource, span) }
     :outsized(found) => resource is :memory and found.is_evidence(account, calm, span)
-    :piled(pile) => pile.is_evidence(account, calm, resource, span)
+    :backlog(backlog) => backlog.is_evidence(account, calm, resource, span)
   }
 }
 
 // However long an account's processes are made to last, and whatever overload they run into, it's
 // named only for windows that were extra before the change, for processes that were outsized, or
-// for a pile of runs that are larger or more frequent than usual. The calm windows are the same for
-// both.
-pub proof fn lasting_longer_is_not_blamed(
+// for a backlog of runs that are larger or more frequent than usual. The calm windows are the same
+// for both.
+pub proof fn surges_were_extra_before_the_slowdown(
   quick: Account,
   slow: Account,
   calm: Calm,
@@ -187,7 +188,7 @@ pub proof fn lasting_longer_is_not_blamed(
       :outsized(big) => is_largest_usual(big.largest_usual, quick.processes, calm)
         and big.processes.size > 0
         and every process in big.processes { 5 * process.memory > 6 * big.largest_usual }
-      :piled(pile) => pile.is_evidence(slow, calm, found.resource, overload.span)
+      :backlog(backlog) => backlog.is_evidence(slow, calm, found.resource, overload.span)
     }
   }
 

@@ -60,7 +60,7 @@ fn Rhythm.around(self, window: Int) -> List<Int> {
   windows
 }
 
-pub const steady = Rhythm { period: window_length, reach: day }
+pub const each_window = Rhythm { period: window_length, reach: day }
 pub const daily = Rhythm { period: day, reach: 7 * day }
 const weekly = Rhythm { period: 7 * day, reach: 35 * day }
 
@@ -69,7 +69,7 @@ pub const day_offsets = daily.around(0)
 pub const week_offsets = weekly.around(0)
 
 pub const rhythms = [
-  steady,
+  each_window,
   Rhythm { period: hour, reach: day },
   Rhythm { period: 2 * hour, reach: day },
   Rhythm { period: 3 * hour, reach: day },
@@ -287,7 +287,9 @@ pub fn Calm.comparable(self, rhythm: Rhythm, window: Int) -> List<Int> {
 }
 
 // The dozen calm windows that are nearest to this one, or as many as there are within a day.
-pub fn Calm.nearest(self, window: Int) -> List<Int> { @comparable(steady, window).first_items(12) }
+pub fn Calm.nearest(self, window: Int) -> List<Int> {
+  @comparable(each_window, window).first_items(12)
+}
 
 pub fn Calm.has_baseline(self, window: Int) -> Bool {
   rhythms.any(rhythm => not @comparable(rhythm, window).is_empty())

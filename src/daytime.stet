@@ -1,7 +1,7 @@
 // Keeps what an account does only at other times of day from excusing its work at this one.
 import ./account { Account, launched_among }
 import ./calm {
-  Calm, Rhythm, daily, day_offsets, near_rhythms, near_windows, rhythms, steady, window_length,
+  Calm, Rhythm, daily, day_offsets, each_window, near_rhythms, near_windows, rhythms, window_length,
   window_span,
 }
 import ./demand { Amount, Demand }
@@ -45,10 +45,15 @@ pub fn Norm.at(inquiry: Inquiry, window: Int) -> Norm {
 fn is_quiet_at(habits: Habits, calm: Calm, resource: Resource, window: Int, around: [Int]) -> Bool {
   // If this time was calm on no other day, a job that runs every few hours can't have shown that it
   // runs now too. Then only steady load at other times counts as a difference.
-  followed: [Rhythm] = if calm.comparable(daily, window).is_empty() { [steady] } else { rhythms }
+  followed: [Rhythm] = if calm.comparable(daily, window).is_empty() {
+    [each_window]
+  } else {
+    rhythms
+  }
+
   usual = habits.usual(calm, followed, window)?.on(resource) else return false
 
-  all_day = calm.comparable(steady, window)
+  all_day = calm.comparable(each_window, window)
   busy_around = count_reaching(usual, habits, resource, around)
   busy_all_day = count_reaching(usual, habits, resource, all_day)
   2 * busy_around * all_day.size <= busy_all_day * around.size

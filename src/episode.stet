@@ -32,7 +32,7 @@ pub data Episode {
   has_baseline: Bool,               // Whether there's any calm to compare its start with.
   contributors: List<Contributor>,  // The largest comes first.
   victims: List<Victim>,            // The most slowed comes first.
-  piled_jobs: List<PiledJob>,       // The deepest pile comes first.
+  piled_jobs: List<PiledJob>,       // The deepest pileup comes first.
   stages: List<Stage>,
 }
 
@@ -73,7 +73,7 @@ pub fn find_all(
         == (episode.is_near_an_end or coverage.is_near_a_hole(span.from, span.to))
   }
 
-  // An account is named only for extra launches, outsized processes or a slow pile, by the standard
+  // An account is named only for extra launches, outsized processes or a backlog, by the standard
   // of the log's calm windows.
   claim any calm: Calm {
     calm.is_of(accounts, coverage, result.map(episode => episode.overload.with_buildup()))

@@ -1,5 +1,5 @@
-// What makes a slow pile's runs extra work, for the claims on blame. It's worded from the records,
-// and shares only the calm with the search for piles.
+// What makes a backlog's runs extra work, for the claims on blame. It's worded from the records,
+// and shares only the calm with the search for backlogs.
 import ./calm { Calm, window_of }
 import ./process { Process, Resource }
 import ./span { Span, day, hour }
@@ -33,10 +33,10 @@ pub spec fn are_precedents(a: Process, b: Process, calm: Calm) -> Bool {
 }
 
 // Some runs, with the size and the time by which they're compared with other days.
-pub data Rush { runs: List<Process>, size: i128, sample: Span }
+pub data CountedRuns { runs: List<Process>, size: i128, sample: Span }
 
 // Whether they're one command's runs in the overload, and are more than other days have.
-pub spec fn Rush.is_more_frequent(
+pub spec fn CountedRuns.is_more_frequent(
   self,
   all: [Process],
   calm: Calm,
@@ -53,7 +53,7 @@ pub spec fn Rush.is_more_frequent(
 
 // Whether they're over twice as many, and one more, as on each day that shows what's usual. There
 // has to be such a day.
-pub spec fn Rush.outnumbers_other_days(
+pub spec fn CountedRuns.outnumbers_other_days(
   self,
   all: [Process],
   calm: Calm,
@@ -74,14 +74,14 @@ pub spec fn is_part_of(runs: [Process], all: [Process]) -> Bool {
 }
 
 // Whether most of the runs reach the size, and the sample has all of their launches or lasts a day.
-pub spec fn Rush.is_fair(self, resource: Resource) -> Bool {
+pub spec fn CountedRuns.is_fair(self, resource: Resource) -> Bool {
   2 * @runs.count(run => run.request(resource) < @size) < @runs.size and every run in @runs {
     @sample.from <= run.start() and (run.start() < @sample.to or @sample.to - @sample.from >= day)
   }
 }
 
-// Whether the log shows the sample's time that much later, clear of the pile.
-pub spec fn Rush.is_shown(self, delay: Int, calm: Calm, overload: Span) -> Bool {
+// Whether the log shows the sample's time that much later, clear of the backlog.
+pub spec fn CountedRuns.is_shown(self, delay: Int, calm: Calm, overload: Span) -> Bool {
   (@sample.to + delay <= @sample.from or @sample.from + delay >= overload.to)
     and calm.shows(@sample.from + delay, @sample.to + delay)
 }
@@ -91,13 +91,13 @@ pub spec fn is_compared(days: Int) -> Bool {
   days != 0 and (-7 <= days <= 7 or (-35 <= days <= 35 and days % 7 == 0))
 }
 
-pub spec fn Rush.count(self, resource: Resource) -> Int {
+pub spec fn CountedRuns.count(self, resource: Resource) -> Int {
   @runs.count(run => @sample.has(run.start()) and 6 * run.request(resource) >= 5 * @size)
 }
 
 // How many of that size or so the account launched within three hours of the sample's time that
 // much later, whatever their commands. Those that ran in this overload don't show what's usual.
-pub spec fn Rush.usual_count(
+pub spec fn CountedRuns.usual_count(
   self,
   delay: Int,
   all: [Process],

@@ -101,7 +101,7 @@ pub fn Habits.learn(account: Account, calm: Calm, launches: CalmLaunches) -> Hab
   var typical_process = median_size([untroubled])
   if untroubled.size < batches.sum(batch => Int(batch.size)) {
     typical_process =
-      typical_process.at_least(median_size(batches).at_most(steady_size(account, calm)))
+      typical_process.at_least(median_size(batches).at_most(size_throughout(account, calm)))
   }
 
   launched = by_window(account.processes)
@@ -114,19 +114,19 @@ pub fn Habits.learn(account: Account, calm: Calm, launches: CalmLaunches) -> Hab
     repeats_daily: 2 * repeated > busy.size,
     launched,
     typical_process,
-    busiest_spell: busiest_spell(untroubled).at_least(steady_spell(account, calm)),
+    busiest_spell: busiest_spell(untroubled).at_least(spell_throughout(account, calm)),
     busy_windows: BusyWindows(account),
   }
 }
 
 // The largest size that the account launched in each third of the log, however long it lasted.
-fn steady_size(account: Account, calm: Calm) -> Demand {
+fn size_throughout(account: Account, calm: Calm) -> Demand {
   Demand.percentile(calm.thirds.map(third => Demand.largest_of(account.launched_in(third))), 1)
     else Demand {}
 }
 
 // The most that the account launched in a spell in each third of the log, however long it lasted.
-fn steady_spell(account: Account, calm: Calm) -> Demand {
+fn spell_throughout(account: Account, calm: Calm) -> Demand {
   busiest = calm.thirds.map(third => busiest_spell(account.launched_in(third.widened(spell / 2))))
   Demand.percentile(busiest, 1) else Demand {}
 }

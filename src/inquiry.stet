@@ -6,7 +6,7 @@ import ./process { Process, Resource, load_of }
 import ./profile { Profile }
 import ./server { Server }
 import ./span { Span }
-import ./steady
+import ./standing
 
 // The share of the server that an account's extra load has to take up.
 const least_share = 0.05
@@ -62,5 +62,5 @@ pub fn Inquiry.least_load(self) -> F64 { @server.usage(@resource, least_share, @
 
 // The account's load beyond what it would have had anyway.
 pub fn Inquiry.added_load(self) -> F64 {
-  @load - steady.standing_load(@account, @calm, @server, @resource, @overload)
+  @load - standing.load(@account, @calm, @server, @resource, @overload)
 }

@@ -11,7 +11,7 @@ import ./leeway { fifths_beyond_leeway, with_leeway }
 import ./moves { Today }
 import ./process { Kibibytes, Process, load_of }
 import ./span { Span }
-import ./steady
+import ./standing
 import ./strays
 
 // How large an account's processes usually are. `larger` is the account as it would be with only
@@ -104,8 +104,7 @@ pub fn Sizes.outsized(self, inquiry: Inquiry) -> Outsized? {
 // The load of the processes that are larger than any usual one, beyond their own standing load.
 fn Sizes.added_by_larger(self, inquiry: Inquiry) -> F64 {
   Inquiry { calm, server, overload, .. } = inquiry
-  F64(@larger.usage(:memory, overload))
-    - steady.standing_load(@larger, calm, server, :memory, overload)
+  F64(@larger.usage(:memory, overload)) - standing.load(@larger, calm, server, :memory, overload)
 }
 
 // The windows in which these processes are just daemons, or the usual runs of a job.
@@ -115,8 +114,8 @@ fn Sizes.spared_windows(self, processes: [Process], inquiry: Inquiry) -> Set<Int
   for batch in processes.chunks_by(process => window_at(process.start())) {
     window = window_at(batch[0].start())
     load = load_of(batch, :memory, overload)
-    if steady.is_long_standing(calm, overload, window)
-        or steady.is_restart(account, :memory, overload, window, load)
+    if standing.is_long_standing(calm, overload, window)
+        or standing.is_restart(account, :memory, overload, window, load)
         or @is_on_beat(batch, calm) {
       windows.add(window)
     }

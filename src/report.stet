@@ -147,7 +147,7 @@ fn contributor(log: ProcessLog, named: Contributor) -> Text {
   launched = found.launched()
   usual = match found.evidence {
     :surges(surges) => demand(usual_in(surges))
-    :piled(pile) => demand(pile.usual)
+    :backlog(backlog) => demand(backlog.usual)
     :outsized(big) => "no process over {show.memory(big.largest_usual)}"
   }
 

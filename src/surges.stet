@@ -14,7 +14,7 @@ import ./inquiry { Inquiry }
 import ./leeway { with_leeway }
 import ./process { Process, Resource, load_of }
 import ./span { Span }
-import ./steady
+import ./standing
 
 // A window in which an account launched more than it usually does.
 pub data Surge {
@@ -63,11 +63,11 @@ pub fn find_surges(inquiry: Inquiry) -> List<Surge> {
   windows.dedup()
   var surges = List<Surge>()
   for window in windows {
-    if steady.is_long_standing(calm, overload, window) { continue }
+    if standing.is_long_standing(calm, overload, window) { continue }
     norm = Norm.at(inquiry, window)
     surge = surge_in(inquiry, window, norm) else continue
     load = extra_load_of([surge], inquiry)
-    if steady.is_restart(account, resource, overload, window, load) { continue }
+    if standing.is_restart(account, resource, overload, window, load) { continue }
     if after_beat(inquiry, surge, norm.is_quiet) is some(left) { surges.push(left) }
   }
 

@@ -49,7 +49,7 @@ type StuckRuns = Int where 8 <= it <= 30
 type StuckMinutes = Int where 30 <= it <= 720
 type LateSeconds = Int where 0 <= it <= 600
 
-// The pile takes no more than four days.
+// The backlog takes no more than four days.
 fn Stuck.period(self) -> Int { minute * min(@minutes, 4 * 24 * 60 / @runs) }
 
 fn Stuck.span(self) -> Span {
@@ -115,7 +115,7 @@ test "a job's extra work counts however slowly its runs pile up" (
   expect found.named().all(named => named is [("shop", percent)] and least <= percent <= 100)
 }
 
-test "stuck runs are never a pile of extra work if they're of their usual size" (
+test "stuck runs are never a backlog if they're of their usual size" (
   stuck: Stuck,
   hangs_from_the_start: Bool,
   sideline: Sideline,
@@ -127,7 +127,7 @@ test "stuck runs are never a pile of extra work if they're of their usual size" 
     .filter(run => run.start >= first)
     .map(run => Record { ..run, start: run.start - first })
   expect analyze_week(runs + sideline.records(), has_commands).episodes.all(episode => {
-    episode.contributors.all(named => named.contribution.evidence is not :piled(_))
+    episode.contributors.all(named => named.contribution.evidence is not :backlog(_))
   })
 }
 
@@ -144,7 +144,7 @@ test "a job that's killed whenever it fills the memory is named each time, and b
   expect found.text().count("on most days") == if from == day { 7 } else { 0 }
 }
 
-test "a pile counts though other overloads trouble the windows that its runs start in" {
+test "a backlog counts though other overloads trouble the windows that its runs start in" {
   (period, troubled) = each((hour, 1), (day, 4))
   stuck = Span { from: 3 * day, to: 3 * day + 5 * period }
   runs = all_week(period, start => {
@@ -159,7 +159,7 @@ test "a pile counts though other overloads trouble the windows that its runs sta
   expect analyze_week(runs + floods).named().last() == [("shop", 100)]
 }
 
-test "nightly runs that always run into another's overload aren't a pile" {
+test "nightly runs that always run into another's overload aren't a backlog" {
   records = List.filled_by(8, days => days * day + 20 * hour).flat_map(start => {
     end = start + 3 * hour
     List.filled_by(3, i => sync_run(start + i * 30 * minute, 400 * mib).until(end))
@@ -169,7 +169,7 @@ test "nightly runs that always run into another's overload aren't a pile" {
   expect analyze_week(records).blamed() == List.filled(8, ["db"])
 }
 
-test "workers that take each other's places aren't a pile, though the later ones live longer" {
+test "workers that take each other's places aren't a backlog, though the later ones live longer" {
   starts = List.filled_by(5, i => 3 * day + i * 6 * hour)
   now = starts[4] + hour
   workers = starts.flat_map(start => {
@@ -182,7 +182,7 @@ test "workers that take each other's places aren't a pile, though the later ones
 
 // The job began on the fifth day, and runs every ten minutes. For half an hour another account
 // fills the memory, and the runs take nine minutes.
-test "a job's usual runs aren't a pile when an overload slows each by less than ten minutes" {
+test "a job's usual runs aren't a backlog when an overload slows each by less than ten minutes" {
   swamped = Span { from: 5 * day, to: 5 * day + 30 * minute }
   runs = all_week(10 * minute, from => {
     run = sync_run(from + 9 * minute, 400 * mib)

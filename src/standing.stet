@@ -22,7 +22,7 @@ pub fn is_restart(
   resource: Resource,
   overload: Span,
   window: Int,
-  load: F64,
+  launched_load: F64,
 ) -> Bool {
   // One that's stopped during the overload may have been killed by it.
   around = window_span(window).widened(window_length)
@@ -31,13 +31,13 @@ pub fn is_restart(
     process.duration >= day and process.exit <= min(around.to, overload.from)
   })
 
-  load <= float_with_leeway(rate_of(stopped, resource)) * F64(overload.length())
+  launched_load <= float_with_leeway(rate_of(stopped, resource)) * F64(overload.length())
 }
 
 // The load that the account would have had in the overload anyway, at its average over the calm of
 // the day before, or else of the day after. Its other times of day don't raise that: it's no more
 // than it had at this time, or than it had from the processes that ran on into the overload.
-pub fn standing_load(
+pub fn load(
   account: Account,
   calm: Calm,
   server: Server,

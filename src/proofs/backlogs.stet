@@ -1,5 +1,5 @@
-// Why a pile's runs are the account's own, and are set against the right days and sizes.
-part of piles
+// Why a backlog's runs are the account's own, and are set against the right days and sizes.
+part of backlogs
 
 proof fn part_of_part(all: [Process], part: [Process], keep: fn(Process) -> Bool) {
   claim if part == all or is_part_of(part, all) { is_part_of(part.filter(keep), all) }
@@ -26,44 +26,46 @@ proof fn offsets_are_days() {
   }
 }
 
-spec fn Stack.rush(self) -> Rush { Rush { runs: @runs, size: @size, sample: @sample } }
+spec fn Candidate.counted(self) -> CountedRuns {
+  CountedRuns { runs: @runs, size: @size, sample: @sample }
+}
 
 // Whether the spans are the sample's time at just those of the offsets that the log shows.
-spec fn Stack.has_days(self, spans: [Span], calm: Calm, offsets: [Int]) -> Bool {
+spec fn Candidate.has_days(self, spans: [Span], calm: Calm, offsets: [Int]) -> Bool {
   (every other in spans {
     other.to - other.from == @sample.to - @sample.from
-      and @rush().is_shown(other.from - @sample.from, calm, @overload)
+      and @counted().is_shown(other.from - @sample.from, calm, @overload)
       and any offset in offsets { other.from == @sample.from + offset * window_length }
   })
     and every offset in offsets {
-      if @rush().is_shown(offset * window_length, calm, @overload) {
+      if @counted().is_shown(offset * window_length, calm, @overload) {
         any other in spans { other.from == @sample.from + offset * window_length }
       }
     }
 }
 
-proof fn beats_each_day(stack: Stack, account: Account, calm: Calm, spans: [Span]) {
-  spec rush = stack.rush()
+proof fn beats_each_day(candidate: Candidate, account: Account, calm: Calm, spans: [Span]) {
+  spec counted = candidate.counted()
 
-  require stack.has_days(spans, calm, day_offsets + week_offsets)
+  require candidate.has_days(spans, calm, day_offsets + week_offsets)
   require every other in spans {
-    rush.count(stack.resource)
-      > 2 * rush.usual_count(
-        other.from - stack.sample.from,
+    counted.count(candidate.resource)
+      > 2 * counted.usual_count(
+        other.from - candidate.sample.from,
         account.processes,
-        stack.resource,
-        stack.overload,
+        candidate.resource,
+        candidate.overload,
       ) + 1
   }
 
   claim if spans.size > 0 {
-    rush.outnumbers_other_days(account.processes, calm, stack.resource, stack.overload)
+    counted.outnumbers_other_days(account.processes, calm, candidate.resource, candidate.overload)
   }
 
   offsets_are_days()
   if spans.first() is some(other) {
-    days = (other.from - stack.sample.from) / day
-    prove is_compared(days) and rush.is_shown(days * day, calm, stack.overload)
+    days = (other.from - candidate.sample.from) / day
+    prove is_compared(days) and counted.is_shown(days * day, calm, candidate.overload)
   }
 }
 

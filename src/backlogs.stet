@@ -1,26 +1,27 @@
-// Finds the extra work of a job whose runs pile up slowly. They're launched while the server is
-// still calm, so the calm windows make them look usual. Here they're set against its other runs.
-part proofs/piles
+// Finds backlogs: the extra work of a job whose runs pile up slowly. They're launched while the
+// server is still calm, so the calm windows make them look usual. Here they're set against its
+// other runs. A backlog is evidence against an account, unlike a pileup, which is only reported.
+part proofs/backlogs
 
 import ./account { Account }
 import ./calm { Calm, day_offsets, near_time, week_offsets, window_at, window_length }
 import ./demand { Amount, Demand }
-import ./excess { Rush, are_precedents, has_history, is_compared, is_larger, is_part_of }
+import ./excess { CountedRuns, are_precedents, has_history, is_compared, is_larger, is_part_of }
 import ./harmless { are_apart, covers_either, harmless_runs, largest_twice }
 import ./inquiry { Inquiry }
 import ./leeway { float_with_leeway, with_leeway }
 import ./process { Process, Resource, load_of, rate_of }
 import ./ranks
 import ./span { Span, day, hour }
-import ./steady
+import ./standing
 
 const fewest_runs = 3
 
-// How much of the log has to come before a pile, or two of its gaps if that's more.
+// How much of the log has to come before a backlog, or two of its gaps if that's more.
 const least_history = 3 * hour
 
 // Runs that piled up and ran during an overload, in order of launch.
-pub data Pile {
+pub data Backlog {
   processes: List<Process>,
   usual: Demand,    // What the job usually launches in their place.
   extra_load: F64,  // What they used during the overload beyond that and a fifth.
@@ -29,7 +30,7 @@ pub data Pile {
 
 // Whether they're the account's own, ran during the overload, and are larger or more frequent than
 // usual.
-pub spec fn Pile.is_evidence(
+pub spec fn Backlog.is_evidence(
   self,
   account: Account,
   calm: Calm,
@@ -50,8 +51,8 @@ spec fn is_excess(
   resource: Resource,
   span: Span,
 ) -> Bool {
-  is_larger(run, account.processes, calm, resource) or any rush: Rush {
-    rush.runs.has(run) and rush.is_more_frequent(account.processes, calm, resource, span)
+  is_larger(run, account.processes, calm, resource) or any counted: CountedRuns {
+    counted.runs.has(run) and counted.is_more_frequent(account.processes, calm, resource, span)
   }
 }
 
@@ -93,17 +94,17 @@ pub fn Jobs.learn(account: Account, calm: Calm) -> Jobs {
 }
 
 // All of the account's runs that piled up with extra work.
-pub fn Jobs.pile(self, inquiry: Inquiry) -> Pile? {
-  claim if @is_of(inquiry.account, inquiry.calm) and result is some(pile) {
-    pile.is_evidence(inquiry.account, inquiry.calm, inquiry.resource, inquiry.overload)
+pub fn Jobs.backlog(self, inquiry: Inquiry) -> Backlog? {
+  claim if @is_of(inquiry.account, inquiry.calm) and result is some(backlog) {
+    backlog.is_evidence(inquiry.account, inquiry.calm, inquiry.resource, inquiry.overload)
   }
 
   Inquiry { account, calm, resource, overload, running, .. } = inquiry
-  var piles = List<Pile>()
+  var backlogs = List<Backlog>()
   for command, runs in running.group_by(process => process.command) {
     invariant if @is_of(account, calm) {
-      every pile in piles {
-        every run in pile.processes { is_excess(run, account, calm, resource, overload) }
+      every backlog in backlogs {
+        every run in backlog.processes { is_excess(run, account, calm, resource, overload) }
       }
     }
 
@@ -123,29 +124,29 @@ pub fn Jobs.pile(self, inquiry: Inquiry) -> Pile? {
     )
     proof part_of_part(account.processes, running, process => process.command == command)
     proof part_of_part(account.processes, runs, run => run.duration > window_length)
-    pile = Stack.among(inquiry, larger)?.as_grown(account, calm, usual)
+    backlog = Candidate.among(inquiry, larger)?.as_grown(account, calm, usual)
       else multiplied(inquiry, lasting)
       else continue
-    piles.push(pile)
+    backlogs.push(backlog)
   }
 
-  piled = Set.of(piles.flat_map(pile => pile.processes))
-  processes = running.filter(process => piled.has(process))
+  cited = Set.of(backlogs.flat_map(backlog => backlog.processes))
+  processes = running.filter(process => cited.has(process))
   if processes.is_empty() { return none }
 
   var usual = Demand {}
-  for pile in piles { usual = usual.plus(pile.usual) }
-  Pile {
+  for backlog in backlogs { usual = usual.plus(backlog.usual) }
+  Backlog {
     processes,
     usual,
-    extra_load: piles.sum(pile => pile.extra_load),
-    is_routine: piles.all(pile => pile.is_routine),
+    extra_load: backlogs.sum(backlog => backlog.extra_load),
+    is_routine: backlogs.all(backlog => backlog.is_routine),
   }
 }
 
-// The stack's extra work, if each of its runs is larger than this usual size and a fifth.
-fn Stack.as_grown(self, account: Account, calm: Calm, usual: Demand) -> Pile? {
-  claim if result is some(pile) { pile.processes == @runs }
+// The candidate's extra work, if each of its runs is larger than this usual size and a fifth.
+fn Candidate.as_grown(self, account: Account, calm: Calm, usual: Demand) -> Backlog? {
+  claim if result is some(backlog) { backlog.processes == @runs }
 
   if @is_as_old_as_the_log(account, calm) { return none }
 
@@ -155,7 +156,7 @@ fn Stack.as_grown(self, account: Account, calm: Calm, usual: Demand) -> Pile? {
     @count() <= with_leeway(@count_in(account, other.widened(near_time)))
   })
 
-  Pile {
+  Backlog {
     processes: @runs,
     usual: usual.scaled(@runs.size, 1),
     extra_load: @runs.sum(run => {
@@ -165,31 +166,32 @@ fn Stack.as_grown(self, account: Account, calm: Calm, usual: Demand) -> Pile? {
   }
 }
 
-// The extra work among one command's runs, if they're a stack with too many in it.
-fn multiplied(inquiry: Inquiry, runs: [Process]) -> Pile? {
+// The extra work among one command's runs, if they're a candidate with too many in it.
+fn multiplied(inquiry: Inquiry, runs: [Process]) -> Backlog? {
   proved require is_part_of(runs, inquiry.account.processes)
   proved require every run in runs {
     run.command == runs[0].command and run.span().overlaps(inquiry.overload)
   }
 
-  claim if result is some(pile) {
-    every run in pile.processes {
+  claim if result is some(backlog) {
+    every run in backlog.processes {
       is_excess(run, inquiry.account, inquiry.calm, inquiry.resource, inquiry.overload)
     }
   }
 
   Inquiry { account, calm, .. } = inquiry
-  stack = try Stack.among(inquiry, runs)
-  pile = try stack.as_multiplied(account, calm)
-  prove stack.rush().is_more_frequent(account.processes, calm, inquiry.resource, inquiry.overload)
-  pile
+  candidate = try Candidate.among(inquiry, runs)
+  backlog = try candidate.as_multiplied(account, calm)
+  prove candidate.counted()
+    .is_more_frequent(account.processes, calm, inquiry.resource, inquiry.overload)
+  backlog
 }
 
-// The stack's extra work, if it has over twice as many runs as any other day had, and one more.
-fn Stack.as_multiplied(self, account: Account, calm: Calm) -> Pile? {
-  claim if result is some(pile) {
-    pile.processes == @runs
-      and @rush().outnumbers_other_days(account.processes, calm, @resource, @overload)
+// The candidate's extra work, if it has over twice as many runs as any other day had, and one more.
+fn Candidate.as_multiplied(self, account: Account, calm: Calm) -> Backlog? {
+  claim if result is some(backlog) {
+    backlog.processes == @runs
+      and @counted().outnumbers_other_days(account.processes, calm, @resource, @overload)
   }
 
   count = @count()
@@ -201,7 +203,7 @@ fn Stack.as_multiplied(self, account: Account, calm: Calm) -> Pile? {
   proof beats_each_day(self, account, calm, days)
   usual = try ranks.percentile(days.map(other => @count_in(account, other)), 75)
   load = load_of(@runs, @resource, @overload)
-  Pile {
+  Backlog {
     processes: @runs,
     usual: Demand.of(@runs).scaled(usual, count),
     extra_load: load * (1.0 - float_with_leeway(F64(usual)) / F64(count)),
@@ -210,7 +212,7 @@ fn Stack.as_multiplied(self, account: Account, calm: Calm) -> Pile? {
 }
 
 // One command's runs that were launched one after another, and all ran on into an overload.
-data Stack {
+data Candidate {
   resource: Resource,
   overload: Span,
   runs: List<Process>,
@@ -219,18 +221,18 @@ data Stack {
   sample: Span,  // The part of their launches that's compared with other days.
 }
 
-// Returns the stack among these runs, if it grew in calm times, rose from little or nothing, and
-// is still growing.
-fn Stack.among(inquiry: Inquiry, runs: [Process]) -> Stack? {
-  claim if result is some(stack) {
-    stack.resource == inquiry.resource
-      and stack.overload == inquiry.overload
-      and stack.rush().is_fair(inquiry.resource)
-      and every run in stack.runs { runs.has(run) }
+// Returns the candidate among these runs, if it grew in calm times, rose from little or nothing,
+// and is still growing.
+fn Candidate.among(inquiry: Inquiry, runs: [Process]) -> Candidate? {
+  claim if result is some(candidate) {
+    candidate.resource == inquiry.resource
+      and candidate.overload == inquiry.overload
+      and candidate.counted().is_fair(inquiry.resource)
+      and every run in candidate.runs { runs.has(run) }
   }
 
-  claim if result is some(stack) and is_part_of(runs, inquiry.account.processes) {
-    is_part_of(stack.runs, inquiry.account.processes)
+  claim if result is some(candidate) and is_part_of(runs, inquiry.account.processes) {
+    is_part_of(candidate.runs, inquiry.account.processes)
   }
 
   Inquiry { account, calm, resource, overload, .. } = inquiry
@@ -244,10 +246,10 @@ fn Stack.among(inquiry: Inquiry, runs: [Process]) -> Stack? {
   skipped = gaps.find_last_where(length => length > max(day, 3 * gap)).map(at => at + 1) else 0
   (first, last) = (starts[skipped], starts[starts.size - 1])
   history = first - calm.first_exit()
-  is_slow = steady.is_long_standing(calm, overload, window_at(first))
+  is_slow = standing.is_long_standing(calm, overload, window_at(first))
     or starts[skipped..].any(start => calm.looks_calm(window_at(start)))
   if not is_slow
-      or steady.is_long_standing(calm, overload, window_at(last))
+      or standing.is_long_standing(calm, overload, window_at(last))
       or history < max(least_history, 2 * gap) {
     return none
   }
@@ -264,39 +266,39 @@ fn Stack.among(inquiry: Inquiry, runs: [Process]) -> Stack? {
 
   added = batches[skipped..].filter(batch => {
     load = load_of(batch, resource, overload)
-    not steady.is_restart(account, resource, overload, window_at(batch[0].start()), load)
+    not standing.is_restart(account, resource, overload, window_at(batch[0].start()), load)
   })
 
   if added.size < fewest_runs { return none }
 
   windows = Set.of(added.map(batch => window_at(batch[0].start())))
-  stacked = runs.filter(run => run.start() >= first and windows.has(window_at(run.start())))
+  kept = runs.filter(run => run.start() >= first and windows.has(window_at(run.start())))
   proof part_of_part(
     account.processes,
     runs,
     run => run.start() >= first and windows.has(window_at(run.start())),
   )
-  Stack.since(first, history, stacked, gap, resource, overload)
+  Candidate.since(first, history, kept, gap, resource, overload)
 }
 
 // `history` is how much of the log comes before `first`.
-fn Stack.since(
+fn Candidate.since(
   first: Int,
   history: Int,
   take runs: List<Process>,
   gap: Int,
   resource: Resource,
   overload: Span,
-) -> Stack {
+) -> Candidate {
   claim result.runs == old runs and result.resource == resource and result.overload == overload
-  claim if every run in old runs { run.start() >= first } { result.rush().is_fair(resource) }
+  claim if every run in old runs { run.start() >= first } { result.counted().is_fair(resource) }
 
   // The sample is short enough for some other days to hold all of it.
   newest = runs.max_by(run => run.start()) else panic("it has runs")
   end = min(newest.start() + 1, first + history.round_down(day).clamp(day, 7 * day))
   size = ranks.median(runs.map(run => run.size().on(resource))) else panic("it has runs")
   prove 2 * runs.count(run => run.request(resource) < size) < runs.size
-  Stack { resource, overload, runs, gap, size, sample: Span { from: first, to: end } }
+  Candidate { resource, overload, runs, gap, size, sample: Span { from: first, to: end } }
 }
 
 // Leaves out the last windows' launches if they're nothing like the rest, as a flood is nothing
@@ -315,7 +317,7 @@ fn end_of_likeness(values: [F64]) -> Int {
 
 // Whether its command had runs as large when the log began. A job that always runs into trouble has
 // no harmless run to show its size by.
-fn Stack.is_as_old_as_the_log(self, account: Account, calm: Calm) -> Bool {
+fn Candidate.is_as_old_as_the_log(self, account: Account, calm: Calm) -> Bool {
   from = calm.first_exit()
   days = if @sample.from < from + day { 2 } else { 1 }
   others = account.launched_in(Span { from, to: from + max(days * day, 3 * @gap) })
@@ -326,19 +328,19 @@ fn Stack.is_as_old_as_the_log(self, account: Account, calm: Calm) -> Bool {
   largest_twice(others) is some(size) and with_leeway(size.on(@resource)) >= @size
 }
 
-fn Stack.is_as_large(self, process: Process) -> Bool {
+fn Candidate.is_as_large(self, process: Process) -> Bool {
   with_leeway(process.size().on(@resource)) >= @size
 }
 
 // How many runs of its median size or so the sample has.
-fn Stack.count(self) -> Int {
-  claim result == @rush().count(@resource)
+fn Candidate.count(self) -> Int {
+  claim result == @counted().count(@resource)
 
   @runs.count(run => @sample.has(run.start()) and @is_as_large(run))
 }
 
 // How many others of that size the account launched in this span, whatever their commands.
-fn Stack.count_in(self, account: Account, span: Span) -> Int {
+fn Candidate.count_in(self, account: Account, span: Span) -> Int {
   claim result == account.processes.count(other => {
     span.has(other.start())
       and 6 * other.request(@resource) >= 5 * @size
@@ -350,7 +352,7 @@ fn Stack.count_in(self, account: Account, span: Span) -> Int {
 }
 
 // The sample's time on the days that the log has, apart from those on which it was piling up.
-fn Stack.other_days(self, calm: Calm, offsets: [Int]) -> List<Span> {
+fn Candidate.other_days(self, calm: Calm, offsets: [Int]) -> List<Span> {
   claim @has_days(result, calm, offsets)
 
   piling = Span { from: @sample.from, to: @overload.to }
