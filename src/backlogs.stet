@@ -221,8 +221,8 @@ data Candidate {
   sample: Span,  // The part of their launches that's compared with other days.
 }
 
-// Returns the candidate among these runs, if it grew in calm times, rose from little or nothing,
-// and is still growing.
+// Returns the candidate among one command's runs, if there is one. The rules below take the runs in
+// batches, one for each window that they started in.
 fn Candidate.among(inquiry: Inquiry, runs: [Process]) -> Candidate? {
   claim if result is some(candidate) {
     candidate.resource == inquiry.resource
@@ -236,42 +236,24 @@ fn Candidate.among(inquiry: Inquiry, runs: [Process]) -> Candidate? {
   }
 
   Inquiry { account, calm, resource, overload, .. } = inquiry
-  batches = alike_to_the_end(runs.chunks_by(run => window_at(run.start())), resource)
-  if batches.size < fewest_runs { return none }
+  alike = alike_to_the_end(runs.chunks_by(run => window_at(run.start())), resource)
+  if alike.size < fewest_runs { return none }
 
-  // Any that came long before the rest are daemons, and so are all of them if the newest is.
-  starts = batches.map(batch => batch[0].start())
-  gaps = List.filled_by(starts.size - 1, at => starts[at + 1] - starts[at])
-  gap = ranks.median(gaps) else panic("there are several starts")
-  skipped = gaps.find_last_where(length => length > max(day, 3 * gap)).map(at => at + 1) else 0
-  (first, last) = (starts[skipped], starts[starts.size - 1])
+  gap = ranks.median(gaps_between(alike)) else panic("there are several batches")
+  batches = after_daemons(alike, gap)
+  first = batches[0][0].start()
   history = first - calm.first_exit()
-  is_slow = standing.is_long_standing(calm, overload, window_at(first))
-    or starts[skipped..].any(start => calm.looks_calm(window_at(start)))
-  if not is_slow
-      or standing.is_long_standing(calm, overload, window_at(last))
-      or history < max(least_history, 2 * gap) {
+  if not grew_slowly(batches, inquiry)
+      or has_stopped_growing(batches, inquiry)
+      or not is_enough_history(history, gap)
+      or replaces_workers(batches, gap, inquiry) {
     return none
   }
 
-  // Workers that take each other's places overlap too, but they were as many before.
-  replaced = account.running_in(Span { from: first, to: first + 1 }).filter(other => {
-    other.command == runs[0].command and other.duration > gap and other.exit <= overload.from
-  })
-
-  if 2.0 * rate_of(replaced, resource)
-      >= batches[skipped..].sum(batch => rate_of(batch, resource)) {
-    return none
-  }
-
-  added = batches[skipped..].filter(batch => {
-    load = load_of(batch, resource, overload)
-    not standing.is_restart(account, resource, overload, window_at(batch[0].start()), load)
-  })
-
+  added = batches.filter(batch => not restarts_daemons(batch, inquiry))
   if added.size < fewest_runs { return none }
 
-  windows = Set.of(added.map(batch => window_at(batch[0].start())))
+  windows = Set.of(added.map(launch_window))
   kept = runs.filter(run => run.start() >= first and windows.has(window_at(run.start())))
   proof part_of_part(
     account.processes,
@@ -279,6 +261,66 @@ fn Candidate.among(inquiry: Inquiry, runs: [Process]) -> Candidate? {
     run => run.start() >= first and windows.has(window_at(run.start())),
   )
   Candidate.since(first, history, kept, gap, resource, overload)
+}
+
+fn launch_window(batch: [Process]) -> Int { window_at(batch[0].start()) }
+
+fn gaps_between(batches: [[Process]]) -> List<Int> {
+  List.filled_by(batches.size - 1, at => batches[at + 1][0].start() - batches[at][0].start())
+}
+
+// Leaves out the last windows' launches if they're nothing like the rest, as a flood is nothing
+// like the daemons before it. Runs that spin until they're killed are alike only in their rate.
+fn alike_to_the_end(batches: [[Process]], resource: Resource) -> [[Process]] {
+  sizes = batches.map(batch => F64(Demand.of(batch).on(resource)))
+  rates = batches.map(batch => rate_of(batch, resource))
+  batches[..max(end_of_likeness(sizes), end_of_likeness(rates))]
+}
+
+// The position after the last value that's within a factor of two of their median.
+fn end_of_likeness(values: [F64]) -> Int {
+  median = ranks.at_percentile(values.sorted_by(value => value), 50) else return 0
+  values.find_last_where(value => median / 2.0 <= value <= median * 2.0).map(at => at + 1) else 0
+}
+
+// Leaves out any batches that came long before the rest, which are daemons.
+fn after_daemons(batches: [[Process]], usual_gap: Int) -> [[Process]] {
+  last_daemon =
+    gaps_between(batches).find_last_where(gap => gap > max(day, 3 * usual_gap)) else return batches
+  batches[last_daemon + 1..]
+}
+
+// Whether they began a day before the overload, or in calm windows. Quicker growth is a surge.
+fn grew_slowly(batches: [[Process]], inquiry: Inquiry) -> Bool {
+  standing.is_long_standing(inquiry.calm, inquiry.overload, launch_window(batches[0]))
+    or batches.any(batch => inquiry.calm.looks_calm(launch_window(batch)))
+}
+
+// If even the newest is a daemon, all of them are.
+fn has_stopped_growing(batches: [[Process]], inquiry: Inquiry) -> Bool {
+  newest = batches[batches.size - 1]
+  standing.is_long_standing(inquiry.calm, inquiry.overload, launch_window(newest))
+}
+
+// Whether enough of the log comes before the first run to show what the job did until then.
+fn is_enough_history(history: Int, gap: Int) -> Bool { history >= max(least_history, 2 * gap) }
+
+// Workers that take each other's places overlap too, but they were as many before.
+fn replaces_workers(batches: [[Process]], gap: Int, inquiry: Inquiry) -> Bool {
+  Inquiry { account, resource, overload, .. } = inquiry
+  first = batches[0][0]
+  at_first = account.running_in(Span { from: first.start(), to: first.start() + 1 })
+  replaced = at_first.filter(other => {
+    other.command == first.command and other.duration > gap and other.exit <= overload.from
+  })
+
+  2.0 * rate_of(replaced, resource) >= batches.sum(batch => rate_of(batch, resource))
+}
+
+fn restarts_daemons(batch: [Process], inquiry: Inquiry) -> Bool {
+  Inquiry { account, resource, overload, .. } = inquiry
+  load = load_of(batch, resource, overload)
+  standing.is_restart(account, resource, overload, launch_window(batch), load)
 }
 
 // `history` is how much of the log comes before `first`.
@@ -299,20 +341,6 @@ fn Candidate.since(
   size = ranks.median(runs.map(run => run.size().on(resource))) else panic("it has runs")
   prove 2 * runs.count(run => run.request(resource) < size) < runs.size
   Candidate { resource, overload, runs, gap, size, sample: Span { from: first, to: end } }
-}
-
-// Leaves out the last windows' launches if they're nothing like the rest, as a flood is nothing
-// like the daemons before it. Runs that spin until they're killed are alike only in their rate.
-fn alike_to_the_end(batches: [[Process]], resource: Resource) -> [[Process]] {
-  sizes = batches.map(batch => F64(Demand.of(batch).on(resource)))
-  rates = batches.map(batch => rate_of(batch, resource))
-  batches[..max(end_of_likeness(sizes), end_of_likeness(rates))]
-}
-
-// The position after the last value that's within a factor of two of their median.
-fn end_of_likeness(values: [F64]) -> Int {
-  median = ranks.at_percentile(values.sorted_by(value => value), 50) else return 0
-  values.find_last_where(value => median / 2.0 <= value <= median * 2.0).map(at => at + 1) else 0
 }
 
 // Whether its command had runs as large when the log began. A job that always runs into trouble has
