@@ -36,7 +36,13 @@ pub data Delay { processes: Size, duration: Int, usual_duration: Int }
 pub fn Delay.slowdown(self) -> F64 { F64(@duration) / F64(@usual_duration) }
 
 // How long one process took, and how long it usually would.
-data Compared { command: Size, time: Int, usual: Int }
+data Compared {
+  command: Size,
+  time: Int,
+  usual: Int,
+  // If it's slow, the share of like ones that commonly are as slow in calm times.
+  calm_share: F64?,
+}
 
 pub fn UsualTimes.new(untroubled: [Process]) -> UsualTimes {
   var commands = Set<Size>()
@@ -70,40 +76,75 @@ fn UsualTimes.kind_of(self, process: Process) -> Kind {
   }
 }
 
-// Returns none unless the account was slowed.
+// Returns none unless the account suffered.
 pub fn UsualTimes.delay(self, account: Account, calm: Calm, overload: Span) -> Delay? {
-  var compared = List<Compared>(), chance = 1.0
-  for process in account.running_in(overload) {
-    if is_too_long_to_tell(process, calm, overload) { continue }
-    kind = @nearest(@kind_of(process)) else continue
-    usual = @usual_for(process, kind, account, calm)
-    if 2 * process.duration >= 3 * usual { chance *= @by_kind[kind].chance_of(process) }
-    compared.push(Compared { command: kind.command, time: process.duration, usual })
-  }
+  var compared = account.running_in(overload).filter_map(process => {
+    if is_too_long_to_tell(process, calm, overload) {
+      none
+    } else {
+      @compare(process, account, calm)
+    }
+  })
+
+  if could_be_chance(compared) { return none }
 
   // Each is set against its own usual time, since the two medians may belong to unlike processes.
   compared.sort_by(one => F64(one.time) / F64(one.usual))
   middle = try ranks.at_percentile(compared, 50)
-  if 2 * middle.time < 3 * middle.usual or chance >= least_chance { return none }
+  if not is_slow(middle.time, middle.usual) { return none }
+
+  delay = try noticeable_delay(compared, middle)
+  Delay { ..delay, usual_duration: @usual_to_show(delay, compared) }
+}
+
+// Returns none if nothing like the process ran clear of trouble.
+fn UsualTimes.compare(self, process: Process, account: Account, calm: Calm) -> Compared? {
+  kind = try @nearest(@kind_of(process))
+  time = process.duration
+  usual = @usual_for(process, kind, account, calm)
+  calm_share = if is_slow(time, usual) { @by_kind[kind].share_as_slow_as(process) } else { none }
+  Compared { command: kind.command, time, usual, calm_share }
+}
+
+// Whether one process took half as long again as usual, however short the delay.
+fn is_slow(time: Int, usual: Int) -> Bool { 2 * time >= 3 * usual }
+
+// Whether the overload may just have caught a few slow processes that the account has anyway. Each
+// has to be common in calm times, so a single rare one rules that out. And they mustn't be too many
+// to have come together.
+fn could_be_chance(compared: [Compared]) -> Bool {
+  var chance_of_all = 1.0
+  for one in compared {
+    if not is_slow(one.time, one.usual) { continue }
+    share = one.calm_share else return false
+    chance_of_all *= share
+  }
+
+  chance_of_all >= least_chance
+}
+
+// The median time against the median usual one, or none if that's too short a delay to notice.
+// `middle` is the process with the median slowdown.
+fn noticeable_delay(compared: [Compared], middle: Compared) -> Delay? {
+  duration = try ranks.median(compared.map(one => one.time))
+  median_usual = try ranks.median(compared.map(one => one.usual))
 
   // Where like processes differ in their times, the median of the usual ones can hide the delay.
-  duration = try ranks.median(compared.map(one => one.time))
-  var usual = try ranks.median(compared.map(one => one.usual))
-  if not is_delayed(duration, usual) {
-    usual = max(Int(i128(duration) * middle.usual / middle.time), 1)
-  }
+  by_slowdown = max(Int(i128(duration) * middle.usual / middle.time), 1)
+  usual_duration = try [median_usual, by_slowdown].first_where(usual => is_delayed(duration, usual))
+  Delay { processes: compared.size, duration, usual_duration }
+}
 
-  if not is_delayed(duration, usual) { return none }
+// A few requests' sizes are a matter of chance, so their command's median is the better figure, if
+// it's within a factor of two and still shows the delay. This has no say in who suffered.
+fn UsualTimes.usual_to_show(self, delay: Delay, compared: [Compared]) -> Int {
+  Delay { duration, usual_duration, .. } = delay
+  command = compared[0].command
+  if compared.any(one => one.command != command) { return usual_duration }
 
-  // A few requests' sizes are a matter of chance, so their command's median is the better figure.
-  overall = @by_command[middle.command]
-  if compared.all(one => one.command == middle.command)
-      and usual <= 2 * overall <= 4 * usual
-      and is_delayed(duration, overall) {
-    usual = overall
-  }
-
-  Delay { processes: compared.size, duration, usual_duration: usual }
+  overall = @by_command[command]
+  is_close = usual_duration <= 2 * overall <= 4 * usual_duration
+  if is_close and is_delayed(duration, overall) { overall } else { usual_duration }
 }
 
 // A daemon or an idle session lasts until it's stopped, whatever the load.

@@ -94,7 +94,7 @@ fn Timing.tenths_taken(self, process: Process) -> Int {
 }
 
 // The share of them that take as long as this one without any trouble, as when some requests always
-// wait for something.
-pub fn Timing.chance_of(self, process: Process) -> F64 {
-  @shares.get(@tenths_taken(process)) else 0.0
+// wait for something. It's none if that's too rare to be one of their usual times.
+pub fn Timing.share_as_slow_as(self, process: Process) -> F64? {
+  @shares.get(@tenths_taken(process))
 }
