@@ -8,20 +8,20 @@
 // - Outsized processes, which hold far more memory than any of its usual ones.
 // - A backlog: a job's runs that piled up slowly, and are larger or more frequent than its others.
 import ./account { Account }
-import ./backlogs { Backlog }
 import ./calm { Calm }
 import ./demand { Amount }
-import ./excuses { unexcused_surges }
-import ./extra { has_same_launches, is_extra }
-import ./inquiry { Inquiry }
-import ./outsized { Outsized, is_largest_usual }
+import ./evidence/backlogs { Backlog }
+import ./evidence/excuses { unexcused_surges }
+import ./evidence/extra { has_same_launches, is_extra }
+import ./evidence/inquiry { Inquiry }
+import ./evidence/outsized { Outsized, is_largest_usual }
+import ./evidence/pace { Pace }
+import ./evidence/surges { Surge, extra_load_of }
 import ./overloads { Overload }
-import ./pace { Pace }
 import ./process { Process, Resource }
 import ./profile { Profile }
 import ./server { Server }
 import ./span { Span }
-import ./surges { Surge, extra_load_of }
 
 // The part of a slowed account's own load that has to be extra, for memory or the process limit.
 const least_rise = 0.2

@@ -4,7 +4,6 @@ import ./blame { Contribution }
 import ./buildup { Stage }
 import ./calm { Calm, window_at }
 import ./coverage { Coverage }
-import ./delays { Delay }
 import ./demand { Amount }
 import ./overloads { Overload }
 import ./pileups { Pileup }
@@ -12,6 +11,7 @@ import ./process { Process }
 import ./profile { Profile }
 import ./server { Server }
 import ./span { Span, are_in_order }
+import ./suffering/delays { Delay }
 import ./timeline { Timeline }
 
 // An account is given by its position in the log.

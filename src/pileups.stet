@@ -2,7 +2,7 @@
 // no schedules, and perhaps no commands, so a job shows itself only by the beat of its launches.
 //
 // A pileup is only reported, and never gets an account named, since a victim's jobs pile up too.
-// For runs that do count against an account, see backlogs.stet.
+// For runs that do count against an account, see evidence/backlogs.stet.
 import ./account { launched_among }
 import ./process { Process }
 import ./span { Span, hour, minute, second }

@@ -1,11 +1,11 @@
 // All that calm times show of one account. It's learned once, and serves every episode.
 import ./account { Account }
-import ./backlogs { Jobs }
 import ./calm { Calm }
-import ./delays { UsualTimes }
-import ./habits { CalmLaunches, Habits }
-import ./outsized { Sizes }
-import ./pace { Pace }
+import ./evidence/backlogs { Jobs }
+import ./evidence/habits { CalmLaunches, Habits }
+import ./evidence/outsized { Sizes }
+import ./evidence/pace { Pace }
+import ./suffering/delays { UsualTimes }
 
 pub type Profile {
   pub readonly account: read Account,

@@ -3,6 +3,7 @@ import ./buildup { Stage }
 import ./coverage { Coverage }
 import ./demand { Demand }
 import ./episode { Contributor, Episode, PiledJob }
+import ./evidence/surges { Surge }
 import ./log { ProcessLog }
 import ./period { Period }
 import ./process { Resource }
@@ -10,7 +11,6 @@ import ./selection { Selection }
 import ./server { Server }
 import ./show
 import ./span { Span }
-import ./surges { Surge }
 
 pub fn summary(log: ProcessLog, coverage: Coverage, server: Server, selection: Selection) -> Text {
   processes = log.accounts.sum(account => Int(account.processes.size))

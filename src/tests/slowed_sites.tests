@@ -1,10 +1,10 @@
 // A site has suffered just if its requests took half as long again, whatever their sizes are.
 import random
 import server/scenarios
-import /src/delays { Delay }
 import /src/main { output_of, with_tool }
 import /src/server { Server }
 import /src/span { day, hour, millisecond, minute, second }
+import /src/suffering/delays { Delay }
 import ./support/analysis { analyze }
 import ./support/printed { rows_of }
 import ./support/records { Record, first_days, log_of, mib, starts_every }

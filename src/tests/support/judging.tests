@@ -3,12 +3,12 @@ import /src/account { Account }
 import /src/blame { Contribution, judge }
 import /src/calm { Calm }
 import /src/coverage { Coverage }
+import /src/evidence/surges { Surge }
 import /src/overloads { Overload, Peak }
 import /src/process { Process, Resource }
 import /src/profile { Profile }
 import /src/server { Server }
 import /src/span { Span, day, hour, minute, second }
-import /src/surges { Surge }
 
 // Judges the first of the accounts, in a log that has just this overload.
 pub fn judge_first(

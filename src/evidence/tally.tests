@@ -1,7 +1,7 @@
-import ./calm { windows_per_day }
-import ./coverage { Coverage }
-import ./span { day, hour, minute, second }
-import ./tests/support/simulation
+import /src/calm { windows_per_day }
+import /src/coverage { Coverage }
+import /src/span { day, hour, minute, second }
+import /src/tests/support/simulation
 
 // Three days of requests, at random.
 fn requests(per_hour: Int, seed: Int) -> List<Process> {

@@ -1,16 +1,16 @@
 // Finds the processes that are far larger than any that an account launches in calm times. On a
 // busy site, ten minutes' launches add up to so much memory that one of them doesn't stand out.
-import ./account { Account }
+import /src/account { Account }
+import /src/calm { Calm, day_offsets, window_at, window_of }
+import /src/demand { Amount, Demand }
+import /src/process { Kibibytes, Process, load_of }
+import /src/span { Span }
 import ./beat
-import ./calm { Calm, day_offsets, window_at, window_of }
-import ./demand { Amount, Demand }
 import ./habits { CalmLaunches, Habits }
 import ./harmless { harmless_runs, largest_twice }
 import ./inquiry { Inquiry }
 import ./leeway { fifths_beyond_leeway, with_leeway }
 import ./moves { Today }
-import ./process { Kibibytes, Process, load_of }
-import ./span { Span }
 import ./standing
 import ./strays
 

@@ -1,11 +1,11 @@
 // Finds what's usual for a scheduled job whose period fits none of the fixed rhythms, by following
 // its own launches.
-import ./account { Account }
-import ./calm { Calm, are_near_in_the_day, window_at, window_length, window_span }
-import ./demand { Demand }
+import /src/account { Account }
+import /src/calm { Calm, are_near_in_the_day, window_at, window_length, window_span }
+import /src/demand { Demand }
+import /src/process { Process, Resource }
+import /src/span { Span, day, hour, minute, second }
 import ./habits { demand_in }
-import ./process { Process, Resource }
-import ./span { Span, day, hour, minute, second }
 
 // A quicker job is in every window, and a slower one is left to the rules for moved work.
 const shortest_period = 6 * minute

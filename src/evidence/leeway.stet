@@ -1,6 +1,6 @@
 // A fifth more than usual isn't yet extra. These three forms differ only in how they round. The
 // claims spell the fifth out for themselves, as `5 *` against `6 *`, so that they check this code.
-import ./demand { Amount }
+import /src/demand { Amount }
 
 // It rounds down. Comparing a whole amount with it is still exact, since
 // `amount > with_leeway(usual)` just when `5 * amount > 6 * usual`. Subtracting it isn't: 9

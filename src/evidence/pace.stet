@@ -1,10 +1,9 @@
-// How quickly processes finish, and whether they were slowed.
-import ./process { Process }
-import ./ranks
-import ./span { millisecond }
-
-// A smaller delay than this isn't worth calling harm.
-const least_delay = 100 * millisecond
+// Whether an account's processes were slowed as a whole. This serves only blame's rule on a modest
+// rise. For the other meaning of "slowed", see slowed.stet.
+import /src/process { Process }
+import /src/ranks
+import /src/slowed { is_delayed }
+import /src/span { millisecond }
 
 // Medians over some processes.
 pub data Pace {
@@ -25,9 +24,4 @@ fn time_per_work(process: Process) -> Int { process.duration * millisecond / pro
 pub fn Pace.is_slower_than(self, usual: Pace) -> Bool {
   is_delayed(@duration, usual.duration)
     and @time_per_work >= usual.time_per_work + usual.time_per_work / 2
-}
-
-// Whether it's half as long again as usual, and enough longer to notice.
-pub fn is_delayed(duration: Int, usual: Int) -> Bool {
-  duration >= usual + max(usual / 2, least_delay)
 }

@@ -1,8 +1,8 @@
 // What makes a backlog's runs extra work, for the claims on blame. It's worded from the records,
 // and shares only the calm with the search for backlogs.
-import ./calm { Calm, window_of }
-import ./process { Process, Resource }
-import ./span { Span, day, hour }
+import /src/calm { Calm, window_of }
+import /src/process { Process, Resource }
+import /src/span { Span, day, hour }
 
 // Whether the run is over a fifth larger than any size that its command reached twice without
 // trouble. A command with no such history is judged by all of the account's processes.

@@ -3,16 +3,16 @@
 // other runs. A backlog is evidence against an account, unlike a pileup, which is only reported.
 part proofs/backlogs
 
-import ./account { Account }
-import ./calm { Calm, day_offsets, near_time, week_offsets, window_at, window_length }
-import ./demand { Amount, Demand }
+import /src/account { Account }
+import /src/calm { Calm, day_offsets, near_time, week_offsets, window_at, window_length }
+import /src/demand { Amount, Demand }
+import /src/process { Process, Resource, load_of, rate_of }
+import /src/ranks
+import /src/span { Span, day, hour }
 import ./excess { CountedRuns, are_precedents, has_history, is_compared, is_larger, is_part_of }
 import ./harmless { are_apart, covers_either, harmless_runs, largest_twice }
 import ./inquiry { Inquiry }
 import ./leeway { float_with_leeway, with_leeway }
-import ./process { Process, Resource, load_of, rate_of }
-import ./ranks
-import ./span { Span, day, hour }
 import ./standing
 
 const fewest_runs = 3

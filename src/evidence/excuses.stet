@@ -1,12 +1,12 @@
 // Judges an account's surges again by its other days. Usual work that moved into their windows
 // isn't extra, and what's left may be routine.
-import ./calm { day_offsets, week_offsets }
+import /src/calm { day_offsets, week_offsets }
+import /src/process { Resource }
+import /src/ranks
 import ./habits { amount_in }
 import ./inquiry { Inquiry }
 import ./leeway { with_leeway }
 import ./moves { OtherDay, Today }
-import ./process { Resource }
-import ./ranks
 import ./strays
 import ./surges { Surge, extra_load_of, find_surges }
 

@@ -1,8 +1,8 @@
 // Pairs an account's runs with those that it had on another day, one for one, by size and by time.
-import ./calm { near_time, window_at, window_span }
-import ./demand { Demand }
-import ./process { CpuTime, Kibibytes }
-import ./span { Span, hour, minute }
+import /src/calm { near_time, window_at, window_span }
+import /src/demand { Demand }
+import /src/process { CpuTime, Kibibytes }
+import /src/span { Span, hour, minute }
 
 pub type Role =
   | usual         // It's from the other day. The rest are today's.

@@ -1,15 +1,15 @@
 // Keeps what an account does only at other times of day from excusing its work at this one.
-import ./account { Account, launched_among }
-import ./calm {
+import /src/account { Account, launched_among }
+import /src/calm {
   Calm, Rhythm, daily, day_offsets, each_window, near_rhythms, near_windows, rhythms, window_length,
   window_span,
 }
-import ./demand { Amount, Demand }
+import /src/demand { Amount, Demand }
+import /src/process { Process, Resource }
+import /src/span { Span }
 import ./habits { Habits, spell }
 import ./inquiry { Inquiry }
 import ./leeway { with_leeway }
-import ./process { Process, Resource }
-import ./span { Span }
 
 // It takes six calm hours on other days to show what an account does around a time of day.
 const least_sample = 2 * near_windows

@@ -1,12 +1,12 @@
 // What an account usually launches, going by the calm windows.
 part proofs/habits
 
-import ./account { Account }
-import ./calm { Calm, Rhythm, window_at, window_of, window_span, windows_per_day }
-import ./demand { Amount, Demand }
-import ./process { Process, Resource }
-import ./ranks
-import ./span { hour }
+import /src/account { Account }
+import /src/calm { Calm, Rhythm, window_at, window_of, window_span, windows_per_day }
+import /src/demand { Amount, Demand }
+import /src/process { Process, Resource }
+import /src/ranks
+import /src/span { hour }
 import ./tally { BusyWindows }
 
 // How often an account launches things is judged over this long.

@@ -1,6 +1,6 @@
-import ./calm { rhythms }
-import ./coverage { Coverage }
-import ./span { Span, day, hour, minute, second }
+import /src/calm { rhythms }
+import /src/coverage { Coverage }
+import /src/span { Span, day, hour, minute, second }
 
 const days = 15
 const whole_log = Coverage { first_exit: 0, last_exit: days * day, tail: 5 * minute }

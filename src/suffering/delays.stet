@@ -1,11 +1,12 @@
-// Finds whether an overload slowed an account, by setting each process against others like it.
+// Finds whether an account suffered from an overload, by setting each process against others like
+// it. This plays no part in blame. For the other meaning of "slowed", see slowed.stet.
 import sorted
-import ./account { Account }
-import ./calm { Calm, day_offsets, window_length }
-import ./pace { is_delayed }
-import ./process { Process }
-import ./ranks
-import ./span { Span, day, second }
+import /src/account { Account }
+import /src/calm { Calm, day_offsets, window_length }
+import /src/process { Process }
+import /src/ranks
+import /src/slowed { is_delayed }
+import /src/span { Span, day, second }
 import ./timing { Timing }
 
 // How far from its time on other days a job may start.

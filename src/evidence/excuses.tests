@@ -1,9 +1,9 @@
-import ./blame { Contribution }
-import ./calm { window_at, windows_per_day }
-import ./demand { Demand }
-import ./process { Process }
-import ./span { Span, day, hour, minute, second }
-import ./tests/support/judging { judge_jobs, other_days, run, surges_of, today }
+import /src/blame { Contribution }
+import /src/calm { window_at, windows_per_day }
+import /src/demand { Demand }
+import /src/process { Process }
+import /src/span { Span, day, hour, minute, second }
+import /src/tests/support/judging { judge_jobs, other_days, run, surges_of, today }
 
 // A run that's big enough to matter, whichever resource is short. Its size is a percentage.
 fn job_at(start: Int, size: Int = 100) -> Process {

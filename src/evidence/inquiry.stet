@@ -1,11 +1,11 @@
 // One question: did this account's extra load help to use up this resource, in this overload?
-import ./account { Account }
-import ./calm { Calm }
+import /src/account { Account }
+import /src/calm { Calm }
+import /src/process { Process, Resource, load_of }
+import /src/profile { Profile }
+import /src/server { Server }
+import /src/span { Span }
 import ./habits { Habits }
-import ./process { Process, Resource, load_of }
-import ./profile { Profile }
-import ./server { Server }
-import ./span { Span }
 import ./standing
 
 // The share of the server that an account's extra load has to take up.

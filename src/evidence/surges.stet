@@ -1,19 +1,19 @@
 // Finds the windows in which an account launched more into an overload than it usually does.
 part proofs/surges
 
-import ./account { Account }
-import ./beat
-import ./calm {
+import /src/account { Account }
+import /src/calm {
   Calm, Rhythm, near_rhythms, rhythms, window_at, window_length, window_of, window_span,
 }
+import /src/demand { Amount, Demand }
+import /src/process { Process, Resource, load_of }
+import /src/span { Span }
+import ./beat
 import ./daytime { Norm }
-import ./demand { Amount, Demand }
 import ./extra { is_extra, stands_out }
 import ./habits { Habits, demand_in, requested }
 import ./inquiry { Inquiry }
 import ./leeway { with_leeway }
-import ./process { Process, Resource, load_of }
-import ./span { Span }
 import ./standing
 
 // A window in which an account launched more than it usually does.

@@ -1,8 +1,8 @@
 // How large an account's processes get without causing trouble.
-import ./account { Account }
-import ./calm { Calm, window_at, window_of }
-import ./demand { Demand }
-import ./process { Process }
+import /src/account { Account }
+import /src/calm { Calm, window_at, window_of }
+import /src/demand { Demand }
+import /src/process { Process }
 
 // Those that ran clear of every episode and buildup, in order of launch. Their windows needn't be
 // calm.

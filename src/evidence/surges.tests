@@ -1,6 +1,6 @@
-import ./blame { Contribution }
-import ./span { hour, minute, second }
-import ./tests/support/judging { judge_jobs, run, surges_of, today }
+import /src/blame { Contribution }
+import /src/span { hour, minute, second }
+import /src/tests/support/judging { judge_jobs, run, surges_of, today }
 
 // A launch each minute, on today alone or on the days before it too.
 fn busy_site(days: Size) -> List<Process> {

@@ -4,14 +4,14 @@
 // those that were recorded still show what the account does.
 part proofs/moves
 
-import ./account { Account }
-import ./calm { Calm, near_time, window_at, window_length, window_of, window_span }
-import ./demand { Demand }
+import /src/account { Account }
+import /src/calm { Calm, near_time, window_at, window_length, window_of, window_span }
+import /src/demand { Demand }
+import /src/process { Process, Resource }
+import /src/span { Span, day }
 import ./habits { Habits, amount_in, requested }
 import ./leeway { with_leeway }
 import ./pairing { Pairing, Role, Run }
-import ./process { Process, Resource }
-import ./span { Span, day }
 import ./tally { Tally }
 
 // How far from the suspects runs are paired. One that's out of a suspect's reach still matters, as

@@ -1,10 +1,10 @@
 // Finds the load that an account had before an overload too, and would have had anyway.
-import ./account { Account }
-import ./calm { Calm, near_time, window_length, window_span }
+import /src/account { Account }
+import /src/calm { Calm, near_time, window_length, window_span }
+import /src/process { Resource, rate_of, usage_of }
+import /src/server { Server }
+import /src/span { Span, day }
 import ./leeway { float_with_leeway }
-import ./process { Resource, rate_of, usage_of }
-import ./server { Server }
-import ./span { Span, day }
 
 // The share of the server by which a day's average has to differ from the load at one time of day.
 const least_difference = 0.01

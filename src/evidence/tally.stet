@@ -2,13 +2,13 @@
 //
 // Traffic comes at random, so some of it always seems to be missing from one window and extra in
 // another. On a busy site that would add up to an excuse for a real burst.
-import ./account { Account }
-import ./calm { Calm, near_time, window_at, window_span }
-import ./demand { Demand }
+import /src/account { Account }
+import /src/calm { Calm, near_time, window_at, window_span }
+import /src/demand { Demand }
+import /src/process { Process, Resource }
+import /src/span { Span }
 import ./habits { requested }
 import ./leeway { with_leeway }
-import ./process { Process, Resource }
-import ./span { Span }
 
 // Chance makes about one window in 20,000 differ by this many times the median difference.
 const beyond_chance = 6

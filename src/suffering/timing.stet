@@ -1,6 +1,7 @@
 // How long a process usually takes, going by others of about its size that ran clear of trouble.
-import ./process { CpuTime, Kibibytes, Process }
-import ./ranks
+// This serves only delays.stet, in finding who suffered.
+import /src/process { CpuTime, Kibibytes, Process }
+import /src/ranks
 
 // A time that fewer of them take than this is a matter of chance, and isn't one of their usual
 // ones.

@@ -1,5 +1,5 @@
 import random
-import ./coverage { Coverage }
+import /src/coverage { Coverage }
 
 const hang = Span { from: 8 * hour, to: 16 * hour }
 

@@ -1,7 +1,7 @@
 // Keeps a little other work from making a routine job look new.
-import ./demand { Demand }
-import ./process { Process, Resource, load_of }
-import ./span { Span }
+import /src/demand { Demand }
+import /src/process { Process, Resource, load_of }
+import /src/span { Span }
 
 // The load of one window's processes that didn't fit in what's routine, if those are just strays,
 // each with under a hundredth of the heaviest one's load. It's none if the others don't fit either.

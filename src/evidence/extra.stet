@@ -2,11 +2,11 @@
 // records, and shares only the rhythms and the calm windows with the search for contributors.
 part proofs/extra
 
-import ./calm { Calm, Rhythm, in_step, near_rhythms, rhythms, window_of }
+import /src/calm { Calm, Rhythm, in_step, near_rhythms, rhythms, window_of }
+import /src/process { Process, Resource }
+import /src/span { day }
 import ./habits { requested }
 import ./outsized { is_largest_usual }
-import ./process { Process, Resource }
-import ./span { day }
 
 // Whether these processes asked for over a fifth more in a window than in three quarters of the
 // calm windows in step with it, in every rhythm. Those may be just the ones near its time of day.
