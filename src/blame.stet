@@ -42,7 +42,6 @@ type Kind = surges | outsized | backlog
 
 // Returns the account's largest contribution, by any kind of evidence and to any strained resource.
 pub fn judge(profile: Profile, server: Server, overload: Overload) -> Contribution? {
-  require overload.span.from <= overload.span.to
   claim if result is some(found) {
     found.has_evidence(profile.account, profile.calm, overload.span)
   }
@@ -50,6 +49,10 @@ pub fn judge(profile: Profile, server: Server, overload: Overload) -> Contributi
   running = profile.account.running_in(overload.span)
   var inquiries = List<Inquiry>()
   for resource in overload.strained(server) {
+    invariant every earlier in inquiries {
+      profile.is_of(earlier.account, earlier.calm) and earlier.overload == overload.span
+    }
+
     inquiry = Inquiry(profile, server, resource, overload.span, running)
     if inquiry.is_enough(inquiry.load) { inquiries.push(inquiry) }
   }

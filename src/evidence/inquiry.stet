@@ -36,7 +36,8 @@ pub fn Inquiry.new(
   overload: Span,
   running: [Process],
 ) -> Inquiry {
-  proved require overload.from <= overload.to and are_running(running, profile.account, overload)
+  require overload.from <= overload.to
+  proved require if overload.from <= overload.to { are_running(running, profile.account, overload) }
   claim profile.is_of(result.account, result.calm) and result.overload == overload
 
   Inquiry {
