@@ -48,6 +48,8 @@ pub fn launched_among(in_order: [Process], span: Span) -> [Process] {
   first = in_order.partition_point(process => process.start() < span.from)
   rest = in_order[first..]
   count = rest.partition_point(process => process.start() < span.to)
+
+  // In order of launch, those that start in the span are one unbroken stretch.
   prove if is_in_order(in_order) {
     rest[..count] == in_order.filter(process => span.has(process.start()))
   } by {

@@ -1,7 +1,8 @@
 // Decides whether an account helped to cause an overload.
 //
 // An overload makes everyone's processes last longer, so everyone has more of them running, holds
-// more memory, and has CPU time spill into it. None of that is evidence. There are three kinds:
+// more memory, and has CPU time spill into it. None of that is evidence. The evidence is what an
+// account launched, and there are three kinds:
 //
 // - Surges: ten minutes in which it launched more than it usually does then, or within three hours
 //   of then, since an overload also delays the processes that wait for slowed ones.

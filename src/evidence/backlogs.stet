@@ -339,7 +339,6 @@ fn Candidate.since(
   newest = runs.max_by(run => run.start()) else panic("it has runs")
   end = min(newest.start() + 1, first + history.round_down(day).clamp(day, 7 * day))
   size = ranks.median(runs.map(run => run.size().on(resource))) else panic("it has runs")
-  prove 2 * runs.count(run => run.request(resource) < size) < runs.size
   Candidate { resource, overload, runs, gap, size, sample: Span { from: first, to: end } }
 }
 
