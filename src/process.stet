@@ -23,7 +23,11 @@ pub fn Process.start(self) -> Int { @exit - @duration }
 
 pub fn Process.span(self) -> Span { Span { from: @start(), to: @exit } }
 
-pub fn Process.size(self) -> Demand { Demand.one_launch(@cpu, @memory) }
+pub fn Process.size(self) -> Demand {
+  claim every resource: Resource { result.on(resource) == @request(resource) }
+
+  Demand.one_launch(@cpu, @memory)
+}
 
 // Many processes are recorded with no CPU time at all, so each counts as at least a millisecond.
 pub fn Process.work(self) -> Int { max(@cpu, millisecond) }
