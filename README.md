@@ -252,7 +252,7 @@ even so is only tested, and "Limits" has the cases in which it isn't.
 
 These are proved for every run that finishes, starting from the processes that were read:
 
-- **The load.** The timeline adds up to exactly what the processes used, and each step has just what
+- **The load.** The rebuilt load adds up to exactly what the processes used, and each step has just what
   was used during it, to a microsecond of CPU time for each process. Every step that reaches the
   threshold is in an episode, and episodes don't overlap. `running` counts just the processes that were
   running.
@@ -261,8 +261,9 @@ These are proved for every run that finishes, starting from the processes that w
   - Its window had over a fifth more launches, CPU time or memory than three quarters of the calm
     windows that it's compared with. Which windows are calm is proved too.
   - It has over a fifth more memory than any that the account launched in a calm window.
-  - It's over a fifth larger than any size that its command reached twice without trouble, or its
-    command's runs were over twice as many as on other days. NOTES.md defines both, under "Backlogs".
+  - It's over a fifth larger than any size that its command ran without trouble from two windows, or
+    it's among runs that were over twice as many as on other days. NOTES.md has both comparisons, under
+    "Backlogs", and its other conditions there are only tested.
 - **Daily and moved work.** A window isn't a surge if the account launched as much at that time on
   each day within a week on which it was calm, and there's such a day. Allowing for moved work never
   makes a surge of another window, and excuses no more than the account really launched within three
@@ -277,13 +278,14 @@ These are proved for every run that finishes, starting from the processes that w
   the overloaded time. An account is charged just its percentage of the episodes that name it, scaled
   and rounded as NOTES.md says. An exempt account is charged nothing, what's waived is just what it
   would have been charged, and nobody else's charge changes.
-- **A customer's summary.** Its commands are those of its own processes, and it's told of no other
-  account's exemption.
+- **A customer's summary.** The commands that are found for it are those of its own processes, and its
+  "Exempt:" line is given no other account.
 
 Everything else is only tested:
 
-- Reading the log and the options is tested, as is nearly all of the printing. That includes printing
-  the marks, and that the rest of a customer's summary shows no other account.
+- Reading the log and the options is tested, as is nearly all of the printing. That includes that no two
+  accounts share a name, that the marks are printed, and that the rest of a customer's summary shows no
+  other account.
 - That the real culprit does get named is tested, on a simulated server and on made-up logs. So are its
   percentage, the 5% floor, which windows it's compared with, that holes don't change who is named, and
   the allowances for daemons, moved work, routine jobs and jobs with a beat of their own.
