@@ -147,7 +147,7 @@ test "brief episodes can be left out, and are still counted" with scenarios {
 const morning: [u8] = embed "../examples/morning.csv"
 const morning_report: [u8] = embed "../examples/morning.txt"
 
-test "the README's example" with scenarios {
+test "the example log gives the report that's kept beside it" with scenarios {
   with_tool(() => {
     scenarios.write_file("morning.csv", morning)
     expect run_command("report morning.csv --cores 2 --memory 4G").stdout.bytes == morning_report

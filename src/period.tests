@@ -11,7 +11,7 @@ test "a time may be as in the log, or a date with or without a time of day" {
   expect parse_time("1970-01-01") == 0
 }
 
-test "anything else isn't a time" {
+test "a malformed time, or one before 1970, is refused" {
   text = each(
     "",
     "noon",

@@ -200,7 +200,7 @@ test "an hourly run that was skipped five hours ago excuses nothing" {
   expect judge_jobs(runs, :cpu, hour_from(today)) is not none
 }
 
-test "a weekly job may move too" {
+test "a weekly job is spared when it starts two hours late" {
   runs = [today + 2 * hour, today + 7 * day, today + 14 * day].map(at => job_at(at))
   expect judge_jobs(runs, each(Resource.all)) is none
 }
